@@ -1,0 +1,53 @@
+// Bookings, and what became of their rooms.
+import time
+
+pub type Money = Decimal(2)
+pub type Rate = Money where it >= 0, "can't be negative"
+pub type Rooms = Int where it >= 1, "must be at least 1"
+
+// A night is named by the day on which it begins.
+pub type Day = time.DayNumber
+
+// When something happened. `moment` orders events, and `day` is the date as the office wrote it.
+pub data Stamp { moment: Moment, day: Day }
+
+// A block holds a group's rooms until its members book their own.
+pub data Booking {
+  code: Text,
+  guest: Text,
+  hotel: Text,
+  group: Text?,
+  is_block: Bool,
+  arrival: Day,
+  departure: Day,
+  rate: Rate,
+  booked: Stamp,
+} where arrival < departure
+
+pub type Outcome = open | occupied | canceled(Stamp) | no_show(Stamp)
+
+// The rooms of one booking that ended the same way at the same time. Most bookings are one lot,
+// but one that's canceled or checked in a few rooms at a time is several.
+pub data Lot { booking: Frozen<Booking>, rooms: Rooms, outcome: Outcome }
+
+// Returns when the rooms were given up, or none if they're held to the end.
+pub fn Lot.released(self) -> Stamp? {
+  match @outcome {
+    :open | :occupied => none
+    :canceled(stamp) | :no_show(stamp) => stamp
+  }
+}
+
+pub fn Lot.is_held(self) -> Bool {
+  claim result == (@outcome is :open | :occupied)
+
+  @released() is none
+}
+
+pub fn Booking.nights(self) -> Int { @departure - @arrival }
+
+pub fn Booking.covers(self, night: Int) -> Bool {
+  claim result == (@arrival <= night < @departure)
+
+  night >= @arrival and night < @departure
+}

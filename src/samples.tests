@@ -1,0 +1,17 @@
+// Helpers for writing events in tests.
+import time
+import ./bookings { Day, Lot }
+import ./events
+
+pub const header = "time,event,booking,guest,hotel,arrival,departure,rate,rooms,group"
+
+// Returns a file with these rows. A row may leave off its empty cells at the end.
+pub fn file_of(rows: Str) -> Text {
+  var file = "{header}\n"
+  for row in rows.lines() { file.add("{row}{",".repeat(9 - row.count(","))}\n") }
+  file
+}
+
+pub fn lots_of(rows: Str) -> List<Lot> { events.read_lots(file_of(rows)) }
+
+pub fn day(date: Str) -> Day { (time.Date.parse(date) else panic("not a date")).day_number() }
