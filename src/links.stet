@@ -1,0 +1,183 @@
+// The links from rooms that were given up to the rooms that replaced them. The matching module
+// proposes each link, and this one keeps the rules that no link may break.
+import ./bookings { Booking, Day, Lot, Rooms }
+
+// A position in `Ledger.lots`.
+pub type LotId = Size
+
+// Some rooms of `original` went on as rooms of `replacement`, on all the nights that the two share.
+pub data Link { original: LotId, replacement: LotId, rooms: Rooms, arrival: Day, departure: Day }
+
+pub fn Link.covers(self, night: Int) -> Bool { @arrival <= night < @departure }
+
+pub spec fn rooms_passed_on(links: [Link], lot: Int, night: Int) -> Int {
+  links.sum(link => if link.original == lot and link.arrival <= night < link.departure {
+    link.rooms
+  } else {
+    0
+  })
+}
+
+pub spec fn rooms_taken_over(links: [Link], lot: Int, night: Int) -> Int {
+  links.sum(link => if link.replacement == lot and link.arrival <= night < link.departure {
+    link.rooms
+  } else {
+    0
+  })
+}
+
+// How many of each lot's rooms are in links on each night.
+type Usage { rooms: Map<(Int, Int), Int> = Map() }
+
+fn Usage.on(self, lot: Int, night: Int) -> Int { @rooms.get((lot, night)) else 0 }
+
+// Returns the most rooms that are in use on any one of these nights.
+fn Usage.peak(self, lot: LotId, arrival: Day, departure: Day) -> Int {
+  claim result >= 0
+  claim every night: Int {
+    if arrival <= night < departure { @on(lot, night) <= result }
+  }
+
+  var most = 0
+  for night in arrival..departure {
+    invariant most >= 0
+    invariant every done: Int {
+      if arrival <= done < night { @on(lot, done) <= most }
+    }
+
+    most = max(most, @on(lot, night))
+  }
+
+  most
+}
+
+fn Usage.add(edit self, lot: LotId, arrival: Day, departure: Day, rooms: Rooms) {
+  claim every id: Int, night: Int {
+    @on(id, night)
+      == (old self).on(id, night)
+        + if id == lot and arrival <= night < departure { rooms } else { 0 }
+  }
+
+  for night in arrival..departure {
+    invariant every id: Int, done: Int {
+      @on(id, done)
+        == (old self).on(id, done) + if id == lot and arrival <= done < night { rooms } else { 0 }
+    }
+
+    @rooms[(lot, night)] = @on(lot, night) + rooms
+  }
+}
+
+pub type Ledger {
+  pub readonly lots: List<Lot>,
+  pub readonly links: List<Link> = [],
+  passed_on: Usage = Usage {},
+  taken_over: Usage = Usage {},
+}
+  claim every link in @links { link.original < @lots.size and link.replacement < @lots.size }
+
+  // Only a room that was given up is ever replaced, so two occupied rooms are never merged.
+  claim every link in @links { @lots[link.original].outcome is :canceled(_) | :no_show(_) }
+
+  // A stranger's booking never hides a cancellation.
+  claim every link in @links {
+    spec original = @lots[link.original].booking
+    spec replacement = @lots[link.replacement].booking
+    original.guest == replacement.guest
+      or (original.is_block and original.group is not none and original.group == replacement.group)
+  }
+
+  // A link covers exactly the nights that its two bookings share, and there's at least one.
+  claim every link in @links {
+    spec original = @lots[link.original].booking
+    spec replacement = @lots[link.replacement].booking
+    link.arrival == max(original.arrival, replacement.arrival)
+      and link.departure == min(original.departure, replacement.departure)
+      and link.arrival < link.departure
+  }
+
+  // On any night, each room is used as a replacement only once, and is replaced only once.
+  claim every id in 0..@lots.size {
+    every night: Int { rooms_taken_over(@links, id, night) <= @lots[id].rooms }
+  }
+  claim every id in 0..@lots.size {
+    every night: Int { rooms_passed_on(@links, id, night) <= @lots[id].rooms }
+  }
+
+  claim every id: Int, night: Int {
+    @passed_on.on(id, night) == rooms_passed_on(@links, id, night)
+  }
+  claim every id: Int, night: Int {
+    @taken_over.on(id, night) == rooms_taken_over(@links, id, night)
+  }
+
+pub fn Ledger.new(take lots: List<Lot>) -> Ledger { Ledger { lots } }
+
+pub fn is_group_of(block: Booking, member: Booking) -> Bool {
+  block.is_block and block.group is not none and block.group == member.group
+}
+
+// Links as many rooms as the two lots have free on all the nights that they share. That may be
+// none.
+pub fn Ledger.link(edit self, original: LotId, replacement: LotId) {
+  require original < @lots.size, replacement < @lots.size
+  claim identical(@lots, old @lots)
+
+  before = @lots[original]
+  after = @lots[replacement]
+  if before.is_held() { return }
+  if before.booking.guest != after.booking.guest
+      and not is_group_of(before.booking, after.booking) {
+    return
+  }
+
+  arrival = max(before.booking.arrival, after.booking.arrival)
+  departure = min(before.booking.departure, after.booking.departure)
+  rooms = min(
+    before.rooms - @passed_on.peak(original, arrival, departure),
+    after.rooms - @taken_over.peak(replacement, arrival, departure),
+  )
+  if arrival >= departure or rooms < 1 { return }
+
+  @passed_on.add(original, arrival, departure, rooms)
+  @taken_over.add(replacement, arrival, departure, rooms)
+  @links.push(Link { original, replacement, rooms, arrival, departure })
+}
+
+// Returns how many of a lot's rooms were given up, and not replaced on even one night.
+pub fn Ledger.lost_rooms(self, id: LotId) -> Int {
+  require id < @lots.size
+  claim result >= 0
+  claim if @lots[id].outcome is :open | :occupied { result == 0 }
+
+  // A room that was replaced is never lost.
+  claim every night: Int {
+    if @lots[id].booking.covers(night) {
+      result + rooms_passed_on(@links, id, night) <= @lots[id].rooms
+    }
+  }
+
+  claim every link in @links {
+    if link.original == id { result <= @lots[id].rooms - link.rooms }
+  }
+
+  // A cancellation that nothing replaced is never hidden.
+  claim if not @lots[id].is_held() and @links.all(link => link.original != id) {
+    result == @lots[id].rooms
+  }
+
+  prove every at in 0..@links.size {
+    @links[at].rooms <= rooms_passed_on(@links, @links[at].original, @links[at].arrival)
+  } by {
+    each_link_counts(@links, at)
+  }
+
+  lot = @lots[id]
+  if lot.is_held() { return 0 }
+  lot.rooms - @passed_on.peak(id, lot.booking.arrival, lot.booking.departure)
+}
+
+proof fn each_link_counts(links: [Link], at: Int) {
+  require 0 <= at < links.size, links[at].arrival < links[at].departure
+  claim links[at].rooms <= rooms_passed_on(links, links[at].original, links[at].arrival)
+}

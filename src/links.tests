@@ -1,0 +1,49 @@
+import ./samples { lots_of }
+
+// Proposes these links in turn, and returns the rooms that each got.
+fn rooms_linked(rows: Str, proposals: [(Int, Int)]) -> List<Int> {
+  var ledger = Ledger(lots_of(rows)), rooms = List<Int>()
+  for (original, replacement) in proposals {
+    links_before = ledger.links.size
+    ledger.link(original, replacement)
+    rooms.push(ledger.links[links_before..].sum(link => link.rooms))
+  }
+
+  rooms
+}
+
+test "a replacement's room is used once on each night" {
+  rows = """
+    2027-01-01,book,A,ann,LIS,2027-03-01,2027-03-03,100
+    2027-01-02,book,B,ann,LIS,2027-03-02,2027-03-05,100
+    2027-01-03,book,C,ann,LIS,2027-03-03,2027-03-05,100
+    2027-01-04,book,D,ann,LIS,2027-03-01,2027-03-05,80
+    2027-01-04,cancel,A
+    2027-01-04,cancel,B
+    2027-01-04,cancel,C
+    """
+  expect rooms_linked(rows, [(0, 3), (1, 3), (2, 3), (0, 3)]) == [1, 0, 1, 0]
+}
+
+test "held rooms, strangers and other nights are never linked" {
+  rows = """
+    2027-01-01,book,A,ann,LIS,2027-03-01,2027-03-03,100
+    2027-01-02,book,B,ann,LIS,2027-03-01,2027-03-03,100
+    2027-01-03,book,C,bob,LIS,2027-03-01,2027-03-03,100
+    2027-01-04,book,D,ann,LIS,2027-03-03,2027-03-05,100
+    2027-01-04,cancel,A
+    2027-03-01,check_in,B
+    """
+  expect rooms_linked(rows, [(1, 0), (0, 2), (0, 3), (0, 1)]) == [0, 0, 0, 1]
+}
+
+test "the rooms that nothing replaced are lost" {
+  var ledger = Ledger(lots_of("""
+    2027-01-01,book,A,ann,LIS,2027-03-01,2027-03-05,100,5
+    2027-01-04,book,B,ann,LIS,2027-03-02,2027-03-03,80,3
+    2027-01-04,cancel,A
+    """))
+  expect ledger.lost_rooms(0) == 5
+  ledger.link(0, 1)
+  expect ledger.lost_rooms(0) == 2 and ledger.lost_rooms(1) == 0
+}
