@@ -2,6 +2,8 @@
 import time
 import ./bookings { Day, Lot }
 import ./events
+import ./links { Ledger }
+import ./matching
 
 pub const header = "time,event,booking,guest,hotel,arrival,departure,rate,rooms,group"
 
@@ -15,3 +17,5 @@ pub fn file_of(rows: Str) -> Text {
 pub fn lots_of(rows: Str) -> List<Lot> { events.read_lots(file_of(rows)) }
 
 pub fn day(date: Str) -> Day { (time.Date.parse(date) else panic("not a date")).day_number() }
+
+pub fn ledger_of(rows: Str) -> Ledger { matching.link_replacements(lots_of(rows), 72h) }

@@ -1,0 +1,111 @@
+import ./samples { ledger_of }
+
+const march = "LIS,2027-03-01,2027-03-04"
+const booked_a = "2027-01-01 09:00,book,A,ann,{march},100"
+
+// Returns the links, as in "A>B B>C*2", where *2 stands for two rooms.
+fn links_in(rows: Str) -> Text {
+  ledger = ledger_of(rows)
+  ledger.links
+    .map(link => {
+      rooms = if link.rooms == 1 { "" } else { "*{link.rooms}" }
+      "{ledger.lots[link.original].booking.code}>{ledger.lots[link.replacement].booking.code}{rooms}"
+    })
+    .sorted()
+    .join(" ")
+}
+
+// Returns the links when A is canceled at noon on February 1, beside one other booking.
+fn links_beside(other: Str) -> Text { links_in("{booked_a}\n2027-02-01 12:00,cancel,A\n{other}") }
+
+test "a replacement is booked within the window, before or after" {
+  inside = each("2027-01-29 12:00", "2027-02-01 12:00", "2027-02-04 12:00")
+  expect links_beside("{inside},book,B,ann,{march},100") == "A>B"
+  outside = each("2027-01-29 11:59", "2027-02-04 12:01")
+  expect links_beside("{outside},book,B,ann,{march},100") == ""
+}
+
+test "a later, cheaper booking at the hotel replaces one that was kept for weeks" {
+  expect links_beside("2027-01-10,book,B,ann,{march},99.99") == "A>B"
+  expect links_beside("2027-01-10,book,B,ann,OPO,2027-03-01,2027-03-04,80") == ""
+  expect links_beside("2027-01-01 09:05,book,B,ann,{march},80") == ""
+  expect links_beside("2027-02-10,book,B,ann,{march},80") == ""
+  expect links_in("{booked_a}\n2027-01-10,book,B,ann,{march},80\n2027-03-02,no_show,A") == "A>B"
+}
+
+test "a replacement is the same guest's, and shares a night" {
+  expect links_beside("2027-02-01,book,B,bob,{march},80") == ""
+  expect links_beside("2027-02-01,book,B,ann,LIS,2027-03-04,2027-03-05,80") == ""
+  expect links_beside("2027-02-01,book,B,ann,LIS,2027-02-01,2027-03-02,80") == "A>B"
+  expect links_beside("2027-02-01,book,B,ann,OPO,2027-03-03,2027-03-09,80") == "A>B"
+}
+
+test "the same hotel and the same dates are preferred" {
+  expect links_beside("""
+    2027-02-01 12:00,book,B,ann,OPO,2027-03-01,2027-03-04,80
+    2027-02-01 12:01,book,C,ann,LIS,2027-03-01,2027-03-09,80
+    2027-02-03 12:00,book,D,ann,{march},80
+    """)
+    == "A>D"
+}
+
+test "one booking can be replaced by two that are back to back" {
+  expect links_beside("""
+    2027-02-01,book,B,ann,LIS,2027-03-01,2027-03-02,80
+    2027-02-01,book,C,ann,LIS,2027-03-02,2027-03-04,90
+    """)
+    == "A>B A>C"
+}
+
+test "one replacement doesn't cover two canceled rooms" {
+  expect links_beside("""
+    2027-01-01,book,B,ann,LIS,2027-03-01,2027-03-02,100
+    2027-02-01 12:01,cancel,B
+    2027-02-01 12:02,book,C,ann,{march},80
+    """)
+    == "A>C"
+}
+
+test "a chain of rebookings isn't cut short" {
+  expect links_in("""
+    {booked_a}
+    2027-02-01 10:00,book,B,ann,LIS,2027-03-01,{each("2027-03-04", "2027-03-05")},90
+    2027-02-01 10:50,cancel,A
+    2027-02-01 11:00,book,C,ann,{march},80
+    2027-02-01 11:30,cancel,B
+    """)
+    == "A>B B>C"
+}
+
+test "a chain is followed when only dates are given" {
+  expect links_in("""
+    {booked_a}
+    2027-02-01,cancel,A
+    2027-02-01,book,B,ann,{march},90
+    2027-02-01,cancel,B
+    2027-02-01,book,C,ann,{march},80
+    """)
+    == "A>B B>C"
+}
+
+test "a double booking that's soon canceled is linked to the one that's kept" {
+  twice = "{booked_a}\n2027-01-01 09:01,book,B,ann,{march},100"
+  expect links_in("{twice}\n2027-01-02,cancel,B") == "B>A"
+  expect links_in("{twice}\n2027-03-01,check_in,A\n2027-03-01,check_in,B") == ""
+  expect links_in("{twice}\n2027-01-02,cancel,A\n2027-01-02,cancel,B") == ""
+}
+
+test "a booking's own rooms don't replace each other" {
+  expect links_in("{booked_a},3\n2027-01-01 10:00,cancel,A,,,,,,1") == ""
+}
+
+test "two rooms that are rebooked each get their own replacement" {
+  expect links_in("""
+    {booked_a}
+    2027-01-01 09:01,book,B,ann,{march},100
+    2027-01-02 09:00,book,C,ann,{march},80,2
+    2027-01-02 09:01,cancel,A
+    2027-01-02 09:02,cancel,B
+    """)
+    == "A>C B>C"
+}
