@@ -41,7 +41,8 @@ fn is_price_drop(original: Booking, candidate: Booking) -> Bool {
     and candidate.booked.moment - original.booked.moment > one_sitting
 }
 
-// Says whether the same guest's other booking can be taken as the replacement for a lot.
+// Says whether the same guest's other booking can be taken as the replacement for a lot. Only a
+// block is replaced by a block, which keeps the links from going around in a circle.
 fn is_rebooking(lots: [Lot], original_id: LotId, candidate_id: LotId, window: Duration) -> Bool {
   original = lots[original_id]
   candidate = lots[candidate_id]
@@ -51,6 +52,7 @@ fn is_rebooking(lots: [Lot], original_id: LotId, candidate_id: LotId, window: Du
     or (booked < released.moment and is_price_drop(original.booking, candidate.booking))
   is_timely
     and candidate.booking.code != original.booking.code
+    and (original.booking.is_block or not candidate.booking.is_block)
     and outlasts(lots, candidate_id, original_id)
     and not came_and_went_together(original, candidate)
 }
@@ -64,56 +66,92 @@ fn Calendar.overlapping(self, lots: [Lot], booking: Booking) -> List<LotId> {
   @ids[from..to].filter(id => lots[id].booking.departure > booking.arrival)
 }
 
-type Finder { window: Duration, by_guest: Map<Text, Calendar> = Map() }
+fn Calendar.add(edit self, id: LotId, booking: Booking) {
+  @ids.push(id)
+  @most_nights = max(@most_nights, booking.nights())
+}
+
+type Finder {
+  window: Duration,
+  by_guest: Map<Text, Calendar> = Map(),
+  members_by_group: Map<Text, Calendar> = Map(),
+}
 
 fn Finder.new(lots: [Lot], window: Duration) -> Finder {
   var finder = Finder { window }, ids = List.filled_by(lots.size, id => LotId(id))
   ids.sort_by_int(id => lots[id].booking.arrival)
   for id in ids {
     booking = lots[id].booking
-    edit calendar = finder.by_guest.get_or_insert(booking.guest, Calendar {})
-    calendar.ids.push(id)
-    calendar.most_nights = max(calendar.most_nights, booking.nights())
+    finder.by_guest.get_or_insert(booking.guest, Calendar {}).add(id, booking)
+    if not booking.is_block and booking.group is some(group) {
+      finder.members_by_group.get_or_insert(group, Calendar {}).add(id, booking)
+    }
   }
 
   finder
+}
+
+// The group's code says where a member's room came from, so it may be booked at any time.
+fn Finder.members(self, lots: [Lot], block: Booking) -> List<LotId> {
+  if not block.is_block { return [] }
+  calendar = @members_by_group.get(block.group else panic("a block has a group")) else return []
+  calendar.overlapping(lots, block)
 }
 
 // Returns the lots that could have replaced this one.
 fn Finder.candidates(self, lots: [Lot], original: LotId) -> List<LotId> {
   booking = lots[original].booking
   own = @by_guest[booking.guest].overlapping(lots, booking)
-  own.filter(id => is_rebooking(lots, original, id, @window))
+  own.filter(id => is_rebooking(lots, original, id, @window)) + @members(lots, booking)
 }
 
 // Sorts the likeliest replacement first.
-fn rank(lots: [Lot], original_id: LotId, candidate_id: LotId) -> (Bool, Int, Int, Duration, Int) {
-  original = lots[original_id].booking
-  candidate = lots[candidate_id].booking
-  released = lots[original_id].released() else panic("only a released lot has candidates")
-  (
-    candidate.hotel != original.hotel,
-    -shared_nights(original, candidate),
-    candidate.nights(),
-    time_between(candidate.booked.moment, released.moment),
-    candidate_id,
-  )
+data Rank {
+  is_other_hotel: Bool,
+  is_single_booking: Bool,  // A block that's booked again takes its members with it.
+  was_given_up_first: Bool,
+  is_earlier_member: Bool,  // It may have come from an earlier block.
+  missed_nights: Int,
+  nights: Int,
+  time_from_release: Duration,
+  id: LotId,
 }
 
-// Returns the released lots, in the order in which they choose their replacements. Those that could
-// only be replaced by their own hotel and dates go first, so that a loose match can't take their
-// room. Then the latest goes first, so that in a chain of rebookings none skips over the next.
+Rank is Ordered
+
+fn rank(lots: [Lot], original_id: LotId, id: LotId) -> Rank {
+  original = lots[original_id].booking
+  candidate = lots[id].booking
+  released = lots[original_id].released() else panic("only a released lot has candidates")
+  Rank {
+    is_other_hotel: candidate.hotel != original.hotel,
+    is_single_booking: not candidate.is_block,
+    was_given_up_first: not outlasts(lots, id, original_id),
+    is_earlier_member: original.is_block and candidate.booked.moment < original.booked.moment,
+    missed_nights: original.nights() - shared_nights(original, candidate),
+    nights: candidate.nights(),
+    time_from_release: time_between(candidate.booked.moment, released.moment),
+    id,
+  }
+}
+
+// Returns the released lots, in the order in which they choose their replacements:
+// - Blocks go last, so that a member who rebooks doesn't take a second room from the block.
+// - Lots whose candidates all have their own hotel and dates go first, so that a loose match can't
+//   take their room.
+// - Then the latest goes first, so that in a chain of rebookings none skips over the next.
 fn choosing_order(lots: [Lot], finder: Finder) -> List<LotId> {
-  var turns = List<(Bool, Int, Int)>()
+  var turns = List<(Bool, Bool, Int, Int)>()
   for id, lot in lots {
     released = lot.released() else continue
-    has_loose_match = finder.candidates(lots, id)
-      .any(other => not is_same_room_request(lot.booking, lots[other].booking))
-    turns.push((has_loose_match, -released.moment.micros(), -id))
+    has_loose_match = lot.booking.is_block
+      or finder.candidates(lots, id)
+        .any(other => not is_same_room_request(lot.booking, lots[other].booking))
+    turns.push((lot.booking.is_block, has_loose_match, -released.moment.micros(), -id))
   }
 
   turns.sort()
-  turns.map(turn => LotId(-turn.2))
+  turns.map(turn => LotId(-turn.3))
 }
 
 // Links each released lot to its replacements. `window` is how long before or after a cancellation

@@ -109,3 +109,74 @@ test "two rooms that are rebooked each get their own replacement" {
     """)
     == "A>C B>C"
 }
+
+const block_of_three = "2027-01-01,block,G,choir,{march},90,3,CHOIR"
+
+fn member(date: Str, code: Str) -> Text { "{date},book,{code},guest-{code},{march},90,1,CHOIR" }
+
+test "a block is followed into its members' rooms, whenever they book" {
+  expect links_in("""
+    {block_of_three}
+    {member("2027-01-10", "M")}
+    2027-02-01,cancel,G
+    {member("2027-02-20", "N")}
+    2027-02-01,book,X,xia,{march},90
+    2027-02-01,book,Y,yan,{march},90,1,BAND
+    """)
+    == "G>M G>N"
+}
+
+test "a block that's released a room at a time is followed too" {
+  expect links_in("""
+    {block_of_three}
+    2027-01-10,cancel,G,,,,,,1
+    {member("2027-01-10", "M")}
+    2027-01-20,cancel,G,,,,,,1
+    {member("2027-01-20", "N")}
+    """)
+    == "G>M G>N"
+}
+
+test "a block has no more rooms to give than it held, and gives them to those who stayed on" {
+  expect links_in("""
+    {block_of_three}
+    {member("2027-01-10", "M")}
+    {member("2027-01-11", "N")}
+    {member("2027-01-12", "O")}
+    {member("2027-01-13", "P")}
+    2027-01-20,cancel,P
+    2027-02-01,cancel,G
+    """)
+    == "G>M G>N G>O"
+}
+
+test "members don't replace each other, and one who rebooks takes one room from the block" {
+  expect links_in("""
+    {block_of_three}
+    {member("2027-01-10", "M")}
+    {member("2027-01-10", "N")}
+    2027-01-20,cancel,M
+    2027-01-20,cancel,N
+    2027-01-20,book,M2,guest-M,{march},70,1,CHOIR
+    {member("2027-01-20", "O")}
+    2027-02-01,cancel,G
+    """)
+    == "G>M G>N G>O M>M2"
+}
+
+test "a block that's booked again passes on the rooms that were left" {
+  expect links_in("""
+    {block_of_three}
+    {member("2027-01-10", "M")}
+    2027-01-20,cancel,G
+    2027-01-20,block,H,choir,{march},80,2,CHOIR
+    {member("2027-01-21", "N")}
+    {member("2027-02-20", "O")}
+    2027-01-22,cancel,H
+    """)
+    == "G>H*2 G>M H>N H>O"
+}
+
+test "a block doesn't hide its organizer's own cancellation" {
+  expect links_beside("2027-02-01,block,G,ann,{march},90,3,CHOIR") == ""
+}
