@@ -41,20 +41,29 @@ fn is_price_drop(original: Booking, candidate: Booking) -> Bool {
     and candidate.booked.moment - original.booked.moment > one_sitting
 }
 
-// Says whether the same guest's other booking can be taken as the replacement for a lot. Only a
-// block is replaced by a block, which keeps the links from going around in a circle.
-fn is_rebooking(lots: [Lot], original_id: LotId, candidate_id: LotId, window: Duration) -> Bool {
+// Says whether a lot may go on as another of the same guest's, leaving aside when that was booked.
+// Only a block goes on as a block. With `outlasts`, that keeps links from going around in a circle.
+fn may_go_on_as(lots: [Lot], original_id: LotId, candidate_id: LotId) -> Bool {
   original = lots[original_id]
   candidate = lots[candidate_id]
-  released = original.released() else return false
-  booked = candidate.booking.booked.moment
-  is_timely = time_between(booked, released.moment) <= window
-    or (booked < released.moment and is_price_drop(original.booking, candidate.booking))
-  is_timely
+  outlasts(lots, candidate_id, original_id)
     and candidate.booking.code != original.booking.code
     and (original.booking.is_block or not candidate.booking.is_block)
-    and outlasts(lots, candidate_id, original_id)
     and not came_and_went_together(original, candidate)
+}
+
+fn is_rebooking(original: Lot, candidate: Booking, window: Duration) -> Bool {
+  released = original.released() else return false
+  booked = candidate.booked.moment
+  time_between(booked, released.moment) <= window
+    or (booked < released.moment and is_price_drop(original.booking, candidate))
+}
+
+// A booking that's soon given up, by a guest who already had a room, was only a duplicate.
+fn is_brief_duplicate(original: Lot, candidate: Booking, window: Duration) -> Bool {
+  released = original.released() else return false
+  booked = original.booking.booked.moment
+  candidate.booked.moment < booked and released.moment - booked <= window
 }
 
 // Some lots in order of arrival, so that those that overlap a booking are quick to find.
@@ -98,11 +107,22 @@ fn Finder.members(self, lots: [Lot], block: Booking) -> List<LotId> {
   calendar.overlapping(lots, block)
 }
 
+fn Finder.guests_other_lots(self, lots: [Lot], original: LotId) -> List<LotId> {
+  booking = lots[original].booking
+  @by_guest[booking.guest].overlapping(lots, booking).filter(id => may_go_on_as(lots, original, id))
+}
+
 // Returns the lots that could have replaced this one.
 fn Finder.candidates(self, lots: [Lot], original: LotId) -> List<LotId> {
-  booking = lots[original].booking
-  own = @by_guest[booking.guest].overlapping(lots, booking)
-  own.filter(id => is_rebooking(lots, original, id, @window)) + @members(lots, booking)
+  var found = @guests_other_lots(lots, original)
+  found.retain(id => is_rebooking(lots[original], lots[id].booking, @window))
+  found + @members(lots, lots[original].booking)
+}
+
+// Returns the lots that this one could have been a duplicate of.
+fn Finder.duplicated(self, lots: [Lot], original: LotId) -> List<LotId> {
+  @guests_other_lots(lots, original)
+    .filter(id => is_brief_duplicate(lots[original], lots[id].booking, @window))
 }
 
 // Sorts the likeliest replacement first.
@@ -154,15 +174,23 @@ fn choosing_order(lots: [Lot], finder: Finder) -> List<LotId> {
   turns.map(turn => LotId(-turn.3))
 }
 
+fn link_likeliest(edit ledger: Ledger, lots: [Lot], original: LotId, candidates: [LotId]) {
+  for id in candidates.sorted_by(id => rank(lots, original, id)) { ledger.link(original, id) }
+}
+
 // Links each released lot to its replacements. `window` is how long before or after a cancellation
 // its replacement may be booked.
 pub fn link_replacements(lots: [Lot], window: Duration) -> Ledger {
   finder = Finder(lots, window)
+  order = choosing_order(lots, finder)
   var ledger = Ledger(copy lots)
-  for original in choosing_order(lots, finder) {
-    for candidate in finder.candidates(lots, original).sorted_by(id => rank(lots, original, id)) {
-      ledger.link(original, candidate)
-    }
+  for id in order {
+    link_likeliest(edit ledger, lots, id, finder.candidates(lots, id))
+  }
+
+  // Duplicates come second, so that none takes a room from the booking that it really replaced.
+  for id in order {
+    link_likeliest(edit ledger, lots, id, finder.duplicated(lots, id))
   }
 
   ledger

@@ -95,6 +95,19 @@ test "a double booking that's soon canceled is linked to the one that's kept" {
   expect links_in("{twice}\n2027-01-02,cancel,A\n2027-01-02,cancel,B") == ""
 }
 
+test "a brief booking beside an old one is a duplicate, unless the old one is already in use" {
+  second = "{booked_a}\n2027-02-10,book,B,ann,{march},90"
+  expect links_in("{second}\n2027-02-13,cancel,B") == "B>A"
+  expect links_in("{second}\n2027-02-13 00:01,cancel,B") == ""
+  expect links_in("""
+    {second}
+    2027-02-11,cancel,B
+    2026-12-01,book,Z,ann,{march},120
+    2027-01-01,cancel,Z
+    """)
+    == "Z>A"
+}
+
 test "a booking's own rooms don't replace each other" {
   expect links_in("{booked_a},3\n2027-01-01 10:00,cancel,A,,,,,,1") == ""
 }
