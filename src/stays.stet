@@ -1,0 +1,113 @@
+// Joins lots into intended stays.
+import graph
+import ./bookings { Day, Lot }
+import ./links { Ledger, LotId }
+
+// One party's visit: the bookings that replaced one another or ran back to back, in order of
+// booking.
+pub data Stay { lots: List<LotId> }
+
+pub table Result | label: Str | is_lost: Bool {
+  stayed         | "stayed"   | false
+  expected       | "expected" | false
+  no_show        | "no-show"  | true
+  canceled       | "canceled" | true
+}
+
+pub fn Stay.result(self, lots: [Lot]) -> Result {
+  require every id in @lots { id < lots.size }
+
+  // A stay is lost just when none of its rooms is held.
+  claim result.is_lost == @lots.all(id => not lots[id].is_held())
+
+  if @lots.any(id => lots[id].outcome is :occupied) { return :stayed }
+  if @lots.any(id => lots[id].outcome is :open) { return :expected }
+  if @lots.any(id => lots[id].outcome is :no_show(_)) { :no_show } else { :canceled }
+}
+
+fn was_gone_before(gone: Lot, other: Lot, window: Duration) -> Bool {
+  released = gone.released() else return false
+  other.booking.booked.moment - released.moment > window
+}
+
+// Pairs each lot with those of the same guest that arrive at its hotel on the day it leaves, room
+// for room. Held lots are paired first, so that a canceled room doesn't come between them.
+fn back_to_back(lots: [Lot], window: Duration) -> List<(LotId, LotId)> {
+  var arrivals = Map<(Text, Text, Day), List<LotId>>()
+  for id, lot in lots {
+    arrivals.get_or_insert((lot.booking.guest, lot.booking.hotel, lot.booking.arrival), []).push(id)
+  }
+
+  var pairs = List<(LotId, LotId)>()
+  var leaving = lots.map(lot => Int(lot.rooms)), arriving = copy leaving
+  for held_only in [true, false] {
+    for first_id, first in lots {
+      if held_only and not first.is_held() { continue }
+      booking = first.booking
+      next_ids = arrivals.get((booking.guest, booking.hotel, booking.departure)) else continue
+      for next_id in next_ids {
+        if leaving[first_id] == 0 { break }
+        rooms = min(leaving[first_id], arriving[next_id])
+        next = lots[next_id]
+        if rooms == 0 or (held_only and not next.is_held()) { continue }
+        if was_gone_before(first, next, window) or was_gone_before(next, first, window) { continue }
+
+        pairs.push((first_id, next_id))
+        leaving[first_id] -= rooms
+        arriving[next_id] -= rooms
+      }
+    }
+  }
+
+  pairs
+}
+
+// Returns a number for each lot, which is the same for the lots of one stay.
+fn stay_numbers(ledger: Ledger, window: Duration) -> List<Size> {
+  claim result.size == ledger.lots.size
+  claim every link in ledger.links { result[link.original] == result[link.replacement] }
+
+  var sets = graph.UnionFind.new()
+  for id in 1..ledger.lots.size {
+    if ledger.lots[id - 1].booking.code == ledger.lots[id].booking.code {
+      _ = sets.union(id - 1, id)
+    }
+  }
+
+  for (first, next) in back_to_back(ledger.lots, window) { _ = sets.union(first, next) }
+  for at, link in ledger.links {
+    invariant every done in ledger.links[..at] {
+      sets.smallest_in_set(done.original) == sets.smallest_in_set(done.replacement)
+    }
+
+    _ = sets.union(link.original, link.replacement)
+  }
+
+  sets.labels(ledger.lots.size)
+}
+
+// Returns the stays in the order in which they were first booked.
+pub fn join(ledger: Ledger, window: Duration) -> List<Stay> {
+  // No lot is left out.
+  claim every id in 0..ledger.lots.size {
+    any stay in result { stay.lots.has(id) }
+  }
+
+  // A replaced booking is never a stay of its own, so it isn't lost while its replacement is held.
+  claim every stay in result {
+    every link in ledger.links {
+      stay.lots.has(link.original) == stay.lots.has(link.replacement)
+    }
+  }
+
+  numbers = stay_numbers(ledger, window)
+  ids = List.filled_by(numbers.size, id => LotId(id))
+  prove every id in 0..numbers.size { ids[id] == id and ids.has(id) }
+
+  groups = ids.group_by(id => numbers[id])
+  prove every number, lots in groups {
+    every id in 0..numbers.size { lots.has(id) == (numbers[id] == number) }
+  }
+
+  groups.map((_, lots) => Stay { lots })
+}

@@ -1,0 +1,67 @@
+import ./samples { ledger_of }
+
+// Returns each stay's bookings and result, as in "A+B stayed".
+fn stays_in(rows: Str) -> List<Text> {
+  ledger = ledger_of(rows)
+  join(ledger, 72h).map(stay => {
+    var codes = stay.lots.map(id => ledger.lots[id].booking.code)
+    codes.dedup()
+    "{codes.join("+")} {stay.result(ledger.lots).label}"
+  })
+}
+
+const first_half = "2027-01-01,book,A,ann,LIS,2027-03-01,2027-03-03,100"
+const second_half = "LIS,2027-03-03,2027-03-05,100"
+
+test "a chain of rebookings is one stay, which is lost only if the last is given up" {
+  chain = """
+    {first_half}
+    2027-01-10,cancel,A
+    2027-01-10,book,B,ann,LIS,2027-03-01,2027-03-03,90
+    """
+  expect stays_in(chain) == ["A+B expected"]
+  expect stays_in("{chain}\n2027-03-01,check_in,B") == ["A+B stayed"]
+  expect stays_in("{chain}\n2027-02-01,cancel,B") == ["A+B canceled"]
+  expect stays_in("{chain}\n2027-03-02,no_show,B") == ["A+B no-show"]
+}
+
+test "back-to-back bookings are one stay, whichever was booked first" {
+  booked = each("2026-12-01", "2027-03-02")
+  expect stays_in("{first_half}\n{booked},book,B,ann,{second_half}").size == 1
+}
+
+test "another guest, another hotel or a night between makes two stays" {
+  other =
+    each("bob,{second_half}", "ann,OPO,2027-03-03,2027-03-05,9", "ann,LIS,2027-03-04,2027-03-05,9")
+  expect stays_in("{first_half}\n2027-01-02,book,B,{other}") == ["A expected", "B expected"]
+}
+
+test "a canceled booking joins the next nights only if they were booked by then, or soon after" {
+  canceled = "{first_half}\n2027-01-10,cancel,A"
+  expect stays_in("{canceled}\n2027-01-13,book,B,ann,{second_half}") == ["A+B expected"]
+  expect stays_in("{canceled}\n2027-01-14,book,B,ann,{second_half}") == ["A canceled", "B expected"]
+}
+
+test "two rooms aren't joined through the one that stays on" {
+  rows = """
+    {first_half}
+    2027-01-02,book,B,ann,LIS,2027-03-01,2027-03-03,100
+    2027-01-03,book,C,ann,{second_half}
+    """
+  expect stays_in(rows) == ["A+C expected", "B expected"]
+  expect stays_in("{rows}\n2027-02-01,cancel,A") == ["A canceled", "B+C expected"]
+}
+
+test "a booking that loses some of its rooms is still one stay" {
+  expect stays_in("{first_half},3\n2027-02-01,cancel,A,,,,,,2") == ["A expected"]
+}
+
+test "a group is one stay" {
+  expect stays_in("""
+    2027-01-01,block,G,choir,{second_half},3,CHOIR
+    2027-01-02,book,M,mia,{second_half},1,CHOIR
+    2027-01-03,book,N,ned,{second_half},1,CHOIR
+    2027-02-01,cancel,G
+    """)
+    == ["G+M+N expected"]
+}
