@@ -51,3 +51,7 @@ pub fn Booking.covers(self, night: Int) -> Bool {
 
   night >= @arrival and night < @departure
 }
+
+// Returns the day on which something counts as ending this booking. That's never before the day of
+// the booking, though the date of a later event can be if it was written in another time zone.
+pub fn Booking.end_day(self, end: Stamp) -> Day { max(@booked.day, end.day) }

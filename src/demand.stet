@@ -1,0 +1,99 @@
+// Follows each wanted room, night by night, through the bookings that held it.
+import ./bookings { Booking, Day, Lot, Money, Rate, Rooms, Stamp }
+import ./links { Ledger, Link, LotId }
+
+// Rooms that were wanted for one night at one hotel, from their first booking to their last.
+pub data Want {
+  last_lot: LotId,
+  night: Day,
+  rooms: Rooms,
+  first_rate: Rate,
+  since: Day,
+  until: Day?,  // This is none if they're held to the end.
+}
+
+// Returns how much less the rooms finally earn than at their first rate, which is negative if the
+// rate went up. Rooms that were given up would have earned nothing at either rate.
+pub fn Want.repricing_loss(self, lots: [Lot]) -> Money {
+  if @until is none { (@first_rate - lots[@last_lot].booking.rate) * @rooms } else { 0 }
+}
+
+// Some of a lot's rooms on one night, with the booking in which they were first wanted.
+data Strand { rooms: Rooms, origin: Frozen<Booking> }
+
+// Returns all of a lot's rooms on one night, with the longest wanted last.
+fn strands_of(lot: Lot, take inherited: List<Strand>) -> List<Strand> {
+  // A duplicate is younger than the booking that it's linked to, and so isn't its origin.
+  inherited.retain(strand => strand.origin.booked.moment <= lot.booking.booked.moment)
+  own = Size(lot.rooms - inherited.sum(strand => strand.rooms))
+  if own > 0 {
+    inherited.insert(0, Strand { rooms: own, origin: lot.booking })
+  }
+
+  inherited.sort_by(strand => -strand.origin.booked.moment.micros())
+  inherited
+}
+
+// Removes this many rooms from the end of the strands, and returns them.
+fn take_rooms(edit strands: List<Strand>, rooms: Rooms) -> List<Strand> {
+  var taken = List<Strand>(), needed: Int = rooms
+  while needed > 0 {
+    strand = strands.pop() else panic("a lot passes on no more rooms than it has")
+    if strand.rooms > needed {
+      strands.push(Strand { ..strand, rooms: strand.rooms - needed })
+    }
+
+    taken.push(Strand { ..strand, rooms: min(strand.rooms, needed) })
+    needed -= strand.rooms
+  }
+
+  taken
+}
+
+fn Strand.ended(self, last_lot: LotId, night: Day, end: Stamp?) -> Want {
+  since = @origin.booked.day
+  until = end.map(stamp => @origin.end_day(stamp))
+  Want { last_lot, night, rooms: @rooms, first_rate: @origin.rate, since, until }
+}
+
+// Returns the lots in an order in which each comes after all those that it replaced.
+fn flow_order(lots: [Lot]) -> List<LotId> {
+  List
+    .filled_by(lots.size, id => LotId(id))
+    .sorted_by(
+      id => (
+        not lots[id].booking.is_block,
+        lots[id].is_held(),
+        lots[id].released()?.moment.micros() else 0,
+      )
+    )
+}
+
+pub fn wants(ledger: Ledger) -> List<Want> {
+  lots = ledger.lots
+  links_from = ledger.links.group_by(link => link.original)
+  no_links = List<Link>()
+  var inherited = Map<(LotId, Day), List<Strand>>(), found = List<Want>()
+  for id in flow_order(lots) {
+    lot = lots[id]
+    for night in lot.booking.arrival..lot.booking.departure {
+      var strands = strands_of(lot, inherited.swap_remove((id, night)) else [])
+      for link in links_from.get(id) else no_links {
+        if not link.covers(night) { continue }
+        passed = take_rooms(edit strands, link.rooms)
+        replacement = lots[link.replacement].booking
+        if replacement.hotel == lot.booking.hotel {
+          inherited.get_or_insert((link.replacement, night), []).append(passed)
+        } else {
+          // The other hotel's demand begins with its own booking, so this one's ends there.
+          for strand in passed { found.push(strand.ended(id, night, replacement.booked)) }
+        }
+      }
+
+      for strand in strands { found.push(strand.ended(id, night, lot.released())) }
+    }
+  }
+
+  if not inherited.is_empty() { panic("each lot comes after those that it replaced") }
+  found
+}

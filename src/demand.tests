@@ -1,0 +1,69 @@
+import time
+import ./samples { ledger_of }
+
+fn month_day(day: Day) -> Text { "{time.Date.from_day_number(day)}"[5..] }
+
+// Describes each want, as in "B 03-01 x1 01-01..end 20.00", which ends with the loss to repricing.
+fn wants_in(rows: Str) -> List<Text> {
+  ledger = ledger_of(rows)
+  wants(ledger)
+    .map(want => {
+      code = ledger.lots[want.last_lot].booking.code
+      period = "{month_day(want.since)}..{want.until.map(day => month_day(day)) else "end"}"
+      "{code} {month_day(want.night)} x{want.rooms} {period} {want.repricing_loss(ledger.lots)}"
+    })
+    .sorted()
+}
+
+const one_night = "LIS,2027-03-01,2027-03-02"
+const canceled_a = "2027-01-01,book,A,ann,{one_night},100\n2027-02-01,cancel,A"
+
+test "a rebooked room is wanted once, with no gap and no overlap" {
+  expect wants_in("{canceled_a}\n{each("2027-01-30", "2027-02-03")},book,B,ann,{one_night},80")
+    == ["B 03-01 x1 01-01..end 20.00"]
+}
+
+test "repricing compares the first rate with the last, and only for a room that's kept" {
+  chain = "{canceled_a}\n2027-02-01,book,B,ann,{one_night},80\n2027-02-10,cancel,B"
+  expect wants_in(chain) == ["B 03-01 x1 01-01..02-10 0.00"]
+  expect wants_in("{chain}\n2027-02-10,book,C,ann,{one_night},105")
+    == ["C 03-01 x1 01-01..end -5.00"]
+}
+
+test "nights that a rebooking drops or adds aren't repriced" {
+  expect wants_in("""
+    2027-01-01,book,A,ann,LIS,2027-03-01,2027-03-03,100
+    2027-02-01,cancel,A
+    2027-02-01,book,B,ann,LIS,2027-03-02,2027-03-04,80
+    """)
+    == ["A 03-01 x1 01-01..02-01 0.00", "B 03-02 x1 01-01..end 20.00", "B 03-03 x1 02-01..end 0.00"]
+}
+
+test "a duplicate changes nothing" {
+  expect wants_in("""
+    2027-01-01,book,A,ann,{one_night},100
+    2027-02-01,book,B,ann,{one_night},150
+    2027-02-02,cancel,B
+    """)
+    == ["A 03-01 x1 01-01..end 0.00"]
+}
+
+test "a move hands the demand to the other hotel" {
+  expect wants_in("{canceled_a}\n2027-01-30,book,B,ann,OPO,2027-03-01,2027-03-02,80")
+    == ["A 03-01 x1 01-01..01-30 0.00", "B 03-01 x1 01-30..end 0.00"]
+}
+
+test "a group's rooms are wanted from the day of its block" {
+  expect wants_in("""
+    2027-01-01,block,G,choir,{one_night},90,5,CHOIR
+    2027-01-10,book,M,mia,{one_night},85,2,CHOIR
+    2027-01-11,book,N,ned,{one_night},90,1,CHOIR
+    2027-01-20,cancel,N
+    2027-02-01,cancel,G
+    """)
+    == [
+      "G 03-01 x2 01-01..02-01 0.00",
+      "M 03-01 x2 01-01..end 10.00",
+      "N 03-01 x1 01-01..01-20 0.00",
+    ]
+}
