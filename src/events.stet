@@ -22,6 +22,8 @@ data Row {
 
 Row is csv.Csv
 
+const optional_columns: [Str; 2] = ["rooms", "group"]
+
 // A cancellation, a no-show or a check-in, which waits until all the bookings have been read.
 data Ending { line: Int, moment: Moment, outcome: Outcome, row: Row }
 
@@ -189,9 +191,17 @@ fn Journal.lots(edit self) -> List<Lot> {
 
 // Returns the lots in the order in which they were booked, whatever the order of the rows.
 pub fn read_lots(text: Str) -> List<Lot> {
-  options = csv.RecordOptions { allow_missing: ["rooms", "group"], trim_cells: true }
+  options = csv.RecordOptions { allow_missing: optional_columns, trim_cells: true }
   var reader = csv.named_reader(text, ','), journal = Journal {}
   reader.rename_columns(name => name.trim().lower_ascii())
+
+  // Otherwise an export that failed and left an empty file would pass for a quiet season.
+  for name in csv.column_names<Row>() {
+    if not reader.names.has(name) and not optional_columns.has(name) {
+      fail BadInput { line: 1, message: "there's no column called {name}" }
+    }
+  }
+
   while reader.next() { journal.add(reader.decode<Row>(options), reader.line) }
   journal.lots()
 }

@@ -16,6 +16,8 @@ pub fn file_of(rows: Str) -> Text {
 
 pub fn lots_of(rows: Str) -> List<Lot> { events.read_lots(file_of(rows)) }
 
-pub fn day(date: Str) -> Day { (time.Date.parse(date) else panic("not a date")).day_number() }
+pub fn day(date: Str) -> Day {
+  (time.Date.parse(date) else panic("not a date")).day_number()
+}
 
 pub fn ledger_of(rows: Str) -> Ledger { matching.link_replacements(lots_of(rows), 72h) }
