@@ -46,6 +46,9 @@ pub fn Lot.is_held(self) -> Bool {
 
 pub fn Booking.nights(self) -> Int { @departure - @arrival }
 
+// Returns what this many of the booking's rooms cost, over all of its nights.
+pub fn Booking.value_of(self, rooms: Int) -> Money { @rate * (rooms * @nights()) }
+
 pub fn Booking.covers(self, night: Int) -> Bool {
   claim result == (@arrival <= night < @departure)
 

@@ -113,8 +113,18 @@ pub type Ledger {
 
 pub fn Ledger.new(take lots: List<Lot>) -> Ledger { Ledger { lots } }
 
-pub fn is_group_of(block: Booking, member: Booking) -> Bool {
+fn is_group_of(block: Booking, member: Booking) -> Bool {
   block.is_block and block.group is not none and block.group == member.group
+}
+
+pub type Kind = rebooked | split | duplicate | moved
+
+pub fn Ledger.kind(self, link: Link) -> Kind {
+  original = @lots[link.original].booking
+  replacement = @lots[link.replacement].booking
+  if is_group_of(original, replacement) and not replacement.is_block { return :split }
+  if replacement.booked.moment < original.booked.moment { return :duplicate }
+  if replacement.hotel == original.hotel { :rebooked } else { :moved }
 }
 
 // Links as many rooms as the two lots have free on all the nights that they share. That may be

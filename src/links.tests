@@ -47,3 +47,13 @@ test "the rooms that nothing replaced are lost" {
   ledger.link(0, 1)
   expect ledger.lost_rooms(0) == 2 and ledger.lost_rooms(1) == 0
 }
+
+test "a link to an older booking is a duplicate" {
+  var ledger = Ledger(lots_of("""
+    2027-01-01,book,A,ann,LIS,2027-03-01,2027-03-05,100
+    2027-01-02,book,B,ann,{each("LIS", "OPO")},2027-03-01,2027-03-05,100
+    2027-01-02,cancel,B
+    """))
+  ledger.link(1, 0)
+  expect ledger.kind(ledger.links[0]) == :duplicate
+}

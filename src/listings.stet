@@ -1,16 +1,21 @@
 // The reports that have a row for each night, stay or booking.
 import time
-import ./bookings { Day, Money }
+import ./bookings { Booking, Day, Lot, Money }
 import ./demand
-import ./links { Ledger }
+import ./links { Ledger, Link }
 import ./nights { Night }
 import ./sheet { Sheet }
+import ./stays { Stay }
 
 // Chooses which rows to list. It's applied after linking, so it never changes a row's figures.
 pub data Filter { hotel: Text? = none, night: Day? = none }
 
 fn Filter.keeps_night(self, night: Night) -> Bool {
   (@hotel is none or @hotel == night.hotel) and (@night is none or @night == night.day)
+}
+
+fn Filter.keeps_booking(self, booking: Booking) -> Bool {
+  (@hotel is none or @hotel == booking.hotel) and (@night.map(day => booking.covers(day)) else true)
 }
 
 fn date(day: Day) -> Text { "{time.Date.from_day_number(day)}" }
@@ -59,6 +64,102 @@ pub fn list_nights(ledger: Ledger, filter: Filter) -> Sheet {
       "{losses.revenue}",
       "{losses.repricing}",
     ])
+  }
+
+  sheet
+}
+
+// A stay is named after its first booking.
+fn first_booking(stay: Stay, ledger: Ledger) -> read Booking {
+  ledger.lots[stay.lots[0]].booking.value
+}
+
+pub fn list_stays(ledger: Ledger, all_stays: [Stay], filter: Filter) -> Sheet {
+  var sheet = Sheet {
+    headings: [
+      "stay", "guest", "hotel", "arrival", "departure", "result", "bookings", "held_nights",
+      "lost_nights", "lost_revenue", "repricing_loss",
+    ],
+    text_columns: 6,
+  }
+
+  lots = ledger.lots
+  var repricing = List.filled(lots.size, Money.units(0))
+  for want in demand.wants(ledger) { repricing[want.last_lot] += want.repricing_loss(lots) }
+  for stay in all_stays {
+    if not stay.lots.any(id => filter.keeps_booking(lots[id].booking)) { continue }
+    first = first_booking(stay, ledger)
+    final = stay.final_lots(ledger)
+    sheet.rows.push([
+      first.code,
+      first.guest,
+      stay.hotel(ledger),
+      date(final.map(lot => lot.booking.arrival).min() else panic("a stay has a final lot")),
+      date(final.map(lot => lot.booking.departure).max() else panic("a stay has a final lot")),
+      stay.result(lots).label,
+      "{stay.lots.chunks_by(id => lots[id].booking.code).size}",
+      "{final.sum(lot => if lot.is_held() { lot.rooms * lot.booking.nights() } else { 0 })}",
+      "{stay.lots.sum(id => ledger.lost_rooms(id) * lots[id].booking.nights())}",
+      "{stay.lots.sum(id => lots[id].booking.value_of(ledger.lost_rooms(id)))}",
+      "{stay.lots.sum(id => repricing[id])}",
+    ])
+  }
+
+  sheet
+}
+
+fn status(lot: Lot) -> Str {
+  match lot.outcome {
+    :open => "open"
+    :occupied => "occupied"
+    :canceled(_) => "canceled"
+    :no_show(_) => "no-show"
+  }
+}
+
+// A lot has a row for each of its links, and one for its rooms that are held or lost.
+pub fn list_bookings(ledger: Ledger, all_stays: [Stay], filter: Filter) -> Sheet {
+  var sheet = Sheet {
+    headings: [
+      "stay", "booking", "guest", "hotel", "arrival", "departure", "status", "verdict",
+      "replaced_by", "rooms", "rate",
+    ],
+    text_columns: 9,
+  }
+
+  links_from = ledger.links.group_by(link => link.original)
+  no_links = List<Link>()
+  for stay in all_stays {
+    for id in stay.lots {
+      lot = ledger.lots[id]
+      booking = lot.booking
+      if not filter.keeps_booking(booking) { continue }
+
+      var verdicts = List<(Text, Text, Int)>()
+      for link in (links_from.get(id) else no_links).sorted_by(link => link.replacement) {
+        code = ledger.lots[link.replacement].booking.code
+        verdicts.push((ledger.kind(link).name, code, link.rooms))
+      }
+
+      lost_rooms = ledger.lost_rooms(id)
+      if lost_rooms > 0 { verdicts.push(("lost", "", lost_rooms)) }
+      if lot.is_held() { verdicts.push(("held", "", lot.rooms)) }
+      for (verdict, replaced_by, rooms) in verdicts {
+        sheet.rows.push([
+          first_booking(stay, ledger).code,
+          booking.code,
+          booking.guest,
+          booking.hotel,
+          date(booking.arrival),
+          date(booking.departure),
+          status(lot),
+          verdict,
+          replaced_by,
+          "{rooms}",
+          "{booking.rate}",
+        ])
+      }
+    }
   }
 
   sheet

@@ -10,6 +10,7 @@ import ./links { Ledger }
 import ./listings
 import ./matching
 import ./sheet { Sheet }
+import ./stays
 
 const default_window = 72h
 
@@ -20,7 +21,9 @@ data Options {
 }
 
 type Command =
-  | nights(file: cli.FileOrDash, Listing)  // rooms added, removed, held and lost for each night
+  | stays(file: cli.FileOrDash, Listing)     // each intended stay, and how it ended
+  | bookings(file: cli.FileOrDash, Listing)  // each booking, and what replaced it
+  | nights(file: cli.FileOrDash, Listing)    // rooms added, removed, held and lost for each night
 
 data Listing {
   hotel: Text?,       // list only this hotel
@@ -49,6 +52,14 @@ fn load(file: cli.FileOrDash, window: Duration) -> Ledger {
 fn run(options: Options) -> Text {
   window = options.window else default_window
   match options.command {
+    :stays(file, listing) => {
+      ledger = load(file, window)
+      listing.format(listings.list_stays(ledger, stays.join(ledger, window), listing.filter()))
+    }
+    :bookings(file, listing) => {
+      ledger = load(file, window)
+      listing.format(listings.list_bookings(ledger, stays.join(ledger, window), listing.filter()))
+    }
     :nights(file, listing) =>
       listing.format(listings.list_nights(load(file, window), listing.filter()))
   }

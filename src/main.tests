@@ -28,6 +28,57 @@ test "nights" with scenarios {
   })
 }
 
+test "stays" with scenarios {
+  with_tool(() => {
+    expect run_command("stays spring.csv --csv") == prints("""
+      stay,guest,hotel,arrival,departure,result,bookings,held_nights,lost_nights,lost_revenue,repricing_loss
+      R100,g-choir,LIS,2027-03-01,2027-03-03,stayed,4,6,2,220.00,0.00
+      R101,g-ann,LIS,2027-03-01,2027-03-04,stayed,3,3,0,0.00,105.00
+      R102,g-bob,LIS,2027-03-02,2027-03-04,canceled,1,0,2,280.00,0.00
+      R105,g-cy,OPO,2027-03-01,2027-03-04,stayed,2,3,0,0.00,0.00
+      R106,g-dee,OPO,2027-03-01,2027-03-03,stayed,1,2,0,0.00,0.00
+      R107,g-dee,OPO,2027-03-01,2027-03-03,stayed,1,2,0,0.00,0.00
+      R110,g-eve,OPO,2027-03-02,2027-03-03,no-show,2,0,1,90.00,0.00
+      """)
+    expect run_command("stays spring.csv --csv --hotel OPO --night 2027-03-03") == prints("""
+      stay,guest,hotel,arrival,departure,result,bookings,held_nights,lost_nights,lost_revenue,repricing_loss
+      R105,g-cy,OPO,2027-03-01,2027-03-04,stayed,2,3,0,0.00,0.00
+      """)
+  })
+}
+
+test "bookings" with scenarios {
+  with_tool(() => {
+    expect run_command("bookings spring.csv --csv") == prints("""
+      stay,booking,guest,hotel,arrival,departure,status,verdict,replaced_by,rooms,rate
+      R100,R100,g-choir,LIS,2027-03-01,2027-03-03,canceled,split,R103,1,110.00
+      R100,R100,g-choir,LIS,2027-03-01,2027-03-03,canceled,split,R104,1,110.00
+      R100,R100,g-choir,LIS,2027-03-01,2027-03-03,canceled,split,R109,1,110.00
+      R100,R100,g-choir,LIS,2027-03-01,2027-03-03,canceled,lost,,1,110.00
+      R100,R103,g-mia,LIS,2027-03-01,2027-03-03,occupied,held,,1,110.00
+      R100,R104,g-ned,LIS,2027-03-01,2027-03-03,occupied,held,,1,110.00
+      R100,R109,g-oda,LIS,2027-03-01,2027-03-03,occupied,held,,1,110.00
+      R101,R101,g-ann,LIS,2027-03-01,2027-03-04,canceled,rebooked,R108,1,150.00
+      R101,R108,g-ann,LIS,2027-03-01,2027-03-04,canceled,rebooked,R111,1,130.00
+      R101,R111,g-ann,LIS,2027-03-01,2027-03-04,occupied,held,,1,115.00
+      R102,R102,g-bob,LIS,2027-03-02,2027-03-04,canceled,lost,,1,140.00
+      R105,R105,g-cy,OPO,2027-03-01,2027-03-02,occupied,held,,1,95.00
+      R105,R112,g-cy,OPO,2027-03-02,2027-03-04,occupied,held,,1,105.00
+      R106,R106,g-dee,OPO,2027-03-01,2027-03-03,occupied,held,,1,100.00
+      R107,R107,g-dee,OPO,2027-03-01,2027-03-03,occupied,held,,1,100.00
+      R110,R110,g-eve,LIS,2027-03-02,2027-03-03,canceled,moved,R113,1,135.00
+      R110,R113,g-eve,OPO,2027-03-02,2027-03-03,no-show,lost,,1,90.00
+      """)
+    expect run_command("bookings spring.csv --csv --hotel LIS --night 2027-03-03") == prints("""
+      stay,booking,guest,hotel,arrival,departure,status,verdict,replaced_by,rooms,rate
+      R101,R101,g-ann,LIS,2027-03-01,2027-03-04,canceled,rebooked,R108,1,150.00
+      R101,R108,g-ann,LIS,2027-03-01,2027-03-04,canceled,rebooked,R111,1,130.00
+      R101,R111,g-ann,LIS,2027-03-01,2027-03-04,occupied,held,,1,115.00
+      R102,R102,g-bob,LIS,2027-03-02,2027-03-04,canceled,lost,,1,140.00
+      """)
+  })
+}
+
 test "a shorter window finds fewer replacements" with scenarios {
   with_tool(() => {
     expect run_command("nights spring.csv --window 1m --hotel LIS --night 2027-03-03 --csv")

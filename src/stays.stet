@@ -25,6 +25,16 @@ pub fn Stay.result(self, lots: [Lot]) -> Result {
   if @lots.any(id => lots[id].outcome is :no_show(_)) { :no_show } else { :canceled }
 }
 
+// Returns the lots that say where and when the stay finally was: those that are held, or in a lost
+// stay those that nothing replaced. There's at least one, since links never go around in a circle.
+pub fn Stay.final_lots(self, ledger: Ledger) -> List<Lot> {
+  held = @lots.filter(id => ledger.lots[id].is_held())
+  ids = if held.is_empty() { @lots.filter(id => ledger.lost_rooms(id) > 0) } else { held }
+  ids.map(id => ledger.lots[id])
+}
+
+pub fn Stay.hotel(self, ledger: Ledger) -> Text { @final_lots(ledger)[0].booking.hotel }
+
 fn was_gone_before(gone: Lot, other: Lot, window: Duration) -> Bool {
   released = gone.released() else return false
   other.booking.booked.moment - released.moment > window
