@@ -4,6 +4,7 @@ import ./bookings { Booking, Day, Lot, Money }
 import ./demand
 import ./links { Ledger, Link }
 import ./nights { Night }
+import ./pace
 import ./sheet { Sheet }
 import ./stays { Stay }
 
@@ -64,6 +65,31 @@ pub fn list_nights(ledger: Ledger, filter: Filter) -> Sheet {
       "{losses.revenue}",
       "{losses.repricing}",
     ])
+  }
+
+  sheet
+}
+
+pub fn list_pace(ledger: Ledger, filter: Filter) -> Sheet {
+  var sheet = Sheet {
+    headings: ["hotel", "night", "date", "days_before", "added", "removed", "on_books", "wanted"],
+    text_columns: 3,
+  }
+
+  for curve in pace.curves(ledger) {
+    if not filter.keeps_night(curve.night) { continue }
+    for point in curve.points {
+      sheet.rows.push([
+        curve.night.hotel,
+        date(curve.night.day),
+        date(point.day),
+        "{curve.night.day - point.day}",
+        "{point.added}",
+        "{point.removed}",
+        "{point.on_books}",
+        "{point.wanted}",
+      ])
+    }
   }
 
   sheet

@@ -24,6 +24,7 @@ type Command =
   | stays(file: cli.FileOrDash, Listing)     // each intended stay, and how it ended
   | bookings(file: cli.FileOrDash, Listing)  // each booking, and what replaced it
   | nights(file: cli.FileOrDash, Listing)    // rooms added, removed, held and lost for each night
+  | pace(file: cli.FileOrDash, Listing)      // how the rooms for each night built up, day by day
 
 data Listing {
   hotel: Text?,       // list only this hotel
@@ -60,6 +61,7 @@ fn run(options: Options) -> Text {
       ledger = load(file, window)
       listing.format(listings.list_bookings(ledger, stays.join(ledger, window), listing.filter()))
     }
+    :pace(file, listing) => listing.format(listings.list_pace(load(file, window), listing.filter()))
     :nights(file, listing) =>
       listing.format(listings.list_nights(load(file, window), listing.filter()))
   }

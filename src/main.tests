@@ -79,6 +79,26 @@ test "bookings" with scenarios {
   })
 }
 
+test "pace" with scenarios {
+  with_tool(() => {
+    expect run_command("pace spring.csv --hotel LIS --night 2027-03-02") == prints("""
+      hotel  night       date        days_before  added  removed  on_books  wanted
+      LIS    2027-03-02  2026-12-01           91      4        0         4       4
+      LIS    2027-03-02  2026-12-20           72      1        0         5       5
+      LIS    2027-03-02  2027-01-04           57      1        0         6       6
+      LIS    2027-03-02  2027-01-10           51      1        0         7       6
+      LIS    2027-03-02  2027-01-11           50      1        0         8       6
+      LIS    2027-03-02  2027-01-20           41      1        1         8       6
+      LIS    2027-03-02  2027-01-25           36      1        0         9       6
+      LIS    2027-03-02  2027-02-01           29      0        4         5       5
+      LIS    2027-03-02  2027-02-05           25      1        0         6       6
+      LIS    2027-03-02  2027-02-10           20      0        1         5       5
+      LIS    2027-03-02  2027-02-12           18      1        1         5       5
+      LIS    2027-03-02  2027-02-24            6      0        1         4       4
+      """)
+  })
+}
+
 test "a shorter window finds fewer replacements" with scenarios {
   with_tool(() => {
     expect run_command("nights spring.csv --window 1m --hotel LIS --night 2027-03-03 --csv")
