@@ -24,7 +24,7 @@ pub data Booking {
   booked: Stamp,
 } where arrival < departure
 
-pub type Outcome = open | occupied | canceled(Stamp) | no_show(Stamp)
+pub type Outcome = open | occupied(Stamp) | canceled(Stamp) | no_show(Stamp)
 
 // The rooms of one booking that ended the same way at the same time. Most bookings are one lot,
 // but one that's canceled or checked in a few rooms at a time is several.
@@ -33,13 +33,13 @@ pub data Lot { booking: Frozen<Booking>, rooms: Rooms, outcome: Outcome }
 // Returns when the rooms were given up, or none if they're held to the end.
 pub fn Lot.released(self) -> Stamp? {
   match @outcome {
-    :open | :occupied => none
+    :open | :occupied(_) => none
     :canceled(stamp) | :no_show(stamp) => stamp
   }
 }
 
 pub fn Lot.is_held(self) -> Bool {
-  claim result == (@outcome is :open | :occupied)
+  claim result == (@outcome is :open | :occupied(_))
 
   @released() is none
 }

@@ -151,7 +151,7 @@ fn Journal.add(edit self, take row: Row, line: Int) {
     :book | :block => return @add_booking(new_booking(row, stamp, line), line)
     :cancel => :canceled(stamp)
     :no_show => :no_show(stamp)
-    :check_in => :occupied
+    :check_in => :occupied(stamp)
   }
 
   edit endings = @endings.get_or_insert(row.booking, [])

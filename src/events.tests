@@ -5,7 +5,7 @@ const two_rooms = "2027-01-05 10:00,book,A,ann,LIS,2027-03-01,2027-03-04,99.50,2
 fn outcomes(rows: Str) -> List<Text> {
   lots_of(rows).map(lot => match lot.outcome {
     :open => "{lot.booking.code} {lot.rooms} open"
-    :occupied => "{lot.booking.code} {lot.rooms} occupied"
+    :occupied(_) => "{lot.booking.code} {lot.rooms} occupied"
     :canceled(_) => "{lot.booking.code} {lot.rooms} canceled"
     :no_show(_) => "{lot.booking.code} {lot.rooms} no-show"
   })

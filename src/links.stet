@@ -158,7 +158,7 @@ pub fn Ledger.link(edit self, original: LotId, replacement: LotId) {
 pub fn Ledger.lost_rooms(self, id: LotId) -> Int {
   require id < @lots.size
   claim result >= 0
-  claim if @lots[id].outcome is :open | :occupied { result == 0 }
+  claim if @lots[id].outcome is :open | :occupied(_) { result == 0 }
 
   // A room that was replaced is never lost.
   claim every night: Int {

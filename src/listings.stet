@@ -137,7 +137,7 @@ pub fn list_stays(ledger: Ledger, all_stays: [Stay], filter: Filter) -> Sheet {
 fn status(lot: Lot) -> Str {
   match lot.outcome {
     :open => "open"
-    :occupied => "occupied"
+    :occupied(_) => "occupied"
     :canceled(_) => "canceled"
     :no_show(_) => "no-show"
   }

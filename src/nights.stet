@@ -20,7 +20,7 @@ spec fn removed_on(lot: Lot, night: Night) -> Int {
 }
 
 spec fn held_on(lot: Lot, night: Night) -> Int {
-  if lot.outcome is :open | :occupied { rooms_on(lot, night) } else { 0 }
+  if lot.outcome is :open | :occupied(_) { rooms_on(lot, night) } else { 0 }
 }
 
 pub type Tallies { pub readonly by_night: Map<Night, Tally> = Map() }

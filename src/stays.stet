@@ -20,7 +20,7 @@ pub fn Stay.result(self, lots: [Lot]) -> Result {
   // A stay is lost just when none of its rooms is held.
   claim result.is_lost == @lots.all(id => not lots[id].is_held())
 
-  if @lots.any(id => lots[id].outcome is :occupied) { return :stayed }
+  if @lots.any(id => lots[id].outcome is :occupied(_)) { return :stayed }
   if @lots.any(id => lots[id].outcome is :open) { return :expected }
   if @lots.any(id => lots[id].outcome is :no_show(_)) { :no_show } else { :canceled }
 }
