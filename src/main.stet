@@ -11,6 +11,7 @@ import ./listings
 import ./matching
 import ./sheet { Sheet }
 import ./stays
+import ./summary
 
 const default_window = 72h
 
@@ -21,10 +22,11 @@ data Options {
 }
 
 type Command =
-  | stays(file: cli.FileOrDash, Listing)     // each intended stay, and how it ended
+  | summary(file: cli.FileOrDash)  // true cancellations, lost revenue and the build-up of demand
+  | stays(file: cli.FileOrDash, Listing)  // each intended stay, and how it ended
   | bookings(file: cli.FileOrDash, Listing)  // each booking, and what replaced it
-  | nights(file: cli.FileOrDash, Listing)    // rooms added, removed, held and lost for each night
-  | pace(file: cli.FileOrDash, Listing)      // how the rooms for each night built up, day by day
+  | nights(file: cli.FileOrDash, Listing)  // rooms added, removed, held and lost for each night
+  | pace(file: cli.FileOrDash, Listing)  // how the rooms for each night built up, day by day
 
 data Listing {
   hotel: Text?,       // list only this hotel
@@ -53,6 +55,10 @@ fn load(file: cli.FileOrDash, window: Duration) -> Ledger {
 fn run(options: Options) -> Text {
   window = options.window else default_window
   match options.command {
+    :summary(file) => {
+      ledger = load(file, window)
+      summary.report(ledger, stays.join(ledger, window))
+    }
     :stays(file, listing) => {
       ledger = load(file, window)
       listing.format(listings.list_stays(ledger, stays.join(ledger, window), listing.filter()))

@@ -99,6 +99,54 @@ test "pace" with scenarios {
   })
 }
 
+test "summary" with scenarios {
+  with_tool(() => {
+    expect run_command("summary spring.csv") == prints("""
+      Hotel       Bookings  Canceled  Looks like  Stays  Truly canceled  True rate  No-shows
+      LIS                9         5       55.6%      3               1      33.3%         0
+      OPO                5         0        0.0%      4               0       0.0%         1
+      All hotels        14         5       35.7%      7               1      14.3%         1
+
+      What became of the bookings      Room nights     Value
+      Held to the end                           16  1,710.00
+      Rebooked at the same hotel                 6    840.00
+      Split into group members' rooms            6    660.00
+      Duplicates                                 0      0.00
+      Moved to another hotel                     1    135.00
+      Dropped when dates changed                 0      0.00
+      Lost from stays that went ahead            2    220.00
+      Lost to no-shows                           1     90.00
+      Lost to true cancellations                 2    280.00
+      All booked                                34  3,935.00
+
+      Repricing              Room nights  Revenue lost
+      Kept at a lower rate             3        105.00
+      Kept at a higher rate            0          0.00
+      Net                              3        105.00
+
+      Nights up to 2027-03-03  On the books  Really wanted  Share of final
+      180 days before                     0              0            0.0%
+      90 days before                      8              8           50.0%
+      60 days before                     11             11           68.8%
+      30 days before                     24             18          112.5%
+      14 days before                     15             15           93.8%
+      7 days before                      17             17          106.3%
+      1 day before                       17             17          106.3%
+      On the day                         17             17          106.3%
+      Finally held                       16             16          100.0%
+      """)
+  })
+}
+
+test "a summary with no bookings, or only future ones" with scenarios {
+  with_tool(() => {
+    expect run_command("summary -", input: header) == prints("There are no bookings.")
+    future = file_of("2027-01-01,book,A,ann,LIS,2027-03-01,2027-03-02,9")
+    expect run_command("summary -", input: future).stdout
+      .contains("No booked night had come by 2027-01-01")
+  })
+}
+
 test "a shorter window finds fewer replacements" with scenarios {
   with_tool(() => {
     expect run_command("nights spring.csv --window 1m --hotel LIS --night 2027-03-03 --csv")
@@ -134,11 +182,13 @@ test "each mistake has its message and exit code" with scenarios {
 
 // Changes one byte of a valid input, or truncates the input there.
 test "damaged input is refused or analyzed, and never crashes" (position: u16, new_byte: u8?) {
+  set_time_limit(120s)  // One wrong digit in a year makes a stay of centuries.
   var input = copy spring
   index = Int(position) % input.size
   if new_byte is some(byte) { input[index] = byte } else { input.truncate(index) }
   lots = events.read_lots(input.utf8_lossy()) catch _ { return }
-  _ = matching.link_replacements(lots, default_window)
+  ledger = matching.link_replacements(lots, default_window)
+  _ = summary.report(ledger, stays.join(ledger, default_window))
 }
 
 test "a reader that goes away ends the tool with 141" with scenarios {
