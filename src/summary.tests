@@ -1,0 +1,197 @@
+// Tests of the whole analysis on generated events. What they expect is worked out from how the
+// events were made, and not by any of the program's code.
+import random
+import ./listings
+import ./samples { day, ledger_of }
+import ./stays
+
+const start = "2027-01-01T00:00:00Z"
+
+fn at(after: Duration) -> Text {
+  time.format((time.parse(start) else panic("that's a time")) + after)
+}
+
+fn day_at(after: Duration) -> Int { day("2027-01-01") + after.seconds() / 86_400 }
+
+table Pause | length: Duration {
+  hours     | 2h
+  one_day   | 24h
+  weeks     | 240h
+}
+
+table Delay    | length: Duration {
+  minute       | 1m
+  hours        | 2h
+  whole_window | 72h
+}
+
+type Price = Int where 80 <= it <= 120
+
+data Rebooking { pause: Pause, delay: Delay, books_first: Bool, rate: Price }
+data Story { rate: Price, rebookings: List<Rebooking>, gives_up: Bool }
+
+test "guests who rebook any number of times are each one stay" (stories: List<Story>) {
+  var rows = "", lost = 0, lost_value = 0, repricing = 0, periods = List<(Int, Int?)>()
+  for guest, story in stories {
+    terms = "g{guest},LIS,2037-03-01,2037-03-03"
+    var now = 24h * guest, rate: Int = story.rate
+    rows.add("{at(now)},book,{guest}-0,{terms},{rate}\n")
+    for count, step in story.rebookings {
+      first = now + step.pause.length
+      now = first + step.delay.length
+      rate = step.rate
+      rows.add(
+        "{at(if step.books_first { first } else { now })},book,{guest}-{count + 1},{terms},{rate}\n"
+      )
+      rows.add("{at(if step.books_first { now } else { first })},cancel,{guest}-{count}\n")
+    }
+
+    if story.gives_up {
+      rows.add("{at(now + 24h)},cancel,{guest}-{story.rebookings.size}\n")
+      lost += 1
+      lost_value += 2 * rate
+    } else {
+      repricing += 2 * (story.rate - rate)
+    }
+
+    periods.push((day_at(24h * guest), if story.gives_up { day_at(now + 24h) } else { none }))
+  }
+
+  ledger = ledger_of(rows)
+  sums = totals.add_up(ledger, stays.join(ledger, 72h))
+  expect sums.chain.stays == stories.size and sums.chain.canceled_stays == lost
+  expect sums.of_fate(:canceled).value.units == 100 * lost_value
+  expect (sums.rates_fell.value + sums.rates_rose.value).units == 100 * repricing
+  for curve in pace.curves(ledger) {
+    for point in curve.points {
+      expect point.wanted == periods.count(
+        ((from, to)) => from <= point.day and (to is none or to is some(end) and point.day < end)
+      )
+    }
+  }
+}
+
+// The rest use few guests, dates and times, so that the bookings are tangled.
+type Who = ann | bob
+type Hotel = lis | opo
+type Role = alone | member | block
+type Few = Int where 1 <= it <= 3
+
+table When | after: Duration {
+  at_once  | 0s
+  minutes  | 10m
+  hours    | 5h
+  days     | 48h
+  week     | 168h
+}
+
+type Event = cancel | no_show | check_in
+
+data Ending { event: Event, when: When, rooms: Few }
+
+data Plan {
+  guest: Who,
+  hotel: Hotel,
+  role: Role,
+  arrival: Few,
+  nights: Few,
+  rate: Few,
+  booked: When,
+  ending: Ending,
+  other_ending: Ending?,
+  open_rooms: Few?,
+}
+
+fn Plan.endings(self) -> List<Ending> {
+  if @other_ending is some(other) { [@ending, other] } else { [@ending] }
+}
+
+fn Plan.rooms(self) -> Int {
+  @endings().sum(ending => ending.rooms) + (@open_rooms else 0)
+}
+
+fn rows_of(plans: [Plan]) -> List<Text> {
+  var rows = List<Text>()
+  for code, plan in plans {
+    event = if plan.role is :block { "block" } else { "book" }
+    group = if plan.role is :alone { "" } else { "G" }
+    dates = "2027-03-0{plan.arrival},2027-03-0{plan.arrival + plan.nights}"
+    terms = "{plan.guest},{plan.hotel},{dates},{plan.rate},{plan.rooms()},{group}"
+    rows.push("{at(plan.booked.after)},{event},{code},{terms}")
+    for ending in plan.endings() {
+      rows.push(
+        "{at(plan.booked.after + ending.when.after)},{ending.event},{code},,,,,,{ending.rooms}"
+      )
+    }
+  }
+
+  rows
+}
+
+// Returns the rooms on the books for a night, at the end of a day.
+fn on_books(plans: [Plan], hotel: Str, night: Int, today: Int) -> Int {
+  date = night - day("2027-03-01") + 1
+  plans.sum(plan => {
+    if plan.hotel.name != hotel or not plan.arrival <= date < plan.arrival + plan.nights {
+      return 0
+    }
+
+    if day_at(plan.booked.after) > today { return 0 }
+    plan.rooms() - plan.endings().sum(ending => {
+      is_gone =
+        ending.event is not :check_in and day_at(plan.booked.after + ending.when.after) <= today
+      if is_gone { ending.rooms } else { 0 }
+    })
+  })
+}
+
+test "every night's build-up ends at the rooms that were held" (plans: List<Plan>) {
+  for curve in pace.curves(ledger_of(rows_of(plans).join("\n"))) {
+    night = curve.night
+    for point in curve.points {
+      expect point.on_books == on_books(plans, night.hotel, night.day, point.day)
+      expect point.wanted >= 0
+    }
+
+    held = on_books(plans, night.hotel, night.day, night.day)
+    expect curve.points.sum(point => point.added - point.removed) == held
+    expect curve.points.last()?.wanted == held
+  }
+}
+
+test "every booked room night has one fate, and every lost stay lost something" (
+  plans: List<Plan>,
+) {
+  ledger = ledger_of(rows_of(plans).join("\n"))
+  all_stays = stays.join(ledger, 72h)
+  sums = totals.add_up(ledger, all_stays)
+  amounts = Fate.all.map(fate => sums.of_fate(fate))
+  expect amounts.all(amount => amount.room_nights >= 0)
+  expect amounts.sum(amount => amount.room_nights) == plans.sum(plan => plan.rooms() * plan.nights)
+  expect amounts.sum(amount => amount.value.units)
+    == plans.sum(plan => plan.rooms() * plan.nights * plan.rate * 100)
+  expect sums.chain.bookings == plans.size
+  for stay in all_stays {
+    expect not stay.result(ledger.lots).is_lost or stay.lots.any(id => ledger.lost_rooms(id) > 0)
+  }
+}
+
+fn every_report(rows: [Text]) -> List<Text> {
+  ledger = ledger_of(rows.join("\n"))
+  all_stays = stays.join(ledger, 72h)
+  everything = listings.Filter {}
+  [
+    report(ledger, all_stays),
+    listings.list_stays(ledger, all_stays, everything).as_csv(),
+    listings.list_bookings(ledger, all_stays, everything).as_csv(),
+    listings.list_nights(ledger, everything).as_csv(),
+    listings.list_pace(ledger, everything).as_csv(),
+  ]
+}
+
+test "the order of the rows changes no report" (plans: List<Plan>, seed: u64) {
+  var rows = rows_of(plans), rng = random.new(seed)
+  expected = every_report(rows)
+  rng.shuffle(edit rows)
+  expect every_report(rows) == expected
+}
