@@ -1,0 +1,48 @@
+#!/bin/sh
+# Runs each report on a large chain's events, whose answers are known from how they're made.
+set -eu
+
+# 100,000 guests book two nights at 100. Half of them rebook at 90, and a tenth, who are among
+# those, then cancel. A block of 2,000 rooms is picked up one room at a time.
+awk 'BEGIN {
+  print "time,event,booking,guest,hotel,arrival,departure,rate,rooms,group"
+  for (i = 0; i < 100000; i++) {
+    month = 3 + i % 9; day = 1 + i % 26
+    terms = sprintf("g%d,H%d,2027-%02d-%02d,2027-%02d-%02d", i, i % 7, month, day, month, day + 2)
+    print "2027-01-05 10:00,book,A" i "," terms ",100,,"
+    if (i % 2 == 0) {
+      print "2027-01-20 10:00,cancel,A" i ",,,,,,,"
+      print "2027-01-20 10:05,book,B" i "," terms ",90,,"
+    }
+    if (i % 10 == 0) print "2027-02-10 10:00,cancel,B" i ",,,,,,,"
+  }
+  print "2027-01-01,block,G,organizer,H0,2027-06-01,2027-06-05,80,2000,FAIR"
+  for (i = 0; i < 2000; i++) {
+    time = sprintf("2027-02-%02d 12:%02d", 1 + i % 28, i % 60)
+    print time ",cancel,G,,,,,,1,"
+    print time ",book,M" i ",m" i ",H0,2027-06-01,2027-06-05,80,1,FAIR"
+  }
+}' > events.csv
+
+expect_same() {
+  [ "$2" = "$3" ] || { echo "$1: expected $3, but got $2"; exit 1; }
+}
+
+"$PROGRAM" summary events.csv > summary
+expect_same summary "$(grep '^All hotels' summary | tr -s ' ')" \
+  'All hotels 152,001 60,001 39.5% 100,001 10,000 10.0% 0'
+expect_same repricing "$(grep '^Net' summary | tr -s ' ')" 'Net 80,000 800,000.00'
+
+"$PROGRAM" stays events.csv --csv > stays
+expect_same stays "$(grep -c ',canceled,' stays)" 10000
+
+"$PROGRAM" bookings events.csv --csv > bookings
+expect_same bookings "$(grep -c ',rebooked,' bookings) $(grep -c ',split,' bookings)" '50000 2000'
+
+"$PROGRAM" nights events.csv --csv > nights
+expect_same nights "$(awk -F, 'NR > 1 { net += $3 - $4; held += $5 } END { print net, held }' nights)" \
+  '188000 188000'
+
+"$PROGRAM" pace events.csv --csv > pace
+expect_same pace \
+  "$(awk -F, 'NR > 1 { last[$1 $2] = $8 } END { for (n in last) sum += last[n]; print sum }' pace)" 188000
