@@ -24,3 +24,44 @@ SPEC.md is a brief, so these were decided here. Each would change the numbers.
 5. A stranger's booking never hides a cancellation. Only the same guest, or a member of the group,
    can replace a booking.
 6. The order of the rows in the file never changes a report.
+
+## Other rules
+Linking
+- Of several possible replacements, the same hotel wins, then the closest dates, and then the
+  booking nearest in time to the cancellation. A block prefers members who hadn't already canceled.
+- One booking can replace several that are back to back, and the reverse, since each room is used
+  once on each night.
+- Two bookings that were made within an hour of each other, kept for over an hour and given up
+  within an hour of each other are two lost rooms, and not duplicates.
+- A lower rate only counts as a price drop if it was booked over an hour after the first booking.
+- A booking that already stands in for another can't also absorb a duplicate, which then counts as
+  lost.
+- Rooms that are still held are never merged. So a block and its members both count until the
+  block's rooms are canceled.
+- Only a block can be replaced by a block. Members never replace each other.
+
+Stays
+- A group is one stay. Its unclaimed rooms, and members who cancel after taking a room from the
+  block, are "lost from stays that went ahead".
+- Back-to-back bookings are paired room for room, and not if one was given up more than the window
+  before the other was made.
+- A stay is named after its first booking, and counts at the hotel where it ended up.
+- A lost stay is a no-show if any of its bookings was one, and then isn't a true cancellation.
+- A booking with no check-in, cancellation or no-show counts as held, even after its dates.
+
+Figures
+- "Looks like" is the share of bookings whose rooms were all canceled.
+- Lost rooms are valued at their last rate, and have no repricing loss.
+- Nights that a replacement leaves off are "dropped when dates changed", and aren't in the lost
+  rooms or lost revenue. Nights that it adds are new demand.
+- After a move, the first hotel's demand ends on the day that the other hotel was booked.
+- The build-up uses hindsight, and counts rooms at the end of each day. In the summary it leaves out
+  nights after the last event.
+
+Input
+- An event's day is its date as written. For ordering, a time with no offset is read as UTC, and a
+  date alone as midnight.
+- The first contradiction stops the run, with its line: a code that's booked twice, an event for a
+  booking that isn't in the file or isn't made yet, more rooms ended than were booked, or an ending
+  with another guest, hotel or dates.
+- A file whose total value or room nights don't fit in 64 bits is refused.
