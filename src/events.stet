@@ -89,6 +89,7 @@ fn divide(whole: Lot, endings: [Ending]) -> List<Lot> {
 
   var lots = List<Lot>(), open_rooms: Int = whole.rooms
   for Ending { line, moment, outcome, row } in endings {
+    // Each room is either in a lot already, or still open.
     invariant open_rooms >= 0 and lots.sum(lot => lot.rooms) + open_rooms == whole.rooms
 
     if moment < whole.booking.booked.moment {

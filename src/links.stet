@@ -39,14 +39,7 @@ fn Usage.peak(self, lot: LotId, arrival: Day, departure: Day) -> Int {
   }
 
   var most = 0
-  for night in arrival..departure {
-    invariant most >= 0
-    invariant every done: Int {
-      if arrival <= done < night { @on(lot, done) <= most }
-    }
-
-    most = max(most, @on(lot, night))
-  }
+  for night in arrival..departure { most = max(most, @on(lot, night)) }
 
   most
 }
@@ -58,14 +51,7 @@ fn Usage.add(edit self, lot: LotId, arrival: Day, departure: Day, rooms: Rooms) 
         + if id == lot and arrival <= night < departure { rooms } else { 0 }
   }
 
-  for night in arrival..departure {
-    invariant every id: Int, done: Int {
-      @on(id, done)
-        == (old self).on(id, done) + if id == lot and arrival <= done < night { rooms } else { 0 }
-    }
-
-    @rooms[(lot, night)] = @on(lot, night) + rooms
-  }
+  for night in arrival..departure { @rooms[(lot, night)] = @on(lot, night) + rooms }
 }
 
 pub type Ledger {
@@ -178,16 +164,9 @@ pub fn Ledger.lost_rooms(self, id: LotId) -> Int {
 
   prove every at in 0..@links.size {
     @links[at].rooms <= rooms_passed_on(@links, @links[at].original, @links[at].arrival)
-  } by {
-    each_link_counts(@links, at)
   }
 
   lot = @lots[id]
   if lot.is_held() { return 0 }
   lot.rooms - @passed_on.peak(id, lot.booking.arrival, lot.booking.departure)
-}
-
-proof fn each_link_counts(links: [Link], at: Int) {
-  require 0 <= at < links.size, links[at].arrival < links[at].departure
-  claim links[at].rooms <= rooms_passed_on(links, links[at].original, links[at].arrival)
 }

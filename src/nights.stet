@@ -65,19 +65,7 @@ pub fn count(lots: [Lot]) -> Tallies {
   }
 
   var tallies = Tallies {}
-  for at, lot in lots {
-    invariant every night: Night {
-      tallies.on(night).added - tallies.on(night).removed == tallies.on(night).held
-    }
-
-    invariant every night: Night {
-      tallies.on(night).added == lots[..at].sum(done => rooms_on(done, night))
-        and tallies.on(night).removed == lots[..at].sum(done => removed_on(done, night))
-        and tallies.on(night).held == lots[..at].sum(done => held_on(done, night))
-    }
-
-    tallies.add(lot)
-  }
+  for lot in lots { tallies.add(lot) }
 
   tallies
 }

@@ -112,7 +112,6 @@ pub fn join(ledger: Ledger, window: Duration) -> List<Stay> {
 
   numbers = stay_numbers(ledger, window)
   ids = List.filled_by(numbers.size, id => LotId(id))
-  prove every id in 0..numbers.size { ids[id] == id and ids.has(id) }
 
   groups = ids.group_by(id => numbers[id])
   prove every number, lots in groups {
