@@ -157,6 +157,159 @@ test "a shorter window finds fewer replacements" with scenarios {
   })
 }
 
+const march = "LIS,2027-03-01,2027-03-04"
+
+test "the older booking is canceled two minutes after the cheaper one" with scenarios {
+  with_tool(() => {
+    input = file_of("""
+      2027-01-01 09:00,book,A,ann,{march},120
+      2027-01-10 09:00,book,B,ann,{march},100
+      2027-01-25 09:00,book,C,ann,{march},90
+      2027-02-25 10:00,cancel,B
+      2027-02-25 10:02,cancel,A
+      2027-03-01 15:00,check_in,C
+      """)
+    expect run_command("stays - --csv", input: input) == prints("""
+      stay,guest,hotel,arrival,departure,result,bookings,held_nights,lost_nights,lost_revenue,repricing_loss
+      A,ann,LIS,2027-03-01,2027-03-04,stayed,3,3,0,0.00,90.00
+      """)
+  })
+}
+
+test "each booking is shown as replaced by the next one down" with scenarios {
+  with_tool(() => {
+    input = file_of("""
+      2027-01-01 09:00,book,A,ann,{march},120
+      2027-01-10 09:00,book,B,ann,{march},100
+      2027-01-25 09:00,book,C,ann,{march},90
+      2027-02-05 09:00,book,D,ann,{march},85
+      2027-02-25 10:00,cancel,C
+      2027-02-25 10:02,cancel,A
+      2027-02-25 10:04,cancel,B
+      2027-03-01 15:00,check_in,D
+      """)
+    expect run_command("bookings - --csv", input: input) == prints("""
+      stay,booking,guest,hotel,arrival,departure,status,verdict,replaced_by,rooms,rate
+      A,A,ann,LIS,2027-03-01,2027-03-04,canceled,rebooked,B,1,120.00
+      A,B,ann,LIS,2027-03-01,2027-03-04,canceled,rebooked,C,1,100.00
+      A,C,ann,LIS,2027-03-01,2027-03-04,canceled,rebooked,D,1,90.00
+      A,D,ann,LIS,2027-03-01,2027-03-04,occupied,held,,1,85.00
+      """)
+  })
+}
+
+test "a room that follows the price down is wanted once" with scenarios {
+  with_tool(() => {
+    input = file_of("""
+      2027-01-01 09:00,book,A,ann,{march},120
+      2027-01-10 09:00,book,B,ann,{march},100
+      2027-01-25 09:00,book,C,ann,{march},90
+      2027-01-25 09:05,cancel,B
+      2027-02-25 10:00,cancel,A
+      2027-03-01 15:00,check_in,C
+      """)
+    expect run_command("pace - --night 2027-03-01 --csv", input: input) == prints("""
+      hotel,night,date,days_before,added,removed,on_books,wanted
+      LIS,2027-03-01,2027-01-01,59,1,0,1,1
+      LIS,2027-03-01,2027-01-10,50,1,0,2,1
+      LIS,2027-03-01,2027-01-25,35,1,1,2,1
+      LIS,2027-03-01,2027-02-25,4,0,1,1,1
+      """)
+  })
+}
+
+test "the first booking is missed, long after the next was replaced" with scenarios {
+  with_tool(() => {
+    input = file_of("""
+      2027-01-01 09:00,book,A,ann,{march},120
+      2027-01-10 09:00,book,B,ann,{march},100
+      2027-01-25 09:00,book,C,ann,{march},90
+      2027-01-25 09:05,cancel,B
+      2027-03-01 15:00,check_in,C
+      2027-03-02 06:00,no_show,A
+      """)
+    expect run_command("nights - --csv", input: input) == prints("""
+      hotel,night,added,removed,held,lost,lost_revenue,repricing_loss
+      LIS,2027-03-01,3,2,1,0,0.00,30.00
+      LIS,2027-03-02,3,2,1,0,0.00,30.00
+      LIS,2027-03-03,3,2,1,0,0.00,30.00
+      """)
+  })
+}
+
+test "a trip that's called off within an hour is one cancellation" with scenarios {
+  with_tool(() => {
+    input = file_of("""
+      2027-01-01 09:00,book,A,ann,{march},120
+      2027-01-10 09:00,book,B,ann,{march},100
+      2027-02-25 10:00,cancel,B
+      2027-02-25 11:00,cancel,A
+      2027-01-02 09:00,book,X,bob,{march},120
+      2027-01-11 09:00,book,Y,bob,{march},100
+      2027-02-25 10:00,cancel,Y
+      2027-02-25 11:01,cancel,X
+      """)
+    expect run_command("stays - --csv", input: input) == prints("""
+      stay,guest,hotel,arrival,departure,result,bookings,held_nights,lost_nights,lost_revenue,repricing_loss
+      A,ann,LIS,2027-03-01,2027-03-04,canceled,2,0,3,300.00,0.00
+      X,bob,LIS,2027-03-01,2027-03-04,canceled,1,0,3,360.00,0.00
+      Y,bob,LIS,2027-03-01,2027-03-04,canceled,1,0,3,300.00,0.00
+      """)
+  })
+}
+
+test "a trip that's called off is lost at its last rate" with scenarios {
+  with_tool(() => {
+    input = file_of("""
+      2027-01-01 09:00,book,A,ann,{march},120
+      2027-01-10 09:00,book,B,ann,{march},100
+      2027-01-25 09:00,book,C,ann,{march},90
+      2027-01-25 09:05,cancel,B
+      2027-02-25 10:00,cancel,C
+      2027-02-25 10:02,cancel,A
+      """)
+    expect run_command("stays - --csv", input: input) == prints("""
+      stay,guest,hotel,arrival,departure,result,bookings,held_nights,lost_nights,lost_revenue,repricing_loss
+      A,ann,LIS,2027-03-01,2027-03-04,canceled,3,0,3,270.00,0.00
+      """)
+  })
+}
+
+test "a price drop replaces the first booking room for room" with scenarios {
+  with_tool(() => {
+    input = file_of("""
+      2027-01-01 09:00,book,A,ann,{march},120,2
+      2027-01-10 09:00,book,B,ann,{march},100
+      2027-01-25 09:00,book,C,ann,{march},90
+      2027-01-25 09:05,cancel,B
+      2027-02-25 10:00,cancel,A
+      2027-03-01 15:00,check_in,C
+      """)
+    expect run_command("stays - --csv", input: input) == prints("""
+      stay,guest,hotel,arrival,departure,result,bookings,held_nights,lost_nights,lost_revenue,repricing_loss
+      A,ann,LIS,2027-03-01,2027-03-04,stayed,3,3,3,360.00,90.00
+      """)
+  })
+}
+
+test "a first booking that's kept stays apart from the cheaper ones" with scenarios {
+  with_tool(() => {
+    input = file_of("""
+      2027-01-01 09:00,book,A,ann,{march},120
+      2027-01-10 09:00,book,B,ann,{march},100
+      2027-01-25 09:00,book,C,ann,{march},90
+      2027-01-25 09:05,cancel,B
+      2027-03-01 15:00,check_in,A
+      2027-03-01 15:00,check_in,C
+      """)
+    expect run_command("stays - --csv", input: input) == prints("""
+      stay,guest,hotel,arrival,departure,result,bookings,held_nights,lost_nights,lost_revenue,repricing_loss
+      A,ann,LIS,2027-03-01,2027-03-04,stayed,1,3,0,0.00,0.00
+      B,ann,LIS,2027-03-01,2027-03-04,stayed,2,3,0,0.00,30.00
+      """)
+  })
+}
+
 test "a code can't run as a spreadsheet's formula, or control the terminal" with scenarios {
   with_tool(() => {
     input = file_of("2027-01-01,book,A,ann,=H\u{1b}[2J,2027-03-01,2027-03-02,9")
