@@ -71,11 +71,118 @@ test "guests who rebook any number of times are each one stay" (stories: List<St
   }
 }
 
+type Few = Int where 1 <= it <= 3
+type Minute = Int where 0 <= it <= 60
+type Cut = Int where 1 <= it <= 5
+
+// What a guest does with a booking once she has made a cheaper one.
+type Parting = at_once | next_day | weeks_later | at_deadline(Minute) | missed
+
+// She makes a booking, pauses, and makes the next for a lower rate.
+data Drop { pause: Pause, cut: Cut, parting: Parting }
+
+type Drops = List<Drop> where 1 <= it.size <= 12
+type Finish = stays(more_rooms: Few?) | rebooks_higher(Delay) | calls_off(Minute)
+
+const deadline = 24h * 200
+const trip = "ann,LIS,2027-09-01,2027-09-03"
+
+test "a guest who follows the price down is one stay, whenever she gives up each booking" (
+  drops: Drops,
+  rooms: Few,
+  finish: Finish,
+) {
+  var rows = "", now = 0s, rate = 200
+  for code, drop in drops {
+    rows.add("{at(now)},book,{code},{trip},{rate},{rooms}\n")
+    now += drop.pause.length
+    rate -= drop.cut
+    rows.add(match drop.parting {
+      :at_once => "{at(now + 5m)},cancel,{code}\n"
+      :next_day => "{at(now + 24h)},cancel,{code}\n"
+      :weeks_later => "{at(now + 500h)},cancel,{code}\n"
+      :at_deadline(minute) => "{at(deadline + 1m * minute)},cancel,{code}\n"
+      :missed if finish is :calls_off(_) => "{at(deadline)},cancel,{code}\n"
+      :missed => "2027-09-02,no_show,{code}\n"
+    })
+  }
+
+  last = drops.size
+  more_rooms = if finish is :stays(some(more)) { more } else { 0 }
+  rows.add("{at(now)},book,{last},{trip},{rate},{rooms + more_rooms}\n")
+  match finish {
+    :stays(_) => rows.add("2027-09-01,check_in,{last}\n")
+    :calls_off(minute) => rows.add("{at(deadline + 1m * minute)},cancel,{last}\n")
+    :rebooks_higher(delay) => {
+      rate = 210
+      rows.add("{at(now + 600h)},cancel,{last}\n")
+      rows.add("{at(now + 600h + delay.length)},book,{last + 1},{trip},{rate},{rooms}\n")
+    }
+  }
+
+  ledger = ledger_of(rows)
+  sums = totals.add_up(ledger, stays.join(ledger, 72h))
+  is_lost = finish is :calls_off(_)
+  expect sums.chain.stays == 1
+  expect sums.of_fate(:fewer_rooms).room_nights == 0
+  expect sums.of_fate(:canceled).value.units == if is_lost { 200 * rooms * rate } else { 0 }
+  expect (sums.rates_fell.value + sums.rates_rose.value).units
+    == if is_lost { 0 } else { 200 * rooms * (200 - rate) }
+  expect ledger.links.all(link => link.replacement == link.original + 1)
+  for curve in pace.curves(ledger) {
+    before_last = curve.points.filter(point => point.day < day_at(now))
+    expect before_last.all(point => point.wanted == rooms)
+  }
+}
+
+data Step { pause: Pause, cut: Cut, rooms: Few, canceled: Minute }
+
+type Steps = List<Step> where 2 <= it.size <= 6
+
+// When another of her bookings is made, counting from the hour in which she cancels.
+table Near      | after: Duration {
+  weeks_before  | -500h
+  window_before | -72h
+  same_hour     | 0s
+  window_after  | 72h
+}
+
+data Other { near: Near, minute: Minute, rate: Price, rooms: Few, is_canceled: Bool }
+
+test "the order of an hour's cancellations changes no stay, loss or repricing" (
+  steps: Steps,
+  others: List<Other>,
+  seed: u64,
+) {
+  var booked = "", now = deadline - 1m, rate = 90
+  for code, step in reverse steps {
+    now -= step.pause.length
+    rate += step.cut
+    booked.add("{at(now)},book,{code},{trip},{rate},{step.rooms}\n")
+  }
+
+  for code, other in others {
+    made = at(deadline + other.near.after + 1m * other.minute)
+    booked.add("{made},book,other-{code},{trip},{other.rate},{other.rooms}\n")
+    if other.is_canceled { booked.add("{at(deadline + 500h)},cancel,other-{code}\n") }
+  }
+
+  var minutes = steps.map(step => step.canceled), rng = random.new(seed)
+  rng.shuffle(edit minutes)
+  reports = [minutes, minutes.sorted()].map(order => {
+    var rows = copy booked
+    for code, minute in order { rows.add("{at(deadline + 1m * minute)},cancel,{code}\n") }
+    ledger = ledger_of(rows)
+    listings.list_stays(ledger, stays.join(ledger, 72h), listings.Filter {}).as_csv()
+  })
+
+  expect reports[0] == reports[1]
+}
+
 // The rest use few guests, dates and times, so that the bookings are tangled.
 type Who = ann | bob
 type Hotel = lis | opo
 type Role = alone | member | block
-type Few = Int where 1 <= it <= 3
 
 table When | after: Duration {
   at_once  | 0s
