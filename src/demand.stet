@@ -1,4 +1,5 @@
 // Follows each wanted room, night by night, through the bookings that held it.
+import graph
 import ./bookings { Booking, Day, Lot, Money, Rate, Rooms, Stamp }
 import ./links { Ledger, Link, LotId }
 
@@ -57,16 +58,13 @@ fn Strand.ended(self, last_lot: LotId, night: Day, end: Stamp?) -> Want {
 }
 
 // Returns the lots in an order in which each comes after all those that it replaced.
-fn flow_order(lots: [Lot]) -> List<LotId> {
-  List
-    .filled_by(lots.size, id => LotId(id))
-    .sorted_by(
-      id => (
-        not lots[id].booking.is_block,
-        lots[id].is_held(),
-        lots[id].released()?.moment.micros() else 0,
-      )
-    )
+fn flow_order(ledger: Ledger) -> List<LotId> {
+  edges = ledger.links.map(link => (Int(link.replacement), Int(link.original)))
+  replaced = graph.Graph.from_edges(ledger.lots.size, edges) else panic("links join lots")
+  labels = replaced.strongly_connected_components().labels
+  var ids = List.filled_by(labels.size, id => LotId(id))
+  ids.sort_by_int(id => labels[id])
+  ids
 }
 
 pub fn wants(ledger: Ledger) -> List<Want> {
@@ -74,7 +72,7 @@ pub fn wants(ledger: Ledger) -> List<Want> {
   links_from = ledger.links.group_by(link => link.original)
   no_links = List<Link>()
   var inherited = Map<(LotId, Day), List<Strand>>(), found = List<Want>()
-  for id in flow_order(lots) {
+  for id in flow_order(ledger) {
     lot = lots[id]
     for night in lot.booking.arrival..lot.booking.departure {
       var strands = strands_of(lot, inherited.swap_remove((id, night)) else [])

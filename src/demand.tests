@@ -1,11 +1,10 @@
 import time
-import ./samples { ledger_of }
+import ./samples { ledger_of, lots_of }
 
 fn month_day(day: Day) -> Text { "{time.Date.from_day_number(day)}"[5..] }
 
 // Describes each want, as in "B 03-01 x1 01-01..end 20.00", which ends with the loss to repricing.
-fn wants_in(rows: Str) -> List<Text> {
-  ledger = ledger_of(rows)
+fn describe_wants(ledger: Ledger) -> List<Text> {
   wants(ledger)
     .map(want => {
       code = ledger.lots[want.last_lot].booking.code
@@ -14,6 +13,8 @@ fn wants_in(rows: Str) -> List<Text> {
     })
     .sorted()
 }
+
+fn wants_in(rows: Str) -> List<Text> { describe_wants(ledger_of(rows)) }
 
 const one_night = "LIS,2027-03-01,2027-03-02"
 const canceled_a = "2027-01-01,book,A,ann,{one_night},100\n2027-02-01,cancel,A"
@@ -37,6 +38,18 @@ test "nights that a rebooking drops or adds aren't repriced" {
     2027-02-01,book,B,ann,LIS,2027-03-02,2027-03-04,80
     """)
     == ["A 03-01 x1 01-01..02-01 0.00", "B 03-02 x1 01-01..end 20.00", "B 03-03 x1 02-01..end 0.00"]
+}
+
+test "a room is followed through a booking that was given up before the one it replaced" {
+  var ledger = Ledger(lots_of("""
+    {canceled_a}
+    2027-01-10,book,B,ann,{one_night},90
+    2027-01-20,cancel,B
+    2027-01-20,book,C,ann,{one_night},80
+    """))
+  ledger.link(0, 1)
+  ledger.link(1, 2)
+  expect describe_wants(ledger) == ["C 03-01 x1 01-01..end 20.00"]
 }
 
 test "a duplicate changes nothing" {
