@@ -1,6 +1,9 @@
 // Decides which bookings replaced which.
-import ./bookings { Booking, Lot }
+import graph
+import ./bookings { Booking, Lot, Stamp }
 import ./links { Ledger, LotId }
+
+part price_drops
 
 // Things that a guest does this close together are taken as one decision.
 const one_sitting = 1h
@@ -35,35 +38,45 @@ fn came_and_went_together(a: Lot, b: Lot) -> Bool {
 }
 
 // A guest who finds a better price often keeps the old booking until its deadline, or forgets it.
-fn is_price_drop(original: Booking, candidate: Booking) -> Bool {
-  candidate.hotel == original.hotel
-    and candidate.rate < original.rate
-    and candidate.booked.moment - original.booked.moment > one_sitting
+fn is_price_drop(original: Lot, candidate: Booking) -> Bool {
+  released = original.released() else return false
+  candidate.hotel == original.booking.hotel
+    and candidate.rate < original.booking.rate
+    and candidate.booked.moment - original.booking.booked.moment > one_sitting
+    and candidate.booked.moment < released.moment
+}
+
+// Only a block goes on as a block.
+fn may_stand_in_for(candidate: Booking, original: Booking) -> Bool {
+  candidate.code != original.code and (original.is_block or not candidate.is_block)
 }
 
 // Says whether a lot may go on as another of the same guest's, leaving aside when that was booked.
-// Only a block goes on as a block. With `outlasts`, that keeps links from going around in a circle.
 fn may_go_on_as(lots: [Lot], original_id: LotId, candidate_id: LotId) -> Bool {
   original = lots[original_id]
   candidate = lots[candidate_id]
   outlasts(lots, candidate_id, original_id)
-    and candidate.booking.code != original.booking.code
-    and (original.booking.is_block or not candidate.booking.is_block)
+    and may_stand_in_for(candidate.booking, original.booking)
     and not came_and_went_together(original, candidate)
 }
 
-fn is_rebooking(original: Lot, candidate: Booking, window: Duration) -> Bool {
-  released = original.released() else return false
-  booked = candidate.booked.moment
-  time_between(booked, released.moment) <= window
-    or (booked < released.moment and is_price_drop(original.booking, candidate))
+// When a lot was given up. That's one moment, unless it went in a sitting with others.
+data Release { first: Moment, last: Moment }
+
+fn is_rebooking(original: Lot, release: Release, candidate: Booking, window: Duration) -> Bool {
+  release.first - window <= candidate.booked.moment <= release.last + window
+    or is_price_drop(original, candidate)
 }
 
 // A booking that's soon given up, by a guest who already had a room, was only a duplicate.
-fn is_brief_duplicate(original: Lot, candidate: Booking, window: Duration) -> Bool {
-  released = original.released() else return false
+fn is_brief_duplicate(
+  original: Lot,
+  release: Release,
+  candidate: Booking,
+  window: Duration,
+) -> Bool {
   booked = original.booking.booked.moment
-  candidate.booked.moment < booked and released.moment - booked <= window
+  candidate.booked.moment < booked and release.first - booked <= window
 }
 
 // Some lots in order of arrival, so that those that overlap a booking are quick to find.
@@ -84,6 +97,7 @@ type Finder {
   window: Duration,
   by_guest: Map<Text, Calendar> = Map(),
   members_by_group: Map<Text, Calendar> = Map(),
+  sittings: Map<LotId, Release> = Map(),
 }
 
 fn Finder.new(lots: [Lot], window: Duration) -> Finder {
@@ -112,17 +126,26 @@ fn Finder.guests_other_lots(self, lots: [Lot], original: LotId) -> List<LotId> {
   @by_guest[booking.guest].overlapping(lots, booking).filter(id => may_go_on_as(lots, original, id))
 }
 
+fn released_at(lot: Lot) -> Moment { (lot.released() else panic("the lot was released")).moment }
+
+fn Finder.release(self, lots: [Lot], id: LotId) -> Release {
+  moment = released_at(lots[id])
+  @sittings.get(id) else Release { first: moment, last: moment }
+}
+
 // Returns the lots that could have replaced this one.
 fn Finder.candidates(self, lots: [Lot], original: LotId) -> List<LotId> {
+  release = @release(lots, original)
   var found = @guests_other_lots(lots, original)
-  found.retain(id => is_rebooking(lots[original], lots[id].booking, @window))
+  found.retain(id => is_rebooking(lots[original], release, lots[id].booking, @window))
   found + @members(lots, lots[original].booking)
 }
 
 // Returns the lots that this one could have been a duplicate of.
 fn Finder.duplicated(self, lots: [Lot], original: LotId) -> List<LotId> {
+  release = @release(lots, original)
   @guests_other_lots(lots, original)
-    .filter(id => is_brief_duplicate(lots[original], lots[id].booking, @window))
+    .filter(id => is_brief_duplicate(lots[original], release, lots[id].booking, @window))
 }
 
 // Sorts the likeliest replacement first.
@@ -180,10 +203,12 @@ fn link_likeliest(edit ledger: Ledger, lots: [Lot], original: LotId, candidates:
 
 // Links each released lot to its replacements. `window` is how long before or after a cancellation
 // its replacement may be booked.
-pub fn link_replacements(lots: [Lot], window: Duration) -> Ledger {
-  finder = Finder(lots, window)
+pub fn link_replacements(take booked: List<Lot>, window: Duration) -> Ledger {
+  var finder = Finder(booked, window)
+  finder.sittings = find_sittings(booked, finder)
+  lots = released_by_sitting(booked, finder.sittings)
   order = choosing_order(lots, finder)
-  var ledger = Ledger(copy lots)
+  var ledger = Ledger(booked)
   for id in order {
     link_likeliest(edit ledger, lots, id, finder.candidates(lots, id))
   }

@@ -123,6 +123,43 @@ test "two rooms that are rebooked each get their own replacement" {
     == "A>C B>C"
 }
 
+const fell_to_90 = "{booked_a}\n2027-01-10,book,B,ann,{march},90"
+
+test "a price drop that's canceled up to an hour before the first booking replaces it" {
+  canceled = "{fell_to_90}\n2027-02-25 10:00,cancel,B"
+  expect links_in("{canceled}\n2027-02-25 11:00,cancel,A") == "A>B"
+  expect links_in("{canceled}\n2027-02-25 11:01,cancel,A") == ""
+
+  // A third booking that's canceled in between doesn't stretch the hour.
+  expect links_in("""
+    {canceled}
+    2027-02-25 11:01,cancel,A
+    2026-12-01,book,Z,ann,{march},120
+    2027-02-25 10:30,cancel,Z
+    """)
+    == "Z>A"
+}
+
+test "a fresh price drop that's canceled with the first booking isn't its duplicate" {
+  expect links_in("""
+    {fell_to_90}
+    2027-01-11 10:00,cancel,B
+    2027-01-11 10:02,cancel,A
+    """)
+    == "A>B"
+}
+
+test "the window counts from any of an hour's cancellations" {
+  (first, second) = each(("A", "B"), ("B", "A"))
+  expect links_in("""
+    {fell_to_90}
+    2027-02-20 10:00,cancel,{first}
+    2027-02-20 10:30,cancel,{second}
+    {each("2027-02-17 10:00", "2027-02-23 10:30")},book,C,ann,{march},130
+    """)
+    == "A>B B>C"
+}
+
 const block_of_three = "2027-01-01,block,G,choir,{march},90,3,CHOIR"
 
 fn member(date: Str, code: Str) -> Text { "{date},book,{code},guest-{code},{march},90,1,CHOIR" }
