@@ -57,7 +57,8 @@ fn Strand.ended(self, last_lot: LotId, night: Day, end: Stamp?) -> Want {
   Want { last_lot, night, rooms: @rooms, first_rate: @origin.rate, since, until }
 }
 
-// Returns the lots in an order in which each comes after all those that it replaced.
+// Returns the lots in an order in which each comes after all those that it replaced. Where a lot's
+// spare rooms are duplicates of a booking that it replaced, those go in order of booking.
 fn flow_order(ledger: Ledger) -> List<LotId> {
   edges = ledger.links.map(link => (Int(link.replacement), Int(link.original)))
   replaced = graph.Graph.from_edges(ledger.lots.size, edges) else panic("links join lots")
@@ -72,8 +73,10 @@ pub fn wants(ledger: Ledger) -> List<Want> {
   links_from = ledger.links.group_by(link => link.original)
   no_links = List<Link>()
   var inherited = Map<(LotId, Day), List<Strand>>(), found = List<Want>()
+  var is_done = List.filled(lots.size, false)
   for id in flow_order(ledger) {
     lot = lots[id]
+    is_done[id] = true
     for night in lot.booking.arrival..lot.booking.departure {
       var strands = strands_of(lot, inherited.swap_remove((id, night)) else [])
       for link in links_from.get(id) else no_links {
@@ -81,6 +84,8 @@ pub fn wants(ledger: Ledger) -> List<Want> {
         passed = take_rooms(edit strands, link.rooms)
         replacement = lots[link.replacement].booking
         if replacement.hotel == lot.booking.hotel {
+          // These are duplicates of a room whose demand has been counted already.
+          if is_done[link.replacement] { continue }
           inherited.get_or_insert((link.replacement, night), []).append(passed)
         } else {
           // The other hotel's demand begins with its own booking, so this one's ends there.
@@ -92,6 +97,5 @@ pub fn wants(ledger: Ledger) -> List<Want> {
     }
   }
 
-  if not inherited.is_empty() { panic("each lot comes after those that it replaced") }
   found
 }

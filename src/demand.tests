@@ -43,12 +43,14 @@ test "nights that a rebooking drops or adds aren't repriced" {
 test "a room is followed through a booking that was given up before the one it replaced" {
   var ledger = Ledger(lots_of("""
     {canceled_a}
-    2027-01-10,book,B,ann,{one_night},90
+    2027-01-10,book,B,ann,{one_night},90,2
     2027-01-20,cancel,B
     2027-01-20,book,C,ann,{one_night},80
     """))
   ledger.link(0, 1)
   ledger.link(1, 2)
+  expect describe_wants(ledger) == ["B 03-01 x1 01-10..01-20 0.00", "C 03-01 x1 01-01..end 20.00"]
+  ledger.link(1, 0)
   expect describe_wants(ledger) == ["C 03-01 x1 01-01..end 20.00"]
 }
 

@@ -1,5 +1,6 @@
 // The links from rooms that were given up to the rooms that replaced them. The matching module
 // proposes each link, and this one keeps the rules that no link may break.
+import graph
 import ./bookings { Booking, Day, Lot, Rooms }
 
 // A position in `Ledger.lots`.
@@ -59,6 +60,7 @@ pub type Ledger {
   pub readonly links: List<Link> = [],
   passed_on: Usage = Usage {},
   taken_over: Usage = Usage {},
+  replaced_by: Map<LotId, List<LotId>> = Map(),
 }
   claim every link in @links { link.original < @lots.size and link.replacement < @lots.size }
 
@@ -113,6 +115,21 @@ pub fn Ledger.kind(self, link: Link) -> Kind {
   if replacement.hotel == original.hotel { :rebooked } else { :moved }
 }
 
+pub fn Ledger.replacements(self, id: LotId) -> List<LotId> { @replaced_by.get(id) else [] }
+
+// Returns how many of a lot's rooms may go on as another's without going around in a circle. If the
+// other leads back to this one, that's only the rooms that stand in for nothing.
+fn Ledger.rooms_outside_circle(self, original: LotId, replacement: LotId) -> Int {
+  lot = @lots[original]
+  taken_over = @taken_over.peak(original, lot.booking.arrival, lot.booking.departure)
+  if taken_over == 0 or not graph.reachable([replacement], id => @replacements(id)).has(original) {
+    return lot.rooms
+  }
+
+  passed_on = @passed_on.peak(original, lot.booking.arrival, lot.booking.departure)
+  if passed_on >= taken_over { lot.rooms - passed_on } else { 0 }
+}
+
 // Links as many rooms as the two lots have free on all the nights that they share. That may be
 // none.
 pub fn Ledger.link(edit self, original: LotId, replacement: LotId) {
@@ -129,14 +146,17 @@ pub fn Ledger.link(edit self, original: LotId, replacement: LotId) {
 
   arrival = max(before.booking.arrival, after.booking.arrival)
   departure = min(before.booking.departure, after.booking.departure)
-  rooms = min(
+  free = min(
     before.rooms - @passed_on.peak(original, arrival, departure),
     after.rooms - @taken_over.peak(replacement, arrival, departure),
   )
-  if arrival >= departure or rooms < 1 { return }
+  if arrival >= departure or free < 1 { return }
+  rooms = min(free, @rooms_outside_circle(original, replacement))
+  if rooms < 1 { return }
 
   @passed_on.add(original, arrival, departure, rooms)
   @taken_over.add(replacement, arrival, departure, rooms)
+  @replaced_by.get_or_insert(original, []).push(replacement)
   @links.push(Link { original, replacement, rooms, arrival, departure })
 }
 

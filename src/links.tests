@@ -37,6 +37,19 @@ test "held rooms, strangers and other nights are never linked" {
   expect rooms_linked(rows, [(1, 0), (0, 2), (0, 3), (0, 1)]) == [0, 0, 0, 1]
 }
 
+test "no room goes around in a circle, but a spare one may be a duplicate of the first booking" {
+  rows = """
+    2027-01-01,book,A,ann,LIS,2027-03-01,2027-03-03,100
+    2027-01-02,book,B,ann,LIS,2027-03-01,2027-03-03,90,2
+    2027-01-03,book,C,ann,LIS,2027-03-01,2027-03-03,80
+    2027-01-04,cancel,A
+    2027-01-04,cancel,B
+    2027-01-04,cancel,C
+    """
+  expect rooms_linked(rows, [(0, 1), (1, 0)]) == [1, 0]
+  expect rooms_linked(rows, [(0, 1), (1, 2), (2, 0), (1, 0)]) == [1, 1, 0, 1]
+}
+
 test "the rooms that nothing replaced are lost" {
   var ledger = Ledger(lots_of("""
     2027-01-01,book,A,ann,LIS,2027-03-01,2027-03-05,100,5

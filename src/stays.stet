@@ -26,7 +26,7 @@ pub fn Stay.result(self, lots: [Lot]) -> Result {
 }
 
 // Returns the lots that say where and when the stay finally was: those that are held, or in a lost
-// stay those that nothing replaced. There's at least one, since links never go around in a circle.
+// stay those that nothing replaced. There's at least one, since no room goes around in a circle.
 pub fn Stay.final_lots(self, ledger: Ledger) -> List<Lot> {
   held = @lots.filter(id => ledger.lots[id].is_held())
   ids = if held.is_empty() { @lots.filter(id => ledger.lost_rooms(id) > 0) } else { held }
