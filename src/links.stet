@@ -117,11 +117,16 @@ pub fn Ledger.kind(self, link: Link) -> Kind {
 
 pub fn Ledger.replacements(self, id: LotId) -> List<LotId> { @replaced_by.get(id) else [] }
 
+// Returns how many of a lot's rooms stand in for others, on the fullest of a booking's nights.
+pub fn Ledger.rooms_in_use(self, id: LotId, during: Booking) -> Int {
+  @taken_over.peak(id, during.arrival, during.departure)
+}
+
 // Returns how many of a lot's rooms may go on as another's without going around in a circle. If the
 // other leads back to this one, that's only the rooms that stand in for nothing.
 fn Ledger.rooms_outside_circle(self, original: LotId, replacement: LotId) -> Int {
   lot = @lots[original]
-  taken_over = @taken_over.peak(original, lot.booking.arrival, lot.booking.departure)
+  taken_over = @rooms_in_use(original, lot.booking)
   if taken_over == 0 or not graph.reachable([replacement], id => @replacements(id)).has(original) {
     return lot.rooms
   }
@@ -130,9 +135,9 @@ fn Ledger.rooms_outside_circle(self, original: LotId, replacement: LotId) -> Int
   if passed_on >= taken_over { lot.rooms - passed_on } else { 0 }
 }
 
-// Links as many rooms as the two lots have free on all the nights that they share. That may be
-// none.
-pub fn Ledger.link(edit self, original: LotId, replacement: LotId) {
+// Links as many rooms as the two lots have free on all the nights that they share, up to `limit`.
+// That may be none.
+pub fn Ledger.link(edit self, original: LotId, replacement: LotId, limit: Int? = none) {
   require original < @lots.size, replacement < @lots.size
   claim identical(@lots, old @lots)
 
@@ -151,7 +156,7 @@ pub fn Ledger.link(edit self, original: LotId, replacement: LotId) {
     after.rooms - @taken_over.peak(replacement, arrival, departure),
   )
   if arrival >= departure or free < 1 { return }
-  rooms = min(free, @rooms_outside_circle(original, replacement))
+  rooms = min(min(free, limit else free), @rooms_outside_circle(original, replacement))
   if rooms < 1 { return }
 
   @passed_on.add(original, arrival, departure, rooms)

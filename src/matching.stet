@@ -1,7 +1,7 @@
 // Decides which bookings replaced which.
 import graph
 import ./bookings { Booking, Lot, Stamp }
-import ./links { Ledger, LotId }
+import ./links { Ledger, Link, LotId }
 
 part price_drops
 
@@ -205,10 +205,15 @@ fn link_likeliest(edit ledger: Ledger, lots: [Lot], original: LotId, candidates:
 // its replacement may be booked.
 pub fn link_replacements(take booked: List<Lot>, window: Duration) -> Ledger {
   var finder = Finder(booked, window)
-  finder.sittings = find_sittings(booked, finder)
+  followers = finder.followers_lots(booked)
+  finder.sittings = find_sittings(booked, finder, followers)
   lots = released_by_sitting(booked, finder.sittings)
   order = choosing_order(lots, finder)
   var ledger = Ledger(booked)
+  for link in links_down(lots, finder, followers) {
+    ledger.link(link.original, link.replacement, link.rooms)
+  }
+
   for id in order {
     link_likeliest(edit ledger, lots, id, finder.candidates(lots, id))
   }

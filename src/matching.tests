@@ -160,6 +160,87 @@ test "the window counts from any of an hour's cancellations" {
     == "A>B B>C"
 }
 
+const a_at_deadline = "{booked_a}\n2027-02-25 11:00,cancel,A"
+
+// Returns the links when A is kept until its deadline, and B, a price drop, goes a month earlier.
+fn links_after_drop(rest: Str, rooms: Int = 1) -> Text {
+  links_in("""
+    {booked_a},{rooms}
+    2027-02-25 11:00,cancel,A
+    2027-01-10,book,B,ann,{march},90,{rooms}
+    2027-01-25,cancel,B
+    {rest}
+    """)
+}
+
+test "an early price drop replaces the first booking if whatever finally replaced it lasts" {
+  booked_c = "2027-01-26,book,C,ann,{each("LIS", "OPO")},2027-03-01,2027-03-04,130"
+  expect links_after_drop(booked_c) == "A>B B>C"
+  expect links_after_drop("{booked_c}\n2027-02-25 10:00,cancel,C") == "A>B B>C"
+  expect links_after_drop("{booked_c}\n2027-02-25 09:59,cancel,C") == "B>C"
+  expect links_after_drop("{booked_c}\n2027-02-10,cancel,C\n2027-02-10,book,D,ann,{march},140")
+    == "A>B B>C C>D"
+}
+
+test "only the rooms that last replace the first booking's" {
+  booked_c = "2027-01-25,book,C,ann,{march},130"
+  expect links_after_drop(booked_c, rooms: 2) == "A>B B>C"
+  expect links_after_drop("{booked_c},2", rooms: 2) == "A>B*2 B>C*2"
+  expect links_after_drop("{booked_c},2\n2027-02-01,cancel,C,,,,,,1", rooms: 2) == "A>B B>C B>C"
+}
+
+test "a room that goes on as two back-to-back bookings is one room" {
+  expect links_after_drop(
+    """
+      2027-01-25,book,C,ann,LIS,2027-03-01,2027-03-02,130
+      2027-01-25,book,D,ann,LIS,2027-03-02,2027-03-04,130
+      """,
+    rooms: 2,
+  ) == "A>B B>C B>D"
+}
+
+test "one lasting room doesn't carry on two first bookings through two drops" {
+  expect links_in("""
+    {booked_a},2
+    2027-02-25,cancel,A
+    2027-01-10,book,B1,ann,{march},90
+    2027-01-10,book,B2,ann,{march},90
+    2027-01-20,cancel,B1
+    2027-01-20,cancel,B2
+    2027-01-20,book,C,ann,{march},130,2
+    2027-02-01,cancel,C
+    2027-02-01,book,D,ann,{march},140
+    """)
+    == "A>B2 B1>C B2>C C>D"
+}
+
+test "a price drop that nothing replaced, or that was only a duplicate, carries nothing on" {
+  expect links_after_drop("2027-01-29,book,C,ann,{march},130") == ""
+  brief = "{a_at_deadline}\n2027-01-10,book,B,ann,{march},90\n2027-01-11,cancel,B"
+  expect links_in(brief) == "B>A"
+  expect links_in("{brief}\n2027-01-09,book,Z,ann,{march},100") == "B>Z"
+  expect links_in("{brief}\n2027-01-09,book,Z,ann,{march},95") == "A>Z B>A"
+}
+
+test "a brief price drop's spare room is still a duplicate" {
+  expect links_in("""
+    {a_at_deadline}
+    2027-01-10,book,B,ann,{march},90,2
+    2027-01-11,cancel,B
+    2027-01-11,book,C,ann,{march},80
+    """)
+    == "A>B B>A B>C"
+}
+
+test "a price drop doesn't take the room of a closer match" {
+  expect links_after_drop("""
+    2026-12-20,book,X,ann,LIS,2027-03-03,2027-03-06,85
+    2027-01-24,cancel,X
+    2027-01-25,book,C,ann,LIS,2027-03-03,2027-03-06,130
+    """)
+    == "X>C"
+}
+
 const block_of_three = "2027-01-01,block,G,choir,{march},90,3,CHOIR"
 
 fn member(date: Str, code: Str) -> Text { "{date},book,{code},guest-{code},{march},90,1,CHOIR" }
@@ -225,6 +306,19 @@ test "a block that's booked again passes on the rooms that were left" {
     2027-01-22,cancel,H
     """)
     == "G>H*2 G>M H>N H>O"
+}
+
+test "a block follows the price down into its members' rooms" {
+  expect links_in("""
+    {block_of_three}
+    2027-01-10,block,H,choir,{march},80,3,CHOIR
+    {member("2027-01-15", "M")}
+    {member("2027-01-15", "N")}
+    2027-01-20,cancel,H
+    2027-01-22,cancel,N
+    2027-02-25,cancel,G
+    """)
+    == "G>H H>M H>N"
 }
 
 test "a block doesn't hide its organizer's own cancellation" {

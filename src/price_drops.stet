@@ -11,14 +11,29 @@ fn Finder.released_drops(self, lots: [Lot], original: LotId) -> List<LotId> {
   )
 }
 
+// Returns the released lots of the guests who gave up a price drop, and of their blocks' members.
+// Nobody else's are affected by the rules in this file.
+fn Finder.followers_lots(self, lots: [Lot]) -> List<LotId> {
+  released = List.filled_by(lots.size, id => LotId(id)).filter(id => not lots[id].is_held())
+  var guests = Set<Text>()
+  for id in released {
+    if not @released_drops(lots, id).is_empty() { guests.add(lots[id].booking.guest) }
+  }
+
+  for id in released.filter(id => guests.has(lots[id].booking.guest)) {
+    for member in @members(lots, lots[id].booking) { guests.add(lots[member].booking.guest) }
+  }
+
+  released.filter(id => guests.has(lots[id].booking.guest))
+}
+
 // Finds the lots that were given up within one hour together with their price drops, and returns
 // the whole sitting's release for each.
-fn find_sittings(lots: [Lot], finder: Finder) -> Map<LotId, Release> {
+fn find_sittings(lots: [Lot], finder: Finder, followers: [LotId]) -> Map<LotId, Release> {
   var together = graph.UnionFind.new(), ids = Set<LotId>()
-  for id, lot in lots {
-    if lot.is_held() { continue }
+  for id in followers {
     for drop in finder.released_drops(lots, id) {
-      if time_between(released_at(lot), released_at(lots[drop])) > one_sitting { continue }
+      if time_between(released_at(lots[id]), released_at(lots[drop])) > one_sitting { continue }
       if together.union(id, drop) { ids.extend([id, drop]) }
     }
   }
@@ -44,4 +59,138 @@ fn released_by_sitting(take lots: List<Lot>, sittings: Map<LotId, Release>) -> L
   }
 
   seen
+}
+
+const end_of_time = Moment.epoch() + Duration.from_ms(Int.max_value())
+
+fn held_until(lot: Lot) -> Moment { lot.released()?.moment else end_of_time }
+
+// Returns the price drops that didn't outlast a lot.
+fn Finder.early_drops(self, lots: [Lot], original: LotId) -> List<LotId> {
+  @released_drops(lots, original).filter(id => not outlasts(lots, id, original))
+}
+
+// Returns the lots that could have carried this one on. That leaves out the guest's older bookings,
+// since a duplicate of one carries nothing on.
+fn Finder.onward(self, lots: [Lot], original: LotId) -> List<LotId> {
+  booking = lots[original].booking
+  later = @candidates(lots, original).filter(
+    id => lots[id].booking.booked.moment >= booking.booked.moment
+      or (booking.is_block and not lots[id].booking.is_block)
+  )
+  later + @early_drops(lots, original)
+}
+
+// Like `choosing_order`, but each lot comes after all that could carry it on, so that it's known by
+// then how those end.
+fn trial_order(lots: [Lot], finder: Finder, ids: [LotId]) -> List<LotId> {
+  var loose = Set<LotId>(), depths = Map<LotId, Int>()
+  for id in reverse ids.sorted_by(id => (lots[id].booking.booked.moment, held_until(lots[id]))) {
+    onward = finder.onward(lots, id)
+    depths[id] = 1 + (onward.filter_map(next => depths.get(next)).max() else 0)
+    if lots[id].booking.is_block
+        or onward.any(
+          next => loose.has(next) or not is_same_room_request(lots[id].booking, lots[next].booking)
+        ) {
+      loose.add(id)
+    }
+  }
+
+  ids.sorted_by(
+    id => (
+      lots[id].booking.is_block,
+      loose.has(id),
+      depths[id],
+      -released_at(lots[id]).micros(),
+      -id,
+    )
+  )
+}
+
+// Some of a lot's rooms, and when the booking that finally held them was given up.
+data End { rooms: Int, until: Moment }
+
+// Links that are only tried out, to see how each lot's rooms would end. A lot's ends are in order
+// from the last, and the first to take over its rooms gets those that last longest.
+type Trial { ledger: Ledger, ends: Map<LotId, List<End>> = Map() }
+
+fn Trial.ends_of(self, id: LotId) -> List<End> {
+  lot = @ledger.lots[id]
+  @ends.get(id) else [End { rooms: lot.rooms, until: held_until(lot) }]
+}
+
+// Returns how many of a price drop's rooms, or what finally replaced them, lasted until an hour
+// before the first booking was given up.
+fn Trial.lasting_rooms(self, drop: LotId, original: LotId) -> Int {
+  needed = released_at(@ledger.lots[original]) - one_sitting
+  if held_until(@ledger.lots[drop]) >= needed { return @ledger.lots[drop].rooms }
+  @ends_of(drop).sum(end => if end.until >= needed { end.rooms } else { 0 })
+}
+
+// Returns the ends of the rooms that the latest link took over.
+fn Trial.ends_taken(self, link: Link) -> List<End> {
+  to = @ledger.rooms_in_use(link.replacement, @ledger.lots[link.original].booking)
+  var taken = List<End>(), at = 0
+  for end in @ends_of(link.replacement) {
+    rooms = min(at + end.rooms, to) - max(at, to - link.rooms)
+    if rooms > 0 { taken.push(End { ..end, rooms }) }
+    at += end.rooms
+  }
+
+  taken
+}
+
+// Returns a lot's ends, given those of its links. A room that went on as several back-to-back
+// bookings counts once, and ends with the last of them to be given up.
+fn room_ends(lot: Lot, parts: [(Link, End)]) -> List<End> {
+  var ends = List<End>(), by_night = Map<Int, Int>(), replaced = 0
+  for (link, end) in parts.sorted_by(((_, end)) => -end.until.micros()) {
+    counted = replaced
+    for night in link.arrival..link.departure {
+      by_night.get_or_insert(night, 0) += end.rooms
+      replaced = max(replaced, by_night[night])
+    }
+
+    ends.push(End { ..end, rooms: replaced - counted })
+  }
+
+  ends.push(End { rooms: lot.rooms - replaced, until: held_until(lot) })
+  ends.filter(end => end.rooms > 0).sorted_by(end => -end.until.micros())
+}
+
+// Links a lot to these candidates in turn, and records how its rooms end.
+fn Trial.choose(edit self, original: LotId, candidates: [LotId], early_drops: Set<LotId>) {
+  lot = @ledger.lots[original]
+  var parts = List<(Link, End)>()
+  for id in candidates {
+    limit: Int? = if early_drops.has(id) {
+      @lasting_rooms(id, original) - @ledger.rooms_in_use(id, lot.booking)
+    } else {
+      none
+    }
+
+    count = @ledger.links.size
+    @ledger.link(original, id, limit)
+    link = @ledger.links.get(count) else continue
+    for end in @ends_taken(link) { parts.push((link, end)) }
+  }
+
+  @ends[original] = room_ends(lot, parts)
+}
+
+// Returns the links of each lot that an early price drop may replace, and of all that carry it on.
+// The rest of the trial is thrown away, so a drop that led nowhere changes nothing.
+fn links_down(lots: [Lot], finder: Finder, followers: [LotId]) -> List<Link> {
+  var trial = Trial { ledger: Ledger(copy lots) }, firsts = List<LotId>()
+  for id in trial_order(lots, finder, followers) {
+    early_drops = Set.of(finder.early_drops(lots, id))
+    if early_drops.any(drop => trial.lasting_rooms(drop, id) > 0) { firsts.push(id) }
+    trial.choose(id, finder.onward(lots, id).sorted_by(next => rank(lots, id, next)), early_drops)
+  }
+
+  // A lot's longest wanted rooms go by its first link, so that has to be the one that lasts.
+  chained = graph.reachable(firsts, id => trial.ledger.replacements(id))
+  trial.ledger.links
+    .filter(link => chained.has(link.original))
+    .sorted_by(link => -trial.ends_of(link.replacement)[0].until.micros())
 }
