@@ -232,6 +232,40 @@ test "a brief price drop's spare room is still a duplicate" {
     == "A>B B>A B>C"
 }
 
+test "the next one down is preferred to a later booking with a room to spare" {
+  expect links_in("""
+    {fell_to_90}
+    2027-01-20,book,C,ann,{march},80,2
+    2027-02-20 10:00,cancel,A
+    {each("2027-01-20", "2027-02-20 09:58", "2027-02-20 10:02", "2027-02-25")},cancel,B
+    """)
+    == "A>B B>C"
+}
+
+test "the next one down isn't taken from the room that it was booked for" {
+  expect links_in("""
+    {booked_a},2
+    2027-01-10,book,B,ann,{march},90
+    2027-01-10 00:05,cancel,A,,,,,,1
+    2027-02-01,book,C,ann,{march},80,2
+    2027-02-01 00:05,cancel,B
+    {each("2027-02-01 00:03", "2027-02-01 00:07", "2027-02-25")},cancel,A
+    """)
+    == "A>B A>C B>C"
+}
+
+test "the next one down isn't taken from its duplicate" {
+  expect links_in("""
+    {fell_to_90}
+    2027-01-10 00:01,book,C,ann,{march},80
+    2027-01-10 00:06,cancel,A
+    2027-01-10 00:06,cancel,C
+    2027-01-10 03:00,book,D,ann,{march},70
+    2027-02-25,cancel,B
+    """)
+    == "A>C B>D C>B"
+}
+
 test "a price drop doesn't take the room of a closer match" {
   expect links_after_drop("""
     2026-12-20,book,X,ann,LIS,2027-03-03,2027-03-06,85

@@ -112,7 +112,11 @@ data End { rooms: Int, until: Moment }
 
 // Links that are only tried out, to see how each lot's rooms would end. A lot's ends are in order
 // from the last, and the first to take over its rooms gets those that last longest.
-type Trial { ledger: Ledger, ends: Map<LotId, List<End>> = Map() }
+type Trial {
+  ledger: Ledger,
+  ends: Map<LotId, List<End>> = Map(),
+  firsts: List<LotId> = [],  // These have an early price drop that lasts, or could skip over one.
+}
 
 fn Trial.ends_of(self, id: LotId) -> List<End> {
   lot = @ledger.lots[id]
@@ -178,18 +182,71 @@ fn Trial.choose(edit self, original: LotId, candidates: [LotId], early_drops: Se
   @ends[original] = room_ends(lot, parts)
 }
 
-// Returns the links of each lot that an early price drop may replace, and of all that carry it on.
-// The rest of the trial is thrown away, so a drop that led nowhere changes nothing.
-fn links_down(lots: [Lot], finder: Finder, followers: [LotId]) -> List<Link> {
-  var trial = Trial { ledger: Ledger(copy lots) }, firsts = List<LotId>()
-  for id in trial_order(lots, finder, followers) {
+// Returns the dearest price drop that has been replaced in its turn and has a room free, unless it
+// shares fewer nights than the likeliest candidate does.
+fn Trial.next_down(self, original: LotId, ranked: [LotId]) -> LotId? {
+  lots = @ledger.lots
+  first = lots[original]
+  nights = shared_nights(first.booking, lots[try ranked.first()].booking)
+  ranked
+    .filter(
+      id => is_price_drop(first, lots[id].booking)
+        and shared_nights(first.booking, lots[id].booking) >= nights
+        and @ledger.rooms_in_use(id, first.booking) < @lasting_rooms(id, original)
+        and not @ledger.replacements(id).is_empty()
+    )
+    .max_by(id => (lots[id].booking.rate, -id))
+}
+
+// Links the lots in this order. Those that `may_skip` go by rank alone, and the rest prefer the
+// next price drop down.
+fn run_trial(lots: [Lot], finder: Finder, order: [LotId], may_skip: fn(Lot) -> Bool) -> Trial {
+  var trial = Trial { ledger: Ledger(copy lots) }
+  for id in order {
+    var ranked = finder.onward(lots, id).sorted_by(next => rank(lots, id, next))
     early_drops = Set.of(finder.early_drops(lots, id))
-    if early_drops.any(drop => trial.lasting_rooms(drop, id) > 0) { firsts.push(id) }
-    trial.choose(id, finder.onward(lots, id).sorted_by(next => rank(lots, id, next)), early_drops)
+    if early_drops.any(drop => trial.lasting_rooms(drop, id) > 0) { trial.firsts.push(id) }
+    if not may_skip(lots[id]) and trial.next_down(id, ranked) is some(drop) {
+      if trial.ledger.replacements(drop).any(next => ranked.has(next)) { trial.firsts.push(id) }
+      ranked.retain(next => next != drop)
+      ranked.insert(0, drop)
+    }
+
+    trial.choose(id, ranked, early_drops)
   }
 
+  trial
+}
+
+// Returns how many rooms each guest would lose by these links, once the duplicates were added.
+fn losses(take ledger: Ledger, lots: [Lot], finder: Finder, order: [LotId]) -> Map<Text, Int> {
+  var whole = ledger, lost = Map<Text, Int>()
+  for id in order {
+    link_likeliest(edit whole, lots, id, finder.duplicated(lots, id))
+    lost.get_or_insert(lots[id].booking.guest, 0) += whole.lost_rooms(id)
+  }
+
+  lost
+}
+
+// A guest with several rooms may need the next one down for another of them. So it's only preferred
+// for the guests who lose no more rooms that way.
+fn best_trial(lots: [Lot], finder: Finder, order: [LotId]) -> Trial {
+  skipped = losses(run_trial(lots, finder, order, _ => true).ledger, lots, finder, order)
+  stepping = run_trial(lots, finder, order, _ => false)
+  var harmed = losses(stepping.ledger, lots, finder, order)
+  harmed.retain((guest, rooms) => rooms > skipped[guest])
+  if harmed.is_empty() { return stepping }
+  run_trial(lots, finder, order, lot => harmed.has(lot.booking.guest))
+}
+
+// Returns the links of the trial's first bookings, and of all that carry those on. The rest are
+// thrown away, so a drop that led nowhere changes nothing.
+fn links_down(lots: [Lot], finder: Finder, followers: [LotId]) -> List<Link> {
+  trial = best_trial(lots, finder, trial_order(lots, finder, followers))
+  chained = graph.reachable(trial.firsts, id => trial.ledger.replacements(id))
+
   // A lot's longest wanted rooms go by its first link, so that has to be the one that lasts.
-  chained = graph.reachable(firsts, id => trial.ledger.replacements(id))
   trial.ledger.links
     .filter(link => chained.has(link.original))
     .sorted_by(link => -trial.ends_of(link.replacement)[0].until.micros())
