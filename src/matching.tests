@@ -138,6 +138,17 @@ test "a price drop that's canceled up to an hour before the first booking replac
     2027-02-25 10:30,cancel,Z
     """)
     == "Z>A"
+
+  // Nor does one for other nights, which is canceled in a sitting with the drop.
+  expect links_in("""
+    2027-01-01,book,A,ann,LIS,2027-03-01,2027-03-02,100
+    2027-01-02,book,Z,ann,LIS,2027-03-02,2027-03-04,100
+    2027-01-10,book,B,ann,{march},90
+    2027-02-25 10:00,cancel,B
+    2027-02-25 10:30,cancel,Z
+    2027-02-25 11:01,cancel,A
+    """)
+    == "Z>B"
 }
 
 test "a fresh price drop that's canceled with the first booking isn't its duplicate" {

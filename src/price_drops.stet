@@ -63,7 +63,10 @@ fn released_by_sitting(take lots: List<Lot>, sittings: Map<LotId, Release>) -> L
 
 const end_of_time = Moment.epoch() + Duration.from_ms(Int.max_value())
 
-fn held_until(lot: Lot) -> Moment { lot.released()?.moment else end_of_time }
+// A sitting counts from its start here, so that it doesn't stretch the hour that a drop is allowed.
+fn Finder.held_until(self, lots: [Lot], id: LotId) -> Moment {
+  if lots[id].is_held() { end_of_time } else { @release(lots, id).first }
+}
 
 // Returns the price drops that didn't outlast a lot.
 fn Finder.early_drops(self, lots: [Lot], original: LotId) -> List<LotId> {
@@ -85,7 +88,7 @@ fn Finder.onward(self, lots: [Lot], original: LotId) -> List<LotId> {
 // then how those end.
 fn trial_order(lots: [Lot], finder: Finder, ids: [LotId]) -> List<LotId> {
   var loose = Set<LotId>(), depths = Map<LotId, Int>()
-  for id in reverse ids.sorted_by(id => (lots[id].booking.booked.moment, held_until(lots[id]))) {
+  for id in reverse ids.sorted_by(id => (lots[id].booking.booked.moment, released_at(lots[id]))) {
     onward = finder.onward(lots, id)
     depths[id] = 1 + (onward.filter_map(next => depths.get(next)).max() else 0)
     if lots[id].booking.is_block
@@ -113,21 +116,24 @@ data End { rooms: Int, until: Moment }
 // Links that are only tried out, to see how each lot's rooms would end. A lot's ends are in order
 // from the last, and the first to take over its rooms gets those that last longest.
 type Trial {
+  finder: read Finder,
   ledger: Ledger,
   ends: Map<LotId, List<End>> = Map(),
   firsts: List<LotId> = [],  // These have an early price drop that lasts, or could skip over one.
 }
 
-fn Trial.ends_of(self, id: LotId) -> List<End> {
-  lot = @ledger.lots[id]
-  @ends.get(id) else [End { rooms: lot.rooms, until: held_until(lot) }]
+fn Trial.own_end(self, id: LotId) -> End {
+  End { rooms: @ledger.lots[id].rooms, until: @finder.held_until(@ledger.lots, id) }
 }
+
+fn Trial.ends_of(self, id: LotId) -> List<End> { @ends.get(id) else [@own_end(id)] }
 
 // Returns how many of a price drop's rooms, or what finally replaced them, lasted until an hour
 // before the first booking was given up.
 fn Trial.lasting_rooms(self, drop: LotId, original: LotId) -> Int {
   needed = released_at(@ledger.lots[original]) - one_sitting
-  if held_until(@ledger.lots[drop]) >= needed { return @ledger.lots[drop].rooms }
+  own = @own_end(drop)
+  if own.until >= needed { return own.rooms }
   @ends_of(drop).sum(end => if end.until >= needed { end.rooms } else { 0 })
 }
 
@@ -144,9 +150,9 @@ fn Trial.ends_taken(self, link: Link) -> List<End> {
   taken
 }
 
-// Returns a lot's ends, given those of its links. A room that went on as several back-to-back
+// Returns a lot's ends, given its own and its links'. A room that went on as several back-to-back
 // bookings counts once, and ends with the last of them to be given up.
-fn room_ends(lot: Lot, parts: [(Link, End)]) -> List<End> {
+fn room_ends(own: End, parts: [(Link, End)]) -> List<End> {
   var ends = List<End>(), by_night = Map<Int, Int>(), replaced = 0
   for (link, end) in parts.sorted_by(((_, end)) => -end.until.micros()) {
     counted = replaced
@@ -158,7 +164,7 @@ fn room_ends(lot: Lot, parts: [(Link, End)]) -> List<End> {
     ends.push(End { ..end, rooms: replaced - counted })
   }
 
-  ends.push(End { rooms: lot.rooms - replaced, until: held_until(lot) })
+  ends.push(End { ..own, rooms: own.rooms - replaced })
   ends.filter(end => end.rooms > 0).sorted_by(end => -end.until.micros())
 }
 
@@ -179,7 +185,7 @@ fn Trial.choose(edit self, original: LotId, candidates: [LotId], early_drops: Se
     for end in @ends_taken(link) { parts.push((link, end)) }
   }
 
-  @ends[original] = room_ends(lot, parts)
+  @ends[original] = room_ends(@own_end(original), parts)
 }
 
 // Returns the dearest price drop that has been replaced in its turn and has a room free, unless it
@@ -201,7 +207,7 @@ fn Trial.next_down(self, original: LotId, ranked: [LotId]) -> LotId? {
 // Links the lots in this order. Those that `may_skip` go by rank alone, and the rest prefer the
 // next price drop down.
 fn run_trial(lots: [Lot], finder: Finder, order: [LotId], may_skip: fn(Lot) -> Bool) -> Trial {
-  var trial = Trial { ledger: Ledger(copy lots) }
+  var trial = Trial { finder, ledger: Ledger(copy lots) }
   for id in order {
     var ranked = finder.onward(lots, id).sorted_by(next => rank(lots, id, next))
     early_drops = Set.of(finder.early_drops(lots, id))
