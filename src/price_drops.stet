@@ -11,13 +11,20 @@ fn Finder.released_drops(self, lots: [Lot], original: LotId) -> List<LotId> {
   )
 }
 
-// Returns the released lots of the guests who gave up a price drop, and of their blocks' members.
-// Nobody else's are affected by the rules in this file.
+// Says whether a price drop was given up before a lot or with it, or could be skipped over.
+fn Finder.has_drop_to_follow(self, lots: [Lot], original: LotId) -> Bool {
+  drops = @released_drops(lots, original)
+  drops.any(id => released_at(lots[id]) - released_at(lots[original]) <= one_sitting)
+    or (not drops.is_empty() and @candidates(lots, original).size > 1)
+}
+
+// Returns the released lots of the guests who have such a drop, and of their blocks' members. The
+// rules in this file take longer than the others, and can't affect anyone else.
 fn Finder.followers_lots(self, lots: [Lot]) -> List<LotId> {
   released = List.filled_by(lots.size, id => LotId(id)).filter(id => not lots[id].is_held())
   var guests = Set<Text>()
   for id in released {
-    if not @released_drops(lots, id).is_empty() { guests.add(lots[id].booking.guest) }
+    if @has_drop_to_follow(lots, id) { guests.add(lots[id].booking.guest) }
   }
 
   for id in released.filter(id => guests.has(lots[id].booking.guest)) {

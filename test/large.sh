@@ -46,3 +46,28 @@ expect_same nights "$(awk -F, 'NR > 1 { net += $3 - $4; held += $5 } END { print
 "$PROGRAM" pace events.csv --csv > pace
 expect_same pace \
   "$(awk -F, 'NR > 1 { last[$1 $2] = $8 } END { for (n in last) sum += last[n]; print sum }' pace)" 188000
+
+# 30,000 guests follow the price from 100 down to 90, and keep the first booking to its deadline.
+# One more follows it down 1,000 times by 1.00, and cancels from the cheapest up.
+awk 'BEGIN {
+  print "time,event,booking,guest,hotel,arrival,departure,rate"
+  for (i = 0; i < 30000; i++) {
+    terms = "g" i ",H" i % 7 ",2027-03-01,2027-03-03"
+    print "2027-01-01,book,A" i "," terms ",100"
+    print "2027-01-10,book,B" i "," terms ",95"
+    print "2027-01-25,book,C" i "," terms ",90"
+    print (i % 2 ? "2027-01-25 00:05" : "2027-02-25 10:00") ",cancel,B" i ",,,,,"
+    print "2027-02-25 10:02,cancel,A" i ",,,,,"
+  }
+  for (i = 0; i <= 1000; i++) {
+    printf "2026-%02d-%02d %02d:00,book,L%d,long,H0,2027-03-01,2027-03-03,%d\n",
+      1 + int(i / 336), 1 + int(i / 12) % 28, 2 * (i % 12), i, 2000 - i
+    if (i < 1000) printf "2026-%02d-%02d %02d:00,cancel,L%d,,,,,\n",
+      12 - int(i / 336), 28 - int(i / 12) % 28, 22 - 2 * (i % 12), i
+  }
+}' > drops.csv
+
+"$PROGRAM" summary drops.csv > summary
+expect_same drops "$(grep '^All hotels' summary | tr -s ' ')" \
+  'All hotels 91,001 61,000 67.0% 30,001 0 0.0% 0'
+expect_same "drops' repricing" "$(grep '^Net' summary | tr -s ' ')" 'Net 60,002 602,000.00'
