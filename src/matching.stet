@@ -40,7 +40,8 @@ fn came_and_went_together(a: Lot, b: Lot) -> Bool {
 // A guest who finds a better price often keeps the old booking until its deadline, or forgets it.
 fn is_price_drop(original: Lot, candidate: Booking) -> Bool {
   released = original.released() else return false
-  candidate.hotel == original.booking.hotel
+  candidate.guest == original.booking.guest
+    and candidate.hotel == original.booking.hotel
     and candidate.rate < original.booking.rate
     and candidate.booked.moment - original.booking.booked.moment > one_sitting
     and candidate.booked.moment < released.moment
@@ -210,6 +211,8 @@ pub fn link_replacements(take booked: List<Lot>, window: Duration) -> Ledger {
   lots = released_by_sitting(booked, finder.sittings)
   order = choosing_order(lots, finder)
   var ledger = Ledger(booked)
+
+  // Price drops come first, so that no booking skips over one to take its replacement.
   for link in links_down(lots, finder, followers) {
     ledger.link(link.original, link.replacement, link.rooms)
   }

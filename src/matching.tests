@@ -366,6 +366,22 @@ test "a block follows the price down into its members' rooms" {
     == "G>H H>M H>N"
 }
 
+test "a member's cheaper room isn't a price drop of the block" {
+  expect links_in("""
+    2027-01-01,block,G,ann,{march},90,1,CHOIR
+    2027-01-10,book,M,mia,{march},80,1,CHOIR
+    2027-01-11,cancel,M
+    2027-01-11,book,M2,mia,{march},70,1,CHOIR
+    {member("2027-01-20", "N")}
+    2027-02-01,cancel,G
+    2027-01-01,book,A,ann,OPO,2027-05-01,2027-05-02,100
+    2027-01-10,book,B,ann,OPO,2027-05-01,2027-05-02,90
+    2027-02-01,cancel,A
+    2027-02-01,cancel,B
+    """)
+    == "A>B G>N M>M2"
+}
+
 test "a block doesn't hide its organizer's own cancellation" {
   expect links_beside("2027-02-01,block,G,ann,{march},90,3,CHOIR") == ""
 }

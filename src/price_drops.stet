@@ -59,13 +59,12 @@ fn find_sittings(lots: [Lot], finder: Finder, followers: [LotId]) -> Map<LotId, 
 // Returns the lots as matching sees them, with all of a sitting's canceled at its end. That hides
 // the order of their cancellations from every rule.
 fn released_by_sitting(take lots: List<Lot>, sittings: Map<LotId, Release>) -> List<Lot> {
-  var seen = lots
   for id, release in sittings {
-    stamp = seen[id].released() else panic("a sitting's lots were released")
-    seen[id].outcome = :canceled(Stamp { ..stamp, moment: release.last })
+    stamp = lots[id].released() else panic("a sitting's lots were released")
+    lots[id].outcome = :canceled(Stamp { ..stamp, moment: release.last })
   }
 
-  seen
+  lots
 }
 
 const end_of_time = Moment.epoch() + Duration.from_ms(Int.max_value())
@@ -233,10 +232,10 @@ fn run_trial(lots: [Lot], finder: Finder, order: [LotId], may_skip: fn(Lot) -> B
 
 // Returns how many rooms each guest would lose by these links, once the duplicates were added.
 fn losses(take ledger: Ledger, lots: [Lot], finder: Finder, order: [LotId]) -> Map<Text, Int> {
-  var whole = ledger, lost = Map<Text, Int>()
+  var lost = Map<Text, Int>()
   for id in order {
-    link_likeliest(edit whole, lots, id, finder.duplicated(lots, id))
-    lost.get_or_insert(lots[id].booking.guest, 0) += whole.lost_rooms(id)
+    link_likeliest(edit ledger, lots, id, finder.duplicated(lots, id))
+    lost.get_or_insert(lots[id].booking.guest, 0) += ledger.lost_rooms(id)
   }
 
   lost
