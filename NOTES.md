@@ -1,19 +1,13 @@
 # Notes
 
 ## Open questions
-SPEC.md is a brief, so these were decided here. Each would change the numbers.
+Each was decided here, and would change the numbers.
 
-1. **A guest holds two rooms for weeks, and gives one up. Was it a duplicate?** The events can't
-   say. It counts as a lost room, unless the other was booked around the time of the cancellation,
-   or was booked later at a lower rate.
-2. **Does a booking for quite different dates replace a canceled one?** Here it doesn't: the two
-   have to share a night. Otherwise a weekly traveler's next trip would hide every real
-   cancellation.
-3. **Is a move to another hotel of the chain lost business?** Here it's a replacement, and is
-   reported apart from repricing.
-4. **Does the booking office send amendments, early departures or several currencies?** None is in
-   the format. An amendment has to come as a cancellation and a new booking, and all rates have to
-   be in one currency.
+1. **Is a price drop "replaced" if it was only a duplicate of an older booking?** Here it isn't, so
+   it doesn't carry the first booking on. Otherwise a guest who holds two rooms could hide the loss
+   of one by briefly booking a cheaper third.
+2. **Which is "the next one down" if the guest keeps two cheaper bookings?** Neither replaced the
+   other, so here the one that's nearest in time to the cancellation wins, as for any replacement.
 
 ## Rules that must always hold
 1. A replaced booking never counts as a lost stay.
@@ -24,16 +18,25 @@ SPEC.md is a brief, so these were decided here. Each would change the numbers.
 5. A stranger's booking never hides a cancellation. Only the same guest, or a member of the group,
    can replace a booking.
 6. The order of the rows in the file never changes a report.
+7. When a guest has followed the price down for the same nights, and cancels the bookings within one
+   hour, the order of those cancellations changes no stay, lost revenue or repricing.
 
 ## Other rules
 Linking
+- If a guest holds two rooms for weeks and gives one up, it's a lost room, unless the other was
+  booked around the time of the cancellation or is a price drop.
+- A booking for quite different dates never replaces a canceled one: the two have to share a night.
+- A move to another hotel of the chain is a replacement, and is reported apart from repricing.
 - Of several possible replacements, the same hotel wins, then the closest dates, and then the
   booking nearest in time to the cancellation. A block prefers members who hadn't already canceled.
+- A price drop that was replaced in its turn comes before those, the dearest first, unless it shares
+  fewer nights or the guest would then lose more rooms.
+- A booking and its price drops that are all given up within one hour count as given up together.
+  The window runs from before the first of those cancellations until after the last.
 - One booking can replace several that are back to back, and the reverse, since each room is used
   once on each night.
 - Two bookings that were made within an hour of each other, kept for over an hour and given up
   within an hour of each other are two lost rooms, and not duplicates.
-- A lower rate only counts as a price drop if it was booked over an hour after the first booking.
 - A booking that already stands in for another can't also absorb a duplicate, which then counts as
   lost.
 - Rooms that are still held are never merged. So a block and its members both count until the
@@ -59,6 +62,8 @@ Figures
   nights after the last event.
 
 Input
+- There are no amendments, early departures or currencies. An amendment has to come as a
+  cancellation and a new booking, and all rates have to be in one currency.
 - An event's day is its date as written. For ordering, a time with no offset is read as UTC, and a
   date alone as midnight.
 - The first contradiction stops the run, with its line: a code that's booked twice, an event for a

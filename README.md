@@ -51,8 +51,13 @@ A booking that's canceled or missed is **replaced** by one of the same guest's t
 with it and outlasts it, if
 
 - that was booked within the window of the cancellation, before or after (3 days by default), or
-- that was booked in the meantime at the same hotel for a lower rate, or
+- that's a **price drop**: booked at the same hotel for a lower rate, over an hour after the first
+  and while that was still held, or
 - the guest already had that one, and gave up the new one within the window, as a duplicate.
+
+A price drop needn't outlast the first booking. It's enough that it, or the booking that finally
+replaced it, lasts until an hour before the first is given up. That goes room for room and for any
+number of drops, and each booking is shown as replaced by the next one down.
 
 A released **block** is also replaced by its members' bookings, room for room, whenever they were
 made. A guest's **back-to-back** bookings at one hotel are one stay. A stay is **truly canceled**
@@ -73,6 +78,8 @@ Proved, for any events:
 - On any night, each room is used as a replacement at most once, and is replaced at most once.
 - A replacement shares a night with the booking, and is the same guest's or the same group's.
 
-Only tested: reading the file, finding the replacements, joining back-to-back bookings, the money,
-the build-up of demand, that the order of the rows doesn't matter, and adding up and printing the
-reports. Whether a link is what the guest really meant is an inference, which nothing can check.
+Only tested: reading the file, finding the replacements and price drops, that no room goes around in
+a circle of links, joining back-to-back bookings, the money, the build-up of demand, that neither
+the order of the rows nor that of an hour's cancellations of price drops matters, and adding up and
+printing the reports. Whether a link is what the guest really meant is an inference, which nothing
+can check.
