@@ -42,6 +42,14 @@ test "a canceled booking joins the next nights only if they were booked by then,
   expect stays_in("{canceled}\n2027-01-14,book,B,ann,{second_half}") == ["A canceled", "B expected"]
 }
 
+test "a canceled booking joins the nights before it only if they were booked by then, or soon after" {
+  canceled = "2027-01-01,book,A,ann,LIS,2027-03-04,2027-03-06,100\n2027-01-05,cancel,A"
+  earlier_nights = "book,B,ann,LIS,2027-03-01,2027-03-04,100"
+  expect stays_in("{canceled}\n2027-01-08,{earlier_nights}") == ["A+B expected"]
+  expect stays_in("{canceled}\n{each("2027-01-08 00:01", "2027-02-01")},{earlier_nights}")
+    == ["A canceled", "B expected"]
+}
+
 test "two rooms aren't joined through the one that stays on" {
   rows = """
     {first_half}
