@@ -20,4 +20,11 @@ pub fn day(date: Str) -> Day {
   (time.Date.parse(date) else panic("not a date")).day_number()
 }
 
+// Returns the time that's this long after the start of 2027.
+pub fn at(after: Duration) -> Text {
+  time.format((time.parse("2027-01-01T00:00:00Z") else panic("that's a time")) + after)
+}
+
+pub fn day_at(after: Duration) -> Int { day("2027-01-01") + after.seconds() / 86_400 }
+
 pub fn ledger_of(rows: Str) -> Ledger { matching.link_replacements(lots_of(rows), 72h) }

@@ -2,16 +2,8 @@
 // events were made, and not by any of the program's code.
 import random
 import ./listings
-import ./samples { day, ledger_of }
+import ./samples { at, day, day_at, ledger_of }
 import ./stays
-
-const start = "2027-01-01T00:00:00Z"
-
-fn at(after: Duration) -> Text {
-  time.format((time.parse(start) else panic("that's a time")) + after)
-}
-
-fn day_at(after: Duration) -> Int { day("2027-01-01") + after.seconds() / 86_400 }
 
 table Pause | length: Duration {
   hours     | 2h

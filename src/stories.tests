@@ -1,0 +1,229 @@
+// Drawn stories whose right stays are known from how they're told, and not from the program's code.
+import time
+import ./listings
+import ./samples { at, day, ledger_of }
+import ./stays
+
+type Few = Int where 1 <= it <= 3
+type Price = Int where 80 <= it <= 120
+type Hotel = lis | opo
+
+// Nights are numbered from the start of 2037, which is long after every story's last event.
+fn date(night: Int) -> Text { "{time.Date.from_day_number(day("2037-01-01") + night)}" }
+
+// A row of the `stays` report.
+data Row {
+  stay: Text,
+  guest: Text = "ann",
+  hotel: Hotel = :lis,
+  arrival: Int,
+  departure: Int,
+  result: Text,
+  bookings: Int,
+  held_nights: Int = 0,
+  lost_nights: Int = 0,
+  lost_revenue: Int = 0,
+  repricing: Int = 0,
+}
+
+fn Row.cells(self) -> List<Text> {
+  [
+    @stay,
+    @guest,
+    @hotel.name,
+    date(@arrival),
+    date(@departure),
+    @result,
+    "{@bookings}",
+    "{@held_nights}",
+    "{@lost_nights}",
+    "{@lost_revenue}.00",
+    "{@repricing}.00",
+  ]
+}
+
+fn listed_stays(events: Str) -> List<List<Text>> {
+  ledger = ledger_of(events)
+  listings.list_stays(ledger, stays.join(ledger, 72h), listings.Filter {}).rows
+}
+
+fn expect_stays(events: Str, expected: [Row]) {
+  expect listed_stays(events).sorted() == expected.map(row => row.cells()).sorted()
+}
+
+// How long after a cancellation its replacement is booked.
+table Delay     | length: Duration {
+  same_time     | 0s
+  hours_before  | -2h
+  hours_after   | 2h
+  window_before | -72h
+  window_after  | 72h
+}
+
+table Finish | event: Str | result: Str | is_held: Bool {
+  checks_in  | "check_in" | "stayed"    | true
+  cancels    | "cancel"   | "canceled"  | false
+  misses     | "no_show"  | "no-show"   | false
+}
+
+// A booking's nights begin up to two days before the middle night of its trip, and end up to two
+// days after it.
+data Terms { hotel: Hotel, before: Few, after: Few, rate: Price }
+
+fn Terms.arrival(self, middle: Int) -> Int { middle + 1 - @before }
+fn Terms.departure(self, middle: Int) -> Int { middle + @after }
+fn Terms.nights(self) -> Int { @before + @after - 1 }
+
+fn Terms.cells(self, middle: Int) -> Text {
+  "{@hotel},{date(@arrival(middle))},{date(@departure(middle))},{@rate}"
+}
+
+// She cancels a booking, and makes another around then. It may be for a week later.
+data Change { terms: Terms, delay: Delay, is_postponed: Bool }
+
+test "a guest who changes dates or hotels is one stay for as long as a night is shared" (
+  first: Terms,
+  changes: List<Change>,
+  rooms: Few,
+  finish: Finish,
+) {
+  var events = "", expected = List<Row>(), terms = first, booked = 0s, middle = 0
+  var stay = 0, first_rates = Map<Int, Int>()
+  for code in 0..=changes.size {
+    ended = 240h * (code + 1)
+    next = changes.get(code)
+    ending: Finish = if next is none { finish } else { :cancels }
+    events.add("{at(booked)},book,{code},ann,{terms.cells(middle)},{rooms}\n")
+    events.add("{at(ended)},{ending.event},{code}\n")
+
+    // A night keeps its first rate for as long as each booking in turn has it at the same hotel.
+    nights = List.filled_by(terms.nights(), night => terms.arrival(middle) + night)
+    first_rates = Map.of(nights, night => (night, first_rates.get(night) else Int(terms.rate)))
+    if next?.is_postponed else true {
+      room_nights = rooms * terms.nights()
+      kept = if ending.is_held { rooms } else { 0 }
+      expected.push(Row {
+        stay: "{stay}",
+        hotel: terms.hotel,
+        arrival: terms.arrival(middle),
+        departure: terms.departure(middle),
+        result: ending.result,
+        bookings: code + 1 - stay,
+        held_nights: kept * terms.nights(),
+        lost_nights: room_nights - kept * terms.nights(),
+        lost_revenue: (room_nights - kept * terms.nights()) * terms.rate,
+        repricing: kept * nights.sum(night => first_rates[night] - terms.rate),
+      })
+
+      stay = code + 1
+      middle += 7
+    }
+
+    change = next else break
+    if change.terms.hotel != terms.hotel { first_rates = Map() }
+    terms = change.terms
+    booked = ended + change.delay.length
+  }
+
+  expect_stays(events, expected)
+}
+
+// When a member books. The block is made on day 1, and its last rooms are released on day 50.
+table Joining    | after: Duration {
+  before_block   | 0s
+  early          | 24h * 10
+  around_release | 24h * 50
+  late           | 24h * 80
+}
+
+data Rebooking { delay: Delay, rate: Price }
+
+data Member {
+  joins: Joining,
+  before: Few,
+  after: Few,
+  rate: Price,
+  rooms: Few,
+  rebooking: Rebooking?,
+  finish: Finish,
+}
+
+test "a group is one stay, which loses its unclaimed rooms and the members who drop out" (
+  members: List<Member>,
+  spare_rooms: Few,
+  is_released_by_member: Bool,
+) {
+  // Mia always comes, and stays for all of the block's nights.
+  block = Terms { hotel: :lis, before: 3, after: 3, rate: 100 }
+  var events = """
+    {at(24h)},block,G,choir,{block.cells(0)},{members.sum(member => member.rooms) + spare_rooms},CHOIR
+    {at(48h)},book,mia,mia,{block.cells(0)},1,CHOIR
+    {at(24h * 50 + 1m)},cancel,G
+    {at(24h * 50)},book,X,xia,{block.cells(0)},1,BAND
+    {at(24h * 50)},book,Y,yan,{block.cells(0)},1
+
+    """
+  unclaimed = (spare_rooms - 1) * block.nights()
+  var group = Row {
+    stay: "G",
+    guest: "choir",
+    arrival: -2,
+    departure: 3,
+    result: "expected",
+    bookings: 2,
+    held_nights: block.nights(),
+    lost_nights: unclaimed,
+    lost_revenue: unclaimed * block.rate,
+  }
+
+  for number, member in members {
+    var terms = Terms { ..block, before: member.before, after: member.after, rate: member.rate }
+    var code = "M{number}", first_rate = block.rate
+    booked = member.joins.after + 1s * number
+    events.add("{at(booked)},book,{code},m{number},{terms.cells(0)},{member.rooms},CHOIR\n")
+    group.bookings += 1
+    if member.joins is :before_block {
+      first_rate = member.rate
+      if group.stay == "G" { group = Row { ..group, stay: code, guest: "m{number}" } }
+    }
+
+    if is_released_by_member {
+      events.add("{at(24h * 40 + 1m * number)},cancel,G,,,,,,{member.rooms}\n")
+    }
+
+    if member.rebooking is some(rebooking) {
+      events.add("{at(booked + 240h)},cancel,{code}\n")
+      code = "{code}-again"
+      terms.rate = rebooking.rate
+      rebooked = at(booked + 240h + rebooking.delay.length)
+      events.add("{rebooked},book,{code},m{number},{terms.cells(0)},{member.rooms},CHOIR\n")
+      group.bookings += 1
+    }
+
+    events.add("{at(booked + 480h)},{member.finish.event},{code}\n")
+    room_nights = member.rooms * terms.nights()
+    if member.finish.is_held {
+      group.result = "stayed"
+      group.held_nights += room_nights
+      group.repricing += room_nights * (first_rate - terms.rate)
+    } else {
+      group.lost_nights += room_nights
+      group.lost_revenue += room_nights * terms.rate
+    }
+  }
+
+  stranger = Row {
+    stay: "",
+    arrival: -2,
+    departure: 3,
+    result: "expected",
+    bookings: 1,
+    held_nights: 5,
+  }
+
+  expect_stays(events, [
+    group,
+    Row { ..stranger, stay: "X", guest: "xia" },
+    Row { ..stranger, stay: "Y", guest: "yan" },
+  ])
+}
