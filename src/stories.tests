@@ -227,3 +227,121 @@ test "a group is one stay, which loses its unclaimed rooms and the members who d
     Row { ..stranger, stay: "Y", guest: "yan" },
   ])
 }
+
+// What a guest does with a booking once she has made a cheaper one.
+type Parting = at_once | next_day | weeks_later | at_deadline(Minute)
+type Minute = Int where 0 <= it <= 60
+
+const deadline = 24h * 200
+
+fn Parting.when(self, replaced: Duration) -> Duration {
+  match self {
+    :at_once => replaced + 5m
+    :next_day => replaced + 24h
+    :weeks_later => replaced + 500h
+    :at_deadline(minute) => deadline + 1m * minute
+  }
+}
+
+table Pause | length: Duration {
+  hours     | 4h
+  one_day   | 24h
+  weeks     | 240h
+}
+
+// How long after her first room she books the second.
+table Lag   | length: Duration {
+  same_time | 0s
+  minutes   | 5m
+  hours     | 2h
+}
+
+// The price falls, and she books both rooms again. She parts with each old booking in its own way.
+data Fall { pause: Pause, cut: Few, partings: [Parting; 2] }
+
+type Falls = List<Fall> where 1 <= it.size <= 6
+
+test "two rooms that are booked separately and both follow the price down are two stays" (
+  falls: Falls,
+  lag: Lag,
+  called_off: [Minute; 2]?,
+) {
+  var events = "", expected = List<Row>()
+  trip = "ann,lis,{date(0)},{date(2)}"
+  for room in 0..2 {
+    var now = lag.length * room, rate = 200
+    for step, fall in falls {
+      events.add("{at(now)},book,{room}-{step},{trip},{rate}\n")
+      now += fall.pause.length
+      rate -= fall.cut
+      events.add("{at(fall.partings[room].when(now))},cancel,{room}-{step}\n")
+    }
+
+    events.add("{at(now)},book,{room}-{falls.size},{trip},{rate}\n")
+    row = Row { stay: "{room}-0", arrival: 0, departure: 2, result: "", bookings: falls.size + 1 }
+    if called_off is some(minutes) {
+      events.add("{at(deadline + 1m * minutes[room])},cancel,{room}-{falls.size}\n")
+      expected.push(Row { ..row, result: "canceled", lost_nights: 2, lost_revenue: 2 * rate })
+    } else {
+      expected.push(Row { ..row, result: "expected", held_nights: 2, repricing: 2 * (200 - rate) })
+    }
+  }
+
+  expect_stays(events, expected)
+}
+
+// One of a run of bookings, each for the nights after the last. Its times are in days.
+data Leg { nights: Few, booked: Days, kept_for: Days? }
+
+type Days = Int where 0 <= it <= 9
+
+fn Leg.was_gone_before(self, other: Leg) -> Bool {
+  @kept_for is some(days) and @booked + days + 3 < other.booked
+}
+
+data Placed { code: Text, arrival: Int, leg: Leg }
+
+// Returns the stay that these legs make, at 100 a night.
+fn row_of_run(run: [Placed], rooms: Int) -> Row {
+  held = run.filter(placed => placed.leg.kept_for is none)
+  final = if held.is_empty() { copy run } else { held }
+  last = final[final.size - 1]
+  held_nights = rooms * held.sum(placed => placed.leg.nights)
+  lost_nights = rooms * run.sum(placed => placed.leg.nights) - held_nights
+  Row {
+    stay: run.sorted_by(placed => placed.leg.booked)[0].code,
+    arrival: final[0].arrival,
+    departure: last.arrival + last.leg.nights,
+    result: if held.is_empty() { "canceled" } else { "expected" },
+    bookings: run.size,
+    held_nights,
+    lost_nights,
+    lost_revenue: 100 * lost_nights,
+  }
+}
+
+test "back-to-back bookings are one stay, unless one was gone before its neighbor was made" (
+  legs: List<Leg>,
+  rooms: Few,
+) {
+  var events = "", runs = List<List<Placed>>(), night = 0
+  for number, leg in legs {
+    code = number.zero_pad(4)
+    dates = "{date(night)},{date(night + leg.nights)}"
+    events.add("{at(24h * leg.booked)},book,{code},ann,lis,{dates},100,{rooms}\n")
+    if leg.kept_for is some(days) {
+      events.add("{at(24h * (leg.booked + days))},cancel,{code}\n")
+    }
+
+    if number == 0
+        or leg.was_gone_before(legs[number - 1])
+        or legs[number - 1].was_gone_before(leg) {
+      runs.push([])
+    }
+
+    runs[runs.size - 1].push(Placed { code, arrival: night, leg })
+    night += leg.nights
+  }
+
+  expect_stays(events, runs.map(run => row_of_run(run, rooms)))
+}
