@@ -1,6 +1,6 @@
 // Joins lots into intended stays.
 import graph
-import ./bookings { Day, Lot }
+import ./bookings { Booking, Day, Lot }
 import ./links { Ledger, LotId }
 
 // One party's visit: the bookings that replaced one another or ran back to back, in order of
@@ -40,31 +40,63 @@ fn was_gone_before(gone: Lot, other: Lot, window: Duration) -> Bool {
   other.booking.booked.moment - released.moment > window
 }
 
+// The rooms that aren't paired yet, at one end of their bookings. A room that was rebooked with the
+// same end is still one room, so the lots that it went through draw on one pool.
+type Unpaired { by_lot: List<Int>, pools: List<Size>, by_pool: List<Int> }
+
+fn Unpaired.new(ledger: Ledger, end_of: fn(Booking) -> Day) -> Unpaired {
+  by_lot = ledger.lots.map(lot => Int(lot.rooms))
+  same_end = ledger.links.filter(link => {
+    original = ledger.lots[link.original].booking
+    replacement = ledger.lots[link.replacement].booking
+    end_of(original) == end_of(replacement)
+      and original.guest == replacement.guest
+      and original.hotel == replacement.hotel
+  })
+
+  var sets = graph.UnionFind.new(), by_pool = List.filled(by_lot.size, 0)
+  for link in same_end { _ = sets.union(link.original, link.replacement) }
+  pools = sets.labels(by_lot.size)
+  for id, rooms in by_lot { by_pool[pools[id]] += rooms }
+  for link in same_end { by_pool[pools[link.original]] -= link.rooms }
+
+  Unpaired { by_lot, pools, by_pool }
+}
+
+fn Unpaired.rooms(self, id: LotId) -> Int { min(@by_lot[id], @by_pool[@pools[id]]) }
+
+fn Unpaired.remove(edit self, id: LotId, rooms: Int) {
+  @by_lot[id] -= rooms
+  @by_pool[@pools[id]] -= rooms
+}
+
 // Pairs each lot with those of the same guest that arrive at its hotel on the day it leaves, room
 // for room. Held lots are paired first, so that a canceled room doesn't come between them.
-fn back_to_back(lots: [Lot], window: Duration) -> List<(LotId, LotId)> {
+fn back_to_back(ledger: Ledger, window: Duration) -> List<(LotId, LotId)> {
+  lots = ledger.lots
   var arrivals = Map<(Text, Text, Day), List<LotId>>()
   for id, lot in lots {
     arrivals.get_or_insert((lot.booking.guest, lot.booking.hotel, lot.booking.arrival), []).push(id)
   }
 
   var pairs = List<(LotId, LotId)>()
-  var leaving = lots.map(lot => Int(lot.rooms)), arriving = copy leaving
+  var leaving = Unpaired(ledger, booking => booking.departure)
+  var arriving = Unpaired(ledger, booking => booking.arrival)
   for held_only in [true, false] {
     for first_id, first in lots {
       if held_only and not first.is_held() { continue }
       booking = first.booking
       next_ids = arrivals.get((booking.guest, booking.hotel, booking.departure)) else continue
       for next_id in next_ids {
-        if leaving[first_id] == 0 { break }
-        rooms = min(leaving[first_id], arriving[next_id])
+        if leaving.rooms(first_id) == 0 { break }
+        rooms = min(leaving.rooms(first_id), arriving.rooms(next_id))
         next = lots[next_id]
         if rooms == 0 or (held_only and not next.is_held()) { continue }
         if was_gone_before(first, next, window) or was_gone_before(next, first, window) { continue }
 
         pairs.push((first_id, next_id))
-        leaving[first_id] -= rooms
-        arriving[next_id] -= rooms
+        leaving.remove(first_id, rooms)
+        arriving.remove(next_id, rooms)
       }
     }
   }
@@ -84,7 +116,7 @@ fn stay_numbers(ledger: Ledger, window: Duration) -> List<Size> {
     }
   }
 
-  for (first, next) in back_to_back(ledger.lots, window) { _ = sets.union(first, next) }
+  for (first, next) in back_to_back(ledger, window) { _ = sets.union(first, next) }
   for at, link in ledger.links {
     invariant every done in ledger.links[..at] {
       sets.smallest_in_set(done.original) == sets.smallest_in_set(done.replacement)

@@ -60,6 +60,29 @@ test "two rooms aren't joined through the one that stays on" {
   expect stays_in("{rows}\n2027-02-01,cancel,A") == ["A canceled", "B+C expected"]
 }
 
+test "a room that was rebooked is still one room, and doesn't hide a second one's cancellation" {
+  rebooked = """
+    {first_half}
+    2027-01-01,book,C,ann,{second_half}
+    2027-01-02,book,D,ann,{second_half}
+    2027-01-20,cancel,A
+    2027-01-20,book,B,ann,LIS,2027-03-01,2027-03-03,90
+    """
+  expect stays_in("{rebooked}\n2027-02-10,cancel,D") == ["A+C+B expected", "D canceled"]
+  expect stays_in(rebooked) == ["A+C+B expected", "D expected"]
+}
+
+test "rebooking a room doesn't part it from the nights after it that were canceled earlier" {
+  expect stays_in("""
+    {first_half}
+    2027-01-01,book,C,ann,{second_half}
+    2027-01-10,cancel,C
+    2027-02-01,cancel,A
+    2027-02-01,book,B,ann,LIS,2027-03-01,2027-03-03,90
+    """)
+    == ["A+C+B expected"]
+}
+
 test "a booking that loses some of its rooms is still one stay" {
   expect stays_in("{first_half},3\n2027-02-01,cancel,A,,,,,,2") == ["A expected"]
 }

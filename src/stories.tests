@@ -345,3 +345,46 @@ test "back-to-back bookings are one stay, unless one was gone before its neighbo
 
   expect_stays(events, runs.map(run => row_of_run(run, rooms)))
 }
+
+// One room for one half of a trip, which is rebooked a few times and then kept or canceled.
+data Half { rebookings: Rebookings, is_canceled: Bool }
+
+type Rebookings = List<Delay> where it.size <= 3
+
+test "rebooking a half of a back-to-back trip doesn't join it to a second room" (
+  rebookings: [Rebookings; 2],
+  second_room: [Half?; 2],
+) {
+  var halves = List<(Int, Half)>()
+  for place in 0..2 {
+    halves.push((place, Half { rebookings: rebookings[place], is_canceled: false }))
+    if second_room[place] is some(half) { halves.push((place, half)) }
+  }
+
+  // Her cancellations are ten days apart, so it's plain what each new booking replaces.
+  var events = "", now = 0s
+  for number, (place, half) in halves {
+    terms = "ann,lis,{date(2 * place)},{date(2 * place + 2)},100"
+    events.add("{at(0s)},book,{number}-0,{terms}\n")
+    for step, delay in half.rebookings {
+      now += 240h
+      events.add("{at(now)},cancel,{number}-{step}\n")
+      events.add("{at(now + delay.length)},book,{number}-{step + 1},{terms}\n")
+    }
+
+    now += 240h
+    if half.is_canceled {
+      events.add("{at(now)},cancel,{number}-{half.rebookings.size}\n")
+    }
+  }
+
+  // Each is a stay's result, and its nights that were held and lost.
+  var expected: List<Text> = ["expected 4 0"]
+  lost = 2 * second_room.count(half => half?.is_canceled else false)
+  held = 2 * second_room.count(half => half is not none) - lost
+  if held + lost > 0 {
+    expected.push("{if held > 0 { "expected" } else { "canceled" }} {held} {lost}")
+  }
+
+  expect listed_stays(events).map(row => "{row[5]} {row[7]} {row[8]}").sorted() == expected.sorted()
+}
