@@ -58,6 +58,7 @@ fn Usage.add(edit self, lot: LotId, arrival: Day, departure: Day, rooms: Rooms) 
 pub type Ledger {
   pub readonly lots: List<Lot>,
   pub readonly links: List<Link> = [],
+  sitting_ends: Map<LotId, Moment>,  // for the lots that were given up in one hour with others
   passed_on: Usage = Usage {},
   taken_over: Usage = Usage {},
   replaced_by: Map<LotId, List<LotId>> = Map(),
@@ -99,7 +100,15 @@ pub type Ledger {
     @taken_over.on(id, night) == rooms_taken_over(@links, id, night)
   }
 
-pub fn Ledger.new(take lots: List<Lot>) -> Ledger { Ledger { lots } }
+pub fn Ledger.new(take lots: List<Lot>, take sitting_ends: Map<LotId, Moment> = Map()) -> Ledger {
+  Ledger { lots, sitting_ends }
+}
+
+// Returns when a lot counts as given up, or none if it's held. A sitting's lots go at its end.
+pub fn Ledger.given_up(self, id: LotId) -> Moment? {
+  released = try @lots[id].released()
+  @sitting_ends.get(id) else released.moment
+}
 
 fn is_group_of(block: Booking, member: Booking) -> Bool {
   block.is_block and block.group is not none and block.group == member.group

@@ -210,7 +210,8 @@ pub fn link_replacements(take booked: List<Lot>, window: Duration) -> Ledger {
   finder.sittings = find_sittings(booked, finder, followers)
   lots = released_by_sitting(booked, finder.sittings)
   order = choosing_order(lots, finder)
-  var ledger = Ledger(booked)
+  sitting_ends = Map.of_pairs(finder.sittings.map((id, sitting) => (id, sitting.last)))
+  var ledger = Ledger(booked, sitting_ends)
 
   // Price drops come first, so that no booking skips over one to take its replacement.
   for link in links_down(lots, finder, followers) {

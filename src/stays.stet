@@ -35,9 +35,9 @@ pub fn Stay.final_lots(self, ledger: Ledger) -> List<Lot> {
 
 pub fn Stay.hotel(self, ledger: Ledger) -> Text { @final_lots(ledger)[0].booking.hotel }
 
-fn was_gone_before(gone: Lot, other: Lot, window: Duration) -> Bool {
-  released = gone.released() else return false
-  other.booking.booked.moment - released.moment > window
+fn was_gone_before(ledger: Ledger, gone: LotId, other: LotId, window: Duration) -> Bool {
+  given_up = ledger.given_up(gone) else return false
+  ledger.lots[other].booking.booked.moment - given_up > window
 }
 
 // The rooms that aren't paired yet, at one end of their bookings. A room that was rebooked with the
@@ -92,7 +92,8 @@ fn back_to_back(ledger: Ledger, window: Duration) -> List<(LotId, LotId)> {
         rooms = min(leaving.rooms(first_id), arriving.rooms(next_id))
         next = lots[next_id]
         if rooms == 0 or (held_only and not next.is_held()) { continue }
-        if was_gone_before(first, next, window) or was_gone_before(next, first, window) { continue }
+        if was_gone_before(ledger, first_id, next_id, window) { continue }
+        if was_gone_before(ledger, next_id, first_id, window) { continue }
 
         pairs.push((first_id, next_id))
         leaving.remove(first_id, rooms)

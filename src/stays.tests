@@ -50,6 +50,20 @@ test "a canceled booking joins the nights before it only if they were booked by 
     == ["A canceled", "B expected"]
 }
 
+test "the window for the next nights runs from the last of an hour's cancellations" {
+  (first, second) = each(("A", "B"), ("B", "A"))
+  called_off = """
+    {first_half}
+    2027-01-05,book,B,ann,LIS,2027-03-01,2027-03-03,90,2
+    2027-01-10 10:00,cancel,{first}
+    2027-01-10 10:30,cancel,{second}
+    2027-01-13 10:30,book,C,ann,{second_half}
+    """
+  expect stays_in("{called_off}\n2027-01-13 10:30,book,D,ann,{second_half}") == ["A+B+C+D expected"]
+  expect stays_in("{called_off}\n2027-01-13 10:31,book,D,ann,{second_half}")
+    == ["A+B+C expected", "D expected"]
+}
+
 test "two rooms aren't joined through the one that stays on" {
   rows = """
     {first_half}

@@ -78,6 +78,7 @@ type Finish = stays(more_rooms: Few?) | rebooks_higher(Delay) | calls_off(Minute
 
 const deadline = 24h * 200
 const trip = "ann,LIS,2027-09-01,2027-09-03"
+const beside_trip: [Str; 2] = ["ann,LIS,2027-08-30,2027-09-01", "ann,LIS,2027-09-03,2027-09-05"]
 
 test "a guest who follows the price down is one stay, whenever she gives up each booking" (
   drops: Drops,
@@ -144,6 +145,7 @@ data Other { near: Near, minute: Minute, rate: Price, rooms: Few, is_canceled: B
 test "the order of an hour's cancellations changes no stay, loss or repricing" (
   steps: Steps,
   others: List<Other>,
+  back_to_back: List<Other>,
   seed: u64,
 ) {
   var booked = "", now = deadline - 1m, rate = 90
@@ -153,9 +155,10 @@ test "the order of an hour's cancellations changes no stay, loss or repricing" (
     booked.add("{at(now)},book,{code},{trip},{rate},{step.rooms}\n")
   }
 
-  for code, other in others {
+  for code, other in others + back_to_back {
     made = at(deadline + other.near.after + 1m * other.minute)
-    booked.add("{made},book,other-{code},{trip},{other.rate},{other.rooms}\n")
+    terms = if code < others.size { trip } else { beside_trip[code % 2] }
+    booked.add("{made},book,other-{code},{terms},{other.rate},{other.rooms}\n")
     if other.is_canceled { booked.add("{at(deadline + 500h)},cancel,other-{code}\n") }
   }
 
