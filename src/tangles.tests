@@ -5,6 +5,7 @@ import random
 import ./listings
 import ./pace
 import ./samples { at, day, day_at, ledger_of }
+import ./sheet { Sheet }
 import ./stays
 import ./summary
 import ./totals { Fate }
@@ -131,4 +132,92 @@ test "the order of the rows changes no report" (plans: List<Plan>, seed: u64) {
   expected = every_report(rows)
   rng.shuffle(edit rows)
   expect every_report(rows) == expected
+}
+
+// Reads a printed count, or an amount of money in cents.
+fn figure(cell: Str) -> Int {
+  cell.replace(",", "").replace(".", "").to_int() else panic("that's a figure")
+}
+
+fn Sheet.cell(self, row: [Text], heading: Str) -> Text {
+  row[@headings.find_where(each_heading => each_heading == heading) else panic("that's a column")]
+}
+
+fn Sheet.total(self, heading: Str) -> Int { @rows.sum(row => figure(@cell(row, heading))) }
+
+// Keeps the rows that have one of these values in a column.
+fn Sheet.only(self, heading: Str, values: [Str]) -> Sheet {
+  Sheet { ..self, rows: @rows.filter(row => values.has(@cell(row, heading))) }
+}
+
+// Returns the counts and amounts on the summary's line that has this label.
+fn summary_line(report: Str, label: Str) -> List<Int> {
+  line =
+    report.lines().first_where(line => line.starts_with("{label}  ")) else panic("no such line")
+  line[label.size..].words().filter(word => word != "-" and not word.ends_with("%")).map(figure)
+}
+
+test "the stays, the nights and the summary agree on what was held, lost and repriced" (
+  plans: List<Plan>,
+) {
+  if plans.is_empty() { return }
+  ledger = ledger_of(rows_of(plans).join("\n"))
+  all_stays = stays.join(ledger, 72h)
+  by_stay = listings.list_stays(ledger, all_stays, listings.Filter {})
+  by_night = listings.list_nights(ledger, listings.Filter {})
+  report = summary.report(ledger, all_stays)
+
+  expect by_night.total("held") == by_stay.total("held_nights")
+  expect by_night.total("lost") == by_stay.total("lost_nights")
+  expect by_night.total("lost_revenue") == by_stay.total("lost_revenue")
+  expect by_night.total("repricing_loss") == by_stay.total("repricing_loss")
+  expect summary_line(report, "Held to the end")[0] == by_stay.total("held_nights")
+  expect summary_line(report, "Net")[1] == by_stay.total("repricing_loss")
+  for (label, ended) in [
+    ("Lost from stays that went ahead", by_stay.only("result", ["stayed", "expected"])),
+    ("Lost to no-shows", by_stay.only("result", ["no-show"])),
+    ("Lost to true cancellations", by_stay.only("result", ["canceled"])),
+  ] {
+    expect summary_line(report, label) == [ended.total("lost_nights"), ended.total("lost_revenue")]
+  }
+
+  for hotel in Set.of(plans.map(plan => plan.hotel)) {
+    booked = plans.filter(plan => plan.hotel == hotel)
+    there = by_stay.only("hotel", [hotel.name])
+    expect summary_line(report, hotel.name) == [
+      booked.size,
+      booked.count(
+        plan => plan.open_rooms is none and plan.endings().all(end => end.event is :cancel)
+      ),
+      there.rows.size,
+      there.only("result", ["canceled"]).rows.size,
+      there.only("result", ["no-show"]).rows.size,
+    ]
+  }
+}
+
+test "each night's row balances, and loses the rooms that the bookings show as lost" (
+  plans: List<Plan>,
+) {
+  ledger = ledger_of(rows_of(plans).join("\n"))
+  by_night = listings.list_nights(ledger, listings.Filter {})
+  by_booking = listings.list_bookings(ledger, stays.join(ledger, 72h), listings.Filter {})
+  lost = by_booking.only("verdict", ["lost"])
+  expect by_night.total("added") == plans.sum(plan => plan.rooms() * plan.nights)
+  for row in by_night.rows {
+    hotel = by_night.cell(row, "hotel")
+    night = by_night.cell(row, "night")
+    var rooms = 0, revenue = 0
+    for booking in lost.only("hotel", [hotel]).rows {
+      if not lost.cell(booking, "arrival") <= night < lost.cell(booking, "departure") { continue }
+      rooms += figure(lost.cell(booking, "rooms"))
+      revenue += figure(lost.cell(booking, "rooms")) * figure(lost.cell(booking, "rate"))
+    }
+
+    held = on_books(plans, hotel, day(night), day(night))
+    expect figure(by_night.cell(row, "added")) - figure(by_night.cell(row, "removed")) == held
+    expect figure(by_night.cell(row, "held")) == held
+    expect figure(by_night.cell(row, "lost")) == rooms
+    expect figure(by_night.cell(row, "lost_revenue")) == revenue
+  }
 }
