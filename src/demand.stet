@@ -51,6 +51,12 @@ fn take_rooms(edit strands: List<Strand>, rooms: Rooms) -> List<Strand> {
   taken
 }
 
+fn drop_newest(edit strands: List<Strand>, rooms: Rooms) {
+  strands.reverse()
+  _ = take_rooms(edit strands, rooms)
+  strands.reverse()
+}
+
 fn Strand.ended(self, last_lot: LotId, night: Day, end: Stamp?) -> Want {
   since = @origin.booked.day
   until = end.map(stamp => @origin.end_day(stamp))
@@ -81,15 +87,18 @@ pub fn wants(ledger: Ledger) -> List<Want> {
       var strands = strands_of(lot, inherited.swap_remove((id, night)) else [])
       for link in links_from.get(id) else no_links {
         if not link.covers(night) { continue }
-        passed = take_rooms(edit strands, link.rooms)
         replacement = lots[link.replacement].booking
-        if replacement.hotel == lot.booking.hotel {
-          // These are duplicates of a room whose demand has been counted already.
-          if is_done[link.replacement] { continue }
-          inherited.get_or_insert((link.replacement, night), []).append(passed)
-        } else {
+        if replacement.hotel != lot.booking.hotel {
           // The other hotel's demand begins with its own booking, so this one's ends there.
-          for strand in passed { found.push(strand.ended(id, night, replacement.booked)) }
+          for strand in take_rooms(edit strands, link.rooms) {
+            found.push(strand.ended(id, night, replacement.booked))
+          }
+        } else if is_done[link.replacement] {
+          // These are duplicates of a room whose demand has been counted already.
+          drop_newest(edit strands, link.rooms)
+        } else {
+          passed = take_rooms(edit strands, link.rooms)
+          inherited.get_or_insert((link.replacement, night), []).append(passed)
         }
       }
 

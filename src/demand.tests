@@ -54,6 +54,17 @@ test "a room is followed through a booking that was given up before the one it r
   expect describe_wants(ledger) == ["C 03-01 x1 01-01..end 20.00"]
 }
 
+test "a price drop's spare room is the duplicate, on a night that its replacement leaves off too" {
+  expect wants_in("""
+    2027-01-01,book,A,ann,LIS,2027-03-01,2027-03-03,100
+    2027-02-25,cancel,A
+    2027-01-10,book,B,ann,LIS,2027-03-01,2027-03-03,90,2
+    2027-01-11,cancel,B
+    2027-01-11,book,C,ann,{one_night},80
+    """)
+    == ["B 03-02 x1 01-01..01-11 0.00", "C 03-01 x1 01-01..end 20.00"]
+}
+
 test "a duplicate changes nothing" {
   expect wants_in("""
     2027-01-01,book,A,ann,{one_night},100

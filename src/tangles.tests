@@ -1,7 +1,10 @@
 // Tests of the whole analysis on tangled bookings, which are drawn from few guests, dates and
 // times. Nobody knows their right links, so these expect what has to hold whichever links are
 // chosen.
+import graph
 import random
+import ./bookings { Booking, Lot }
+import ./links { Ledger, Link, LotId }
 import ./listings
 import ./pace
 import ./samples { at, day, day_at, ledger_of }
@@ -48,18 +51,18 @@ fn Plan.rooms(self) -> Int {
   @endings().sum(ending => ending.rooms) + (@open_rooms else 0)
 }
 
-fn rows_of(plans: [Plan]) -> List<Text> {
+// `apart` is added to each booking's times after the first, so that no two are made at once.
+fn rows_of(plans: [Plan], apart: Duration = 0s) -> List<Text> {
   var rows = List<Text>()
   for code, plan in plans {
     event = if plan.role is :block { "block" } else { "book" }
     group = if plan.role is :alone { "" } else { "G" }
     dates = "2027-03-0{plan.arrival},2027-03-0{plan.arrival + plan.nights}"
     terms = "{plan.guest},{plan.hotel},{dates},{plan.rate},{plan.rooms()},{group}"
-    rows.push("{at(plan.booked.after)},{event},{code},{terms}")
+    booked = plan.booked.after + apart * code
+    rows.push("{at(booked)},{event},{code},{terms}")
     for ending in plan.endings() {
-      rows.push(
-        "{at(plan.booked.after + ending.when.after)},{ending.event},{code},,,,,,{ending.rooms}"
-      )
+      rows.push("{at(booked + ending.when.after)},{ending.event},{code},,,,,,{ending.rooms}")
     }
   }
 
@@ -219,5 +222,158 @@ test "each night's row balances, and loses the rooms that the bookings show as l
     expect figure(by_night.cell(row, "held")) == held
     expect figure(by_night.cell(row, "lost")) == rooms
     expect figure(by_night.cell(row, "lost_revenue")) == revenue
+  }
+}
+
+// Price drops and their duplicates are rare among drawn plans, so half the tangles are made of
+// them.
+type Tangle = drawn(List<Plan>) | price_drops(seed: u64)
+
+fn few(edit rng: random.Rng) -> Few { Few(rng.between(1, 3)) }
+
+fn Tangle.plans(self) -> List<Plan> {
+  var rng = match self {
+    :drawn(plans) => return plans
+    :price_drops(seed) => random.new(seed)
+  }
+
+  // Ann keeps a dear booking for a week, and makes cheaper ones on its first and third days.
+  dear = Plan {
+    guest: :ann,
+    hotel: :lis,
+    role: :alone,
+    arrival: 1,
+    nights: 3,
+    rate: 3,
+    booked: :at_once,
+    ending: Ending { event: :cancel, when: :week, rooms: 1 },
+    other_ending: none,
+    open_rooms: none,
+  }
+
+  var plans: List<Plan> = [dear]
+  for _ in 0..rng.between(2, 5) {
+    plans.push(Plan {
+      ..dear,
+      arrival: Few(rng.between(1, 2)),
+      nights: few(edit rng),
+      rate: few(edit rng),
+      booked: if rng.chance(0.5) { :hours } else { :days },
+      ending: Ending {
+        event: if rng.chance(0.8) { :cancel } else { :check_in },
+        when: When.all[rng.below(When.all.size)],
+        rooms: few(edit rng),
+      },
+    })
+  }
+
+  plans
+}
+
+// A slow model of demand, which takes the links as given and follows one room at a time.
+
+fn leads_to(ledger: Ledger, from: LotId, to: LotId) -> Bool {
+  graph
+    .reachable(
+      [from],
+      id => ledger.links.filter(link => link.original == id).map(link => link.replacement),
+    )
+    .has(to)
+}
+
+fn is_move(ledger: Ledger, link: Link) -> Bool {
+  ledger.lots[link.original].booking.hotel != ledger.lots[link.replacement].booking.hotel
+}
+
+// Says whether these are a lot's spare rooms, which are duplicates of a booking that it replaced.
+fn goes_back(ledger: Ledger, link: Link) -> Bool {
+  link.replacement < link.original
+    and not is_move(ledger, link)
+    and leads_to(ledger, link.replacement, link.original)
+}
+
+// One of a lot's rooms on one night. `left_by` is a position among the ledger's links.
+data Room { first: Booking, left_by: Int? }
+
+fn rooms_of(ledger: Ledger, id: Int, night: Int, edit known: Map<Int, List<Room>>) -> List<Room> {
+  if known.get(id) is some(rooms) { return rooms }
+  lot = ledger.lots[id]
+  var firsts = List<Booking>(), onward = List<Int?>(), back = List<Int?>()
+  for number, link in ledger.links {
+    if not link.arrival <= night < link.departure { continue }
+    if link.original == id {
+      edit exits = if goes_back(ledger, link) { back } else { onward }
+      exits.grow_by(link.rooms, number)
+    }
+
+    if link.replacement != id or is_move(ledger, link) or goes_back(ledger, link) { continue }
+    for room in rooms_of(ledger, link.original, night, edit known) {
+      if room.left_by == number and room.first.booked.moment <= lot.booking.booked.moment {
+        firsts.push(room.first)
+      }
+    }
+  }
+
+  // The longest wanted rooms leave by the first links, and only the newest go back.
+  firsts.grow_to(lot.rooms, lot.booking.value)
+  firsts.sort_by(first => first.booked.moment)
+  onward.grow_to(lot.rooms - back.size, none)
+  onward.append(back)
+  known[id] = List.filled_by(lot.rooms, room => Room { first: firsts[room], left_by: onward[room] })
+  known[id]
+}
+
+// A room that's wanted from one day until another, or to the end, and the cents that it lost.
+data Wish { since: Int, until: Int?, repricing: Int }
+
+fn wishes(ledger: Ledger, hotel: Str, night: Int) -> List<Wish> {
+  var found = List<Wish>(), known = Map<Int, List<Room>>()
+  for id, lot in ledger.lots {
+    booking = lot.booking
+    if booking.hotel != hotel or not booking.arrival <= night < booking.departure { continue }
+    for room in rooms_of(ledger, id, night, edit known) {
+      until: Int? = match (room.left_by.map(number => ledger.links[number]), lot.outcome) {
+        (some(link), _) if is_move(ledger, link) => ledger.lots[link.replacement].booking.booked.day
+        (some(_), _) => continue
+        (none, :canceled(stamp) | :no_show(stamp)) => stamp.day
+        (none, :open | :occupied(_)) => none
+      }
+
+      repricing = if until is none { room.first.rate.units - booking.rate.units } else { 0 }
+      found.push(Wish { since: room.first.booked.day, until, repricing })
+    }
+  }
+
+  found
+}
+
+test "the rooms wanted on each day are those of a model that follows each room" (tangle: Tangle) {
+  ledger = ledger_of(rows_of(tangle.plans()).join("\n"))
+  for curve in pace.curves(ledger) {
+    expected = wishes(ledger, curve.night.hotel, curve.night.day)
+    for today in day_at(0s)..=day_at(400h) {
+      expect (curve.as_of(today)?.wanted else 0)
+        == expected.count(wish => wish.since <= today < (wish.until else today + 1))
+    }
+  }
+}
+
+// No rule says which of two rooms that were booked at once is the longer wanted, so none are here.
+test "each night's repricing is that of a model that follows each room" (tangle: Tangle) {
+  ledger = ledger_of(rows_of(tangle.plans(), apart: 1s).join("\n"))
+  by_night = listings.list_nights(ledger, listings.Filter {})
+  var losses = List<Int>()
+  for row in by_night.rows {
+    expected = wishes(ledger, by_night.cell(row, "hotel"), day(by_night.cell(row, "night")))
+    expect figure(by_night.cell(row, "repricing_loss")) == expected.sum(wish => wish.repricing)
+    losses.extend(expected.map(wish => wish.repricing))
+  }
+
+  sums = totals.add_up(ledger, stays.join(ledger, 72h))
+  for (amount, rooms) in [
+    (sums.rates_fell, losses.filter(loss => loss > 0)),
+    (sums.rates_rose, losses.filter(loss => loss < 0)),
+  ] {
+    expect (amount.room_nights, amount.value.units) == (rooms.size, rooms.sum())
   }
 }
