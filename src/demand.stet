@@ -63,15 +63,54 @@ fn Strand.ended(self, last_lot: LotId, night: Day, end: Stamp?) -> Want {
   Want { last_lot, night, rooms: @rooms, first_rate: @origin.rate, since, until }
 }
 
-// Returns the lots in an order in which each comes after all those that it replaced. Where a lot's
-// spare rooms are duplicates of a booking that it replaced, those go in order of booking.
-fn flow_order(ledger: Ledger) -> List<LotId> {
+// Orders some lots so that each comes after those whose rooms it takes over on a night. Where a
+// lot's spare rooms are duplicates of a booking that it replaced, that circle begins at its first
+// booking.
+fn untangled(ledger: Ledger, ids: [LotId], night: Day) -> List<LotId> {
+  covering = Set.of(ids.filter(id => ledger.lots[id].booking.covers(night)))
+  var edges = List<(LotId, LotId)>(), order = List<LotId>()
+  for id in covering {
+    for next in ledger.replacements(id) {
+      if covering.has(next) and ledger.lots[next].booking.hotel == ledger.lots[id].booking.hotel {
+        edges.push((next, id))
+      }
+    }
+  }
+
+  for component in graph.strongly_connected_components(covering.keys(), edges) {
+    circle = component.sorted()
+    order.push(circle[0])
+    order.append(untangled(ledger, circle[1..], night))
+  }
+
+  order
+}
+
+// Numbers the lots so that each comes after those that it replaced. A circle's lots share a number.
+fn flow_labels(ledger: Ledger) -> List<u32> {
   edges = ledger.links.map(link => (Int(link.replacement), Int(link.original)))
   replaced = graph.Graph.from_edges(ledger.lots.size, edges) else panic("links join lots")
-  labels = replaced.strongly_connected_components().labels
+  replaced.strongly_connected_components().labels
+}
+
+// Visits each night of each lot, after the same night of the lots that it replaced.
+fn in_flow_order(ledger: Ledger, visit: fn(LotId, Day)) {
+  lots = ledger.lots
+  labels = flow_labels(ledger)
   var ids = List.filled_by(labels.size, id => LotId(id))
   ids.sort_by_int(id => labels[id])
-  ids
+  for circle in ids.chunks_by(id => labels[id]) {
+    if circle is [id] {
+      for night in lots[id].booking.arrival..lots[id].booking.departure { visit(id, night) }
+      continue
+    }
+
+    arrival = circle.map(id => lots[id].booking.arrival).min() else panic("a circle has lots")
+    departure = circle.map(id => lots[id].booking.departure).max() else panic("a circle has lots")
+    for night in arrival..departure {
+      for id in untangled(ledger, circle, night) { visit(id, night) }
+    }
+  }
 }
 
 pub fn wants(ledger: Ledger) -> List<Want> {
@@ -79,32 +118,30 @@ pub fn wants(ledger: Ledger) -> List<Want> {
   links_from = ledger.links.group_by(link => link.original)
   no_links = List<Link>()
   var inherited = Map<(LotId, Day), List<Strand>>(), found = List<Want>()
-  var is_done = List.filled(lots.size, false)
-  for id in flow_order(ledger) {
+  var last_night_done = List.filled(lots.size, Int.min_value())
+  in_flow_order(ledger, (id, night) => {
     lot = lots[id]
-    is_done[id] = true
-    for night in lot.booking.arrival..lot.booking.departure {
-      var strands = strands_of(lot, inherited.swap_remove((id, night)) else [])
-      for link in links_from.get(id) else no_links {
-        if not link.covers(night) { continue }
-        replacement = lots[link.replacement].booking
-        if replacement.hotel != lot.booking.hotel {
-          // The other hotel's demand begins with its own booking, so this one's ends there.
-          for strand in take_rooms(edit strands, link.rooms) {
-            found.push(strand.ended(id, night, replacement.booked))
-          }
-        } else if is_done[link.replacement] {
-          // These are duplicates of a room whose demand has been counted already.
-          drop_newest(edit strands, link.rooms)
-        } else {
-          passed = take_rooms(edit strands, link.rooms)
-          inherited.get_or_insert((link.replacement, night), []).append(passed)
+    last_night_done[id] = night
+    var strands = strands_of(lot, inherited.swap_remove((id, night)) else [])
+    for link in links_from.get(id) else no_links {
+      if not link.covers(night) { continue }
+      replacement = lots[link.replacement].booking
+      if replacement.hotel != lot.booking.hotel {
+        // The other hotel's demand begins with its own booking, so this one's ends there.
+        for strand in take_rooms(edit strands, link.rooms) {
+          found.push(strand.ended(id, night, replacement.booked))
         }
+      } else if last_night_done[link.replacement] >= night {
+        // These are duplicates of a room whose demand has been counted already.
+        drop_newest(edit strands, link.rooms)
+      } else {
+        passed = take_rooms(edit strands, link.rooms)
+        inherited.get_or_insert((link.replacement, night), []).append(passed)
       }
-
-      for strand in strands { found.push(strand.ended(id, night, lot.released())) }
     }
-  }
+
+    for strand in strands { found.push(strand.ended(id, night, lot.released())) }
+  })
 
   found
 }

@@ -65,6 +65,40 @@ test "a price drop's spare room is the duplicate, on a night that its replacemen
     == ["B 03-02 x1 01-01..01-11 0.00", "C 03-01 x1 01-01..end 20.00"]
 }
 
+test "a room is followed through bookings that were made at once, whatever their codes" {
+  (drop, next) = each(("B", "C"), ("C", "B"))
+  expect wants_in("""
+    2027-01-01,book,A,ann,{one_night},100
+    2027-02-25,cancel,A
+    2027-01-10,book,{drop},ann,{one_night},90
+    2027-01-10,cancel,{drop}
+    2027-01-10,book,{next},ann,{one_night},110,2
+    2027-01-11,cancel,{next}
+    2027-01-14,book,D,ann,{one_night},120
+    """)
+    == ["D 03-01 x1 01-01..end -20.00"]
+}
+
+test "a room is followed into an older booking, if their circle is only on another night" {
+  var ledger = Ledger(lots_of("""
+    2027-01-01,book,Z,ann,{one_night},120,2
+    2027-01-02,book,A,ann,LIS,2027-03-01,2027-03-03,100
+    2027-01-03,book,B,ann,LIS,2027-03-02,2027-03-03,90
+    2027-01-04,book,C,ann,LIS,2027-03-01,2027-03-03,90,2
+    2027-01-05,book,D,ann,LIS,2027-03-01,2027-03-03,80
+    {["Z", "A", "B", "C"].map(code => "2027-02-01,cancel,{code}").join("\n")}
+    """))
+  for (original, replacement) in [(1, 2), (2, 3), (3, 4), (3, 1), (0, 3)] {
+    ledger.link(original, replacement)
+  }
+
+  expect describe_wants(ledger) == [
+    "A 03-01 x1 01-01..02-01 0.00",
+    "D 03-01 x1 01-01..end 40.00",
+    "D 03-02 x1 01-02..end 20.00",
+  ]
+}
+
 test "a duplicate changes nothing" {
   expect wants_in("""
     2027-01-01,book,A,ann,{one_night},100

@@ -4,7 +4,8 @@
 import graph
 import random
 import ./bookings { Booking, Lot }
-import ./links { Ledger, Link, LotId }
+import ./demand
+import ./links { Ledger, Link }
 import ./listings
 import ./pace
 import ./samples { at, day, day_at, ledger_of }
@@ -272,24 +273,23 @@ fn Tangle.plans(self) -> List<Plan> {
 
 // A slow model of demand, which takes the links as given and follows one room at a time.
 
-fn leads_to(ledger: Ledger, from: LotId, to: LotId) -> Bool {
-  graph
-    .reachable(
-      [from],
-      id => ledger.links.filter(link => link.original == id).map(link => link.replacement),
-    )
-    .has(to)
-}
-
 fn is_move(ledger: Ledger, link: Link) -> Bool {
   ledger.lots[link.original].booking.hotel != ledger.lots[link.replacement].booking.hotel
 }
 
-// Says whether these are a lot's spare rooms, which are duplicates of a booking that it replaced.
-fn goes_back(ledger: Ledger, link: Link) -> Bool {
-  link.replacement < link.original
-    and not is_move(ledger, link)
-    and leads_to(ledger, link.replacement, link.original)
+// Says whether a link leads back to the first booking of a circle. Those are a lot's spare rooms,
+// which are duplicates of a booking that it replaced.
+fn goes_back(ledger: Ledger, link: Link, night: Int) -> Bool {
+  if link.replacement > link.original or is_move(ledger, link) { return false }
+  onward = ledger.links.filter(
+    next => next.covers(night) and not is_move(ledger, next) and next.replacement > link.replacement
+  )
+  graph
+    .reachable(
+      [link.replacement],
+      id => onward.filter(next => next.original == id).map(next => next.replacement),
+    )
+    .has(link.original)
 }
 
 // One of a lot's rooms on one night. `left_by` is a position among the ledger's links.
@@ -302,11 +302,14 @@ fn rooms_of(ledger: Ledger, id: Int, night: Int, edit known: Map<Int, List<Room>
   for number, link in ledger.links {
     if not link.arrival <= night < link.departure { continue }
     if link.original == id {
-      edit exits = if goes_back(ledger, link) { back } else { onward }
+      edit exits = if goes_back(ledger, link, night) { back } else { onward }
       exits.grow_by(link.rooms, number)
     }
 
-    if link.replacement != id or is_move(ledger, link) or goes_back(ledger, link) { continue }
+    if link.replacement != id or is_move(ledger, link) or goes_back(ledger, link, night) {
+      continue
+    }
+
     for room in rooms_of(ledger, link.original, night, edit known) {
       if room.left_by == number and room.first.booked.moment <= lot.booking.booked.moment {
         firsts.push(room.first)
@@ -375,5 +378,28 @@ test "each night's repricing is that of a model that follows each room" (tangle:
     (sums.rates_rose, losses.filter(loss => loss < 0)),
   ] {
     expect (amount.room_nights, amount.value.units) == (rooms.size, rooms.sum())
+  }
+}
+
+// This one doesn't look at how rooms are followed, so it can't share a mistake with the model.
+test "a booked night was wanted by the day of its booking" (tangle: Tangle) {
+  ledger = ledger_of(rows_of(tangle.plans()).join("\n"))
+  wants = demand.wants(ledger)
+  for id, lot in ledger.lots {
+    booking = lot.booking
+    duplicates = ledger.links.sum(link => if link.original == id and link.replacement < id {
+      link.rooms
+    } else {
+      0
+    })
+
+    for night in booking.arrival..booking.departure {
+      by_then = wants.filter(
+        want => want.night == night
+          and want.since <= booking.booked.day
+          and ledger.lots[want.last_lot].booking.hotel == booking.hotel
+      )
+      expect by_then.sum(want => want.rooms) >= max(1, lot.rooms - duplicates)
+    }
   }
 }
