@@ -388,3 +388,38 @@ test "rebooking a half of a back-to-back trip doesn't join it to a second room" 
 
   expect listed_stays(events).map(row => "{row[5]} {row[7]} {row[8]}").sorted() == expected.sorted()
 }
+
+test "of a price drop's rooms, the one that lasts carries on the first booking's rate" (
+  rooms: Few,
+  extra_rooms: Few,
+  rate: Price,
+  kept: Delay,
+  extra: Delay,
+) {
+  // B is cheaper than A and has more rooms. She gives it up long before A, and books its rooms
+  // again as two bookings, of which she keeps one.
+  trip = "ann,lis,{date(0)},{date(2)}"
+  rebooked = 24h * 20
+  events = """
+    {at(0s)},book,A,{trip},70,{rooms}
+    {at(240h)},book,B,{trip},60,{rooms + extra_rooms}
+    {at(rebooked)},cancel,B
+    {at(rebooked + kept.length)},book,kept,{trip},{rate},{rooms}
+    {at(rebooked + extra.length)},book,extra,{trip},{rate},{extra_rooms}
+    {at(24h * 40)},cancel,extra
+    {at(deadline)},cancel,A
+    """
+  expect_stays(events, [
+    Row {
+      stay: "A",
+      arrival: 0,
+      departure: 2,
+      result: "expected",
+      bookings: 4,
+      held_nights: 2 * rooms,
+      lost_nights: 2 * extra_rooms,
+      lost_revenue: 2 * extra_rooms * rate,
+      repricing: 2 * rooms * (70 - rate),
+    },
+  ])
+}
