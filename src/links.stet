@@ -3,6 +3,8 @@
 import graph
 import ./bookings { Booking, Day, Lot, Rooms }
 
+part proofs/circles
+
 // A position in `Ledger.lots`.
 pub type LotId = Size
 
@@ -27,6 +29,29 @@ pub spec fn rooms_taken_over(links: [Link], lot: Int, night: Int) -> Int {
   })
 }
 
+// Says whether every link from one of these lots goes to another of them.
+pub spec fn keeps_to(links: [Link], group: [LotId]) -> Bool {
+  every link in links {
+    if group.has(link.original) { group.has(link.replacement) }
+  }
+}
+
+pub spec fn is_replaced(links: [Link], lot: Int) -> Bool {
+  any link in links { link.original == lot }
+}
+
+// Says whether these lots are all replaced, and only by one another.
+pub spec fn is_circle(links: [Link], group: [LotId]) -> Bool {
+  group.size > 0 and keeps_to(links, group) and every id in group { is_replaced(links, id) }
+}
+
+// Says whether no chain of links leads from one lot to the other.
+spec fn never_leads(links: [Link], from: LotId, to: LotId) -> Bool {
+  any group: List<LotId> {
+    group.has(from) and not group.has(to) and keeps_to(links, group)
+  }
+}
+
 // How many of each lot's rooms are in links on each night.
 type Usage { rooms: Map<(Int, Int), Int> = Map() }
 
@@ -38,6 +63,8 @@ fn Usage.peak(self, lot: LotId, arrival: Day, departure: Day) -> Int {
   claim every night: Int {
     if arrival <= night < departure { @on(lot, night) <= result }
   }
+
+  claim result == 0 or any night in arrival..departure { @on(lot, night) == result }
 
   var most = 0
   for night in arrival..departure { most = max(most, @on(lot, night)) }
@@ -93,6 +120,12 @@ pub type Ledger {
     every night: Int { rooms_passed_on(@links, id, night) <= @lots[id].rooms }
   }
 
+  // From any lot, the links lead to one that nothing replaced, whose rooms are held or lost.
+  claim every group: List<LotId> { not is_circle(@links, group) }
+
+  claim every link in @links {
+    (@replaced_by.get(link.original) else []).has(link.replacement)
+  }
   claim every id: Int, night: Int {
     @passed_on.on(id, night) == rooms_passed_on(@links, id, night)
   }
@@ -134,9 +167,30 @@ pub fn Ledger.rooms_in_use(self, id: LotId, during: Booking) -> Int {
 // Returns how many of a lot's rooms may go on as another's without going around in a circle. If the
 // other leads back to this one, that's only the rooms that stand in for nothing.
 fn Ledger.rooms_outside_circle(self, original: LotId, replacement: LotId) -> Int {
+  require original < @lots.size, replacement < @lots.size
+  claim result < 1 or never_leads(@links, replacement, original) or is_replaced(@links, original)
+
+  if original == replacement { return 0 }
   lot = @lots[original]
   taken_over = @rooms_in_use(original, lot.booking)
-  if taken_over == 0 or not graph.reachable([replacement], id => @replacements(id)).has(original) {
+  if taken_over == 0 {
+    proof nothing_leads_to(self, replacement, original)
+    return lot.rooms
+  }
+
+  onward = graph.reachable([replacement], id => @replacements(id))
+  if not onward.has(original) {
+    prove every link in @links { @replacements(link.original).has(link.replacement) }
+    prove every id in onward.keys() {
+      every next in @replacements(id) { onward.has(next) }
+    }
+
+    prove every link in @links {
+      if onward.has(link.original) { onward.has(link.replacement) }
+    }
+
+    prove keeps_to(@links, onward.keys())
+    proof stays_within(@links, onward.keys(), replacement, original)
     return lot.rooms
   }
 
@@ -168,10 +222,15 @@ pub fn Ledger.link(edit self, original: LotId, replacement: LotId, limit: Int? =
   rooms = min(min(free, limit else free), @rooms_outside_circle(original, replacement))
   if rooms < 1 { return }
 
+  link = Link { original, replacement, rooms, arrival, departure }
+  prove every group: List<LotId> { not is_circle(@links + [link], group) } by {
+    closes_no_circle(self, link, group)
+  }
+
   @passed_on.add(original, arrival, departure, rooms)
   @taken_over.add(replacement, arrival, departure, rooms)
   @replaced_by.get_or_insert(original, []).push(replacement)
-  @links.push(Link { original, replacement, rooms, arrival, departure })
+  @links.push(link)
 }
 
 // Returns how many of a lot's rooms were given up, and not replaced on even one night.

@@ -50,6 +50,13 @@ test "no room goes around in a circle, but a spare one may be a duplicate of the
   expect rooms_linked(rows, [(0, 1), (1, 2), (2, 0), (1, 0)]) == [1, 1, 0, 1]
 }
 
+test "a lot never replaces itself" {
+  expect rooms_linked(
+    "2027-01-01,book,A,ann,LIS,2027-03-01,2027-03-03,100,2\n2027-01-04,cancel,A",
+    [(0, 0)],
+  ) == [0]
+}
+
 test "the rooms that nothing replaced are lost" {
   var ledger = Ledger(lots_of("""
     2027-01-01,book,A,ann,LIS,2027-03-01,2027-03-05,100,5
