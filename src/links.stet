@@ -45,11 +45,37 @@ pub spec fn is_circle(links: [Link], group: [LotId]) -> Bool {
   group.size > 0 and keeps_to(links, group) and every id in group { is_replaced(links, id) }
 }
 
+// Says whether all the rooms of these lots are passed on for a night, and only to one another.
+pub spec fn is_circle_on(night: Int, lots: [Lot], links: [Link], group: [LotId]) -> Bool {
+  group.size > 0
+    and every id in group {
+      id < lots.size and rooms_passed_on(links, id, night) == lots[id].rooms
+    }
+    and every link in links {
+      if link.arrival <= night < link.departure and group.has(link.original) {
+        group.has(link.replacement)
+      }
+    }
+}
+
 // Says whether no chain of links leads from one lot to the other.
 spec fn never_leads(links: [Link], from: LotId, to: LotId) -> Bool {
   any group: List<LotId> {
     group.has(from) and not group.has(to) and keeps_to(links, group)
   }
+}
+
+// A link may lead back to a lot that has already been replaced, and has a spare room on every
+// night.
+spec fn may_go_back(ledger: Ledger, original: LotId, replacement: LotId) -> Bool {
+  original != replacement
+    and original < ledger.lots.size
+    and is_replaced(ledger.links, original)
+    and every night: Int {
+      if ledger.lots[original].booking.covers(night) {
+        rooms_taken_over(ledger.links, original, night) < ledger.lots[original].rooms
+      }
+    }
 }
 
 // How many of each lot's rooms are in links on each night.
@@ -123,6 +149,11 @@ pub type Ledger {
   // From any lot, the links lead to one that nothing replaced, whose rooms are held or lost.
   claim every group: List<LotId> { not is_circle(@links, group) }
 
+  // On each night too, they lead to a room that isn't passed on.
+  claim every night: Day {
+    every group: List<LotId> { not is_circle_on(night, @lots, @links, group) }
+  }
+
   claim every link in @links {
     (@replaced_by.get(link.original) else []).has(link.replacement)
   }
@@ -168,7 +199,9 @@ pub fn Ledger.rooms_in_use(self, id: LotId, during: Booking) -> Int {
 // other leads back to this one, that's only the rooms that stand in for nothing.
 fn Ledger.rooms_outside_circle(self, original: LotId, replacement: LotId) -> Int {
   require original < @lots.size, replacement < @lots.size
-  claim result < 1 or never_leads(@links, replacement, original) or is_replaced(@links, original)
+  claim result < 1
+    or never_leads(@links, replacement, original)
+    or may_go_back(self, original, replacement)
 
   if original == replacement { return 0 }
   lot = @lots[original]
@@ -225,6 +258,12 @@ pub fn Ledger.link(edit self, original: LotId, replacement: LotId, limit: Int? =
   link = Link { original, replacement, rooms, arrival, departure }
   prove every group: List<LotId> { not is_circle(@links + [link], group) } by {
     closes_no_circle(self, link, group)
+  }
+
+  prove every group: List<LotId>, night: Day {
+    not is_circle_on(night, @lots, @links + [link], group)
+  } by {
+    closes_no_circle_on(night, self, link, group)
   }
 
   @passed_on.add(original, arrival, departure, rooms)

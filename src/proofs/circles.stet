@@ -1,6 +1,9 @@
 // Why the ledger's links never make a circle.
 part of links
 
+// The ledger's claims are about the lists that code can hold, while a lemma's may be of any size.
+const longest_list = 1 << 48
+
 proof fn stays_within(links: [Link], group: List<LotId>, from: LotId, to: LotId) {
   require group.has(from), not group.has(to), keeps_to(links, group)
   claim never_leads(links, from, to)
@@ -31,6 +34,7 @@ proof fn nothing_leads_to(ledger: Ledger, from: LotId, to: LotId) {
 
 // A circle that needed the new link would have had a smaller one beyond its replacement.
 proof fn closes_no_circle(ledger: Ledger, link: Link, group: List<LotId>) {
+  require group.size <= longest_list
   require never_leads(ledger.links, link.replacement, link.original)
     or is_replaced(ledger.links, link.original)
   claim not is_circle(ledger.links + [link], group)
@@ -48,5 +52,88 @@ proof fn closes_no_circle(ledger: Ledger, link: Link, group: List<LotId>) {
     } by {
       prove not is_circle(ledger.links, group.filter(id => beyond.has(id)))
     }
+  }
+}
+
+// The rooms that the group's lots below `count` pass on for a night, less those that they take
+// over.
+spec fn outflow(night: Int, links: [Link], group: [LotId], count: Size) -> Int {
+  claim result == links.sum(link => flow(night, link, group, count))
+
+  if count == 0 { return 0 }
+  id = count - 1
+  own = rooms_passed_on(links, id, night) - rooms_taken_over(links, id, night)
+  outflow(night, links, group, id) + if group.has(id) { own } else { 0 }
+}
+
+spec fn flow(night: Int, link: Link, group: [LotId], count: Size) -> Int {
+  if not link.arrival <= night < link.departure { return 0 }
+  leaves = if link.original < count and group.has(link.original) { link.rooms } else { 0 }
+  enters = if link.replacement < count and group.has(link.replacement) { link.rooms } else { 0 }
+  leaves - enters
+}
+
+// A circle takes over as many rooms as it passes on, so none of its lots has one to spare.
+proof fn circle_has_no_spare_room(
+  night: Int,
+  lots: [Lot],
+  links: [Link],
+  group: [LotId],
+  spare: LotId,
+) {
+  require spare < lots.size <= longest_list
+  require is_circle_on(night, lots, links, group), group.has(spare)
+  require every id in 0..lots.size { rooms_taken_over(links, id, night) <= lots[id].rooms }
+  claim rooms_taken_over(links, spare, night) == lots[spare].rooms
+
+  prove every link in links { flow(night, link, group, lots.size) <= 0 }
+  prove outflow(night, links, group, lots.size) <= 0
+
+  outflow_covers(night, lots, links, group, spare, lots.size)
+}
+
+proof fn outflow_covers(
+  night: Int,
+  lots: [Lot],
+  links: [Link],
+  group: [LotId],
+  spare: LotId,
+  count: Size,
+) {
+  require is_circle_on(night, lots, links, group), group.has(spare), count <= lots.size
+  require every id in 0..lots.size { rooms_taken_over(links, id, night) <= lots[id].rooms }
+  claim outflow(night, links, group, count)
+    >= if spare < count { lots[spare].rooms - rooms_taken_over(links, spare, night) } else { 0 }
+
+  if count > 0 { outflow_covers(night, lots, links, group, spare, count - 1) }
+}
+
+proof fn closes_no_circle_on(night: Day, ledger: Ledger, link: Link, group: List<LotId>) {
+  require group.size <= longest_list
+  require link.original < ledger.lots.size, link.replacement < ledger.lots.size
+  require never_leads(ledger.links, link.replacement, link.original)
+    or may_go_back(ledger, link.original, link.replacement)
+  require if link.covers(night) {
+    ledger.lots[link.original].booking.covers(night)
+      and rooms_taken_over(ledger.links, link.replacement, night) + link.rooms
+        <= ledger.lots[link.replacement].rooms
+  }
+
+  claim not is_circle_on(night, ledger.lots, ledger.links + [link], group)
+
+  links = ledger.links + [link]
+  prove not is_circle_on(night, ledger.lots, ledger.links, group)
+  if is_circle_on(night, ledger.lots, links, group) {
+    prove link.covers(night) and group.has(link.original)
+    prove group.has(link.replacement)
+    prove every beyond: List<LotId> {
+      not (beyond.has(link.replacement)
+        and not beyond.has(link.original)
+        and keeps_to(ledger.links, beyond))
+    } by {
+      prove not is_circle_on(night, ledger.lots, ledger.links, group.filter(id => beyond.has(id)))
+    }
+
+    circle_has_no_spare_room(night, ledger.lots, links, group, link.original)
   }
 }
