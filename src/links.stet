@@ -13,6 +13,18 @@ pub data Link { original: LotId, replacement: LotId, rooms: Rooms, arrival: Day,
 
 pub fn Link.covers(self, night: Int) -> Bool { @arrival <= night < @departure }
 
+spec fn Link.involves(self, lot: LotId) -> Bool { @original == lot or @replacement == lot }
+
+spec fn may_replace(replacement: Lot, original: Lot) -> Bool {
+  before = original.booking
+  after = replacement.booking
+  original.outcome is :canceled(_) | :no_show(_)
+    and (before.guest == after.guest
+      or (before.is_block and before.group is not none and before.group == after.group))
+    and before.arrival < after.departure
+    and after.arrival < before.departure
+}
+
 pub spec fn rooms_passed_on(links: [Link], lot: Int, night: Int) -> Int {
   links.sum(link => if link.original == lot and link.arrival <= night < link.departure {
     link.rooms
@@ -165,6 +177,8 @@ pub type Ledger {
   }
 
 pub fn Ledger.new(take lots: List<Lot>, take sitting_ends: Map<LotId, Moment> = Map()) -> Ledger {
+  claim identical(result.lots, lots) and result.links.is_empty()
+
   Ledger { lots, sitting_ends }
 }
 
@@ -237,6 +251,23 @@ pub fn Ledger.link(edit self, original: LotId, replacement: LotId, limit: Int? =
   require original < @lots.size, replacement < @lots.size
   claim identical(@lots, old @lots)
 
+  // No link is ever changed or taken back, and only the one that was asked for is added.
+  claim @links == old @links
+    or (@links.last() is some(added)
+      and @links == old @links + [added]
+      and added.original == original
+      and added.replacement == replacement
+      and added.rooms <= (limit else added.rooms))
+
+  // A fair proposal for two lots that are in no link yet gets all the rooms that they both have.
+  claim if limit is none
+      and may_replace(@lots[replacement], @lots[original])
+      and original != replacement
+      and (old @links).all(link => not link.involves(original) and not link.involves(replacement)) {
+    @links.size == (old @links).size + 1
+      and @links[@links.size - 1].rooms == min(@lots[original].rooms, @lots[replacement].rooms)
+  }
+
   before = @lots[original]
   after = @lots[replacement]
   if before.is_held() { return }
@@ -282,6 +313,13 @@ pub fn Ledger.lost_rooms(self, id: LotId) -> Int {
   claim every night: Int {
     if @lots[id].booking.covers(night) {
       result + rooms_passed_on(@links, id, night) <= @lots[id].rooms
+    }
+  }
+
+  // Every other room that was given up is lost.
+  claim if not @lots[id].is_held() {
+    any night in @lots[id].booking.arrival..@lots[id].booking.departure {
+      result + rooms_passed_on(@links, id, night) == @lots[id].rooms
     }
   }
 

@@ -199,12 +199,17 @@ fn choosing_order(lots: [Lot], finder: Finder) -> List<LotId> {
 }
 
 fn link_likeliest(edit ledger: Ledger, lots: [Lot], original: LotId, candidates: [LotId]) {
+  claim identical(ledger.lots, old ledger.lots)
+
   for id in candidates.sorted_by(id => rank(lots, original, id)) { ledger.link(original, id) }
 }
 
 // Links each released lot to its replacements. `window` is how long before or after a cancellation
 // its replacement may be booked.
 pub fn link_replacements(take booked: List<Lot>, window: Duration) -> Ledger {
+  // The ledger has the lots as they were read, and not as a sitting makes them look.
+  claim identical(result.lots, booked)
+
   var finder = Finder(booked, window)
   followers = finder.followers_lots(booked)
   finder.sittings = find_sittings(booked, finder, followers)
