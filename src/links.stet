@@ -184,6 +184,12 @@ pub fn Ledger.new(take lots: List<Lot>, take sitting_ends: Map<LotId, Moment> = 
 
 // Returns when a lot counts as given up, or none if it's held. A sitting's lots go at its end.
 pub fn Ledger.given_up(self, id: LotId) -> Moment? {
+  require id < @lots.size
+  claim result == match @lots[id].outcome {
+    :open | :occupied(_) => none
+    :canceled(stamp) | :no_show(stamp) => some(@sitting_ends.get(id) else stamp.moment)
+  }
+
   released = try @lots[id].released()
   @sitting_ends.get(id) else released.moment
 }

@@ -20,6 +20,9 @@ pub fn Stay.result(self, lots: [Lot]) -> Result {
   // A stay is lost just when none of its rooms is held.
   claim result.is_lost == @lots.all(id => not lots[id].is_held())
 
+  // It's truly canceled just when all of them were canceled.
+  claim (result is :canceled) == @lots.all(id => lots[id].outcome is :canceled(_))
+
   if @lots.any(id => lots[id].outcome is :occupied(_)) { return :stayed }
   if @lots.any(id => lots[id].outcome is :open) { return :expected }
   if @lots.any(id => lots[id].outcome is :no_show(_)) { :no_show } else { :canceled }
@@ -34,6 +37,34 @@ pub fn Stay.final_lots(self, ledger: Ledger) -> List<Lot> {
 }
 
 pub fn Stay.hotel(self, ledger: Ledger) -> Text { @final_lots(ledger)[0].booking.hotel }
+
+// Says whether `next` is the same guest's at the same hotel, and arrives on the day that `first`
+// leaves. Neither may have been given up more than the window before the other was made.
+spec fn runs_into(ledger: Ledger, window: Duration, first: LotId, next: LotId) -> Bool {
+  if first >= ledger.lots.size or next >= ledger.lots.size { return false }
+  before = ledger.lots[first].booking
+  after = ledger.lots[next].booking
+  before.guest == after.guest
+    and before.hotel == after.hotel
+    and before.departure == after.arrival
+    and (if ledger.given_up(first) is some(end) { after.booked.moment - end <= window })
+    and (if ledger.given_up(next) is some(end) { before.booked.moment - end <= window })
+}
+
+// Says whether there's a reason for two lots to be in one stay.
+spec fn are_tied(ledger: Ledger, window: Duration, a: LotId, b: LotId) -> Bool {
+  if a >= ledger.lots.size or b >= ledger.lots.size { return false }
+  ledger.lots[a].booking.code == ledger.lots[b].booking.code
+    or runs_into(ledger, window, a, b)
+    or any link in ledger.links { link.original == a and link.replacement == b }
+}
+
+// Says whether none of these lots is tied to any but another of them.
+spec fn stands_apart(ledger: Ledger, window: Duration, group: [Int]) -> Bool {
+  every a: LotId, b: LotId {
+    if are_tied(ledger, window, a, b) { group.has(a) == group.has(b) }
+  }
+}
 
 fn was_gone_before(ledger: Ledger, gone: LotId, other: LotId, window: Duration) -> Bool {
   given_up = ledger.given_up(gone) else return false
@@ -73,9 +104,20 @@ fn Unpaired.remove(edit self, id: LotId, rooms: Int) {
 // Pairs each lot with those of the same guest that arrive at its hotel on the day it leaves, room
 // for room. Held lots are paired first, so that a canceled room doesn't come between them.
 fn back_to_back(ledger: Ledger, window: Duration) -> List<(LotId, LotId)> {
+  claim every (first, next) in result { runs_into(ledger, window, first, next) }
+
   lots = ledger.lots
   var arrivals = Map<(Text, Text, Day), List<LotId>>()
   for id, lot in lots {
+    invariant every key, ids in arrivals {
+      every other in ids {
+        other < lots.size
+          and key.0 == lots[other].booking.guest
+          and key.1 == lots[other].booking.hotel
+          and key.2 == lots[other].booking.arrival
+      }
+    }
+
     arrivals.get_or_insert((lot.booking.guest, lot.booking.hotel, lot.booking.arrival), []).push(id)
   }
 
@@ -105,24 +147,53 @@ fn back_to_back(ledger: Ledger, window: Duration) -> List<(LotId, LotId)> {
   pairs
 }
 
+// Returns the pairs of lots that are one booking's, or run back to back.
+fn neighbors(ledger: Ledger, window: Duration) -> List<(LotId, LotId)> {
+  claim every (a, b) in result { are_tied(ledger, window, a, b) }
+
+  var pairs = back_to_back(ledger, window)
+  for id in 1..ledger.lots.size {
+    invariant every (a, b) in pairs { are_tied(ledger, window, a, b) }
+
+    if ledger.lots[id - 1].booking.code == ledger.lots[id].booking.code { pairs.push((id - 1, id)) }
+  }
+
+  pairs
+}
+
+// Says whether each lot's set is wholly inside any group that stands apart, or wholly outside it.
+spec fn joins_only_tied(sets: graph.UnionFind, ledger: Ledger, window: Duration) -> Bool {
+  every group: List<Int> {
+    if stands_apart(ledger, window, group) {
+      every id: Int { group.has(id) == group.has(sets.smallest_in_set(id)) }
+    }
+  }
+}
+
 // Returns a number for each lot, which is the same for the lots of one stay.
 fn stay_numbers(ledger: Ledger, window: Duration) -> List<Size> {
   claim result.size == ledger.lots.size
   claim every link in ledger.links { result[link.original] == result[link.replacement] }
-
-  var sets = graph.UnionFind.new()
-  for id in 1..ledger.lots.size {
-    if ledger.lots[id - 1].booking.code == ledger.lots[id].booking.code {
-      _ = sets.union(id - 1, id)
+  claim every group: List<Int> {
+    if stands_apart(ledger, window, group) {
+      every id, number in result { group.has(id) == group.has(number) }
     }
   }
 
-  for (first, next) in back_to_back(ledger, window) { _ = sets.union(first, next) }
+  var sets = graph.UnionFind.new()
+  for (a, b) in neighbors(ledger, window) {
+    invariant joins_only_tied(sets, ledger, window)
+
+    _ = sets.union(a, b)
+  }
+
   for at, link in ledger.links {
+    invariant joins_only_tied(sets, ledger, window)
     invariant every done in ledger.links[..at] {
       sets.smallest_in_set(done.original) == sets.smallest_in_set(done.replacement)
     }
 
+    prove are_tied(ledger, window, link.original, link.replacement)
     _ = sets.union(link.original, link.replacement)
   }
 
@@ -134,6 +205,28 @@ pub fn join(ledger: Ledger, window: Duration) -> List<Stay> {
   // No lot is left out.
   claim every id in 0..ledger.lots.size {
     any stay in result { stay.lots.has(id) }
+  }
+
+  // No lot is counted twice, and no stay is made up.
+  claim every at, stay in result {
+    every later in result[at + 1..] {
+      every id in stay.lots { not later.lots.has(id) }
+    }
+  }
+
+  claim every stay in result {
+    stay.lots.size > 0 and every id in stay.lots { id < ledger.lots.size }
+  }
+
+  // Lots share a stay only through a chain of ties, so no cancellation hides in an unrelated stay.
+  claim every group: List<Int> {
+    if stands_apart(ledger, window, group) {
+      every stay in result {
+        every a in stay.lots {
+          every b in stay.lots { group.has(a) == group.has(b) }
+        }
+      }
+    }
   }
 
   // A replaced booking is never a stay of its own, so it isn't lost while its replacement is held.
