@@ -1,7 +1,7 @@
 // Joins lots into intended stays.
 import graph
 import ./bookings { Booking, Day, Lot }
-import ./links { Ledger, LotId }
+import ./links { Ledger, LotId, is_circle, is_replaced }
 
 // One party's visit: the bookings that replaced one another or ran back to back, in order of
 // booking.
@@ -31,6 +31,9 @@ pub fn Stay.result(self, lots: [Lot]) -> Result {
 // Returns the lots that say where and when the stay finally was: those that are held, or in a lost
 // stay those that nothing replaced. There's at least one, since no room goes around in a circle.
 pub fn Stay.final_lots(self, ledger: Ledger) -> List<Lot> {
+  require every id in @lots { id < ledger.lots.size }
+  claim if any id in @lots { not is_replaced(ledger.links, id) } { result.size > 0 }
+
   held = @lots.filter(id => ledger.lots[id].is_held())
   ids = if held.is_empty() { @lots.filter(id => ledger.lost_rooms(id) > 0) } else { held }
   ids.map(id => ledger.lots[id])
@@ -64,6 +67,15 @@ spec fn stands_apart(ledger: Ledger, window: Duration, group: [Int]) -> Bool {
   every a: LotId, b: LotId {
     if are_tied(ledger, window, a, b) { group.has(a) == group.has(b) }
   }
+}
+
+spec fn is_on_its_own(ledger: Ledger, id: LotId) -> Bool {
+  lot = ledger.lots.get(id) else return false
+  ledger.links.all(link => link.original != id and link.replacement != id)
+    and every other_id, other in ledger.lots {
+      other_id == id
+        or (other.booking.guest != lot.booking.guest and other.booking.code != lot.booking.code)
+    }
 }
 
 fn was_gone_before(ledger: Ledger, gone: LotId, other: LotId, window: Duration) -> Bool {
@@ -229,6 +241,20 @@ pub fn join(ledger: Ledger, window: Duration) -> List<Stay> {
     }
   }
 
+  // Each stay ends in a lot that nothing replaced, so a lost stay has always lost a room.
+  claim every stay in result {
+    any id in stay.lots { not is_replaced(ledger.links, id) }
+  }
+
+  // A guest's only booking is a stay by itself, if it's in no link. So its cancellation shows.
+  claim every stay in result {
+    every id in stay.lots {
+      if is_on_its_own(ledger, id) {
+        every other in stay.lots { other == id }
+      }
+    }
+  }
+
   // A replaced booking is never a stay of its own, so it isn't lost while its replacement is held.
   claim every stay in result {
     every link in ledger.links {
@@ -244,5 +270,11 @@ pub fn join(ledger: Ledger, window: Duration) -> List<Stay> {
     every id in 0..numbers.size { lots.has(id) == (numbers[id] == number) }
   }
 
-  groups.map((_, lots) => Stay { lots })
+  all_stays = groups.map((_, lots) => Stay { lots })
+  prove every stay in all_stays { not is_circle(ledger.links, stay.lots) }
+  prove every id in 0..numbers.size {
+    if is_on_its_own(ledger, id) { stands_apart(ledger, window, [id]) }
+  }
+
+  all_stays
 }
