@@ -31,6 +31,15 @@ test "repricing compares the first rate with the last, and only for a room that'
     == ["C 03-01 x1 01-01..end -5.00"]
 }
 
+test "a rebooking on the same day is repriced, when only dates are given" {
+  expect wants_in("""
+    2027-01-01,book,A,ann,{one_night},100
+    2027-01-01,cancel,A
+    2027-01-01,book,B,ann,{one_night},80
+    """)
+    == ["B 03-01 x1 01-01..end 20.00"]
+}
+
 test "nights that a rebooking drops or adds aren't repriced" {
   expect wants_in("""
     2027-01-01,book,A,ann,LIS,2027-03-01,2027-03-03,100

@@ -68,6 +68,16 @@ test "the rooms that nothing replaced are lost" {
   expect ledger.lost_rooms(0) == 2 and ledger.lost_rooms(1) == 0
 }
 
+test "a link to a booking that was made at the same time is a rebooking" {
+  var ledger = Ledger(lots_of("""
+    2027-01-01,book,A,ann,LIS,2027-03-01,2027-03-05,100
+    2027-01-01,book,B,ann,LIS,2027-03-01,2027-03-05,90
+    2027-01-01,cancel,A
+    """))
+  ledger.link(0, 1)
+  expect ledger.kind(ledger.links[0]) == :rebooked
+}
+
 test "a link to an older booking is a duplicate" {
   var ledger = Ledger(lots_of("""
     2027-01-01,book,A,ann,LIS,2027-03-01,2027-03-05,100

@@ -33,6 +33,11 @@ test "a later, cheaper booking at the hotel replaces one that was kept for weeks
   expect links_in("{booked_a}\n2027-01-10,book,B,ann,{march},80\n2027-03-02,no_show,A") == "A>B"
 }
 
+test "a price drop is made over an hour after the first booking" {
+  expect links_beside("2027-01-01 10:00,book,B,ann,{march},80") == ""
+  expect links_beside("2027-01-01 10:01,book,B,ann,{march},80") == "A>B"
+}
+
 test "a replacement is the same guest's, and shares a night" {
   expect links_beside("2027-02-01,book,B,bob,{march},80") == ""
   expect links_beside("2027-02-01,book,B,ann,LIS,2027-03-04,2027-03-05,80") == ""
@@ -47,6 +52,37 @@ test "the same hotel and the same dates are preferred" {
     2027-02-03 12:00,book,D,ann,{march},80
     """)
     == "A>D"
+}
+
+test "the most shared nights win, and then the fewest others, before the nearest in time" {
+  nearest = "2027-02-01 12:00,book,B,ann,LIS"
+  later = "2027-02-03,book,C,ann,LIS"
+  expect links_beside("{nearest},2027-03-01,2027-03-03,100\n{later},2027-03-01,2027-03-09,100")
+    == "A>C"
+  expect links_beside("{nearest},2027-02-27,2027-03-03,100\n{later},2027-02-28,2027-03-03,100")
+    == "A>C"
+  expect links_beside("{nearest},2027-02-28,2027-03-03,100\n{later},2027-02-28,2027-03-03,100")
+    == "A>B"
+}
+
+test "a booking for the nights before or after doesn't keep an exact match from choosing first" {
+  neighbor = each("2027-02-27,2027-03-01", "2027-03-04,2027-03-06")
+  expect links_beside("""
+    2027-01-01,book,B,ann,LIS,2027-03-02,2027-03-03,100
+    2027-02-01 18:00,cancel,B
+    2027-02-01 12:00,book,C,ann,{march},100
+    2027-02-01 12:00,book,D,ann,LIS,{neighbor},100
+    """)
+    == "A>C"
+}
+
+test "a booking with other dates isn't skipped over on the way back to the first ones" {
+  expect links_beside("""
+    2027-02-01 12:00,book,B,ann,LIS,2027-03-01,2027-03-03,100
+    2027-02-01 15:00,cancel,B
+    2027-02-01 15:00,book,C,ann,{march},100
+    """)
+    == "A>B B>C"
 }
 
 test "one booking can be replaced by two that are back to back" {
@@ -93,6 +129,23 @@ test "a double booking that's soon canceled is linked to the one that's kept" {
   expect links_in("{twice}\n2027-01-02,cancel,B") == "B>A"
   expect links_in("{twice}\n2027-03-01,check_in,A\n2027-03-01,check_in,B") == ""
   expect links_in("{twice}\n2027-01-02,cancel,A\n2027-01-02,cancel,B") == ""
+}
+
+test "two rooms are both lost only if made within an hour, kept over one and given up within one" {
+  (booked_b, canceled_a, canceled_b, expected) = each(
+    ("10:00", "12:00", "13:00", ""),
+    ("10:01", "12:00", "13:00", "A>B"),
+    ("10:00", "12:00", "13:01", "A>B"),
+    ("10:00", "11:01", "11:30", ""),
+    ("10:00", "11:00", "11:30", "A>B"),
+  )
+  expect links_in("""
+    {booked_a}
+    2027-01-01 {booked_b},book,B,ann,{march},100
+    2027-01-01 {canceled_a},cancel,A
+    2027-01-01 {canceled_b},cancel,B
+    """)
+    == expected
 }
 
 test "a brief booking beside an old one is a duplicate, unless the old one is already in use" {
@@ -162,11 +215,12 @@ test "a fresh price drop that's canceled with the first booking isn't its duplic
 
 test "the window counts from any of an hour's cancellations" {
   (first, second) = each(("A", "B"), ("B", "A"))
+  last = each("10:30", "11:00")
   expect links_in("""
     {fell_to_90}
     2027-02-20 10:00,cancel,{first}
-    2027-02-20 10:30,cancel,{second}
-    {each("2027-02-17 10:00", "2027-02-23 10:30")},book,C,ann,{march},130
+    2027-02-20 {last},cancel,{second}
+    {each("2027-02-17 10:00", "2027-02-23 {last}")},book,C,ann,{march},130
     """)
     == "A>B B>C"
 }
@@ -198,6 +252,22 @@ test "only the rooms that last replace the first booking's" {
   expect links_after_drop(booked_c, rooms: 2) == "A>B B>C"
   expect links_after_drop("{booked_c},2", rooms: 2) == "A>B*2 B>C*2"
   expect links_after_drop("{booked_c},2\n2027-02-01,cancel,C,,,,,,1", rooms: 2) == "A>B B>C B>C"
+}
+
+test "a price drop's rooms carry the first booking on through a booking for each" {
+  expect links_after_drop(
+    "2027-01-25,book,C,ann,{march},130\n2027-01-26,book,D,ann,{march},130",
+    rooms: 2,
+  ) == "A>B*2 B>C B>D"
+}
+
+test "a room that goes on as back-to-back bookings lasts as long as the last of them" {
+  expect links_after_drop("""
+    2027-01-25,book,C,ann,LIS,2027-03-01,2027-03-02,130
+    2027-01-25,book,D,ann,LIS,2027-03-02,2027-03-04,130
+    2027-02-05,cancel,{each("C", "D")}
+    """)
+    == "A>B B>C B>D"
 }
 
 test "a room that goes on as two back-to-back bookings is one room" {
@@ -251,6 +321,29 @@ test "the next one down is preferred to a later booking with a room to spare" {
     {each("2027-01-20", "2027-02-20 09:58", "2027-02-20 10:02", "2027-02-25")},cancel,B
     """)
     == "A>B B>C"
+}
+
+test "the next one down is the dearest drop that was replaced, and not one that's just kept" {
+  rebooked_c =
+    "2027-01-20,book,C,ann,{march},80\n2027-01-30,cancel,C\n2027-01-30,book,E,ann,{march},130"
+  expect links_in("{a_at_deadline}\n{rebooked_c}\n2027-01-10,book,B,ann,{march},90") == "A>C C>E"
+  expect links_in("""
+    {a_at_deadline}
+    {rebooked_c}
+    2027-01-10,book,B,ann,{march},90
+    2027-01-12,cancel,B
+    2027-01-12,book,D,ann,{march},130
+    """)
+    == "A>B B>D C>E"
+}
+
+test "the next one down isn't preferred if it shares fewer nights" {
+  expect links_beside("""
+    2027-01-10,book,B,ann,LIS,2027-03-02,2027-03-04,90
+    2027-02-01 15:00,cancel,B
+    2027-02-01 11:00,book,C,ann,{march},130,2
+    """)
+    == "A>C B>C"
 }
 
 test "the next one down isn't taken from the room that it was booked for" {
@@ -353,6 +446,28 @@ test "a block that's booked again passes on the rooms that were left" {
     == "G>H*2 G>M H>N H>O"
 }
 
+test "a block that's booked again takes a member with it, and doesn't leave her to the old one" {
+  expect links_in("""
+    {block_of_three}
+    2027-01-20,cancel,G
+    2027-01-18,block,H,choir,{march},90,3,CHOIR
+    {member("2027-01-20", "M")}
+    2027-02-01,cancel,H
+    """)
+    == "G>H*3 H>M"
+}
+
+test "a block's price drop lasts through a member who booked before it" {
+  expect links_in("""
+    {block_of_three}
+    {member("2027-01-05", "M")}
+    2027-01-10,block,H,choir,{march},80,3,CHOIR
+    2027-01-20,cancel,H
+    2027-02-25,cancel,G
+    """)
+    == "G>H H>M"
+}
+
 test "a block follows the price down into its members' rooms" {
   expect links_in("""
     {block_of_three}
@@ -384,4 +499,10 @@ test "a member's cheaper room isn't a price drop of the block" {
 
 test "a block doesn't hide its organizer's own cancellation" {
   expect links_beside("2027-02-01,block,G,ann,{march},90,3,CHOIR") == ""
+  expect links_beside("""
+    2027-01-10,block,G,ann,{march},90,1,CHOIR
+    2027-01-20,cancel,G
+    {member("2027-01-20", "M")}
+    """)
+    == "G>M"
 }

@@ -97,6 +97,25 @@ test "rebooking a room doesn't part it from the nights after it that were cancel
     == ["A+C+B expected"]
 }
 
+test "a room that moved to another hotel, or to a member, still joins its own next nights" {
+  expect stays_in("""
+    {first_half}
+    2027-01-01,book,C,ann,{second_half}
+    2027-01-20,cancel,A
+    2027-01-20,book,B,ann,OPO,2027-03-01,2027-03-03,90
+    2027-01-21,book,D,ann,OPO,2027-03-03,2027-03-05,90
+    """)
+    == ["A+C+B+D expected"]
+  expect stays_in("""
+    2027-01-01,block,G,choir,LIS,2027-03-01,2027-03-03,100,1,CHOIR
+    2027-01-01,block,H,choir,{second_half},1,CHOIR
+    2027-01-02,book,M,mia,LIS,2027-03-01,2027-03-03,100,1,CHOIR
+    2027-01-03,book,N,mia,{second_half}
+    2027-02-01,cancel,G
+    """)
+    == ["G+H+M+N expected"]
+}
+
 test "a booking that loses some of its rooms is still one stay" {
   expect stays_in("{first_half},3\n2027-02-01,cancel,A,,,,,,2") == ["A expected"]
 }
