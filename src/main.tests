@@ -159,6 +159,29 @@ test "a shorter window finds fewer replacements" with scenarios {
 
 const march = "LIS,2027-03-01,2027-03-04"
 
+test "the window is three days by default, and applies to back-to-back bookings too"
+    with scenarios {
+  with_tool(() => {
+    input = file_of("""
+      2027-01-01,book,A,ann,{march},100
+      2027-01-10,cancel,A
+      2027-01-13,book,B,ann,LIS,2027-03-04,2027-03-05,100
+      2027-01-01,book,X,bob,{march},100
+      2027-01-10,cancel,X
+      2027-01-13 00:01,book,Y,bob,LIS,2027-03-04,2027-03-05,100
+      """)
+    for (option, count) in [("", 3), (" --window 71h", 4), (" --window 73h", 2)] {
+      for report in ["stays", "bookings"] {
+        rows = run_command("{report} - --csv{option}", input: input).stdout.lines()
+        expect Set.of(rows[1..].map(row => row.cut(',').0)).size == count
+      }
+
+      summary_text = run_command("summary -{option}", input: input).stdout
+      expect summary_text.lines()[1].words().get(4) == "{count}"
+    }
+  })
+}
+
 test "the older booking is canceled two minutes after the cheaper one" with scenarios {
   with_tool(() => {
     input = file_of("""

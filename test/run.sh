@@ -22,3 +22,11 @@ code=0
 "$PROGRAM" nights missing.csv 2> err || code=$?
 test "$code" = 2
 grep -q 'no such file or folder' err
+
+# Output that can't be written is reported, on a machine that has a device that's always full.
+if [ -w /dev/full ]; then
+  code=0
+  "$PROGRAM" nights events.csv > /dev/full 2> err || code=$?
+  test "$code" = 3
+  grep -q 'output was lost' err
+fi
