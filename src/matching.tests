@@ -247,6 +247,27 @@ test "an early price drop replaces the first booking if whatever finally replace
     == "A>B B>C C>D"
 }
 
+test "a price drop that lasts by itself replaces the first booking, however its replacement ends" {
+  expect links_in("""
+    {a_at_deadline}
+    2027-01-10,book,B,ann,{march},90
+    2027-02-25 10:00,cancel,B
+    2027-01-20,book,C,ann,{march},85
+    2027-02-25 09:00,cancel,C
+    """)
+    == "A>B B>C"
+}
+
+test "an early price drop for other dates is followed before the booking that it led to" {
+  expect links_in("""
+    {a_at_deadline}
+    2027-01-10,book,B,ann,LIS,2027-02-28,2027-03-02,90
+    2027-01-10 00:05,cancel,B
+    2027-01-10 02:00,book,C,ann,{march},80
+    """)
+    == "A>B B>C"
+}
+
 test "only the rooms that last replace the first booking's" {
   booked_c = "2027-01-25,book,C,ann,{march},130"
   expect links_after_drop(booked_c, rooms: 2) == "A>B B>C"
@@ -455,6 +476,13 @@ test "a block that's booked again takes a member with it, and doesn't leave her 
     2027-02-01,cancel,H
     """)
     == "G>H*3 H>M"
+  expect links_in("""
+    {block_of_three}
+    2027-01-20,cancel,G
+    2027-01-18,block,H,choir,{march},90,3,CHOIR
+    {member("2027-01-20", "M")}
+    """)
+    == "G>H*3"
 }
 
 test "a block's price drop lasts through a member who booked before it" {
@@ -501,7 +529,7 @@ test "a block doesn't hide its organizer's own cancellation" {
   expect links_beside("2027-02-01,block,G,ann,{march},90,3,CHOIR") == ""
   expect links_beside("""
     2027-01-10,block,G,ann,{march},90,1,CHOIR
-    2027-01-20,cancel,G
+    {each("2027-01-20", "2027-02-01 11:30")},cancel,G
     {member("2027-01-20", "M")}
     """)
     == "G>M"
