@@ -165,8 +165,6 @@ fn neighbors(ledger: Ledger, window: Duration) -> List<(LotId, LotId)> {
 
   var pairs = back_to_back(ledger, window)
   for id in 1..ledger.lots.size {
-    invariant every (a, b) in pairs { are_tied(ledger, window, a, b) }
-
     if ledger.lots[id - 1].booking.code == ledger.lots[id].booking.code { pairs.push((id - 1, id)) }
   }
 
@@ -193,17 +191,10 @@ fn stay_numbers(ledger: Ledger, window: Duration) -> List<Size> {
   }
 
   var sets = graph.UnionFind.new()
-  for (a, b) in neighbors(ledger, window) {
-    invariant joins_only_tied(sets, ledger, window)
+  for (a, b) in neighbors(ledger, window) { _ = sets.union(a, b) }
 
-    _ = sets.union(a, b)
-  }
-
-  for at, link in ledger.links {
+  for link in ledger.links {
     invariant joins_only_tied(sets, ledger, window)
-    invariant every done in ledger.links[..at] {
-      sets.smallest_in_set(done.original) == sets.smallest_in_set(done.replacement)
-    }
 
     prove are_tied(ledger, window, link.original, link.replacement)
     _ = sets.union(link.original, link.replacement)

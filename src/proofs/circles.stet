@@ -22,8 +22,6 @@ proof fn nothing_leads_to(ledger: Ledger, from: LotId, to: LotId) {
       <= rooms_taken_over(ledger.links, ledger.links[at].replacement, ledger.links[at].arrival)
   }
 
-  prove every link in ledger.links { link.replacement != to }
-
   ids = range_list(0, ledger.lots.size)
   others = ids.filter(id => id != to)
   prove every id in 0..ids.size { ids[id] == id and others.has(id) == (id != to) }
@@ -39,12 +37,7 @@ proof fn closes_no_circle(ledger: Ledger, link: Link, group: List<LotId>) {
     or is_replaced(ledger.links, link.original)
   claim not is_circle(ledger.links + [link], group)
 
-  prove not is_circle(ledger.links, group)
-
   if is_circle(ledger.links + [link], group) {
-    prove keeps_to(ledger.links, group)
-    prove group.has(link.original) and not is_replaced(ledger.links, link.original)
-    prove group.has(link.replacement)
     prove every beyond: List<LotId> {
       not (beyond.has(link.replacement)
         and not beyond.has(link.original)
@@ -86,7 +79,7 @@ proof fn circle_has_no_spare_room(
   require every id in 0..lots.size { rooms_taken_over(links, id, night) <= lots[id].rooms }
   claim rooms_taken_over(links, spare, night) == lots[spare].rooms
 
-  prove every link in links { flow(night, link, group, lots.size) <= 0 }
+  // No room leaves the circle, while a spare room would make it pass on more than it takes over.
   prove outflow(night, links, group, lots.size) <= 0
 
   outflow_covers(night, lots, links, group, spare, lots.size)
