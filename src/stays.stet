@@ -162,6 +162,9 @@ fn back_to_back(ledger: Ledger, window: Duration) -> List<(LotId, LotId)> {
 // Returns the pairs of lots that are one booking's, or run back to back.
 fn neighbors(ledger: Ledger, window: Duration) -> List<(LotId, LotId)> {
   claim every (a, b) in result { are_tied(ledger, window, a, b) }
+  claim every id in 1..ledger.lots.size {
+    if ledger.lots[id - 1].booking.code == ledger.lots[id].booking.code { result.has((id - 1, id)) }
+  }
 
   var pairs = back_to_back(ledger, window)
   for id in 1..ledger.lots.size {
@@ -184,6 +187,12 @@ spec fn joins_only_tied(sets: graph.UnionFind, ledger: Ledger, window: Duration)
 fn stay_numbers(ledger: Ledger, window: Duration) -> List<Size> {
   claim result.size == ledger.lots.size
   claim every link in ledger.links { result[link.original] == result[link.replacement] }
+  claim every id in 1..ledger.lots.size {
+    if ledger.lots[id - 1].booking.code == ledger.lots[id].booking.code {
+      result[id - 1] == result[id]
+    }
+  }
+
   claim every group: List<Int> {
     if stands_apart(ledger, window, group) {
       every id, number in result { group.has(id) == group.has(number) }
@@ -191,10 +200,18 @@ fn stay_numbers(ledger: Ledger, window: Duration) -> List<Size> {
   }
 
   var sets = graph.UnionFind.new()
-  for (a, b) in neighbors(ledger, window) { _ = sets.union(a, b) }
+  pairs = neighbors(ledger, window)
+  for at, (a, b) in pairs {
+    invariant every done in pairs[..at] {
+      sets.smallest_in_set(done.0) == sets.smallest_in_set(done.1)
+    }
+
+    _ = sets.union(a, b)
+  }
 
   for link in ledger.links {
     invariant joins_only_tied(sets, ledger, window)
+    invariant every done in pairs { sets.smallest_in_set(done.0) == sets.smallest_in_set(done.1) }
 
     prove are_tied(ledger, window, link.original, link.replacement)
     _ = sets.union(link.original, link.replacement)
@@ -228,6 +245,15 @@ pub fn join(ledger: Ledger, window: Duration) -> List<Stay> {
         every a in stay.lots {
           every b in stay.lots { group.has(a) == group.has(b) }
         }
+      }
+    }
+  }
+
+  // A booking's lots, which are next to each other, are in one stay.
+  claim every stay in result {
+    every id in 1..ledger.lots.size {
+      if ledger.lots[id - 1].booking.code == ledger.lots[id].booking.code {
+        stay.lots.has(id - 1) == stay.lots.has(id)
       }
     }
   }
