@@ -8,6 +8,9 @@ Each was decided here, and would change the numbers.
    of one by briefly booking a cheaper third.
 2. **Which is "the next one down" if the guest keeps two cheaper bookings?** Neither replaced the
    other, so here the one that's nearest in time to the cancellation wins, as for any replacement.
+3. **Which first rate goes on, if two rooms were booked at the same moment at different rates, were
+   rebooked as one booking, and only one is kept?** Neither is the longer wanted. Here it's usually
+   the one whose code sorts last, and no test depends on which.
 
 ## Rules that must always hold
 1. A replaced booking never counts as a lost stay.
@@ -20,6 +23,9 @@ Each was decided here, and would change the numbers.
 6. The order of the rows in the file never changes a report.
 7. When a guest has followed the price down for the same nights, and cancels the bookings within one
    hour, the order of those cancellations changes no stay, lost revenue or repricing.
+8. No cancellation is hidden by a circle of links, or in a stay that it has no tie to.
+9. The stays, the nights and the summary agree on the rooms and revenue that were lost, and on
+   repricing.
 
 ## Other rules
 Linking
@@ -32,7 +38,8 @@ Linking
 - A price drop that was replaced in its turn comes before those, the dearest first, unless it shares
   fewer nights or the guest would then lose more rooms.
 - A booking and its price drops that are all given up within one hour count as given up together.
-  The window runs from before the first of those cancellations until after the last.
+  The window runs from before the first of those cancellations until after the last, for
+  back-to-back bookings too.
 - One booking can replace several that are back to back, and the reverse, since each room is used
   once on each night.
 - Two bookings that were made within an hour of each other, kept for over an hour and given up
@@ -58,6 +65,8 @@ Figures
 - Lost rooms are valued at their last rate, and have no repricing loss.
 - Nights that a replacement leaves off are "dropped when dates changed", and aren't in the lost
   rooms or lost revenue. Nights that it adds are new demand.
+- If a price drop's rooms go different ways, the one that lasts carries on the first booking's rate
+  and demand. One that's a duplicate of that first booking is the spare room, on every night.
 - After a move, the first hotel's demand ends on the day that the other hotel was booked.
 - The build-up uses hindsight, and counts rooms at the end of each day. In the summary it leaves out
   nights after the last event.
