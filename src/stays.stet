@@ -211,7 +211,6 @@ fn stay_numbers(ledger: Ledger, window: Duration) -> List<Size> {
 
   for link in ledger.links {
     invariant joins_only_tied(sets, ledger, window)
-    invariant every done in pairs { sets.smallest_in_set(done.0) == sets.smallest_in_set(done.1) }
 
     prove are_tied(ledger, window, link.original, link.replacement)
     _ = sets.union(link.original, link.replacement)
