@@ -82,7 +82,8 @@ Proved, for any bookings and whichever links are found:
 - Bookings share a stay only through a chain of links and back-to-back bookings. Those are one
   guest's at one hotel, and neither was given up more than the window before the other was made. So
   a canceled booking with no such tie is a true cancellation.
-- A stay is lost just when none of its rooms is held, and truly canceled just when all were canceled.
+- A stay is lost just when none of its rooms is held, and truly canceled just when all were
+  canceled.
 - For every night at every hotel, rooms added minus rooms removed equal the rooms held, and each of
   the three counts just the bookings that it should.
 
