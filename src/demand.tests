@@ -117,6 +117,16 @@ test "a duplicate changes nothing" {
     == ["A 03-01 x1 01-01..end 0.00"]
 }
 
+test "only the spare room of a rebooking is a duplicate of the guest's other room" {
+  expect wants_in("""
+    {canceled_a}
+    2027-01-02,book,B,ann,{one_night},120
+    2027-02-01,book,C,ann,{one_night},80,2
+    2027-02-02,cancel,C
+    """)
+    == ["B 03-01 x1 01-02..end 0.00", "C 03-01 x1 01-01..02-02 0.00"]
+}
+
 test "a move hands the demand to the other hotel" {
   expect wants_in("{canceled_a}\n2027-01-30,book,B,ann,OPO,2027-03-01,2027-03-02,80")
     == ["A 03-01 x1 01-01..01-30 0.00", "B 03-01 x1 01-30..end 0.00"]

@@ -161,6 +161,17 @@ test "a brief booking beside an old one is a duplicate, unless the old one is al
     == "Z>A"
 }
 
+test "a second room that's rebooked and soon given up isn't a duplicate of the first" {
+  expect links_in("""
+    {booked_a}
+    2027-01-01 09:05,book,B,ann,{march},100
+    2027-02-10 10:00,cancel,B
+    2027-02-10 10:05,book,C,ann,{march},90
+    2027-02-12 10:00,cancel,C
+    """)
+    == "B>C"
+}
+
 test "a booking's own rooms don't replace each other" {
   expect links_in("{booked_a},3\n2027-01-01 10:00,cancel,A,,,,,,1") == ""
 }
