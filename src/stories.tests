@@ -1,7 +1,8 @@
 // Drawn stories whose right stays are known from how they're told, and not from the program's code.
 import time
 import ./listings
-import ./samples { at, day, ledger_of }
+import ./pace
+import ./samples { at, day, day_at, ledger_of }
 import ./stays
 
 type Few = Int where 1 <= it <= 3
@@ -422,4 +423,77 @@ test "of a price drop's rooms, the one that lasts carries on the first booking's
       repricing: 2 * rooms * (70 - rate),
     },
   ])
+}
+
+// She makes a booking around the time that she cancels the last, and cancels it after a pause.
+data Attempt { delay: Delay, rate: Price, pause: Pause }
+
+type Attempts = List<Attempt> where it.size <= 4
+
+test "rooms that were held beside others for weeks are lost, however they were rebooked first" (
+  rooms: Few,
+  kept_rooms: Few,
+  lag: Lag,
+  attempts: Attempts,
+  books_kept_rooms_again: Bool,
+) {
+  trip = "ann,lis,{date(0)},{date(2)}"
+  var booked = 0s, canceled = 500h, rate = 100, spare_rooms = 0
+  var events = """
+    {at(lag.length)},book,kept,{trip},120,{kept_rooms}
+    {at(booked)},book,0,{trip},{rate},{rooms}
+    {at(canceled)},cancel,0
+
+    """
+  for step, attempt in attempts {
+    booked = max(canceled + attempt.delay.length, booked + 2h)
+    canceled = max(canceled, booked) + attempt.pause.length
+    rate = attempt.rate
+
+    // Her last booking may also duplicate the rooms that she keeps.
+    if books_kept_rooms_again and step == attempts.size - 1 and canceled - booked <= 72h {
+      spare_rooms = kept_rooms
+    }
+
+    events.add("{at(booked)},book,{step + 1},{trip},{rate},{rooms + spare_rooms}\n")
+    events.add("{at(canceled)},cancel,{step + 1}\n")
+  }
+
+  kept = Row {
+    stay: "kept",
+    arrival: 0,
+    departure: 2,
+    result: "expected",
+    bookings: 1,
+    held_nights: 2 * kept_rooms,
+  }
+
+  lost = Row {
+    ..kept,
+    stay: "0",
+    result: "canceled",
+    bookings: attempts.size + 1,
+    held_nights: 0,
+    lost_nights: 2 * rooms,
+    lost_revenue: 2 * rooms * rate,
+  }
+
+  if spare_rooms == 0 {
+    expect_stays(events, [kept, lost])
+  } else {
+    expect_stays(events, [
+      Row {
+        ..lost,
+        result: kept.result,
+        bookings: lost.bookings + 1,
+        held_nights: kept.held_nights,
+      },
+    ])
+  }
+
+  for curve in pace.curves(ledger_of(events)) {
+    for point in curve.points {
+      expect point.wanted == kept_rooms + if point.day < day_at(canceled) { rooms } else { 0 }
+    }
+  }
 }
