@@ -46,6 +46,8 @@ Linking
   within an hour of each other are two lost rooms, and not duplicates.
 - A booking that already stands in for another can't also absorb a duplicate, which then counts as
   lost.
+- A room that stands in for another is a duplicate only of a booking that could have replaced that
+  one too. So rebooking a second room just before canceling it doesn't hide its loss.
 - Rooms that are still held are never merged. So a block and its members both count until the
   block's rooms are canceled.
 - Only a block can be replaced by a block. Members never replace each other.

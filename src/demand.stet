@@ -51,10 +51,11 @@ fn take_rooms(edit strands: List<Strand>, rooms: Rooms) -> List<Strand> {
   taken
 }
 
-fn drop_newest(edit strands: List<Strand>, rooms: Rooms) {
+fn take_newest(edit strands: List<Strand>, rooms: Rooms) -> List<Strand> {
   strands.reverse()
-  _ = take_rooms(edit strands, rooms)
+  taken = take_rooms(edit strands, rooms)
   strands.reverse()
+  taken
 }
 
 fn Strand.ended(self, last_lot: LotId, night: Day, end: Stamp?) -> Want {
@@ -126,16 +127,20 @@ pub fn wants(ledger: Ledger) -> List<Want> {
     for link in links_from.get(id) else no_links {
       if not link.covers(night) { continue }
       replacement = lots[link.replacement].booking
-      if replacement.hotel != lot.booking.hotel {
-        // The other hotel's demand begins with its own booking, so this one's ends there.
-        for strand in take_rooms(edit strands, link.rooms) {
-          found.push(strand.ended(id, night, replacement.booked))
-        }
-      } else if last_night_done[link.replacement] >= night {
-        // These are duplicates of a room whose demand has been counted already.
-        drop_newest(edit strands, link.rooms)
+      is_move = replacement.hotel != lot.booking.hotel
+
+      // A link that goes back holds duplicates of a room whose demand has been counted already.
+      goes_back = not is_move and last_night_done[link.replacement] >= night
+      passed = if goes_back or link.is_spare {
+        take_newest(edit strands, link.rooms)
       } else {
-        passed = take_rooms(edit strands, link.rooms)
+        take_rooms(edit strands, link.rooms)
+      }
+
+      if is_move {
+        // The other hotel's demand begins with its own booking, so this one's ends there.
+        for strand in passed { found.push(strand.ended(id, night, replacement.booked)) }
+      } else if not goes_back {
         inherited.get_or_insert((link.replacement, night), []).append(passed)
       }
     }

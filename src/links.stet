@@ -9,7 +9,14 @@ part proofs/circles
 pub type LotId = Size
 
 // Some rooms of `original` went on as rooms of `replacement`, on all the nights that the two share.
-pub data Link { original: LotId, replacement: LotId, rooms: Rooms, arrival: Day, departure: Day }
+pub data Link {
+  original: LotId,
+  replacement: LotId,
+  rooms: Rooms,
+  arrival: Day,
+  departure: Day,
+  is_spare: Bool,  // They're the original's newest rooms, and not those that it took over.
+}
 
 pub fn Link.covers(self, night: Int) -> Bool { @arrival <= night < @departure }
 
@@ -253,7 +260,13 @@ fn Ledger.rooms_outside_circle(self, original: LotId, replacement: LotId) -> Int
 
 // Links as many rooms as the two lots have free on all the nights that they share, up to `limit`.
 // That may be none.
-pub fn Ledger.link(edit self, original: LotId, replacement: LotId, limit: Int? = none) {
+pub fn Ledger.link(
+  edit self,
+  original: LotId,
+  replacement: LotId,
+  limit: Int? = none,
+  is_spare: Bool = false,
+) {
   require original < @lots.size, replacement < @lots.size
   claim identical(@lots, old @lots)
 
@@ -292,7 +305,7 @@ pub fn Ledger.link(edit self, original: LotId, replacement: LotId, limit: Int? =
   rooms = min(min(free, limit else free), @rooms_outside_circle(original, replacement))
   if rooms < 1 { return }
 
-  link = Link { original, replacement, rooms, arrival, departure }
+  link = Link { original, replacement, rooms, arrival, departure, is_spare }
   prove every group: List<LotId> { not is_circle(@links + [link], group) } by {
     closes_no_circle(self, link, group)
   }

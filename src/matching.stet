@@ -3,7 +3,7 @@ import graph
 import ./bookings { Booking, Lot, Stamp }
 import ./links { Ledger, Link, LotId }
 
-part price_drops
+part duplicates, price_drops
 
 // Things that a guest does this close together are taken as one decision.
 const one_sitting = 1h
@@ -14,6 +14,16 @@ pub fn time_between(a: Moment, b: Moment) -> Duration {
 
 fn shared_nights(a: Booking, b: Booking) -> Int {
   min(a.departure, b.departure) - max(a.arrival, b.arrival)
+}
+
+// Returns the rooms in these links on the fullest of the nights that two bookings share.
+fn most_rooms(links: [Link], a: Booking, b: Booking) -> Int {
+  var most = 0
+  for night in max(a.arrival, b.arrival)..min(a.departure, b.departure) {
+    most = max(most, links.sum(link => if link.covers(night) { link.rooms } else { 0 }))
+  }
+
+  most
 }
 
 fn is_same_room_request(a: Booking, b: Booking) -> Bool {
@@ -67,17 +77,6 @@ data Release { first: Moment, last: Moment }
 fn is_rebooking(original: Lot, release: Release, candidate: Booking, window: Duration) -> Bool {
   release.first - window <= candidate.booked.moment <= release.last + window
     or is_price_drop(original, candidate)
-}
-
-// A booking that's soon given up, by a guest who already had a room, was only a duplicate.
-fn is_brief_duplicate(
-  original: Lot,
-  release: Release,
-  candidate: Booking,
-  window: Duration,
-) -> Bool {
-  booked = original.booking.booked.moment
-  candidate.booked.moment < booked and release.first - booked <= window
 }
 
 // Some lots in order of arrival, so that those that overlap a booking are quick to find.
@@ -142,13 +141,6 @@ fn Finder.candidates(self, lots: [Lot], original: LotId) -> List<LotId> {
   found + @members(lots, lots[original].booking)
 }
 
-// Returns the lots that this one could have been a duplicate of.
-fn Finder.duplicated(self, lots: [Lot], original: LotId) -> List<LotId> {
-  release = @release(lots, original)
-  @guests_other_lots(lots, original)
-    .filter(id => is_brief_duplicate(lots[original], release, lots[id].booking, @window))
-}
-
 // Sorts the likeliest replacement first.
 data Rank {
   is_other_hotel: Bool,
@@ -198,10 +190,8 @@ fn choosing_order(lots: [Lot], finder: Finder) -> List<LotId> {
   turns.map(turn => LotId(-turn.3))
 }
 
-fn link_likeliest(edit ledger: Ledger, lots: [Lot], original: LotId, candidates: [LotId]) {
-  claim identical(ledger.lots, old ledger.lots)
-
-  for id in candidates.sorted_by(id => rank(lots, original, id)) { ledger.link(original, id) }
+fn likeliest_first(lots: [Lot], original: LotId, candidates: [LotId]) -> List<LotId> {
+  candidates.sorted_by(id => rank(lots, original, id))
 }
 
 // Links each released lot to its replacements. `window` is how long before or after a cancellation
@@ -224,13 +214,11 @@ pub fn link_replacements(take booked: List<Lot>, window: Duration) -> Ledger {
   }
 
   for id in order {
-    link_likeliest(edit ledger, lots, id, finder.candidates(lots, id))
+    for next in likeliest_first(lots, id, finder.candidates(lots, id)) { ledger.link(id, next) }
   }
 
   // Duplicates come second, so that none takes a room from the booking that it really replaced.
-  for id in order {
-    link_likeliest(edit ledger, lots, id, finder.duplicated(lots, id))
-  }
+  link_duplicates(edit ledger, lots, finder, order)
 
   ledger
 }

@@ -172,6 +172,25 @@ test "a second room that's rebooked and soon given up isn't a duplicate of the f
     == "B>C"
 }
 
+test "a rebooking is still a duplicate of a booking that could have replaced the first one itself" {
+  expect links_beside("""
+    2027-01-10,book,B,ann,{march},90
+    2027-02-01 12:00,book,C,ann,{march},90
+    2027-02-02,cancel,C
+    """)
+    == "A>C C>B"
+}
+
+test "a rebooking's one spare room is a duplicate of only one other room" {
+  expect links_beside("""
+    2027-01-01 09:00,book,B1,ann,{march},100
+    2027-01-01 09:00,book,B2,ann,{march},100
+    2027-02-01 12:00,book,C,ann,{march},100,2
+    2027-02-02,cancel,C
+    """)
+    == "A>C C>B1"
+}
+
 test "a booking's own rooms don't replace each other" {
   expect links_in("{booked_a},3\n2027-01-01 10:00,cancel,A,,,,,,1") == ""
 }

@@ -215,7 +215,7 @@ fn Trial.next_down(self, original: LotId, ranked: [LotId]) -> LotId? {
 fn run_trial(lots: [Lot], finder: Finder, order: [LotId], may_skip: fn(Lot) -> Bool) -> Trial {
   var trial = Trial { finder, ledger: Ledger(copy lots) }
   for id in order {
-    var ranked = finder.onward(lots, id).sorted_by(next => rank(lots, id, next))
+    var ranked = likeliest_first(lots, id, finder.onward(lots, id))
     early_drops = Set.of(finder.early_drops(lots, id))
     if early_drops.any(drop => trial.lasting_rooms(drop, id) > 0) { trial.firsts.push(id) }
     if not may_skip(lots[id]) and trial.next_down(id, ranked) is some(drop) {
@@ -232,9 +232,9 @@ fn run_trial(lots: [Lot], finder: Finder, order: [LotId], may_skip: fn(Lot) -> B
 
 // Returns how many rooms each guest would lose by these links, once the duplicates were added.
 fn losses(take ledger: Ledger, lots: [Lot], finder: Finder, order: [LotId]) -> Map<Text, Int> {
+  link_duplicates(edit ledger, lots, finder, order)
   var lost = Map<Text, Int>()
   for id in order {
-    link_likeliest(edit ledger, lots, id, finder.duplicated(lots, id))
     lost.get_or_insert(lots[id].booking.guest, 0) += ledger.lost_rooms(id)
   }
 

@@ -438,7 +438,7 @@ test "rooms that were held beside others for weeks are lost, however they were r
   books_kept_rooms_again: Bool,
 ) {
   trip = "ann,lis,{date(0)},{date(2)}"
-  var booked = 0s, canceled = 500h, rate = 100, spare_rooms = 0
+  var booked = 0s, canceled = 500h, canceled_before = 0s, rate = 100, spare_rooms = 0
   var events = """
     {at(lag.length)},book,kept,{trip},120,{kept_rooms}
     {at(booked)},book,0,{trip},{rate},{rooms}
@@ -447,11 +447,15 @@ test "rooms that were held beside others for weeks are lost, however they were r
     """
   for step, attempt in attempts {
     booked = max(canceled + attempt.delay.length, booked + 2h)
+    replaces_just_one = booked - canceled_before > 72h
+    canceled_before = canceled
     canceled = max(canceled, booked) + attempt.pause.length
     rate = attempt.rate
 
-    // Her last booking may also duplicate the rooms that she keeps.
-    if books_kept_rooms_again and step == attempts.size - 1 and canceled - booked <= 72h {
+    // Her last booking may also duplicate the rooms that she keeps, unless those extra rooms could
+    // as well be the replacement of an earlier booking.
+    is_last_and_brief = step == attempts.size - 1 and canceled - booked <= 72h
+    if books_kept_rooms_again and is_last_and_brief and replaces_just_one {
       spare_rooms = kept_rooms
     }
 

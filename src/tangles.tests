@@ -302,7 +302,7 @@ fn rooms_of(ledger: Ledger, id: Int, night: Int, edit known: Map<Int, List<Room>
   for number, link in ledger.links {
     if not link.arrival <= night < link.departure { continue }
     if link.original == id {
-      edit exits = if goes_back(ledger, link, night) { back } else { onward }
+      edit exits = if link.is_spare or goes_back(ledger, link, night) { back } else { onward }
       exits.grow_by(link.rooms, number)
     }
 
@@ -317,11 +317,11 @@ fn rooms_of(ledger: Ledger, id: Int, night: Int, edit known: Map<Int, List<Room>
     }
   }
 
-  // The longest wanted rooms leave by the first links, and only the newest go back.
+  // The longest wanted rooms leave by the first links, and only the newest go back or are spare.
   firsts.grow_to(lot.rooms, lot.booking.value)
   firsts.sort_by(first => first.booked.moment)
   onward.grow_to(lot.rooms - back.size, none)
-  onward.append(back)
+  onward.append(back.reversed())
   known[id] = List.filled_by(lot.rooms, room => Room { first: firsts[room], left_by: onward[room] })
   known[id]
 }

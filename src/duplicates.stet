@@ -1,0 +1,73 @@
+// A booking that's soon given up, by a guest who already had a room, was only a duplicate.
+part of matching
+
+fn is_brief_duplicate(
+  original: Lot,
+  release: Release,
+  candidate: Booking,
+  window: Duration,
+) -> Bool {
+  booked = original.booking.booked.moment
+  candidate.booked.moment < booked and release.first - booked <= window
+}
+
+// Returns the lots that this one could have been a duplicate of.
+fn Finder.duplicated(self, lots: [Lot], original: LotId) -> List<LotId> {
+  release = @release(lots, original)
+  @guests_other_lots(lots, original)
+    .filter(id => is_brief_duplicate(lots[original], release, lots[id].booking, @window))
+}
+
+// Says whether a released lot was a room of its own beside another, which could neither have
+// replaced it nor had it as a duplicate.
+fn Finder.was_second_room(self, lots: [Lot], id: LotId, beside: LotId) -> Bool {
+  shared_nights(lots[id].booking, lots[beside].booking) > 0
+    and not @candidates(lots, id).has(beside)
+    and not @duplicated(lots, id).has(beside)
+}
+
+// Returns the links by which second rooms beside `kept` came to a duplicate of it, directly or
+// through other bookings that were made after `kept`.
+fn Finder.second_rooms(
+  self,
+  lots: [Lot],
+  links_to: Map<LotId, List<Link>>,
+  duplicate: LotId,
+  kept: LotId,
+) -> List<Link> {
+  var found = List<Link>(), seen = Set.of([duplicate]), waiting: List<LotId> = [duplicate]
+  while waiting.pop() is some(id) {
+    for link in links_to.get(id) else continue {
+      if link.original == kept { continue }
+      if @was_second_room(lots, link.original, kept) {
+        found.push(link)
+      } else if lots[link.original].booking.booked.moment > lots[kept].booking.booked.moment
+          and seen.add(link.original) {
+        waiting.push(link.original)
+      }
+    }
+  }
+
+  found
+}
+
+// Links each lot to those that it was a duplicate of. That leaves out any of its rooms that stand
+// in for a second room, whose loss would otherwise be hidden.
+fn link_duplicates(edit ledger: Ledger, lots: [Lot], finder: Finder, order: [LotId]) {
+  claim identical(ledger.lots, old ledger.lots)
+
+  links_to = ledger.links.group_by(link => link.replacement)
+  for id in order {
+    first_new = ledger.links.size
+    for kept in likeliest_first(lots, id, finder.duplicated(lots, id)) {
+      second_rooms = finder.second_rooms(lots, links_to, id, kept)
+      if second_rooms.is_empty() {
+        ledger.link(id, kept)
+      } else {
+        not_spare = second_rooms + ledger.links[first_new..]
+        spare = lots[id].rooms - most_rooms(not_spare, lots[id].booking, lots[kept].booking)
+        ledger.link(id, kept, spare, is_spare: true)
+      }
+    }
+  }
+}
