@@ -191,6 +191,24 @@ test "a rebooking's one spare room is a duplicate of only one other room" {
     == "A>C C>B1"
 }
 
+test "a duplicate doesn't take a booking from the one that it replaced" {
+  expect links_beside("""
+    2027-02-03 12:00,book,B,ann,{march},90
+    2027-02-05 12:00,book,C,ann,{march},90
+    2027-02-05 12:05,cancel,C
+    """)
+    == "A>B"
+}
+
+test "another hotel's cancellation doesn't take a booking from the one that it replaced" {
+  expect links_beside("""
+    2027-02-01 12:01,book,B,ann,LIS,2027-02-28,2027-03-04,100
+    2027-01-01,book,C,ann,OPO,2027-03-03,2027-03-06,100
+    2027-02-03,cancel,C
+    """)
+    == "A>B"
+}
+
 test "a booking's own rooms don't replace each other" {
   expect links_in("{booked_a},3\n2027-01-01 10:00,cancel,A,,,,,,1") == ""
 }
@@ -468,6 +486,19 @@ test "a block has no more rooms to give than it held, and gives them to those wh
     2027-02-01,cancel,G
     """)
     == "G>M G>N G>O"
+}
+
+test "a group's other block doesn't take the members who fit this one better" {
+  other = each("OPO,2027-03-01,2027-03-04", "LIS,2027-03-03,2027-03-06")
+  expect links_in("""
+    {block_of_three}
+    2027-01-01,block,H,choir,{other},90,3,CHOIR
+    {member("2027-01-10", "M")}
+    {member("2027-01-10", "N")}
+    2027-02-01,cancel,G
+    2027-02-02,cancel,H
+    """)
+    == "G>M G>N"
 }
 
 test "members don't replace each other, and one who rebooks takes one room from the block" {
