@@ -229,6 +229,115 @@ test "a group is one stay, which loses its unclaimed rooms and the members who d
   ])
 }
 
+// One of a group's blocks. Each of its members takes one room, for some of its nights.
+data Allotment { members: Guests, spare_rooms: Few?, released: Days, is_released_by_room: Bool }
+data Guest { before: Few, after: Few }
+
+type Guests = List<Guest> where it.size <= 5
+
+test "each of a group's hotels loses the rooms that its own members didn't take" (
+  allotments: [Allotment; 2],
+) {
+  var events = "", expected = List<Row>()
+  for place, allotment in allotments {
+    block = Terms { hotel: Hotel.all[place], before: 3, after: 3, rate: 100 }
+    rooms = allotment.members.size + (allotment.spare_rooms else 0)
+    if rooms == 0 { continue }
+
+    code = "G{place}"
+    events.add("{at(0s)},block,{code},choir,{block.cells(0)},{rooms},CHOIR\n")
+    released = 500h + 24h * allotment.released
+    if allotment.is_released_by_room {
+      for room in 1..rooms {
+        events.add("{at(released - 10h * room)},cancel,{code},,,,,,1\n")
+      }
+    }
+
+    events.add("{at(released)},cancel,{code}\n")
+    stayed =
+      allotment.members.map(guest => Terms { ..block, before: guest.before, after: guest.after })
+    for number, terms in stayed {
+      events.add("{at(48h)},book,{code}-{number},m{place}-{number},{terms.cells(0)},1,CHOIR\n")
+    }
+
+    lost_nights = (rooms - stayed.size) * block.nights()
+    expected.push(Row {
+      stay: code,
+      guest: "choir",
+      hotel: block.hotel,
+      arrival: stayed.map(terms => terms.arrival(0)).min() else block.arrival(0),
+      departure: stayed.map(terms => terms.departure(0)).max() else block.departure(0),
+      result: if stayed.is_empty() { "canceled" } else { "expected" },
+      bookings: 1 + stayed.size,
+      held_nights: stayed.sum(terms => terms.nights()),
+      lost_nights,
+      lost_revenue: lost_nights * block.rate,
+    })
+  }
+
+  expect_stays(events, expected)
+}
+
+// Another of a guest's bookings, which she cancels around the time that she rebooks a stay.
+type Rival = later_duplicate | at_other_hotel | with_fewer_nights
+
+data Rivalry { rival: Rival, terms: Terms, delay: Delay, rooms: Few }
+
+test "a stay that's rebooked isn't lost, whatever else the guest cancels around then" (
+  terms: Terms,
+  rooms: Few,
+  delay: Delay,
+  rivalry: Rivalry,
+) {
+  // A has all five nights, and B, which replaces it, has some or all of them.
+  first = Terms { ..terms, before: 3, after: 3, rate: 80 }
+  rebooked = 500h + delay.length
+  var other = Terms { ..rivalry.terms, hotel: terms.hotel, rate: 80 }
+  var booked = 0s, canceled = rebooked + rivalry.delay.length
+  match rivalry.rival {
+    :later_duplicate => {
+      booked = 500h + 73h
+      canceled = booked + 5m
+    }
+    :at_other_hotel => other.hotel = if terms.hotel is :lis { :opo } else { :lis }
+    :with_fewer_nights => {
+      if terms.before == 1 { return }
+      other.before = 1
+    }
+  }
+
+  events = """
+    {at(0s)},book,A,ann,{first.cells(0)},{rooms}
+    {at(500h)},cancel,A
+    {at(rebooked)},book,B,ann,{terms.cells(0)},{rooms}
+    {at(booked)},book,C,ann,{other.cells(0)},{rivalry.rooms}
+    {at(canceled)},cancel,C
+    """
+  lost_nights = rivalry.rooms * other.nights()
+  expect_stays(events, [
+    Row {
+      stay: "A",
+      hotel: terms.hotel,
+      arrival: terms.arrival(0),
+      departure: terms.departure(0),
+      result: "expected",
+      bookings: 2,
+      held_nights: rooms * terms.nights(),
+      repricing: rooms * terms.nights() * (first.rate - terms.rate),
+    },
+    Row {
+      stay: "C",
+      hotel: other.hotel,
+      arrival: other.arrival(0),
+      departure: other.departure(0),
+      result: "canceled",
+      bookings: 1,
+      lost_nights,
+      lost_revenue: lost_nights * other.rate,
+    },
+  ])
+}
+
 // What a guest does with a booking once she has made a cheaper one.
 type Parting = at_once | next_day | weeks_later | at_deadline(Minute)
 type Minute = Int where 0 <= it <= 60
