@@ -37,6 +37,9 @@ Linking
   booking nearest in time to the cancellation. A block prefers members who hadn't already canceled.
 - A price drop that was replaced in its turn comes before those, the dearest first, unless it shares
   fewer nights or the guest would then lose more rooms.
+- Of several canceled bookings that one booking could replace, one that would be lost takes it from
+  a duplicate, from one at another hotel, or from one that has fewer of its nights. A group's blocks
+  share its members in the same way.
 - A booking and its price drops that are all given up within one hour count as given up together.
   The window runs from before the first of those cancellations until after the last, for
   back-to-back bookings too.

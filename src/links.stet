@@ -98,12 +98,18 @@ spec fn may_go_back(ledger: Ledger, original: LotId, replacement: LotId) -> Bool
 }
 
 // How many of each lot's rooms are in links on each night.
-type Usage { rooms: Map<(Int, Int), Int> = Map() }
+pub type Usage { rooms: Map<(Int, Int), Int> }
 
-fn Usage.on(self, lot: Int, night: Int) -> Int { @rooms.get((lot, night)) else 0 }
+pub fn Usage.new() -> Usage {
+  claim every lot: Int, night: Int { result.on(lot, night) == 0 }
+
+  Usage { rooms: Map() }
+}
+
+pub fn Usage.on(self, lot: Int, night: Int) -> Int { @rooms.get((lot, night)) else 0 }
 
 // Returns the most rooms that are in use on any one of these nights.
-fn Usage.peak(self, lot: LotId, arrival: Day, departure: Day) -> Int {
+pub fn Usage.peak(self, lot: LotId, arrival: Day, departure: Day) -> Int {
   claim result >= 0
   claim every night: Int {
     if arrival <= night < departure { @on(lot, night) <= result }
@@ -117,7 +123,7 @@ fn Usage.peak(self, lot: LotId, arrival: Day, departure: Day) -> Int {
   most
 }
 
-fn Usage.add(edit self, lot: LotId, arrival: Day, departure: Day, rooms: Rooms) {
+pub fn Usage.add(edit self, lot: LotId, arrival: Day, departure: Day, rooms: Int) {
   claim every id: Int, night: Int {
     @on(id, night)
       == (old self).on(id, night)
@@ -131,8 +137,8 @@ pub type Ledger {
   pub readonly lots: List<Lot>,
   pub readonly links: List<Link> = [],
   sitting_ends: Map<LotId, Moment>,  // for the lots that were given up in one hour with others
-  passed_on: Usage = Usage {},
-  taken_over: Usage = Usage {},
+  passed_on: Usage = Usage(),
+  taken_over: Usage = Usage(),
   replaced_by: Map<LotId, List<LotId>> = Map(),
 }
   claim every link in @links { link.original < @lots.size and link.replacement < @lots.size }

@@ -1,9 +1,9 @@
 // Decides which bookings replaced which.
 import graph
-import ./bookings { Booking, Lot, Stamp }
-import ./links { Ledger, Link, LotId }
+import ./bookings { Booking, Day, Lot, Stamp }
+import ./links { Ledger, Link, LotId, Usage }
 
-part duplicates, price_drops
+part contests, duplicates, price_drops
 
 // Things that a guest does this close together are taken as one decision.
 const one_sitting = 1h
@@ -141,6 +141,16 @@ fn Finder.candidates(self, lots: [Lot], original: LotId) -> List<LotId> {
   found + @members(lots, lots[original].booking)
 }
 
+// Says whether a link to this candidate would carry a booking on, and not just make it a duplicate.
+fn comes_after(candidate: Booking, original: Booking) -> Bool {
+  candidate.booked.moment >= original.booked.moment
+    or (original.is_block and not candidate.is_block)
+}
+
+fn Finder.later_candidates(self, lots: [Lot], original: LotId) -> List<LotId> {
+  @candidates(lots, original).filter(id => comes_after(lots[id].booking, lots[original].booking))
+}
+
 // Sorts the likeliest replacement first.
 data Rank {
   is_other_hotel: Bool,
@@ -194,6 +204,22 @@ fn likeliest_first(lots: [Lot], original: LotId, candidates: [LotId]) -> List<Lo
   candidates.sorted_by(id => rank(lots, original, id))
 }
 
+// Returns the links that the lots make when each takes the likeliest rooms that are still free.
+fn first_choices(lots: [Lot], finder: Finder, followers: [LotId], order: [LotId]) -> List<Link> {
+  var ledger = Ledger(copy lots)
+
+  // Price drops come first, so that no booking skips over one to take its replacement.
+  for link in links_down(lots, finder, followers) {
+    ledger.link(link.original, link.replacement, link.rooms)
+  }
+
+  for id in order {
+    for next in likeliest_first(lots, id, finder.candidates(lots, id)) { ledger.link(id, next) }
+  }
+
+  ledger.links
+}
+
 // Links each released lot to its replacements. `window` is how long before or after a cancellation
 // its replacement may be booked.
 pub fn link_replacements(take booked: List<Lot>, window: Duration) -> Ledger {
@@ -206,15 +232,10 @@ pub fn link_replacements(take booked: List<Lot>, window: Duration) -> Ledger {
   lots = released_by_sitting(booked, finder.sittings)
   order = choosing_order(lots, finder)
   sitting_ends = Map.of_pairs(finder.sittings.map((id, sitting) => (id, sitting.last)))
+  proposals = settle_contests(lots, finder, order, first_choices(lots, finder, followers, order))
   var ledger = Ledger(booked, sitting_ends)
-
-  // Price drops come first, so that no booking skips over one to take its replacement.
-  for link in links_down(lots, finder, followers) {
-    ledger.link(link.original, link.replacement, link.rooms)
-  }
-
-  for id in order {
-    for next in likeliest_first(lots, id, finder.candidates(lots, id)) { ledger.link(id, next) }
+  for proposal in proposals {
+    ledger.link(proposal.original, proposal.replacement, proposal.rooms)
   }
 
   // Duplicates come second, so that none takes a room from the booking that it really replaced.

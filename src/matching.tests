@@ -209,6 +209,26 @@ test "another hotel's cancellation doesn't take a booking from the one that it r
     == "A>B"
 }
 
+test "a duplicate doesn't take a replacement from a booking that would then be lost" {
+  expect links_beside("""
+    2027-01-31 12:00,book,B,ann,OPO,2027-03-01,2027-03-04,100
+    2027-01-31 12:05,cancel,B
+    2027-02-01 12:00,book,C,ann,OPO,2027-03-01,2027-03-05,100
+    """)
+    == "A>C B>A"
+}
+
+test "a booking doesn't take a replacement from the one that it went on as" {
+  expect links_in("""
+    {booked_a},2
+    2027-02-01 12:00,cancel,A
+    2027-02-01 12:00,book,B,ann,LIS,2027-03-01,2027-03-03,100
+    2027-02-01 15:00,cancel,B
+    2027-02-01 15:00,book,C,ann,{march},100
+    """)
+    == "A>B B>C"
+}
+
 test "a booking's own rooms don't replace each other" {
   expect links_in("{booked_a},3\n2027-01-01 10:00,cancel,A,,,,,,1") == ""
 }
@@ -499,6 +519,20 @@ test "a group's other block doesn't take the members who fit this one better" {
     2027-02-02,cancel,H
     """)
     == "G>M G>N"
+}
+
+test "a block that gives back another hotel's member takes back its own" {
+  expect links_in("""
+    2027-01-01,block,G,choir,{march},90,1,CHOIR
+    2027-01-01,block,H,choir,OPO,2027-03-01,2027-03-04,90,1,CHOIR
+    2027-01-01,block,I,choir,FAO,2027-03-01,2027-03-04,90,1,CHOIR
+    {member("2027-01-10", "M")}
+    2027-01-11,book,N,ned,OPO,2027-03-01,2027-03-04,90,1,CHOIR
+    2027-02-01,cancel,G
+    2027-02-02,cancel,H
+    2027-02-03,cancel,I
+    """)
+    == "G>M H>N"
 }
 
 test "members don't replace each other, and one who rebooks takes one room from the block" {

@@ -82,12 +82,7 @@ fn Finder.early_drops(self, lots: [Lot], original: LotId) -> List<LotId> {
 // Returns the lots that could have carried this one on. That leaves out the guest's older bookings,
 // since a duplicate of one carries nothing on.
 fn Finder.onward(self, lots: [Lot], original: LotId) -> List<LotId> {
-  booking = lots[original].booking
-  later = @candidates(lots, original).filter(
-    id => lots[id].booking.booked.moment >= booking.booked.moment
-      or (booking.is_block and not lots[id].booking.is_block)
-  )
-  later + @early_drops(lots, original)
+  @later_candidates(lots, original) + @early_drops(lots, original)
 }
 
 // Like `choosing_order`, but each lot comes after all that could carry it on, so that it's known by
