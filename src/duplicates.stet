@@ -21,9 +21,13 @@ fn Finder.duplicated(self, lots: [Lot], original: LotId) -> List<LotId> {
 // Says whether a released lot was a room of its own beside another, which could neither have
 // replaced it nor had it as a duplicate.
 fn Finder.was_second_room(self, lots: [Lot], id: LotId, beside: LotId) -> Bool {
-  shared_nights(lots[id].booking, lots[beside].booking) > 0
-    and not @candidates(lots, id).has(beside)
-    and not @duplicated(lots, id).has(beside)
+  lot = lots[id]
+  other = lots[beside].booking
+  if shared_nights(lot.booking, other) <= 0 or is_member_of(other, lot.booking) { return false }
+  if other.guest != lot.booking.guest or not may_go_on_as(lots, id, beside) { return true }
+  release = @release(lots, id)
+  not is_rebooking(lot, release, other, @window)
+    and not is_brief_duplicate(lot, release, other, @window)
 }
 
 // Returns the links by which second rooms beside `kept` came to a duplicate of it, directly or

@@ -211,12 +211,16 @@ fn is_group_of(block: Booking, member: Booking) -> Bool {
   block.is_block and block.group is not none and block.group == member.group
 }
 
+pub fn is_member_of(member: Booking, block: Booking) -> Bool {
+  is_group_of(block, member) and not member.is_block
+}
+
 pub type Kind = rebooked | split | duplicate | moved
 
 pub fn Ledger.kind(self, link: Link) -> Kind {
   original = @lots[link.original].booking
   replacement = @lots[link.replacement].booking
-  if is_group_of(original, replacement) and not replacement.is_block { return :split }
+  if is_member_of(replacement, original) { return :split }
   if replacement.booked.moment < original.booked.moment { return :duplicate }
   if replacement.hotel == original.hotel { :rebooked } else { :moved }
 }

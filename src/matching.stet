@@ -1,7 +1,7 @@
 // Decides which bookings replaced which.
 import graph
 import ./bookings { Booking, Day, Lot, Stamp }
-import ./links { Ledger, Link, LotId, Usage }
+import ./links { Ledger, Link, LotId, Usage, is_member_of }
 
 part contests, duplicates, price_drops
 
