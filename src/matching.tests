@@ -244,6 +244,16 @@ test "two rooms that are rebooked each get their own replacement" {
     == "A>C B>C"
 }
 
+test "the nearest booking is left to a room that has no other replacement" {
+  expect links_beside("""
+    2027-01-01 09:05,book,B,ann,{march},100
+    2027-02-03 12:00,book,C,ann,{march},90
+    2027-02-04 12:00,cancel,B
+    2027-02-06 12:00,book,D,ann,{march},90
+    """)
+    == "A>C B>D"
+}
+
 const fell_to_90 = "{booked_a}\n2027-01-10,book,B,ann,{march},90"
 
 test "a price drop that's canceled up to an hour before the first booking replaces it" {
