@@ -400,6 +400,40 @@ test "two rooms that are booked separately and both follow the price down are tw
   expect_stays(events, expected)
 }
 
+// She cancels a booking some hours after she could first have, and books it again within the
+// window.
+data Swap { wait: Hours, delay: Offset, rate: Price }
+
+type Hours = Int where 0 <= it <= 150
+type Offset = Int where -72 <= it <= 72
+type Swaps = List<Swap> where 1 <= it.size <= 3
+
+// Some rooms that she books together, and rebooks together.
+data Holding { rooms: Few, swaps: Swaps }
+
+type Holdings = List<Holding> where 2 <= it.size <= 5
+
+test "a guest who rebooks each of her rooms loses none, however the rebookings overlap" (
+  holdings: Holdings,
+) {
+  trip = "ann,lis,{date(0)},{date(2)}"
+  var events = ""
+  for number, holding in holdings {
+    var now = 500h
+    events.add("{at(0s)},book,{number}-0,{trip},100,{holding.rooms}\n")
+    for step, swap in holding.swaps {
+      canceled = now + 74h + 1h * swap.wait
+      rebooked = canceled + 1h * swap.delay
+      events.add("{at(canceled)},cancel,{number}-{step}\n")
+      events.add("{at(rebooked)},book,{number}-{step + 1},{trip},{swap.rate},{holding.rooms}\n")
+      now = max(canceled, rebooked)
+    }
+  }
+
+  // Each is a stay's result, and its nights that were lost.
+  for row in listed_stays(events) { expect "{row[5]} {row[8]}" == "expected 0" }
+}
+
 // One of a run of bookings, each for the nights after the last. Its times are in days.
 data Leg { nights: Few, booked: Days, kept_for: Days? }
 
