@@ -40,6 +40,8 @@ Linking
 - Of several canceled bookings that one booking could replace, one that would be lost takes it from
   a duplicate, from one at another hotel, or from one that has fewer of its nights. A group's blocks
   share its members in the same way.
+- A booking gives up the nearest replacement to one that would be lost, if it has another at the
+  same hotel that shares the same nights.
 - A booking and its price drops that are all given up within one hour count as given up together.
   The window runs from before the first of those cancellations until after the last, for
   back-to-back bookings too.

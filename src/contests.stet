@@ -5,6 +5,9 @@ part of matching
 // A link in a draft, which may be left with no rooms.
 data Proposal { original: LotId, replacement: LotId, rooms: Int = 0 }
 
+// From one night until the day after the last.
+data Nights { arrival: Day, departure: Day }
+
 type Draft {
   finder: read Finder,
   lots: [Lot],
@@ -13,21 +16,14 @@ type Draft {
   to: Map<LotId, List<Size>> = Map(),
   passed_on: Usage = Usage(),
   taken_over: Usage = Usage(),
-  must_last: Set<LotId>,  // An early price drop only counts because these lots' links last.
 }
 
 fn Draft.new(lots: [Lot], finder: Finder, links: [Link]) -> Draft {
-  early_drops = links
-    .filter(link => is_price_drop(lots[link.original], lots[link.replacement].booking))
-    .filter(link => not outlasts(lots, link.replacement, link.original))
-    .map(link => link.replacement)
-
-  var draft = Draft { finder, lots, must_last: Set() }
+  var draft = Draft { finder, lots }
   for link in links {
     draft.add_rooms(draft.propose(link.original, link.replacement), link.rooms)
   }
 
-  draft.must_last = graph.reachable(early_drops, id => draft.replacements(id))
   draft
 }
 
@@ -40,16 +36,19 @@ fn Draft.propose(edit self, original: LotId, replacement: LotId) -> Size {
   at
 }
 
-fn Draft.nights(self, original: LotId, replacement: LotId) -> (Day, Day) {
+fn Draft.nights(self, original: LotId, replacement: LotId) -> Nights {
   before = @lots[original].booking
   after = @lots[replacement].booking
-  (max(before.arrival, after.arrival), min(before.departure, after.departure))
+  Nights {
+    arrival: max(before.arrival, after.arrival),
+    departure: min(before.departure, after.departure),
+  }
 }
 
 // Adds rooms to a proposal, or takes them away if the number is negative.
 fn Draft.add_rooms(edit self, at: Size, rooms: Int) {
   Proposal { original, replacement, .. } = @proposals[at]
-  (arrival, departure) = @nights(original, replacement)
+  Nights { arrival, departure } = @nights(original, replacement)
   @passed_on.add(original, arrival, departure, rooms)
   @taken_over.add(replacement, arrival, departure, rooms)
   @proposals[at].rooms += rooms
@@ -61,22 +60,22 @@ fn Draft.replacements(self, id: LotId) -> List<LotId> {
 }
 
 // Returns the positions of the proposals that use a lot's rooms on any of these nights.
-fn Draft.takers(self, id: LotId, nights: (Day, Day)) -> List<Size> {
+fn Draft.takers(self, id: LotId, nights: Nights) -> List<Size> {
   positions = @to.get(id) else return []
   positions.filter(at => {
-    (arrival, departure) = @nights(@proposals[at].original, id)
-    @proposals[at].rooms > 0 and arrival < nights.1 and nights.0 < departure
+    Nights { arrival, departure } = @nights(@proposals[at].original, id)
+    @proposals[at].rooms > 0 and arrival < nights.departure and nights.arrival < departure
   })
 }
 
 // Returns how many of a lot's rooms aren't replaced on any of these nights.
-fn Draft.unreplaced(self, id: LotId, nights: (Day, Day)) -> Int {
-  @lots[id].rooms - @passed_on.peak(id, nights.0, nights.1)
+fn Draft.unreplaced(self, id: LotId, nights: Nights) -> Int {
+  @lots[id].rooms - @passed_on.peak(id, nights.arrival, nights.departure)
 }
 
 // Returns how many of a lot's rooms stand in for nothing on all of these nights.
-fn Draft.unused(self, id: LotId, nights: (Day, Day)) -> Int {
-  @lots[id].rooms - @taken_over.peak(id, nights.0, nights.1)
+fn Draft.unused(self, id: LotId, nights: Nights) -> Int {
+  @lots[id].rooms - @taken_over.peak(id, nights.arrival, nights.departure)
 }
 
 fn Draft.lost_rooms(self, id: LotId) -> Int { @unreplaced(id, @nights(id, id)) }
@@ -129,9 +128,7 @@ fn Draft.take_back(
 ) -> List<LotId> {
   worse = @takers(replacement, @nights(id, replacement)).filter(at => {
     rival = @proposals[at].original
-    @fit(rival, replacement) > @fit(id, replacement)
-      and not successors.has(rival)
-      and not @must_last.has(rival)
+    @fit(rival, replacement) > @fit(id, replacement) and not successors.has(rival)
   })
 
   if worse.is_empty() { return [] }
@@ -184,9 +181,111 @@ fn Draft.prefer_better_fits(edit self, order: [LotId]) {
   }
 }
 
+// Returns the lots that would do as well as a proposal's replacement, apart from when they were
+// booked. A block has none, since it has already taken every member that it could.
+fn Draft.alternatives(self, proposal: Proposal) -> List<LotId> {
+  Proposal { original, replacement, .. } = proposal
+  if @lots[original].booking.is_block { return [] }
+  @choices(original).filter(
+    other => @lots[other].booking.hotel == @lots[replacement].booking.hotel
+      and @nights(original, other) == @nights(original, replacement)
+  )
+}
+
+// Tries to leave `wanted` rooms of a lot unused on some nights, by moving their takers to other
+// replacements. Room is made in those in the same way.
+fn Draft.make_room(
+  edit self,
+  id: LotId,
+  nights: Nights,
+  wanted: Int,
+  edit tried: Set<(LotId, Nights)>,
+) {
+  if @unused(id, nights) >= wanted or not tried.add((id, nights)) { return }
+  for at in @takers(id, nights) {
+    taker = @proposals[at].original
+    taken = @nights(taker, id)
+    others = @alternatives(@proposals[at]).filter(other => other != id)
+    for other in others.sorted_by(other => @unused(other, taken) == 0) {
+      needed = min(wanted - @unused(id, nights), @proposals[at].rooms)
+      if needed <= 0 { break }
+      if tried.has((other, taken)) { continue }
+
+      @make_room(other, taken, needed, edit tried)
+      moved = min(min(needed, @proposals[at].rooms), @unused(other, taken))
+      @add_rooms(at, -moved)
+      _ = @link(taker, other, moved)
+    }
+
+    if @unused(id, nights) >= wanted { return }
+  }
+}
+
+// Says whether it found a replacement for any of a lot's lost rooms.
+fn Draft.find_room(edit self, id: LotId, edit tried: Set<(LotId, Nights)>) -> Bool {
+  for next in @choices(id).sorted_by(next => @unused(next, @nights(id, next)) == 0) {
+    @make_room(next, @nights(id, next), @lost_rooms(id), edit tried)
+    if @link(id, next) > 0 { return true }
+  }
+
+  false
+}
+
+// Replaces the lost rooms whose replacements went to lots that have another as good.
+fn Draft.replace_lost_rooms(edit self, order: [LotId]) {
+  // A search that failed would fail again, until one succeeds and changes the links.
+  var tried = Set<(LotId, Nights)>()
+  for id in order {
+    if @lots[id].booking.is_block { continue }
+    while @lost_rooms(id) > 0 and @find_room(id, edit tried) { tried = Set() }
+  }
+}
+
+// Returns the most of a lot's rooms that it, or what it goes on as, can hold until a moment.
+fn Draft.rooms_lasting(self, id: LotId, until: Moment, edit known: Map<LotId, Int>) -> Int {
+  if @finder.held_until(@lots, id) >= until { return @lots[id].rooms }
+  if known.get(id) is some(rooms) { return rooms }
+
+  var lasting = 0
+  for at in @from.get(id) else return 0 {
+    Proposal { replacement, rooms, .. } = @proposals[at]
+    if comes_after(@lots[replacement].booking, @lots[id].booking) {
+      lasting += min(rooms, @rooms_lasting(replacement, until, edit known))
+    }
+  }
+
+  known[id] = lasting
+  lasting
+}
+
+// A price drop that was given up early only counts while what replaced it lasts. Unlinks those for
+// which that has changed, and says whether there were any.
+fn Draft.unlink_lapsed_drops(edit self) -> Bool {
+  var has_changed = false
+  for at in 0..@proposals.size {
+    Proposal { original, replacement, rooms } = @proposals[at]
+    if not is_price_drop(@lots[original], @lots[replacement].booking)
+        or outlasts(@lots, replacement, original)
+        or is_member_of(@lots[replacement].booking, @lots[original].booking) {
+      continue
+    }
+
+    var known = Map<LotId, Int>()
+    lasting = @rooms_lasting(replacement, released_at(@lots[original]) - one_sitting, edit known)
+    if lasting < rooms {
+      @add_rooms(at, lasting - rooms)
+      has_changed = true
+    }
+  }
+
+  has_changed
+}
+
 // Returns what to link in place of these links, which the lots chose in this order.
 fn settle_contests(lots: [Lot], finder: Finder, order: [LotId], links: [Link]) -> List<Proposal> {
   var draft = Draft(lots, finder, links)
   draft.prefer_better_fits(order)
+  draft.replace_lost_rooms(order)
+  while draft.unlink_lapsed_drops() { draft.replace_lost_rooms(order) }
   draft.proposals
 }

@@ -478,6 +478,41 @@ test "a price drop doesn't take the room of a closer match" {
     == "X>C"
 }
 
+test "a price drop that gives way to another room no longer carries the first booking on" {
+  rows = """
+    2027-01-01,book,X,ann,{march},70
+    2027-01-22,cancel,X
+    2027-01-24,book,C,ann,{march},130
+    2027-01-27,book,D,ann,{march},130
+    """
+  expect links_after_drop(rows) == "A>B B>D X>C"
+  expect links_after_drop("{rows}\n2027-02-05,cancel,D") == "B>D X>C"
+}
+
+test "four rooms whose rebookings overlap, some of them as price drops, are all replaced" {
+  ledger = ledger_of("""
+    2027-01-01,book,A,ann,{march},100
+    2027-01-01,book,B,ann,{march},100
+    2027-01-01,book,C,ann,{march},100
+    2027-01-01,book,D,ann,{march},100
+    2027-01-24 22:00,cancel,A
+    2027-01-26 15:00,book,A1,ann,{march},100
+    2027-01-29 17:00,cancel,A1
+    2027-01-29 17:00,book,A2,ann,{march},80
+    2027-01-29 18:00,cancel,B
+    2027-01-29 18:00,book,B1,ann,{march},80
+    2027-02-01 20:00,cancel,B1
+    2027-02-03 03:00,book,B2,ann,{march},80
+    2027-01-24 22:00,cancel,C
+    2027-01-24 22:00,book,C1,ann,{march},80
+    2027-01-28 05:00,cancel,C1
+    2027-01-26 15:00,book,C2,ann,{march},100
+    2027-01-30 16:00,cancel,D
+    2027-01-31 13:00,book,D1,ann,{march},80
+    """)
+  for id in 0..ledger.lots.size { expect ledger.lost_rooms(id) == 0 }
+}
+
 const block_of_three = "2027-01-01,block,G,choir,{march},90,3,CHOIR"
 
 fn member(date: Str, code: Str) -> Text { "{date},book,{code},guest-{code},{march},90,1,CHOIR" }
