@@ -86,6 +86,20 @@ test "a room that was rebooked is still one room, and doesn't hide a second one'
   expect stays_in(rebooked) == ["A+C+B expected", "D expected"]
 }
 
+test "a room whose departure is changed and changed back doesn't hide a second one's cancellation" {
+  expect stays_in("""
+    {first_half}
+    2027-01-01,book,X,ann,{second_half}
+    2027-01-01,book,Y,ann,{second_half}
+    2027-01-10,cancel,A
+    2027-01-10,book,B,ann,LIS,2027-03-01,2027-03-02,100
+    2027-01-20,cancel,B
+    2027-01-20,book,C,ann,LIS,2027-03-01,2027-03-03,100
+    2027-02-10,cancel,Y
+    """)
+    == ["A+X+B+C expected", "Y canceled"]
+}
+
 test "rebooking a room doesn't part it from the nights after it that were canceled earlier" {
   expect stays_in("""
     {first_half}
