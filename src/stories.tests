@@ -493,7 +493,19 @@ test "back-to-back bookings are one stay, unless one was gone before its neighbo
 // One room for one half of a trip, which is rebooked a few times and then kept or canceled.
 data Half { rebookings: Rebookings, is_canceled: Bool }
 
-type Rebookings = List<Delay> where it.size <= 3
+type Rebookings = List<Step> where it.size <= 4
+
+// A half is booked again. All but its last booking may be for other dates or another hotel.
+data Step { delay: Delay, detour: Detour? }
+
+data Detour { hotel: Hotel, arrives: Shift, leaves: Shift }
+
+type Shift = Int where -1 <= it <= 1
+
+// A half has four nights, so all of its bookings share the middle two.
+fn Detour.terms(self, place: Int) -> Text {
+  "ann,{@hotel},{date(4 * place + @arrives)},{date(4 * place + 4 + @leaves)},100"
+}
 
 test "rebooking a half of a back-to-back trip doesn't join it to a second room" (
   rebookings: [Rebookings; 2],
@@ -508,12 +520,18 @@ test "rebooking a half of a back-to-back trip doesn't join it to a second room" 
   // Her cancellations are ten days apart, so it's plain what each new booking replaces.
   var events = "", now = 0s
   for number, (place, half) in halves {
-    terms = "ann,lis,{date(2 * place)},{date(2 * place + 2)},100"
+    terms = "ann,lis,{date(4 * place)},{date(4 * place + 4)},100"
     events.add("{at(0s)},book,{number}-0,{terms}\n")
-    for step, delay in half.rebookings {
+    for step, Step { delay, detour } in half.rebookings {
       now += 240h
+      changed = if step + 1 < half.rebookings.size and detour is some(other) {
+        other.terms(place)
+      } else {
+        terms
+      }
+
       events.add("{at(now)},cancel,{number}-{step}\n")
-      events.add("{at(now + delay.length)},book,{number}-{step + 1},{terms}\n")
+      events.add("{at(now + delay.length)},book,{number}-{step + 1},{changed}\n")
     }
 
     now += 240h
@@ -523,9 +541,9 @@ test "rebooking a half of a back-to-back trip doesn't join it to a second room" 
   }
 
   // Each is a stay's result, and its nights that were held and lost.
-  var expected: List<Text> = ["expected 4 0"]
-  lost = 2 * second_room.count(half => half?.is_canceled else false)
-  held = 2 * second_room.count(half => half is not none) - lost
+  var expected: List<Text> = ["expected 8 0"]
+  lost = 4 * second_room.count(half => half?.is_canceled else false)
+  held = 4 * second_room.count(half => half is not none) - lost
   if held + lost > 0 {
     expected.push("{if held > 0 { "expected" } else { "canceled" }} {held} {lost}")
   }
