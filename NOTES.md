@@ -61,8 +61,8 @@ Stays
 - A group is one stay. Its unclaimed rooms, and members who cancel after taking a room from the
   block, are "lost from stays that went ahead".
 - Back-to-back bookings are paired room for room, and not if one was given up more than the window
-  before the other was made. A room that was rebooked with the same arrival or departure is still
-  one room there.
+  before the other was made. A room that was rebooked with the same arrival or departure, or came
+  back to it later, is still one room there.
 - A stay is named after its first booking, and counts at the hotel where it ended up.
 - A lost stay is a no-show if any of its bookings was one, and then isn't a true cancellation.
 - A booking with no check-in, cancellation or no-show counts as held, even after its dates.

@@ -83,25 +83,63 @@ fn was_gone_before(ledger: Ledger, gone: LotId, other: LotId, window: Duration) 
   ledger.lots[other].booking.booked.moment - given_up > window
 }
 
+// Some rooms that were one lot's, and later another's.
+data Passage { from: LotId, to: LotId, rooms: Int }
+
+// Returns the rooms that went on to a lot with the same end, by one link or by way of other lots.
+fn same_end_passages(ledger: Ledger, has_same_end: fn(LotId, LotId) -> Bool) -> List<Passage> {
+  lots = ledger.lots
+  var passages = List<Passage>()
+  var sent = List.filled(lots.size, 0), received = List.filled(lots.size, 0)
+  for link in ledger.links {
+    if not has_same_end(link.original, link.replacement) { continue }
+    passages.push(Passage { from: link.original, to: link.replacement, rooms: link.rooms })
+    sent[link.original] += link.rooms
+    received[link.replacement] += link.rooms
+  }
+
+  for from, lot in lots {
+    if lot.is_held() { continue }
+    var away = lot.rooms - ledger.lost_rooms(from) - sent[from]
+    if away == 0 { continue }
+
+    detours = ledger.replacements(from).filter(id => not has_same_end(from, id))
+    reached = graph.reachable(detours, id => if has_same_end(from, id) {
+      []
+    } else {
+      ledger.replacements(id)
+    })
+
+    for to in reached {
+      if to == from or not has_same_end(from, to) { continue }
+      rooms = min(away, ledger.rooms_in_use(to, lots[to].booking) - received[to])
+      if rooms == 0 { continue }
+      passages.push(Passage { from, to, rooms })
+      away -= rooms
+      received[to] += rooms
+    }
+  }
+
+  passages
+}
+
 // The rooms that aren't paired yet, at one end of their bookings. A room that was rebooked with the
-// same end is still one room, so the lots that it went through draw on one pool.
+// same end, at once or later, is still one room, so the lots that it went through draw on one pool.
 type Unpaired { by_lot: List<Int>, pools: List<Size>, by_pool: List<Int> }
 
 fn Unpaired.new(ledger: Ledger, end_of: fn(Booking) -> Day) -> Unpaired {
   by_lot = ledger.lots.map(lot => Int(lot.rooms))
-  same_end = ledger.links.filter(link => {
-    original = ledger.lots[link.original].booking
-    replacement = ledger.lots[link.replacement].booking
-    end_of(original) == end_of(replacement)
-      and original.guest == replacement.guest
-      and original.hotel == replacement.hotel
+  passages = same_end_passages(ledger, (from, to) => {
+    before = ledger.lots[from].booking
+    after = ledger.lots[to].booking
+    end_of(before) == end_of(after) and before.guest == after.guest and before.hotel == after.hotel
   })
 
   var sets = graph.UnionFind.new(), by_pool = List.filled(by_lot.size, 0)
-  for link in same_end { _ = sets.union(link.original, link.replacement) }
+  for passage in passages { _ = sets.union(passage.from, passage.to) }
   pools = sets.labels(by_lot.size)
   for id, rooms in by_lot { by_pool[pools[id]] += rooms }
-  for link in same_end { by_pool[pools[link.original]] -= link.rooms }
+  for passage in passages { by_pool[pools[passage.from]] -= passage.rooms }
 
   Unpaired { by_lot, pools, by_pool }
 }

@@ -100,6 +100,21 @@ test "a room whose departure is changed and changed back doesn't hide a second o
     == ["A+X+B+C expected", "Y canceled"]
 }
 
+test "two rooms that move away and back each still join their own next nights" {
+  expect stays_in("""
+    {first_half},2
+    2027-01-01,book,X,ann,{second_half}
+    2027-01-01,book,Y,ann,{second_half}
+    2027-01-01,book,Z,ann,{second_half}
+    2027-01-10,cancel,A
+    2027-01-10,book,B,ann,OPO,2027-03-01,2027-03-03,100,2
+    2027-01-20,cancel,B
+    2027-01-20,book,C,ann,LIS,2027-03-01,2027-03-03,100
+    2027-01-20,book,D,ann,LIS,2027-03-01,2027-03-03,100
+    """)
+    == ["A+X+Y+B+C+D expected", "Z expected"]
+}
+
 test "rebooking a room doesn't part it from the nights after it that were canceled earlier" {
   expect stays_in("""
     {first_half}
