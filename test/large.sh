@@ -71,3 +71,27 @@ awk 'BEGIN {
 expect_same drops "$(grep '^All hotels' summary | tr -s ' ')" \
   'All hotels 91,001 61,000 67.0% 30,001 0 0.0% 0'
 expect_same "drops' repricing" "$(grep '^Net' summary | tr -s ' ')" 'Net 60,002 602,000.00'
+
+# A group has 2,000 rooms at each of two hotels, and releases them one at a time. Its members take
+# 1,500 at the first and 500 at the second. One guest rebooks 1,000 rooms, each two days after she
+# cancels it, with 13 minutes from one room to the next.
+awk 'function at(minute) {
+  return sprintf("2027-02-%02d %02d:%02d", 1 + int(minute / 1440), int(minute / 60) % 24, minute % 60)
+}
+BEGIN {
+  print "time,event,booking,guest,hotel,arrival,departure,rate,rooms,group"
+  dates = "2027-06-01,2027-06-02"
+  for (hotel = 0; hotel < 2; hotel++) {
+    print "2027-01-01,block,G" hotel ",organizer,H" hotel "," dates ",80,2000,FAIR"
+    for (i = 0; i < 2000; i++) print at(2000 * hotel + i) ",cancel,G" hotel ",,,,,,1,"
+  }
+  for (i = 0; i < 2000; i++) print at(i) ",book,M" i ",m" i ",H" (i % 4 == 0) "," dates ",80,1,FAIR"
+  for (i = 0; i < 1000; i++) {
+    print "2027-01-01,book,A" i ",tour,H2," dates ",80,1,"
+    print at(13 * i) ",cancel,A" i ",,,,,,,"
+    print at(13 * i + 2880) ",book,B" i ",tour,H2," dates ",80,1,"
+  }
+}' > contests.csv
+
+"$PROGRAM" nights contests.csv --csv > nights
+expect_same contests "$(awk -F, 'NR > 1 { printf "%s %s;", $1, $6 }' nights)" 'H0 500;H1 1500;H2 0;'
