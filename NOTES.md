@@ -10,7 +10,25 @@ Each was decided here, and would change the numbers.
    other, so here the one that's nearest in time to the cancellation wins, as for any replacement.
 3. **Which first rate goes on, if two rooms were booked at the same moment at different rates, were
    rebooked as one booking, and only one is kept?** Neither is the longer wanted. Here it's usually
-   the one whose code sorts last, and no test depends on which.
+   the one whose code sorts last, and no test depends on which. So with rooms at 100 and 200 that
+   are rebooked at 90, the codes decide whether a night's repricing is 10 or 110.
+4. **Should a guest who has rebooked still be forgiven a duplicate?** Here she isn't, since each
+   replacement is used only once. A double booking that she cancels five minutes later is a true
+   cancellation. It could be a duplicate, as it is for a guest who never rebooked.
+5. **Which room is lost, if two fit one replacement equally well?** Here it goes to the next price
+   down, or else to the later cancellation. So if a guest rebooks two rooms at 90 and then 85, and
+   weeks later cancels the one at 90, an original booking shows as lost, at its own rate and date.
+   The replacement could go to the cancellation that's nearest to it in time.
+6. **Should a booking settle for fewer nights or another hotel, so that a second isn't lost?** Here
+   it doesn't. If a guest rebooks two rooms days apart with other dates, one can show as lost.
+7. **Is one shared night enough to replace a long stay?** Here it is. A fortnight that's rebooked as
+   one night loses no revenue, and its 13 other nights are only "dropped when dates changed".
+8. **Is every member part of the group's stay?** Here only those who took a released room are. So a
+   member who cancels is a true cancellation while the block is still held, or if later members
+   filled it. A block that's released a few rooms at a time can also leave out a member whose nights
+   fit none of those parts, and she then counts as more demand.
+9. **Should a stay's length have a limit?** Here it has none. A placeholder departure such as
+   9999-12-31 is counted night by night with no warning, and one takes a second and 800 MB.
 
 ## Rules that must always hold
 1. A replaced booking never counts as a lost stay.
@@ -39,7 +57,7 @@ Linking
   fewer nights or the guest would then lose more rooms.
 - Of several canceled bookings that one booking could replace, one that would be lost takes it from
   a duplicate, from one at another hotel, or from one that has fewer of its nights. A group's blocks
-  share its members in the same way.
+  share its members in the same way. One that may itself be a duplicate takes nothing that way.
 - A booking gives up the nearest replacement to one that would be lost, if it has another at the
   same hotel that shares the same nights.
 - A booking and its price drops that are all given up within one hour count as given up together.
@@ -58,8 +76,8 @@ Linking
 - Only a block can be replaced by a block. Members never replace each other.
 
 Stays
-- A group is one stay. Its unclaimed rooms, and members who cancel after taking a room from the
-  block, are "lost from stays that went ahead".
+- A block and the members who took its rooms are one stay. Its unclaimed rooms, and those of the
+  members who then cancel, are "lost from stays that went ahead".
 - Back-to-back bookings are paired room for room, and not if one was given up more than the window
   before the other was made. A room that was rebooked with the same arrival or departure, or came
   back to it later, is still one room there.

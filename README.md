@@ -73,15 +73,16 @@ Proved, for any bookings and whichever links are found:
   duplicates.
 - A replacement shares a night with the booking, and is the same guest's or the same group's.
 - On any night, each room is used as a replacement at most once, and is replaced at most once.
-- A room that was replaced is never among a booking's lost rooms, and its other canceled or missed
-  rooms always are.
+- A room that was replaced, even for one night, is never among a booking's lost rooms. Its other
+  canceled or missed rooms always are.
 - Rooms are never all replaced in a circle. The links always lead to a booking with rooms that
   nothing replaced, and on each night to a room that isn't passed on. So a lost stay has always lost
   a room.
 - Every room is in exactly one stay, and a replaced room is in the same stay as its replacement.
 - Bookings share a stay only through a chain of links and back-to-back bookings. Those are one
   guest's at one hotel, and neither was given up more than the window before the other was made. So
-  a canceled booking with no such tie is a true cancellation.
+  a canceled booking with no such tie is a true cancellation. Price drops that are canceled
+  within an hour count as given up together, and finding those is only tested.
 - A stay is lost just when none of its rooms is held, and truly canceled just when all were
   canceled.
 - For every night at every hotel, rooms added minus rooms removed equal the rooms held, and each of
@@ -90,7 +91,8 @@ Proved, for any bookings and whichever links are found:
 The proofs begin once the file has been read, apart from one that a booking's endings neither drop a
 room nor count it twice. They stop at the links, the stays and each night's three counts. The ledger
 is proved to take a fair link between two unlinked bookings, but nothing proves that the search
-proposes the right ones, or any.
+proposes the right ones, or any. A missing link shows a rebooked stay as lost, and a wrong one
+between a guest's own bookings can hide a cancellation.
 
 Only tested:
 
@@ -98,10 +100,11 @@ Only tested:
 |-|-|
 | Reading the file, the options and the exit codes | Examples, and damaged files |
 | Finding the replacements, the price drops and an hour's cancellations | Examples, and drawn stories whose right stays are known: rebookings, price drops for one room or two, changed dates and hotels, and groups |
+| Which booking gets a replacement that several could have, and telling a duplicate from a second room | Examples, and drawn stories of several rooms that are rebooked in turn, a room that's lost beside a kept one, and a group at two hotels |
 | That back-to-back bookings are joined, and room for room | Examples and drawn stories |
 | Repricing and the rooms really wanted | Those stories, and a model that follows each room through tangled bookings, with the links taken as given |
 | Lost revenue, and adding up and printing the reports | Those stories, and that the reports agree with each other on tangled bookings |
 | That neither the order of the rows nor that of an hour's cancellations of price drops matters | Drawn events, in two orders |
 
-No test knows the right links for tangled bookings, where several compete for one room. Whether a
-link is what the guest really meant is an inference, which nothing can check.
+No test knows the right links for bookings that are more tangled than those stories. Whether a link
+is what the guest really meant is an inference, which nothing can check.
