@@ -92,3 +92,8 @@ test "numbers that are out of range are refused" {
     "{start},{each("0,9223372036854775807", "92233720368547758.07", "90000000000000000,2")}"
   ) == "3: the rooms and rates are too large to add up"
 }
+
+test "a placeholder departure is refused" {
+  expect refusal("2027-01-05,book,B,b,L,2027-03-01,9999-12-31,100\n2027-01-06,cancel,B")
+    == "3: a booking can't be for more than 1,000 nights"
+}

@@ -356,6 +356,17 @@ test "each mistake has its message and exit code" with scenarios {
   })
 }
 
+test "a booking may be for 1,000 nights, and no more" with scenarios {
+  with_tool(() => {
+    input = file_of("""
+      2027-01-05 10:00,book,A,ann,LIS,2027-03-01,2029-11-25,100
+      2027-01-06 10:00,book,B,bob,LIS,2027-03-01,2029-11-26,100
+      """)
+    expect run_command("stays - --csv", input: input)
+      == refuses(1, "line 3: a booking can't be for more than 1,000 nights")
+  })
+}
+
 // Changes one byte of a valid input, or truncates the input there.
 test "damaged input is refused or analyzed, and never crashes" (position: u16, new_byte: u8?) {
   set_time_limit(120s)  // One wrong digit in a year makes a stay of centuries.
