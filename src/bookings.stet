@@ -11,6 +11,9 @@ pub type Day = time.DayNumber
 // When something happened. `moment` orders events, and `day` is the date as the office wrote it.
 pub data Stamp { moment: Moment, day: Day }
 
+// Anything longer is a placeholder or a slip, and the reports would count it night by night.
+pub const max_nights = 1000
+
 // A block holds a group's rooms until its members book their own.
 pub data Booking {
   code: Text,
@@ -22,7 +25,7 @@ pub data Booking {
   departure: Day,
   rate: Rate,
   booked: Stamp,
-} where arrival < departure
+} where arrival < departure <= arrival + max_nights
 
 pub type Outcome = open | occupied(Stamp) | canceled(Stamp) | no_show(Stamp)
 

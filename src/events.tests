@@ -97,3 +97,18 @@ test "a placeholder departure is refused" {
   expect refusal("2027-01-05,book,B,b,L,2027-03-01,9999-12-31,100\n2027-01-06,cancel,B")
     == "3: a booking can't be for more than 1,000 nights"
 }
+
+test "a booking or block is accepted just if it has 1 to 1,000 nights" (
+  arrival: u16,
+  nights: u16,
+  is_block: Bool,
+) {
+  event = if is_block { "block" } else { "book" }
+  length = each(Int(nights), 1000, 1001)
+  dates = [Int(arrival), arrival + length].map(day => "{time.Date.from_day_number(day)}")
+  expect refusal("2027-01-05,{event},B,b,L,{dates.join(",")},9,1,G") == match length {
+    0 => "3: a booking needs a departure after its arrival"
+    1..=1000 => "accepted"
+    else => "3: a booking can't be for more than 1,000 nights"
+  }
+}
