@@ -27,8 +27,6 @@ Each was decided here, and would change the numbers.
    member who cancels is a true cancellation while the block is still held, or if later members
    filled it. A block that's released a few rooms at a time can also leave out a member whose nights
    fit none of those parts, and she then counts as more demand.
-9. **Should a stay's length have a limit?** Here it has none. A placeholder departure such as
-   9999-12-31 is counted night by night with no warning, and one takes a second and 800 MB.
 
 ## Rules that must always hold
 1. A replaced booking never counts as a lost stay.

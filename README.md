@@ -41,7 +41,7 @@ be in any order, and other columns are ignored.
 | `event` | `book`, `block` (a group's booking), `cancel`, `no_show` or `check_in` |
 | `booking` | The booking's code. A `cancel`, `no_show` or `check_in` needs nothing more |
 | `guest`, `hotel` | Their codes. A guest's code has to stand for one guest, and not for an agency |
-| `arrival`, `departure` | Dates, such as `2027-03-01` |
+| `arrival`, `departure` | Dates, such as `2027-03-01`. A booking or block of more than 1,000 nights is refused as a mistake |
 | `rate` | The price of one room for one night, with up to two decimals |
 | `rooms` (optional) | How many are booked, 1 by default. On other events, how many end that way, by default all that are left |
 | `group` (optional) | The group's code, on its block and on its members' bookings |

@@ -1,7 +1,7 @@
 // Reads the booking office's events, and works out how each booking's rooms ended.
 import csv
 import time
-import ./bookings { Booking, Lot, Outcome, Rate, Rooms, Stamp }
+import ./bookings { Booking, Lot, Outcome, Rate, Rooms, Stamp, max_nights }
 
 pub data BadInput { line: Int, message: Text }
 
@@ -56,6 +56,11 @@ fn new_booking(row: Row, booked: Stamp, line: Int) -> Lot {
   is_block = row.event is :block
   if row.booking.is_empty() { fail missing(line, "a code") }
   if departure <= arrival { fail missing(line, "a departure after its arrival") }
+  if departure - arrival > max_nights {
+    message = "a booking can't be for more than {max_nights.with_commas()} nights"
+    fail BadInput { line, message }
+  }
+
   if is_block and row.group is none { fail BadInput { line, message: "a block needs a group" } }
 
   booking = Booking {

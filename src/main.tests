@@ -369,7 +369,6 @@ test "a booking may be for 1,000 nights, and no more" with scenarios {
 
 // Changes one byte of a valid input, or truncates the input there.
 test "damaged input is refused or analyzed, and never crashes" (position: u16, new_byte: u8?) {
-  set_time_limit(120s)  // One wrong digit in a year makes a stay of centuries.
   var input = copy spring
   index = Int(position) % input.size
   if new_byte is some(byte) { input[index] = byte } else { input.truncate(index) }
