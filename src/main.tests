@@ -333,6 +333,99 @@ test "a first booking that's kept stays apart from the cheaper ones" with scenar
   })
 }
 
+const ann_rebooks = """
+  2027-01-05 10:00,book,A,ann,{march},120
+  2027-01-12 10:00,book,B,ann,{march},100
+  2027-01-12 10:05,cancel,A
+  """
+
+test "a duplicate is forgiven after a rebooking, or after another duplicate" with scenarios {
+  with_tool(() => {
+    input = file_of("""
+      {ann_rebooks}
+      2027-02-01 10:00,book,C,ann,{march},100
+      2027-02-01 10:05,cancel,C
+      2027-03-01 15:00,check_in,B
+      2027-01-06 10:00,book,E,bob,{march},100
+      2027-02-01 11:00,book,F,bob,{march},100
+      2027-02-01 11:05,cancel,F
+      2027-02-10 11:00,book,G,bob,{march},90
+      2027-02-10 11:05,cancel,G
+      """)
+    expect run_command("bookings - --csv", input: input) == prints("""
+      stay,booking,guest,hotel,arrival,departure,status,verdict,replaced_by,rooms,rate
+      A,A,ann,LIS,2027-03-01,2027-03-04,canceled,rebooked,B,1,120.00
+      A,B,ann,LIS,2027-03-01,2027-03-04,occupied,held,,1,100.00
+      A,C,ann,LIS,2027-03-01,2027-03-04,canceled,duplicate,B,1,100.00
+      E,E,bob,LIS,2027-03-01,2027-03-04,open,held,,1,100.00
+      E,F,bob,LIS,2027-03-01,2027-03-04,canceled,duplicate,E,1,100.00
+      E,G,bob,LIS,2027-03-01,2027-03-04,canceled,duplicate,E,1,90.00
+      """)
+  })
+}
+
+test "a rebooked guest's duplicate is never wanted" with scenarios {
+  with_tool(() => {
+    input = file_of("""
+      {ann_rebooks}
+      2027-02-01 10:00,book,C,ann,{march},90
+      2027-02-03 10:00,cancel,C
+      """)
+    expect run_command("pace - --night 2027-03-01 --csv", input: input) == prints("""
+      hotel,night,date,days_before,added,removed,on_books,wanted
+      LIS,2027-03-01,2027-01-05,55,1,0,1,1
+      LIS,2027-03-01,2027-01-12,48,1,1,1,1
+      LIS,2027-03-01,2027-02-01,28,1,0,2,1
+      LIS,2027-03-01,2027-02-03,26,0,1,1,1
+      """)
+  })
+}
+
+test "a duplicate of a duplicate is forgiven, but not more rooms than are kept" with scenarios {
+  with_tool(() => {
+    input = file_of("""
+      {ann_rebooks}
+      2027-02-01 10:00,book,C,ann,{march},100
+      2027-02-01 10:05,cancel,C
+      2027-02-02 10:00,book,D,ann,{march},100
+      2027-02-02 10:05,cancel,D
+      2027-01-06 10:00,book,E,bob,{march},120
+      2027-01-13 10:00,book,F,bob,{march},100
+      2027-01-13 10:05,cancel,E
+      2027-02-05 10:00,book,G,bob,{march},100,3
+      2027-02-06 10:00,cancel,G
+      """)
+    expect run_command("stays - --csv", input: input) == prints("""
+      stay,guest,hotel,arrival,departure,result,bookings,held_nights,lost_nights,lost_revenue,repricing_loss
+      A,ann,LIS,2027-03-01,2027-03-04,expected,4,3,0,0.00,60.00
+      E,bob,LIS,2027-03-01,2027-03-04,expected,3,3,6,600.00,60.00
+      """)
+  })
+}
+
+test "one of two rebooked rooms is lost, and so is one of two duplicates at once" with scenarios {
+  with_tool(() => {
+    input = file_of("""
+      2027-01-05 10:00,book,A,ann,{march},120,2
+      2027-01-20 10:00,book,B,ann,{march},100
+      2027-01-22 10:00,book,C,ann,{march},100
+      2027-01-22 10:05,cancel,A
+      2027-01-24 10:00,cancel,C
+      2027-01-06 10:00,book,E,bob,{march},100
+      2027-01-06 10:01,book,F,bob,{march},100
+      2027-01-06 10:02,book,G,bob,{march},100
+      2027-01-06 15:00,cancel,F
+      2027-01-06 15:01,cancel,G
+      """)
+    expect run_command("stays - --csv", input: input) == prints("""
+      stay,guest,hotel,arrival,departure,result,bookings,held_nights,lost_nights,lost_revenue,repricing_loss
+      A,ann,LIS,2027-03-01,2027-03-04,expected,3,3,3,300.00,60.00
+      E,bob,LIS,2027-03-01,2027-03-04,expected,2,3,0,0.00,0.00
+      F,bob,LIS,2027-03-01,2027-03-04,canceled,1,0,3,300.00,0.00
+      """)
+  })
+}
+
 test "a code can't run as a spreadsheet's formula, or control the terminal" with scenarios {
   with_tool(() => {
     input = file_of("2027-01-01,book,A,ann,=H\u{1b}[2J,2027-03-01,2027-03-02,9")
