@@ -662,3 +662,82 @@ test "rooms that were held beside others for weeks are lost, however they were r
     }
   }
 }
+
+// Returns the events of a guest who books some rooms at 130, and rebooks them at each of these
+// rates in turn. She's done by day 50.
+fn rebooked_rooms(rooms: Few, rates: Rates) -> Text {
+  trip = "ann,lis,{date(0)},{date(2)}"
+  var events = "{at(0s)},book,0,{trip},130,{rooms}\n"
+  for step, rate in rates {
+    events.add("{at(240h * (step + 1))},cancel,{step}\n")
+    events.add("{at(240h * (step + 1))},book,{step + 1},{trip},{rate},{rooms}\n")
+  }
+
+  events
+}
+
+type Rates = List<Price> where it.size <= 3
+
+// All but the last of these are within the window.
+table Spell | length: Duration {
+  minutes   | 5m
+  hours     | 5h
+  window    | 72h
+  longer    | 73h
+}
+
+// She books her nights again, a while after she canceled the last such booking, and soon cancels.
+data Slip { after: Spell, held: BriefSpell, hotel: Hotel, rate: Price, rooms: Few }
+
+type BriefSpell = Spell where it is not :longer
+
+test "duplicates that come one at a time change nothing, however often the guest has rebooked" (
+  rooms: Few,
+  rates: Rates,
+  slips: List<Slip>,
+) {
+  var events = rebooked_rooms(rooms, rates), now = 24h * 50
+  for number, slip in slips {
+    now += slip.after.length
+    terms = "{slip.hotel},{date(0)},{date(2)},{slip.rate},{min(slip.rooms, rooms)}"
+    events.add("{at(now)},book,slip-{number},ann,{terms}\n")
+    now += slip.held.length
+    events.add("{at(now)},cancel,slip-{number}\n")
+  }
+
+  expect_stays(events, [
+    Row {
+      stay: "0",
+      arrival: 0,
+      departure: 2,
+      result: "expected",
+      bookings: 1 + rates.size + slips.size,
+      held_nights: 2 * rooms,
+      repricing: 2 * rooms * (130 - (rates.last() else 130)),
+    },
+  ])
+}
+
+// Some bookings that she makes minutes apart, and cancels hours later, each for a few rooms.
+type Burst = List<Few> where it.size <= 4
+
+test "of the duplicates that are held at once, each kept room forgives one" (
+  rooms: Few,
+  rates: Rates,
+  bursts: List<Burst>,
+) {
+  var events = rebooked_rooms(rooms, rates), lost_rooms = 0
+  for number, burst in bursts {
+    for place, extra_rooms in burst {
+      booked = 24h * 50 + 240h * number + 1m * place
+      code = "{number}-{place}"
+      events.add("{at(booked)},book,{code},ann,lis,{date(0)},{date(2)},100,{extra_rooms}\n")
+      events.add("{at(booked + 5h)},cancel,{code}\n")
+    }
+
+    lost_rooms += max(burst.sum() - rooms, 0)
+  }
+
+  ledger = ledger_of(events)
+  expect List.filled_by(ledger.lots.size, id => ledger.lost_rooms(id)).sum() == lost_rooms
+}

@@ -8,7 +8,7 @@ import ./demand
 import ./links { Ledger, Link }
 import ./listings
 import ./pace
-import ./samples { at, day, day_at, ledger_of }
+import ./samples { at, day, day_at, ledger_of, lots_of }
 import ./sheet { Sheet }
 import ./stays
 import ./summary
@@ -400,6 +400,57 @@ test "a booked night was wanted by the day of its booking" (tangle: Tangle) {
           and ledger.lots[want.last_lot].booking.hotel == booking.hotel
       )
       expect by_then.sum(want => want.rooms) >= max(1, lot.rooms - duplicates)
+    }
+  }
+}
+
+// Says whether a lot was on the books at a moment, counting those of its booking and its release.
+fn was_held_at(lot: Lot, moment: Moment) -> Bool {
+  lot.booking.booked.moment <= moment <= (lot.released()?.moment else moment)
+}
+
+fn were_held_at_once(a: Lot, b: Lot) -> Bool {
+  was_held_at(a, b.booking.booked.moment) or was_held_at(b, a.booking.booked.moment)
+}
+
+test "a guest's only extra room isn't lost, if she gives it up within the window" (
+  tangle: Tangle,
+  booked: When,
+  held: When,
+) {
+  // Ann keeps K, which is older than X and has its nights. Any other bookings come and go.
+  if held.after > 72h { return }
+  made = 2h + booked.after * 4
+  rows = """
+    {at(1h)},book,K,ann,lis,2027-03-01,2027-03-07,2
+    {at(made)},book,X,ann,lis,2027-03-02,2027-03-04,2
+    {at(made + held.after)},cancel,X
+    """
+  extra = lots_of(rows)[1]
+  others = tangle.plans().filter(
+    plan => plan.guest is :bob
+      or not lots_of(rows_of([plan]).join("\n")).any(lot => were_held_at_once(lot, extra))
+  )
+
+  ledger = ledger_of(([rows] + rows_of(others)).join("\n"))
+  id = ledger.lots.find_where(lot => lot.booking.code == "X") else panic("X was booked")
+  expect ledger.lost_rooms(id) == 0 or ledger.links.any(link => link.replacement == id)
+}
+
+test "a kept room never has two duplicates at once, or replaces two rooms" (tangle: Tangle) {
+  ledger = ledger_of(rows_of(tangle.plans()).join("\n"))
+  lots = ledger.lots
+  for id, kept in lots {
+    for night in kept.booking.arrival..kept.booking.departure {
+      incoming = ledger.links.filter(link => link.replacement == id and link.covers(night))
+      replaced = incoming.filter(link => ledger.kind(link) is not :duplicate)
+      expect replaced.sum(link => link.rooms) <= kept.rooms
+
+      duplicates = incoming.filter(link => ledger.kind(link) is :duplicate)
+      for moment in lots.map(lot => lot.booking.booked.moment) {
+        held = duplicates.filter(link => was_held_at(lots[link.original], moment))
+        expect held.sum(link => link.rooms) <= kept.rooms
+      }
     }
   }
 }
