@@ -64,17 +64,21 @@ pub spec fn is_circle(links: [Link], group: [LotId]) -> Bool {
   group.size > 0 and keeps_to(links, group) and every id in group { is_replaced(links, id) }
 }
 
+pub spec fn keeps_to_on(night: Int, links: [Link], group: [LotId]) -> Bool {
+  every link in links {
+    if link.arrival <= night < link.departure and group.has(link.original) {
+      group.has(link.replacement)
+    }
+  }
+}
+
 // Says whether all the rooms of these lots are passed on for a night, and only to one another.
 pub spec fn is_circle_on(night: Int, lots: [Lot], links: [Link], group: [LotId]) -> Bool {
   group.size > 0
     and every id in group {
       id < lots.size and rooms_passed_on(links, id, night) == lots[id].rooms
     }
-    and every link in links {
-      if link.arrival <= night < link.departure and group.has(link.original) {
-        group.has(link.replacement)
-      }
-    }
+    and keeps_to_on(night, links, group)
 }
 
 // Says whether no chain of links leads from one lot to the other.
@@ -84,17 +88,25 @@ spec fn never_leads(links: [Link], from: LotId, to: LotId) -> Bool {
   }
 }
 
-// A link may lead back to a lot that has already been replaced, and has a spare room on every
-// night.
-spec fn may_go_back(ledger: Ledger, original: LotId, replacement: LotId) -> Bool {
-  original != replacement
-    and original < ledger.lots.size
-    and is_replaced(ledger.links, original)
-    and every night: Int {
-      if ledger.lots[original].booking.covers(night) {
-        rooms_taken_over(ledger.links, original, night) < ledger.lots[original].rooms
-      }
-    }
+// Says whether a chain of links leads from one lot to the other on a night.
+spec fn leads_on(night: Int, links: [Link], from: LotId, to: LotId) -> Bool {
+  every group: List<LotId> {
+    if group.has(from) and keeps_to_on(night, links, group) { group.has(to) }
+  }
+}
+
+// Says whether a link that's added would lead on a night to a room that isn't passed on.
+spec fn has_way_out(night: Int, ledger: Ledger, link: Link) -> Bool {
+  any id in 0..ledger.lots.size {
+    leads_on(night, ledger.links, link.replacement, id)
+      and rooms_passed_on(ledger.links + [link], id, night) < ledger.lots[id].rooms
+  }
+}
+
+// A link may lead back to a lot that has already been replaced, and has a way out on every night.
+spec fn may_go_back(ledger: Ledger, link: Link) -> Bool {
+  is_replaced(ledger.links, link.original)
+    and every night in link.arrival..link.departure { has_way_out(night, ledger, link) }
 }
 
 // How many of each lot's rooms are in links on each night.
@@ -182,6 +194,11 @@ pub type Ledger {
   claim every link in @links {
     (@replaced_by.get(link.original) else []).has(link.replacement)
   }
+  claim every id, replacements in @replaced_by {
+    every next in replacements {
+      any link in @links { link.original == id and link.replacement == next }
+    }
+  }
   claim every id: Int, night: Int {
     @passed_on.on(id, night) == rooms_passed_on(@links, id, night)
   }
@@ -232,40 +249,75 @@ pub fn Ledger.rooms_in_use(self, id: LotId, during: Booking) -> Int {
   @taken_over.peak(id, during.arrival, during.departure)
 }
 
-// Returns how many of a lot's rooms may go on as another's without going around in a circle. If the
-// other leads back to this one, that's only the rooms that stand in for nothing.
-fn Ledger.rooms_outside_circle(self, original: LotId, replacement: LotId) -> Int {
-  require original < @lots.size, replacement < @lots.size
-  claim result < 1
-    or never_leads(@links, replacement, original)
-    or may_go_back(self, original, replacement)
+fn Ledger.finds_way_out(self, link: Link, night: Day) -> Bool {
+  require link.replacement < @lots.size, @lots[link.replacement].booking.covers(night)
+  claim if result { has_way_out(night, self, link) }
 
-  if original == replacement { return 0 }
+  var seen = Set.of([link.replacement]), waiting: List<LotId> = [link.replacement]
+  while waiting.pop() is some(id) {
+    invariant every other in waiting {
+      other < @lots.size
+        and @lots[other].booking.covers(night)
+        and leads_on(night, @links, link.replacement, other)
+    }
+
+    leaving = if id == link.original { link.rooms } else { 0 }
+    if @passed_on.on(id, night) < @lots[id].rooms - leaving { return true }
+    for next in @replacements(id) {
+      if @lots[next].booking.covers(night) and seen.add(next) { waiting.push(next) }
+    }
+  }
+
+  false
+}
+
+// Returns a link with the rooms that it can have without going around in a circle, if there are
+// any. If it leads back to its original, that's only the rooms that stand in for nothing.
+fn Ledger.outside_circle(self, link: Link) -> Link? {
+  require link.original < @lots.size, link.replacement < @lots.size
+  require @lots[link.replacement].booking.arrival <= link.arrival
+  require link.departure <= @lots[link.replacement].booking.departure
+  claim if result is some(allowed) {
+    allowed == Link { ..link, rooms: allowed.rooms }
+      and allowed.rooms <= link.rooms
+      and (never_leads(@links, link.replacement, link.original) or may_go_back(self, allowed))
+  }
+
+  Link { original, replacement, .. } = link
+  if original == replacement { return none }
   lot = @lots[original]
   taken_over = @rooms_in_use(original, lot.booking)
   if taken_over == 0 {
     proof nothing_leads_to(self, replacement, original)
-    return lot.rooms
+    return link
   }
 
   onward = graph.reachable([replacement], id => @replacements(id))
   if not onward.has(original) {
-    prove every link in @links { @replacements(link.original).has(link.replacement) }
+    prove every old_link in @links { @replacements(old_link.original).has(old_link.replacement) }
     prove every id in onward.keys() {
       every next in @replacements(id) { onward.has(next) }
     }
 
-    prove every link in @links {
-      if onward.has(link.original) { onward.has(link.replacement) }
+    prove every old_link in @links {
+      if onward.has(old_link.original) { onward.has(old_link.replacement) }
     }
 
     prove keeps_to(@links, onward.keys())
     proof stays_within(@links, onward.keys(), replacement, original)
-    return lot.rooms
+    return link
   }
 
   passed_on = @passed_on.peak(original, lot.booking.arrival, lot.booking.departure)
-  if passed_on >= taken_over { lot.rooms - passed_on } else { 0 }
+  if passed_on < taken_over { return none }
+  spare = Link { ..link, rooms: try Rooms.of(min(link.rooms, lot.rooms - passed_on)) }
+  for night in link.arrival..link.departure {
+    invariant every done in link.arrival..night { has_way_out(done, self, spare) }
+
+    if not @finds_way_out(spare, night) { return none }
+  }
+
+  spare
 }
 
 // Links as many rooms as the two lots have free on all the nights that they share, up to `limit`.
@@ -312,10 +364,11 @@ pub fn Ledger.link(
     after.rooms - @taken_over.peak(replacement, arrival, departure),
   )
   if arrival >= departure or free < 1 { return }
-  rooms = min(min(free, limit else free), @rooms_outside_circle(original, replacement))
+  rooms = min(free, limit else free)
   if rooms < 1 { return }
 
-  link = Link { original, replacement, rooms, arrival, departure, is_spare }
+  link =
+    @outside_circle(Link { original, replacement, rooms, arrival, departure, is_spare }) else return
   prove every group: List<LotId> { not is_circle(@links + [link], group) } by {
     closes_no_circle(self, link, group)
   }
@@ -326,8 +379,8 @@ pub fn Ledger.link(
     closes_no_circle_on(night, self, link, group)
   }
 
-  @passed_on.add(original, arrival, departure, rooms)
-  @taken_over.add(replacement, arrival, departure, rooms)
+  @passed_on.add(original, arrival, departure, link.rooms)
+  @taken_over.add(replacement, arrival, departure, link.rooms)
   @replaced_by.get_or_insert(original, []).push(replacement)
   @links.push(link)
 }

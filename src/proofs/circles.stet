@@ -48,70 +48,10 @@ proof fn closes_no_circle(ledger: Ledger, link: Link, group: List<LotId>) {
   }
 }
 
-// The rooms that the group's lots below `count` pass on for a night, less those that they take
-// over.
-spec fn outflow(night: Int, links: [Link], group: [LotId], count: Size) -> Int {
-  claim result == links.sum(link => flow(night, link, group, count))
-
-  if count == 0 { return 0 }
-  id = count - 1
-  own = rooms_passed_on(links, id, night) - rooms_taken_over(links, id, night)
-  outflow(night, links, group, id) + if group.has(id) { own } else { 0 }
-}
-
-spec fn flow(night: Int, link: Link, group: [LotId], count: Size) -> Int {
-  if not link.arrival <= night < link.departure { return 0 }
-  leaves = if link.original < count and group.has(link.original) { link.rooms } else { 0 }
-  enters = if link.replacement < count and group.has(link.replacement) { link.rooms } else { 0 }
-  leaves - enters
-}
-
-// A circle takes over as many rooms as it passes on, so none of its lots has one to spare.
-proof fn circle_has_no_spare_room(
-  night: Int,
-  lots: [Lot],
-  links: [Link],
-  group: [LotId],
-  spare: LotId,
-) {
-  require spare < lots.size <= longest_list
-  require is_circle_on(night, lots, links, group), group.has(spare)
-  require every id in 0..lots.size { rooms_taken_over(links, id, night) <= lots[id].rooms }
-  claim rooms_taken_over(links, spare, night) == lots[spare].rooms
-
-  // No room leaves the circle, while a spare room would make it pass on more than it takes over.
-  prove outflow(night, links, group, lots.size) <= 0
-
-  outflow_covers(night, lots, links, group, spare, lots.size)
-}
-
-proof fn outflow_covers(
-  night: Int,
-  lots: [Lot],
-  links: [Link],
-  group: [LotId],
-  spare: LotId,
-  count: Size,
-) {
-  require is_circle_on(night, lots, links, group), group.has(spare), count <= lots.size
-  require every id in 0..lots.size { rooms_taken_over(links, id, night) <= lots[id].rooms }
-  claim outflow(night, links, group, count)
-    >= if spare < count { lots[spare].rooms - rooms_taken_over(links, spare, night) } else { 0 }
-
-  if count > 0 { outflow_covers(night, lots, links, group, spare, count - 1) }
-}
-
 proof fn closes_no_circle_on(night: Day, ledger: Ledger, link: Link, group: List<LotId>) {
   require group.size <= longest_list
   require link.original < ledger.lots.size, link.replacement < ledger.lots.size
-  require never_leads(ledger.links, link.replacement, link.original)
-    or may_go_back(ledger, link.original, link.replacement)
-  require if link.covers(night) {
-    ledger.lots[link.original].booking.covers(night)
-      and rooms_taken_over(ledger.links, link.replacement, night) + link.rooms
-        <= ledger.lots[link.replacement].rooms
-  }
-
+  require never_leads(ledger.links, link.replacement, link.original) or may_go_back(ledger, link)
   claim not is_circle_on(night, ledger.lots, ledger.links + [link], group)
 
   links = ledger.links + [link]
@@ -127,6 +67,7 @@ proof fn closes_no_circle_on(night: Day, ledger: Ledger, link: Link, group: List
       prove not is_circle_on(night, ledger.lots, ledger.links, group.filter(id => beyond.has(id)))
     }
 
-    circle_has_no_spare_room(night, ledger.lots, links, group, link.original)
+    prove keeps_to_on(night, ledger.links, group)
+    prove not has_way_out(night, ledger, link)
   }
 }
