@@ -12,9 +12,6 @@ Each was decided here, and would change the numbers.
    rebooked as one booking, and only one is kept?** Neither is the longer wanted. Here it's usually
    the one whose code sorts last, and no test depends on which. So with rooms at 100 and 200 that
    are rebooked at 90, the codes decide whether a night's repricing is 10 or 110.
-4. **Should a guest who has rebooked still be forgiven a duplicate?** Here she isn't, since each
-   replacement is used only once. A double booking that she cancels five minutes later is a true
-   cancellation. It could be a duplicate, as it is for a guest who never rebooked.
 5. **Which room is lost, if two fit one replacement equally well?** Here it goes to the next price
    down, or else to the later cancellation. So if a guest rebooks two rooms at 90 and then 85, and
    weeks later cancels the one at 90, an original booking shows as lost, at its own rate and date.
@@ -32,8 +29,8 @@ Each was decided here, and would change the numbers.
 1. A replaced booking never counts as a lost stay.
 2. Two rooms that were both occupied are never merged as duplicates.
 3. For every night, bookings added minus bookings removed equal the final rooms held.
-4. Each replacement is used only once: one new room never stands in for two canceled rooms on the
-   same night.
+4. Each replacement is used only once. Apart from duplicates, one room never stands in for two on
+   the same night, directly or through other bookings.
 5. A stranger's booking never hides a cancellation. Only the same guest, or a member of the group,
    can replace a booking.
 6. The order of the rows in the file never changes a report.
@@ -42,6 +39,9 @@ Each was decided here, and would change the numbers.
 8. No cancellation is hidden by a circle of links, or in a stay that it has no tie to.
 9. The stays, the nights and the summary agree on the rooms and revenue that were lost, and on
    repricing.
+10. A booking that's made and canceled within the window, beside an older room (not a block) that
+    the guest keeps for those nights, is no true cancellation, if it's for one room, stands in for
+    nothing and is her only extra booking at the time.
 
 ## Other rules
 Linking
@@ -65,10 +65,13 @@ Linking
   once on each night.
 - Two bookings that were made within an hour of each other, kept for over an hour and given up
   within an hour of each other are two lost rooms, and not duplicates.
-- A booking that already stands in for another can't also absorb a duplicate, which then counts as
-  lost.
+- Duplicates are forgiven last, and only for rooms that would be lost, so that changes no other link.
+  A booking has a row for each link, so it can have two as a duplicate of the same booking.
+- A kept room has one duplicate at a time on each night. Two that touch, as one is booked at the
+  moment that the other is canceled, are held at once. The one that's canceled later usually wins.
 - A room that stands in for another is a duplicate only of a booking that could have replaced that
-  one too. So rebooking a second room just before canceling it doesn't hide its loss.
+  one too. So rebooking a second room just before canceling it doesn't hide its loss. If the kept room
+  is in use, that other and each before it must also have been able to be its duplicate.
 - Rooms that are still held are never merged. So a block and its members both count until the
   block's rooms are canceled.
 - Only a block can be replaced by a block. Members never replace each other.

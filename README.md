@@ -55,6 +55,11 @@ with it and outlasts it, if
   and while that was still held, or
 - the guest already had that one, and gave up the new one within the window, as a duplicate.
 
+A **duplicate** doesn't use up the room that's kept, so it's forgiven after a rebooking or an earlier
+duplicate too. It's in the kept booking's stay, with nothing lost, repriced or wanted. Duplicates
+that are held at the same moment need a kept room each, and a guest who rebooks two rooms and soon
+cancels one has still lost a room.
+
 A price drop needn't outlast the first booking. It's enough that it, or the booking that finally
 replaced it, lasts until an hour before the first is given up. That goes room for room and for any
 number of drops, and each booking is shown as replaced by the next one down.
@@ -72,7 +77,9 @@ Proved, for any bookings and whichever links are found:
 - Only a canceled or missed room is ever replaced, so two occupied rooms are never merged as
   duplicates.
 - A replacement shares a night with the booking, and is the same guest's or the same group's.
-- On any night, each room is used as a replacement at most once, and is replaced at most once.
+- On any night, each room is replaced at most once, and is used as a direct replacement at most once
+  apart from duplicates. Those are the same guest's later bookings, and no link of theirs has more
+  rooms than the kept booking does.
 - A room that was replaced, even for one night, is never among a booking's lost rooms. Its other
   canceled or missed rooms always are.
 - Rooms are never all replaced in a circle. The links always lead to a booking with rooms that

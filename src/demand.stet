@@ -140,7 +140,7 @@ pub fn wants(ledger: Ledger) -> List<Want> {
       if is_move {
         // The other hotel's demand begins with its own booking, so this one's ends there.
         for strand in passed { found.push(strand.ended(id, night, replacement.booked)) }
-      } else if not goes_back {
+      } else if not goes_back and not link.is_forgiven {
         inherited.get_or_insert((link.replacement, night), []).append(passed)
       }
     }

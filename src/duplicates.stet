@@ -55,8 +55,23 @@ fn Finder.second_rooms(
   found
 }
 
-// Links each lot to those that it was a duplicate of. That leaves out any of its rooms that stand
-// in for a second room, whose loss would otherwise be hidden.
+// Returns how many more of a lot's rooms may be duplicates of `kept`, after those in `linked`. That
+// leaves out any that stand in for a second room, whose loss would otherwise be hidden. It's none
+// if there are no such rooms.
+fn Finder.spare_rooms(
+  self,
+  lots: [Lot],
+  links_to: Map<LotId, List<Link>>,
+  id: LotId,
+  kept: LotId,
+  linked: [Link],
+) -> Int? {
+  second_rooms = @second_rooms(lots, links_to, id, kept)
+  if second_rooms.is_empty() { return none }
+  lots[id].rooms - most_rooms(second_rooms + linked, lots[id].booking, lots[kept].booking)
+}
+
+// Links each lot to the unused rooms that it was a duplicate of.
 fn link_duplicates(edit ledger: Ledger, lots: [Lot], finder: Finder, order: [LotId]) {
   claim identical(ledger.lots, old ledger.lots)
 
@@ -64,14 +79,8 @@ fn link_duplicates(edit ledger: Ledger, lots: [Lot], finder: Finder, order: [Lot
   for id in order {
     first_new = ledger.links.size
     for kept in likeliest_first(lots, id, finder.duplicated(lots, id)) {
-      second_rooms = finder.second_rooms(lots, links_to, id, kept)
-      if second_rooms.is_empty() {
-        ledger.link(id, kept)
-      } else {
-        not_spare = second_rooms + ledger.links[first_new..]
-        spare = lots[id].rooms - most_rooms(not_spare, lots[id].booking, lots[kept].booking)
-        ledger.link(id, kept, spare, is_spare: true)
-      }
+      spare = finder.spare_rooms(lots, links_to, id, kept, ledger.links[first_new..])
+      ledger.link(id, kept, spare, is_spare: spare is not none)
     }
   }
 }

@@ -15,7 +15,8 @@ pub data Link {
   rooms: Rooms,
   arrival: Day,
   departure: Day,
-  is_spare: Bool,  // They're the original's newest rooms, and not those that it took over.
+  is_spare: Bool,     // They're the original's newest rooms, and not those that it took over.
+  is_forgiven: Bool,  // They're duplicates of rooms that may be in use, and don't use those up.
 }
 
 pub fn Link.covers(self, night: Int) -> Bool { @arrival <= night < @departure }
@@ -42,6 +43,15 @@ pub spec fn rooms_passed_on(links: [Link], lot: Int, night: Int) -> Int {
 
 pub spec fn rooms_taken_over(links: [Link], lot: Int, night: Int) -> Int {
   links.sum(link => if link.replacement == lot and link.arrival <= night < link.departure {
+    link.rooms
+  } else {
+    0
+  })
+}
+
+// Like `rooms_taken_over`, but without the duplicates that were forgiven.
+spec fn rooms_used_up(links: [Link], lot: Int, night: Int) -> Int {
+  links.sum(link => if link.replacement == lot and link.covers(night) and not link.is_forgiven {
     link.rooms
   } else {
     0
@@ -177,10 +187,21 @@ pub type Ledger {
 
   // On any night, each room is used as a replacement only once, and is replaced only once.
   claim every id in 0..@lots.size {
-    every night: Int { rooms_taken_over(@links, id, night) <= @lots[id].rooms }
+    every night: Int { rooms_used_up(@links, id, night) <= @lots[id].rooms }
   }
   claim every id in 0..@lots.size {
     every night: Int { rooms_passed_on(@links, id, night) <= @lots[id].rooms }
+  }
+
+  // Only a duplicate is let off that: a booking that the same guest made after the one she kept.
+  claim every link in @links {
+    spec duplicate = @lots[link.original].booking
+    spec kept = @lots[link.replacement].booking
+    if link.is_forgiven {
+      duplicate.guest == kept.guest
+        and duplicate.booked.moment > kept.booked.moment
+        and link.rooms <= @lots[link.replacement].rooms
+    }
   }
 
   // From any lot, the links lead to one that nothing replaced, whose rooms are held or lost.
@@ -232,9 +253,16 @@ pub fn is_member_of(member: Booking, block: Booking) -> Bool {
   is_group_of(block, member) and not member.is_block
 }
 
+fn is_booked_again(duplicate: Booking, kept: Booking) -> Bool {
+  duplicate.guest == kept.guest and duplicate.booked.moment > kept.booked.moment
+}
+
 pub type Kind = rebooked | split | duplicate | moved
 
 pub fn Ledger.kind(self, link: Link) -> Kind {
+  claim if link.is_forgiven { result is :duplicate }
+
+  if link.is_forgiven { return :duplicate }
   original = @lots[link.original].booking
   replacement = @lots[link.replacement].booking
   if is_member_of(replacement, original) { return :split }
@@ -247,6 +275,11 @@ pub fn Ledger.replacements(self, id: LotId) -> List<LotId> { @replaced_by.get(id
 // Returns how many of a lot's rooms stand in for others, on the fullest of a booking's nights.
 pub fn Ledger.rooms_in_use(self, id: LotId, during: Booking) -> Int {
   @taken_over.peak(id, during.arrival, during.departure)
+}
+
+// Returns how many of a lot's rooms aren't passed on, on any of a booking's nights.
+pub fn Ledger.rooms_left(self, id: LotId, during: Booking) -> Int {
+  @lots[id].rooms - @passed_on.peak(id, during.arrival, during.departure)
 }
 
 fn Ledger.finds_way_out(self, link: Link, night: Day) -> Bool {
@@ -321,13 +354,14 @@ fn Ledger.outside_circle(self, link: Link) -> Link? {
 }
 
 // Links as many rooms as the two lots have free on all the nights that they share, up to `limit`.
-// That may be none.
+// That may be none. A duplicate that `is_forgiven` doesn't need the kept rooms to be free.
 pub fn Ledger.link(
   edit self,
   original: LotId,
   replacement: LotId,
   limit: Int? = none,
   is_spare: Bool = false,
+  is_forgiven: Bool = false,
 ) {
   require original < @lots.size, replacement < @lots.size
   claim identical(@lots, old @lots)
@@ -338,10 +372,14 @@ pub fn Ledger.link(
       and @links == old @links + [added]
       and added.original == original
       and added.replacement == replacement
+      and added.is_forgiven == is_forgiven
       and added.rooms <= (limit else added.rooms))
 
   // A fair proposal for two lots that are in no link yet gets all the rooms that they both have.
   claim if limit is none
+      and (if is_forgiven {
+        is_booked_again(@lots[original].booking, @lots[replacement].booking)
+      })
       and may_replace(@lots[replacement], @lots[original])
       and original != replacement
       and (old @links).all(link => not link.involves(original) and not link.involves(replacement)) {
@@ -357,18 +395,18 @@ pub fn Ledger.link(
     return
   }
 
+  if is_forgiven and not is_booked_again(before.booking, after.booking) { return }
+
   arrival = max(before.booking.arrival, after.booking.arrival)
   departure = min(before.booking.departure, after.booking.departure)
-  free = min(
-    before.rooms - @passed_on.peak(original, arrival, departure),
-    after.rooms - @taken_over.peak(replacement, arrival, departure),
-  )
+  in_use = if is_forgiven { 0 } else { @taken_over.peak(replacement, arrival, departure) }
+  free = min(before.rooms - @passed_on.peak(original, arrival, departure), after.rooms - in_use)
   if arrival >= departure or free < 1 { return }
   rooms = min(free, limit else free)
   if rooms < 1 { return }
 
-  link =
-    @outside_circle(Link { original, replacement, rooms, arrival, departure, is_spare }) else return
+  proposed = Link { original, replacement, rooms, arrival, departure, is_spare, is_forgiven }
+  link = @outside_circle(proposed) else return
   prove every group: List<LotId> { not is_circle(@links + [link], group) } by {
     closes_no_circle(self, link, group)
   }

@@ -50,6 +50,36 @@ test "no room goes around in a circle, but a spare one may be a duplicate of the
   expect rooms_linked(rows, [(0, 1), (1, 2), (2, 0), (1, 0)]) == [1, 1, 0, 1]
 }
 
+test "only a guest's later booking is forgiven, and only for as many rooms as she keeps" {
+  var ledger = Ledger(lots_of("""
+    2027-01-01,book,A,ann,LIS,2027-03-01,2027-03-03,100,2
+    2027-01-02,book,B,ann,LIS,2027-03-01,2027-03-03,90
+    2027-01-03,book,C,ann,LIS,2027-03-01,2027-03-03,80,2
+    2027-01-04,cancel,A
+    2027-01-04,cancel,C
+    """))
+  ledger.link(0, 1)
+  ledger.link(0, 1, is_forgiven: true)
+  ledger.link(2, 1, is_forgiven: true)
+  expect ledger.lost_rooms(0) == 1 and ledger.lost_rooms(2) == 1
+}
+
+test "a forgiven duplicate doesn't close a circle on a night" {
+  var ledger = Ledger(lots_of("""
+    2027-01-01,book,A,ann,LIS,2027-03-01,2027-03-02,100
+    2027-01-02,book,B,ann,LIS,2027-03-01,2027-03-02,90,2
+    2027-01-03,book,C,ann,LIS,2027-03-01,2027-03-02,80
+    2027-01-04,cancel,A
+    2027-01-04,cancel,B
+    2027-01-04,cancel,C
+    """))
+  ledger.link(1, 2)
+  ledger.link(2, 0, is_forgiven: true)
+  ledger.link(1, 0, is_forgiven: true)
+  ledger.link(0, 1)
+  expect ledger.lost_rooms(0) == 1
+}
+
 test "a lot never replaces itself" {
   expect rooms_linked(
     "2027-01-01,book,A,ann,LIS,2027-03-01,2027-03-03,100,2\n2027-01-04,cancel,A",

@@ -3,7 +3,7 @@ import graph
 import ./bookings { Booking, Day, Lot, Stamp }
 import ./links { Ledger, Link, LotId, Usage, is_member_of }
 
-part contests, duplicates, price_drops
+part contests, duplicates, forgiveness, price_drops
 
 // Things that a guest does this close together are taken as one decision.
 const one_sitting = 1h
@@ -239,7 +239,9 @@ pub fn link_replacements(take booked: List<Lot>, window: Duration) -> Ledger {
   }
 
   // Duplicates come second, so that none takes a room from the booking that it really replaced.
+  first_duplicate = ledger.links.size
   link_duplicates(edit ledger, lots, finder, order)
+  forgive_duplicates(edit ledger, lots, finder, order, first_duplicate)
 
   ledger
 }

@@ -148,7 +148,7 @@ test "two rooms are both lost only if made within an hour, kept over one and giv
     == expected
 }
 
-test "a brief booking beside an old one is a duplicate, unless the old one is already in use" {
+test "a brief booking beside an old one is a duplicate, even if the old one is already in use" {
   second = "{booked_a}\n2027-02-10,book,B,ann,{march},90"
   expect links_in("{second}\n2027-02-13,cancel,B") == "B>A"
   expect links_in("{second}\n2027-02-13 00:01,cancel,B") == ""
@@ -158,7 +158,7 @@ test "a brief booking beside an old one is a duplicate, unless the old one is al
     2026-12-01,book,Z,ann,{march},120
     2027-01-01,cancel,Z
     """)
-    == "Z>A"
+    == "B>A Z>A"
 }
 
 test "a second room that's rebooked and soon given up isn't a duplicate of the first" {
@@ -197,7 +197,7 @@ test "a duplicate doesn't take a booking from the one that it replaced" {
     2027-02-05 12:00,book,C,ann,{march},90
     2027-02-05 12:05,cancel,C
     """)
-    == "A>B"
+    == "A>B C>B"
 }
 
 test "another hotel's cancellation doesn't take a booking from the one that it replaced" {

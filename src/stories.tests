@@ -313,18 +313,33 @@ test "a stay that's rebooked isn't lost, whatever else the guest cancels around 
     {at(booked)},book,C,ann,{other.cells(0)},{rivalry.rooms}
     {at(canceled)},cancel,C
     """
+  rebooked_stay = Row {
+    stay: "A",
+    hotel: terms.hotel,
+    arrival: terms.arrival(0),
+    departure: terms.departure(0),
+    result: "expected",
+    bookings: 2,
+    held_nights: rooms * terms.nights(),
+    repricing: rooms * terms.nights() * (first.rate - terms.rate),
+  }
+
+  // A duplicate is in B's stay, and only loses the rooms that B doesn't have.
+  if rivalry.rival is :later_duplicate {
+    extra_nights = max(rivalry.rooms - rooms, 0) * other.nights()
+    return expect_stays(events, [
+      Row {
+        ..rebooked_stay,
+        bookings: 3,
+        lost_nights: extra_nights,
+        lost_revenue: extra_nights * other.rate,
+      },
+    ])
+  }
+
   lost_nights = rivalry.rooms * other.nights()
   expect_stays(events, [
-    Row {
-      stay: "A",
-      hotel: terms.hotel,
-      arrival: terms.arrival(0),
-      departure: terms.departure(0),
-      result: "expected",
-      bookings: 2,
-      held_nights: rooms * terms.nights(),
-      repricing: rooms * terms.nights() * (first.rate - terms.rate),
-    },
+    rebooked_stay,
     Row {
       stay: "C",
       hotel: other.hotel,

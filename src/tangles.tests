@@ -393,13 +393,20 @@ test "a booked night was wanted by the day of its booking" (tangle: Tangle) {
       0
     })
 
+    // Its rooms may also have been rebooked, and only then forgiven as duplicates.
+    onward = graph.reachable(ledger.replacements(id), next => ledger.replacements(next))
+    forgiven = ledger.links.filter(
+      link => link.is_forgiven and link.original != id and onward.has(link.original)
+    )
+
     for night in booking.arrival..booking.departure {
+      unwanted = duplicates + forgiven.sum(link => if link.covers(night) { link.rooms } else { 0 })
       by_then = wants.filter(
         want => want.night == night
           and want.since <= booking.booked.day
           and ledger.lots[want.last_lot].booking.hotel == booking.hotel
       )
-      expect by_then.sum(want => want.rooms) >= max(1, lot.rooms - duplicates)
+      expect by_then.sum(want => want.rooms) >= max(1, lot.rooms - unwanted)
     }
   }
 }

@@ -1,0 +1,128 @@
+// A duplicate doesn't use up the kept room. So once all the other links are made, a room that would
+// be lost may still be the duplicate of one that's in use.
+part of matching
+
+// Says whether `kept` is among the lots that `duplicated` finds for a released one.
+fn Finder.could_duplicate(self, lots: [Lot], id: LotId, kept: LotId) -> Bool {
+  lots[id].booking.guest == lots[kept].booking.guest
+    and shared_nights(lots[id].booking, lots[kept].booking) > 0
+    and may_go_on_as(lots, id, kept)
+    and is_brief_duplicate(lots[id], @release(lots, id), lots[kept].booking, @window)
+}
+
+// Says whether two released lots were held at the same moment, if only as one was booked.
+fn were_held_together(a: Lot, b: Lot) -> Bool {
+  a.booking.booked.moment <= released_at(b) and b.booking.booked.moment <= released_at(a)
+}
+
+// Returns the most rooms in these links whose originals were held at the same moment, on any of the
+// nights that two bookings share.
+fn most_rooms_at_once(lots: [Lot], links: [Link], a: Booking, b: Booking) -> Int {
+  var changes = List<(Moment, Int, Link)>(), most = 0
+  for link in links {
+    changes.push((lots[link.original].booking.booked.moment, link.rooms, link))
+    changes.push((released_at(lots[link.original]), -link.rooms, link))
+  }
+
+  changes.sort_by(((moment, rooms, _)) => (moment, rooms < 0))
+  for night in max(a.arrival, b.arrival)..min(a.departure, b.departure) {
+    var held = 0
+    for (_, rooms, link) in changes {
+      if link.covers(night) { held += rooms }
+      most = max(most, held)
+    }
+  }
+
+  most
+}
+
+type Forgiver {
+  finder: read Finder,
+  lots: [Lot],
+  links_to: Map<LotId, List<Link>>,  // This leaves out the forgiven ones.
+  duplicates_of: Map<LotId, List<Link>>,
+}
+
+// Returns how many of the kept rooms had no duplicate while a lot was held.
+fn Forgiver.rooms_without_duplicate(self, id: LotId, kept: LotId) -> Int {
+  duplicates = @duplicates_of.get(kept) else return @lots[kept].rooms
+  rivals = duplicates.filter(link => were_held_together(@lots[link.original], @lots[id]))
+  @lots[kept].rooms - most_rooms_at_once(@lots, rivals, @lots[id].booking, @lots[kept].booking)
+}
+
+// Returns how many of a lot's rooms couldn't have been a duplicate of `kept`, or stand in for one
+// that couldn't, however many links back.
+fn Forgiver.real_rooms(self, id: LotId, kept: LotId, edit known: Map<LotId, Int>) -> Int {
+  lot = @lots[id]
+  if not @finder.could_duplicate(@lots, id, kept) { return lot.rooms }
+  if known.get(id) is some(rooms) { return rooms }
+
+  known[id] = 0  // A link that comes back here brings no more.
+  var real = List<Link>()
+  for link in @links_to.get(id) else return 0 {
+    rooms = min(link.rooms, @real_rooms(link.original, kept, edit known))
+    if rooms > 0 { real.push(Link { ..link, rooms }) }
+  }
+
+  known[id] = most_rooms(real, lot.booking, lot.booking)
+  known[id]
+}
+
+// Links a lot to the rooms that it was a duplicate of, whatever their use. `linked` has the links
+// that `link_duplicates` made for it.
+fn Forgiver.forgive(edit self, edit ledger: Ledger, id: LotId, take linked: List<Link>) {
+  claim identical(ledger.lots, old ledger.lots)
+
+  lot = @lots[id]
+  lost = ledger.lost_rooms(id)
+  for kept in likeliest_first(@lots, id, @finder.duplicated(@lots, id)) {
+    // A loss goes by the fullest night. So on others, some rooms are free that aren't lost.
+    free = ledger.rooms_left(id, @lots[kept].booking)
+    not_lost = max(free - lost, 0)
+    var rooms = min(free, @rooms_without_duplicate(id, kept))
+    if rooms <= not_lost { continue }
+
+    rooms = min(rooms, @finder.spare_rooms(@lots, @links_to, id, kept, linked) else rooms)
+    var known = Map<LotId, Int>()
+    real = @real_rooms(id, kept, edit known)
+    if real > 0 {
+      spare = linked.filter(link => link.is_spare or link.is_forgiven)
+      rooms = min(rooms, lot.rooms - real - most_rooms(spare, lot.booking, @lots[kept].booking))
+    }
+
+    if rooms <= not_lost { continue }
+    count = ledger.links.size
+    ledger.link(id, kept, rooms, is_spare: real > 0, is_forgiven: true)
+    link = ledger.links.get(count) else continue
+    linked.push(link)
+    @duplicates_of.get_or_insert(kept, []).push(link)
+  }
+}
+
+// Links the lost rooms that were duplicates of rooms in use. `link_duplicates` made the ledger's
+// links from `first_duplicate` on.
+fn forgive_duplicates(
+  edit ledger: Ledger,
+  lots: [Lot],
+  finder: Finder,
+  order: [LotId],
+  first_duplicate: Size,
+) {
+  claim identical(ledger.lots, old ledger.lots)
+
+  var forgiver = Forgiver {
+    finder,
+    lots,
+    links_to: ledger.links.group_by(link => link.replacement),
+    duplicates_of: ledger.links
+      .filter(link => finder.could_duplicate(lots, link.original, link.replacement))
+      .group_by(link => link.replacement),
+  }
+
+  links_from = ledger.links[first_duplicate..].group_by(link => link.original)
+  for id in order {
+    if ledger.lost_rooms(id) > 0 {
+      forgiver.forgive(edit ledger, id, links_from.get(id) else [])
+    }
+  }
+}
