@@ -200,6 +200,100 @@ test "a duplicate doesn't take a booking from the one that it replaced" {
     == "A>B C>B"
 }
 
+// Returns the links when A has been rebooked as B, beside these other bookings.
+fn links_after_rebooking(rest: Str) -> Text {
+  links_in("{booked_a}\n2027-01-12,cancel,A\n2027-01-12,book,B,ann,{march},100\n{rest}")
+}
+
+test "duplicates that touch for a moment need a kept room each" {
+  (booked_d, expected) = each(("10:05", "A>B C>D D>B"), ("10:06", "A>B C>B C>D D>B"))
+  expect links_after_rebooking("""
+    2027-02-01 10:00,book,C,ann,{march},100,2
+    2027-02-01 10:05,cancel,C
+    2027-02-01 {booked_d},book,D,ann,{march},100
+    2027-02-01 10:10,cancel,D
+    """)
+    == expected
+}
+
+test "a duplicate that's canceled as it's booked still takes a kept room for that moment" {
+  expect links_after_rebooking("""
+    2027-02-01,book,C,ann,{march},100,2
+    2027-02-01,cancel,C,,,,,,1
+    2027-02-01,cancel,C
+    """)
+    == "A>B C>B"
+}
+
+test "duplicates for different nights may be held at once" {
+  expect links_after_rebooking("""
+    2027-02-01,book,C,ann,LIS,2027-03-01,2027-03-02,100
+    2027-02-01,book,D,ann,LIS,2027-03-02,2027-03-04,100
+    2027-02-02,cancel,C
+    2027-02-02,cancel,D
+    """)
+    == "A>B C>B D>B"
+}
+
+test "a duplicate of two back-to-back rebookings is forgiven on the nights of both" {
+  expect links_beside("""
+    2027-02-01,book,B1,ann,LIS,2027-03-01,2027-03-02,100
+    2027-02-01,book,B2,ann,LIS,2027-03-02,2027-03-04,100
+    2027-02-20,book,C,ann,{march},100
+    2027-02-21,cancel,C
+    """)
+    == "A>B1 A>B2 C>B1 C>B2"
+}
+
+test "a room isn't forgiven if one that it stands in for had none of the kept nights" {
+  expect links_after_rebooking("""
+    2027-02-01,book,C,ann,LIS,2027-03-04,2027-03-06,100
+    2027-02-02,cancel,C
+    2027-02-03,book,D,ann,LIS,2027-03-03,2027-03-06,100
+    2027-02-04,cancel,D
+    """)
+    == "A>B C>D"
+}
+
+test "a brief price drop's spare room is forgiven, though the first booking was a rebooking" {
+  expect links_after_rebooking("""
+    2027-02-25,cancel,B
+    2027-01-20,book,C,ann,{march},90,2
+    2027-01-21,cancel,C
+    2027-01-21,book,D,ann,{march},80
+    """)
+    == "A>B B>C C>B C>D"
+}
+
+test "a member's duplicate is forgiven, though her room came from a block" {
+  expect links_in("""
+    2027-01-01,book,M,mia,{march},90,1,CHOIR
+    2027-01-09,block,G,choir,{march},90,1,CHOIR
+    2027-01-10 10:00,book,N,mia,{march},90
+    2027-01-10 10:05,cancel,N
+    2027-01-11,cancel,G
+    """)
+    == "G>M N>M"
+}
+
+test "a brief block's unclaimed room isn't a duplicate of the organizer's own" {
+  expect links_in("""
+    {booked_a},1,CHOIR
+    2027-02-01,block,G,ann,{march},90,2,CHOIR
+    2027-02-02,cancel,G
+    """)
+    == "G>A"
+}
+
+test "a link that would forgive no lost room isn't made" {
+  expect links_after_rebooking("""
+    2027-02-01,book,C,ann,LIS,2027-03-03,2027-03-06,100,2
+    2027-02-02,cancel,C
+    2027-02-02,book,D,ann,LIS,2027-03-05,2027-03-06,100
+    """)
+    == "A>B C>D"
+}
+
 test "another hotel's cancellation doesn't take a booking from the one that it replaced" {
   expect links_beside("""
     2027-02-01 12:01,book,B,ann,LIS,2027-02-28,2027-03-04,100

@@ -756,3 +756,48 @@ test "of the duplicates that are held at once, each kept room forgives one" (
   ledger = ledger_of(events)
   expect List.filled_by(ledger.lots.size, id => ledger.lost_rooms(id)).sum() == lost_rooms
 }
+
+test "a guest who rebooks her rooms apart and gives one part up has lost it, however briefly held" (
+  kept_rooms: Few,
+  lost_rooms: Few,
+  retries: List<BriefSpell>,
+  spare_rooms: Few?,
+) {
+  // A's rooms go on as `kept` and as 0, which she rebooks a few times. The last of those may also
+  // duplicate the kept rooms.
+  trip = "ann,lis,{date(0)},{date(2)}"
+  var now = 501h
+  var events = """
+    {at(0s)},book,A,{trip},100,{kept_rooms + lost_rooms}
+    {at(500h)},cancel,A
+    {at(500h)},book,kept,{trip},100,{kept_rooms}
+
+    """
+  spells = [BriefSpell(:window)] + retries
+  for step, held in spells {
+    spare = if step > 0 and step == retries.size { min(spare_rooms else 0, kept_rooms) } else { 0 }
+    events.add("{at(now)},book,{step},{trip},100,{lost_rooms + spare}\n")
+    now += held.length
+    events.add("{at(now)},cancel,{step}\n")
+    now += 72h
+  }
+
+  expect_stays(events, [
+    Row {
+      stay: "A",
+      arrival: 0,
+      departure: 2,
+      result: "expected",
+      bookings: 2 + spells.size,
+      held_nights: 2 * kept_rooms,
+      lost_nights: 2 * lost_rooms,
+      lost_revenue: 200 * lost_rooms,
+    },
+  ])
+
+  for curve in pace.curves(ledger_of(events)) {
+    for point in curve.points {
+      expect point.wanted == kept_rooms + if point.day < day_at(now - 72h) { lost_rooms } else { 0 }
+    }
+  }
+}
