@@ -426,6 +426,64 @@ test "one of two rebooked rooms is lost, and so is one of two duplicates at once
   })
 }
 
+test "a block doesn't take the room that a guest swapped her own booking for" with scenarios {
+  with_tool(() => {
+    input = file_of("""
+      2027-01-02 09:00,block,K,org,{march},80,2,G
+      2027-01-05 10:00,book,A,ann,LIS,2027-03-01,2027-03-03,120
+      2027-01-20 10:00,book,M1,ann,{march},80,,G
+      2027-01-20 10:05,cancel,A
+      2027-01-21 10:00,book,M2,bob,{march},80,,G
+      2027-02-01 10:00,cancel,K
+      """)
+    expect run_command("stays - --csv", input: input) == prints("""
+      stay,guest,hotel,arrival,departure,result,bookings,held_nights,lost_nights,lost_revenue,repricing_loss
+      K,org,LIS,2027-03-01,2027-03-04,expected,2,3,3,240.00,0.00
+      A,ann,LIS,2027-03-01,2027-03-04,expected,2,3,0,0.00,80.00
+      """)
+  })
+}
+
+test "a member with other nights takes a room from her own hotel's block" with scenarios {
+  with_tool(() => {
+    input = file_of("""
+      2027-01-02 09:00,block,K1,org,{march},80,1,G
+      2027-01-02 09:00,block,K2,org,OPO,2027-03-01,2027-03-04,80,1,G
+      2027-01-20 10:00,book,M1,ann,LIS,2027-03-01,2027-03-03,80,,G
+      2027-01-21 10:00,book,M2,bob,LIS,2027-03-03,2027-03-04,80,,G
+      2027-01-22 10:00,book,M3,cy,OPO,2027-03-01,2027-03-03,80,,G
+      2027-02-01 10:00,cancel,K1
+      2027-02-02 10:00,cancel,K2
+      """)
+    expect run_command("pace - --night 2027-03-03 --hotel LIS --csv", input: input) == prints("""
+      hotel,night,date,days_before,added,removed,on_books,wanted
+      LIS,2027-03-03,2027-01-02,60,1,0,1,1
+      LIS,2027-03-03,2027-01-21,41,1,0,2,1
+      LIS,2027-03-03,2027-02-01,30,0,1,1,1
+      """)
+  })
+}
+
+test "a price drop whose replacement went to another room hides no cancellation" with scenarios {
+  with_tool(() => {
+    input = file_of("""
+      2027-01-01 09:00,book,A,ann,{march},120
+      2027-01-02 09:00,book,D,ann,OPO,2027-03-01,2027-03-05,100
+      2027-01-10 10:00,book,B,ann,{march},100
+      2027-01-20 10:00,book,C,ann,OPO,2027-03-01,2027-03-04,100
+      2027-01-20 10:05,cancel,D
+      2027-01-21 10:05,cancel,B
+      2027-02-25 10:00,cancel,A
+      """)
+    expect run_command("stays - --csv", input: input) == prints("""
+      stay,guest,hotel,arrival,departure,result,bookings,held_nights,lost_nights,lost_revenue,repricing_loss
+      A,ann,LIS,2027-03-01,2027-03-04,canceled,1,0,3,360.00,0.00
+      D,ann,OPO,2027-03-01,2027-03-04,expected,2,3,0,0.00,0.00
+      B,ann,LIS,2027-03-01,2027-03-04,canceled,1,0,3,300.00,0.00
+      """)
+  })
+}
+
 test "a code can't run as a spreadsheet's formula, or control the terminal" with scenarios {
   with_tool(() => {
     input = file_of("2027-01-01,book,A,ann,=H\u{1b}[2J,2027-03-01,2027-03-02,9")
