@@ -801,3 +801,73 @@ test "a guest who rebooks her rooms apart and gives one part up has lost it, how
     }
   }
 }
+
+test "a guest who swaps her own booking for one at her group's rate keeps her stay" (
+  own: Terms,
+  swapped: Terms,
+  rooms: Few,
+  delay: Delay,
+  released: Joining,
+) {
+  block = Terms { ..swapped, before: 3, after: 3 }
+  events = """
+    {at(0s)},block,G,choir,{block.cells(0)},{rooms},CHOIR
+    {at(24h)},book,A,ann,{own.cells(0)},{rooms}
+    {at(500h)},cancel,A
+    {at(500h + delay.length)},book,M,ann,{swapped.cells(0)},{rooms},CHOIR
+    {at(released.after)},cancel,G
+    """
+
+  // Each is a stay's name, its result, its bookings and its nights that were lost.
+  expect listed_stays(events).map(row => "{row[0]} {row[5]} {row[6]} {row[8]}")
+    == ["G canceled 1 {rooms * block.nights()}", "A expected 2 0"]
+}
+
+// A block's rooms, whose first nights go to one member. The rest may go to another.
+data Sharing { rooms: Few, first_nights: Few, has_second_member: Bool, released: Days }
+
+test "members who share a block's rooms in turn add nothing to their hotel's demand" (
+  sharings: [Sharing; 2],
+) {
+  var events = ""
+  for place, Sharing { rooms, first_nights, has_second_member, released } in sharings {
+    hotel = Hotel.all[place]
+    events.add("{at(0s)},block,G{place},choir,{hotel},{date(0)},{date(4)},100,{rooms},CHOIR\n")
+    events.add("{at(500h + 24h * released)},cancel,G{place}\n")
+    var parts: List<(Int, Int)> = [(0, first_nights)]
+    if has_second_member { parts.push((first_nights, 4)) }
+    for (arrival, departure) in parts {
+      code = "M{place}-{arrival}"
+      terms = "{hotel},{date(arrival)},{date(departure)},100,{rooms}"
+      events.add("{at(48h)},book,{code},guest-{code},{terms},CHOIR\n")
+    }
+  }
+
+  for curve in pace.curves(ledger_of(events)) {
+    sharing = sharings[if curve.night.hotel == "lis" { 0 } else { 1 }]
+    for point in curve.points {
+      if point.day < day_at(500h) { expect point.wanted == sharing.rooms }
+    }
+  }
+}
+
+test "an early price drop carries on only the rooms that another booking leaves to it" (
+  rooms: Few,
+  rival_rooms: Few,
+  rebooked_rooms: Few,
+  delays: [Delay; 2],
+) {
+  // B is a price drop of A, and goes long before it. C could replace B, but is at D's hotel.
+  nights = "{date(0)},{date(2)}"
+  events = """
+    {at(0s)},book,A,ann,lis,{nights},120,{rooms}
+    {at(24h)},book,D,ann,opo,{date(0)},{date(3)},100,{rival_rooms}
+    {at(240h)},book,B,ann,lis,{nights},100,{rooms}
+    {at(500h)},book,C,ann,opo,{nights},100,{rebooked_rooms}
+    {at(500h + delays[0].length)},cancel,D
+    {at(500h + delays[1].length)},cancel,B
+    {at(deadline)},cancel,A
+    """
+  lasting = (rebooked_rooms - rival_rooms).clamp(0, rooms)
+  expect ledger_of(events).lost_rooms(0) == rooms - lasting
+}
