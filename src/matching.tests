@@ -285,6 +285,45 @@ test "a brief block's unclaimed room isn't a duplicate of the organizer's own" {
     == "G>A"
 }
 
+test "two duplicates that came in turn leave a second kept room to one that spans them" {
+  expect links_in("""
+    {booked_a},2
+    2027-01-01 09:05,book,B,ann,{march},100,2
+    2027-01-01 09:05,cancel,B,,,,,,1
+    2027-01-04 09:05,cancel,B
+    2027-01-01 11:05,book,C,ann,{march},80,2
+    2027-01-02 11:05,cancel,C
+    """)
+    == "B>A B>A C>A C>B"
+}
+
+test "a rebooking's one spare room is forgiven beside only one kept room" {
+  expect links_in("""
+    2027-01-01,book,K1,ann,{march},100
+    2027-01-01,book,K2,ann,{march},100
+    2027-01-20,book,D,ann,{march},100,2
+    2027-01-20,cancel,D
+    2026-12-31,book,A,ann,{march},100
+    2027-01-03,cancel,A
+    2027-01-03,book,C,ann,{march},100,2
+    2027-01-06,cancel,C
+    """)
+    == "A>C C>K1 D>K1 D>K2"
+}
+
+test "a room that's lost for another reason than the kept room's use isn't forgiven" {
+  // A's two rooms could have gone on as K2, but not as K1.
+  expect links_in("""
+    {booked_a},2
+    2027-01-01 09:00,book,K1,ann,{march},100
+    2027-01-05 04:00,book,K2,ann,{march},100
+    2027-01-05 04:05,book,C,ann,{march},110,3
+    2027-01-07 22:40,cancel,A
+    2027-01-08 04:05,cancel,C
+    """)
+    == "A>C*2 C>K2"
+}
+
 test "a link that would forgive no lost room isn't made" {
   expect links_after_rebooking("""
     2027-02-01,book,C,ann,LIS,2027-03-03,2027-03-06,100,2
