@@ -95,3 +95,37 @@ BEGIN {
 
 "$PROGRAM" nights contests.csv --csv > nights
 expect_same contests "$(awk -F, 'NR > 1 { printf "%s %s;", $1, $6 }' nights)" 'H0 500;H1 1500;H2 0;'
+
+# 20,000 guests rebook, and then make two duplicates ten days apart. One more rebooks 1,000 rooms,
+# and then holds 1,200 duplicates at once. Another makes 1,000 in turn, for 1,000 nights each.
+awk 'function at(second) {
+  return sprintf("2027-02-%02d %02d:%02d:%02d", 1 + int(second / 86400), int(second / 3600) % 24,
+    int(second / 60) % 60, second % 60)
+}
+function rebook(code, terms, rooms) {
+  print "2027-01-01,book,A" code "," terms ",100," rooms
+  print "2027-01-10,cancel,A" code ",,,,,,"
+  print "2027-01-10,book,B" code "," terms ",100," rooms
+}
+function duplicate(code, terms, from, to) {
+  print at(from) ",book," code "," terms ",100,1"
+  print at(to) ",cancel," code ",,,,,,"
+}
+BEGIN {
+  print "time,event,booking,guest,hotel,arrival,departure,rate,rooms"
+  for (i = 0; i < 20000; i++) {
+    terms = "g" i ",H0,2027-06-01,2027-06-03"
+    rebook(i, terms, 1)
+    duplicate("C" i, terms, 0, 300)
+    duplicate("D" i, terms, 864000, 864300)
+  }
+  terms = "tour,H1,2027-06-01,2027-06-03"
+  rebook("tour", terms, 1000)
+  for (i = 0; i < 1200; i++) duplicate("T" i, terms, i, 18000 + i)
+  terms = "long,H2,2027-03-01,2029-11-25"
+  rebook("long", terms, 1)
+  for (i = 0; i < 1000; i++) duplicate("L" i, terms, 1800 * i, 1800 * i + 300)
+}' > duplicates.csv
+
+"$PROGRAM" nights duplicates.csv --night 2027-06-01 --csv > nights
+expect_same duplicates "$(awk -F, 'NR > 1 { printf "%s %s;", $1, $6 }' nights)" 'H0 0;H1 200;H2 0;'
