@@ -3,27 +3,12 @@
 ## Open questions
 Each was decided here, and would change the numbers.
 
-1. **Is a price drop "replaced" if it was only a duplicate of an older booking?** Here it isn't, so
-   it doesn't carry the first booking on. Otherwise a guest who holds two rooms could hide the loss
-   of one by briefly booking a cheaper third.
-2. **Which is "the next one down" if the guest keeps two cheaper bookings?** Neither replaced the
-   other, so here the one that's nearest in time to the cancellation wins, as for any replacement.
-3. **Which first rate goes on, if two rooms were booked at the same moment at different rates, were
-   rebooked as one booking, and only one is kept?** Neither is the longer wanted. Here it's usually
-   the one whose code sorts last, and no test depends on which. So with rooms at 100 and 200 that
-   are rebooked at 90, the codes decide whether a night's repricing is 10 or 110.
-5. **Which room is lost, if two fit one replacement equally well?** Here it goes to the next price
-   down, or else to the later cancellation. So if a guest rebooks two rooms at 90 and then 85, and
-   weeks later cancels the one at 90, an original booking shows as lost, at its own rate and date.
-   The replacement could go to the cancellation that's nearest to it in time.
-6. **Should a booking settle for fewer nights or another hotel, so that a second isn't lost?** Here
-   it doesn't. If a guest rebooks two rooms days apart with other dates, one can show as lost.
-7. **Is one shared night enough to replace a long stay?** Here it is. A fortnight that's rebooked as
-   one night loses no revenue, and its 13 other nights are only "dropped when dates changed".
-8. **Is every member part of the group's stay?** Here only those who took a released room are. So a
-   member who cancels is a true cancellation while the block is still held, or if later members
-   filled it. A block that's released a few rooms at a time can also leave out a member whose nights
-   fit none of those parts, and she then counts as more demand.
+1. **Should a duplicate give way to a block?** Here it doesn't, since forgiving changes no other
+   link. If a member books twice and cancels the second within the window of the first, that
+   duplicate takes her room before the released block can, and the block shows a lost room.
+2. **Does a duplicate count as held while the booking that it replaced was?** Here it doesn't. So a
+   guest who keeps one room, holds two more for an afternoon, and briefly rebooks one of those the
+   next day loses nothing. Without that rebooking she loses a room.
 
 ## Rules that must always hold
 1. A replaced booking never counts as a lost stay.
@@ -48,16 +33,22 @@ Linking
 - If a guest holds two rooms for weeks and gives one up, it's a lost room, unless the other was
   booked around the time of the cancellation or is a price drop.
 - A booking for quite different dates never replaces a canceled one: the two have to share a night.
+  One is enough, so a fortnight that's rebooked as one night loses no revenue.
 - A move to another hotel of the chain is a replacement, and is reported apart from repricing.
 - Of several possible replacements, the same hotel wins, then the closest dates, and then the
   booking nearest in time to the cancellation. A block prefers members who hadn't already canceled.
 - A price drop that was replaced in its turn comes before those, the dearest first, unless it shares
   fewer nights or the guest would then lose more rooms.
+- If the guest keeps two cheaper bookings, neither is the next one down, and the nearest in time to
+  the cancellation wins.
+- A price drop that was only a duplicate of an older booking doesn't carry the first booking on.
 - Of several canceled bookings that one booking could replace, one that would be lost takes it from
   a duplicate, from one at another hotel, or from one that has fewer of its nights. A group's blocks
   share its members in the same way. One that may itself be a duplicate takes nothing that way.
 - A booking gives up the nearest replacement to one that would be lost, if it has another at the
-  same hotel that shares the same nights.
+  same hotel that shares the same nights. It doesn't settle for fewer nights or another hotel.
+- If two rooms fit one replacement equally well, it goes to the next price down, or else to the
+  later cancellation.
 - A booking and its price drops that are all given up within one hour count as given up together.
   The window runs from before the first of those cancellations until after the last, for
   back-to-back bookings too.
@@ -65,8 +56,9 @@ Linking
   once on each night.
 - Two bookings that were made within an hour of each other, kept for over an hour and given up
   within an hour of each other are two lost rooms, and not duplicates.
-- Duplicates are forgiven last, and only for rooms that would be lost, so that changes no other link.
-  A booking has a row for each link, so it can have two as a duplicate of the same booking.
+- A duplicate of a room in use is forgiven last, and only if a room would be lost. So one that's
+  already linked for some of its nights keeps the others as "dropped when dates changed".
+- A booking has a row for each link, so it can have two as a duplicate of the same booking.
 - A kept room has one duplicate at a time on each night. Two that touch, as one is booked at the
   moment that the other is canceled, are held at once. The one that's canceled later usually wins.
 - A room that stands in for another is a duplicate only of a booking that could have replaced that
@@ -79,9 +71,11 @@ Linking
 Stays
 - A block and the members who took its rooms are one stay. Its unclaimed rooms, and those of the
   members who then cancel, are "lost from stays that went ahead".
+- Other members are stays of their own, and count as more demand: while the block is still held, if
+  later members filled it, or if their nights fit none of the parts in which it was released.
 - Back-to-back bookings are paired room for room, and not if one was given up more than the window
   before the other was made. A room that was rebooked with the same arrival or departure, or came
-  back to it later, is still one room there.
+  back to it later, is still one room there, and so are a room and its duplicate.
 - A stay is named after its first booking, and counts at the hotel where it ended up.
 - A lost stay is a no-show if any of its bookings was one, and then isn't a true cancellation.
 - A booking with no check-in, cancellation or no-show counts as held, even after its dates.
@@ -93,6 +87,8 @@ Figures
   rooms or lost revenue. Nights that it adds are new demand.
 - If a price drop's rooms go different ways, the one that lasts carries on the first booking's rate
   and demand. One that's a duplicate of that first booking is the spare room, on every night.
+- If two rooms were booked at the same moment, were rebooked as one booking and only one is kept,
+  the first rate is usually that of the one whose code sorts last.
 - After a move, the first hotel's demand ends on the day that the other hotel was booked.
 - The build-up uses hindsight, and counts rooms at the end of each day. In the summary it leaves out
   nights after the last event.

@@ -69,6 +69,9 @@ made. A guest's **back-to-back** bookings at one hotel are one stay. A stay is *
 if all of its rooms were canceled in the end. **Repricing** is the first rate minus the last, for
 each room night that was kept at the same hotel. A room is **really wanted** from its first booking
 until its last is given up, and counts once through any gap or overlap between them.
+
+The events can't always settle which booking replaced which. When a guest rebooks several rooms, the
+wrong one can show as lost or repriced, and with other dates or hotels a loss can be false.
 [NOTES.md](NOTES.md) has the finer rules and the open questions.
 
 ## What's proved and what's tested
@@ -105,9 +108,10 @@ Only tested:
 
 | What | How |
 |-|-|
-| Reading the file, the options and the exit codes | Examples, and damaged files |
+| Reading the file, the options and the exit codes | Examples, drawn lengths of stay, and damaged files |
 | Finding the replacements, the price drops and an hour's cancellations | Examples, and drawn stories whose right stays are known: rebookings, price drops for one room or two, changed dates and hotels, and groups |
-| Which booking gets a replacement that several could have, and telling a duplicate from a second room | Examples, and drawn stories of several rooms that are rebooked in turn, a room that's lost beside a kept one, and a group at two hotels |
+| Which booking gets a replacement that several could have, and telling a duplicate from a second room | Examples, and drawn stories of several rooms that are rebooked in turn, a room that's lost beside a kept one, a group at two hotels, a member with a booking of her own, and a rival for a price drop's replacement |
+| That duplicates are forgiven, one at a time for each kept room, and that no room stands in for two by way of a duplicate | Examples, drawn stories, and tangled bookings |
 | That back-to-back bookings are joined, and room for room | Examples and drawn stories |
 | Repricing and the rooms really wanted | Those stories, and a model that follows each room through tangled bookings, with the links taken as given |
 | Lost revenue, and adding up and printing the reports | Those stories, and that the reports agree with each other on tangled bookings |
