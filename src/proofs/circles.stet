@@ -57,7 +57,6 @@ proof fn closes_no_circle_on(night: Day, ledger: Ledger, link: Link, group: List
   links = ledger.links + [link]
   prove not is_circle_on(night, ledger.lots, ledger.links, group)
   if is_circle_on(night, ledger.lots, links, group) {
-    prove link.covers(night) and group.has(link.original)
     prove group.has(link.replacement)
     prove every beyond: List<LotId> {
       not (beyond.has(link.replacement)
@@ -67,7 +66,6 @@ proof fn closes_no_circle_on(night: Day, ledger: Ledger, link: Link, group: List
       prove not is_circle_on(night, ledger.lots, ledger.links, group.filter(id => beyond.has(id)))
     }
 
-    prove keeps_to_on(night, ledger.links, group)
     prove not has_way_out(night, ledger, link)
   }
 }
