@@ -62,8 +62,9 @@ Linking
 - A kept room has one duplicate at a time on each night. Two that touch, as one is booked at the
   moment that the other is canceled, are held at once. The one that's canceled later usually wins.
 - A room that stands in for another is a duplicate only of a booking that could have replaced that
-  one too. So rebooking a second room just before canceling it doesn't hide its loss. If the kept room
-  is in use, that other and each before it must also have been able to be its duplicate.
+  one too. So rebooking a second room just before canceling it doesn't hide its loss. If the kept
+  room is in use, it's forgiven only if that other, and each before it, could have been its
+  duplicate too.
 - Rooms that are still held are never merged. So a block and its members both count until the
   block's rooms are canceled.
 - Only a block can be replaced by a block. Members never replace each other.
