@@ -330,5 +330,15 @@ pub fn join(ledger: Ledger, window: Duration) -> List<Stay> {
     if is_on_its_own(ledger, id) { stands_apart(ledger, window, [id]) }
   }
 
+  // Its number is then its own, which the prover is slow to find.
+  prove every id in 0..numbers.size {
+    if is_on_its_own(ledger, id) {
+      every other in 0..numbers.size { [id].has(other) == [id].has(numbers[other]) }
+        and every other in 0..numbers.size {
+          if numbers[other] == numbers[id] { other == id }
+        }
+    }
+  }
+
   all_stays
 }
