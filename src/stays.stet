@@ -325,6 +325,8 @@ pub fn join(ledger: Ledger, window: Duration) -> List<Stay> {
   }
 
   all_stays = groups.map((_, lots) => Stay { lots })
+
+  // No link leaves a stay, so if all of its lots were replaced, it would be a circle.
   prove every stay in all_stays { not is_circle(ledger.links, stay.lots) }
   prove every id in 0..numbers.size {
     if is_on_its_own(ledger, id) { stands_apart(ledger, window, [id]) }
