@@ -3,12 +3,12 @@
 ## Open questions
 Each was decided here, and would change the numbers.
 
-1. **Should a duplicate give way to a block?** Here it doesn't, since forgiving changes no other
-   link. If a member books twice and cancels the second within the window of the first, that
-   duplicate takes her room before the released block can, and the block shows a lost room.
-2. **Does a duplicate count as held while the booking that it replaced was?** Here it doesn't. So a
-   guest who keeps one room, holds two more for an afternoon, and briefly rebooks one of those the
-   next day loses nothing. Without that rebooking she loses a room.
+1. **May a trip shift to a room that's a duplicate, or in use, only by way of other bookings?** Here
+   it may not. A booking that's rebooked as a duplicate counts as one, and a room stands in for
+   whatever its duplicate replaced. Otherwise one kept room could hide two cancellations.
+2. **Must the new booking be back to back with the canceled one itself?** Here any booking of the
+   guest's in that stay will do. So if she cancels March 1 to 3, keeps 3 to 5 and adds 5 to 7, the
+   first nights are shifted to the last.
 
 ## Rules that must always hold
 1. A replaced booking never counts as a lost stay.
@@ -21,19 +21,24 @@ Each was decided here, and would change the numbers.
 6. The order of the rows in the file never changes a report.
 7. When a guest has followed the price down for the same nights, and cancels the bookings within one
    hour, the order of those cancellations changes no stay, lost revenue or repricing.
-8. No cancellation is hidden by a circle of links, or in a stay that it has no tie to.
+8. No cancellation is hidden by a circle of links or shifts, or in a stay that it has no tie to.
 9. The stays, the nights and the summary agree on the rooms and revenue that were lost, and on
    repricing.
 10. A booking that's made and canceled within the window, beside an older room (not a block) that
     the guest keeps for those nights, is no true cancellation, if it's for one room, stands in for
     nothing and is her only extra booking at the time.
+11. Shifting only takes rooms out of the losses. It never changes another link, `pace`, repricing,
+    or any night's rooms added, removed or held.
+12. A shifted room is never a lost stay, and each new room takes one shifted room at most.
+13. Without `--shift`, nothing is shifted, and no report mentions shifts.
 
 ## Other rules
 Linking
 - If a guest holds two rooms for weeks and gives one up, it's a lost room, unless the other was
   booked around the time of the cancellation or is a price drop.
 - A booking for quite different dates never replaces a canceled one: the two have to share a night.
-  One is enough, so a fortnight that's rebooked as one night loses no revenue.
+  One is enough, so a fortnight that's rebooked as one night loses no revenue. Only `--shift`
+  follows a room to other dates.
 - A move to another hotel of the chain is a replacement, and is reported apart from repricing.
 - Of several possible replacements, the same hotel wins, then the closest dates, and then the
   booking nearest in time to the cancellation. A block prefers members who hadn't already canceled.
@@ -58,6 +63,12 @@ Linking
   within an hour of each other are two lost rooms, and not duplicates.
 - A duplicate of a room in use is forgiven last, and only if a room would be lost. So one that's
   already linked for some of its nights keeps the others as "dropped when dates changed".
+- A duplicate gives way to a released block. The block takes the member's room, and her duplicate is
+  still a duplicate. One that stands in for a real booking doesn't give way, since her room would
+  then stand in for two.
+- A duplicate is timed by its own booking, and not by the one that it replaced. So a guest who keeps
+  one room, holds two more for an afternoon, and briefly rebooks one of those the next day loses
+  nothing.
 - A booking has a row for each link, so it can have two as a duplicate of the same booking.
 - A kept room has one duplicate at a time on each night. Two that touch, as one is booked at the
   moment that the other is canceled, are held at once. The one that's canceled later usually wins.
@@ -68,6 +79,15 @@ Linking
 - Rooms that are still held are never merged. So a block and its members both count until the
   block's rooms are canceled.
 - Only a block can be replaced by a block. Members never replace each other.
+
+Shifts
+- The time between a cancellation and a new booking is counted from the nearer end of an hour's
+  cancellations of price drops, and is nothing for a booking that's made among them.
+- A booking that's made at the same moment as the old one isn't later. One that's given up at the
+  same moment outlasts it.
+- A room isn't shifted to a booking whose links only lead back to it, since nothing would be lost.
+- A booking's `shifted` rows come after its other links, and before its lost rooms. Rooms that end
+  at different times have a row each, in the old booking or the new.
 
 Stays
 - A block and the members who took its rooms are one stay. Its unclaimed rooms, and those of the
