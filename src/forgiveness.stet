@@ -36,6 +36,31 @@ fn most_rooms_at_once(lots: [Lot], links: [Link], a: Booking, b: Booking) -> Int
   most
 }
 
+// Returns how many of a lot's rooms couldn't have been a duplicate of `kept`, or stand in for one
+// that couldn't, however many links back.
+fn Finder.real_rooms(
+  self,
+  lots: [Lot],
+  links_to: Map<LotId, List<Link>>,
+  id: LotId,
+  kept: LotId,
+  edit known: Map<LotId, Int>,
+) -> Int {
+  if known.get(id) is some(rooms) { return rooms }
+  lot = lots[id]
+  if not @could_duplicate(lots, id, kept) { return lot.rooms }
+
+  known[id] = 0  // A link that comes back here brings no more.
+  var real = List<Link>()
+  for link in links_to.get(id) else return 0 {
+    rooms = min(link.rooms, @real_rooms(lots, links_to, link.original, kept, edit known))
+    if rooms > 0 { real.push(Link { ..link, rooms }) }
+  }
+
+  known[id] = most_rooms(real, lot.booking, lot.booking)
+  known[id]
+}
+
 type Forgiver {
   finder: read Finder,
   lots: [Lot],
@@ -48,24 +73,6 @@ fn Forgiver.rooms_without_duplicate(self, id: LotId, kept: LotId) -> Int {
   duplicates = @duplicates_of.get(kept) else return @lots[kept].rooms
   rivals = duplicates.filter(link => were_held_together(@lots[link.original], @lots[id]))
   @lots[kept].rooms - most_rooms_at_once(@lots, rivals, @lots[id].booking, @lots[kept].booking)
-}
-
-// Returns how many of a lot's rooms couldn't have been a duplicate of `kept`, or stand in for one
-// that couldn't, however many links back.
-fn Forgiver.real_rooms(self, id: LotId, kept: LotId, edit known: Map<LotId, Int>) -> Int {
-  lot = @lots[id]
-  if not @finder.could_duplicate(@lots, id, kept) { return lot.rooms }
-  if known.get(id) is some(rooms) { return rooms }
-
-  known[id] = 0  // A link that comes back here brings no more.
-  var real = List<Link>()
-  for link in @links_to.get(id) else return 0 {
-    rooms = min(link.rooms, @real_rooms(link.original, kept, edit known))
-    if rooms > 0 { real.push(Link { ..link, rooms }) }
-  }
-
-  known[id] = most_rooms(real, lot.booking, lot.booking)
-  known[id]
 }
 
 // Links a lot to the rooms that it was a duplicate of, whatever their use. `linked` has the links
@@ -84,7 +91,7 @@ fn Forgiver.forgive(edit self, edit ledger: Ledger, id: LotId, take linked: List
 
     rooms = min(rooms, @finder.spare_rooms(@lots, @links_to, id, kept, linked) else rooms)
     var known = Map<LotId, Int>()
-    real = @real_rooms(id, kept, edit known)
+    real = @finder.real_rooms(@lots, @links_to, id, kept, edit known)
     if real > 0 {
       spare = linked.filter(link => link.is_spare or link.is_forgiven)
       rooms = min(rooms, lot.rooms - real - most_rooms(spare, lot.booking, @lots[kept].booking))
