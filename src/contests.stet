@@ -3,7 +3,7 @@
 part of matching
 
 // A link in a draft, which may be left with no rooms.
-data Proposal { original: LotId, replacement: LotId, rooms: Int = 0 }
+data Proposal { original: LotId, replacement: LotId, rooms: Int = 0, is_forgiven: Bool = false }
 
 // From one night until the day after the last.
 data Nights { arrival: Day, departure: Day }
@@ -16,6 +16,7 @@ type Draft {
   to: Map<LotId, List<Size>> = Map(),
   passed_on: Usage = Usage(),
   taken_over: Usage = Usage(),
+  set_aside: Set<LotId> = Set(),  // These are duplicates that are giving way, and nobody's choice.
 }
 
 fn Draft.new(lots: [Lot], finder: Finder, links: [Link]) -> Draft {
@@ -94,7 +95,9 @@ fn Draft.link(edit self, original: LotId, replacement: LotId, limit: Int? = none
 
 // Returns the lots that could have replaced this one, and not as a duplicate, likeliest first.
 fn Draft.choices(self, id: LotId) -> List<LotId> {
-  likeliest_first(@lots, id, @finder.later_candidates(@lots, id))
+  var candidates = @finder.later_candidates(@lots, id)
+  candidates.retain(next => not @set_aside.has(next))
+  likeliest_first(@lots, id, candidates)
 }
 
 // Sorts first the lot that a replacement was likeliest made for.
@@ -263,7 +266,7 @@ fn Draft.rooms_lasting(self, id: LotId, until: Moment, edit known: Map<LotId, In
 fn Draft.unlink_lapsed_drops(edit self) -> Bool {
   var has_changed = false
   for at in 0..@proposals.size {
-    Proposal { original, replacement, rooms } = @proposals[at]
+    Proposal { original, replacement, rooms, .. } = @proposals[at]
     if not is_price_drop(@lots[original], @lots[replacement].booking)
         or outlasts(@lots, replacement, original)
         or is_member_of(@lots[replacement].booking, @lots[original].booking) {
@@ -287,5 +290,6 @@ fn settle_contests(lots: [Lot], finder: Finder, order: [LotId], links: [Link]) -
   draft.prefer_better_fits(order)
   draft.replace_lost_rooms(order)
   while draft.unlink_lapsed_drops() { draft.replace_lost_rooms(order) }
-  draft.proposals
+  forgiven = draft.give_way_to_blocks(order)
+  draft.proposals + forgiven
 }

@@ -444,6 +444,27 @@ test "a block doesn't take the room that a guest swapped her own booking for" wi
   })
 }
 
+test "a member's duplicate gives way to the released block" with scenarios {
+  with_tool(() => {
+    input = file_of("""
+      2027-01-02 09:00,block,K,org,{march},80,2,G
+      2027-01-20 10:00,book,M1,ann,{march},80,1,G
+      2027-01-20 10:01,book,X,ann,{march},80
+      2027-01-20 10:05,cancel,X
+      2027-01-20 10:00,book,M2,bob,{march},80,1,G
+      2027-02-01 10:00,cancel,K
+      """)
+    expect run_command("bookings - --csv", input: input) == prints("""
+      stay,booking,guest,hotel,arrival,departure,status,verdict,replaced_by,rooms,rate
+      K,K,org,LIS,2027-03-01,2027-03-04,canceled,split,M1,1,80.00
+      K,K,org,LIS,2027-03-01,2027-03-04,canceled,split,M2,1,80.00
+      K,M1,ann,LIS,2027-03-01,2027-03-04,open,held,,1,80.00
+      K,M2,bob,LIS,2027-03-01,2027-03-04,open,held,,1,80.00
+      K,X,ann,LIS,2027-03-01,2027-03-04,canceled,duplicate,M1,1,80.00
+      """)
+  })
+}
+
 test "a member with other nights takes a room from her own hotel's block" with scenarios {
   with_tool(() => {
     input = file_of("""

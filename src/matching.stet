@@ -3,7 +3,7 @@ import graph
 import ./bookings { Booking, Day, Lot, Stamp }
 import ./links { Ledger, Link, LotId, Usage, is_member_of }
 
-part contests, duplicates, forgiveness, price_drops
+part contests, duplicates, forgiveness, giving_way, price_drops
 
 // Things that a guest does this close together are taken as one decision.
 const one_sitting = 1h
@@ -234,8 +234,8 @@ pub fn link_replacements(take booked: List<Lot>, window: Duration) -> Ledger {
   sitting_ends = Map.of_pairs(finder.sittings.map((id, sitting) => (id, sitting.last)))
   proposals = settle_contests(lots, finder, order, first_choices(lots, finder, followers, order))
   var ledger = Ledger(booked, sitting_ends)
-  for proposal in proposals {
-    ledger.link(proposal.original, proposal.replacement, proposal.rooms)
+  for Proposal { original, replacement, rooms, is_forgiven } in proposals {
+    ledger.link(original, replacement, rooms, is_spare: is_forgiven, is_forgiven: is_forgiven)
   }
 
   // Duplicates come second, so that none takes a room from the booking that it really replaced.

@@ -807,3 +807,105 @@ test "a block doesn't hide its organizer's own cancellation" {
     """)
     == "G>M"
 }
+
+// Mia books M, and then X for the same nights, which she cancels four minutes later.
+fn member_with_duplicate(group: Str = "", rooms: Int = 1) -> Text {
+  """
+    2027-01-20 10:00,book,M,mia,{march},90,{rooms},CHOIR
+    2027-01-20 10:01,book,X,mia,{march},90,{rooms},{group}
+    2027-01-20 10:05,cancel,X
+    """
+}
+
+test "a member's duplicate gives way to her block, with the group's code or without" {
+  expect links_in("""
+    2027-01-01,block,G,choir,{march},90,{each(1, 3)},CHOIR
+    {member_with_duplicate(each("", "CHOIR"))}
+    {each("2027-01-10", "2027-01-20 10:02", "2027-02-01")},cancel,G
+    """)
+    == "G>M X>M"
+}
+
+test "a duplicate that gives one of its rooms to a block is still one link" {
+  expect links_in("""
+    2027-01-01,block,G,choir,{march},90,1,CHOIR
+    {member_with_duplicate(rooms: 2)}
+    2027-02-01,cancel,G
+    """)
+    == "G>M X>M*2"
+}
+
+test "a duplicate that gives way isn't taken for a rebooking instead" {
+  expect links_in("""
+    {block_of_three}
+    {member_with_duplicate()}
+    2027-01-22,book,Y,mia,{march},90
+    2027-02-01,cancel,G
+    """)
+    == "G>M X>M"
+}
+
+test "a duplicate gives way though it was rebooked as another" {
+  expect links_in("""
+    {block_of_three}
+    {member_with_duplicate()}
+    2027-01-20 10:06,book,Y,mia,{march},90
+    2027-01-20 10:10,cancel,Y
+    2027-02-01,cancel,G
+    """)
+    == "G>M X>Y Y>M"
+}
+
+test "a block prefers a member with a duplicate to one who canceled" {
+  expect links_in("""
+    2027-01-01,block,G,choir,{march},90,1,CHOIR
+    {member_with_duplicate()}
+    {member("2027-01-10", "N")}
+    2027-01-15,cancel,N
+    2027-02-01,cancel,G
+    """)
+    == "G>M X>M"
+}
+
+test "a block prefers a member with a duplicate to a block at another hotel" {
+  expect links_in("""
+    2027-01-31,block,G,choir,{march},90,1,CHOIR
+    {member_with_duplicate()}
+    2027-02-01,cancel,G
+    {each("2027-01-30", "2027-02-01")},block,H,choir,OPO,2027-03-01,2027-03-04,90,1,CHOIR
+    """)
+    == "G>M X>M"
+}
+
+test "a duplicate gives way to the block at its member's hotel" {
+  expect links_in("""
+    {block_of_three}
+    2027-01-01,block,H,choir,OPO,2027-03-01,2027-03-04,90,3,CHOIR
+    {member_with_duplicate()}
+    2027-02-01,cancel,G
+    {each("2027-01-31", "2027-02-02")},cancel,H
+    """)
+    == "G>M X>M"
+}
+
+test "a duplicate that stands in for the member's own booking doesn't give way" {
+  expect links_in("""
+    {block_of_three}
+    2027-01-05,book,A,mia,{march},90
+    2027-01-20 10:02,cancel,A
+    {member_with_duplicate()}
+    2027-02-01,cancel,G
+    """)
+    == "A>X X>M"
+}
+
+test "a block that has none of the member's nights keeps her duplicate" {
+  expect links_in("""
+    2027-01-01,block,G,choir,LIS,2027-03-04,2027-03-06,90,1,CHOIR
+    2027-01-20 10:00,book,M,mia,{march},90,1,CHOIR
+    2027-01-20 10:01,book,X,mia,LIS,2027-03-03,2027-03-06,90,1,CHOIR
+    2027-01-20 10:05,cancel,X
+    2027-02-01,cancel,G
+    """)
+    == "G>X X>M"
+}

@@ -823,6 +823,47 @@ test "a guest who swaps her own booking for one at her group's rate keeps her st
     == ["G canceled 1 {rooms * block.nights()}", "A expected 2 0"]
 }
 
+// A member's booking, and how many of its rooms she books again a minute later and soon cancels.
+data Doubling { before: Few, after: Few, rooms: Few, extra_rooms: Few?, has_code: Bool }
+
+test "members' duplicates take no room from their block, and lose none" (
+  members: List<Doubling>,
+  spare_rooms: Few,
+  released: Joining,
+  is_released_by_member: Bool,
+) {
+  if members.is_empty() { return }
+  block = Terms { hotel: :lis, before: 3, after: 3, rate: 100 }
+  rooms = members.sum(member => member.rooms) + spare_rooms
+  var events = "{at(0s)},block,G,choir,{block.cells(0)},{rooms},CHOIR\n", bookings = 1
+  events.add("{at(released.after + 1m)},cancel,G\n")
+  for number, member in members {
+    terms = "m{number},{Terms { ..block, before: member.before, after: member.after }.cells(0)}"
+    events.add("{at(500h)},book,M{number},{terms},{member.rooms},CHOIR\n")
+    if is_released_by_member {
+      events.add("{at(released.after)},cancel,G,,,,,,{member.rooms}\n")
+    }
+
+    bookings += 1
+
+    extra_rooms = min(member.extra_rooms else continue, member.rooms)
+    group = if member.has_code { "CHOIR" } else { "" }
+    events.add("{at(500h + 1m)},book,X{number},{terms},{extra_rooms},{group}\n")
+    events.add("{at(500h + 5m)},cancel,X{number}\n")
+    bookings += 1
+  }
+
+  // Each is a stay's name, its result, its bookings and its nights that were lost.
+  expect listed_stays(events).map(row => "{row[0]} {row[5]} {row[6]} {row[8]}")
+    == ["G expected {bookings} {spare_rooms * block.nights()}"]
+  ledger = ledger_of(events)
+  for id, lot in ledger.lots { expect lot.booking.is_block or ledger.lost_rooms(id) == 0 }
+
+  for curve in pace.curves(ledger) {
+    for point in curve.points { expect point.wanted <= rooms }
+  }
+}
+
 // A block's rooms, whose first nights go to one member. The rest may go to another.
 data Sharing { rooms: Few, first_nights: Few, has_second_member: Bool, released: Days }
 

@@ -1,0 +1,116 @@
+// Blocks choose last, so a member's duplicate can take her room first. It gives that room up to her
+// group's block, and is then forgiven.
+part of matching
+
+// Returns the positions of the proposals that are duplicates of members of these groups.
+fn Draft.members_duplicates(self, groups: Set<Text>) -> List<Size> {
+  List.filled_by(@proposals.size, at => Size(at)).filter(at => {
+    Proposal { original, replacement, rooms, .. } = @proposals[at]
+    kept = @lots[replacement].booking
+    rooms > 0
+      and not comes_after(kept, @lots[original].booking)
+      and not kept.is_block
+      and kept.group is some(group)
+      and groups.has(group)
+  })
+}
+
+// Takes all the rooms out of these proposals, and returns them as they were.
+fn Draft.unlink(edit self, positions: [Size]) -> List<Proposal> {
+  var unlinked = List<Proposal>()
+  for at in positions {
+    unlinked.push(@proposals[at])
+    @add_rooms(at, -@proposals[at].rooms)
+  }
+
+  unlinked
+}
+
+// Returns the links that lead to each released lot.
+fn Draft.links_to_released(self) -> Map<LotId, List<Link>> {
+  var links_to = Map<LotId, List<Link>>()
+  for Proposal { original, replacement, rooms, is_forgiven } in @proposals {
+    if rooms == 0 or @lots[replacement].is_held() { continue }
+    Nights { arrival, departure } = @nights(original, replacement)
+    link = Link { original, replacement, rooms, arrival, departure, is_spare: false, is_forgiven }
+    links_to.get_or_insert(replacement, []).push(link)
+  }
+
+  links_to
+}
+
+// Unlinks the rooms of these duplicates that stand in for no real booking, and returns them.
+fn Draft.set_duplicates_aside(edit self, positions: [Size]) -> List<Proposal> {
+  links_to = @links_to_released()
+  var duplicates = List<Proposal>()
+  for at in positions {
+    Proposal { original, replacement, rooms, .. } = @proposals[at]
+    var chain = Map<LotId, Int>()
+    spare = rooms - @finder.real_rooms(@lots, links_to, original, replacement, edit chain)
+    if spare <= 0 { continue }
+
+    @add_rooms(at, -spare)
+    @set_aside.extend(chain.keys())  // It has the duplicates that were rebooked as this one, too.
+    duplicates.push(Proposal { original, replacement, rooms: spare })
+  }
+
+  duplicates
+}
+
+// Lets these blocks choose again, from the likeliest of the freed members on.
+fn Draft.choose_again(edit self, blocks: [LotId], freed: Set<LotId>) {
+  for block in blocks {
+    linked = @from.get(block) else continue
+    ranked = likeliest_first(@lots, block, @finder.candidates(@lots, block))
+    first_freed = ranked.find_where(id => freed.has(id)) else continue
+    less_likely = Set.of(ranked[first_freed + 1..]).difference(@set_aside)
+    _ = @unlink(linked.filter(at => less_likely.has(@proposals[at].replacement)))
+  }
+
+  for block in blocks {
+    for next in @choices(block) { _ = @link(block, next) }
+  }
+
+  @prefer_better_fits(blocks)
+}
+
+// Gives released blocks the rooms that their members' duplicates took. Returns the duplicates that
+// lost their rooms by that, which have to be linked after all the draft's proposals.
+fn Draft.give_way_to_blocks(edit self, order: [LotId]) -> List<Proposal> {
+  blocks = order.filter(id => @lots[id].booking.is_block)
+  positions = @members_duplicates(Set.of(blocks.filter_map(id => @lots[id].booking.group)))
+  if positions.is_empty() { return [] }
+
+  // A duplicate that has the group's code may have been taken for a member of its own.
+  mistaken = @unlink(positions.flat_map(at => {
+    id = @proposals[at].original
+    @takers(id, @nights(id, id)).filter(taker => @lots[@proposals[taker].original].booking.is_block)
+  }))
+
+  duplicates = @set_duplicates_aside(positions)
+  freed = Set.of(duplicates.map(duplicate => duplicate.replacement))
+  groups = Set.of(freed.filter_map(id => @lots[id].booking.group))
+  @choose_again(
+    blocks.filter(id => @lots[id].booking.group is some(group) and groups.has(group)),
+    freed,
+  )
+
+  var forgiven = List<Proposal>(), forgiven_rooms = Map<LotId, Int>()
+  for Proposal { original, replacement, rooms, .. } in duplicates {
+    if @unused(replacement, @nights(original, replacement)) >= rooms {
+      _ = @link(original, replacement, rooms)
+    } else {
+      forgiven.push(Proposal { original, replacement, rooms, is_forgiven: true })
+      forgiven_rooms.get_or_insert(original, 0) += rooms
+    }
+  }
+
+  // A block keeps only those of a duplicate's rooms that haven't given way.
+  for Proposal { original, replacement, rooms, .. } in mistaken {
+    free = @unused(replacement, @nights(original, replacement))
+    left = min(rooms, free - (forgiven_rooms.get(replacement) else 0))
+    if left > 0 { _ = @link(original, replacement, left) }
+  }
+
+  forgiven
+}
