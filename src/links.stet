@@ -3,7 +3,7 @@
 import graph
 import ./bookings { Booking, Day, Lot, Rooms }
 
-part proofs/circles
+part shifts, proofs/circles
 
 // A position in `Ledger.lots`.
 pub type LotId = Size
@@ -158,10 +158,14 @@ pub fn Usage.add(edit self, lot: LotId, arrival: Day, departure: Day, rooms: Int
 pub type Ledger {
   pub readonly lots: List<Lot>,
   pub readonly links: List<Link> = [],
-  sitting_ends: Map<LotId, Moment>,  // for the lots that were given up in one hour with others
+  pub readonly shifts: List<Shift> = [],  // These are made after all the links.
+  sitting_ends: Map<LotId, Moment>,       // for the lots that were given up in one hour with others
   passed_on: Usage = Usage(),
   taken_over: Usage = Usage(),
   replaced_by: Map<LotId, List<LotId>> = Map(),
+  shifted_to: Map<LotId, List<LotId>> = Map(),
+  shifted_out: Map<LotId, Int> = Map(),
+  shifted_in: Map<LotId, Int> = Map(),
 }
   claim every link in @links { link.original < @lots.size and link.replacement < @lots.size }
 
@@ -363,7 +367,7 @@ pub fn Ledger.link(
   is_spare: Bool = false,
   is_forgiven: Bool = false,
 ) {
-  require original < @lots.size, replacement < @lots.size
+  require original < @lots.size, replacement < @lots.size, @shifts.is_empty()
   claim identical(@lots, old @lots)
 
   // No link is ever changed or taken back, and only the one that was asked for is added.
@@ -424,19 +428,19 @@ pub fn Ledger.link(
 }
 
 // Returns how many of a lot's rooms were given up, and not replaced on even one night.
-pub fn Ledger.lost_rooms(self, id: LotId) -> Int {
+pub fn Ledger.unreplaced_rooms(self, id: LotId) -> Int {
   require id < @lots.size
   claim result >= 0
   claim if @lots[id].outcome is :open | :occupied(_) { result == 0 }
 
-  // A room that was replaced is never lost.
+  // A room that was replaced is never among them.
   claim every night: Int {
     if @lots[id].booking.covers(night) {
       result + rooms_passed_on(@links, id, night) <= @lots[id].rooms
     }
   }
 
-  // Every other room that was given up is lost.
+  // Every other room that was given up is.
   claim if not @lots[id].is_held() {
     any night in @lots[id].booking.arrival..@lots[id].booking.departure {
       result + rooms_passed_on(@links, id, night) == @lots[id].rooms
@@ -459,4 +463,11 @@ pub fn Ledger.lost_rooms(self, id: LotId) -> Int {
   lot = @lots[id]
   if lot.is_held() { return 0 }
   lot.rooms - @passed_on.peak(id, lot.booking.arrival, lot.booking.departure)
+}
+
+// Returns how many of a lot's rooms were given up, and neither replaced nor shifted.
+pub fn Ledger.lost_rooms(self, id: LotId) -> Int {
+  require id < @lots.size
+
+  @unreplaced_rooms(id) - (@shifted_out.get(id) else 0)
 }

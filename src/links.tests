@@ -117,3 +117,62 @@ test "a link to an older booking is a duplicate" {
   ledger.link(1, 0)
   expect ledger.kind(ledger.links[0]) == :duplicate
 }
+
+const first_week = "ann,LIS,2027-03-01,2027-03-03,100"
+const second_week = "ann,LIS,2027-03-08,2027-03-10,100"
+
+test "only rooms that would be lost are shifted, and each new room takes one" {
+  var ledger = Ledger(lots_of("""
+    2027-01-01,book,A,{first_week},4
+    2027-01-02,book,B,ann,LIS,2027-03-02,2027-03-03,100
+    2027-01-03,book,C,{second_week},2
+    2027-01-04,book,D,{second_week},5
+    2027-01-04,cancel,A
+    """))
+  ledger.link(0, 1)
+  ledger.shift(0, 2, taken: 1)
+  expect ledger.lost_rooms(0) == 2
+  for replacement in [2, 2, 3, 3] { ledger.shift(0, replacement) }
+  expect ledger.shifts.map(shift => (shift.replacement, shift.rooms)) == [(2, 1), (2, 1), (3, 1)]
+  expect ledger.lost_rooms(0) == 0 and ledger.unreplaced_rooms(0) == 3
+}
+
+test "a room isn't shifted to a stranger, another hotel, a block, its own nights or the past" {
+  other = each(
+    "2027-01-03,book,B,bob,LIS,2027-03-08,2027-03-10,100",
+    "2027-01-03,book,B,ann,OPO,2027-03-08,2027-03-10,100",
+    "2027-01-03,block,B,{second_week},1,G",
+    "2027-01-03,book,B,ann,LIS,2027-03-02,2027-03-10,100",
+    "2027-01-02,book,B,{second_week}",
+  )
+  var ledger = Ledger(lots_of("2027-01-02,book,A,{first_week},1,G\n2027-01-03,cancel,A\n{other}"))
+  ledger.shift(0, 1)
+  expect ledger.shifts.is_empty()
+}
+
+test "a no-show isn't shifted" {
+  var ledger = Ledger(lots_of("""
+    2027-01-01,book,A,{first_week}
+    2027-03-02,no_show,A
+    2027-03-02,book,B,{second_week}
+    """))
+  ledger.shift(0, 1)
+  expect ledger.shifts.is_empty()
+}
+
+test "a shift doesn't close a circle, unless a room is left in it" {
+  spare_rooms = each(0, 1)
+  var ledger = Ledger(lots_of("""
+    2027-01-01,book,A,{first_week}
+    2027-01-02,book,B,{second_week},{1 + spare_rooms}
+    2027-01-03,book,C,ann,LIS,2027-03-01,2027-03-10,90
+    2027-01-04,cancel,A
+    2027-01-04,cancel,B
+    2027-01-04,cancel,C
+    """))
+  ledger.link(1, 2)
+  ledger.link(2, 0)
+  ledger.shift(0, 1)
+  expect ledger.shifts.size == spare_rooms
+  expect ledger.lost_rooms(0) + ledger.lost_rooms(1) == 1
+}

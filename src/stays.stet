@@ -3,8 +3,8 @@ import graph
 import ./bookings { Booking, Day, Lot }
 import ./links { Ledger, LotId, is_circle, is_replaced }
 
-// One party's visit: the bookings that replaced one another or ran back to back, in order of
-// booking.
+// One party's visit: the bookings that replaced one another, were shifted or ran back to back, in
+// order of booking.
 pub data Stay { lots: List<LotId> }
 
 pub table Result | label: Str | is_lost: Bool {
@@ -29,7 +29,7 @@ pub fn Stay.result(self, lots: [Lot]) -> Result {
 }
 
 // Returns the lots that say where and when the stay finally was: those that are held, or in a lost
-// stay those that nothing replaced. There's at least one, since no room goes around in a circle.
+// stay those that lost rooms. There's at least one, since no room goes around in a circle.
 pub fn Stay.final_lots(self, ledger: Ledger) -> List<Lot> {
   require every id in @lots { id < ledger.lots.size }
   claim if any id in @lots { not is_replaced(ledger.links, id) } { result.size > 0 }
@@ -100,7 +100,7 @@ fn same_end_passages(ledger: Ledger, has_same_end: fn(LotId, LotId) -> Bool) -> 
 
   for from, lot in lots {
     if lot.is_held() { continue }
-    var away = lot.rooms - ledger.lost_rooms(from) - sent[from]
+    var away = lot.rooms - ledger.unreplaced_rooms(from) - sent[from]
     if away == 0 { continue }
 
     detours = ledger.replacements(from).filter(id => not has_same_end(from, id))
@@ -253,6 +253,8 @@ fn stay_numbers(ledger: Ledger, window: Duration) -> List<Size> {
     prove are_tied(ledger, window, link.original, link.replacement)
     _ = sets.union(link.original, link.replacement)
   }
+
+  for shift in ledger.shifts { _ = sets.union(shift.original, shift.replacement) }
 
   sets.labels(ledger.lots.size)
 }

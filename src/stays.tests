@@ -158,3 +158,17 @@ test "a group is one stay" {
     """)
     == ["G+M+N expected"]
 }
+
+test "a shifted room's stay goes on as the new booking's, and ends as that does" {
+  (ending, result) = each(("", Result.expected), ("2027-02-01,cancel,B", Result.canceled))
+  var ledger = ledger_of("""
+    {first_half}
+    2027-01-10,cancel,A
+    2027-01-10,book,B,ann,LIS,2027-03-08,2027-03-10,90
+    {ending}
+    """)
+  ledger.shift(0, 1)
+  [stay] = join(ledger, 72h) else panic("they're one stay")
+  expect stay.result(ledger.lots) == result
+  expect stay.final_lots(ledger).map(lot => lot.booking.code) == ["B"]
+}
