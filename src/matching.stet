@@ -1,9 +1,10 @@
 // Decides which bookings replaced which.
 import graph
 import ./bookings { Booking, Day, Lot, Stamp }
-import ./links { Ledger, Link, LotId, Usage, is_member_of }
+import ./links { Ledger, Link, LotId, Usage, is_for_other_dates, is_member_of }
+import ./stays
 
-part contests, duplicates, forgiveness, giving_way, price_drops
+part contests, duplicates, forgiveness, giving_way, price_drops, shifting
 
 // Things that a guest does this close together are taken as one decision.
 const one_sitting = 1h
@@ -221,8 +222,12 @@ fn first_choices(lots: [Lot], finder: Finder, followers: [LotId], order: [LotId]
 }
 
 // Links each released lot to its replacements. `window` is how long before or after a cancellation
-// its replacement may be booked.
-pub fn link_replacements(take booked: List<Lot>, window: Duration) -> Ledger {
+// its replacement may be booked. With `shift_limits`, lost rooms are then followed to other dates.
+pub fn link_replacements(
+  take booked: List<Lot>,
+  window: Duration,
+  shift_limits: ShiftLimits? = none,
+) -> Ledger {
   // The ledger has the lots as they were read, and not as a sitting makes them look.
   claim identical(result.lots, booked)
 
@@ -242,6 +247,7 @@ pub fn link_replacements(take booked: List<Lot>, window: Duration) -> Ledger {
   first_duplicate = ledger.links.size
   link_duplicates(edit ledger, lots, finder, order)
   forgive_duplicates(edit ledger, lots, finder, order, first_duplicate)
+  if shift_limits is some(limits) { shift_trips(edit ledger, lots, finder, limits) }
 
   ledger
 }

@@ -3,7 +3,7 @@ import time
 import ./bookings { Day, Lot }
 import ./events
 import ./links { Ledger }
-import ./matching
+import ./matching { ShiftLimits }
 
 pub const header = "time,event,booking,guest,hotel,arrival,departure,rate,rooms,group"
 
@@ -27,4 +27,6 @@ pub fn at(after: Duration) -> Text {
 
 pub fn day_at(after: Duration) -> Int { day("2027-01-01") + after.seconds() / 86_400 }
 
-pub fn ledger_of(rows: Str) -> Ledger { matching.link_replacements(lots_of(rows), 72h) }
+pub fn ledger_of(rows: Str, shift_limits: ShiftLimits? = none) -> Ledger {
+  matching.link_replacements(lots_of(rows), 72h, shift_limits)
+}

@@ -1,0 +1,153 @@
+// Examples of which rooms shift to other dates.
+import ./matching { ShiftLimits }
+import ./samples { ledger_of }
+
+const first_week = "ann,LIS,2027-03-01,2027-03-04,100"
+const second_week = "ann,LIS,2027-03-08,2027-03-11,100"
+const canceled_a = "2027-01-01,book,A,{first_week}\n2027-01-20 10:00,cancel,A"
+
+// Returns the shifts, as in "A>B B>C*2", where *2 stands for two rooms.
+fn shifts_in(rows: Str, window: Duration = 1h) -> Text {
+  ledger = ledger_of(rows, ShiftLimits { days: 30, window })
+  ledger.shifts
+    .map(shift => {
+      codes = [shift.original, shift.replacement].map(id => ledger.lots[id].booking.code)
+      "{codes.join(">")}{if shift.rooms == 1 { "" } else { "*{shift.rooms}" }}"
+    })
+    .sorted()
+    .join(" ")
+}
+
+// Returns the shifts when A is canceled at 10:00 on January 20, beside these other events.
+fn shifts_beside(others: Str, window: Duration = 1h) -> Text {
+  shifts_in("{canceled_a}\n{others}", window)
+}
+
+test "the new booking is made within the shift window, before or after" {
+  expect shifts_beside("2027-01-20 {each("09:00", "11:00")},book,B,{second_week}") == "A>B"
+  expect shifts_beside("2027-01-20 {each("08:59:59", "11:00:01")},book,B,{second_week}") == ""
+  expect shifts_beside("2027-01-20 10:00,book,B,{second_week}", 0s) == "A>B"
+  expect shifts_beside("2027-01-30 10:00,book,B,{second_week}", 240h) == "A>B"
+}
+
+test "the new booking arrives at most so many days before or after" {
+  booking = "2027-01-20 10:05,book,B,ann,LIS"
+  expect shifts_beside("{booking},{each("2027-01-30,2027-01-31", "2027-03-31,2027-05-01")},9")
+    == "A>B"
+  expect shifts_beside("{booking},{each("2027-01-29,2027-02-28", "2027-04-01,2027-04-02")},9") == ""
+}
+
+test "the new booking outlasts the old one" {
+  booked = "2027-01-20 09:30,book,B,{second_week}"
+  expect shifts_beside("{booked}\n2027-01-20 09:59,cancel,B") == ""
+  expect shifts_beside("{booked}\n2027-01-20 {each("10:00", "10:01")},cancel,B") == "A>B"
+}
+
+test "a room that stands in for another on even one night takes no shift" {
+  (rooms, expected) = each((1, ""), (2, "A>C"))
+  expect shifts_beside("""
+    2027-01-02,book,B,ann,LIS,2027-03-10,2027-03-12,100
+    2027-01-20 10:05,book,C,{second_week},{rooms}
+    2027-01-20 12:00,cancel,B
+    """)
+    == expected
+}
+
+test "a room that has duplicates takes a shift, and they take none" {
+  expect shifts_beside("""
+    2027-01-02,book,Z,{first_week}
+    2027-01-20 10:00,cancel,Z
+    2027-01-20 09:30,book,B,{second_week}
+    2027-01-20 10:01,book,C,{second_week}
+    2027-01-20 10:05,cancel,C
+    2027-01-20 10:06,book,D,{second_week}
+    2027-01-20 10:10,cancel,D
+    """)
+    == "A>B"
+}
+
+test "a room that's rebooked as a duplicate takes no shift" {
+  expect shifts_beside("""
+    2027-01-02,book,K,{second_week}
+    2027-01-20 10:05,book,B,{second_week}
+    2027-01-20 10:10,cancel,B
+    2027-01-20 10:12,book,C,{second_week}
+    2027-01-20 10:15,cancel,C
+    """)
+    == ""
+}
+
+test "a room whose duplicate replaced a real booking takes no shift" {
+  expect shifts_beside("""
+    2027-01-02,book,Z,{second_week}
+    2027-01-20 10:05,book,B,{second_week}
+    2027-01-20 10:10,book,C,{second_week}
+    2027-01-20 10:11,cancel,Z
+    2027-01-20 10:15,cancel,C
+    """)
+    == ""
+}
+
+test "a room that's rebooked takes a shift, and its replacement takes no other" {
+  expect shifts_beside("""
+    2027-01-02,book,Z,{first_week}
+    2027-01-20 10:00,cancel,Z
+    2027-01-20 10:05,book,B,{second_week}
+    2027-01-20 10:10,book,C,{second_week}
+    2027-01-20 10:11,cancel,B
+    """)
+    == "A>B"
+}
+
+test "a stay that goes ahead shifts a room only to a booking that's back to back with it" {
+  kept = "2027-01-02,book,K,ann,LIS,2027-03-04,2027-03-06,100"
+  booking = "2027-01-20 10:05,book,B,ann,LIS"
+  expect shifts_beside("{booking},{each("2027-02-27,2027-03-01", "2027-03-04,2027-03-05")},9")
+    == "A>B"
+  expect shifts_beside("{kept}\n{booking},2027-03-06,2027-03-08,9") == "A>B"
+  expect shifts_beside("{kept}\n{booking},2027-03-07,2027-03-08,9") == ""
+  expect shifts_beside("{kept}\n2027-03-05,no_show,K\n{booking},2027-03-07,2027-03-08,9") == ""
+}
+
+test "a booking that's in the stay only by its group takes no shift" {
+  expect shifts_in("""
+    2027-01-01,block,G,choir,LIS,2027-03-01,2027-03-11,100,1,CHOIR
+    2027-01-02,book,A,{first_week},1,CHOIR
+    2027-01-20 10:00,cancel,A
+    2027-01-20 10:05,book,B,{second_week},2,CHOIR
+    2027-02-01,cancel,G
+    """)
+    == ""
+}
+
+test "the least time goes first, then the fewest days, the earlier old and the earlier new" {
+  third_week = "ann,LIS,2027-03-15,2027-03-18,100"
+  expect shifts_beside(
+    "2027-01-20 09:50,book,B,{second_week}\n2027-01-20 10:09,book,C,{third_week}"
+  ) == "A>C"
+  expect shifts_beside(
+    "2027-01-20 09:50,book,B,{third_week}\n2027-01-20 10:10,book,C,{second_week}"
+  ) == "A>C"
+  expect shifts_beside("""
+    2026-12-01,book,Z,{third_week}
+    2027-01-20 10:00,cancel,Z
+    2027-01-20 10:05,book,B,{second_week}
+    """)
+    == "Z>B"
+  expect shifts_beside(
+    "2027-01-20 09:50,book,C,{second_week}\n2027-01-20 10:10,book,B,{second_week}"
+  ) == "A>C"
+}
+
+test "price drops that are given up within an hour shift together, in either order" {
+  (first, last) = each(("A", "B"), ("B", "A"))
+  (booked, expected) = each(("08:59", ""), ("09:00", "B>C"), ("11:40", "B>C"), ("11:41", ""))
+  expect shifts_in("""
+    2027-01-01,book,A,{first_week}
+    2027-01-10,book,B,ann,LIS,2027-03-01,2027-03-04,90
+    2027-01-20 10:00,cancel,{first}
+    2027-01-20 10:40,cancel,{last}
+    2027-01-20 {booked},book,C,{second_week}
+    """)
+    == expected
+}
