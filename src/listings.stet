@@ -2,7 +2,7 @@
 import time
 import ./bookings { Booking, Day, Lot, Money }
 import ./demand
-import ./links { Ledger, Link }
+import ./links { Ledger, Link, LotId, Shift }
 import ./nights { Night }
 import ./pace
 import ./sheet { Sheet }
@@ -143,7 +143,12 @@ fn status(lot: Lot) -> Str {
   }
 }
 
-// A lot has a row for each of its links, and one for its rooms that are held or lost.
+// Returns each lot's shifts, in the order in which they're listed.
+fn shifts_by_lot(ledger: Ledger) -> Map<LotId, List<Shift>> {
+  ledger.shifts.sorted_by(shift => shift.replacement).group_by(shift => shift.original)
+}
+
+// A lot has a row for each of its links and shifts, and one for its rooms that are held or lost.
 pub fn list_bookings(ledger: Ledger, all_stays: [Stay], filter: Filter) -> Sheet {
   var sheet = Sheet {
     headings: [
@@ -154,7 +159,9 @@ pub fn list_bookings(ledger: Ledger, all_stays: [Stay], filter: Filter) -> Sheet
   }
 
   links_from = ledger.links.group_by(link => link.original)
+  shifts_from = shifts_by_lot(ledger)
   no_links = List<Link>()
+  no_shifts = List<Shift>()
   for stay in all_stays {
     for id in stay.lots {
       lot = ledger.lots[id]
@@ -165,6 +172,10 @@ pub fn list_bookings(ledger: Ledger, all_stays: [Stay], filter: Filter) -> Sheet
       for link in (links_from.get(id) else no_links).sorted_by(link => link.replacement) {
         code = ledger.lots[link.replacement].booking.code
         verdicts.push((ledger.kind(link).name, code, link.rooms))
+      }
+
+      for shift in shifts_from.get(id) else no_shifts {
+        verdicts.push(("shifted", ledger.lots[shift.replacement].booking.code, shift.rooms))
       }
 
       lost_rooms = ledger.lost_rooms(id)

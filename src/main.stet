@@ -8,18 +8,21 @@ import time
 import ./events
 import ./links { Ledger }
 import ./listings
-import ./matching
+import ./matching { ShiftDays, ShiftLimits }
 import ./sheet { Sheet }
 import ./stays
 import ./summary
 
 const default_window = 72h
+const default_shift_window = 1h
 
 // Tells real hotel cancellations from rebookings. FILE is a CSV of events, or - for standard input.
 data Options {
   window: Duration?,  // how far from a cancellation its replacement may be booked (3d by default)
+  shift: ShiftDays?,  // follow a canceled trip to other dates, up to this many days away
+  shift_window: Duration?,  // how far from its cancellation that may be booked (1h by default)
   command: Command,
-}
+} where shift is not none or shift_window is none, "--shift-window needs --shift"
 
 type Command =
   | summary(file: cli.FileOrDash)  // true cancellations, lost revenue and the build-up of demand
@@ -34,8 +37,18 @@ data Listing {
   csv: Bool,          // write CSV
 }
 
-Options is cli.Cli { window as "--window TIME", command as "COMMAND" }
+Options is cli.Cli {
+  window as "--window TIME",
+  shift as "--shift DAYS",
+  shift_window as "--shift-window TIME",
+  command as "COMMAND"
+}
+
 Listing is cli.Cli { hotel as "--hotel CODE", night as "--night DATE" }
+
+fn Options.shift_limits(self) -> ShiftLimits? {
+  ShiftLimits { days: try @shift, window: @shift_window else default_shift_window }
+}
 
 fn Listing.filter(self) -> listings.Filter {
   listings.Filter { hotel: @hotel, night: @night?.day_number() }
@@ -47,29 +60,31 @@ fn Listing.format(self, take sheet: Sheet) -> Text {
 
 data NotText {}
 
-fn load(file: cli.FileOrDash, window: Duration) -> Ledger {
+fn load(file: cli.FileOrDash, window: Duration, shift_limits: ShiftLimits?) -> Ledger {
   text = io.reader_or_stdin(file.path()).read_all().into_text() else fail NotText {}
-  matching.link_replacements(events.read_lots(text), window)
+  matching.link_replacements(events.read_lots(text), window, shift_limits)
 }
 
 fn run(options: Options) -> Text {
   window = options.window else default_window
+  shift_limits = options.shift_limits()
   match options.command {
     :summary(file) => {
-      ledger = load(file, window)
-      summary.report(ledger, stays.join(ledger, window))
+      ledger = load(file, window, shift_limits)
+      summary.report(ledger, stays.join(ledger, window), shows_shifts: shift_limits is not none)
     }
     :stays(file, listing) => {
-      ledger = load(file, window)
+      ledger = load(file, window, shift_limits)
       listing.format(listings.list_stays(ledger, stays.join(ledger, window), listing.filter()))
     }
     :bookings(file, listing) => {
-      ledger = load(file, window)
+      ledger = load(file, window, shift_limits)
       listing.format(listings.list_bookings(ledger, stays.join(ledger, window), listing.filter()))
     }
-    :pace(file, listing) => listing.format(listings.list_pace(load(file, window), listing.filter()))
+    :pace(file, listing) =>
+      listing.format(listings.list_pace(load(file, window, shift_limits), listing.filter()))
     :nights(file, listing) =>
-      listing.format(listings.list_nights(load(file, window), listing.filter()))
+      listing.format(listings.list_nights(load(file, window, shift_limits), listing.filter()))
   }
 }
 

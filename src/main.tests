@@ -505,6 +505,180 @@ test "a price drop whose replacement went to another room hides no cancellation"
   })
 }
 
+test "a trip that's booked again for other dates is shifted" with scenarios {
+  with_tool(() => {
+    input = file_of("""
+      2027-01-05 10:00,book,A1,ann,LIS,2027-03-01,2027-03-04,120
+      2027-01-20 10:00,cancel,A1
+      2027-01-20 10:05,book,A2,ann,LIS,2027-03-08,2027-03-11,110
+      2027-01-06 10:00,book,B1,bob,LIS,2027-03-31,2027-04-02,100
+      2027-01-20 09:00,book,B2,bob,LIS,2027-03-01,2027-03-03,100
+      2027-01-20 10:00,cancel,B1
+      2027-01-07 10:00,book,C1,cy,LIS,2027-03-01,2027-03-03,100
+      2027-01-20 10:00,cancel,C1
+      2027-01-20 10:06,book,C2,cy,LIS,2027-04-01,2027-04-03,100
+      2027-01-08 10:00,book,D1,dee,LIS,2027-03-01,2027-03-03,100
+      2027-01-20 10:00,cancel,D1
+      2027-01-20 11:01,book,D2,dee,LIS,2027-03-08,2027-03-10,100
+      2027-01-09 10:00,book,E1,eve,LIS,2027-03-01,2027-03-03,100
+      2027-01-20 10:00,cancel,E1
+      2027-01-20 10:07,book,E2,eve,OPO,2027-03-08,2027-03-10,100
+      2027-01-10 10:00,book,F1,fay,LIS,2027-03-01,2027-03-03,100
+      2027-03-02 06:00,no_show,F1
+      2027-03-02 06:30,book,F2,fay,LIS,2027-03-08,2027-03-10,100
+      """)
+    expect run_command("bookings - --shift 30 --csv", input: input) == prints("""
+      stay,booking,guest,hotel,arrival,departure,status,verdict,replaced_by,rooms,rate
+      A1,A1,ann,LIS,2027-03-01,2027-03-04,canceled,shifted,A2,1,120.00
+      A1,A2,ann,LIS,2027-03-08,2027-03-11,open,held,,1,110.00
+      B1,B1,bob,LIS,2027-03-31,2027-04-02,canceled,shifted,B2,1,100.00
+      B1,B2,bob,LIS,2027-03-01,2027-03-03,open,held,,1,100.00
+      C1,C1,cy,LIS,2027-03-01,2027-03-03,canceled,lost,,1,100.00
+      D1,D1,dee,LIS,2027-03-01,2027-03-03,canceled,lost,,1,100.00
+      E1,E1,eve,LIS,2027-03-01,2027-03-03,canceled,lost,,1,100.00
+      F1,F1,fay,LIS,2027-03-01,2027-03-03,no-show,lost,,1,100.00
+      C2,C2,cy,LIS,2027-04-01,2027-04-03,open,held,,1,100.00
+      E2,E2,eve,OPO,2027-03-08,2027-03-10,open,held,,1,100.00
+      D2,D2,dee,LIS,2027-03-08,2027-03-10,open,held,,1,100.00
+      F2,F2,fay,LIS,2027-03-08,2027-03-10,open,held,,1,100.00
+      """)
+  })
+}
+
+test "a shifted room's stay is the new booking's, whose nights start at their own rate"
+    with scenarios {
+  with_tool(() => {
+    input = file_of("""
+      2027-01-05 10:00,book,A1,ann,LIS,2027-03-01,2027-03-04,120
+      2027-01-12 10:00,book,A2,ann,LIS,2027-03-01,2027-03-04,100
+      2027-01-25 10:00,book,A3,ann,LIS,2027-03-08,2027-03-11,150
+      2027-01-25 10:50,cancel,A1
+      2027-01-25 11:30,cancel,A2
+      2027-02-05 10:00,book,A4,ann,LIS,2027-03-08,2027-03-11,140
+      2027-02-05 10:05,cancel,A3
+      2027-01-06 10:00,book,B1,bob,LIS,2027-03-01,2027-03-04,100
+      2027-01-20 10:00,cancel,B1
+      2027-01-20 10:05,book,B2,bob,LIS,2027-03-08,2027-03-10,90
+      2027-02-20 10:00,cancel,B2
+      2027-01-07 10:00,book,C1,cy,LIS,2027-03-01,2027-03-03,100
+      2027-01-08 10:00,book,C2,cy,LIS,2027-03-08,2027-03-10,100
+      2027-01-20 10:00,cancel,C1
+      2027-01-20 10:05,book,C3,cy,LIS,2027-03-08,2027-03-10,95
+      2027-01-20 10:30,cancel,C2
+      2027-01-09 10:00,book,D1,dee,LIS,2027-03-01,2027-03-03,100,2
+      2027-01-21 10:00,cancel,D1,,,,,,1
+      2027-01-21 10:05,book,D2,dee,LIS,2027-03-08,2027-03-10,100
+      2027-01-10 10:00,book,E1,eve,LIS,2027-03-01,2027-03-03,100
+      2027-01-22 10:00,cancel,E1
+      2027-01-22 10:05,book,E2,eve,LIS,2027-03-03,2027-03-05,100
+      """)
+    expect run_command("stays - --shift 30 --csv", input: input) == prints("""
+      stay,guest,hotel,arrival,departure,result,bookings,held_nights,lost_nights,lost_revenue,repricing_loss
+      A1,ann,LIS,2027-03-08,2027-03-11,expected,4,3,0,0.00,30.00
+      B1,bob,LIS,2027-03-08,2027-03-10,canceled,2,0,2,180.00,0.00
+      C1,cy,LIS,2027-03-01,2027-03-03,canceled,1,0,2,200.00,0.00
+      C2,cy,LIS,2027-03-08,2027-03-10,expected,2,2,0,0.00,10.00
+      D1,dee,LIS,2027-03-01,2027-03-03,expected,1,2,2,200.00,0.00
+      E1,eve,LIS,2027-03-03,2027-03-05,expected,2,2,0,0.00,0.00
+      D2,dee,LIS,2027-03-08,2027-03-10,expected,1,2,0,0.00,0.00
+      """)
+  })
+}
+
+const shorter_and_longer = """
+  2027-01-05 10:00,book,A1,ann,LIS,2027-03-01,2027-03-04,120
+  2027-01-20 10:00,cancel,A1
+  2027-01-20 10:05,book,A2,ann,LIS,2027-03-05,2027-03-06,110
+  2027-01-06 10:00,book,B1,bob,LIS,2027-03-01,2027-03-02,100,2
+  2027-01-21 10:00,cancel,B1
+  2027-01-21 10:05,book,B2,bob,LIS,2027-03-04,2027-03-06,90
+  2027-01-07 10:00,book,C1,cy,LIS,2027-03-02,2027-03-03,80
+  2027-01-22 10:00,cancel,C1
+  """
+
+test "the summary counts a shifted room for the nights of the shorter booking" with scenarios {
+  with_tool(() => {
+    input = file_of(shorter_and_longer)
+    expect run_command("summary - --shift 7", input: input) == prints("""
+      Hotel       Bookings  Canceled  Looks like  Stays  Truly canceled  True rate  No-shows
+      LIS                5         3       60.0%      3               1      33.3%         0
+      All hotels         5         3       60.0%      3               1      33.3%         0
+
+      What became of the bookings      Room nights   Value
+      Held to the end                            3  290.00
+      Rebooked at the same hotel                 0    0.00
+      Split into group members' rooms            0    0.00
+      Duplicates                                 0    0.00
+      Moved to another hotel                     0    0.00
+      Shifted to other dates                     2  220.00
+      Dropped when dates changed                 2  240.00
+      Lost from stays that went ahead            1  100.00
+      Lost to no-shows                           0    0.00
+      Lost to true cancellations                 1   80.00
+      All booked                                 9  930.00
+
+      Repricing              Room nights  Revenue lost
+      Kept at a lower rate             0          0.00
+      Kept at a higher rate            0          0.00
+      Net                              0          0.00
+
+      No booked night had come by 2027-01-22. `rebooked pace` shows the build-up so far.
+      """)
+  })
+}
+
+test "a shifted room is lost on none of its nights" with scenarios {
+  with_tool(() => {
+    input = file_of(shorter_and_longer)
+    expect run_command("nights - --shift 7 --csv", input: input) == prints("""
+      hotel,night,added,removed,held,lost,lost_revenue,repricing_loss
+      LIS,2027-03-01,3,3,0,1,100.00,0.00
+      LIS,2027-03-02,2,2,0,1,80.00,0.00
+      LIS,2027-03-03,1,1,0,0,0.00,0.00
+      LIS,2027-03-04,1,0,1,0,0.00,0.00
+      LIS,2027-03-05,2,0,2,0,0.00,0.00
+      """)
+  })
+}
+
+test "with --shift, the summary has a line for shifts even if there are none" with scenarios {
+  with_tool(() => {
+    lines = run_command("summary spring.csv --shift 365").stdout.lines()
+    expect lines.count(line => line.starts_with("Shifted")) == 1
+    expect lines.filter(line => not line.starts_with("Shifted"))
+      == run_command("summary spring.csv").stdout.lines()
+  })
+}
+
+test "the shift window is separate from the window" with scenarios {
+  with_tool(() => {
+    input = file_of(shorter_and_longer)
+    for (options, count) in [("--window 1m", 2), ("--shift-window 4m", 0)] {
+      output = run_command("bookings - --shift 7 {options}", input: input).stdout
+      expect output.count("shifted") == count
+    }
+  })
+}
+
+test "a wrong option for shifts is named, before the file is read" with scenarios {
+  with_tool(() => {
+    report = each("summary", "pace")
+    for (options, name) in [
+      ("--shift 0", "--shift"),
+      ("--shift 366", "--shift"),
+      ("--shift 1.5", "--shift"),
+      ("--shift=-7", "--shift"),
+      ("--shift", "--shift"),
+      ("--shift 7 --shift-window soon", "--shift-window"),
+      ("--shift 7 --shift-window=-1h", "--shift-window"),
+      ("--shift-window 1h", "--shift-window needs --shift"),
+    ] {
+      result = run_command("{report} missing.csv {options}")
+      expect result.exit_code == 2 and result.stdout == "" and result.stderr.contains(name)
+    }
+  })
+}
+
 test "a code can't run as a spreadsheet's formula, or control the terminal" with scenarios {
   with_tool(() => {
     input = file_of("2027-01-01,book,A,ann,=H\u{1b}[2J,2027-03-01,2027-03-02,9")

@@ -42,11 +42,13 @@ fn amount_row(label: Str, amount: Amount) -> List<Text> {
   [label, amount.room_nights.with_commas(), amount.value.text().with_commas()]
 }
 
-fn fates(sums: Totals) -> Sheet {
+fn fates(sums: Totals, shows_shifts: Bool) -> Sheet {
   Sheet {
     headings: ["What became of the bookings", "Room nights", "Value"],
     text_columns: 1,
-    rows: Fate.all.map(fate => amount_row(fate.label, sums.of_fate(fate)))
+    rows: Fate.all
+        .filter(fate => shows_shifts or fate is not :shifted)
+        .map(fate => amount_row(fate.label, sums.of_fate(fate)))
       + [amount_row("All booked", sums.booked)],
   }
 }
@@ -105,12 +107,12 @@ fn build_up(ledger: Ledger, today: Day) -> Text {
   sheet.as_table()
 }
 
-pub fn report(ledger: Ledger, all_stays: [Stay]) -> Text {
+pub fn report(ledger: Ledger, all_stays: [Stay], shows_shifts: Bool = false) -> Text {
   today = ledger.lots.map(lot => last_event_day(lot)).max() else return "There are no bookings.\n"
   sums = totals.add_up(ledger, all_stays)
   [
     cancellations(sums).as_table(),
-    fates(sums).as_table(),
+    fates(sums, shows_shifts).as_table(),
     repricing(sums).as_table(),
     build_up(ledger, today),
   ].join("\n")

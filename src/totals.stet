@@ -19,6 +19,7 @@ pub table Fate | label: Str {
   split        | "Split into group members' rooms"
   duplicate    | "Duplicates"
   moved        | "Moved to another hotel"
+  shifted      | "Shifted to other dates"
   dropped      | "Dropped when dates changed"
   fewer_rooms  | "Lost from stays that went ahead"
   no_show      | "Lost to no-shows"
@@ -88,6 +89,14 @@ fn Totals.add_room_nights(edit self, ledger: Ledger, all_stays: [Stay]) {
     room_nights = link.rooms * (link.departure - link.arrival)
     replaced[link.original] += room_nights
     @add_fate(fate_of_link(ledger.kind(link)), room_nights, ledger.lots[link.original].booking.rate)
+  }
+
+  for shift in ledger.shifts {
+    before = ledger.lots[shift.original].booking
+    room_nights =
+      shift.rooms * min(before.nights(), ledger.lots[shift.replacement].booking.nights())
+    replaced[shift.original] += room_nights
+    @add_fate(:shifted, room_nights, before.rate)
   }
 
   for stay in all_stays {
