@@ -1,4 +1,4 @@
-// The reports that have a row for each night, stay or booking.
+// The reports that have a row for each night, stay, booking or shift.
 import time
 import ./bookings { Booking, Day, Lot, Money }
 import ./demand
@@ -194,6 +194,45 @@ pub fn list_bookings(ledger: Ledger, all_stays: [Stay], filter: Filter) -> Sheet
           replaced_by,
           "{rooms}",
           "{booking.rate}",
+        ])
+      }
+    }
+  }
+
+  sheet
+}
+
+pub fn list_shifts(ledger: Ledger, all_stays: [Stay], filter: Filter) -> Sheet {
+  var sheet = Sheet {
+    headings: [
+      "stay", "booking", "replaced_by", "guest", "hotel", "arrival", "departure", "new_arrival",
+      "new_departure", "days", "rooms", "value", "new_value",
+    ],
+    text_columns: 9,
+    has_bare_numbers: true,
+  }
+
+  shifts_from = shifts_by_lot(ledger)
+  for stay in all_stays {
+    for id in stay.lots {
+      for shift in shifts_from.get(id) else continue {
+        before = ledger.lots[id].booking
+        after = ledger.lots[shift.replacement].booking
+        if not filter.keeps_booking(before) and not filter.keeps_booking(after) { continue }
+        sheet.rows.push([
+          first_booking(stay, ledger).code,
+          before.code,
+          after.code,
+          before.guest,
+          before.hotel,
+          date(before.arrival),
+          date(before.departure),
+          date(after.arrival),
+          date(after.departure),
+          "{after.arrival - before.arrival}",
+          "{shift.rooms}",
+          "{before.value_of(shift.rooms)}",
+          "{after.value_of(shift.rooms)}",
         ])
       }
     }

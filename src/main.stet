@@ -22,12 +22,15 @@ data Options {
   shift: ShiftDays?,  // follow a canceled trip to other dates, up to this many days away
   shift_window: Duration?,  // how far from its cancellation that may be booked (1h by default)
   command: Command,
-} where shift is not none or shift_window is none, "--shift-window needs --shift"
+}
+  where shift is not none or shift_window is none, "--shift-window needs --shift",
+    shift is not none or command is not :shifts(_, _), "the shifts report needs --shift"
 
 type Command =
   | summary(file: cli.FileOrDash)  // true cancellations, lost revenue and the build-up of demand
   | stays(file: cli.FileOrDash, Listing)  // each intended stay, and how it ended
   | bookings(file: cli.FileOrDash, Listing)  // each booking, and what replaced it
+  | shifts(file: cli.FileOrDash, Listing)  // each booking that was shifted to other dates
   | nights(file: cli.FileOrDash, Listing)  // rooms added, removed, held and lost for each night
   | pace(file: cli.FileOrDash, Listing)  // how the rooms for each night built up, day by day
 
@@ -80,6 +83,10 @@ fn run(options: Options) -> Text {
     :bookings(file, listing) => {
       ledger = load(file, window, shift_limits)
       listing.format(listings.list_bookings(ledger, stays.join(ledger, window), listing.filter()))
+    }
+    :shifts(file, listing) => {
+      ledger = load(file, window, shift_limits)
+      listing.format(listings.list_shifts(ledger, stays.join(ledger, window), listing.filter()))
     }
     :pace(file, listing) =>
       listing.format(listings.list_pace(load(file, window, shift_limits), listing.filter()))

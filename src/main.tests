@@ -679,6 +679,106 @@ test "a wrong option for shifts is named, before the file is read" with scenario
   })
 }
 
+test "shifts go room for room, and a trip can shift again" with scenarios {
+  with_tool(() => {
+    input = file_of("""
+      2027-01-05 10:00,book,A1,ann,LIS,2027-03-01,2027-03-04,120
+      2027-01-20 10:00,cancel,A1
+      2027-01-20 10:05,book,A2,ann,LIS,2027-03-08,2027-03-11,110
+      2027-01-20 10:30,cancel,A2
+      2027-01-20 10:32,book,A3,ann,LIS,2027-03-15,2027-03-17,130
+      2027-01-06 10:00,book,B1,bob,LIS,2027-03-10,2027-03-12,100,3
+      2027-01-21 10:00,cancel,B1
+      2027-01-21 10:05,book,B2,bob,LIS,2027-03-03,2027-03-07,90,2
+      2027-01-07 10:00,block,K1,org,OPO,2027-03-01,2027-03-03,80,10,CHOIR
+      2027-01-22 10:00,cancel,K1
+      2027-01-22 10:01,book,X,org,OPO,2027-03-08,2027-03-10,80
+      2027-01-22 10:02,block,Y,org,OPO,2027-03-15,2027-03-17,80,10,BAND
+      2027-01-22 10:20,block,K2,org,OPO,2027-03-22,2027-03-24,85,8,CHOIR
+      2027-01-08 10:00,book,C1,cy,LIS,2027-03-01,2027-03-03,100
+      2027-01-23 10:00,book,C2,cy,LIS,2027-03-08,2027-03-10,100
+      2027-01-23 10:01,book,C3,cy,LIS,2027-03-08,2027-03-10,100
+      2027-01-23 10:02,cancel,C1
+      2027-01-23 10:10,cancel,C3
+      """)
+    expect run_command("shifts - --shift 30 --csv", input: input) == prints("""
+      stay,booking,replaced_by,guest,hotel,arrival,departure,new_arrival,new_departure,days,rooms,value,new_value
+      A1,A1,A2,ann,LIS,2027-03-01,2027-03-04,2027-03-08,2027-03-11,7,1,360.00,330.00
+      A1,A2,A3,ann,LIS,2027-03-08,2027-03-11,2027-03-15,2027-03-17,7,1,330.00,260.00
+      B1,B1,B2,bob,LIS,2027-03-10,2027-03-12,2027-03-03,2027-03-07,-7,2,400.00,720.00
+      K1,K1,K2,org,OPO,2027-03-01,2027-03-03,2027-03-22,2027-03-24,21,8,1280.00,1360.00
+      C1,C1,C2,cy,LIS,2027-03-01,2027-03-03,2027-03-08,2027-03-10,7,1,200.00,200.00
+      """)
+  })
+}
+
+test "a shift is listed for a night of either booking" with scenarios {
+  with_tool(() => {
+    input = file_of("""
+      2027-01-05 10:00,book,A1,ann,LIS,2027-03-01,2027-03-03,100
+      2027-01-20 10:00,cancel,A1
+      2027-01-22 10:00,book,A2,ann,LIS,2027-03-08,2027-03-10,100
+      2027-01-06 10:00,book,B1,bob,LIS,2027-03-08,2027-03-10,100
+      2027-01-20 09:00,book,B2,bob,LIS,2027-03-22,2027-03-24,100
+      2027-01-20 10:00,cancel,B1
+      2027-01-20 11:00,book,B3,bob,LIS,2027-03-15,2027-03-17,100
+      2027-01-07 10:00,book,C1,cy,LIS,2027-03-01,2027-03-03,100
+      2027-01-08 10:00,book,C2,cy,LIS,2027-03-22,2027-03-24,110
+      2027-01-20 10:00,cancel,C1
+      2027-01-21 09:00,book,C3,cy,LIS,2027-03-08,2027-03-10,100
+      2027-01-21 10:00,cancel,C2
+      2027-01-09 10:00,book,D1,dee,LIS,2027-03-01,2027-03-03,100
+      2027-01-20 10:00,cancel,D1
+      2027-01-20 10:05,book,D2,dee,LIS,2027-03-06,2027-03-08,100
+      2027-01-10 10:00,book,E1,eve,LIS,2027-03-08,2027-03-10,100
+      2027-01-10 10:05,book,E2,eve,LIS,2027-03-15,2027-03-17,100
+      2027-01-11 10:00,cancel,E2
+      """)
+    expect run_command(
+      "shifts - --shift 30 --shift-window 2d --night 2027-03-08 --csv",
+      input: input,
+    )
+      == prints("""
+        stay,booking,replaced_by,guest,hotel,arrival,departure,new_arrival,new_departure,days,rooms,value,new_value
+        A1,A1,A2,ann,LIS,2027-03-01,2027-03-03,2027-03-08,2027-03-10,7,1,200.00,200.00
+        B1,B1,B3,bob,LIS,2027-03-08,2027-03-10,2027-03-15,2027-03-17,7,1,200.00,200.00
+        C2,C2,C3,cy,LIS,2027-03-22,2027-03-24,2027-03-08,2027-03-10,-14,1,220.00,200.00
+        """)
+  })
+}
+
+test "shifts are listed as a table, and for one hotel" with scenarios {
+  with_tool(() => {
+    input = file_of(shorter_and_longer)
+    expect run_command("shifts - --shift 7 --hotel LIS", input: input) == prints("""
+      stay  booking  replaced_by  guest  hotel  arrival     departure   new_arrival  new_departure  days  rooms   value  new_value
+      A1    A1       A2           ann    LIS    2027-03-01  2027-03-04  2027-03-05   2027-03-06        4      1  360.00     110.00
+      B1    B1       B2           bob    LIS    2027-03-01  2027-03-02  2027-03-04   2027-03-06        3      1  100.00     180.00
+      """)
+    expect run_command("shifts - --shift 7 --hotel OPO", input: input).stdout.lines().size == 1
+  })
+}
+
+test "the shifts report needs --shift" with scenarios {
+  with_tool(() => {
+    result = run_command("shifts - --csv", input: file_of(shorter_and_longer))
+    expect result.exit_code == 2 and result.stdout == "" and result.stderr.contains("--shift")
+  })
+}
+
+test "a shift's code can't run as a formula either, and its days stay a plain number"
+    with scenarios {
+  with_tool(() => {
+    input = file_of("""
+      2027-01-01,book,=A,ann,LIS,2027-03-08,2027-03-09,9
+      2027-01-09,cancel,=A
+      2027-01-09,book,B,ann,LIS,2027-03-01,2027-03-02,9
+      """)
+    row = run_command("shifts - --shift 7 --csv", input: input).stdout.lines()[1]
+    expect row.count("'=A") == 2 and row.ends_with(",-7,1,9.00,9.00")
+  })
+}
+
 test "a code can't run as a spreadsheet's formula, or control the terminal" with scenarios {
   with_tool(() => {
     input = file_of("2027-01-01,book,A,ann,=H\u{1b}[2J,2027-03-01,2027-03-02,9")

@@ -3,7 +3,12 @@ import csv
 import unicode
 
 // The first `text_columns` hold text, and the rest hold numbers.
-pub data Sheet { headings: List<Text>, text_columns: Size, rows: List<List<Text>> = [] }
+pub data Sheet {
+  headings: List<Text>,
+  text_columns: Size,
+  rows: List<List<Text>> = [],
+  has_bare_numbers: Bool = false,  // Otherwise, CSV quotes all of a row that has a negative number.
+}
 
 pub fn Sheet.as_table(take self) -> Text {
   alignments = List.filled_by(@headings.size, at => if at < @text_columns {
@@ -20,6 +25,16 @@ pub fn Sheet.as_table(take self) -> Text {
 pub fn Sheet.as_csv(self) -> Text {
   var writer = csv.Writer.for_people(',', line_ending: :lf)
   writer.write_row(@headings)
-  for row in @rows { writer.write_row(row) }
-  writer.take_text()
+  if not @has_bare_numbers {
+    for row in @rows { writer.write_row(row) }
+    return writer.take_text()
+  }
+
+  var text = writer.take_text()
+  for row in @rows {
+    writer.write_row(row[..@text_columns])
+    text.add("{writer.take_text().trim_suffix("\n")},{row[@text_columns..].join(",")}\n")
+  }
+
+  text
 }
