@@ -1,6 +1,7 @@
 // Drawn stories whose right stays are known from how they're told, and not from the program's code.
 import time
 import ./listings
+import ./matching { ShiftLimits }
 import ./pace
 import ./samples { at, day, day_at, ledger_of }
 import ./stays
@@ -43,8 +44,8 @@ fn Row.cells(self) -> List<Text> {
   ]
 }
 
-fn listed_stays(events: Str) -> List<List<Text>> {
-  ledger = ledger_of(events)
+fn listed_stays(events: Str, shift_limits: ShiftLimits? = none) -> List<List<Text>> {
+  ledger = ledger_of(events, shift_limits)
   listings.list_stays(ledger, stays.join(ledger, 72h), listings.Filter {}).rows
 }
 
@@ -127,6 +128,51 @@ test "a guest who changes dates or hotels is one stay for as long as a night is 
   }
 
   expect_stays(events, expected)
+}
+
+// She cancels a booking, and makes another around then, for the same dates or the next ones.
+table Move     | days: Int {
+  same_dates   | 0
+  back_to_back | 2
+  week_later   | 7
+  month_later  | 30
+}
+
+data Rescheduling { move: Move, delay: Delay, rate: Price }
+
+test "a trip that's rebooked and shifted any number of times is one stay" (
+  steps: List<Rescheduling>,
+  rooms: Few,
+  goes_earlier: Bool,
+  finish: Finish,
+) {
+  var arrival = 0, rate = 100, first_rate = 100
+  var events = "{at(0s)},book,0,ann,lis,{date(0)},{date(2)},{rate},{rooms}\n"
+  for number, step in steps {
+    canceled = 240h * (number + 1)
+    arrival += if goes_earlier { -step.move.days } else { step.move.days }
+    rate = step.rate
+    if step.move is not :same_dates { first_rate = rate }
+    terms = "ann,lis,{date(arrival)},{date(arrival + 2)},{rate},{rooms}"
+    events.add("{at(canceled)},cancel,{number}\n")
+    events.add("{at(canceled + step.delay.length)},book,{number + 1},{terms}\n")
+  }
+
+  events.add("{at(240h * (steps.size + 1))},{finish.event},{steps.size}\n")
+  kept_nights = if finish.is_held { 2 * rooms } else { 0 }
+  stay = Row {
+    stay: "0",
+    arrival,
+    departure: arrival + 2,
+    result: finish.result,
+    bookings: steps.size + 1,
+    held_nights: kept_nights,
+    lost_nights: 2 * rooms - kept_nights,
+    lost_revenue: (2 * rooms - kept_nights) * rate,
+    repricing: kept_nights * (first_rate - rate),
+  }
+
+  expect listed_stays(events, ShiftLimits { days: 30, window: 72h }) == [stay.cells()]
 }
 
 // When a member books. The block is made on day 1, and its last rooms are released on day 50.

@@ -7,6 +7,7 @@ import ./bookings { Booking, Lot }
 import ./demand
 import ./links { Ledger, Link }
 import ./listings
+import ./matching { ShiftLimits }
 import ./pace
 import ./samples { at, day, day_at, ledger_of, lots_of }
 import ./sheet { Sheet }
@@ -104,7 +105,11 @@ test "every night's build-up ends at the rooms that were held" (plans: List<Plan
 test "every booked room night has one fate, and every lost stay lost something" (
   plans: List<Plan>,
 ) {
-  ledger = ledger_of(rows_of(plans).join("\n"))
+  expect_one_fate_each(plans)
+}
+
+fn expect_one_fate_each(plans: [Plan], shift_limits: ShiftLimits? = none) {
+  ledger = ledger_of(rows_of(plans).join("\n"), shift_limits)
   all_stays = stays.join(ledger, 72h)
   sums = totals.add_up(ledger, all_stays)
   amounts = Fate.all.map(fate => sums.of_fate(fate))
@@ -118,12 +123,13 @@ test "every booked room night has one fate, and every lost stay lost something" 
   }
 }
 
-fn every_report(rows: [Text]) -> List<Text> {
-  ledger = ledger_of(rows.join("\n"))
+fn every_report(rows: [Text], shift_limits: ShiftLimits? = none) -> List<Text> {
+  ledger = ledger_of(rows.join("\n"), shift_limits)
   all_stays = stays.join(ledger, 72h)
   everything = listings.Filter {}
   [
-    summary.report(ledger, all_stays),
+    summary.report(ledger, all_stays, shows_shifts: shift_limits is not none),
+    listings.list_shifts(ledger, all_stays, everything).as_csv(),
     listings.list_stays(ledger, all_stays, everything).as_csv(),
     listings.list_bookings(ledger, all_stays, everything).as_csv(),
     listings.list_nights(ledger, everything).as_csv(),
@@ -164,8 +170,12 @@ fn summary_line(report: Str, label: Str) -> List<Int> {
 test "the stays, the nights and the summary agree on what was held, lost and repriced" (
   plans: List<Plan>,
 ) {
+  expect_reports_to_agree(plans)
+}
+
+fn expect_reports_to_agree(plans: [Plan], shift_limits: ShiftLimits? = none) {
   if plans.is_empty() { return }
-  ledger = ledger_of(rows_of(plans).join("\n"))
+  ledger = ledger_of(rows_of(plans).join("\n"), shift_limits)
   all_stays = stays.join(ledger, 72h)
   by_stay = listings.list_stays(ledger, all_stays, listings.Filter {})
   by_night = listings.list_nights(ledger, listings.Filter {})
@@ -459,5 +469,183 @@ test "a kept room never has two duplicates at once, or replaces two rooms" (tang
         expect held.sum(link => link.rooms) <= kept.rooms
       }
     }
+  }
+}
+
+// Shifts are rare among drawn plans too, so these are mostly Ann's short bookings, soon canceled.
+data ShiftingTangle { seed: u64, days: Few, window: When }
+
+fn ShiftingTangle.limits(self) -> ShiftLimits { ShiftLimits { days: @days, window: @window.after } }
+
+fn drawn_ending(edit rng: random.Rng) -> Ending {
+  Ending {
+    event: if rng.chance(0.8) { :cancel } else { Event.all[rng.below(Event.all.size)] },
+    when: When.all[rng.below(When.all.size)],
+    rooms: if rng.chance(0.6) { 1 } else { few(edit rng) },
+  }
+}
+
+fn ShiftingTangle.plans(self) -> List<Plan> {
+  var rng = random.new(@seed), plans = List<Plan>()
+  for _ in 0..rng.between(3, 9) {
+    plans.push(Plan {
+      guest: if rng.chance(0.9) { :ann } else { :bob },
+      hotel: if rng.chance(0.9) { :lis } else { :opo },
+      role: if rng.chance(0.6) { :alone } else { Role.all[rng.below(Role.all.size)] },
+      arrival: few(edit rng),
+      nights: if rng.chance(0.8) { 1 } else { few(edit rng) },
+      rate: few(edit rng),
+      booked: When.all[rng.below(When.all.size)],
+      ending: drawn_ending(edit rng),
+      other_ending: if rng.chance(0.2) { drawn_ending(edit rng) } else { none },
+      open_rooms: if rng.chance(0.1) { few(edit rng) } else { none },
+    })
+  }
+
+  plans
+}
+
+test "with shifts, the reports still add up and agree, in any order of the rows" (
+  tangle: ShiftingTangle,
+) {
+  expect_one_fate_each(tangle.plans(), tangle.limits())
+  expect_reports_to_agree(tangle.plans(), tangle.limits())
+  rows = rows_of(tangle.plans())
+  expect every_report(rows.reversed(), tangle.limits()) == every_report(rows, tangle.limits())
+}
+
+test "shifting only takes rooms out of the losses" (tangle: ShiftingTangle) {
+  rows = rows_of(tangle.plans()).join("\n")
+  before = ledger_of(rows)
+  after = ledger_of(rows, tangle.limits())
+  everything = listings.Filter {}
+  expect before.shifts.is_empty() and after.links == before.links
+  expect listings.list_pace(after, everything) == listings.list_pace(before, everything)
+
+  nights_before = listings.list_nights(before, everything)
+  nights_after = listings.list_nights(after, everything)
+  for heading in ["hotel", "night", "added", "removed", "held", "repricing_loss"] {
+    expect nights_after.rows.map(row => nights_after.cell(row, heading))
+      == nights_before.rows.map(row => nights_before.cell(row, heading))
+  }
+
+  all_stays = stays.join(after, 72h)
+  shifts = listings.list_shifts(after, all_stays, everything)
+  expect nights_after.total("lost_revenue") + shifts.total("value")
+    == nights_before.total("lost_revenue")
+
+  shifted = listings.list_bookings(after, all_stays, everything).only("verdict", ["shifted"])
+  for heading in ["stay", "booking", "replaced_by", "arrival", "rooms"] {
+    expect shifts.rows.map(row => shifts.cell(row, heading))
+      == shifted.rows.map(row => shifted.cell(row, heading))
+  }
+
+  // The stays are the old ones, joined by nothing but the shifts.
+  var sets = graph.UnionFind.new()
+  for stay in stays.join(before, 72h) {
+    for id in stay.lots { _ = sets.union(stay.lots[0], id) }
+  }
+
+  for shift in after.shifts { _ = sets.union(shift.original, shift.replacement) }
+  ids = List.filled_by(after.lots.size, id => Size(id))
+  expect all_stays.map(stay => stay.lots) == ids.group_by(id => sets.find(id)).values()
+}
+
+// A slow model of shifting, in the ticket's words, which takes the links and stays as given.
+
+fn may_shift(
+  ledger: Ledger,
+  all_stays: [stays.Stay],
+  from: Size,
+  to: Size,
+  limits: ShiftLimits,
+) -> Bool {
+  :canceled(canceled) = ledger.lots[from].outcome else return false
+  before = ledger.lots[from].booking
+  after = ledger.lots[to].booking
+  stay = all_stays.first_where(stay => stay.lots.has(from)) else panic("each lot has a stay")
+  is_back_to_back = stay.lots
+    .map(id => ledger.lots[id].booking)
+    .any(
+      other => (other.guest, other.hotel) == (after.guest, after.hotel)
+        and (other.arrival == after.departure or other.departure == after.arrival)
+    )
+
+  // The tangles have only one group.
+  (before.guest, before.hotel, before.is_block) == (after.guest, after.hotel, after.is_block)
+    and List
+      .filled_by(after.nights(), night => after.arrival + night)
+      .all(night => not before.covers(night))
+    and before.arrival - limits.days <= after.arrival <= before.arrival + limits.days
+    and after.booked.moment > before.booked.moment
+    and was_held_at(ledger.lots[to], max(canceled.moment, after.booked.moment))
+    and canceled.moment - limits.window <= after.booked.moment <= canceled.moment + limits.window
+    and (stay.lots.all(id => ledger.lots[id].outcome is :canceled(_))
+      or (stay.lots.has(to) and is_back_to_back))
+}
+
+// Returns how many of a lot's rooms stand in for nothing on any night, and aren't duplicates.
+fn free_rooms(ledger: Ledger, id: Size) -> Int {
+  lot = ledger.lots[id]
+  var standing_in = 0, duplicates = 0
+  for night in lot.booking.arrival..lot.booking.departure {
+    links = ledger.links.filter(link => link.covers(night))
+    standing_in = max(standing_in, links.sum(link => {
+      if link.replacement == id and ledger.kind(link) is not :duplicate { link.rooms } else { 0 }
+    }))
+
+    duplicates = max(duplicates, links.sum(link => {
+      if link.original == id and ledger.kind(link) is :duplicate { link.rooms } else { 0 }
+    }))
+  }
+
+  lot.rooms - standing_in - duplicates
+}
+
+// Returns the two lots of each room that shifts.
+fn shifted_rooms(ledger: Ledger, limits: ShiftLimits) -> List<(Size, Size)> {
+  lots = ledger.lots
+  all_stays = stays.join(ledger, 72h)
+  var pairs = List<(Int, Int, Size, Size)>(), shifted = List<(Size, Size)>()
+  for from, before in lots {
+    for to, after in lots {
+      if not may_shift(ledger, all_stays, from, to, limits) { continue }
+      canceled = before.released() else panic("it was canceled")
+      seconds = (after.booking.booked.moment - canceled.moment).seconds()
+      pairs.push((seconds.abs(), (after.booking.arrival - before.booking.arrival).abs(), from, to))
+    }
+  }
+
+  for (_, _, from, to) in pairs.sorted() {
+    while shifted.count(room => room.0 == from) < ledger.lost_rooms(from)
+        and shifted.count(room => room.1 == to) < free_rooms(ledger, to) {
+      shifted.push((from, to))
+    }
+  }
+
+  shifted
+}
+
+// The model knows no price drops, and no duplicates that stand in for other bookings.
+test "the rooms that shift are those of a model that tries every pair" (tangle: ShiftingTangle) {
+  rows = rows_of(tangle.plans().map(plan => Plan { ..plan, rate: 1 })).join("\n")
+  before = ledger_of(rows)
+  duplicates = before.links.filter(link => before.kind(link) is :duplicate)
+  if duplicates.any(link => before.links.any(other => other.replacement == link.original)) {
+    return
+  }
+
+  shifted = ledger_of(rows, tangle.limits()).shifts
+    .flat_map(shift => List.filled(shift.rooms, (shift.original, shift.replacement)))
+  expect shifted.sorted() == shifted_rooms(before, tangle.limits()).sorted()
+}
+
+test "a room that takes a shift stands in for nothing else, and is no duplicate" (
+  tangle: ShiftingTangle,
+) {
+  ledger = ledger_of(rows_of(tangle.plans()).join("\n"), tangle.limits())
+  for id in ledger.shifts.map(shift => shift.replacement) {
+    expect ledger.shifts.filter(shift => shift.replacement == id).sum(shift => shift.rooms)
+      <= free_rooms(ledger, id)
   }
 }
