@@ -216,6 +216,36 @@ pub type Ledger {
     every group: List<LotId> { not is_circle_on(night, @lots, @links, group) }
   }
 
+  // Only a canceled room shifts, and only to its guest's later booking for other nights there.
+  claim every shift in @shifts {
+    shift.original < @lots.size
+      and shift.replacement < @lots.size
+      and may_shift(@lots[shift.original], @lots[shift.replacement])
+  }
+
+  // No room is both replaced and shifted, or shifted twice, and each new room takes one at most.
+  claim every id in 0..@lots.size {
+    every night: Int {
+      rooms_passed_on(@links, id, night) + rooms_shifted_out(@shifts, id) <= @lots[id].rooms
+    }
+  }
+  claim every id in 0..@lots.size { rooms_shifted_in(@shifts, id) <= @lots[id].rooms }
+
+  // Shifts make no circle either: with the links, they lead to a room that's held or lost.
+  claim @shifts.is_empty()
+    or every group: List<LotId> { not is_dead_end(@lots, @links, @shifts, group) }
+
+  claim every id: LotId {
+    (@shifted_out.get(id) else 0) == rooms_shifted_out(@shifts, id)
+  }
+  claim every id: LotId {
+    (@shifted_in.get(id) else 0) == rooms_shifted_in(@shifts, id)
+  }
+  claim every id, replacements in @shifted_to {
+    every next in replacements {
+      any shift in @shifts { shift.original == id and shift.replacement == next }
+    }
+  }
   claim every link in @links {
     (@replaced_by.get(link.original) else []).has(link.replacement)
   }
@@ -411,6 +441,10 @@ pub fn Ledger.link(
 
   proposed = Link { original, replacement, rooms, arrival, departure, is_spare, is_forgiven }
   link = @outside_circle(proposed) else return
+  prove every night: Int {
+    rooms_used_up(@links, replacement, night) <= rooms_taken_over(@links, replacement, night)
+  }
+
   prove every group: List<LotId> { not is_circle(@links + [link], group) } by {
     closes_no_circle(self, link, group)
   }
@@ -468,6 +502,26 @@ pub fn Ledger.unreplaced_rooms(self, id: LotId) -> Int {
 // Returns how many of a lot's rooms were given up, and neither replaced nor shifted.
 pub fn Ledger.lost_rooms(self, id: LotId) -> Int {
   require id < @lots.size
+  claim result >= 0
+  claim if @lots[id].outcome is :open | :occupied(_) { result == 0 }
+
+  // A room that was replaced or shifted is never lost.
+  claim every night: Int {
+    if @lots[id].booking.covers(night) {
+      result + rooms_passed_on(@links, id, night) + rooms_shifted_out(@shifts, id)
+        <= @lots[id].rooms
+    }
+  }
+
+  // Every other room that was given up is lost.
+  claim if not @lots[id].is_held() {
+    any night in @lots[id].booking.arrival..@lots[id].booking.departure {
+      result + rooms_passed_on(@links, id, night) + rooms_shifted_out(@shifts, id)
+        == @lots[id].rooms
+    }
+  }
+
+  claim (@lots[id].is_held() or result > 0) == has_room_left(@lots, @links, @shifts, id)
 
   @unreplaced_rooms(id) - (@shifted_out.get(id) else 0)
 }

@@ -138,6 +138,8 @@ fn Shifter.pairs(self, original: LotId, ids: [LotId]) -> List<Pair> {
 
 // Shifts one guest's lost rooms. `ids` has all of her lots, in order of booking.
 fn Shifter.shift_rooms(self, edit ledger: Ledger, ids: [LotId]) {
+  claim identical(ledger.lots, old ledger.lots) and ledger.links == old ledger.links
+
   var pairs = ids.filter(id => ledger.lost_rooms(id) > 0).flat_map(id => @pairs(id, ids))
   pairs.sort()
 
@@ -155,6 +157,9 @@ fn Shifter.shift_rooms(self, edit ledger: Ledger, ids: [LotId]) {
 }
 
 fn shift_trips(edit ledger: Ledger, lots: [Lot], finder: Finder, limits: ShiftLimits) {
+  // Shifting changes no booking and no link.
+  claim identical(ledger.lots, old ledger.lots) and ledger.links == old ledger.links
+
   shifter = Shifter(ledger, lots, finder, limits)
   for _, calendar in finder.by_guest {
     if calendar.ids.size > 1 { shifter.shift_rooms(edit ledger, calendar.ids.sorted()) }

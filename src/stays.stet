@@ -1,7 +1,7 @@
 // Joins lots into intended stays.
 import graph
 import ./bookings { Booking, Day, Lot }
-import ./links { Ledger, LotId, is_circle, is_replaced }
+import ./links { Ledger, LotId, has_room_left, is_circle, is_dead_end, is_replaced }
 
 // One party's visit: the bookings that replaced one another, were shifted or ran back to back, in
 // order of booking.
@@ -32,7 +32,9 @@ pub fn Stay.result(self, lots: [Lot]) -> Result {
 // stay those that lost rooms. There's at least one, since no room goes around in a circle.
 pub fn Stay.final_lots(self, ledger: Ledger) -> List<Lot> {
   require every id in @lots { id < ledger.lots.size }
-  claim if any id in @lots { not is_replaced(ledger.links, id) } { result.size > 0 }
+  claim if any id in @lots { has_room_left(ledger.lots, ledger.links, ledger.shifts, id) } {
+    result.size > 0
+  }
 
   held = @lots.filter(id => ledger.lots[id].is_held())
   ids = if held.is_empty() { @lots.filter(id => ledger.lost_rooms(id) > 0) } else { held }
@@ -60,6 +62,7 @@ spec fn are_tied(ledger: Ledger, window: Duration, a: LotId, b: LotId) -> Bool {
   ledger.lots[a].booking.code == ledger.lots[b].booking.code
     or runs_into(ledger, window, a, b)
     or any link in ledger.links { link.original == a and link.replacement == b }
+    or any shift in ledger.shifts { shift.original == a and shift.replacement == b }
 }
 
 // Says whether none of these lots is tied to any but another of them.
@@ -197,14 +200,17 @@ fn back_to_back(ledger: Ledger, window: Duration) -> List<(LotId, LotId)> {
   pairs
 }
 
-// Returns the pairs of lots that are one booking's, or run back to back.
+// Returns the pairs of lots that are one booking's, run back to back, or are the ends of a shift.
 fn neighbors(ledger: Ledger, window: Duration) -> List<(LotId, LotId)> {
   claim every (a, b) in result { are_tied(ledger, window, a, b) }
   claim every id in 1..ledger.lots.size {
     if ledger.lots[id - 1].booking.code == ledger.lots[id].booking.code { result.has((id - 1, id)) }
   }
 
+  claim every shift in ledger.shifts { result.has((shift.original, shift.replacement)) }
+
   var pairs = back_to_back(ledger, window)
+  for shift in ledger.shifts { pairs.push((shift.original, shift.replacement)) }
   for id in 1..ledger.lots.size {
     if ledger.lots[id - 1].booking.code == ledger.lots[id].booking.code { pairs.push((id - 1, id)) }
   }
@@ -225,6 +231,7 @@ spec fn joins_only_tied(sets: graph.UnionFind, ledger: Ledger, window: Duration)
 fn stay_numbers(ledger: Ledger, window: Duration) -> List<Size> {
   claim result.size == ledger.lots.size
   claim every link in ledger.links { result[link.original] == result[link.replacement] }
+  claim every shift in ledger.shifts { result[shift.original] == result[shift.replacement] }
   claim every id in 1..ledger.lots.size {
     if ledger.lots[id - 1].booking.code == ledger.lots[id].booking.code {
       result[id - 1] == result[id]
@@ -253,8 +260,6 @@ fn stay_numbers(ledger: Ledger, window: Duration) -> List<Size> {
     prove are_tied(ledger, window, link.original, link.replacement)
     _ = sets.union(link.original, link.replacement)
   }
-
-  for shift in ledger.shifts { _ = sets.union(shift.original, shift.replacement) }
 
   sets.labels(ledger.lots.size)
 }
@@ -297,9 +302,14 @@ pub fn join(ledger: Ledger, window: Duration) -> List<Stay> {
     }
   }
 
-  // Each stay ends in a lot that nothing replaced, so a lost stay has always lost a room.
+  // Each stay has a lot that nothing replaced.
   claim every stay in result {
     any id in stay.lots { not is_replaced(ledger.links, id) }
+  }
+
+  // It has a room that isn't shifted either, so a lost stay has always lost a room.
+  claim every stay in result {
+    any id in stay.lots { has_room_left(ledger.lots, ledger.links, ledger.shifts, id) }
   }
 
   // A guest's only booking is a stay by itself, if it's in no link. So its cancellation shows.
@@ -318,6 +328,13 @@ pub fn join(ledger: Ledger, window: Duration) -> List<Stay> {
     }
   }
 
+  // Nor is a shifted one.
+  claim every stay in result {
+    every shift in ledger.shifts {
+      stay.lots.has(shift.original) == stay.lots.has(shift.replacement)
+    }
+  }
+
   numbers = stay_numbers(ledger, window)
   ids = List.filled_by(numbers.size, id => LotId(id))
 
@@ -330,6 +347,10 @@ pub fn join(ledger: Ledger, window: Duration) -> List<Stay> {
 
   // No link leaves a stay, so if all of its lots were replaced, it would be a circle.
   prove every stay in all_stays { not is_circle(ledger.links, stay.lots) }
+  prove every stay in all_stays {
+    not is_dead_end(ledger.lots, ledger.links, ledger.shifts, stay.lots)
+  }
+
   prove every id in 0..numbers.size {
     if is_on_its_own(ledger, id) { stands_apart(ledger, window, [id]) }
   }
