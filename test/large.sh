@@ -129,3 +129,58 @@ BEGIN {
 
 "$PROGRAM" nights duplicates.csv --night 2027-06-01 --csv > nights
 expect_same duplicates "$(awk -F, 'NR > 1 { printf "%s %s;", $1, $6 }' nights)" 'H0 0;H1 200;H2 0;'
+
+# 30,000 guests shift a trip by a week, and every third then shifts it again. One more shifts 1,000
+# rooms at once into 900, and another shifts one room 1,000 times, by a day each time.
+awk 'function at(second) {
+  return sprintf("2027-02-%02d %02d:%02d:%02d", 1 + int(second / 86400), int(second / 3600) % 24,
+    int(second / 60) % 60, second % 60)
+}
+function date(day) {
+  return sprintf("%d-%02d-%02d", 2028 + int(day / 336), 1 + int(day / 28) % 12, 1 + day % 28)
+}
+BEGIN {
+  print "time,event,booking,guest,hotel,arrival,departure,rate"
+  for (i = 0; i < 30000; i++) {
+    print "2027-01-01,book,A" i ",g" i ",H0,2027-06-01,2027-06-03,100"
+    print at(0) ",cancel,A" i ",,,,,"
+    print at(300) ",book,B" i ",g" i ",H0,2027-06-08,2027-06-10,100"
+    if (i % 3) continue
+    print at(86400) ",cancel,B" i ",,,,,"
+    print at(86700) ",book,C" i ",g" i ",H0,2027-06-15,2027-06-17,100"
+  }
+  for (i = 0; i < 1000; i++) {
+    print "2027-01-01,book,T" i ",tour,H1,2027-06-01,2027-06-03,100"
+    print at(i) ",cancel,T" i ",,,,,"
+    if (i < 900) print at(2000 + i) ",book,U" i ",tour,H1,2027-06-08,2027-06-10,100"
+  }
+  for (i = 0; i <= 1000; i++) {
+    print at(60 * i) ",book,L" i ",long,H2," date(i) "," date(i + 1) ",100"
+    if (i < 1000) print at(60 * i + 60) ",cancel,L" i ",,,,,"
+  }
+}' > shifts.csv
+
+"$PROGRAM" shifts shifts.csv --shift 365 --csv > shifts
+expect_same shifts "$(awk -F, 'NR > 1 { rooms[$5] += $11 }
+  END { print rooms["H0"], rooms["H1"], rooms["H2"] }' shifts)" '40000 900 1000'
+
+"$PROGRAM" summary shifts.csv --shift 365 > summary
+expect_same "shifted stays" "$(grep '^All hotels' summary | tr -s ' ')" \
+  'All hotels 72,901 42,000 57.6% 31,001 100 0.3% 0'
+
+# Each of a block's 2,000 members makes a duplicate, with the group's code or without.
+awk 'BEGIN {
+  print "time,event,booking,guest,hotel,arrival,departure,rate,rooms,group"
+  print "2027-01-01,block,G,organizer,H0,2027-06-01,2027-06-05,80,2100,FAIR"
+  print "2027-02-01,cancel,G,,,,,,,"
+  for (i = 0; i < 2000; i++) {
+    terms = "m" i ",H0,2027-06-01,2027-06-05,80,1,"
+    print "2027-01-20 10:00,book,M" i "," terms "FAIR"
+    print "2027-01-20 10:01,book,X" i "," terms (i % 2 ? "FAIR" : "")
+    print "2027-01-20 10:05,cancel,X" i ",,,,,,,"
+  }
+}' > members.csv
+
+"$PROGRAM" bookings members.csv --csv > bookings
+expect_same members "$(awk -F, 'NR > 1 { rooms[$8] += $10 }
+  END { print rooms["split"], rooms["duplicate"], rooms["lost"] }' bookings)" '2000 2000 100'
