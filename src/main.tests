@@ -465,6 +465,24 @@ test "a member's duplicate gives way to the released block" with scenarios {
   })
 }
 
+test "a block's rooms stay wanted when only one of a booking's two rooms gives way" with scenarios {
+  with_tool(() => {
+    input = file_of("""
+      2027-01-02 09:00,block,K,org,{march},80,3,G
+      2027-01-20 10:00,book,M,ann,{march},80,1,G
+      2027-01-20 10:01,book,X,ann,{march},80,2,G
+      2027-01-20 10:05,cancel,X
+      2027-02-01 10:00,cancel,K
+      """)
+    expect run_command("pace - --night 2027-03-01 --csv", input: input) == prints("""
+      hotel,night,date,days_before,added,removed,on_books,wanted
+      LIS,2027-03-01,2027-01-02,58,3,0,3,3
+      LIS,2027-03-01,2027-01-20,40,3,2,4,2
+      LIS,2027-03-01,2027-02-01,28,0,3,1,1
+      """)
+  })
+}
+
 test "a member with other nights takes a room from her own hotel's block" with scenarios {
   with_tool(() => {
     input = file_of("""

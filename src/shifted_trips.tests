@@ -88,6 +88,28 @@ test "a room whose duplicate replaced a real booking takes no shift" {
     == ""
 }
 
+test "a room takes a shift though its duplicate's other room replaced a real booking" {
+  expect shifts_beside("""
+    2027-01-02,book,Z,{second_week}
+    2027-01-20 10:05,book,B,{second_week}
+    2027-01-30 10:00,cancel,Z
+    2027-01-30 10:00,book,C,{second_week},2
+    2027-01-31 10:00,cancel,C
+    """)
+    == "A>B"
+}
+
+test "a room takes a shift though its own price drop has a duplicate of it" {
+  expect shifts_beside("""
+    2027-01-20 10:05,book,B,{second_week}
+    2027-01-25 10:00,book,C,ann,LIS,2027-03-08,2027-03-11,90,2
+    2027-01-26 10:00,book,D,ann,LIS,2027-03-08,2027-03-11,80
+    2027-01-26 10:05,cancel,C
+    2027-02-25 10:00,cancel,B
+    """)
+    == "A>B"
+}
+
 test "a room that's rebooked takes a shift, and its replacement takes no other" {
   expect shifts_beside("""
     2027-01-02,book,Z,{first_week}
@@ -150,4 +172,14 @@ test "price drops that are given up within an hour shift together, in either ord
     2027-01-20 {booked},book,C,{second_week}
     """)
     == expected
+}
+
+test "a booking that's made among an hour's cancellations is the nearest in time to them" {
+  expect shifts_beside("""
+    2027-01-10,book,B,ann,LIS,2027-03-01,2027-03-04,90
+    2027-01-20 10:15,book,C,{second_week}
+    2027-01-20 10:40,cancel,B
+    2027-01-20 10:41,book,D,{second_week}
+    """)
+    == "B>C"
 }
