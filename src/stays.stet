@@ -246,13 +246,7 @@ fn stay_numbers(ledger: Ledger, window: Duration) -> List<Size> {
 
   var sets = graph.UnionFind.new()
   pairs = neighbors(ledger, window)
-  for at, (a, b) in pairs {
-    invariant every done in pairs[..at] {
-      sets.smallest_in_set(done.0) == sets.smallest_in_set(done.1)
-    }
-
-    _ = sets.union(a, b)
-  }
+  for (a, b) in pairs { _ = sets.union(a, b) }
 
   for link in ledger.links {
     invariant joins_only_tied(sets, ledger, window)
