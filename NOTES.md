@@ -66,6 +66,8 @@ Linking
 - A duplicate gives way to a released block. The block takes the member's room, and her duplicate is
   still a duplicate. One that stands in for a real booking doesn't give way, since her room would
   then stand in for two.
+- A duplicate with the group's code that never took the member's room may be taken by a block that
+  has rooms to spare, and then shows as a member who canceled.
 - A duplicate is timed by its own booking, and not by the one that it replaced. So a guest who keeps
   one room, holds two more for an afternoon, and briefly rebooks one of those the next day loses
   nothing.
@@ -113,6 +115,7 @@ Figures
 - After a move, the first hotel's demand ends on the day that the other hotel was booked.
 - The build-up uses hindsight, and counts rooms at the end of each day. In the summary it leaves out
   nights after the last event.
+- In CSV, a row with a negative number has all its cells in quotes, except in `shifts`.
 
 Input
 - There are no amendments, early departures or currencies. An amendment has to come as a

@@ -19,14 +19,17 @@ Build it with `stet build`, which writes tmp/main, or ship it with `stet release
 | `summary FILE` | The cancellation rate as it looks and as it is, what became of every booked room night, repricing, and the build-up of demand |
 | `stays FILE` | Each intended stay, how it ended, and what it lost |
 | `bookings FILE` | Each booking, with what replaced it, so that you can check any link |
+| `shifts FILE` | Each booking that was shifted to other dates, with the old and new dates and values. It needs `--shift` |
 | `nights FILE` | The rooms added, removed, held and lost for each night at each hotel |
 | `pace FILE` | The rooms on the books and really wanted for each night, after each day that changed them |
 
-All but the summary take `--hotel CODE`, `--night DATE` and `--csv`. All take `--window TIME`, which
-is explained below. FILE may be `-` for standard input.
+All but the summary take `--hotel CODE`, `--night DATE` and `--csv`. All take `--window TIME`,
+`--shift DAYS` and `--shift-window TIME`, which are explained below. FILE may be `-` for standard
+input.
 
     tmp/main pace examples/spring.csv --hotel LIS --night 2027-03-02
     tmp/main bookings examples/spring.csv --window 12h --csv
+    tmp/main summary examples/spring.csv --shift 30
 
 It exits with 1 for a mistake in the events, 2 for a wrong option or a file that it can't read, and
 3 if its output was lost. A million bookings take about 10 seconds and 1 GB.
@@ -65,17 +68,46 @@ replaced it, lasts until an hour before the first is given up. That goes room fo
 number of drops, and each booking is shown as replaced by the next one down.
 
 A released **block** is also replaced by its members' bookings, room for room, whenever they were
-made. A guest's **back-to-back** bookings at one hotel are one stay. A stay is **truly canceled**
-if all of its rooms were canceled in the end. **Repricing** is the first rate minus the last, for
-each room night that was kept at the same hotel. A room is **really wanted** from its first booking
-until its last is given up, and counts once through any gap or overlap between them.
+made, and a member's duplicate gives way to it. A guest's **back-to-back** bookings at one hotel are
+one stay. A stay is **truly canceled** if all of its rooms were canceled in the end. **Repricing**
+is the first rate minus the last, for each room night that was kept at the same hotel. A room is
+**really wanted** from its first booking until its last is given up, and counts once through any gap
+or overlap between them.
 
 The events can't always settle which booking replaced which. When a guest rebooks several rooms, the
 wrong one can show as lost or repriced, and with other dates or hotels a loss can be false.
 [NOTES.md](NOTES.md) has the finer rules and the open questions.
 
+## Trips that shift to other dates
+With `--shift DAYS`, from 1 to 365, the links and stays above are found first, and are kept. Then a
+canceled room (not a no-show) that would be lost is **shifted** to another booking if
+
+- that's the same guest's at the same hotel, and both are blocks of one group or neither is a block,
+- it shares no night with the old one, and arrives at most DAYS before or after it,
+- it was made later than the old one, and outlasts it,
+- it was made within `--shift-window` of the cancellation, before or after (1 hour by default),
+- its room stands in for nothing and isn't a duplicate, though it may have one, and
+- the old room's stay was a true cancellation, or already had the new booking, back to back.
+
+That goes room for room, and a trip can shift again. The pair with the least time between the
+cancellation and the new booking goes first, then the one with the fewest days, the earlier-made old
+booking and the earlier-made new one.
+
+A shifted room is lost on none of its nights, and the two stays become one. If the new booking is
+canceled too, that's one true cancellation, at the new booking's value. A shift isn't repricing, and
+doesn't change `pace`. `bookings` shows it as `shifted`. The summary has it under "Shifted to other
+dates" for the nights of the shorter booking, at the old rate, and the old booking's other nights
+are dropped. In `shifts`, `--night` keeps a row if either booking covers that night.
+
+A regular guest who cancels one trip while booking another looks the same as one who shifts it, and
+that happens more often with a longer shift window. A move to other dates at another hotel stays
+lost.
+
+Every pair of one guest's bookings in the shift window is weighed. So 5,000 that are canceled and
+5,000 that are made within an hour, all under one guest's code, take 10 seconds and 1.5 GB.
+
 ## What's proved and what's tested
-Proved, for any bookings and whichever links are found:
+Proved, for any bookings and whichever links and shifts are found:
 
 - Only a canceled or missed room is ever replaced, so two occupied rooms are never merged as
   duplicates.
@@ -83,15 +115,19 @@ Proved, for any bookings and whichever links are found:
 - On any night, each room is replaced at most once, and is used as a direct replacement at most once
   apart from duplicates. Those are the same guest's later bookings, and no link of theirs has more
   rooms than the kept booking does.
-- A room that was replaced, even for one night, is never among a booking's lost rooms. Its other
-  canceled or missed rooms always are.
+- Only a canceled room that nothing replaced is shifted, and only once. It goes to the same guest's
+  later booking for other nights at the same hotel, and a block only to one of its own group. Each
+  new room takes one shifted room at most, and shifting changes no booking and no link.
+- A room that was shifted, or replaced for even one night, is never among a booking's lost rooms.
+  Its other canceled or missed rooms always are.
 - Rooms are never all replaced in a circle. The links always lead to a booking with rooms that
-  nothing replaced, and on each night to a room that isn't passed on. So a lost stay has always lost
-  a room.
-- Every room is in exactly one stay, and a replaced room is in the same stay as its replacement.
-- Bookings share a stay only through a chain of links and back-to-back bookings. Those are one
-  guest's at one hotel, and neither was given up more than the window before the other was made. So
-  a canceled booking with no such tie is a true cancellation. Price drops that are canceled
+  nothing replaced, and on each night to a room that isn't passed on. With shifts too, a lost stay
+  has always lost a room.
+- Every room is in exactly one stay, and a replaced or shifted room is in the same stay as the
+  booking that it went on as.
+- Bookings share a stay only through a chain of links, shifts and back-to-back bookings. Those last
+  are one guest's at one hotel, and neither was given up more than the window before the other was
+  made. So a canceled booking with no such tie is a true cancellation. Price drops that are canceled
   within an hour count as given up together, and finding those is only tested.
 - A stay is lost just when none of its rooms is held, and truly canceled just when all were
   canceled.
@@ -99,10 +135,10 @@ Proved, for any bookings and whichever links are found:
   the three counts just the bookings that it should.
 
 The proofs begin once the file has been read, apart from one that a booking's endings neither drop a
-room nor count it twice. They stop at the links, the stays and each night's three counts. The ledger
-is proved to take a fair link between two unlinked bookings, but nothing proves that the search
-proposes the right ones, or any. A missing link shows a rebooked stay as lost, and a wrong one
-between a guest's own bookings can hide a cancellation.
+room nor count it twice. They stop at the links, the shifts, the stays and each night's three counts.
+The ledger is proved to take a fair link between two unlinked bookings, and a fair shift to a held
+one, but nothing proves that the search proposes the right ones, or any. A missing link shows a
+rebooked stay as lost, and a wrong one between a guest's own bookings can hide a cancellation.
 
 Only tested:
 
@@ -112,6 +148,9 @@ Only tested:
 | Finding the replacements, the price drops and an hour's cancellations | Examples, and drawn stories whose right stays are known: rebookings, price drops for one room or two, changed dates and hotels, and groups |
 | Which booking gets a replacement that several could have, and telling a duplicate from a second room | Examples, and drawn stories of several rooms that are rebooked in turn, a room that's lost beside a kept one, a group at two hotels, a member with a booking of her own, and a rival for a price drop's replacement |
 | That duplicates are forgiven, one at a time for each kept room, and that no room stands in for two by way of a duplicate | Examples, drawn stories, and tangled bookings |
+| That a duplicate gives way to a block | Examples and drawn groups |
+| Which rooms shift: the days, the shift window, outlasting, the old stay, that the new room is free, and the order of the pairs | Examples, drawn trips, and a model that tries every pair of tangled bookings. Price drops, and duplicates that stand in for other bookings, have only examples |
+| That shifting changes neither `pace` nor repricing, and joins stays only by its shifts | Tangled bookings, with shifts and without |
 | That back-to-back bookings are joined, and room for room | Examples and drawn stories |
 | Repricing and the rooms really wanted | Those stories, and a model that follows each room through tangled bookings, with the links taken as given |
 | Lost revenue, and adding up and printing the reports | Those stories, and that the reports agree with each other on tangled bookings |
