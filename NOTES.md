@@ -3,12 +3,12 @@
 ## Open questions
 Each was decided here, and would change the numbers.
 
-1. **May a trip shift to a room that's a duplicate, or in use, only by way of other bookings?** Here
-   it may not. A booking that's rebooked as a duplicate counts as one, and a room stands in for
-   whatever its duplicate replaced. Otherwise one kept room could hide two cancellations.
-2. **Must the new booking be back to back with the canceled one itself?** Here any booking of the
-   guest's in that stay will do. So if she cancels March 1 to 3, keeps 3 to 5 and adds 5 to 7, the
-   first nights are shifted to the last.
+1. **May nights that are given back be rebooked as a room that the guest occupied beside them?** Here
+   they may, as a canceled booking could, since rule 2 only speaks of duplicates. So if a family has
+   two rooms and the dearer, older one leaves early, its nights are repriced and not lost.
+2. **Is a booking that begins on the day of an early check-out back to back with the nights that were
+   kept?** Here it is if it's held, and the nights given back went on as nothing else. A canceled one
+   isn't, so that a check-out can't hide a true cancellation.
 
 ## Rules that must always hold
 1. A replaced booking never counts as a lost stay.
@@ -31,6 +31,9 @@ Each was decided here, and would change the numbers.
     or any night's rooms added, removed or held.
 12. A shifted room is never a lost stay, and each new room takes one shifted room at most.
 13. Without `--shift`, nothing is shifted, and no report mentions shifts.
+14. A night that a guest kept is never removed or lost, and her stay is never a true cancellation.
+15. Check-outs change nothing in the reports of a file that has none. One on or after the departure
+    date changes only the summary's last event.
 
 ## Other rules
 Linking
@@ -88,8 +91,26 @@ Shifts
 - A booking that's made at the same moment as the old one isn't later. One that's given up at the
   same moment outlasts it.
 - A room isn't shifted to a booking whose links only lead back to it, since nothing would be lost.
+- A trip doesn't shift to a room that's a duplicate, or in use, even by way of other bookings. A
+  booking that's rebooked as a duplicate counts as one, and a room stands in for whatever its
+  duplicate replaced.
+- The new booking may be back to back with any of the guest's bookings in the stay. So if she cancels
+  March 1 to 3, keeps 3 to 5 and adds 5 to 7, the first nights are shifted to the last.
 - A booking's `shifted` rows come after its other links, and before its lost rooms. Rooms that end
   at different times have a row each, in the old booking or the new.
+
+Check-outs
+- The rooms that checked in first leave first. A room's first night is its booking's, however late or
+  early it checked in.
+- Nights that are given back aren't a duplicate of a room that was occupied too (rule 2).
+- A booking that's left early replaces others, has duplicates and takes shifts by its dates as booked,
+  and as one room. Of equally likely replacements, the one that gives back the fewest nights wins.
+- A booking that has none of the kept nights is replaced only if the nights given back outlast it.
+- Nights that are given back aren't replaced by a booking that leads back to them (rule 8).
+- They shift as a canceled room of a stay that went ahead does: to a booking that's back to back.
+- In `bookings`, a check-in's rooms that stay to the end come first, and then two rows for each early
+  check-out. What they replaced has a row for those that stay, and one for each check-out.
+- A stay whose last nights move to another hotel counts at the hotel of the nights that were kept.
 
 Stays
 - A block and the members who took its rooms are one stay. Its unclaimed rooms, and those of the
@@ -118,11 +139,11 @@ Figures
 - In CSV, a row with a negative number has all its cells in quotes, except in `shifts`.
 
 Input
-- There are no amendments, early departures or currencies. An amendment has to come as a
+- There are no amendments or currencies. An amendment has to come as a
   cancellation and a new booking, and all rates have to be in one currency.
 - An event's day is its date as written. For ordering, a time with no offset is read as UTC, and a
   date alone as midnight.
 - The first contradiction stops the run, with its line: a code that's booked twice, an event for a
-  booking that isn't in the file or isn't made yet, more rooms ended than were booked, or an ending
-  with another guest, hotel or dates.
+  booking that isn't in the file or isn't made yet, more rooms ended than were booked, more checked
+  out than are in, or an ending with another guest, hotel or dates.
 - A file whose total value or room nights don't fit in 64 bits is refused.
