@@ -27,7 +27,11 @@ pub data Booking {
   booked: Stamp,
 } where arrival < departure <= arrival + max_nights
 
-pub type Outcome = open | occupied(Stamp) | canceled(Stamp) | no_show(Stamp)
+pub type Outcome =
+  | open
+  | occupied(Stamp)  // This has the check-in, or a check-out on a later day that gave nothing back.
+  | canceled(Stamp)
+  | no_show(Stamp)
 
 // The rooms of one booking that ended the same way at the same time. Most bookings are one lot,
 // but one that's canceled or checked in a few rooms at a time is several.

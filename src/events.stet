@@ -2,10 +2,11 @@
 import csv
 import time
 import ./bookings { Booking, Lot, Outcome, Rate, Rooms, Stamp, max_nights }
+import ./check_outs { CheckOut }
 
 pub data BadInput { line: Int, message: Text }
 
-type Kind = book | block | cancel | no_show | check_in
+type Kind = book | block | cancel | no_show | check_in | check_out
 
 data Row {
   time: Text,
@@ -24,8 +25,9 @@ Row is csv.Csv
 
 const optional_columns: [Str; 2] = ["rooms", "group"]
 
-// A cancellation, a no-show or a check-in, which waits until all the bookings have been read.
-data Ending { line: Int, moment: Moment, outcome: Outcome, row: Row }
+// Any event but a booking, which waits until all the bookings have been read. A check-out has no
+// outcome, since its rooms have had theirs.
+data Ending { line: Int, stamp: Stamp, outcome: Outcome?, row: Row }
 
 // Reads a date, or a date and a time. A time with no offset is taken as it's written.
 fn parse_stamp(text: Str) -> Stamp? {
@@ -87,22 +89,48 @@ fn agrees_with(row: Row, booking: Booking) -> Bool {
     and (row.departure is none or row.departure?.day_number() == booking.departure)
 }
 
+// `rooms_in` is how many have checked in, and haven't left.
+fn Ending.check_out(self, rooms_in: Int) -> CheckOut {
+  code = @row.booking
+  if rooms_in == 0 {
+    fail BadInput { line: @line, message: "{code} has no rooms checked in" }
+  }
+
+  rooms: Int = @row.rooms else rooms_in
+  if rooms > rooms_in {
+    fail BadInput { line: @line, message: "{code} has only {rooms_in} of its rooms checked in" }
+  }
+
+  CheckOut { stamp: @stamp, rooms }
+}
+
+data Division { lots: List<Lot>, leavers: List<CheckOut> }
+
 // Divides a booking's rooms among its endings. Any that are left stay open.
-fn divide(whole: Lot, endings: [Ending]) -> List<Lot> {
+fn divide(whole: Lot, endings: [Ending]) -> Division {
   // No room is dropped or counted twice.
-  claim if succeeds { result.sum(lot => lot.rooms) == whole.rooms }
+  claim if succeeds { result.lots.sum(lot => lot.rooms) == whole.rooms }
 
   var lots = List<Lot>(), open_rooms: Int = whole.rooms
-  for Ending { line, moment, outcome, row } in endings {
+  var leavers = List<CheckOut>(), rooms_in = 0
+  for ending in endings {
     // Each room is either in a lot already, or still open.
     invariant open_rooms >= 0 and lots.sum(lot => lot.rooms) + open_rooms == whole.rooms
 
-    if moment < whole.booking.booked.moment {
+    Ending { line, stamp, row, .. } = ending
+    if stamp.moment < whole.booking.booked.moment {
       fail BadInput { line, message: "this is dated before {row.booking} was booked" }
     }
 
     if not agrees_with(row, whole.booking) {
       fail BadInput { line, message: "{row.booking} was booked for another guest, hotel or dates" }
+    }
+
+    outcome = ending.outcome else {
+      check_out = ending.check_out(rooms_in)
+      leavers.push(check_out)
+      rooms_in -= check_out.rooms
+      continue
     }
 
     if open_rooms == 0 {
@@ -116,10 +144,11 @@ fn divide(whole: Lot, endings: [Ending]) -> List<Lot> {
 
     lots.push(Lot { booking: whole.booking, rooms, outcome })
     open_rooms -= rooms
+    if outcome is :occupied(_) { rooms_in += rooms }
   }
 
   if open_rooms > 0 { lots.push(Lot { ..whole, rooms: open_rooms }) }
-  lots
+  Division { lots, leavers }
 }
 
 // The events that have been read so far, by the code of their booking.
@@ -153,15 +182,16 @@ fn Journal.add_booking(edit self, take lot: Lot, line: Int) {
 fn Journal.add(edit self, take row: Row, line: Int) {
   stamp = parse_stamp(row.time)
     else fail BadInput { line, message: "the time must be like 2027-03-01 or 2027-03-01 14:30" }
-  outcome: Outcome = match row.event {
+  outcome: Outcome? = match row.event {
     :book | :block => return @add_booking(new_booking(row, stamp, line), line)
     :cancel => :canceled(stamp)
     :no_show => :no_show(stamp)
     :check_in => :occupied(stamp)
+    :check_out => none
   }
 
   edit endings = @endings.get_or_insert(row.booking, [])
-  endings.push(Ending { line, moment: stamp.moment, outcome, row })
+  endings.push(Ending { line, stamp, outcome, row })
 }
 
 fn Journal.lots(edit self) -> List<Lot> {
@@ -170,10 +200,12 @@ fn Journal.lots(edit self) -> List<Lot> {
       fail BadInput { line: endings[0].line, message: "no event books \"{code}\"" }
     }
 
-    // Of two endings at the same time, one that counts its rooms goes before one for all the rest.
+    // Of two endings at the same time, a check-out goes last, and otherwise one that counts its
+    // rooms goes before one for all the rest.
     endings.sort_by(
       ending => (
-        ending.moment,
+        ending.stamp.moment,
+        ending.row.event is :check_out,
         ending.row.rooms is none,
         ending.row.rooms else 0,
         Int(ending.row.event),
@@ -185,7 +217,8 @@ fn Journal.lots(edit self) -> List<Lot> {
   var lots = List<Lot>()
   for code, whole in @booked {
     if @endings.get(code) is some(endings) {
-      lots.append(divide(whole, endings))
+      Division { lots: divided, leavers } = divide(whole, endings)
+      lots.append(check_outs.apply(divided, leavers))
     } else {
       lots.push(whole)
     }

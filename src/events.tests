@@ -112,3 +112,30 @@ test "a booking or block is accepted just if it has 1 to 1,000 nights" (
     else => "3: a booking can't be for more than 1,000 nights"
   }
 }
+
+test "a check-out needs rooms that have checked in by then, and haven't left" {
+  one_in = "2027-03-01 15:00,check_in,A,,,,,,1"
+  none_in = "A has no rooms checked in"
+  expect refusal("2027-03-04,check_out,A") == "3: {none_in}"
+  expect refusal("2027-03-01 14:59,check_out,A\n{one_in}") == "3: {none_in}"
+  expect refusal("2027-03-01,{each("cancel", "no_show")},A\n2027-03-04,check_out,A")
+    == "4: {none_in}"
+  expect refusal("{one_in}\n2027-03-04,check_out,A\n2027-03-05,check_out,A") == "5: {none_in}"
+  expect refusal("{one_in}\n2027-03-04,check_out,A,,,,,,2")
+    == "4: A has only 1 of its rooms checked in"
+  expect refusal("{one_in}\n2027-03-02,check_out,A\n2027-03-03,check_in,A\n2027-03-04,check_out,A")
+    == "accepted"
+}
+
+test "a check-out counts the rooms that check in at the same moment" {
+  expect refusal("2027-03-01,check_out,A,,,,,,{each("", "1", "2")}\n2027-03-01,check_in,A")
+    == "accepted"
+}
+
+test "a check-out is checked against its booking, and frees no room to be canceled" {
+  expect refusal("2027-03-04,check_out,B") == "3: no event books \"B\""
+  expect refusal("2027-03-01,check_in,A\n2027-03-02,check_out,A,,,,2027-03-02")
+    == "4: A was booked for another guest, hotel or dates"
+  expect refusal("2027-03-01,check_in,A\n2027-03-02,check_out,A\n2027-03-03,cancel,A")
+    == "5: A was already canceled, missed or checked in"
+}

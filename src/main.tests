@@ -797,6 +797,47 @@ test "a shift's code can't run as a formula either, and its days stay a plain nu
   })
 }
 
+test "a check-out before the check-in is refused" with scenarios {
+  with_tool(() => {
+    input = file_of("""
+      2027-01-05 10:00,book,A1,ann,LIS,2027-03-01,2027-03-05,120
+      2027-03-01 15:00,check_in,A1
+      2027-03-01 10:00,check_out,A1
+      """)
+    expect run_command("stays - --csv", input: input)
+      == refuses(1, "line 4: A1 has no rooms checked in")
+  })
+}
+
+test "a check-out of more rooms than are in is refused" with scenarios {
+  with_tool(() => {
+    input = file_of("""
+      2027-01-05 10:00,book,A1,ann,LIS,2027-03-01,2027-03-05,120,3
+      2027-03-01 15:00,check_in,A1,,,,,,2
+      2027-03-02 10:00,check_out,A1,,,,,,1
+      2027-03-03 10:00,check_out,A1,,,,,,2
+      """)
+    expect run_command("stays - --csv", input: input)
+      == refuses(1, "line 5: A1 has only 1 of its rooms checked in")
+  })
+}
+
+test "leaving on time changes only the summary's last event" with scenarios {
+  with_tool(() => {
+    rows = """
+      2027-01-05,book,A,ann,LIS,2027-03-01,2027-03-03,100,3
+      2027-03-01,check_in,A
+      """
+    left = file_of("{rows}\n2027-03-03,check_out,A,,,,,,1\n2027-03-04,check_out,A,,,,,,1")
+    for report in ["stays", "bookings", "nights", "pace"] {
+      expect run_command("{report} -", input: left)
+        == run_command("{report} -", input: file_of(rows))
+    }
+
+    expect run_command("summary -", input: left).stdout.contains("Nights up to 2027-03-04")
+  })
+}
+
 test "a code can't run as a spreadsheet's formula, or control the terminal" with scenarios {
   with_tool(() => {
     input = file_of("2027-01-01,book,A,ann,=H\u{1b}[2J,2027-03-01,2027-03-02,9")
