@@ -32,16 +32,19 @@ pub type Outcome =
   | occupied(Stamp)  // This has the check-in, or a check-out on a later day that gave nothing back.
   | canceled(Stamp)
   | no_show(Stamp)
+  | left_early(Stamp)  // These nights were given back, and count as canceled.
 
 // The rooms of one booking that ended the same way at the same time. Most bookings are one lot,
-// but one that's canceled or checked in a few rooms at a time is several.
+// but one that's canceled or checked in a few rooms at a time is several. Rooms that leave early
+// are two lots in a row, for the nights kept and those given back, each with its own dates in
+// `booking`.
 pub data Lot { booking: Frozen<Booking>, rooms: Rooms, outcome: Outcome }
 
 // Returns when the rooms were given up, or none if they're held to the end.
 pub fn Lot.released(self) -> Stamp? {
   match @outcome {
     :open | :occupied(_) => none
-    :canceled(stamp) | :no_show(stamp) => stamp
+    :canceled(stamp) | :no_show(stamp) | :left_early(stamp) => stamp
   }
 }
 
@@ -50,6 +53,8 @@ pub fn Lot.is_held(self) -> Bool {
 
   @released() is none
 }
+
+pub fn Lot.was_occupied(self) -> Bool { @outcome is :occupied(_) | :left_early(_) }
 
 pub fn Booking.nights(self) -> Int { @departure - @arrival }
 

@@ -1,5 +1,5 @@
 // What a booking's check-outs make of the rooms that checked in.
-import ./bookings { Lot, Rooms, Stamp }
+import ./bookings { Booking, Lot, Rooms, Stamp }
 
 pub data CheckOut { stamp: Stamp, rooms: Rooms }
 
@@ -18,12 +18,28 @@ fn take_rooms(edit waiting: List<CheckOut>, rooms: Rooms) -> List<CheckOut> {
 
 // Returns what becomes of a lot that checked in, when these of its rooms leave.
 fn leave(lot: Lot, checked_in: Stamp, leavers: [CheckOut]) -> List<Lot> {
-  var last_event = checked_in
-  for CheckOut { stamp, .. } in leavers {
-    if stamp.day > last_event.day { last_event = stamp }
+  booking = lot.booking.value
+  var parts = List<Lot>(), staying: Int = lot.rooms, last_event = checked_in
+  for CheckOut { stamp, rooms } in leavers {
+    // A room always keeps its first night.
+    cut = max(stamp.day, booking.arrival + 1)
+    if cut >= booking.departure {
+      if stamp.day > last_event.day { last_event = stamp }
+      continue
+    }
+
+    kept = Frozen.of(Booking { ..booking, departure: cut })
+    rest = Frozen.of(Booking { ..booking, arrival: cut })
+    parts.push(Lot { booking: kept, rooms, outcome: :occupied(checked_in) })
+    parts.push(Lot { booking: rest, rooms, outcome: :left_early(stamp) })
+    staying -= rooms
   }
 
-  [Lot { ..lot, outcome: :occupied(last_event) }]
+  if staying > 0 {
+    parts.insert(0, Lot { ..lot, rooms: staying, outcome: :occupied(last_event) })
+  }
+
+  parts
 }
 
 // Both lists are one booking's, in order of time. The rooms that checked in first leave first.

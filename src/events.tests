@@ -8,6 +8,7 @@ fn outcomes(rows: Str) -> List<Text> {
     :occupied(_) => "{lot.booking.code} {lot.rooms} occupied"
     :canceled(_) => "{lot.booking.code} {lot.rooms} canceled"
     :no_show(_) => "{lot.booking.code} {lot.rooms} no-show"
+    :left_early(_) => "{lot.booking.code} {lot.rooms} left early"
   })
 }
 

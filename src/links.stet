@@ -26,7 +26,7 @@ spec fn Link.involves(self, lot: LotId) -> Bool { @original == lot or @replaceme
 spec fn may_replace(replacement: Lot, original: Lot) -> Bool {
   before = original.booking
   after = replacement.booking
-  original.outcome is :canceled(_) | :no_show(_)
+  original.outcome is :canceled(_) | :no_show(_) | :left_early(_)
     and (before.guest == after.guest
       or (before.is_block and before.group is not none and before.group == after.group))
     and before.arrival < after.departure
@@ -170,7 +170,9 @@ pub type Ledger {
   claim every link in @links { link.original < @lots.size and link.replacement < @lots.size }
 
   // Only a room that was given up is ever replaced, so two occupied rooms are never merged.
-  claim every link in @links { @lots[link.original].outcome is :canceled(_) | :no_show(_) }
+  claim every link in @links {
+    @lots[link.original].outcome is :canceled(_) | :no_show(_) | :left_early(_)
+  }
 
   // A stranger's booking never hides a cancellation.
   claim every link in @links {
@@ -272,7 +274,8 @@ pub fn Ledger.given_up(self, id: LotId) -> Moment? {
   require id < @lots.size
   claim result == match @lots[id].outcome {
     :open | :occupied(_) => none
-    :canceled(stamp) | :no_show(stamp) => some(@sitting_ends.get(id) else stamp.moment)
+    :canceled(stamp) | :no_show(stamp) | :left_early(stamp) =>
+      some(@sitting_ends.get(id) else stamp.moment)
   }
 
   released = try @lots[id].released()

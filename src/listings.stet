@@ -140,6 +140,7 @@ fn status(lot: Lot) -> Str {
     :occupied(_) => "occupied"
     :canceled(_) => "canceled"
     :no_show(_) => "no-show"
+    :left_early(_) => "left early"
   }
 }
 

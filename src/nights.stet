@@ -16,7 +16,7 @@ spec fn rooms_on(lot: Lot, night: Night) -> Int {
 }
 
 spec fn removed_on(lot: Lot, night: Night) -> Int {
-  if lot.outcome is :canceled(_) | :no_show(_) { rooms_on(lot, night) } else { 0 }
+  if lot.outcome is :canceled(_) | :no_show(_) | :left_early(_) { rooms_on(lot, night) } else { 0 }
 }
 
 spec fn held_on(lot: Lot, night: Night) -> Int {

@@ -61,7 +61,8 @@ fn find_sittings(lots: [Lot], finder: Finder, followers: [LotId]) -> Map<LotId, 
 fn released_by_sitting(take lots: List<Lot>, sittings: Map<LotId, Release>) -> List<Lot> {
   for id, release in sittings {
     stamp = lots[id].released() else panic("a sitting's lots were released")
-    lots[id].outcome = :canceled(Stamp { ..stamp, moment: release.last })
+    end = Stamp { ..stamp, moment: release.last }
+    lots[id].outcome = if lots[id].was_occupied() { :left_early(end) } else { :canceled(end) }
   }
 
   lots

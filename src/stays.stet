@@ -17,13 +17,14 @@ pub table Result | label: Str | is_lost: Bool {
 pub fn Stay.result(self, lots: [Lot]) -> Result {
   require every id in @lots { id < lots.size }
 
-  // A stay is lost just when none of its rooms is held.
-  claim result.is_lost == @lots.all(id => not lots[id].is_held())
+  // A stay is lost just when none of its rooms is held, or was left early.
+  claim result.is_lost
+    == @lots.all(id => not lots[id].is_held() and lots[id].outcome is not :left_early(_))
 
   // It's truly canceled just when all of them were canceled.
   claim (result is :canceled) == @lots.all(id => lots[id].outcome is :canceled(_))
 
-  if @lots.any(id => lots[id].outcome is :occupied(_)) { return :stayed }
+  if @lots.any(id => lots[id].was_occupied()) { return :stayed }
   if @lots.any(id => lots[id].outcome is :open) { return :expected }
   if @lots.any(id => lots[id].outcome is :no_show(_)) { :no_show } else { :canceled }
 }

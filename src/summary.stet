@@ -73,7 +73,8 @@ fn repricing(sums: Totals) -> Sheet {
 fn last_event_day(lot: Lot) -> Day {
   match lot.outcome {
     :open => lot.booking.booked.day
-    :occupied(stamp) | :canceled(stamp) | :no_show(stamp) => lot.booking.end_day(stamp)
+    :occupied(stamp) | :canceled(stamp) | :no_show(stamp) | :left_early(stamp) =>
+      lot.booking.end_day(stamp)
   }
 }
 

@@ -348,7 +348,7 @@ fn wishes(ledger: Ledger, hotel: Str, night: Int) -> List<Wish> {
       until: Int? = match (room.left_by.map(number => ledger.links[number]), lot.outcome) {
         (some(link), _) if is_move(ledger, link) => ledger.lots[link.replacement].booking.booked.day
         (some(_), _) => continue
-        (none, :canceled(stamp) | :no_show(stamp)) => stamp.day
+        (none, :canceled(stamp) | :no_show(stamp) | :left_early(stamp)) => stamp.day
         (none, :open | :occupied(_)) => none
       }
 
