@@ -33,6 +33,17 @@ spec fn may_replace(replacement: Lot, original: Lot) -> Bool {
     and after.arrival < before.departure
 }
 
+spec fn both_occupied(a: Lot, b: Lot) -> Bool {
+  a.outcome is :occupied(_) | :left_early(_) and b.outcome is :occupied(_) | :left_early(_)
+}
+
+// A link to an older booking is a duplicate's, unless it splits a block.
+spec fn is_duplicate(original: Booking, replacement: Booking, is_forgiven: Bool) -> Bool {
+  is_forgiven
+    or (replacement.booked.moment < original.booked.moment
+      and not is_member_of(replacement, original))
+}
+
 pub spec fn rooms_passed_on(links: [Link], lot: Int, night: Int) -> Int {
   links.sum(link => if link.original == lot and link.arrival <= night < link.departure {
     link.rooms
@@ -169,9 +180,19 @@ pub type Ledger {
 }
   claim every link in @links { link.original < @lots.size and link.replacement < @lots.size }
 
-  // Only a room that was given up is ever replaced, so two occupied rooms are never merged.
+  // Only nights that were given up are ever replaced, and never those that a guest kept.
   claim every link in @links {
     @lots[link.original].outcome is :canceled(_) | :no_show(_) | :left_early(_)
+  }
+
+  // Two rooms that were both occupied are never merged as duplicates, even if one left early.
+  claim every link in @links {
+    not (both_occupied(@lots[link.original], @lots[link.replacement])
+      and is_duplicate(
+        @lots[link.original].booking,
+        @lots[link.replacement].booking,
+        link.is_forgiven,
+      ))
   }
 
   // A stranger's booking never hides a cancellation.
@@ -294,10 +315,18 @@ fn is_booked_again(duplicate: Booking, kept: Booking) -> Bool {
   duplicate.guest == kept.guest and duplicate.booked.moment > kept.booked.moment
 }
 
+// Says whether two rooms were both occupied, and the first was booked after the other.
+pub fn is_occupied_beside(lot: Lot, older: Lot) -> Bool {
+  lot.was_occupied()
+    and older.was_occupied()
+    and older.booking.booked.moment < lot.booking.booked.moment
+}
+
 pub type Kind = rebooked | split | duplicate | moved
 
 pub fn Ledger.kind(self, link: Link) -> Kind {
-  claim if link.is_forgiven { result is :duplicate }
+  claim (result is :duplicate)
+    == is_duplicate(@lots[link.original].booking, @lots[link.replacement].booking, link.is_forgiven)
 
   if link.is_forgiven { return :duplicate }
   original = @lots[link.original].booking
@@ -418,6 +447,8 @@ pub fn Ledger.link(
         is_booked_again(@lots[original].booking, @lots[replacement].booking)
       })
       and may_replace(@lots[replacement], @lots[original])
+      and not (both_occupied(@lots[original], @lots[replacement])
+        and is_duplicate(@lots[original].booking, @lots[replacement].booking, is_forgiven))
       and original != replacement
       and (old @links).all(link => not link.involves(original) and not link.involves(replacement)) {
     @links.size == (old @links).size + 1
@@ -433,6 +464,10 @@ pub fn Ledger.link(
   }
 
   if is_forgiven and not is_booked_again(before.booking, after.booking) { return }
+  if is_occupied_beside(before, after)
+      and (is_forgiven or not is_member_of(after.booking, before.booking)) {
+    return
+  }
 
   arrival = max(before.booking.arrival, after.booking.arrival)
   departure = min(before.booking.departure, after.booking.departure)

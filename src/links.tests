@@ -176,3 +176,16 @@ test "a shift doesn't close a circle, unless a room is left in it" {
   expect ledger.shifts.size == spare_rooms
   expect ledger.lost_rooms(0) + ledger.lost_rooms(1) == 1
 }
+
+test "nights that are given back are a duplicate only of a room that wasn't occupied" {
+  (check_in, lost) = each(("", 0), ("2027-03-01,check_in,A", 1))
+  var ledger = Ledger(lots_of("""
+    2027-01-01,book,A,{first_week}
+    2027-03-01,book,B,{first_week}
+    2027-03-01,check_in,B
+    2027-03-02,check_out,B
+    {check_in}
+    """))
+  ledger.link(2, 0, is_forgiven: each(false, true))
+  expect ledger.lost_rooms(2) == lost
+}

@@ -1,7 +1,7 @@
 // Decides which bookings replaced which.
 import graph
 import ./bookings { Booking, Day, Lot, Stamp }
-import ./links { Ledger, Link, LotId, Usage, is_for_other_dates, is_member_of }
+import ./links { Ledger, Link, LotId, Usage, is_for_other_dates, is_member_of, is_occupied_beside }
 import ./stays
 
 part contests, duplicates, forgiveness, giving_way, price_drops, shifting
@@ -70,6 +70,7 @@ fn may_go_on_as(lots: [Lot], original_id: LotId, candidate_id: LotId) -> Bool {
   outlasts(lots, candidate_id, original_id)
     and may_stand_in_for(candidate.booking, original.booking)
     and not came_and_went_together(original, candidate)
+    and not is_occupied_beside(original, candidate)
 }
 
 // When a lot was given up. That's one moment, unless it went in a sitting with others.
