@@ -56,6 +56,17 @@ pub fn Lot.is_held(self) -> Bool {
 
 pub fn Lot.was_occupied(self) -> Bool { @outcome is :occupied(_) | :left_early(_) }
 
+// Returns the position of the nights that a lot gave back, if its rooms left early.
+pub fn given_back(lots: [Lot], id: Size) -> Size? {
+  if lots.get(id + 1)?.outcome is some(:left_early(_)) { id + 1 } else { none }
+}
+
+// Returns a lot's booking, with any nights that it gave back.
+pub fn as_booked(lots: [Lot], id: Size) -> Frozen<Booking> {
+  rest = given_back(lots, id) else return lots[id].booking
+  Frozen.of(Booking { ..lots[id].booking.value, departure: lots[rest].booking.departure })
+}
+
 pub fn Booking.nights(self) -> Int { @departure - @arrival }
 
 // Returns what this many of the booking's rooms cost, over all of its nights.

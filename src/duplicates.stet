@@ -75,7 +75,7 @@ fn Finder.spare_rooms(
 fn link_duplicates(edit ledger: Ledger, lots: [Lot], finder: Finder, order: [LotId]) {
   claim identical(ledger.lots, old ledger.lots)
 
-  links_to = ledger.links.group_by(link => link.replacement)
+  links_to = by_replacement(lots, ledger.links)
   for id in order {
     first_new = ledger.links.size
     for kept in likeliest_first(lots, id, finder.duplicated(lots, id)) {

@@ -49,3 +49,84 @@ test "nor are they by way of a rebooking" {
     """)
     == "A rebooked B, B lost"
 }
+
+// A is booked as C is canceled, and is left on March 3.
+fn rebooked_as_a(old_terms: Str, rooms: Int = 1) -> Text {
+  """
+    2027-01-01,book,C,{old_terms},120
+    2027-02-01,cancel,C
+    2027-02-01,book,A,{march},100,{rooms}
+    {leaves_a},,,,,,1
+    """
+}
+
+test "a booking that was rebooked as one that's left early has one row" {
+  terms = each(march, last_nights, "ann,LIS,2027-03-01,2027-03-03")
+  expect verdicts(rebooked_as_a(terms)) == "A lost, C rebooked A"
+}
+
+test "a booking that's left early is still the closest match" {
+  expect verdicts("{rebooked_as_a(march)}\n2027-02-01,book,B,ann,LIS,2027-03-01,2027-03-04,100")
+    == "A lost, C rebooked A"
+}
+
+test "a room that's left early doesn't stand in for a second one" {
+  expect verdicts("""
+    {rebooked_as_a("ann,LIS,2027-03-01,2027-03-03")}
+    2027-01-01,book,D,{march},120
+    2027-02-01,cancel,D
+    """)
+    == "A lost, C lost, D rebooked A"
+}
+
+test "of a booking's rooms, the one that stays longest carries on the first" {
+  ledger = ledger_of("{rebooked_as_a(march, rooms: 2)}\n2027-03-04,check_out,A")
+  expect ledger.links.map(link => link.departure - link.arrival) == [3, 1]
+}
+
+test "nights that are given back replace a booking only if they outlast it, or nearly as a drop" {
+  (rate, canceled, expected) = each(
+    (100, "09:59", "A lost, C rebooked A"),
+    (100, "10:01", "A duplicate C, C lost"),
+    (120, "11:00", "A lost, C rebooked A"),
+    (120, "11:01", "A duplicate C, C lost"),
+  )
+  expect verdicts("""
+    2027-03-01 09:00,book,C,{last_nights},{rate}
+    2027-03-01 14:00,book,A,{march},100
+    {leaves_a}
+    2027-03-03 {canceled},cancel,C
+    """)
+    == expected
+}
+
+test "nights that are given back aren't hidden by a booking that leads back to them" {
+  expect verdicts("""
+    2027-01-01,book,C,{march},120
+    2027-03-01 14:00,book,A,{march},100
+    {leaves_a}
+    2027-03-03 12:00,no_show,C
+    """)
+    == "A lost, C rebooked A"
+}
+
+test "nights that stand in for a second room aren't a duplicate of the first" {
+  expect verdicts("""
+    2027-01-01,book,K,{march},100
+    2027-01-01,book,C,{march},100
+    2027-03-01 14:00,cancel,C
+    2027-03-01 14:00,book,A,{march},100
+    {leaves_a}
+    """)
+    == "A lost, C rebooked A"
+}
+
+test "a member who leaves early takes one room of her block, and loses the nights herself" {
+  expect verdicts("""
+    2027-01-01,block,G,choir,LIS,2027-03-01,2027-03-05,100,2,CHOIR
+    2027-01-02,book,A,{march},100,1,CHOIR
+    {each("2027-02-01", "2027-03-04")},cancel,G
+    {leaves_a}
+    """)
+    == "A lost, G lost, G split A"
+}

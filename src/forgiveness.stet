@@ -120,7 +120,7 @@ fn forgive_duplicates(
   var forgiver = Forgiver {
     finder,
     lots,
-    links_to: ledger.links.group_by(link => link.replacement),
+    links_to: by_replacement(lots, ledger.links),
     duplicates_of: ledger.links
       .filter(link => finder.could_duplicate(lots, link.original, link.replacement))
       .group_by(link => link.replacement),

@@ -26,17 +26,18 @@ fn Draft.unlink(edit self, positions: [Size]) -> List<Proposal> {
   unlinked
 }
 
-// Returns the links that lead to each released lot.
+// Returns the links that lead to each lot that was released, in whole or in part.
 fn Draft.links_to_released(self) -> Map<LotId, List<Link>> {
-  var links_to = Map<LotId, List<Link>>()
+  var links = List<Link>()
   for Proposal { original, replacement, rooms, is_forgiven } in @proposals {
-    if rooms == 0 or @lots[replacement].is_held() { continue }
+    if rooms == 0 { continue }
+    if @lots[replacement].is_held() and given_back(@lots, replacement) is none { continue }
     Nights { arrival, departure } = @nights(original, replacement)
     link = Link { original, replacement, rooms, arrival, departure, is_spare: false, is_forgiven }
-    links_to.get_or_insert(replacement, []).push(link)
+    links.push(link)
   }
 
-  links_to
+  by_replacement(@lots, links)
 }
 
 // Unlinks the rooms of these duplicates that stand in for no real booking, and returns them.

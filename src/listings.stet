@@ -171,8 +171,10 @@ pub fn list_bookings(ledger: Ledger, all_stays: [Stay], filter: Filter) -> Sheet
 
       var verdicts = List<(Text, Text, Int)>()
       for link in (links_from.get(id) else no_links).sorted_by(link => link.replacement) {
-        code = ledger.lots[link.replacement].booking.code
-        verdicts.push((ledger.kind(link).name, code, link.rooms))
+        // A link that runs on into nights given back has had its row, with those that were kept.
+        next = ledger.lots[link.replacement]
+        if next.outcome is :left_early(_) and booking.arrival < next.booking.arrival { continue }
+        verdicts.push((ledger.kind(link).name, next.booking.code, link.rooms))
       }
 
       for shift in shifts_from.get(id) else no_shifts {

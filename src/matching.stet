@@ -1,10 +1,10 @@
 // Decides which bookings replaced which.
 import graph
-import ./bookings { Booking, Day, Lot, Stamp }
+import ./bookings { Booking, Day, Lot, Stamp, as_booked, given_back }
 import ./links { Ledger, Link, LotId, Usage, is_for_other_dates, is_member_of, is_occupied_beside }
 import ./stays
 
-part contests, duplicates, forgiveness, giving_way, price_drops, shifting
+part contests, duplicates, forgiveness, giving_way, price_drops, shifting, uncut
 
 // Things that a guest does this close together are taken as one decision.
 const one_sitting = 1h
@@ -71,6 +71,7 @@ fn may_go_on_as(lots: [Lot], original_id: LotId, candidate_id: LotId) -> Bool {
     and may_stand_in_for(candidate.booking, original.booking)
     and not came_and_went_together(original, candidate)
     and not is_occupied_beside(original, candidate)
+    and is_kept_for(lots, original_id, candidate_id)
 }
 
 // When a lot was given up. That's one moment, unless it went in a sitting with others.
@@ -81,13 +82,16 @@ fn is_rebooking(original: Lot, release: Release, candidate: Booking, window: Dur
     or is_price_drop(original, candidate)
 }
 
-// Some lots in order of arrival, so that those that overlap a booking are quick to find.
+// Some lots in order of arrival, so that those that overlap a booking are quick to find. Nights
+// that were given back are found as part of their uncut lot.
 type Calendar { ids: List<LotId> = [], most_nights: Int = 0 }
 
 fn Calendar.overlapping(self, lots: [Lot], booking: Booking) -> List<LotId> {
   from = @ids.partition_point(id => lots[id].booking.arrival + @most_nights <= booking.arrival)
   to = @ids.partition_point(id => lots[id].booking.arrival < booking.departure)
-  @ids[from..to].filter(id => lots[id].booking.departure > booking.arrival)
+  @ids[from..to].filter(
+    id => lots[id].booking.departure > booking.arrival and lots[id].outcome is not :left_early(_)
+  )
 }
 
 fn Calendar.add(edit self, id: LotId, booking: Booking) {
@@ -162,6 +166,7 @@ data Rank {
   missed_nights: Int,
   nights: Int,
   time_from_release: Duration,
+  nights_given_back: Int,
   id: LotId,
 }
 
@@ -179,6 +184,7 @@ fn rank(lots: [Lot], original_id: LotId, id: LotId) -> Rank {
     missed_nights: original.nights() - shared_nights(original, candidate),
     nights: candidate.nights(),
     time_from_release: time_between(candidate.booked.moment, released.moment),
+    nights_given_back: given_back(lots, id).map(rest => lots[rest].booking.nights()) else 0,
     id,
   }
 }
@@ -232,14 +238,16 @@ pub fn link_replacements(
   // The ledger has the lots as they were read, and not as a sitting makes them look.
   claim identical(result.lots, booked)
 
-  var finder = Finder(booked, window)
-  followers = finder.followers_lots(booked)
-  finder.sittings = find_sittings(booked, finder, followers)
-  lots = released_by_sitting(booked, finder.sittings)
+  is_cut = booked.any(lot => lot.outcome is :left_early(_))
+  whole = if is_cut { uncut(booked) } else { booked }
+  var finder = Finder(whole, window)
+  followers = finder.followers_lots(whole)
+  finder.sittings = find_sittings(whole, finder, followers)
+  lots = released_by_sitting(whole, finder.sittings)
   order = choosing_order(lots, finder)
   sitting_ends = Map.of_pairs(finder.sittings.map((id, sitting) => (id, sitting.last)))
   proposals = settle_contests(lots, finder, order, first_choices(lots, finder, followers, order))
-  var ledger = Ledger(booked, sitting_ends)
+  var ledger = Ledger(whole, sitting_ends)
   for Proposal { original, replacement, rooms, is_forgiven } in proposals {
     ledger.link(original, replacement, rooms, is_spare: is_forgiven, is_forgiven: is_forgiven)
   }
@@ -248,6 +256,7 @@ pub fn link_replacements(
   first_duplicate = ledger.links.size
   link_duplicates(edit ledger, lots, finder, order)
   forgive_duplicates(edit ledger, lots, finder, order, first_duplicate)
+  if is_cut { ledger = cut_ledger(booked, sitting_ends, ledger.links) }
   if shift_limits is some(limits) { shift_trips(edit ledger, lots, finder, limits) }
 
   ledger
