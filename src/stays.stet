@@ -1,6 +1,6 @@
 // Joins lots into intended stays.
 import graph
-import ./bookings { Booking, Day, Lot }
+import ./bookings { Booking, Day, Lot, given_back }
 import ./links { Ledger, LotId, has_room_left, is_circle, is_dead_end, is_replaced }
 
 // One party's visit: the bookings that replaced one another, were shifted or ran back to back, in
@@ -155,8 +155,19 @@ fn Unpaired.remove(edit self, id: LotId, rooms: Int) {
   @by_pool[@pools[id]] -= rooms
 }
 
+// A room whose last nights were given back and replaced already runs on into their replacement.
+fn pair_at_check_outs(ledger: Ledger, edit leaving: Unpaired, edit arriving: Unpaired) {
+  for kept, lot in ledger.lots {
+    rest = given_back(ledger.lots, kept) else continue
+    replaced = lot.rooms - ledger.unreplaced_rooms(rest)
+    leaving.remove(kept, min(replaced, leaving.rooms(kept)))
+    arriving.remove(rest, min(replaced, arriving.rooms(rest)))
+  }
+}
+
 // Pairs each lot with those of the same guest that arrive at its hotel on the day it leaves, room
-// for room. Held lots are paired first, so that a canceled room doesn't come between them.
+// for room. Held lots are paired first, so that a canceled room doesn't come between them. At an
+// early check-out only those are, or it could hide another room's cancellation.
 fn back_to_back(ledger: Ledger, window: Duration) -> List<(LotId, LotId)> {
   claim every (first, next) in result { runs_into(ledger, window, first, next) }
 
@@ -178,9 +189,11 @@ fn back_to_back(ledger: Ledger, window: Duration) -> List<(LotId, LotId)> {
   var pairs = List<(LotId, LotId)>()
   var leaving = Unpaired(ledger, booking => booking.departure)
   var arriving = Unpaired(ledger, booking => booking.arrival)
+  pair_at_check_outs(ledger, edit leaving, edit arriving)
   for held_only in [true, false] {
     for first_id, first in lots {
       if held_only and not first.is_held() { continue }
+      if not held_only and given_back(lots, first_id) is not none { continue }
       booking = first.booking
       next_ids = arrivals.get((booking.guest, booking.hotel, booking.departure)) else continue
       for next_id in next_ids {
@@ -188,6 +201,7 @@ fn back_to_back(ledger: Ledger, window: Duration) -> List<(LotId, LotId)> {
         rooms = min(leaving.rooms(first_id), arriving.rooms(next_id))
         next = lots[next_id]
         if rooms == 0 or (held_only and not next.is_held()) { continue }
+        if next.outcome is :left_early(_) { continue }
         if was_gone_before(ledger, first_id, next_id, window) { continue }
         if was_gone_before(ledger, next_id, first_id, window) { continue }
 

@@ -172,3 +172,38 @@ test "a shifted room's stay goes on as the new booking's, and ends as that does"
   expect stay.result(ledger.lots) == result
   expect stay.final_lots(ledger).map(lot => lot.booking.code) == ["B"]
 }
+
+const left_early = """
+  2027-01-02,book,A,ann,LIS,2027-03-01,2027-03-05,100
+  2027-03-01,check_in,A
+  2027-03-03,check_out,A
+  """
+
+test "an early check-out joins no room that ends that day, and no canceled one that begins" {
+  before = "2027-01-01,book,B,ann,LIS,2027-03-01,2027-03-03,100"
+  after = "2027-01-01,book,B,ann,{second_half}"
+  expect stays_in("{left_early}\n{before}") == ["B expected", "A stayed"]
+  expect stays_in("{left_early}\n{each(before, after)}\n2027-02-01,cancel,B")
+    == ["B canceled", "A stayed"]
+}
+
+test "a guest who leaves early for another booking of hers has one stay, room for room" {
+  rows = "{left_early}\n2027-01-01,book,B,ann,{second_half}"
+  expect stays_in(rows) == ["B+A stayed"]
+  expect stays_in("{rows}\n2027-03-03,book,C,ann,{second_half}") == ["B expected", "A+C stayed"]
+}
+
+test "rebooking the last nights doesn't hide a second room's cancellation" {
+  expect stays_in("""
+    {left_early}
+    2027-03-03,book,C,ann,{second_half}
+    2027-01-01,book,B,ann,LIS,2027-03-01,2027-03-03,100
+    2027-03-02,no_show,B
+    """)
+    == ["B no-show", "A+C stayed"]
+}
+
+test "nights that are given back are still back to back with the next booking" {
+  expect stays_in("{left_early}\n2027-01-03,book,B,ann,LIS,2027-03-05,2027-03-07,100")
+    == ["A+B stayed"]
+}
