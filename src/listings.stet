@@ -1,6 +1,6 @@
 // The reports that have a row for each night, stay, booking or shift.
 import time
-import ./bookings { Booking, Day, Lot, Money }
+import ./bookings { Booking, Day, Lot, Money, as_booked }
 import ./demand
 import ./links { Ledger, Link, LotId, Shift }
 import ./nights { Night }
@@ -220,7 +220,7 @@ pub fn list_shifts(ledger: Ledger, all_stays: [Stay], filter: Filter) -> Sheet {
     for id in stay.lots {
       for shift in shifts_from.get(id) else continue {
         before = ledger.lots[id].booking
-        after = ledger.lots[shift.replacement].booking
+        after = as_booked(ledger.lots, shift.replacement)
         if not filter.keeps_booking(before) and not filter.keeps_booking(after) { continue }
         sheet.rows.push([
           first_booking(stay, ledger).code,

@@ -990,6 +990,23 @@ test "the summary has nights that are given back as lost from a stay that went a
   })
 }
 
+test "a trip shifts to a booking as it was made, though that's then left early" with scenarios {
+  with_tool(() => {
+    input = file_of("""
+      2027-01-01,book,A,ann,LIS,2027-03-01,2027-03-04,100
+      2027-01-09,cancel,A
+      2027-01-09,book,B,ann,LIS,2027-03-08,2027-03-11,90
+      2027-03-08,check_in,B
+      2027-03-09,check_out,B
+      """)
+    expect run_command("shifts - --shift 7 --csv", input: input).stdout.lines()[1..]
+      == ["A,A,B,ann,LIS,2027-03-01,2027-03-04,2027-03-08,2027-03-11,7,1,300.00,270.00"]
+    summary_lines = run_command("summary - --shift 7", input: input).stdout.lines()
+    expect summary_lines.has("Shifted to other dates                     3  300.00")
+    expect summary_lines.has("Lost from stays that went ahead            2  180.00")
+  })
+}
+
 test "a code can't run as a spreadsheet's formula, or control the terminal" with scenarios {
   with_tool(() => {
     input = file_of("2027-01-01,book,A,ann,=H\u{1b}[2J,2027-03-01,2027-03-02,9")

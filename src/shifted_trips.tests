@@ -183,3 +183,27 @@ test "a booking that's made among an hour's cancellations is the nearest in time
     """)
     == "B>C"
 }
+
+const b_leaves_early = "2027-03-08,check_in,B\n2027-03-09,check_out,B"
+
+test "a room that's left early still takes one shift, and none from a booking for its nights" {
+  new_trip = "2027-01-20 10:05,book,B,{second_week}\n{b_leaves_early}"
+  canceled_c = "2027-01-20 10:06,cancel,C"
+  expect shifts_beside("{new_trip}\n2027-01-02,book,C,{first_week}\n{canceled_c}") == "C>B"
+  expect shifts_beside("""
+    {new_trip}
+    2027-01-02,book,C,ann,LIS,2027-03-10,2027-03-11,100,2
+    {canceled_c}
+    """)
+    == ""
+}
+
+test "nights that are given back shift only to a booking that's back to back" {
+  (dates, expected) = each(("2027-03-11,2027-03-13", "B>C"), ("2027-03-12,2027-03-14", ""))
+  expect shifts_in("""
+    2027-01-20,book,B,{second_week}
+    {b_leaves_early}
+    2027-03-09 00:30,book,C,ann,LIS,{dates},100
+    """)
+    == expected
+}

@@ -52,7 +52,9 @@ fn Shifter.new(ledger: Ledger, lots: [Lot], finder: Finder, limits: ShiftLimits)
 // of those, but a real booking that it replaced is.
 fn Shifter.rooms_standing_in(self, ledger: Ledger, id: LotId) -> Int {
   var real = List<Link>(), known = Map.of_pairs([(id, 0)])
-  for link in @links_to.get(id) else return 0 {
+  var incoming: List<Link> = @links_to.get(id) else []
+  if given_back(@lots, id) is some(rest) { incoming += @links_to.get(rest) else [] }
+  for link in incoming {
     rooms = if ledger.kind(link) is :duplicate {
       min(link.rooms, @finder.real_rooms(@lots, @links_to, link.original, id, edit known))
     } else {

@@ -8,7 +8,8 @@ pub data Shift { original: LotId, replacement: LotId, rooms: Rooms }
 spec fn may_shift(original: Lot, replacement: Lot) -> Bool {
   before = original.booking
   after = replacement.booking
-  original.outcome is :canceled(_)
+  original.outcome is :canceled(_) | :left_early(_)
+    and replacement.outcome is not :left_early(_)
     and before.guest == after.guest
     and before.hotel == after.hotel
     and ((before.is_block and after.is_block and before.group == after.group)
@@ -110,9 +111,11 @@ pub fn Ledger.shift(edit self, original: LotId, replacement: LotId, taken: Int =
 
   before = @lots[original]
   after = @lots[replacement]
-  if before.outcome is not :canceled(_) or not is_for_other_dates(after.booking, before.booking) {
-    return
-  }
+  if before.outcome is not :canceled(_) | :left_early(_) { return }
+  if not is_for_other_dates(after.booking, before.booking) { return }
+
+  // A room that's left early takes its one shift with the nights that it kept.
+  if after.outcome is :left_early(_) { return }
 
   free = after.rooms - (@shifted_in.get(replacement) else 0) - taken
   if free < 1 { return }

@@ -1,5 +1,5 @@
 // Adds up the whole chain's cancellations, losses and repricing.
-import ./bookings { Money }
+import ./bookings { Money, as_booked }
 import ./demand
 import ./links { Kind, Ledger }
 import ./stays { Result, Stay }
@@ -94,7 +94,7 @@ fn Totals.add_room_nights(edit self, ledger: Ledger, all_stays: [Stay]) {
   for shift in ledger.shifts {
     before = ledger.lots[shift.original].booking
     room_nights =
-      shift.rooms * min(before.nights(), ledger.lots[shift.replacement].booking.nights())
+      shift.rooms * min(before.nights(), as_booked(ledger.lots, shift.replacement).nights())
     replaced[shift.original] += room_nights
     @add_fate(:shifted, room_nights, before.rate)
   }
