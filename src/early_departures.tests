@@ -130,3 +130,18 @@ test "a member who leaves early takes one room of her block, and loses the night
     """)
     == "A lost, G lost, G split A"
 }
+
+test "nights that are given back are replaced, though a spare room of that is their duplicate" {
+  expect verdicts("""
+    2027-01-01,book,A,{march},100
+    {leaves_a}
+    2027-03-01,book,B,{last_nights},120
+    2027-03-01 05:00,book,C,{last_nights},110,2
+    2027-03-01 05:00,cancel,C
+    2027-03-01 05:00,book,D,{last_nights},120
+    2027-03-01 10:00,cancel,D
+    2027-03-03 10:00,book,E,{last_nights},120
+    2027-03-08,cancel,B
+    """)
+    == "A rebooked B, B rebooked C, C duplicate A, C rebooked D, D rebooked E"
+}

@@ -71,6 +71,7 @@ fn may_go_on_as(lots: [Lot], original_id: LotId, candidate_id: LotId) -> Bool {
     and may_stand_in_for(candidate.booking, original.booking)
     and not came_and_went_together(original, candidate)
     and not is_occupied_beside(original, candidate)
+    and not is_drop_given_back(candidate, original)
     and is_kept_for(lots, original_id, candidate_id)
 }
 
@@ -82,15 +83,14 @@ fn is_rebooking(original: Lot, release: Release, candidate: Booking, window: Dur
     or is_price_drop(original, candidate)
 }
 
-// Some lots in order of arrival, so that those that overlap a booking are quick to find. Nights
-// that were given back are found as part of their uncut lot.
+// Some lots in order of arrival, so that those that overlap a booking are quick to find.
 type Calendar { ids: List<LotId> = [], most_nights: Int = 0 }
 
 fn Calendar.overlapping(self, lots: [Lot], booking: Booking) -> List<LotId> {
   from = @ids.partition_point(id => lots[id].booking.arrival + @most_nights <= booking.arrival)
   to = @ids.partition_point(id => lots[id].booking.arrival < booking.departure)
   @ids[from..to].filter(
-    id => lots[id].booking.departure > booking.arrival and lots[id].outcome is not :left_early(_)
+    id => lots[id].booking.departure > booking.arrival and not is_in_uncut_lot(lots, id)
   )
 }
 
@@ -239,7 +239,7 @@ pub fn link_replacements(
   claim identical(result.lots, booked)
 
   is_cut = booked.any(lot => lot.outcome is :left_early(_))
-  whole = if is_cut { uncut(booked) } else { booked }
+  whole = if is_cut { uncut_for_matching(booked, window) } else { booked }
   var finder = Finder(whole, window)
   followers = finder.followers_lots(whole)
   finder.sittings = find_sittings(whole, finder, followers)

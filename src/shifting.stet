@@ -103,13 +103,14 @@ fn Shifter.rooms_taken(self, ledger: Ledger, id: LotId) -> Int {
 }
 
 // Says whether a lot is back to back with another of its guest's `ids`, in its own stay.
-fn Shifter.is_back_to_back(self, id: LotId, ids: [LotId]) -> Bool {
+fn Shifter.is_back_to_back(self, ledger: Ledger, id: LotId, ids: [LotId]) -> Bool {
   booking = @lots[id].booking
   ids.any(other_id => {
-    other = @lots[other_id].booking
+    other = ledger.lots[other_id].booking
+    arrives = ledger.lots[other_id].outcome is not :left_early(_)
     @stay_of[other_id] == @stay_of[id]
       and other.hotel == booking.hotel
-      and (other.departure == booking.arrival or booking.departure == other.arrival)
+      and (other.departure == booking.arrival or (arrives and booking.departure == other.arrival))
   })
 }
 
@@ -150,7 +151,10 @@ fn Shifter.shift_rooms(self, edit ledger: Ledger, ids: [LotId]) {
     stay = @stay_of[original]
     may_shift = @is_truly_canceled[stay]
       or (@stay_of[replacement] == stay
-        and back_to_back.get_or_insert_by(replacement, () => @is_back_to_back(replacement, ids)))
+        and back_to_back.get_or_insert_by(
+          replacement,
+          () => @is_back_to_back(ledger, replacement, ids),
+        ))
     if not may_shift { continue }
 
     rooms_taken = taken.get_or_insert_by(replacement, () => @rooms_taken(ledger, replacement))
@@ -162,7 +166,9 @@ fn shift_trips(edit ledger: Ledger, lots: [Lot], finder: Finder, limits: ShiftLi
   // Shifting changes no booking and no link.
   claim identical(ledger.lots, old ledger.lots) and ledger.links == old ledger.links
 
-  shifter = Shifter(ledger, lots, finder, limits)
+  // A trip shifts to a booking as it was made.
+  whole = uncut(lots, _ => true)
+  shifter = Shifter(ledger, whole, finder, limits)
   for _, calendar in finder.by_guest {
     if calendar.ids.size > 1 { shifter.shift_rooms(edit ledger, calendar.ids.sorted()) }
   }

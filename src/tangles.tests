@@ -105,11 +105,11 @@ test "every night's build-up ends at the rooms that were held" (plans: List<Plan
 test "every booked room night has one fate, and every lost stay lost something" (
   plans: List<Plan>,
 ) {
-  expect_one_fate_each(plans)
+  expect_one_fate_each(plans, rows_of(plans))
 }
 
-fn expect_one_fate_each(plans: [Plan], shift_limits: ShiftLimits? = none) {
-  ledger = ledger_of(rows_of(plans).join("\n"), shift_limits)
+fn expect_one_fate_each(plans: [Plan], rows: [Text], shift_limits: ShiftLimits? = none) {
+  ledger = ledger_of(rows.join("\n"), shift_limits)
   all_stays = stays.join(ledger, 72h)
   sums = totals.add_up(ledger, all_stays)
   amounts = Fate.all.map(fate => sums.of_fate(fate))
@@ -170,12 +170,12 @@ fn summary_line(report: Str, label: Str) -> List<Int> {
 test "the stays, the nights and the summary agree on what was held, lost and repriced" (
   plans: List<Plan>,
 ) {
-  expect_reports_to_agree(plans)
+  expect_reports_to_agree(plans, rows_of(plans))
 }
 
-fn expect_reports_to_agree(plans: [Plan], shift_limits: ShiftLimits? = none) {
+fn expect_reports_to_agree(plans: [Plan], rows: [Text], shift_limits: ShiftLimits? = none) {
   if plans.is_empty() { return }
-  ledger = ledger_of(rows_of(plans).join("\n"), shift_limits)
+  ledger = ledger_of(rows.join("\n"), shift_limits)
   all_stays = stays.join(ledger, 72h)
   by_stay = listings.list_stays(ledger, all_stays, listings.Filter {})
   by_night = listings.list_nights(ledger, listings.Filter {})
@@ -361,7 +361,10 @@ fn wishes(ledger: Ledger, hotel: Str, night: Int) -> List<Wish> {
 }
 
 test "the rooms wanted on each day are those of a model that follows each room" (tangle: Tangle) {
-  ledger = ledger_of(rows_of(tangle.plans()).join("\n"))
+  expect_modeled_demand(ledger_of(rows_of(tangle.plans()).join("\n")))
+}
+
+fn expect_modeled_demand(ledger: Ledger) {
   for curve in pace.curves(ledger) {
     expected = wishes(ledger, curve.night.hotel, curve.night.day)
     for today in day_at(0s)..=day_at(400h) {
@@ -373,7 +376,10 @@ test "the rooms wanted on each day are those of a model that follows each room" 
 
 // No rule says which of two rooms that were booked at once is the longer wanted, so none are here.
 test "each night's repricing is that of a model that follows each room" (tangle: Tangle) {
-  ledger = ledger_of(rows_of(tangle.plans(), apart: 1s).join("\n"))
+  expect_modeled_repricing(ledger_of(rows_of(tangle.plans(), apart: 1s).join("\n")))
+}
+
+fn expect_modeled_repricing(ledger: Ledger) {
   by_night = listings.list_nights(ledger, listings.Filter {})
   var losses = List<Int>()
   for row in by_night.rows {
@@ -455,7 +461,10 @@ test "a guest's only extra room isn't lost, if she gives it up within the window
 }
 
 test "a kept room never has two duplicates at once, or replaces two rooms" (tangle: Tangle) {
-  ledger = ledger_of(rows_of(tangle.plans()).join("\n"))
+  expect_each_room_used_once(ledger_of(rows_of(tangle.plans()).join("\n")))
+}
+
+fn expect_each_room_used_once(ledger: Ledger) {
   lots = ledger.lots
   for id, kept in lots {
     for night in kept.booking.arrival..kept.booking.departure {
@@ -508,9 +517,9 @@ fn ShiftingTangle.plans(self) -> List<Plan> {
 test "with shifts, the reports still add up and agree, in any order of the rows" (
   tangle: ShiftingTangle,
 ) {
-  expect_one_fate_each(tangle.plans(), tangle.limits())
-  expect_reports_to_agree(tangle.plans(), tangle.limits())
   rows = rows_of(tangle.plans())
+  expect_one_fate_each(tangle.plans(), rows, tangle.limits())
+  expect_reports_to_agree(tangle.plans(), rows, tangle.limits())
   expect every_report(rows.reversed(), tangle.limits()) == every_report(rows, tangle.limits())
 }
 
@@ -553,6 +562,16 @@ test "shifting only takes rooms out of the losses" (tangle: ShiftingTangle) {
 
 // A slow model of shifting, in the ticket's words, which takes the links and stays as given.
 
+// Returns the lots that a room is: itself, and any nights that it gave back.
+fn parts_of(lots: [Lot], id: Size) -> List<Size> {
+  if id + 1 < lots.size and lots[id + 1].outcome is :left_early(_) { [id, id + 1] } else { [id] }
+}
+
+fn whole_booking(lots: [Lot], id: Size) -> Booking {
+  departure = parts_of(lots, id).map(each_part => lots[each_part].booking.departure).max()
+  Booking { ..lots[id].booking.value, departure: departure else panic("a room has a part") }
+}
+
 fn may_shift(
   ledger: Ledger,
   all_stays: [stays.Stay],
@@ -560,16 +579,17 @@ fn may_shift(
   to: Size,
   limits: ShiftLimits,
 ) -> Bool {
-  :canceled(canceled) = ledger.lots[from].outcome else return false
+  :canceled(canceled) | :left_early(canceled) = ledger.lots[from].outcome else return false
   before = ledger.lots[from].booking
-  after = ledger.lots[to].booking
+  after = whole_booking(ledger.lots, to)
+  if ledger.lots[to].outcome is :left_early(_) { return false }
   stay = all_stays.first_where(stay => stay.lots.has(from)) else panic("each lot has a stay")
-  is_back_to_back = stay.lots
-    .map(id => ledger.lots[id].booking)
-    .any(
-      other => (other.guest, other.hotel) == (after.guest, after.hotel)
-        and (other.arrival == after.departure or other.departure == after.arrival)
-    )
+  is_back_to_back = stay.lots.any(id => {
+    other = ledger.lots[id].booking
+    is_arrival = ledger.lots[id].outcome is not :left_early(_)
+    (other.guest, other.hotel) == (after.guest, after.hotel)
+      and ((is_arrival and other.arrival == after.departure) or other.departure == after.arrival)
+  })
 
   // The tangles have only one group.
   (before.guest, before.hotel, before.is_block) == (after.guest, after.hotel, after.is_block)
@@ -588,10 +608,15 @@ fn may_shift(
 fn free_rooms(ledger: Ledger, id: Size) -> Int {
   lot = ledger.lots[id]
   var standing_in = 0, duplicates = 0
-  for night in lot.booking.arrival..lot.booking.departure {
+  parts = parts_of(ledger.lots, id)
+  for night in lot.booking.arrival..whole_booking(ledger.lots, id).departure {
     links = ledger.links.filter(link => link.covers(night))
     standing_in = max(standing_in, links.sum(link => {
-      if link.replacement == id and ledger.kind(link) is not :duplicate { link.rooms } else { 0 }
+      if parts.has(link.replacement) and ledger.kind(link) is not :duplicate {
+        link.rooms
+      } else {
+        0
+      }
     }))
 
     duplicates = max(duplicates, links.sum(link => {
@@ -628,16 +653,20 @@ fn shifted_rooms(ledger: Ledger, limits: ShiftLimits) -> List<(Size, Size)> {
 
 // The model knows no price drops, and no duplicates that stand in for other bookings.
 test "the rooms that shift are those of a model that tries every pair" (tangle: ShiftingTangle) {
-  rows = rows_of(tangle.plans().map(plan => Plan { ..plan, rate: 1 })).join("\n")
+  rows = rows_of(tangle.plans().map(plan => Plan { ..plan, rate: 1 }))
+  expect_modeled_shifts(rows.join("\n"), tangle.limits())
+}
+
+fn expect_modeled_shifts(rows: Str, limits: ShiftLimits) {
   before = ledger_of(rows)
   duplicates = before.links.filter(link => before.kind(link) is :duplicate)
   if duplicates.any(link => before.links.any(other => other.replacement == link.original)) {
     return
   }
 
-  shifted = ledger_of(rows, tangle.limits()).shifts
+  shifted = ledger_of(rows, limits).shifts
     .flat_map(shift => List.filled(shift.rooms, (shift.original, shift.replacement)))
-  expect shifted.sorted() == shifted_rooms(before, tangle.limits()).sorted()
+  expect shifted.sorted() == shifted_rooms(before, limits).sorted()
 }
 
 test "a room that takes a shift stands in for nothing else, and is no duplicate" (
@@ -648,4 +677,162 @@ test "a room that takes a shift stands in for nothing else, and is no duplicate"
     expect ledger.shifts.filter(shift => shift.replacement == id).sum(shift => shift.rooms)
       <= free_rooms(ledger, id)
   }
+}
+
+// Check-outs, in tangles whose nights are in the same week as their events.
+
+// Some of a plan's rooms check out, this long after the start of the year.
+data Leaver { code: Int, after: Duration, rooms: Int }
+
+data LeavingTangle { seed: u64 }
+
+fn LeavingTangle.plans(self) -> List<Plan> {
+  var rng = random.new(@seed)
+  ShiftingTangle { seed: @seed, days: 1, window: :at_once }.plans().map(plan => Plan {
+    ..plan,
+    nights: few(edit rng),
+    ending: if rng.chance(0.4) { Ending { ..plan.ending, event: :check_in } } else { plan.ending },
+  })
+}
+
+fn LeavingTangle.leavers(self) -> List<Leaver> {
+  var rng = random.new(@seed +% 1), leavers = List<Leaver>()
+  for code, plan in @plans() {
+    for ending in plan.endings().filter(ending => ending.event is :check_in) {
+      var rooms_in: Int = ending.rooms
+      while rooms_in > 0 and rng.chance(0.8) {
+        after = plan.booked.after + ending.when.after + When.all[rng.below(When.all.size)].after
+        rooms = rng.between(1, rooms_in)
+        leavers.push(Leaver { code, after, rooms })
+        rooms_in -= rooms
+      }
+    }
+  }
+
+  leavers
+}
+
+fn rows_with(plans: [Plan], leavers: [Leaver], apart: Duration = 0s) -> List<Text> {
+  rows_of(plans, apart).map(row => row.replace(",2027-03-", ",2027-01-")) + leavers.map(
+    each_one => "{at(each_one.after + apart * each_one.code)},check_out,{each_one.code},,,,,,{each_one.rooms}"
+  )
+}
+
+fn LeavingTangle.rows(self) -> List<Text> { rows_with(@plans(), @leavers()) }
+
+// Returns the rooms that had been given back for a night, by the end of a day.
+fn LeavingTangle.given_back(self, hotel: Str, night: Int, today: Int) -> Int {
+  plans = @plans()
+  date = night - day("2027-01-01") + 1
+  @leavers().sum(leaver => {
+    plan = plans[leaver.code]
+    is_given_back = plan.hotel.name == hotel
+      and plan.arrival < date < plan.arrival + plan.nights
+      and day_at(leaver.after) <= min(night, today)
+    if is_given_back { leaver.rooms } else { 0 }
+  })
+}
+
+test "with check-outs, the reports still add up and agree, in any order of the rows" (
+  tangle: LeavingTangle,
+  shift_window: When?,
+) {
+  limits = shift_window.map(window => ShiftLimits { days: 3, window: window.after })
+  rows = tangle.rows()
+  expect_one_fate_each(tangle.plans(), rows, limits)
+  expect_reports_to_agree(tangle.plans(), rows, limits)
+  expect every_report(rows.reversed(), limits) == every_report(rows, limits)
+}
+
+test "a check-out removes the nights that it gives back on its day, and no others" (
+  tangle: LeavingTangle,
+) {
+  ledger = ledger_of(tangle.rows().join("\n"))
+  for curve in pace.curves(ledger) {
+    night = curve.night
+    in_march = night.day + day("2027-03-01") - day("2027-01-01")
+    for today in day_at(0s)..=day_at(600h) {
+      expect (curve.as_of(today)?.on_books else 0)
+        == on_books(tangle.plans(), night.hotel, in_march, today)
+          - tangle.given_back(night.hotel, night.day, today)
+    }
+
+    expect curve.points.last()?.wanted == curve.points.last()?.on_books
+  }
+
+  by_night = listings.list_nights(ledger, listings.Filter {})
+  for row in by_night.rows {
+    expect figure(by_night.cell(row, "lost")) <= figure(by_night.cell(row, "removed"))
+  }
+}
+
+test "with check-outs, demand and repricing are still the model's, and each room is used once" (
+  tangle: LeavingTangle,
+) {
+  ledger = ledger_of(rows_with(tangle.plans(), tangle.leavers(), apart: 1s).join("\n"))
+  expect_modeled_demand(ledger)
+  expect_modeled_repricing(ledger)
+  expect_each_room_used_once(ledger)
+}
+
+test "with check-outs, the rooms that shift are still the model's" (
+  tangle: LeavingTangle,
+  window: When,
+) {
+  rows = rows_with(tangle.plans().map(plan => Plan { ..plan, rate: 1 }), tangle.leavers())
+  expect_modeled_shifts(rows.join("\n"), ShiftLimits { days: 3, window: window.after })
+}
+
+test "check-outs after the departure change no listing" (tangle: LeavingTangle) {
+  late = tangle.leavers().map(leaver => Leaver { ..leaver, after: leaver.after + 120h })
+  expect every_report(rows_with(tangle.plans(), late))[1..]
+    == every_report(rows_with(tangle.plans(), []))[1..]
+}
+
+test "a room that's left early takes one shift at most, and none if it's in use" (
+  tangle: LeavingTangle,
+  window: When,
+) {
+  ledger = ledger_of(tangle.rows().join("\n"), ShiftLimits { days: 3, window: window.after })
+  for code, plan in tangle.plans() {
+    ids = List
+      .filled_by(ledger.lots.size, id => Size(id))
+      .filter(id => ledger.lots[id].booking.code == "{code}")
+    shifted = ledger.shifts.filter(shift => ids.has(shift.replacement)).sum(shift => shift.rooms)
+    for night in day("2027-01-01")..day("2027-01-06") {
+      in_use = ledger.links.filter(
+        link => ids.has(link.replacement)
+          and link.covers(night)
+          and ledger.kind(link) is not :duplicate
+      )
+      expect shifted + in_use.sum(link => link.rooms) <= plan.rooms()
+    }
+  }
+}
+
+// Returns what `bookings` says became of each room that was given up.
+fn verdicts(rows: [Text]) -> List<List<Text>> {
+  ledger = ledger_of(rows.join("\n"))
+  sheet = listings.list_bookings(ledger, stays.join(ledger, 72h), listings.Filter {})
+  headings = ["booking", "arrival", "departure", "verdict", "replaced_by", "rooms"]
+  sheet.only("status", ["canceled", "no-show", "left early"]).rows
+    .map(row => headings.map(heading => sheet.cell(row, heading)))
+    .sorted()
+}
+
+// The ticket's own words, as a model. The other bookings are made later, and have no kept night.
+test "nights that are given back fare as a canceled booking for those nights does" (
+  tangle: Tangle,
+  rooms: Few,
+  rate: Few,
+) {
+  others = rows_of(tangle.plans().map(plan => Plan { ..plan, role: :alone }))
+  made = "2026-12-01,book"
+  left = [
+    "{made},A,ann,lis,2027-02-28,2027-03-04,{rate},{rooms}",
+    "2026-12-02,check_in,A",
+    "2027-01-03,check_out,A",
+  ]
+  canceled = ["{made},A,ann,lis,2027-03-01,2027-03-04,{rate},{rooms}", "2027-01-03,cancel,A"]
+  expect verdicts(left + others) == verdicts(canceled + others)
 }

@@ -1,10 +1,41 @@
-// A room that leaves early is two lots, but it was booked as one, and is chosen as one. So matching
-// sees the kept lot with all of its nights, and nothing chooses the lot that was given back. The
-// links that it finds are then cut in two.
+// A room that leaves early is two lots, but it was booked as one, and stands in for one room at
+// most. So if its kept nights could replace anything, matching sees that lot uncut, with all of its
+// nights, and nothing chooses the one that was given back. The links that it finds are then cut in
+// two.
 part of matching
 
-fn uncut(lots: [Lot]) -> List<Lot> {
-  List.filled_by(lots.size, id => Lot { ..lots[id], booking: as_booked(lots, id) })
+// Says whether a lot is a group's, or shares a night with another booking that its guest gave up.
+fn Finder.may_be_chosen(self, lots: [Lot], id: LotId) -> Bool {
+  booking = lots[id].booking
+  booking.group is not none
+    or @by_guest[booking.guest].overlapping(lots, booking)
+      .any(other => not lots[other].is_held() and lots[other].booking.code != booking.code)
+}
+
+// Returns the lots, with all of their nights for those that left early and that `is_wanted` picks.
+fn uncut(lots: [Lot], is_wanted: fn(LotId) -> Bool) -> List<Lot> {
+  List.filled_by(lots.size, id => {
+    is_uncut = given_back(lots, id) is not none and is_wanted(id)
+    if is_uncut { Lot { ..lots[id], booking: as_booked(lots, id) } } else { lots[id] }
+  })
+}
+
+fn uncut_for_matching(lots: [Lot], window: Duration) -> List<Lot> {
+  finder = Finder(lots, window)
+  uncut(lots, id => finder.may_be_chosen(lots, id))
+}
+
+// Says whether a lot's nights were given back, and the one before it is uncut and has them too.
+fn is_in_uncut_lot(lots: [Lot], id: LotId) -> Bool {
+  lots[id].outcome is :left_early(_) and lots[id - 1].booking.departure > lots[id].booking.arrival
+}
+
+// Says whether `drop` is a price drop's nights that were given back, no more than an hour before
+// the first booking was given up. That counts as outlasting it.
+fn is_drop_given_back(first: Lot, drop: Lot) -> Bool {
+  drop.outcome is :left_early(_)
+    and is_price_drop(first, drop.booking)
+    and released_at(first) - released_at(drop) <= one_sitting
 }
 
 // Says whether a lot may go on as an uncut one, given that its last nights were given back. One
@@ -15,8 +46,7 @@ fn is_kept_for(lots: [Lot], original_id: LotId, candidate_id: LotId) -> Bool {
   rest = lots[rest_id]
   original.booking.arrival < rest.booking.arrival
     or (outlasts(lots, rest_id, original_id) and not came_and_went_together(original, rest))
-    or (is_price_drop(original, rest.booking)
-      and released_at(original) - released_at(rest) <= one_sitting)
+    or is_drop_given_back(original, rest)
 }
 
 // Returns a link to an uncut lot as one for the kept nights and one for the rest, if it has both.
@@ -48,11 +78,10 @@ fn cut_ledger(
   onward = Map.of_pairs(links_from.map((id, from) => (id, from.map(link => link.replacement))))
   var ledger = Ledger(lots, sitting_ends)
   for Link { original, replacement, rooms, is_spare, is_forgiven, .. } in links {
-    // Nights that were given back are lost, if what replaced them only went on as their own
-    // booking.
-    if ledger.lots[original].outcome is :left_early(_)
-        and graph.reachable([replacement], id => onward.get(id) else []).has(original) {
-      continue
+    // The ledger wouldn't see this circle's loss, since its last lot has a link to the kept nights.
+    if ledger.lots[original].outcome is :left_early(_) {
+      reached = graph.reachable([replacement], id => onward.get(id) else [])
+      if reached.has(original) and reached.has(original - 1) { continue }
     }
 
     ledger.link(original, replacement, rooms, is_spare, is_forgiven)
