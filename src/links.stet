@@ -325,8 +325,11 @@ pub fn is_occupied_beside(lot: Lot, older: Lot) -> Bool {
 pub type Kind = rebooked | split | duplicate | moved
 
 pub fn Ledger.kind(self, link: Link) -> Kind {
-  claim (result is :duplicate)
-    == is_duplicate(@lots[link.original].booking, @lots[link.replacement].booking, link.is_forgiven)
+  claim if link.is_forgiven { result is :duplicate }
+  claim if not link.is_forgiven {
+    (result is :duplicate)
+      == is_duplicate(@lots[link.original].booking, @lots[link.replacement].booking, false)
+  }
 
   if link.is_forgiven { return :duplicate }
   original = @lots[link.original].booking
@@ -380,6 +383,11 @@ fn Ledger.outside_circle(self, link: Link) -> Link? {
     allowed == Link { ..link, rooms: allowed.rooms }
       and allowed.rooms <= link.rooms
       and (never_leads(@links, link.replacement, link.original) or may_go_back(self, allowed))
+  }
+
+  claim if link.original != link.replacement
+      and @links.all(other => other.replacement != link.original) {
+    result == link
   }
 
   Link { original, replacement, .. } = link
@@ -473,12 +481,15 @@ pub fn Ledger.link(
   departure = min(before.booking.departure, after.booking.departure)
   in_use = if is_forgiven { 0 } else { @taken_over.peak(replacement, arrival, departure) }
   free = min(before.rooms - @passed_on.peak(original, arrival, departure), after.rooms - in_use)
+  spec is_first = @links.all(link => not link.involves(original) and not link.involves(replacement))
+  prove if is_first { free == min(before.rooms, after.rooms) }
   if arrival >= departure or free < 1 { return }
   rooms = min(free, limit else free)
   if rooms < 1 { return }
 
   proposed = Link { original, replacement, rooms, arrival, departure, is_spare, is_forgiven }
   link = @outside_circle(proposed) else return
+  prove if is_first { link.rooms == rooms }
   prove every night: Int {
     rooms_used_up(@links, replacement, night) <= rooms_taken_over(@links, replacement, night)
   }
