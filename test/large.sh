@@ -184,3 +184,36 @@ awk 'BEGIN {
 "$PROGRAM" bookings members.csv --csv > bookings
 expect_same members "$(awk -F, 'NR > 1 { rooms[$8] += $10 }
   END { print rooms["split"], rooms["duplicate"], rooms["lost"] }' bookings)" '2000 2000 100'
+
+# 30,000 guests rebook four nights at 100, and leave after two. Half rebook the last two at 90. A
+# block's 2,000 rooms check in and out one at a time. One guest leaves early 500 times, each time
+# after one night, and rebooks the rest.
+awk 'function date(day) {
+  return sprintf("%d-%02d-%02d", 2028 + int(day / 336), 1 + int(day / 28) % 12, 1 + day % 28)
+}
+BEGIN {
+  print "time,event,booking,guest,hotel,arrival,departure,rate,rooms,group"
+  for (i = 0; i < 30000; i++) {
+    print "2027-01-01,book,A" i ",g" i ",H0,2027-06-01,2027-06-05,100,,"
+    print "2027-01-10,cancel,A" i ",,,,,,,"
+    print "2027-01-10,book,B" i ",g" i ",H0,2027-06-01,2027-06-05,100,,"
+    print "2027-06-01,check_in,B" i ",,,,,,,"
+    print "2027-06-03,check_out,B" i ",,,,,,,"
+    if (i % 2) print "2027-06-03,book,C" i ",g" i ",H0,2027-06-03,2027-06-05,90,,"
+  }
+  print "2027-01-01,block,G,organizer,H1,2027-06-01,2027-06-05,80,2000,FAIR"
+  for (i = 0; i < 2000; i++) {
+    print "2027-06-01,check_in,G,,,,,,1,"
+    print "2027-06-0" 2 + i % 4 ",check_out,G,,,,,,1,"
+  }
+  for (i = 0; i <= 500; i++) {
+    print date(i) ",book,L" i ",long,H2," date(i) "," date(501) ",100,,"
+    print date(i) ",check_in,L" i ",,,,,,,"
+    print date(i + 1) ",check_out,L" i ",,,,,,,"
+  }
+}' > check_outs.csv
+
+"$PROGRAM" stays check_outs.csv --csv > stays
+expect_same check-outs "$(awk -F, 'NR > 1 { stays[$3]++; lost[$3] += $9; repricing += $11 }
+  END { print stays["H0"], lost["H0"], stays["H1"], lost["H1"], stays["H2"], lost["H2"], repricing }' stays)" \
+  '30000 30000 1 3000 1 0 300000'
