@@ -50,6 +50,18 @@ test "nor are they by way of a rebooking" {
     == "A rebooked B, B lost"
 }
 
+test "nor by way of one that takes the older room first" {
+  expect verdicts("""
+    2027-03-01 09:00,book,K,{march},100
+    2027-03-01 15:00,check_in,K
+    2027-03-01 14:00,book,A,{march},100
+    {leaves_a}
+    2027-03-03 10:00,book,B,{last_nights},100
+    2027-03-03 10:05,cancel,B
+    """)
+    == "A lost, B duplicate K"
+}
+
 // A is booked as C is canceled, and is left on March 3.
 fn rebooked_as_a(old_terms: Str, rooms: Int = 1) -> Text {
   """

@@ -64,6 +64,26 @@ fn by_replacement(lots: [Lot], links: [Link]) -> Map<LotId, List<Link>> {
   links.flat_map(link => cut_link(lots, link)).group_by(link => link.replacement)
 }
 
+// Says whether a link would hide nights that were given back, in a way that the ledger can't see.
+// It may lead back to both parts of their own room, or only to duplicates of other occupied ones.
+fn hides_given_back(lots: [Lot], onward: Map<LotId, List<LotId>>, id: LotId, first: LotId) -> Bool {
+  if lots[id].outcome is not :left_early(_) { return false }
+  reached = graph.reachable([first], next => if is_other_occupied(lots, id, next) {
+    []
+  } else {
+    onward.get(next) else []
+  })
+
+  if reached.has(id) { return reached.has(id - 1) }
+  reached.any(next => is_other_occupied(lots, id, next))
+    and reached.all(next => is_other_occupied(lots, id, next) or onward.has(next))
+}
+
+fn is_other_occupied(lots: [Lot], id: LotId, other: LotId) -> Bool {
+  is_occupied_beside(lots[id], lots[other])
+    and not is_member_of(lots[other].booking, lots[id].booking)
+}
+
 // Returns a ledger of the lots as they were read, with the links that were found for the uncut
 // ones.
 fn cut_ledger(
@@ -78,12 +98,7 @@ fn cut_ledger(
   onward = Map.of_pairs(links_from.map((id, from) => (id, from.map(link => link.replacement))))
   var ledger = Ledger(lots, sitting_ends)
   for Link { original, replacement, rooms, is_spare, is_forgiven, .. } in links {
-    // The ledger wouldn't see this circle's loss, since its last lot has a link to the kept nights.
-    if ledger.lots[original].outcome is :left_early(_) {
-      reached = graph.reachable([replacement], id => onward.get(id) else [])
-      if reached.has(original) and reached.has(original - 1) { continue }
-    }
-
+    if hides_given_back(ledger.lots, onward, original, replacement) { continue }
     ledger.link(original, replacement, rooms, is_spare, is_forgiven)
   }
 
