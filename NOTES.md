@@ -32,8 +32,7 @@ Each was decided here, and would change the numbers.
 12. A shifted room is never a lost stay, and each new room takes one shifted room at most.
 13. Without `--shift`, nothing is shifted, and no report mentions shifts.
 14. A night that a guest kept is never removed or lost, and her stay is never a true cancellation.
-15. Check-outs change nothing in the reports of a file that has none. One on or after the departure
-    date changes only the summary's last event.
+15. A file with no `check_out` gives the reports that it gave before check-outs were accepted.
 
 ## Other rules
 Linking
@@ -100,16 +99,19 @@ Shifts
   at different times have a row each, in the old booking or the new.
 
 Check-outs
-- The rooms that checked in first leave first. A room's first night is its booking's, however late or
-  early it checked in.
-- Nights that are given back aren't a duplicate of a room that was occupied too (rule 2).
-- A booking that's left early replaces others, has duplicates and takes shifts by its dates as booked,
-  and as one room. Of equally likely replacements, the one that gives back the fewest nights wins.
-- A booking that has none of the kept nights is replaced only if the nights given back outlast it.
+- The rooms that checked in first leave first. A room's first night is its booking's, however late
+  or early it checked in.
+- Nights that are given back aren't a duplicate of a room that was occupied too, directly or by way
+  of a rebooking (rule 2). They can be one of a room that never checked in.
+- A booking that's left early is chosen by its dates as booked, and as one room, if it has a group
+  or its guest gave up another booking for a kept night. It always takes a shift that way.
+- Of equally likely replacements, the one that gives back the fewest nights wins.
+- A room that's left early replaces a booking that has none of the kept nights only if the nights
+  given back outlast that, or are a price drop that lasts until an hour before.
 - Nights that are given back aren't replaced by a booking that leads back to them (rule 8).
 - They shift as a canceled room of a stay that went ahead does: to a booking that's back to back.
-- In `bookings`, a check-in's rooms that stay to the end come first, and then two rows for each early
-  check-out. What they replaced has a row for those that stay, and one for each check-out.
+- In `bookings`, a check-in's rooms that stay to the end come first, and then two rows for each
+  early check-out. What they replaced has a row for those that stay, and one for each check-out.
 - A stay whose last nights move to another hotel counts at the hotel of the nights that were kept.
 
 Stays

@@ -41,12 +41,12 @@ be in any order, and other columns are ignored.
 | Column | What it holds |
 |-|-|
 | `time` | `2027-01-20`, `2027-01-20 21:30` or `2027-01-20T21:30:00+01:00` |
-| `event` | `book`, `block` (a group's booking), `cancel`, `no_show` or `check_in` |
-| `booking` | The booking's code. A `cancel`, `no_show` or `check_in` needs nothing more |
+| `event` | `book`, `block` (a group's booking), `cancel`, `no_show`, `check_in` or `check_out` |
+| `booking` | The booking's code. Any event but a `book` or a `block` needs nothing more |
 | `guest`, `hotel` | Their codes. A guest's code has to stand for one guest, and not for an agency |
 | `arrival`, `departure` | Dates, such as `2027-03-01`. A booking or block of more than 1,000 nights is refused as a mistake |
 | `rate` | The price of one room for one night, with up to two decimals |
-| `rooms` (optional) | How many are booked, 1 by default. On other events, how many end that way, by default all that are left |
+| `rooms` (optional) | How many are booked, 1 by default. On other events, how many end that way, by default all that are left. On a `check_out`, how many leave, by default all that are in |
 | `group` (optional) | The group's code, on its block and on its members' bookings |
 
 ## How bookings are joined
@@ -77,6 +77,21 @@ or overlap between them.
 The events can't always settle which booking replaced which. When a guest rebooks several rooms, the
 wrong one can show as lost or repriced, and with other dates or hotels a loss can be false.
 [NOTES.md](NOTES.md) has the finer rules and the open questions.
+
+## Check-outs
+A `check_out` is for rooms that have checked in by then, the same moment included, and haven't left.
+If there are none, or too few, it's a mistake in the events. So is a `cancel` of a room that has
+checked in. Leaving on or after the departure date changes nothing but the summary's last event.
+
+A room that leaves earlier keeps the nights before the check-out's date, and always its first night.
+The others are **given back**, and count as canceled at the check-out. `nights` and `pace` have them
+as removed, and they're replaced, shifted or lost as a canceled booking for those nights would be,
+except that two occupied rooms are never duplicates. So a guest who checks out and rebooks her last
+nights for less has been repriced.
+
+`bookings` shows the kept nights as `occupied`, and then the others as `left early`, each with its
+own dates. It's still one booking in one stay, and isn't counted as canceled. Its lost nights are
+"Lost from stays that went ahead", at the booking's rate.
 
 ## Trips that shift to other dates
 With `--shift DAYS`, from 1 to 365, the links and stays above are found first, and are kept. Then a
@@ -109,15 +124,20 @@ Every pair of one guest's bookings in the shift window is weighed. So 5,000 that
 ## What's proved and what's tested
 Proved, for any bookings and whichever links and shifts are found:
 
-- Only a canceled or missed room is ever replaced, so two occupied rooms are never merged as
-  duplicates.
+- Only a canceled or missed room, or nights that were given back, are ever replaced. No link makes
+  one occupied room the duplicate of another, even if it left early. That none does so by way of a
+  rebooking is only tested.
+- A room that checks out keeps its first night and those before the check-out's date, and no others.
+  No room night is dropped or counted twice by that. Which rooms a check-out is for is only tested.
+  Below, nights that are given back count as a canceled room, apart from how their stay ends.
 - A replacement shares a night with the booking, and is the same guest's or the same group's.
 - On any night, each room is replaced at most once, and is used as a direct replacement at most once
   apart from duplicates. Those are the same guest's later bookings, and no link of theirs has more
   rooms than the kept booking does.
 - Only a canceled room that nothing replaced is shifted, and only once. It goes to the same guest's
   later booking for other nights at the same hotel, and a block only to one of its own group. Each
-  new room takes one shifted room at most, and shifting changes no booking and no link.
+  new room takes one shifted room at most, and shifting changes no booking and no link. If the new
+  room is left early, "other nights" is proved only of those that it kept.
 - A room that was shifted, or replaced for even one night, is never among a booking's lost rooms.
   Its other canceled or missed rooms always are.
 - Rooms are never all replaced in a circle. The links always lead to a booking with rooms that
@@ -129,16 +149,17 @@ Proved, for any bookings and whichever links and shifts are found:
   are one guest's at one hotel, and neither was given up more than the window before the other was
   made. So a canceled booking with no such tie is a true cancellation. Price drops that are canceled
   within an hour count as given up together, and finding those is only tested.
-- A stay is lost just when none of its rooms is held, and truly canceled just when all were
-  canceled.
+- A stay is lost just when none of its rooms is held or was left early, and truly canceled just when
+  all were canceled. Nights that are held are never removed or lost.
 - For every night at every hotel, rooms added minus rooms removed equal the rooms held, and each of
   the three counts just the bookings that it should.
 
-The proofs begin once the file has been read, apart from one that a booking's endings neither drop a
-room nor count it twice. They stop at the links, the shifts, the stays and each night's three counts.
-The ledger is proved to take a fair link between two unlinked bookings, and a fair shift to a held
-one, but nothing proves that the search proposes the right ones, or any. A missing link shows a
-rebooked stay as lost, and a wrong one between a guest's own bookings can hide a cancellation.
+The proofs begin once the file has been read, apart from those on check-outs, and one that a
+booking's endings neither drop a room nor count it twice. They stop at the links, the shifts, the
+stays and each night's three counts. The ledger is proved to take a fair link between two unlinked
+bookings, and a fair shift to a held one, but nothing proves that the search proposes the right
+ones, or any. A missing link shows a rebooked stay as lost, and a wrong one between a guest's own
+bookings can hide a cancellation.
 
 Only tested:
 
@@ -151,6 +172,7 @@ Only tested:
 | That a duplicate gives way to a block | Examples and drawn groups |
 | Which rooms shift: the days, the shift window, outlasting, the old stay, that the new room is free, and the order of the pairs | Examples, drawn trips, and a model that tries every pair of tangled bookings. Price drops, and duplicates that stand in for other bookings, have only examples |
 | That shifting changes neither `pace` nor repricing, and joins stays only by its shifts | Tangled bookings, with shifts and without |
+| That nights given back fare as a canceled booking does, that a room that's left early stands in for one at most, and that leaving on time changes nothing | Examples, tangled bookings with check-outs, and the same bookings beside a canceled one in its place |
 | That back-to-back bookings are joined, and room for room | Examples and drawn stories |
 | Repricing and the rooms really wanted | Those stories, and a model that follows each room through tangled bookings, with the links taken as given |
 | Lost revenue, and adding up and printing the reports | Those stories, and that the reports agree with each other on tangled bookings |
