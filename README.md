@@ -124,48 +124,46 @@ Every pair of one guest's bookings in the shift window is weighed. So 5,000 that
 ## What's proved and what's tested
 Proved, for any bookings and whichever links and shifts are found:
 
-- Only a canceled or missed room, or nights that were given back, are ever replaced. No link makes
-  one occupied room the duplicate of another, even if it left early. That none does so by way of a
-  rebooking is only tested.
-- A room that checks out keeps its first night and those before the check-out's date, and no others.
-  No room night is dropped or counted twice by that. Which rooms a check-out is for is only tested.
+- A room that checks out keeps its first night and those before the check-out's date, and gives back
+  the others. No room night is dropped or counted twice by that, or by a booking's other events.
   Below, nights that are given back count as a canceled room, apart from how their stay ends.
-- A replacement shares a night with the booking, and is the same guest's or the same group's.
-- On any night, each room is replaced at most once, and is used as a direct replacement at most once
-  apart from duplicates. Those are the same guest's later bookings, and no link of theirs has more
-  rooms than the kept booking does.
+- Only a canceled or missed room is ever replaced. Its replacement shares a night with it, and is
+  the same guest's or, for a block, the same group's.
+- An occupied room is never directly the duplicate of an older one that was occupied too. That's
+  only part of the rule that occupied rooms are never merged: nights given back can still go on as
+  the other room, as a rebooking or by way of a third booking.
+- On any night, each room is replaced at most once, and directly replaces at most one other, apart
+  from duplicates. Those are the same guest's later bookings, and none of their rows in `bookings`
+  has more rooms than the booking that's kept.
 - Only a canceled room that nothing replaced is shifted, and only once. It goes to the same guest's
   later booking for other nights at the same hotel, and a block only to one of its own group. Each
   new room takes one shifted room at most, and shifting changes no booking and no link. If the new
   room is left early, "other nights" is proved only of those that it kept.
 - A room that was shifted, or replaced for even one night, is never among a booking's lost rooms.
   Its other canceled or missed rooms always are.
-- Rooms are never all replaced in a circle. The links always lead to a booking with rooms that
-  nothing replaced, and on each night to a room that isn't passed on. With shifts too, a lost stay
-  has always lost a room.
+- Links and shifts always lead to a room that's held or lost, so a lost stay has always lost a room.
+  They can lead back to another room of the booking that they started from.
 - Every room is in exactly one stay, and a replaced or shifted room is in the same stay as the
   booking that it went on as.
-- Bookings share a stay only through a chain of links, shifts and back-to-back bookings. Those last
-  are one guest's at one hotel, and neither was given up more than the window before the other was
-  made. So a canceled booking with no such tie is a true cancellation. Price drops that are canceled
-  within an hour count as given up together, and finding those is only tested.
+- Bookings share a stay only through a chain of links, shifts and back-to-back bookings, so a
+  canceled booking with no such tie is a true cancellation. Back-to-back bookings are one guest's at
+  one hotel, and neither was given up more than the window before the other was made. For that,
+  price drops that are canceled within an hour count as given up together.
 - A stay is lost just when none of its rooms is held or was left early, and truly canceled just when
-  all were canceled. Nights that are held are never removed or lost.
+  all were canceled. A room is never removed or lost for a night that it's held.
 - For every night at every hotel, rooms added minus rooms removed equal the rooms held, and each of
   the three counts just the bookings that it should.
 
-The proofs begin once the file has been read, apart from those on check-outs, and one that a
-booking's endings neither drop a room nor count it twice. They stop at the links, the shifts, the
-stays and each night's three counts. The ledger is proved to take a fair link between two unlinked
-bookings, and a fair shift to a held one, but nothing proves that the search proposes the right
-ones, or any. A missing link shows a rebooked stay as lost, and a wrong one between a guest's own
-bookings can hide a cancellation.
+Nothing proves that the right links and shifts are found, or that any are. A missing link shows a
+rebooked stay as lost, and a wrong one between a guest's own bookings can hide a loss or a true
+cancellation. [REVIEWS.md](REVIEWS.md) has cases in which that happens. No amount of money is proved.
 
 Only tested:
 
 | What | How |
 |-|-|
 | Reading the file, the options and the exit codes | Examples, drawn lengths of stay, and damaged files |
+| Which rooms a check-out is for, and that one with too few rooms in is refused | Examples |
 | Finding the replacements, the price drops and an hour's cancellations | Examples, and drawn stories whose right stays are known: rebookings, price drops for one room or two, changed dates and hotels, and groups |
 | Which booking gets a replacement that several could have, and telling a duplicate from a second room | Examples, and drawn stories of several rooms that are rebooked in turn, a room that's lost beside a kept one, a group at two hotels, a member with a booking of her own, and a rival for a price drop's replacement |
 | That duplicates are forgiven, one at a time for each kept room, and that no room stands in for two by way of a duplicate | Examples, drawn stories, and tangled bookings |
