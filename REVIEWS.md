@@ -107,3 +107,119 @@ These follow the rules as they're written, but could mislead.
    the check-in has a time that day. So does one that has the actual day of leaving as its `departure`.
 
 One panic is out of any real file's reach: more than 2^56 rooms in one booking, at a rate of 0.
+
+## 2027-01-09, second review, away from check-outs (6349fbd)
+Tried: drawn stories with known answers that mix rebookings, price drops, duplicates, other dates,
+moves and shifts, for one room, two rooms and groups. Drawn guests with an unrelated trip added, the
+rooms tripled, the codes swapped, or an hour's cancellations reordered. Files with dates and no
+times, and odd times, rates and CSV. Blocks that are amended for each member, repriced, or held for a
+season. A block of 2,000 rooms took 5 s at worst, and one of 4,000 took 28 s.
+
+Nothing panicked, and `pace` never wanted fewer rooms than were booked and finally held. One room's
+rebookings, price drops, moves and shifts were followed as the rules say, until a duplicate came in.
+
+### Bugs
+The first review found losses that are hidden. These are losses that never happened, and bugs 1 to 4
+each show a true cancellation for a guest who's still coming. Run `tmp/main stays FILE` and
+`tmp/main bookings FILE`, with this header on each file:
+
+    time,event,booking,guest,hotel,arrival,departure,rate,rooms
+
+**1. After a five-minute duplicate, a guest who rebooks and then adds a night is a true cancellation.**
+
+    2027-01-01 10:00,book,A,ann,LIS,2027-03-01,2027-03-06,200,1
+    2027-01-10 10:00,book,X,ann,LIS,2027-03-01,2027-03-06,200,1
+    2027-01-10 10:05,cancel,X,,,,,,
+    2027-01-11 10:00,book,B,ann,LIS,2027-03-01,2027-03-06,200,1
+    2027-01-11 10:05,cancel,A,,,,,,
+    2027-01-13 11:00,book,C,ann,LIS,2027-03-01,2027-03-07,200,1
+    2027-01-13 11:05,cancel,B,,,,,,
+
+- Right: one stay with nothing lost, as it is without X, or if C leaves on March 6. B was booked five
+  minutes before A was canceled, and SPEC.md says that a replaced booking is never a lost stay.
+  NOTES.md says that a booking that would be lost takes its replacement "from a duplicate".
+- Seen: two stays. A is `canceled` with 1,000.00 lost, and X is `rebooked` as B.
+
+**2. Two rooms follow the price down, and both are kept, but there's a third stay that's canceled.**
+
+    2027-01-01 10:00,book,A,ann,LIS,2027-03-01,2027-03-06,200,1
+    2027-01-05 10:00,book,B,ann,LIS,2027-03-01,2027-03-06,180,1
+    2027-01-10 10:00,book,K,ann,LIS,2027-03-01,2027-03-06,200,1
+    2027-01-15 10:00,book,L,ann,LIS,2027-03-01,2027-03-06,180,1
+    2027-01-25 10:00,book,C,ann,LIS,2027-03-01,2027-03-06,160,1
+    2027-01-25 10:05,cancel,B,,,,,,
+    2027-02-25 10:00,cancel,K,,,,,,
+    2027-02-25 10:05,cancel,A,,,,,,
+
+- Right: two stays with nothing lost, A to B to C and K to L, as each is when it's alone in the file.
+  README.md says that price drops go "room for room and for any number of drops". It allows a false
+  loss only "with other dates or hotels", and here they're all the same.
+- Seen: three stays. B is `canceled` with 900.00 lost, and `pace` wants three rooms from January 10
+  to 25. It's the same if A is canceled before K.
+
+**3. A five-minute duplicate is a true cancellation, for a guest who has followed the price down.**
+
+    2027-01-01 10:00,book,A,ann,LIS,2027-03-01,2027-03-06,200,1
+    2027-01-10 10:00,book,B,ann,LIS,2027-03-01,2027-03-06,180,1
+    2027-01-20 10:00,book,C,ann,LIS,2027-03-01,2027-03-06,160,1
+    2027-02-20 10:00,book,X,ann,LIS,2027-03-01,2027-03-06,160,1
+    2027-02-20 10:05,cancel,X,,,,,,
+    2027-02-20 10:10,cancel,B,,,,,,
+    2027-02-25 10:00,cancel,A,,,,,,
+
+- Right: one stay with nothing lost, as it is without X, or if A is canceled at 10:15 on February 20.
+  C is a price drop of B and is kept, so by README.md A goes on as B, and B as C.
+- Seen: two stays. A is `rebooked` as C, B is `rebooked` as X, and that stay is `canceled` with 800.00
+  lost. `pace` wants two rooms from January 10 to February 20.
+
+**4. A duplicate before a rebooking and another after it make a true cancellation.**
+
+    2027-01-01 10:00,book,A,ann,LIS,2027-03-01,2027-03-06,200,1
+    2027-01-10 10:00,book,X,ann,LIS,2027-03-01,2027-03-06,200,1
+    2027-01-10 10:05,cancel,X,,,,,,
+    2027-01-11 10:00,book,B,ann,LIS,2027-03-01,2027-03-06,180,1
+    2027-01-12 10:00,cancel,A,,,,,,
+    2027-01-14 11:00,book,Y,ann,LIS,2027-03-01,2027-03-06,180,1
+    2027-01-14 11:05,cancel,Y,,,,,,
+
+- Right: one stay with nothing lost and 100.00 of repricing, as it is without X or without Y.
+  README.md says that a duplicate is "forgiven after a rebooking or an earlier duplicate too".
+- Seen: two stays. X is `rebooked` as B, A is `rebooked` as Y, and that stay is `canceled` with 900.00
+  lost.
+
+**5. A guest's trip in March changes the repricing of her trip in June.**
+
+    2027-01-01 10:00,book,A,ann,LIS,2027-03-01,2027-03-06,150,1
+    2027-01-05 10:00,book,B,ann,LIS,2027-03-01,2027-03-06,120,1
+    2027-01-05 12:00,book,C,ann,LIS,2027-03-01,2027-03-06,200,1
+    2027-01-05 14:00,cancel,A,,,,,,
+    2027-01-05 14:05,cancel,C,,,,,,
+    2027-01-10 10:00,cancel,B,,,,,,
+    2027-01-10 10:05,book,E,ann,LIS,2027-03-01,2027-03-06,120,1
+    2027-02-01 10:00,book,P,ann,LIS,2027-06-01,2027-06-06,200,1
+    2027-02-10 10:00,book,Q,ann,LIS,2027-06-01,2027-06-06,150,1
+    2027-02-20 10:00,book,R,ann,LIS,2027-06-01,2027-06-06,100,2
+    2027-02-20 10:05,cancel,Q,,,,,,
+    2027-02-25 10:00,cancel,P,,,,,,
+
+- Right: June has 500.00 of repricing, with P replaced by Q and Q by R, as it does without the first
+  seven rows. Those share no night with it, and end three weeks before it's booked. README.md says
+  that each booking is "replaced by the next one down", and no room would be lost by that in June.
+- Seen: 750.00, with both P and Q `rebooked` as R.
+
+### For the owner to decide
+These follow the rules as they're written, but could mislead. The first review's are still open.
+
+1. **Is a group's second block more rooms, or the same ones?** An organizer blocks two rooms at 200,
+   and two at 120 the next day. One member books at each rate, and both blocks are released a month
+   later. The second counts as a price drop of the first, so nothing is lost, 400.00 is repricing,
+   and `pace` never wants more than two. I'd count two unclaimed rooms. If both blocks are at 200 and
+   the second takes both members, the first is a true cancellation, though the group is coming.
+2. **Should two minutes at the wrong hotel erase repricing?** A guest cancels LIS at 200, books OPO,
+   cancels that two minutes later, and books LIS at 150 for the same five nights. That's two moves and
+   no repricing. Without the slip it's 250.00.
+3. **Is a room still wanted if its member cancels while the block holds it?** A block of three has a
+   member cancel on January 15, and is released on February 1. `pace` wants two in between, where it
+   wants three if she never booked.
+4. **Should a placeholder for a guest's code be refused?** An empty one is, but `NULL`, `N/A` and `-`
+   each count as one guest. So one such stranger's booking replaces another's, with no warning.
