@@ -1007,6 +1007,38 @@ test "a trip shifts to a booking as it was made, though that's then left early" 
   })
 }
 
+const five_nights = "LIS,2027-03-01,2027-03-06"
+
+test "a trip that's rebooked and called off doesn't disappear into another" with scenarios {
+  with_tool(() => {
+    input = file_of("""
+      2027-01-01 10:00,book,K,ann,OPO,2027-03-09,2027-03-12,100
+      2027-01-05 10:00,book,A,ann,{five_nights},200
+      2027-02-01 10:00,cancel,A
+      2027-02-01 10:05,book,B,ann,LIS,2027-03-01,2027-03-10,180
+      2027-02-02 12:00,cancel,B
+      """)
+    expect run_command("stays - --csv", input: input) == prints("""
+      stay,guest,hotel,arrival,departure,result,bookings,held_nights,lost_nights,lost_revenue,repricing_loss
+      K,ann,OPO,2027-03-09,2027-03-12,expected,1,3,0,0.00,0.00
+      A,ann,LIS,2027-03-01,2027-03-10,canceled,2,0,9,1620.00,0.00
+      """)
+  })
+}
+
+test "a brief rebooking doesn't hide the loss of one of a recent booking's rooms" with scenarios {
+  with_tool(() => {
+    input = file_of("""
+      2027-01-10 10:00,book,A,ann,{five_nights},200,2
+      2027-01-11 10:00,cancel,A,,,,,,1
+      2027-01-11 10:05,book,B,ann,{five_nights},150
+      2027-01-11 12:00,cancel,B
+      """)
+    expect run_command("stays - --csv", input: input).stdout.lines()[1..]
+      == ["A,ann,LIS,2027-03-01,2027-03-06,expected,2,5,5,750.00,0.00"]
+  })
+}
+
 test "a code can't run as a spreadsheet's formula, or control the terminal" with scenarios {
   with_tool(() => {
     input = file_of("2027-01-01,book,A,ann,=H\u{1b}[2J,2027-03-01,2027-03-02,9")
