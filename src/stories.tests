@@ -724,6 +724,30 @@ test "rooms that were held beside others for weeks are lost, however they were r
   }
 }
 
+test "a trip that's called off is lost, though its last booking runs into another trip" (
+  rooms: Few,
+  other: Terms,
+  other_booked: Spell,
+  rebookings: Few,
+  held: BriefSpell,
+) {
+  // Only the last of the trip's bookings has any of the other trip's nights.
+  var now = 500h, events = "{at(0s)},book,0,ann,lis,{date(0)},{date(2)},100,{rooms}\n"
+  for step in 1..=rebookings {
+    now += 240h
+    departure = if step == rebookings { 11 } else { 2 }
+    events.add("{at(now)},cancel,{step - 1}\n")
+    events.add("{at(now)},book,{step},ann,lis,{date(0)},{date(departure)},100,{rooms}\n")
+  }
+
+  events.add("{at(now + held.length)},cancel,{rebookings}\n")
+  events.add("{at(now - other_booked.length)},book,other,ann,{other.cells(10)},{rooms}\n")
+
+  // Each is a stay's name, its result and its nights that were lost.
+  expect listed_stays(events).map(row => "{row[0]} {row[5]} {row[8]}")
+    == ["0 canceled {11 * rooms}", "other expected 0"]
+}
+
 // Returns the events of a guest who books some rooms at 130, and rebooks them at each of these
 // rates in turn. She's done by day 50.
 fn rebooked_rooms(rooms: Few, rates: Rates) -> Text {

@@ -481,6 +481,64 @@ fn expect_each_room_used_once(ledger: Ledger) {
   }
 }
 
+// Says whether `kept` could have replaced a released lot, in README.md's words.
+fn could_have_replaced(kept: Booking, lot: Lot) -> Bool {
+  first = lot.booking
+  released = (lot.released() else panic("it was replaced")).moment
+  if kept.departure <= first.arrival or first.departure <= kept.arrival { return false }
+  if first.is_block and not kept.is_block and kept.group == first.group { return true }
+
+  // The extra hour is for price drops that are given up together.
+  is_rebooking = released - 73h <= kept.booked.moment <= released + 73h
+  is_price_drop = kept.hotel == first.hotel
+    and kept.rate < first.rate
+    and first.booked.moment + 1h < kept.booked.moment < released + 1h
+  is_duplicate = kept.booked.moment < first.booked.moment and released - first.booked.moment <= 72h
+  kept.guest == first.guest
+    and kept.code != first.code
+    and (is_rebooking or is_price_drop or is_duplicate)
+}
+
+// Ann has a few single rooms, for a week's nights or some of them.
+fn single_rooms(seed: u64) -> Text {
+  var rng = random.new(seed), rows = ""
+  for code in 0..rng.between(4, 7) {
+    arrival = rng.between(1, 5)
+    dates = "2027-03-0{arrival},2027-03-0{arrival + rng.between(1, 4)}"
+    booked = 12h * rng.below(16) + 1m * code
+    rows.add("{at(booked)},book,{code},ann,lis,{dates},{few(edit rng)}\n")
+    if rng.chance(0.8) {
+      rows.add("{at(booked + 12h * rng.below(10))},cancel,{code}\n")
+    }
+  }
+
+  rows
+}
+
+test "a room that was rebooked never ends as a duplicate of one that couldn't have replaced it" (
+  seeds: [u64; 8],
+) {
+  for seed in seeds {
+    ledger = ledger_of(single_rooms(seed))
+    for duplicate in ledger.links.filter(link => ledger.kind(link) is :duplicate) {
+      kept = ledger.lots[duplicate.replacement].booking
+
+      // A booking that's older than the kept one, and that it could have replaced, ends the search.
+      incoming = ledger.links.filter(link => not link.is_forgiven)
+      later = graph.reachable(
+        [duplicate.original],
+        id => incoming
+          .filter(link => link.replacement == id and link.original > duplicate.replacement)
+          .map(link => link.original),
+      )
+      for link in incoming.filter(link => later.has(link.replacement)) {
+        expect ledger.kind(link) is :duplicate
+          or could_have_replaced(kept, ledger.lots[link.original])
+      }
+    }
+  }
+}
+
 // Shifts are rare among drawn plans too, so these are mostly Ann's short bookings, soon canceled.
 data ShiftingTangle { seed: u64, days: Few, window: When }
 
