@@ -320,6 +320,9 @@ fn rooms_of(ledger: Ledger, id: Int, night: Int, edit known: Map<Int, List<Room>
       continue
     }
 
+    // A duplicate of a room in use is neither repriced nor wanted.
+    if link.is_forgiven { continue }
+
     for room in rooms_of(ledger, link.original, night, edit known) {
       if room.left_by == number and room.first.booked.moment <= lot.booking.booked.moment {
         firsts.push(room.first)
