@@ -32,7 +32,8 @@ Each was decided here, and would change the numbers.
 12. A shifted room is never a lost stay, and each new room takes one shifted room at most.
 13. Without `--shift`, nothing is shifted, and no report mentions shifts.
 14. A night that a guest kept is never removed or lost, and her stay is never a true cancellation.
-15. A file with no `check_out` gives the reports that it gave before check-outs were accepted.
+15. A file with no `check_out` gives the reports that it would if check-outs weren't accepted.
+16. A true cancellation never ends as a duplicate of a booking that couldn't have replaced it.
 
 ## Other rules
 Linking
@@ -77,9 +78,10 @@ Linking
 - A kept room has one duplicate at a time on each night. Two that touch, as one is booked at the
   moment that the other is canceled, are held at once. The one that's canceled later usually wins.
 - A room that stands in for another is a duplicate only of a booking that could have replaced that
-  one too. So rebooking a second room just before canceling it doesn't hide its loss. If the kept
-  room is in use, it's forgiven only if that other, and each before it, could have been its
-  duplicate too.
+  one too, and so shares a night with it. So rebooking a second room just before canceling it
+  doesn't hide its loss. If the kept room is in use, it's forgiven only if that other, and each
+  before it, could have been its duplicate too. A room doesn't stand in for its own duplicates, but
+  does for what they replaced.
 - Rooms that are still held are never merged. So a block and its members both count until the
   block's rooms are canceled.
 - Only a block can be replaced by a block. Members never replace each other.

@@ -289,7 +289,10 @@ fn settle_contests(lots: [Lot], finder: Finder, order: [LotId], links: [Link]) -
   var draft = Draft(lots, finder, links)
   draft.prefer_better_fits(order)
   draft.replace_lost_rooms(order)
-  while draft.unlink_lapsed_drops() { draft.replace_lost_rooms(order) }
+  while draft.unlink_lapsed_drops() or draft.unlink_false_duplicates() {
+    draft.replace_lost_rooms(order)
+  }
+
   forgiven = draft.give_way_to_blocks(order)
   draft.proposals + forgiven
 }

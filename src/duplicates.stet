@@ -23,7 +23,8 @@ fn Finder.duplicated(self, lots: [Lot], original: LotId) -> List<LotId> {
 fn Finder.was_second_room(self, lots: [Lot], id: LotId, beside: LotId) -> Bool {
   lot = lots[id]
   other = lots[beside].booking
-  if shared_nights(lot.booking, other) <= 0 or is_member_of(other, lot.booking) { return false }
+  if shared_nights(lot.booking, other) <= 0 { return true }
+  if is_member_of(other, lot.booking) { return false }
   if other.guest != lot.booking.guest or not may_go_on_as(lots, id, beside) { return true }
   release = @release(lots, id)
   not is_rebooking(lot, release, other, @window)
@@ -43,9 +44,14 @@ fn Finder.second_rooms(
   while waiting.pop() is some(id) {
     for link in links_to.get(id) else continue {
       if link.original == kept { continue }
-      if @was_second_room(lots, link.original, kept) {
+      original = lots[link.original].booking
+
+      // A duplicate's own duplicate needn't have any of the kept nights.
+      counts =
+        comes_after(lots[id].booking, original) or shared_nights(original, lots[kept].booking) > 0
+      if counts and @was_second_room(lots, link.original, kept) {
         found.push(link)
-      } else if lots[link.original].booking.booked.moment > lots[kept].booking.booked.moment
+      } else if original.booked.moment > lots[kept].booking.booked.moment
           and seen.add(link.original) {
         waiting.push(link.original)
       }
@@ -68,7 +74,39 @@ fn Finder.spare_rooms(
 ) -> Int? {
   second_rooms = @second_rooms(lots, links_to, id, kept)
   if second_rooms.is_empty() { return none }
-  lots[id].rooms - most_rooms(second_rooms + linked, lots[id].booking, lots[kept].booking)
+  lots[id].rooms
+    - most_rooms_on_any_night(second_rooms)
+    - most_rooms(linked, lots[id].booking, lots[kept].booking)
+}
+
+// Says whether a lot stands in for a second room beside `kept`. That leaves out nights given back
+// by `kept` or by a later room, since those lose their own link instead.
+fn Finder.has_second_room(
+  self,
+  lots: [Lot],
+  links_to: Map<LotId, List<Link>>,
+  id: LotId,
+  kept: LotId,
+) -> Bool {
+  @second_rooms(lots, links_to, id, kept).any(
+    link => link.original != given_back(lots, kept)
+      and not is_occupied_beside(lots[link.original], lots[kept])
+  )
+}
+
+// A booking that's only days old is chosen like any replacement, before it's known what its
+// duplicate stands in for. Unlinks those that would hide a second room, and says whether there were
+// any. `link_duplicates` then links their spare rooms.
+fn Draft.unlink_false_duplicates(edit self) -> Bool {
+  links_to = @links_to_released()
+  hiding = List.filled_by(@proposals.size, at => Size(at)).filter(at => {
+    Proposal { original, replacement, rooms, .. } = @proposals[at]
+    rooms > 0
+      and not comes_after(@lots[replacement].booking, @lots[original].booking)
+      and @finder.has_second_room(@lots, links_to, original, replacement)
+  })
+
+  not @unlink(hiding).is_empty()
 }
 
 // Links each lot to the unused rooms that it was a duplicate of.
@@ -83,4 +121,25 @@ fn link_duplicates(edit ledger: Ledger, lots: [Lot], finder: Finder, order: [Lot
       ledger.link(id, kept, spare, is_spare: spare is not none)
     }
   }
+}
+
+// A duplicate can get a duplicate of its own later, which brings a second room with it. Returns a
+// ledger's links without the rooms that would hide one.
+fn without_false_duplicates(ledger: Ledger, lots: [Lot], finder: Finder) -> List<Link> {
+  links_to =
+    by_replacement(lots, ledger.links.filter(link => not link.is_spare and not link.is_forgiven))
+  var spare_links = Map<LotId, List<Link>>()
+  ledger.links.filter_map(link => {
+    Link { original, replacement, .. } = link
+    if ledger.kind(link) is not :duplicate
+        or not finder.has_second_room(lots, links_to, original, replacement) {
+      return link
+    }
+
+    edit linked = spare_links.get_or_insert(original, [])
+    spare = finder.spare_rooms(lots, links_to, original, replacement, linked) else link.rooms
+    kept = Link { ..link, rooms: try Rooms.of(min(spare, link.rooms)), is_spare: true }
+    linked.push(kept)
+    kept
+  })
 }

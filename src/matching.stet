@@ -1,6 +1,6 @@
 // Decides which bookings replaced which.
 import graph
-import ./bookings { Booking, Day, Lot, Stamp, as_booked, given_back }
+import ./bookings { Booking, Day, Lot, Rooms, Stamp, as_booked, given_back }
 import ./links { Ledger, Link, LotId, Usage, is_for_other_dates, is_member_of, is_occupied_beside }
 import ./stays
 
@@ -21,10 +21,18 @@ fn shared_nights(a: Booking, b: Booking) -> Int {
 fn most_rooms(links: [Link], a: Booking, b: Booking) -> Int {
   var most = 0
   for night in max(a.arrival, b.arrival)..min(a.departure, b.departure) {
-    most = max(most, links.sum(link => if link.covers(night) { link.rooms } else { 0 }))
+    most = max(most, rooms_on(links, night))
   }
 
   most
+}
+
+fn most_rooms_on_any_night(links: [Link]) -> Int {
+  Set.of(links.map(link => link.arrival)).map(night => rooms_on(links, night)).max() else 0
+}
+
+fn rooms_on(links: [Link], night: Int) -> Int {
+  links.sum(link => if link.covers(night) { link.rooms } else { 0 })
 }
 
 fn is_same_room_request(a: Booking, b: Booking) -> Bool {
@@ -256,7 +264,8 @@ pub fn link_replacements(
   first_duplicate = ledger.links.size
   link_duplicates(edit ledger, lots, finder, order)
   forgive_duplicates(edit ledger, lots, finder, order, first_duplicate)
-  if is_cut { ledger = cut_ledger(booked, sitting_ends, ledger.links) }
+  found = without_false_duplicates(ledger, lots, finder)
+  if is_cut or found != ledger.links { ledger = cut_ledger(booked, sitting_ends, found) }
   if shift_limits is some(limits) { shift_trips(edit ledger, lots, finder, limits) }
 
   ledger

@@ -181,6 +181,27 @@ test "a rebooking is still a duplicate of a booking that could have replaced the
     == "A>C C>B"
 }
 
+test "only a rebooking's spare room is a duplicate of a booking for other nights" {
+  expect links_beside("""
+    {each("2027-01-01", "2027-01-31")},book,K,ann,LIS,2027-03-08,2027-03-10,100,2
+    2027-02-01 12:00,book,B,ann,LIS,2027-03-01,2027-03-09,100,2
+    2027-02-02,cancel,B
+    """)
+    == "A>B B>K"
+}
+
+test "a duplicate's own duplicate needn't have the kept nights, unless it stands in for a room" {
+  rows = """
+    2027-01-01,book,K,ann,LIS,2027-03-08,2027-03-10,100
+    {each("2027-01-30", "2027-02-01")},book,B,ann,LIS,2027-03-01,2027-03-09,100
+    2027-02-01 12:00,book,C,ann,{march},100
+    2027-02-01 12:05,cancel,C
+    2027-02-02,cancel,B
+    """
+  expect links_in(rows) == "B>K C>B"
+  expect links_beside(rows) == "A>C C>B"
+}
+
 test "a rebooking's one spare room is a duplicate of only one other room" {
   expect links_beside("""
     2027-01-01 09:00,book,B1,ann,{march},100
@@ -899,7 +920,7 @@ test "a duplicate that stands in for the member's own booking doesn't give way" 
     == "A>X X>M"
 }
 
-test "a block that has none of the member's nights keeps her duplicate" {
+test "a block that has none of the member's nights doesn't end as her duplicate" {
   expect links_in("""
     2027-01-01,block,G,choir,LIS,2027-03-04,2027-03-06,90,1,CHOIR
     2027-01-20 10:00,book,M,mia,{march},90,1,CHOIR
@@ -907,5 +928,5 @@ test "a block that has none of the member's nights keeps her duplicate" {
     2027-01-20 10:05,cancel,X
     2027-02-01,cancel,G
     """)
-    == "G>X X>M"
+    == "G>X"
 }
