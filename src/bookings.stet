@@ -27,9 +27,12 @@ pub data Booking {
   booked: Stamp,
 } where arrival < departure <= arrival + max_nights
 
+// Rooms that stay to the end may check out at several times, and have the one with the last date.
+pub data Visit { checked_in: Stamp, checked_out: Stamp? = none }
+
 pub type Outcome =
   | open
-  | occupied(Stamp)  // This has the check-in, or a check-out on a later day that gave nothing back.
+  | occupied(Visit)
   | canceled(Stamp)
   | no_show(Stamp)
   | left_early(Stamp)  // These nights were given back, and count as canceled.

@@ -1,5 +1,5 @@
 // What a booking's check-outs make of the rooms that checked in.
-import ./bookings { Booking, Lot, Rooms, Stamp }
+import ./bookings { Booking, Lot, Rooms, Stamp, Visit }
 
 pub data CheckOut { stamp: Stamp, rooms: Rooms }
 
@@ -51,7 +51,7 @@ fn leave(lot: Lot, checked_in: Stamp, leavers: [CheckOut]) -> List<Lot> {
   }
 
   booking = lot.booking.value
-  var parts = List<Lot>(), staying: Int = lot.rooms, last_event = checked_in
+  var parts = List<Lot>(), staying: Int = lot.rooms, visit = Visit { checked_in }
   for at, leaver in leavers {
     invariant lot.rooms - leavers[..at].sum(gone => gone.rooms) <= staying
     invariant every night: Int {
@@ -69,19 +69,24 @@ fn leave(lot: Lot, checked_in: Stamp, leavers: [CheckOut]) -> List<Lot> {
     // A room always keeps its first night.
     cut = max(stamp.day, booking.arrival + 1)
     if cut >= booking.departure {
-      if stamp.day > last_event.day { last_event = stamp }
+      if stamp.day >= (visit.checked_out else stamp).day { visit.checked_out = stamp }
       continue
     }
 
     kept = Frozen.of(Booking { ..booking, departure: cut })
     rest = Frozen.of(Booking { ..booking, arrival: cut })
-    parts.push(Lot { booking: kept, rooms, outcome: :occupied(checked_in) })
+    parts.push(Lot {
+      booking: kept,
+      rooms,
+      outcome: :occupied(Visit { checked_in, checked_out: stamp }),
+    })
+
     parts.push(Lot { booking: rest, rooms, outcome: :left_early(stamp) })
     staying -= rooms
   }
 
   if staying > 0 {
-    parts.insert(0, Lot { ..lot, rooms: staying, outcome: :occupied(last_event) })
+    parts.insert(0, Lot { ..lot, rooms: staying, outcome: :occupied(visit) })
   }
 
   parts
@@ -94,8 +99,8 @@ pub fn apply(take lots: List<Lot>, leavers: [CheckOut]) -> List<Lot> {
   if leavers.is_empty() { return lots }
   var parts = List<Lot>(), waiting = leavers.reversed()
   for lot in lots {
-    if lot.outcome is :occupied(checked_in) {
-      parts.append(leave(lot, checked_in, take_rooms(edit waiting, lot.rooms)))
+    if lot.outcome is :occupied(visit) {
+      parts.append(leave(lot, visit.checked_in, take_rooms(edit waiting, lot.rooms)))
     } else {
       parts.push(lot)
     }

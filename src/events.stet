@@ -1,7 +1,7 @@
 // Reads the booking office's events, and works out how each booking's rooms ended.
 import csv
 import time
-import ./bookings { Booking, Lot, Outcome, Rate, Rooms, Stamp, max_nights }
+import ./bookings { Booking, Lot, Outcome, Rate, Rooms, Stamp, Visit, max_nights }
 import ./check_outs { CheckOut }
 
 pub data BadInput { line: Int, message: Text }
@@ -186,7 +186,7 @@ fn Journal.add(edit self, take row: Row, line: Int) {
     :book | :block => return @add_booking(new_booking(row, stamp, line), line)
     :cancel => :canceled(stamp)
     :no_show => :no_show(stamp)
-    :check_in => :occupied(stamp)
+    :check_in => :occupied(Visit { checked_in: stamp })
     :check_out => none
   }
 

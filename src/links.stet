@@ -37,6 +37,26 @@ spec fn both_occupied(a: Lot, b: Lot) -> Bool {
   a.outcome is :occupied(_) | :left_early(_) and b.outcome is :occupied(_) | :left_early(_)
 }
 
+// Says whether `given` is nights that were given back, and `other` is part of a room that shares
+// one of the kept nights and had checked in before that check-out.
+spec fn were_side_by_side(lots: [Lot], given: LotId, other: LotId) -> Bool {
+  if given < 1 or given >= lots.size or other >= lots.size { return false }
+  kept = lots[given - 1]
+  room = if other > 0 and lots[other].outcome is :left_early(_) {
+    lots[other - 1]
+  } else {
+    lots[other]
+  }
+
+  lots[given].outcome is :left_early(_)
+    and kept.outcome is :occupied(leaving)
+    and leaving.checked_out is some(check_out)
+    and room.outcome is :occupied(staying)
+    and staying.checked_in.moment < check_out.moment
+    and room.booking.arrival < lots[given].booking.arrival
+    and kept.booking.arrival < lots[other].booking.departure
+}
+
 // A link to an older booking is a duplicate's, unless it splits a block.
 spec fn is_duplicate(original: Booking, replacement: Booking, is_forgiven: Bool) -> Bool {
   is_forgiven
@@ -193,6 +213,14 @@ pub type Ledger {
         @lots[link.replacement].booking,
         link.is_forgiven,
       ))
+  }
+
+  // Nights that are given back never go on as a room that was occupied beside them.
+  claim every link in @links {
+    not were_side_by_side(@lots, link.original, link.replacement)
+  }
+  claim every shift in @shifts {
+    not were_side_by_side(@lots, shift.original, shift.replacement)
   }
 
   // A stranger's booking never hides a cancellation.

@@ -73,8 +73,11 @@ fn repricing(sums: Totals) -> Sheet {
 fn last_event_day(lot: Lot) -> Day {
   match lot.outcome {
     :open => lot.booking.booked.day
-    :occupied(stamp) | :canceled(stamp) | :no_show(stamp) | :left_early(stamp) =>
-      lot.booking.end_day(stamp)
+    :occupied(visit) => max(
+      lot.booking.end_day(visit.checked_in),
+      lot.booking.end_day(visit.checked_out else visit.checked_in),
+    )
+    :canceled(stamp) | :no_show(stamp) | :left_early(stamp) => lot.booking.end_day(stamp)
   }
 }
 
