@@ -1,18 +1,13 @@
 # Notes
 
 ## Open questions
-Each was decided here, and would change the numbers.
-
-1. **May nights that are given back be rebooked as a room that the guest occupied beside them?** Here
-   they may, as a canceled booking could, since rule 2 only speaks of duplicates. So if a family has
-   two rooms and the dearer, older one leaves early, its nights are repriced and not lost.
-2. **Is a booking that begins on the day of an early check-out back to back with the nights that were
-   kept?** Here it is if it's held, and the nights given back went on as nothing else. A canceled one
-   isn't, so that a check-out can't hide a true cancellation.
+None.
 
 ## Rules that must always hold
 1. A replaced booking never counts as a lost stay.
-2. Two rooms that were both occupied are never merged as duplicates.
+2. Two rooms that were both occupied are never merged as duplicates, and two that were occupied side
+   by side are never merged at all. Nights that are given back never go on as a room that shares one
+   of the kept nights and had checked in before that check-out, directly or through other bookings.
 3. For every night, bookings added minus bookings removed equal the final rooms held.
 4. Each replacement is used only once. Apart from duplicates, one room never stands in for two on
    the same night, directly or through other bookings.
@@ -105,6 +100,13 @@ Check-outs
   or early it checked in.
 - Nights that are given back aren't a duplicate of a room that was occupied too, directly or by way
   of a rebooking (rule 2). They can be one of a room that never checked in.
+- If nights given back would come to a room that stood beside them (rule 2), they take their next
+  choice or are lost. But if their rebooking would only be that room's duplicate, it's usually the
+  rebooking that's lost.
+- Of a rebooking's several rooms, they only take one that can't come to such a room on any night.
+  They aren't shifted with a booking if any of its rooms could.
+- A booking that begins on the day of an early check-out is back to back with the nights that were
+  kept if it's held, and the nights given back went on as nothing else. A canceled one isn't.
 - A booking that's left early is chosen by its dates as booked, and as one room, if it has a group
   or its guest gave up another booking for a kept night. It always takes a shift that way.
 - Of equally likely replacements, the one that gives back the fewest nights wins.

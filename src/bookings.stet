@@ -64,6 +64,21 @@ pub fn given_back(lots: [Lot], id: Size) -> Size? {
   if lots.get(id + 1)?.outcome is some(:left_early(_)) { id + 1 } else { none }
 }
 
+// Says whether a lot is nights that were given back, and `other` is part of a room that has one of
+// the kept nights and had checked in before that check-out.
+pub fn stood_beside(lots: [Lot], id: Size, other: Size) -> Bool {
+  require id < lots.size, other < lots.size
+
+  if id == 0 or lots[id].outcome is not :left_early(_) { return false }
+  room = if other > 0 and lots[other].outcome is :left_early(_) { other - 1 } else { other }
+  :occupied(leaving) = lots[id - 1].outcome else return false
+  :occupied(staying) = lots[room].outcome else return false
+  check_out = leaving.checked_out else return false
+  staying.checked_in.moment < check_out.moment
+    and lots[room].booking.arrival < lots[id].booking.arrival
+    and lots[id - 1].booking.arrival < lots[other].booking.departure
+}
+
 // Returns a lot's booking, with any nights that it gave back.
 pub fn as_booked(lots: [Lot], id: Size) -> Frozen<Booking> {
   rest = given_back(lots, id) else return lots[id].booking

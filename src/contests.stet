@@ -55,6 +55,15 @@ fn Draft.add_rooms(edit self, at: Size, rooms: Int) {
   @proposals[at].rooms += rooms
 }
 
+fn Draft.links(self) -> List<Link> {
+  @proposals.filter_map(proposal => {
+    Proposal { original, replacement, is_forgiven, .. } = proposal
+    rooms = try Rooms.of(proposal.rooms)
+    Nights { arrival, departure } = @nights(original, replacement)
+    Link { original, replacement, rooms, arrival, departure, is_spare: false, is_forgiven }
+  })
+}
+
 fn Draft.replacements(self, id: LotId) -> List<LotId> {
   positions = @from.get(id) else return []
   positions.filter(at => @proposals[at].rooms > 0).map(at => @proposals[at].replacement)
@@ -81,10 +90,14 @@ fn Draft.unused(self, id: LotId, nights: Nights) -> Int {
 
 fn Draft.lost_rooms(self, id: LotId) -> Int { @unreplaced(id, @nights(id, id)) }
 
+fn Draft.free_rooms(self, original: LotId, replacement: LotId) -> Int {
+  nights = @nights(original, replacement)
+  min(@unreplaced(original, nights), @unused(replacement, nights))
+}
+
 // Links as many rooms as the two lots have free, up to `limit`, and returns how many that is.
 fn Draft.link(edit self, original: LotId, replacement: LotId, limit: Int? = none) -> Int {
-  nights = @nights(original, replacement)
-  free = min(@unreplaced(original, nights), @unused(replacement, nights))
+  free = @free_rooms(original, replacement)
   rooms = min(free, limit else free)
   if rooms == 0 { return 0 }
 
@@ -284,13 +297,19 @@ fn Draft.unlink_lapsed_drops(edit self) -> Bool {
   has_changed
 }
 
+// Replaces these lots' lost rooms, and does so again whenever that undoes another link.
+fn Draft.settle(edit self, order: [LotId]) {
+  @replace_lost_rooms(order)
+  while @unlink_lapsed_drops() or @unlink_false_duplicates() { @replace_lost_rooms(order) }
+}
+
 // Returns what to link in place of these links, which the lots chose in this order.
 fn settle_contests(lots: [Lot], finder: Finder, order: [LotId], links: [Link]) -> List<Proposal> {
   var draft = Draft(lots, finder, links)
   draft.prefer_better_fits(order)
-  draft.replace_lost_rooms(order)
-  while draft.unlink_lapsed_drops() or draft.unlink_false_duplicates() {
-    draft.replace_lost_rooms(order)
+  draft.settle(order)
+  if draft.part_occupied_rooms(order) {
+    draft.settle(order.filter(id => lots[id].outcome is not :left_early(_)))
   }
 
   forgiven = draft.give_way_to_blocks(order)

@@ -23,7 +23,7 @@ fn Finder.duplicated(self, lots: [Lot], original: LotId) -> List<LotId> {
 fn Finder.was_second_room(self, lots: [Lot], id: LotId, beside: LotId) -> Bool {
   lot = lots[id]
   other = lots[beside].booking
-  if shared_nights(lot.booking, other) <= 0 { return true }
+  if shared_nights(lot.booking, other) <= 0 or stood_beside(lots, id, beside) { return true }
   if is_member_of(other, lot.booking) { return false }
   if other.guest != lot.booking.guest or not may_go_on_as(lots, id, beside) { return true }
   release = @release(lots, id)

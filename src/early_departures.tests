@@ -157,3 +157,61 @@ test "nights that are given back are replaced, though a spare room of that is th
     """)
     == "A rebooked B, B rebooked C, C duplicate A, C rebooked D, D rebooked E"
 }
+
+// K is cheaper than A, and has been in beside it since March 1.
+const beside_k = """
+  2027-01-01,book,A,{march},200
+  2027-01-20,book,K,{march},100
+  2027-03-01 15:00,check_in,K
+  {leaves_a}
+  """
+
+test "a room stood beside another from its check-in, whenever it checks out" {
+  expect verdicts("{beside_k}\n2027-03-05 10:00,check_out,K") == "A lost"
+}
+
+test "nights that are given back don't come to a room beside them by a price drop or a duplicate" {
+  expect verdicts("{beside_k}\n2027-01-10,book,B,{march},150\n2027-01-20,cancel,B")
+    == "A lost, B rebooked K"
+  expect verdicts("""
+    {beside_k}
+    2027-03-03 10:05,book,B,{last_nights},180
+    2027-03-03 12:00,cancel,B
+    """)
+    == "A rebooked B, B lost"
+}
+
+test "nights that can't go on as the room beside them take their next choice" {
+  expect verdicts("""
+    {beside_k}
+    2027-01-10,book,B,{march},150
+    2027-01-20,cancel,B
+    2027-03-04,book,C,{last_nights},210
+    """)
+    == "A rebooked C, B rebooked K"
+}
+
+test "of a price drop's rooms, only the one that wasn't beside them carries those nights on" {
+  expect verdicts("""
+    {beside_k}
+    2027-01-02,book,Z,{march},200
+    2027-03-01 15:00,check_in,Z
+    2027-03-03 09:00,check_out,Z
+    2027-01-10,book,B,{march},150,2
+    2027-01-20,cancel,B
+    2027-01-20,book,C,{last_nights},160
+    """)
+    == "A rebooked B, B rebooked C, B rebooked K, Z lost"
+}
+
+test "a check-out in a sitting of price drops still has its own moment" {
+  expect verdicts("""
+    2027-01-01,book,A,{march},200
+    {leaves_a}
+    2027-01-10,book,B,{march},150
+    2027-03-03 10:30,cancel,B
+    2027-03-03 10:05,book,C,{march},150
+    2027-03-03 10:10,check_in,C
+    """)
+    == "A rebooked B, B rebooked C"
+}

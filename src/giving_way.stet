@@ -28,14 +28,9 @@ fn Draft.unlink(edit self, positions: [Size]) -> List<Proposal> {
 
 // Returns the links that lead to each lot that was released, in whole or in part.
 fn Draft.links_to_released(self) -> Map<LotId, List<Link>> {
-  var links = List<Link>()
-  for Proposal { original, replacement, rooms, is_forgiven } in @proposals {
-    if rooms == 0 { continue }
-    if @lots[replacement].is_held() and given_back(@lots, replacement) is none { continue }
-    Nights { arrival, departure } = @nights(original, replacement)
-    link = Link { original, replacement, rooms, arrival, departure, is_spare: false, is_forgiven }
-    links.push(link)
-  }
+  links = @links().filter(
+    link => not @lots[link.replacement].is_held() or given_back(@lots, link.replacement) is not none
+  )
 
   by_replacement(@lots, links)
 }

@@ -1,7 +1,7 @@
 // The links from rooms that were given up to the rooms that replaced them. The matching module
 // proposes each link, and this one keeps the rules that no link may break.
 import graph
-import ./bookings { Booking, Day, Lot, Rooms }
+import ./bookings { Booking, Day, Lot, Rooms, stood_beside }
 
 part shifts, proofs/circles
 
@@ -485,6 +485,7 @@ pub fn Ledger.link(
       and may_replace(@lots[replacement], @lots[original])
       and not (both_occupied(@lots[original], @lots[replacement])
         and is_duplicate(@lots[original].booking, @lots[replacement].booking, is_forgiven))
+      and not were_side_by_side(@lots, original, replacement)
       and original != replacement
       and (old @links).all(link => not link.involves(original) and not link.involves(replacement)) {
     @links.size == (old @links).size + 1
@@ -499,6 +500,7 @@ pub fn Ledger.link(
     return
   }
 
+  if stood_beside(@lots, original, replacement) { return }
   if is_forgiven and not is_booked_again(before.booking, after.booking) { return }
   if is_occupied_beside(before, after)
       and (is_forgiven or not is_member_of(after.booking, before.booking)) {

@@ -1,10 +1,10 @@
 // Decides which bookings replaced which.
 import graph
-import ./bookings { Booking, Day, Lot, Rooms, Stamp, as_booked, given_back }
+import ./bookings { Booking, Day, Lot, Rooms, Stamp, as_booked, given_back, stood_beside }
 import ./links { Ledger, Link, LotId, Usage, is_for_other_dates, is_member_of, is_occupied_beside }
 import ./stays
 
-part contests, duplicates, forgiveness, giving_way, price_drops, shifting, uncut
+part contests, duplicates, forgiveness, giving_way, price_drops, shifting, side_by_side, uncut
 
 // Things that a guest does this close together are taken as one decision.
 const one_sitting = 1h
@@ -79,6 +79,7 @@ fn may_go_on_as(lots: [Lot], original_id: LotId, candidate_id: LotId) -> Bool {
     and may_stand_in_for(candidate.booking, original.booking)
     and not came_and_went_together(original, candidate)
     and not is_occupied_beside(original, candidate)
+    and not stood_beside(lots, original_id, candidate_id)
     and not is_drop_given_back(candidate, original)
     and is_kept_for(lots, original_id, candidate_id)
 }
@@ -152,7 +153,7 @@ fn Finder.candidates(self, lots: [Lot], original: LotId) -> List<LotId> {
   release = @release(lots, original)
   var found = @guests_other_lots(lots, original)
   found.retain(id => is_rebooking(lots[original], release, lots[id].booking, @window))
-  found + @members(lots, lots[original].booking)
+  found + @members(lots, lots[original].booking).filter(id => not stood_beside(lots, original, id))
 }
 
 // Says whether a link to this candidate would carry a booking on, and not just make it a duplicate.

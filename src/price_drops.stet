@@ -8,6 +8,7 @@ fn Finder.released_drops(self, lots: [Lot], original: LotId) -> List<LotId> {
     id => is_price_drop(first, lots[id].booking)
       and may_stand_in_for(lots[id].booking, first.booking)
       and not lots[id].is_held()
+      and not stood_beside(lots, original, id)
   )
 }
 

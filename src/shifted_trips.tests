@@ -207,3 +207,17 @@ test "nights that are given back shift only to a booking that's back to back" {
     """)
     == expected
 }
+
+test "nights that are given back don't shift to a room beside them, even by way of a rebooking" {
+  rows = """
+    2027-01-20,book,A,ann,LIS,2027-03-06,2027-03-08,100,2
+    2027-01-20,book,B,{second_week}
+    2027-03-08 09:00,check_in,B
+    2027-03-08 10:00,check_out,B
+    2027-03-08 09:50,book,D,ann,LIS,2027-03-08,2027-03-09,100
+    """
+  rebooked = "2027-03-08 09:40,book,C,ann,LIS,2027-03-09,2027-03-11,100\n2027-03-08 10:10,cancel,C"
+  (others, shift) = each(("", "B>D"), (rebooked, "C>D"))
+  expect shifts_in("{rows}\n2027-03-08 10:00,check_in,D\n{others}") == shift
+  expect shifts_in("{rows}\n2027-03-08 09:59,check_in,D\n{others}") == ""
+}

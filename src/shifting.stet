@@ -146,19 +146,23 @@ fn Shifter.shift_rooms(self, edit ledger: Ledger, ids: [LotId]) {
   var pairs = ids.filter(id => ledger.lost_rooms(id) > 0).flat_map(id => @pairs(id, ids))
   pairs.sort()
 
-  var taken = Map<LotId, Int>(), back_to_back = Map<LotId, Bool>()
-  for Pair { original, replacement, .. } in pairs {
+  var taken = Map<LotId, Int>(), back_to_back = Map<LotId, Bool>(), shifted = Shifted {}
+  for pair in pairs {
+    Pair { original, replacement, .. } = pair
     stay = @stay_of[original]
     may_shift = @is_truly_canceled[stay]
       or (@stay_of[replacement] == stay
         and back_to_back.get_or_insert_by(
           replacement,
           () => @is_back_to_back(ledger, replacement, ids),
-        ))
+        )
+        and not @would_merge_rooms(ledger, shifted, pair))
     if not may_shift { continue }
 
     rooms_taken = taken.get_or_insert_by(replacement, () => @rooms_taken(ledger, replacement))
+    count = ledger.shifts.size
     ledger.shift(original, replacement, rooms_taken)
+    if ledger.shifts.size > count { shifted.add(original, replacement) }
   }
 }
 

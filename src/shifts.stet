@@ -102,7 +102,9 @@ pub fn Ledger.shift(edit self, original: LotId, replacement: LotId, taken: Int =
   claim identical(@lots, old @lots) and @links == old @links
 
   // A fair proposal of a held lot gets all the lost rooms that it has room for.
-  claim if may_shift(@lots[original], @lots[replacement]) and @lots[replacement].is_held() {
+  claim if may_shift(@lots[original], @lots[replacement])
+      and not were_side_by_side(@lots, original, replacement)
+      and @lots[replacement].is_held() {
     spec free = @lots[replacement].rooms - taken - rooms_shifted_in(old @shifts, replacement)
     rooms_shifted_out(@shifts, original)
       == rooms_shifted_out(old @shifts, original)
@@ -113,6 +115,7 @@ pub fn Ledger.shift(edit self, original: LotId, replacement: LotId, taken: Int =
   after = @lots[replacement]
   if before.outcome is not :canceled(_) | :left_early(_) { return }
   if not is_for_other_dates(after.booking, before.booking) { return }
+  if stood_beside(@lots, original, replacement) { return }
 
   // A room that's left early takes its one shift with the nights that it kept.
   if after.outcome is :left_early(_) { return }

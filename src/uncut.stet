@@ -66,17 +66,17 @@ fn by_replacement(lots: [Lot], links: [Link]) -> Map<LotId, List<Link>> {
 
 // Says whether a link would hide nights that were given back, in a way that the ledger can't see.
 // It may lead back to both parts of their own room, or only to duplicates of other occupied ones.
-fn hides_given_back(lots: [Lot], onward: Map<LotId, List<LotId>>, id: LotId, first: LotId) -> Bool {
-  if lots[id].outcome is not :left_early(_) { return false }
-  reached = graph.reachable([first], next => if is_other_occupied(lots, id, next) {
+fn Routes.hides_given_back(self, id: LotId, first: LotId) -> Bool {
+  if @lots[id].outcome is not :left_early(_) { return false }
+  reached = graph.reachable([first], next => if is_other_occupied(@lots, id, next) {
     []
   } else {
-    onward.get(next) else []
+    @replacements(next)
   })
 
   if reached.has(id) { return reached.has(id - 1) }
-  reached.any(next => is_other_occupied(lots, id, next))
-    and reached.all(next => is_other_occupied(lots, id, next) or onward.has(next))
+  reached.any(next => is_other_occupied(@lots, id, next))
+    and reached.all(next => is_other_occupied(@lots, id, next) or @links_from.has(next))
 }
 
 fn is_other_occupied(lots: [Lot], id: LotId, other: LotId) -> Bool {
@@ -86,20 +86,15 @@ fn is_other_occupied(lots: [Lot], id: LotId, other: LotId) -> Bool {
 
 // Returns a ledger of the lots as they were read, with the links that were found for the uncut
 // ones.
-fn cut_ledger(
-  take lots: List<Lot>,
-  take sitting_ends: Map<LotId, Moment>,
-  found: [Link],
-) -> Ledger {
+fn cut_ledger(lots: List<Lot>, take sitting_ends: Map<LotId, Moment>, found: [Link]) -> Ledger {
   claim identical(result.lots, lots)
 
   links = found.flat_map(link => cut_link(lots, link))
-  links_from = links.group_by(link => link.original)
-  onward = Map.of_pairs(links_from.map((id, from) => (id, from.map(link => link.replacement))))
-  var ledger = Ledger(lots, sitting_ends)
+  var routes = Routes(lots, links), ledger = Ledger(copy lots, sitting_ends)
   for Link { original, replacement, rooms, is_spare, is_forgiven, .. } in links {
-    if hides_given_back(ledger.lots, onward, original, replacement) { continue }
-    ledger.link(original, replacement, rooms, is_spare, is_forgiven)
+    if routes.hides_given_back(original, replacement) { continue }
+    admitted = routes.admit(original, replacement, rooms)
+    ledger.link(original, replacement, admitted, is_spare, is_forgiven)
   }
 
   ledger
