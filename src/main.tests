@@ -1132,6 +1132,27 @@ test "a room that checks in no sooner, or has no kept night, replaces those give
   })
 }
 
+test "two rooms that follow the price down at their own pace lose nothing" with scenarios {
+  with_tool(() => {
+    (first, second) = each(("K", "A"), ("A", "K"))
+    input = file_of("""
+      2027-01-01 10:00,book,A,ann,{five_nights},200
+      2027-01-05 10:00,book,B,ann,{five_nights},180
+      2027-01-10 10:00,book,K,ann,{five_nights},200
+      2027-01-15 10:00,book,L,ann,{five_nights},180
+      2027-01-25 10:00,book,C,ann,{five_nights},160
+      2027-01-25 10:05,cancel,B
+      2027-02-25 10:00,cancel,{first}
+      2027-02-25 10:05,cancel,{second}
+      """)
+    expect run_command("stays - --csv", input: input) == prints("""
+      stay,guest,hotel,arrival,departure,result,bookings,held_nights,lost_nights,lost_revenue,repricing_loss
+      A,ann,LIS,2027-03-01,2027-03-06,expected,3,5,0,0.00,200.00
+      K,ann,LIS,2027-03-01,2027-03-06,expected,2,5,0,0.00,100.00
+      """)
+  })
+}
+
 test "a code can't run as a spreadsheet's formula, or control the terminal" with scenarios {
   with_tool(() => {
     input = file_of("2027-01-01,book,A,ann,=H\u{1b}[2J,2027-03-01,2027-03-02,9")
