@@ -1,4 +1,5 @@
 // Drawn stories whose right stays are known from how they're told, and not from the program's code.
+import random
 import time
 import ./listings
 import ./matching { ShiftLimits }
@@ -459,6 +460,41 @@ test "two rooms that are booked separately and both follow the price down are tw
   }
 
   expect_stays(events, expected)
+}
+
+// Returns the events of some rooms that follow the price down, each at its own times and rates, and
+// are all kept. Their codes begin with `name`. A block's are each for a group of its own.
+fn falling_rooms(edit rng: random.Rng, name: Str, are_blocks: Bool = false) -> Text {
+  var now = 48h * rng.below(8) + 1m * rng.below(90), rate = 200 - 10 * rng.below(3), events = ""
+  rooms = if rng.chance(0.8) { 1 } else { 2 }
+  (event, group) = if are_blocks { ("block", name) } else { ("book", "") }
+  falls = rng.between(1, 4)
+  for step in 0..=falls {
+    events.add(
+      "{at(now)},{event},{name}-{step},ann,lis,{date(0)},{date(2)},{rate},{rooms},{group}\n"
+    )
+    if step == falls { break }
+
+    now += Pause.all[rng.below(Pause.all.size)].length
+    rate -= 10 * rng.between(1, 2)
+    partings: [Parting; 4] = [:at_once, :next_day, :weeks_later, :at_deadline(rng.below(61))]
+    events.add("{at(partings[rng.below(4)].when(now))},cancel,{name}-{step}\n")
+  }
+
+  events
+}
+
+test "rooms that follow the price down, each in its own way, and are all kept lose nothing" (
+  seeds: [u64; 4],
+  are_blocks: Bool,
+) {
+  for seed in seeds {
+    var rng = random.new(seed), events = ""
+    for room in 0..rng.between(2, 4) { events.add(falling_rooms(edit rng, "{room}", are_blocks)) }
+
+    // Each is a stay's result, and its nights that were lost.
+    for row in listed_stays(events) { expect "{row[5]} {row[8]}" == "expected 0" }
+  }
 }
 
 // She cancels a booking some hours after she could first have, and books it again within the
