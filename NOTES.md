@@ -29,6 +29,7 @@ None.
 14. A night that a guest kept is never removed or lost, and her stay is never a true cancellation.
 15. A file with no `check_out` gives the reports that it would if check-outs weren't accepted.
 16. A true cancellation never ends as a duplicate of a booking that couldn't have replaced it.
+17. Rooms with the same hotel and dates that follow the price down, and are all kept, lose nothing.
 
 ## Other rules
 Linking
@@ -50,6 +51,8 @@ Linking
   share its members in the same way. One that may itself be a duplicate takes nothing that way.
 - A booking gives up the nearest replacement to one that would be lost, if it has another at the
   same hotel that shares the same nights. It doesn't settle for fewer nights or another hotel.
+- Those choices give way if other price drops, at the same hotel and for the same nights, would lose
+  fewer rooms. That's sure to be found only if all of those rooms are kept.
 - If two rooms fit one replacement equally well, it goes to the next price down, or else to the
   later cancellation.
 - A booking and its price drops that are all given up within one hour count as given up together.

@@ -17,6 +17,7 @@ type Draft {
   passed_on: Usage = Usage(),
   taken_over: Usage = Usage(),
   set_aside: Set<LotId> = Set(),  // These are duplicates that are giving way, and nobody's choice.
+  follows_drops: Bool = false,    // Any price drop is a choice then, and blocks choose again too.
 }
 
 fn Draft.new(lots: [Lot], finder: Finder, links: [Link]) -> Draft {
@@ -69,6 +70,14 @@ fn Draft.replacements(self, id: LotId) -> List<LotId> {
   positions.filter(at => @proposals[at].rooms > 0).map(at => @proposals[at].replacement)
 }
 
+// Returns the positions of the proposals that are duplicates.
+fn Draft.duplicates(self) -> List<Size> {
+  List.filled_by(@proposals.size, at => Size(at)).filter(at => {
+    Proposal { original, replacement, rooms, .. } = @proposals[at]
+    rooms > 0 and not comes_after(@lots[replacement].booking, @lots[original].booking)
+  })
+}
+
 // Returns the positions of the proposals that use a lot's rooms on any of these nights.
 fn Draft.takers(self, id: LotId, nights: Nights) -> List<Size> {
   positions = @to.get(id) else return []
@@ -109,6 +118,11 @@ fn Draft.link(edit self, original: LotId, replacement: LotId, limit: Int? = none
 // Returns the lots that could have replaced this one, and not as a duplicate, likeliest first.
 fn Draft.choices(self, id: LotId) -> List<LotId> {
   var candidates = @finder.later_candidates(@lots, id)
+  if @follows_drops {
+    candidates.retain(next => not is_member_of(@lots[next].booking, @lots[id].booking))
+    candidates.append(@finder.early_drops(@lots, id))
+  }
+
   candidates.retain(next => not @set_aside.has(next))
   likeliest_first(@lots, id, candidates)
 }
@@ -201,7 +215,7 @@ fn Draft.prefer_better_fits(edit self, order: [LotId]) {
 // booked. A block has none, since it has already taken every member that it could.
 fn Draft.alternatives(self, proposal: Proposal) -> List<LotId> {
   Proposal { original, replacement, .. } = proposal
-  if @lots[original].booking.is_block { return [] }
+  if @lots[original].booking.is_block and not @follows_drops { return [] }
   @choices(original).filter(
     other => @lots[other].booking.hotel == @lots[replacement].booking.hotel
       and @nights(original, other) == @nights(original, replacement)
@@ -252,7 +266,7 @@ fn Draft.replace_lost_rooms(edit self, order: [LotId]) {
   // A search that failed would fail again, until one succeeds and changes the links.
   var tried = Set<(LotId, Nights)>()
   for id in order {
-    if @lots[id].booking.is_block { continue }
+    if @lots[id].booking.is_block and not @follows_drops { continue }
     while @lost_rooms(id) > 0 and @find_room(id, edit tried) { tried = Set() }
   }
 }
@@ -274,18 +288,21 @@ fn Draft.rooms_lasting(self, id: LotId, until: Moment, edit known: Map<LotId, In
   lasting
 }
 
-// A price drop that was given up early only counts while what replaced it lasts. Unlinks those for
-// which that has changed, and says whether there were any.
+// Says whether a proposal is of a price drop that was given up early. That only counts while what
+// replaced it lasts.
+fn Draft.is_early_drop(self, proposal: Proposal) -> Bool {
+  Proposal { original, replacement, .. } = proposal
+  is_price_drop(@lots[original], @lots[replacement].booking)
+    and not outlasts(@lots, replacement, original)
+    and not is_member_of(@lots[replacement].booking, @lots[original].booking)
+}
+
+// Unlinks the early price drops that no longer last, and says whether there were any.
 fn Draft.unlink_lapsed_drops(edit self) -> Bool {
   var has_changed = false
   for at in 0..@proposals.size {
+    if not @is_early_drop(@proposals[at]) { continue }
     Proposal { original, replacement, rooms, .. } = @proposals[at]
-    if not is_price_drop(@lots[original], @lots[replacement].booking)
-        or outlasts(@lots, replacement, original)
-        or is_member_of(@lots[replacement].booking, @lots[original].booking) {
-      continue
-    }
-
     var known = Map<LotId, Int>()
     lasting = @rooms_lasting(replacement, released_at(@lots[original]) - one_sitting, edit known)
     if lasting < rooms {
@@ -297,6 +314,30 @@ fn Draft.unlink_lapsed_drops(edit self) -> Bool {
   has_changed
 }
 
+// Says whether a proposal is of an early price drop, any of whose rooms might not last.
+fn Draft.may_lapse(self, proposal: Proposal) -> Bool {
+  if proposal.rooms == 0 or not @is_early_drop(proposal) { return false }
+  until = released_at(@lots[proposal.original]) - one_sitting
+  graph.first_reachable(
+    [proposal.replacement],
+    id => @finder.held_until(@lots, id) < until and @lost_rooms(id) > 0,
+    id => if @finder.held_until(@lots, id) < until { @replacements(id) } else { [] },
+  ) is not none
+}
+
+// Replaces lost rooms as if every price drop will be carried on, and none is a duplicate. If all of
+// a guest's rooms are kept, that's true, and this finds a replacement for each of her bookings.
+fn Draft.weigh_all_drops(edit self, order: [LotId]) {
+  _ = @unlink(@duplicates())
+  @follows_drops = true
+  @replace_lost_rooms(order)
+  @follows_drops = false
+
+  // Otherwise, it keeps only the early drops that are sure to last.
+  positions = List.filled_by(@proposals.size, at => Size(at))
+  while not @unlink(positions.filter(at => @may_lapse(@proposals[at]))).is_empty() {}
+}
+
 // Replaces these lots' lost rooms, and does so again whenever that undoes another link.
 fn Draft.settle(edit self, order: [LotId]) {
   @replace_lost_rooms(order)
@@ -304,9 +345,16 @@ fn Draft.settle(edit self, order: [LotId]) {
 }
 
 // Returns what to link in place of these links, which the lots chose in this order.
-fn settle_contests(lots: [Lot], finder: Finder, order: [LotId], links: [Link]) -> List<Proposal> {
+fn settle_contests(
+  lots: [Lot],
+  finder: Finder,
+  order: [LotId],
+  links: [Link],
+  weighs_all_drops: Bool,
+) -> List<Proposal> {
   var draft = Draft(lots, finder, links)
   draft.prefer_better_fits(order)
+  if weighs_all_drops { draft.weigh_all_drops(order) }
   draft.settle(order)
   if draft.part_occupied_rooms(order) {
     draft.settle(order.filter(id => lots[id].outcome is not :left_early(_)))

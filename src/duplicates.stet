@@ -99,11 +99,9 @@ fn Finder.has_second_room(
 // any. `link_duplicates` then links their spare rooms.
 fn Draft.unlink_false_duplicates(edit self) -> Bool {
   links_to = @links_to_released()
-  hiding = List.filled_by(@proposals.size, at => Size(at)).filter(at => {
-    Proposal { original, replacement, rooms, .. } = @proposals[at]
-    rooms > 0
-      and not comes_after(@lots[replacement].booking, @lots[original].booking)
-      and @finder.has_second_room(@lots, links_to, original, replacement)
+  hiding = @duplicates().filter(at => {
+    Proposal { original, replacement, .. } = @proposals[at]
+    @finder.has_second_room(@lots, links_to, original, replacement)
   })
 
   not @unlink(hiding).is_empty()

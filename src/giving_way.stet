@@ -4,14 +4,9 @@ part of matching
 
 // Returns the positions of the proposals that are duplicates of members of these groups.
 fn Draft.members_duplicates(self, groups: Set<Text>) -> List<Size> {
-  List.filled_by(@proposals.size, at => Size(at)).filter(at => {
-    Proposal { original, replacement, rooms, .. } = @proposals[at]
-    kept = @lots[replacement].booking
-    rooms > 0
-      and not comes_after(kept, @lots[original].booking)
-      and not kept.is_block
-      and kept.group is some(group)
-      and groups.has(group)
+  @duplicates().filter(at => {
+    kept = @lots[@proposals[at].replacement].booking
+    not kept.is_block and kept.group is some(group) and groups.has(group)
   })
 }
 

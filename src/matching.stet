@@ -4,7 +4,15 @@ import ./bookings { Booking, Day, Lot, Rooms, Stamp, as_booked, given_back, stoo
 import ./links { Ledger, Link, LotId, Usage, is_for_other_dates, is_member_of, is_occupied_beside }
 import ./stays
 
-part contests, duplicates, forgiveness, giving_way, price_drops, shifting, side_by_side, uncut
+part contests
+part duplicates
+part forgiveness
+part giving_way
+part price_drops
+part second_tries
+part shifting
+part side_by_side
+part uncut
 
 // Things that a guest does this close together are taken as one decision.
 const one_sitting = 1h
@@ -112,6 +120,7 @@ type Finder {
   window: Duration,
   by_guest: Map<Text, Calendar> = Map(),
   members_by_group: Map<Text, Calendar> = Map(),
+  followers: Set<LotId> = Set(),  // These lots are matched by the slower rules for price drops.
   sittings: Map<LotId, Release> = Map(),
 }
 
@@ -146,6 +155,10 @@ fn released_at(lot: Lot) -> Moment { (lot.released() else panic("the lot was rel
 fn Finder.release(self, lots: [Lot], id: LotId) -> Release {
   moment = released_at(lots[id])
   @sittings.get(id) else Release { first: moment, last: moment }
+}
+
+fn Finder.sitting_ends(self) -> Map<LotId, Moment> {
+  Map.of_pairs(@sittings.map((id, sitting) => (id, sitting.last)))
 }
 
 // Returns the lots that could have replaced this one.
@@ -222,10 +235,11 @@ fn likeliest_first(lots: [Lot], original: LotId, candidates: [LotId]) -> List<Lo
 }
 
 // Returns the links that the lots make when each takes the likeliest rooms that are still free.
-fn first_choices(lots: [Lot], finder: Finder, followers: [LotId], order: [LotId]) -> List<Link> {
+fn first_choices(lots: [Lot], finder: Finder, order: [LotId]) -> List<Link> {
   var ledger = Ledger(copy lots)
 
   // Price drops come first, so that no booking skips over one to take its replacement.
+  followers = order.filter(id => finder.followers.has(id)).sorted()
   for link in links_down(lots, finder, followers) {
     ledger.link(link.original, link.replacement, link.rooms)
   }
@@ -235,6 +249,37 @@ fn first_choices(lots: [Lot], finder: Finder, followers: [LotId], order: [LotId]
   }
 
   ledger.links
+}
+
+// The lots as they were read, then with their nights given back uncut, and then with each sitting's
+// canceled at its end as well.
+data Views { booked: [Lot], whole: [Lot], by_sitting: [Lot] }
+
+// Links these released lots, which are in choosing order.
+fn find_links(
+  views: Views,
+  finder: Finder,
+  order: [LotId],
+  weighs_all_drops: Bool = false,
+) -> Ledger {
+  claim identical(result.lots, views.booked)
+
+  lots = views.by_sitting
+  chosen = first_choices(lots, finder, order)
+  proposals = settle_contests(lots, finder, order, chosen, weighs_all_drops)
+  is_cut = views.booked.any(lot => lot.outcome is :left_early(_))
+  var ledger = Ledger(copy if is_cut { views.whole } else { views.booked }, finder.sitting_ends())
+  for Proposal { original, replacement, rooms, is_forgiven } in proposals {
+    ledger.link(original, replacement, rooms, is_spare: is_forgiven, is_forgiven: is_forgiven)
+  }
+
+  // Duplicates come second, so that none takes a room from the booking that it really replaced.
+  first_duplicate = ledger.links.size
+  link_duplicates(edit ledger, lots, finder, order)
+  forgive_duplicates(edit ledger, lots, finder, order, first_duplicate)
+  found = without_false_duplicates(ledger, lots, finder)
+  if not is_cut and found == ledger.links { return ledger }
+  cut_ledger(views.booked, finder.sitting_ends(), found)
 }
 
 // Links each released lot to its replacements. `window` is how long before or after a cancellation
@@ -252,21 +297,15 @@ pub fn link_replacements(
   var finder = Finder(whole, window)
   followers = finder.followers_lots(whole)
   finder.sittings = find_sittings(whole, finder, followers)
+  finder.followers = Set.of(followers)
   lots = released_by_sitting(whole, finder.sittings)
   order = choosing_order(lots, finder)
-  sitting_ends = Map.of_pairs(finder.sittings.map((id, sitting) => (id, sitting.last)))
-  proposals = settle_contests(lots, finder, order, first_choices(lots, finder, followers, order))
-  var ledger = Ledger(whole, sitting_ends)
-  for Proposal { original, replacement, rooms, is_forgiven } in proposals {
-    ledger.link(original, replacement, rooms, is_spare: is_forgiven, is_forgiven: is_forgiven)
+  views = Views { booked, whole, by_sitting: lots }
+  var ledger = find_links(views, finder, order)
+  if better_links(ledger, views, finder, order) is some(links) {
+    ledger = relinked(booked, finder, links)
   }
 
-  // Duplicates come second, so that none takes a room from the booking that it really replaced.
-  first_duplicate = ledger.links.size
-  link_duplicates(edit ledger, lots, finder, order)
-  forgive_duplicates(edit ledger, lots, finder, order, first_duplicate)
-  found = without_false_duplicates(ledger, lots, finder)
-  if is_cut or found != ledger.links { ledger = cut_ledger(booked, sitting_ends, found) }
   if shift_limits is some(limits) { shift_trips(edit ledger, lots, finder, limits) }
 
   ledger

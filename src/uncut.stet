@@ -86,7 +86,7 @@ fn is_other_occupied(lots: [Lot], id: LotId, other: LotId) -> Bool {
 
 // Returns a ledger of the lots as they were read, with the links that were found for the uncut
 // ones.
-fn cut_ledger(lots: List<Lot>, take sitting_ends: Map<LotId, Moment>, found: [Link]) -> Ledger {
+fn cut_ledger(lots: [Lot], take sitting_ends: Map<LotId, Moment>, found: [Link]) -> Ledger {
   claim identical(result.lots, lots)
 
   links = found.flat_map(link => cut_link(lots, link))
