@@ -1153,6 +1153,54 @@ test "two rooms that follow the price down at their own pace lose nothing" with 
   })
 }
 
+// Returns the stays of a guest who books A, and does these things too.
+fn stays_after_a(rows: Str) -> List<Text> {
+  input = file_of("2027-01-01 10:00,book,A,ann,{five_nights},200\n{rows}")
+  run_command("stays - --csv", input: input).stdout.lines()[1..].map(line => Text(line))
+}
+
+const five_minutes = "2027-01-10 10:00,book,X,ann,{five_nights},200\n2027-01-10 10:05,cancel,X"
+
+test "a five-minute duplicate doesn't take the rebooking that follows it" with scenarios {
+  with_tool(() => {
+    expect stays_after_a("""
+      {five_minutes}
+      2027-01-11 10:00,book,B,ann,{five_nights},200
+      2027-01-11 10:05,cancel,A
+      2027-01-13 11:00,book,C,ann,LIS,2027-03-01,2027-03-07,200
+      2027-01-13 11:05,cancel,B
+      """)
+      == ["A,ann,LIS,2027-03-01,2027-03-07,expected,4,6,0,0.00,0.00"]
+  })
+}
+
+test "a five-minute duplicate doesn't come between two price drops" with scenarios {
+  with_tool(() => {
+    expect stays_after_a("""
+      2027-01-10 10:00,book,B,ann,{five_nights},180
+      2027-01-20 10:00,book,C,ann,{five_nights},160
+      2027-02-20 10:00,book,X,ann,{five_nights},160
+      2027-02-20 10:05,cancel,X
+      2027-02-20 10:10,cancel,B
+      2027-02-25 10:00,cancel,A
+      """)
+      == ["A,ann,LIS,2027-03-01,2027-03-06,expected,4,5,0,0.00,200.00"]
+  })
+}
+
+test "duplicates before and after a rebooking lose nothing" with scenarios {
+  with_tool(() => {
+    expect stays_after_a("""
+      {five_minutes}
+      2027-01-11 10:00,book,B,ann,{five_nights},180
+      2027-01-12 10:00,cancel,A
+      2027-01-14 11:00,book,Y,ann,{five_nights},180
+      2027-01-14 11:05,cancel,Y
+      """)
+      == ["A,ann,LIS,2027-03-01,2027-03-06,expected,4,5,0,0.00,100.00"]
+  })
+}
+
 test "a code can't run as a spreadsheet's formula, or control the terminal" with scenarios {
   with_tool(() => {
     input = file_of("2027-01-01,book,A,ann,=H\u{1b}[2J,2027-03-01,2027-03-02,9")
