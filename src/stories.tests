@@ -839,6 +839,59 @@ test "duplicates that come one at a time change nothing, however often the guest
   ])
 }
 
+// One of a room's bookings, which is held from one time until another.
+data Spanned { terms: Terms, from: Duration, until: Duration? = none }
+
+// Returns the bookings of a room that's rebooked in any way, or follows the price down.
+fn restless_room(edit rng: random.Rng) -> List<Spanned> {
+  var terms = Terms { hotel: :lis, before: 2, after: 2, rate: 110 }, now = 100h + 1m * rng.below(90)
+  var spans: List<Spanned> = [Spanned { terms, from: now }]
+  for step in 0..rng.between(1, 4) {
+    now += 4h + 24h * rng.below(6)
+    if rng.chance(0.4) {
+      terms.rate -= 5
+      partings: [Parting; 4] = [:at_once, :next_day, :weeks_later, :at_deadline(rng.below(61))]
+      spans[step].until = partings[rng.below(4)].when(now)
+    } else {
+      terms.after = rng.between(1, 3)
+      if rng.chance(0.1) { terms.hotel = :opo }
+      spans[step].until = now + 10m * rng.between(-12, 12)
+    }
+
+    spans.push(Spanned { terms, from: now })
+  }
+
+  if rng.chance(0.2) { spans[spans.size - 1].until = deadline + 2h }
+  spans
+}
+
+fn true_cancellations(spans: [Spanned]) -> Int {
+  var events = ""
+  for code, Spanned { terms, from, until } in spans {
+    events.add("{at(from)},book,{code},ann,{terms.cells(0)}\n")
+    if until is some(end) { events.add("{at(end)},cancel,{code}\n") }
+  }
+
+  listed_stays(events).count(row => row[5] == "canceled")
+}
+
+test "five-minute duplicates add no true cancellation, whatever is rebooked around them" (
+  seeds: [u64; 4],
+) {
+  for seed in seeds {
+    var rng = random.new(seed), duplicates = List<Spanned>(), now = 100h
+    real = restless_room(edit rng)
+    for _ in 0..rng.between(1, 4) {
+      now += 10m + 4h * rng.below(30)
+      kept = real.filter(span => span.from < now and now + 5m < (span.until else deadline))
+      original = rng.choice(kept) else continue
+      duplicates.push(Spanned { ..original, from: now, until: now + 5m })
+    }
+
+    expect true_cancellations(real + duplicates) <= true_cancellations(real)
+  }
+}
+
 // Some bookings that she makes minutes apart, and cancels hours later, each for a few rooms.
 type Burst = List<Few> where it.size <= 4
 
