@@ -60,10 +60,14 @@ Linking
   back-to-back bookings too.
 - One booking can replace several that are back to back, and the reverse, since each room is used
   once on each night.
-- Two bookings that were made within an hour of each other, kept for over an hour and given up
-  within an hour of each other are two lost rooms, and not duplicates.
+- Two bookings that were made within an hour of each other, held together for over an hour and given
+  up within an hour of each other are two lost rooms, and not duplicates.
 - A duplicate of a room in use is forgiven last, and only if a room would be lost. So one that's
   already linked for some of its nights keeps the others as "dropped when dates changed".
+- If a guest would lose a room, she's linked again as if her duplicates had never been made, and
+  that's used where it loses fewer rooms and fewer nights. Those are the ones held for up to an hour,
+  or that cost no less than the kept room. So a second room that's rebooked within the window can be
+  taken for one, if another of her bookings could have gone on as its replacement.
 - A duplicate gives way to a released block. The block takes the member's room, and her duplicate is
   still a duplicate. One that stands in for a real booking doesn't give way, since her room would
   then stand in for two.

@@ -61,7 +61,7 @@ fn came_and_went_together(a: Lot, b: Lot) -> Bool {
   b_end = b.released() else return false
   time_between(a.booking.booked.moment, b.booking.booked.moment) <= one_sitting
     and time_between(a_end.moment, b_end.moment) <= one_sitting
-    and a_end.moment - b.booking.booked.moment > one_sitting
+    and a_end.moment - max(a.booking.booked.moment, b.booking.booked.moment) > one_sitting
 }
 
 // A guest who finds a better price often keeps the old booking until its deadline, or forgets it.
@@ -122,6 +122,7 @@ type Finder {
   members_by_group: Map<Text, Calendar> = Map(),
   followers: Set<LotId> = Set(),  // These lots are matched by the slower rules for price drops.
   sittings: Map<LotId, Release> = Map(),
+  passed_over: Set<LotId> = Set(),  // In a second try, these may only be duplicates.
 }
 
 fn Finder.new(lots: [Lot], window: Duration) -> Finder {
@@ -152,6 +153,10 @@ fn Finder.guests_other_lots(self, lots: [Lot], original: LotId) -> List<LotId> {
 
 fn released_at(lot: Lot) -> Moment { (lot.released() else panic("the lot was released")).moment }
 
+fn released_lots(lots: [Lot]) -> List<LotId> {
+  List.filled_by(lots.size, id => LotId(id)).filter(id => not lots[id].is_held())
+}
+
 fn Finder.release(self, lots: [Lot], id: LotId) -> Release {
   moment = released_at(lots[id])
   @sittings.get(id) else Release { first: moment, last: moment }
@@ -166,7 +171,9 @@ fn Finder.candidates(self, lots: [Lot], original: LotId) -> List<LotId> {
   release = @release(lots, original)
   var found = @guests_other_lots(lots, original)
   found.retain(id => is_rebooking(lots[original], release, lots[id].booking, @window))
-  found + @members(lots, lots[original].booking).filter(id => not stood_beside(lots, original, id))
+  found += @members(lots, lots[original].booking).filter(id => not stood_beside(lots, original, id))
+  found.retain(id => not @passed_over.has(id))
+  found
 }
 
 // Says whether a link to this candidate would carry a booking on, and not just make it a duplicate.
@@ -211,19 +218,19 @@ fn rank(lots: [Lot], original_id: LotId, id: LotId) -> Rank {
   }
 }
 
-// Returns the released lots, in the order in which they choose their replacements:
+// Returns these released lots in the order in which they choose their replacements:
 // - Blocks go last, so that a member who rebooks doesn't take a second room from the block.
 // - Lots whose candidates all have their own hotel and dates go first, so that a loose match can't
 //   take their room.
 // - Then the latest goes first, so that in a chain of rebookings none skips over the next.
-fn choosing_order(lots: [Lot], finder: Finder) -> List<LotId> {
+fn choosing_order(lots: [Lot], finder: Finder, ids: [LotId]) -> List<LotId> {
   var turns = List<(Bool, Bool, Int, Int)>()
-  for id, lot in lots {
-    released = lot.released() else continue
+  for id in ids {
+    lot = lots[id]
     has_loose_match = lot.booking.is_block
       or finder.candidates(lots, id)
         .any(other => not is_same_room_request(lot.booking, lots[other].booking))
-    turns.push((lot.booking.is_block, has_loose_match, -released.moment.micros(), -id))
+    turns.push((lot.booking.is_block, has_loose_match, -released_at(lot).micros(), -id))
   }
 
   turns.sort()
@@ -265,8 +272,9 @@ fn find_links(
   claim identical(result.lots, views.booked)
 
   lots = views.by_sitting
-  chosen = first_choices(lots, finder, order)
-  proposals = settle_contests(lots, finder, order, chosen, weighs_all_drops)
+  choosers = order.filter(id => not finder.passed_over.has(id))
+  chosen = first_choices(lots, finder, choosers)
+  proposals = settle_contests(lots, finder, choosers, chosen, weighs_all_drops)
   is_cut = views.booked.any(lot => lot.outcome is :left_early(_))
   var ledger = Ledger(copy if is_cut { views.whole } else { views.booked }, finder.sitting_ends())
   for Proposal { original, replacement, rooms, is_forgiven } in proposals {
@@ -274,9 +282,13 @@ fn find_links(
   }
 
   // Duplicates come second, so that none takes a room from the booking that it really replaced.
-  first_duplicate = ledger.links.size
-  link_duplicates(edit ledger, lots, finder, order)
-  forgive_duplicates(edit ledger, lots, finder, order, first_duplicate)
+  for ids in [choosers, order.filter(id => finder.passed_over.has(id))] {
+    if ids.is_empty() { continue }
+    first_duplicate = ledger.links.size
+    link_duplicates(edit ledger, lots, finder, ids)
+    forgive_duplicates(edit ledger, lots, finder, ids, first_duplicate)
+  }
+
   found = without_false_duplicates(ledger, lots, finder)
   if not is_cut and found == ledger.links { return ledger }
   cut_ledger(views.booked, finder.sitting_ends(), found)
@@ -299,10 +311,10 @@ pub fn link_replacements(
   finder.sittings = find_sittings(whole, finder, followers)
   finder.followers = Set.of(followers)
   lots = released_by_sitting(whole, finder.sittings)
-  order = choosing_order(lots, finder)
+  order = choosing_order(lots, finder, released_lots(lots))
   views = Views { booked, whole, by_sitting: lots }
   var ledger = find_links(views, finder, order)
-  if better_links(ledger, views, finder, order) is some(links) {
+  if better_links(ledger, views, edit finder, order) is some(links) {
     ledger = relinked(booked, finder, links)
   }
 

@@ -319,17 +319,42 @@ test "two duplicates that came in turn leave a second kept room to one that span
 }
 
 test "a rebooking's one spare room is forgiven beside only one kept room" {
-  expect links_in("""
+  rows = """
     2027-01-01,book,K1,ann,{march},100
     2027-01-01,book,K2,ann,{march},100
-    2027-01-20,book,D,ann,{march},100,2
-    2027-01-20,cancel,D
-    2026-12-31,book,A,ann,{march},100
+    2026-11-01,book,A,ann,{march},100
     2027-01-03,cancel,A
     2027-01-03,book,C,ann,{march},100,2
     2027-01-06,cancel,C
+    """
+  expect links_in("{rows}\n2026-12-01,book,Z,ann,{march},100,2\n2026-12-30,cancel,Z")
+    == "A>C C>K1 Z>K1 Z>K2"
+
+  // A later duplicate doesn't put the kept rooms in use.
+  expect links_in("{rows}\n2027-01-20,book,D,ann,{march},100,2\n2027-01-20,cancel,D")
+    == "A>C C>K1 C>K2 D>K1 D>K2"
+}
+
+test "a five-minute duplicate is no second room, though the first goes within the hour" {
+  expect links_in("""
+    {booked_a}
+    2027-01-01 10:00,book,B,ann,{march},100
+    2027-01-01 10:05,cancel,B
+    2027-01-01 11:00,cancel,A
     """)
-    == "A>C C>K1 D>K1 D>K2"
+    == "B>A"
+}
+
+test "a duplicate is passed over by itself, beside a price drop that's as brief" {
+  expect links_in("""
+    {a_at_deadline}
+    2027-01-10 10:00,book,B,ann,{march},90
+    2027-01-10 10:05,cancel,B
+    2027-01-10 10:06,book,C,ann,LIS,2027-03-02,2027-03-04,110
+    2027-01-11 10:00,book,X,ann,{march},100
+    2027-01-11 {each("10:05", "15:00")},cancel,X
+    """)
+    == "A>B B>C X>A"
 }
 
 test "a room that's lost for another reason than the kept room's use isn't forgiven" {

@@ -37,24 +37,15 @@ fn Linking.improve(edit self, lots: [Lot], other: Linking) -> Bool {
   not savings.is_empty()
 }
 
-// Returns the guests who lost a room that another of their bookings could have replaced.
-fn Finder.losers(self, lots: [Lot], order: [LotId], lost: fn(LotId) -> Int) -> Set<Text> {
-  var guests = Set<Text>()
-  for id in order {
-    guest = lots[id].booking.guest
-    if lost(id) == 0 or guests.has(guest) { continue }
-    if (@onward(lots, id) + @duplicated(lots, id)).any(
-      other => lots[other].booking.guest == guest
-    ) {
-      _ = guests.add(guest)
-    }
-  }
-
-  guests
+// Says whether another of its guest's bookings could have replaced a lot.
+fn Finder.had_a_choice(self, lots: [Lot], id: LotId) -> Bool {
+  (@onward(lots, id) + @duplicated(lots, id)).any(
+    other => lots[other].booking.guest == lots[id].booking.guest
+  )
 }
 
-// Returns the released lots that could be linked to these, by way of their guests and groups.
-fn Finder.parties(self, lots: [Lot], order: [LotId], ids: [LotId]) -> List<LotId> {
+// Returns a number for each lot, which is the same for those that share a guest or a group.
+fn Finder.parties(self, lots: [Lot]) -> List<Size> {
   var sets = graph.UnionFind.new(), by_group = Map<Text, LotId>()
   for _, calendar in @by_guest {
     for id in calendar.ids {
@@ -65,26 +56,81 @@ fn Finder.parties(self, lots: [Lot], order: [LotId], ids: [LotId]) -> List<LotId
     }
   }
 
-  wanted = Set.of(ids.map(id => sets.find(id)))
-  order.filter(id => wanted.has(sets.find(id)))
+  sets.labels(lots.size)
 }
 
 fn Finder.has_price_drop(self, lots: [Lot], id: LotId) -> Bool {
   @onward(lots, id).any(next => is_price_drop(lots[id], lots[next].booking))
 }
 
-// Returns links that lose less than a ledger's, if it finds any.
-fn better_links(ledger: Ledger, views: Views, finder: Finder, order: [LotId]) -> List<Link>? {
-  lots = views.by_sitting
-  losers = finder.losers(lots, order, id => ledger.lost_rooms(id))
-  falling =
-    order.filter(id => losers.has(lots[id].booking.guest) and finder.has_price_drop(lots, id))
-  if falling.is_empty() { return none }
+// Kinds of duplicate that a second try passes over. A real booking can look like one, such as a
+// price drop that's soon replaced, so the surest kind is tried by itself first.
+type Slip =
+  | plain       // It's both of the others, and in no sitting of price drops.
+  | brief       // It was held for no longer than a sitting.
+  | no_cheaper  // It cost as much as the kept room, or more.
 
-  ids = finder.parties(lots, order, falling)
-  var best = Linking(ledger, ids)
-  other = Linking(find_links(views, finder, ids, weighs_all_drops: true), ids)
-  if best.improve(ledger.lots, other) { best.links } else { none }
+fn Finder.is_slip(self, lots: [Lot], id: LotId, kind: Slip) -> Bool {
+  booking = lots[id].booking
+  kept = @duplicated(lots, id)
+  is_brief = @release(lots, id).first - booking.booked.moment <= one_sitting
+  is_no_cheaper = kept.any(other => booking.rate >= lots[other].booking.rate)
+  match kind {
+    :plain => is_brief and is_no_cheaper and not @sittings.has(id)
+    :brief => is_brief and not kept.is_empty()
+    :no_cheaper => is_no_cheaper
+  }
+}
+
+// Keeps all the lots of each guest who has one that passes a test.
+fn of_guests_with(lots: [Lot], ids: [LotId], passes: fn(LotId) -> Bool) -> List<LotId> {
+  guests = Set.of(ids.filter(passes).map(id => lots[id].booking.guest))
+  ids.filter(id => guests.has(lots[id].booking.guest))
+}
+
+// Another way to link a guest's lots. It may pass over some duplicates, and link the rest as if
+// those had never been made.
+data Try { passes_over: Slip?, weighs_all_drops: Bool }
+
+fn tries() -> List<Try> {
+  var all: List<Try> = [Try { passes_over: none, weighs_all_drops: true }]
+  for kind in Slip.all {
+    for weighs_all_drops in [false, true] { all.push(Try { passes_over: kind, weighs_all_drops }) }
+  }
+
+  all
+}
+
+// Returns links that lose less than a ledger's, if it finds any.
+fn better_links(ledger: Ledger, views: Views, edit finder: Finder, order: [LotId]) -> List<Link>? {
+  lots = views.by_sitting
+  losers =
+    of_guests_with(lots, order, id => ledger.lost_rooms(id) > 0 and finder.had_a_choice(lots, id))
+  if losers.is_empty() { return none }
+
+  party_of = finder.parties(lots)
+  var best = Linking(ledger, order), has_improved = false
+  for Try { passes_over, weighs_all_drops } in tries() {
+    var ids = of_guests_with(lots, losers, id => best.lost[id] > 0), slips = Set<LotId>()
+    if weighs_all_drops {
+      ids = of_guests_with(lots, ids, id => finder.has_price_drop(lots, id))
+    }
+
+    if passes_over is some(kind) {
+      slips = Set.of(ids.filter(id => finder.is_slip(lots, id, kind)))
+      ids = slips.keys()
+    }
+
+    if ids.is_empty() { continue }
+    parties = Set.of(ids.map(id => party_of[id]))
+    finder.passed_over = slips
+    retried = choosing_order(lots, finder, order.filter(id => parties.has(party_of[id])))
+    other = Linking(find_links(views, finder, retried, weighs_all_drops), retried)
+    finder.passed_over = Set()
+    if best.improve(ledger.lots, other) { has_improved = true }
+  }
+
+  if has_improved { best.links } else { none }
 }
 
 // Returns a ledger with these links, which another ledger of the same lots has accepted.
