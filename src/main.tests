@@ -1201,6 +1201,33 @@ test "duplicates before and after a rebooking lose nothing" with scenarios {
   })
 }
 
+test "a trip that shifts and comes back is one stay, and a second trip is still lost"
+    with scenarios {
+  with_tool(() => {
+    input = file_of("""
+      2027-01-05 10:00,book,A,ann,{five_nights},120
+      2027-02-01 10:00,cancel,A
+      2027-02-01 10:05,book,B,ann,LIS,2027-03-08,2027-03-13,110
+      2027-02-02 10:00,cancel,B
+      2027-02-02 10:05,book,C,ann,{five_nights},120
+      2027-01-06 10:00,book,D,bob,{five_nights},100
+      2027-01-20 10:00,book,E,bob,LIS,2027-03-08,2027-03-13,100
+      2027-02-01 10:00,cancel,D
+      2027-02-02 10:00,cancel,E
+      2027-02-02 10:05,book,F,bob,{five_nights},100
+      """)
+    expect run_command("bookings - --shift 30 --csv", input: input) == prints("""
+      stay,booking,guest,hotel,arrival,departure,status,verdict,replaced_by,rooms,rate
+      A,A,ann,LIS,2027-03-01,2027-03-06,canceled,rebooked,C,1,120.00
+      A,B,ann,LIS,2027-03-08,2027-03-13,canceled,shifted,C,1,110.00
+      A,C,ann,LIS,2027-03-01,2027-03-06,open,held,,1,120.00
+      D,D,bob,LIS,2027-03-01,2027-03-06,canceled,rebooked,F,1,100.00
+      D,F,bob,LIS,2027-03-01,2027-03-06,open,held,,1,100.00
+      E,E,bob,LIS,2027-03-08,2027-03-13,canceled,lost,,1,100.00
+      """)
+  })
+}
+
 test "a code can't run as a spreadsheet's formula, or control the terminal" with scenarios {
   with_tool(() => {
     input = file_of("2027-01-01,book,A,ann,=H\u{1b}[2J,2027-03-01,2027-03-02,9")
