@@ -176,6 +176,32 @@ test "a trip that's rebooked and shifted any number of times is one stay" (
   expect listed_stays(events, ShiftLimits { days: 30, window: 72h }) == [stay.cells()]
 }
 
+test "a trip that goes back and forth between two weeks is one stay, and hides no other" (
+  pauses: List<Pause>,
+  rooms: Few,
+  second_trip: Few?,
+) {
+  weeks = [0, 7].map(arrival => "ann,lis,{date(arrival)},{date(arrival + 2)},100")
+  var now = 500h, events = "{at(0s)},book,0,{weeks[0]},{rooms}\n"
+  for step, pause in pauses {
+    now += pause.length
+    events.add("{at(now)},cancel,{step}\n")
+    events.add("{at(now + 5m)},book,{step + 1},{weeks[(step + 1) % 2]},{rooms}\n")
+  }
+
+  // Each is a stay's name, its result and its nights that were lost.
+  var expected: List<Text> = ["0 expected 0"]
+  if second_trip is some(other_rooms) {
+    events.add("{at(1h)},book,other,ann,lis,{date(14)},{date(16)},100,{other_rooms}\n")
+    events.add("{at(now - 10m)},cancel,other\n")
+    expected.push("other canceled {2 * other_rooms}")
+  }
+
+  expect listed_stays(events, ShiftLimits { days: 30, window: 1h })
+      .map(row => "{row[0]} {row[5]} {row[8]}")
+    == expected
+}
+
 // When a member books. The block is made on day 1, and its last rooms are released on day 50.
 table Joining    | after: Duration {
   before_block   | 0s
