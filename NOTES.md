@@ -1,7 +1,11 @@
 # Notes
 
 ## Open questions
-None.
+This was decided here, and would change the numbers.
+
+1. **Should a trip that shifts twice and comes back within the window be followed?** Here it isn't.
+   If A goes to B, B to D and D to C, for A's dates, then A is rebooked as C and D is a true
+   cancellation, since A would have shifted to B and not to D. It's the same if B is rebooked first.
 
 ## Rules that must always hold
 1. A replaced booking never counts as a lost stay.
@@ -10,7 +14,7 @@ None.
    of the kept nights and had checked in before that check-out, directly or through other bookings.
 3. For every night, bookings added minus bookings removed equal the final rooms held.
 4. Each replacement is used only once. Apart from duplicates, one room never stands in for two on
-   the same night, directly or through other bookings.
+   the same night, directly or through other bookings. A trip that shifts and comes back is one room.
 5. A stranger's booking never hides a cancellation. Only the same guest, or a member of the group,
    can replace a booking.
 6. The order of the rows in the file never changes a report.
@@ -97,6 +101,8 @@ Shifts
 - A trip doesn't shift to a room that's a duplicate, or in use, even by way of other bookings. A
   booking that's rebooked as a duplicate counts as one, and a room stands in for whatever its
   duplicate replaced.
+- A trip only comes back to a booking that directly replaced its first one. The booking in between
+  then has its room kept for that first one, so no other canceled room shifts to it.
 - The new booking may be back to back with any of the guest's bookings in the stay. So if she cancels
   March 1 to 3, keeps 3 to 5 and adds 5 to 7, the first nights are shifted to the last.
 - A booking's `shifted` rows come after its other links, and before its lost rooms. Rooms that end

@@ -1,7 +1,9 @@
 // Decides which bookings replaced which.
 import graph
 import ./bookings { Booking, Day, Lot, Rooms, Stamp, as_booked, given_back, stood_beside }
-import ./links { Ledger, Link, LotId, Usage, is_for_other_dates, is_member_of, is_occupied_beside }
+import ./links {
+  Ledger, Link, LotId, Shift, Usage, is_for_other_dates, is_member_of, is_occupied_beside,
+}
 import ./stays
 
 part contests
@@ -9,6 +11,7 @@ part duplicates
 part forgiveness
 part giving_way
 part price_drops
+part returning
 part second_tries
 part shifting
 part side_by_side

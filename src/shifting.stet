@@ -48,13 +48,18 @@ fn Shifter.new(ledger: Ledger, lots: [Lot], finder: Finder, limits: ShiftLimits)
   }
 }
 
-// Returns how many of a lot's rooms stand in for others on its fullest night. A duplicate isn't one
-// of those, but a real booking that it replaced is.
-fn Shifter.rooms_standing_in(self, ledger: Ledger, id: LotId) -> Int {
-  var real = List<Link>(), known = Map.of_pairs([(id, 0)])
+// Returns the links to a lot, and to any nights that it gave back.
+fn Shifter.links_into(self, id: LotId) -> List<Link> {
   var incoming: List<Link> = @links_to.get(id) else []
   if given_back(@lots, id) is some(rest) { incoming += @links_to.get(rest) else [] }
-  for link in incoming {
+  incoming
+}
+
+// Returns how many of a lot's rooms stand in for others on its fullest night, apart from those that
+// came `back`. A duplicate isn't one of those, but a real booking that it replaced is.
+fn Shifter.rooms_standing_in(self, ledger: Ledger, id: LotId, back: [Return]) -> Int {
+  var real = List<Link>(), known = Map.of_pairs([(id, 0)])
+  for link in @links_into(id) {
     rooms = if ledger.kind(link) is :duplicate {
       min(link.rooms, @finder.real_rooms(@lots, @links_to, link.original, id, edit known))
     } else {
@@ -64,7 +69,14 @@ fn Shifter.rooms_standing_in(self, ledger: Ledger, id: LotId) -> Int {
     if rooms > 0 { real.push(Link { ..link, rooms }) }
   }
 
-  most_rooms(real, @lots[id].booking, @lots[id].booking)
+  var most = 0
+  for night in @lots[id].booking.arrival..@lots[id].booking.departure {
+    returned =
+      back.sum(trip => if @lots[trip.first].booking.covers(night) { trip.rooms } else { 0 })
+    most = max(most, rooms_on(real, night) - returned)
+  }
+
+  most
 }
 
 // Returns how many of a lot's rooms end as duplicates of a booking that `first` could have
@@ -97,9 +109,9 @@ fn Shifter.duplicate_rooms(
 }
 
 // Returns how many of a lot's rooms can't take a shifted room.
-fn Shifter.rooms_taken(self, ledger: Ledger, id: LotId) -> Int {
+fn Shifter.rooms_taken(self, ledger: Ledger, id: LotId, back: [Return]) -> Int {
   var known = Map<LotId, Int>()
-  @rooms_standing_in(ledger, id) + @duplicate_rooms(ledger, id, id, edit known)
+  @rooms_standing_in(ledger, id, back) + @duplicate_rooms(ledger, id, id, edit known)
 }
 
 // Says whether a lot is back to back with another of its guest's `ids`, in its own stay.
@@ -114,39 +126,52 @@ fn Shifter.is_back_to_back(self, ledger: Ledger, id: LotId, ids: [LotId]) -> Boo
   })
 }
 
-// Returns the pairs that a released lot makes with its guest's `ids`, by their times and terms.
-fn Shifter.pairs(self, original: LotId, ids: [LotId]) -> List<Pair> {
+// Returns the pair that a released lot makes with another, if their times and terms allow a shift.
+fn Shifter.pair(self, original: LotId, replacement: LotId) -> Pair? {
   before = @lots[original].booking
+  after = @lots[replacement].booking
+  days = (after.arrival - before.arrival).abs()
+  if days > @limits.days or not is_for_other_dates(after, before) { return none }
+
+  time_apart = @finder.release(@lots, original).time_from(after.booked.moment)
+  if time_apart > @limits.window or not outlasts(@lots, replacement, original) { return none }
+  Pair { time_apart, days, original, replacement }
+}
+
+// Returns the pairs that a released lot makes with its guest's `ids`.
+fn Shifter.pairs(self, original: LotId, ids: [LotId]) -> List<Pair> {
   release = @finder.release(@lots, original)
   from = ids.partition_point(id => @lots[id].booking.booked.moment < release.first - @limits.window)
   to = ids.partition_point(id => @lots[id].booking.booked.moment <= release.last + @limits.window)
-  var pairs = List<Pair>()
-  for replacement in ids[from..to] {
-    after = @lots[replacement].booking
-    days = (after.arrival - before.arrival).abs()
-    if days <= @limits.days
-        and is_for_other_dates(after, before)
-        and outlasts(@lots, replacement, original) {
-      pairs.push(Pair {
-        time_apart: release.time_from(after.booked.moment),
-        days,
-        original,
-        replacement,
-      })
-    }
-  }
-
-  pairs
+  ids[from..to].filter_map(replacement => @pair(original, replacement))
 }
 
-// Shifts one guest's lost rooms. `ids` has all of her lots, in order of booking.
-fn Shifter.shift_rooms(self, edit ledger: Ledger, ids: [LotId]) {
+// Shifts one guest's lost rooms. `ids` has all of her lots, in order of booking, and `unmade` the
+// shifts that her rebooked rooms would have made.
+fn Shifter.shift_rooms(self, edit ledger: Ledger, ids: [LotId], unmade: [Shift]) {
   claim identical(ledger.lots, old ledger.lots) and ledger.links == old ledger.links
 
   var pairs = ids.filter(id => ledger.lost_rooms(id) > 0).flat_map(id => @pairs(id, ids))
   pairs.sort()
 
-  var taken = Map<LotId, Int>(), back_to_back = Map<LotId, Bool>(), shifted = Shifted {}
+  var returns = Returns(self, ledger, unmade), shifted = Shifted {}
+  @shift_pairs(edit ledger, ids, pairs, edit returns, edit shifted)
+  if returns.stop_waiting() {
+    @shift_pairs(edit ledger, ids, pairs, edit returns, edit shifted)
+  }
+}
+
+fn Shifter.shift_pairs(
+  self,
+  edit ledger: Ledger,
+  ids: [LotId],
+  pairs: [Pair],
+  edit returns: Returns,
+  edit shifted: Shifted,
+) {
+  claim identical(ledger.lots, old ledger.lots) and ledger.links == old ledger.links
+
+  var taken = Map<LotId, Int>(), back_to_back = Map<LotId, Bool>()
   for pair in pairs {
     Pair { original, replacement, .. } = pair
     stay = @stay_of[original]
@@ -159,10 +184,19 @@ fn Shifter.shift_rooms(self, edit ledger: Ledger, ids: [LotId]) {
         and not @would_merge_rooms(ledger, shifted, pair))
     if not may_shift { continue }
 
-    rooms_taken = taken.get_or_insert_by(replacement, () => @rooms_taken(ledger, replacement))
+    offered = returns.offered(self, original, replacement)
+    rooms_taken: Int = if offered.is_empty() {
+      taken.get_or_insert_by(replacement, () => returns.rooms_taken(self, ledger, replacement, []))
+    } else {
+      returns.rooms_taken(self, ledger, replacement, offered)
+    }
+
     count = ledger.shifts.size
     ledger.shift(original, replacement, rooms_taken)
-    if ledger.shifts.size > count { shifted.add(original, replacement) }
+    shift = ledger.shifts.get(count) else continue
+    shifted.add(original, replacement)
+    returns.accept(original, replacement, offered, shift.rooms)
+    if not offered.is_empty() { _ = taken.swap_remove(replacement) }
   }
 }
 
@@ -173,7 +207,14 @@ fn shift_trips(edit ledger: Ledger, lots: [Lot], finder: Finder, limits: ShiftLi
   // A trip shifts to a booking as it was made.
   whole = uncut(lots, _ => true)
   shifter = Shifter(ledger, whole, finder, limits)
-  for _, calendar in finder.by_guest {
-    if calendar.ids.size > 1 { shifter.shift_rooms(edit ledger, calendar.ids.sorted()) }
+  guests = finder.by_guest.filter_map((_, calendar) => if calendar.ids.size > 1 {
+    calendar.ids.sorted()
+  } else {
+    none
+  })
+
+  unmade = shifter.unmade_shifts(ledger, guests)
+  for ids in guests {
+    shifter.shift_rooms(edit ledger, ids, unmade.get(lots[ids[0]].booking.guest) else [])
   }
 }

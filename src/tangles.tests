@@ -3,7 +3,7 @@
 // chosen.
 import graph
 import random
-import ./bookings { Booking, Lot }
+import ./bookings { Booking, Lot, Stamp }
 import ./demand
 import ./links { Ledger, Link, LotId }
 import ./listings
@@ -633,24 +633,11 @@ fn whole_booking(lots: [Lot], id: Size) -> Booking {
   Booking { ..lots[id].booking.value, departure: departure else panic("a room has a part") }
 }
 
-fn may_shift(
-  ledger: Ledger,
-  all_stays: [stays.Stay],
-  from: Size,
-  to: Size,
-  limits: ShiftLimits,
-) -> Bool {
+fn is_shift_by_terms(ledger: Ledger, from: Size, to: Size, limits: ShiftLimits) -> Bool {
   :canceled(canceled) | :left_early(canceled) = ledger.lots[from].outcome else return false
   before = ledger.lots[from].booking
   after = whole_booking(ledger.lots, to)
   if ledger.lots[to].outcome is :left_early(_) { return false }
-  stay = all_stays.first_where(stay => stay.lots.has(from)) else panic("each lot has a stay")
-  is_back_to_back = stay.lots.any(id => {
-    other = ledger.lots[id].booking
-    is_arrival = ledger.lots[id].outcome is not :left_early(_)
-    (other.guest, other.hotel) == (after.guest, after.hotel)
-      and ((is_arrival and other.arrival == after.departure) or other.departure == after.arrival)
-  })
 
   // The tangles have only one group.
   (before.guest, before.hotel, before.is_block) == (after.guest, after.hotel, after.is_block)
@@ -661,24 +648,48 @@ fn may_shift(
     and after.booked.moment > before.booked.moment
     and was_held_at(ledger.lots[to], max(canceled.moment, after.booked.moment))
     and canceled.moment - limits.window <= after.booked.moment <= canceled.moment + limits.window
+}
+
+fn may_shift(
+  ledger: Ledger,
+  all_stays: [stays.Stay],
+  from: Size,
+  to: Size,
+  limits: ShiftLimits,
+) -> Bool {
+  after = whole_booking(ledger.lots, to)
+  stay = all_stays.first_where(stay => stay.lots.has(from)) else panic("each lot has a stay")
+  is_back_to_back = stay.lots.any(id => {
+    other = ledger.lots[id].booking
+    is_arrival = ledger.lots[id].outcome is not :left_early(_)
+    (other.guest, other.hotel) == (after.guest, after.hotel)
+      and ((is_arrival and other.arrival == after.departure) or other.departure == after.arrival)
+  })
+
+  is_shift_by_terms(ledger, from, to, limits)
     and (stay.lots.all(id => ledger.lots[id].outcome is :canceled(_))
       or (stay.lots.has(to) and is_back_to_back))
 }
 
 // Returns how many of a lot's rooms stand in for nothing on any night, and aren't duplicates.
-fn free_rooms(ledger: Ledger, id: Size) -> Int {
+// `back` has a booking's lot for each of its rooms that came back, and doesn't count.
+fn free_rooms(ledger: Ledger, id: Size, back: [Size] = []) -> Int {
   lot = ledger.lots[id]
   var standing_in = 0, duplicates = 0
   parts = parts_of(ledger.lots, id)
   for night in lot.booking.arrival..whole_booking(ledger.lots, id).departure {
     links = ledger.links.filter(link => link.covers(night))
-    standing_in = max(standing_in, links.sum(link => {
-      if parts.has(link.replacement) and ledger.kind(link) is not :duplicate {
-        link.rooms
-      } else {
-        0
-      }
-    }))
+    returned = back.count(first => ledger.lots[first].booking.covers(night))
+    standing_in = max(
+      standing_in,
+      links.sum(link => {
+        if parts.has(link.replacement) and ledger.kind(link) is not :duplicate {
+          link.rooms
+        } else {
+          0
+        }
+      }) - returned,
+    )
 
     duplicates = max(duplicates, links.sum(link => {
       if link.original == id and ledger.kind(link) is :duplicate { link.rooms } else { 0 }
@@ -688,11 +699,117 @@ fn free_rooms(ledger: Ledger, id: Size) -> Int {
   lot.rooms - standing_in - duplicates
 }
 
+// Returns how many of one lot's rooms were rebooked as another.
+fn rooms_rebooked(ledger: Ledger, first: Size, last: Size) -> Int {
+  parts_of(ledger.lots, last)
+      .map(id => ledger.links.sum(link => if (link.original, link.replacement) == (first, id) {
+        link.rooms
+      } else {
+        0
+      }))
+      .max()
+    else 0
+}
+
+// Says whether a trip's times and terms let it shift from one lot to another, and back to a third.
+fn may_come_back(
+  ledger: Ledger,
+  first: Size,
+  between: Size,
+  last: Size,
+  limits: ShiftLimits,
+) -> Bool {
+  rooms_rebooked(ledger, first, last) > 0
+    and is_shift_by_terms(ledger, first, between, limits)
+    and is_shift_by_terms(ledger, between, last, limits)
+}
+
+// Returns the two lots of each room that would have shifted if nothing had replaced it, for the
+// trips that may have come back. What did replace them is in no stay that goes ahead.
+fn unmade_shifts(ledger: Ledger, limits: ShiftLimits) -> List<(Size, Size)> {
+  ids = List.filled_by(ledger.lots.size, id => Size(id))
+  firsts = ids.filter(
+    first => ids.any(
+      between => ids.any(last => may_come_back(ledger, first, between, last, limits))
+    )
+  )
+
+  if firsts.is_empty() { return [] }
+  var lots = ledger.lots
+  for id in graph.reachable(firsts, from => ledger.replacements(from)) {
+    stamp = lots[id].booking.booked
+    if lots[id].is_held() {
+      lots[id].outcome = :canceled(Stamp { ..stamp, moment: stamp.moment + 9000h })
+    }
+  }
+
+  var unlinked = Ledger(lots)
+  for link in ledger.links.filter(link => not firsts.has(link.original)) {
+    unlinked.link(link.original, link.replacement, link.rooms, link.is_spare, link.is_forgiven)
+  }
+
+  shifted_rooms(unlinked, limits, []).filter(room => firsts.has(room.0))
+}
+
+// Rooms that have shifted or would have, one at a time.
+type Shifting {
+  ledger: read Ledger,
+  shifted: List<(Size, Size)> = [],
+  waiting: List<(Size, Size)> = [],  // These would have shifted, and may come back.
+  passed: List<Size> = [],           // Those that did come back each used a room of one of these.
+  back: List<(Size, Size)> = [],     // They have their first lot and their last.
+}
+
+// Says whether one more room can go from one lot to another, and lets it come back if it can.
+fn Shifting.takes_room(edit self, from: Size, to: Size) -> Bool {
+  var back = @back.filter(room => room.1 == to).map(room => room.0)
+  at = @waiting.find_where(
+    ((first, between)) => between == from
+      and back.count(id => id == first) < rooms_rebooked(@ledger, first, to)
+  )
+
+  if at is some(position) { back.push(@waiting[position].0) }
+  taken = (@shifted + @waiting).count(room => room.1 == to) + @passed.count(id => id == to)
+  if taken >= free_rooms(@ledger, to, back) { return false }
+  if at is some(position) {
+    @back.push((@waiting.remove(position).0, to))
+    @passed.push(from)
+  }
+
+  true
+}
+
+// Says whether a shift would lead nights that were given back to a room that was in beside them.
+fn Shifting.merges_rooms(self, from: Size, to: Size) -> Bool {
+  lots = @ledger.lots
+  steps = @ledger.links.map(link => (link.original, link.replacement)) + @shifted
+  carried = @ledger.links
+      .filter(link => not link.is_spare and not link.is_forgiven)
+      .map(link => (link.original, link.replacement))
+    + @shifted
+  earlier = graph.reachable([from], id => carried.filter(step => step.1 == id).map(step => step.0))
+  later = graph.reachable([to], id => steps.filter(step => step.0 == id).map(step => step.1))
+  earlier.any(
+    given => lots[given].outcome is :left_early(left) and later.any(id => {
+      room = if lots[id].outcome is :left_early(_) { id - 1 } else { id }
+      other = whole_booking(lots, room)
+      kept = lots[given - 1].booking
+      lots[room].outcome is :occupied(visit)
+        and visit.checked_in.moment < left.moment
+        and max(other.arrival, kept.arrival) < min(other.departure, kept.departure)
+    })
+  )
+}
+
 // Returns the two lots of each room that shifts.
-fn shifted_rooms(ledger: Ledger, limits: ShiftLimits) -> List<(Size, Size)> {
+fn shifted_rooms(
+  ledger: Ledger,
+  limits: ShiftLimits,
+  unmade: [(Size, Size)],
+) -> List<(Size, Size)> {
   lots = ledger.lots
   all_stays = stays.join(ledger, 72h)
-  var pairs = List<(Int, Int, Size, Size)>(), shifted = List<(Size, Size)>()
+  var pairs = List<(Int, Int, Size, Size)>(), model = Shifting { ledger }
   for from, before in lots {
     for to, after in lots {
       if not may_shift(ledger, all_stays, from, to, limits) { continue }
@@ -702,14 +819,24 @@ fn shifted_rooms(ledger: Ledger, limits: ShiftLimits) -> List<(Size, Size)> {
     }
   }
 
-  for (_, _, from, to) in pairs.sorted() {
-    while shifted.count(room => room.0 == from) < ledger.lost_rooms(from)
-        and shifted.count(room => room.1 == to) < free_rooms(ledger, to) {
-      shifted.push((from, to))
-    }
+  for (from, to) in unmade.sorted_by(room => room.0) {
+    if model.takes_room(from, to) { model.waiting.push((from, to)) }
   }
 
-  shifted
+  // The second time, no room is kept for a trip that didn't come back.
+  for _ in 0..2 {
+    for (_, _, from, to) in pairs.sorted() {
+      while model.shifted.count(room => room.0 == from) < ledger.lost_rooms(from)
+          and not model.merges_rooms(from, to)
+          and model.takes_room(from, to) {
+        model.shifted.push((from, to))
+      }
+    }
+
+    model.waiting = []
+  }
+
+  model.shifted
 }
 
 // The model knows no price drops, and no duplicates that stand in for other bookings.
@@ -727,17 +854,37 @@ fn expect_modeled_shifts(rows: Str, limits: ShiftLimits) {
 
   shifted = ledger_of(rows, limits).shifts
     .flat_map(shift => List.filled(shift.rooms, (shift.original, shift.replacement)))
-  expect shifted.sorted() == shifted_rooms(before, limits).sorted()
+  expect shifted.sorted() == shifted_rooms(before, limits, unmade_shifts(before, limits)).sorted()
 }
 
-test "a room that takes a shift stands in for nothing else, and is no duplicate" (
+test "a room that takes a shift stands in for no other trip, and is no duplicate" (
   tangle: ShiftingTangle,
 ) {
   ledger = ledger_of(rows_of(tangle.plans()).join("\n"), tangle.limits())
   for id in ledger.shifts.map(shift => shift.replacement) {
     expect ledger.shifts.filter(shift => shift.replacement == id).sum(shift => shift.rooms)
-      <= free_rooms(ledger, id)
+      <= free_rooms(ledger, id) + rooms_back(ledger, id)
   }
+}
+
+// Returns how many of the rooms that shifted to a lot may be ones that it stands in for. Such a
+// room was first booked for other nights than the one that shifted, and before it.
+fn rooms_back(ledger: Ledger, id: Size) -> Int {
+  lots = ledger.lots
+  ledger.shifts.filter(shift => shift.replacement == id).sum(shift => {
+    between = lots[shift.original].booking
+    rebooked = List.filled_by(shift.original, first => {
+      booking = lots[first].booking
+      is_apart = booking.departure <= between.arrival or between.departure <= booking.arrival
+      if is_apart and lots[first].outcome is not :no_show(_) {
+        rooms_rebooked(ledger, first, id)
+      } else {
+        0
+      }
+    })
+
+    min(shift.rooms, rebooked.sum())
+  })
 }
 
 // Check-outs, in tangles whose nights are in the same week as their events.
@@ -860,6 +1007,7 @@ test "a room that's left early takes one shift at most, and none if it's in use"
       .filled_by(ledger.lots.size, id => Size(id))
       .filter(id => ledger.lots[id].booking.code == "{code}")
     shifted = ledger.shifts.filter(shift => ids.has(shift.replacement)).sum(shift => shift.rooms)
+      - ids.sum(id => rooms_back(ledger, id))
     for night in day("2027-01-01")..day("2027-01-06") {
       in_use = ledger.links.filter(
         link => ids.has(link.replacement)

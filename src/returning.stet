@@ -1,0 +1,128 @@
+// A trip can shift and come back so soon that its first booking is rebooked as its last. The
+// booking in between then shifts to that too, though its room is in use, if the first would have
+// shifted to the one in between had nothing replaced it.
+part of matching
+
+// Some rooms of a booking that was rebooked, which went to other dates and came back.
+data Return { first: LotId, rooms: Int }
+
+// The shifts that one guest's rebooked rooms would have made, and what has come of them.
+type Returns {
+  waiting: Map<LotId, Map<LotId, Int>> = Map(),  // by the lot in between, and then by the first
+  promised: Map<LotId, Int> = Map(),  // A lot's rooms that are kept for those, and take no other.
+  made: Map<LotId, List<Return>> = Map(),  // by the lot that they came back to
+}
+
+// Says whether a lot was rebooked as one that it could have come back to by two shifts.
+fn Shifter.may_return(self, id: LotId, ids: [LotId]) -> Bool {
+  links = @links_from.get(id) else return false
+  @pairs(id, ids).any(
+    away => not @lots[away.replacement].is_held() and links.any(link => {
+      last = link.replacement - if is_in_uncut_lot(@lots, link.replacement) { 1 } else { 0 }
+      @pair(away.replacement, last) is not none
+    })
+  )
+}
+
+fn canceled_in_the_end(lots: [Lot], ids: Set<LotId>) -> List<Lot> {
+  List.filled_by(lots.size, id => {
+    lot = lots[id]
+    if not lot.is_held() or not ids.has(id) { return lot }
+    Lot { ..lot, outcome: :canceled(Stamp { moment: end_of_time, day: lot.booking.departure }) }
+  })
+}
+
+// Returns the shifts that the lots which may have come back would have made, if nothing had
+// replaced them. They're grouped by guest, and in order of booking.
+fn Shifter.unmade_shifts(self, ledger: Ledger, guests: [List<LotId>]) -> Map<Text, List<Shift>> {
+  firsts = Set.of(guests.flat_map(ids => ids.filter(id => @may_return(id, ids))))
+  if firsts.is_empty() { return Map() }
+
+  // A held replacement would take a first booking's place beside the nights before or after it.
+  replacements = graph.reachable(firsts.keys(), id => ledger.replacements(id))
+  links = ledger.links.filter(link => not firsts.has(link.original))
+  var unlinked = relinked(canceled_in_the_end(ledger.lots, replacements), @finder, links)
+  lots = canceled_in_the_end(@lots, replacements)
+  shifter = Shifter(unlinked, lots, @finder, @limits)
+  for ids in guests {
+    if ids.any(id => firsts.has(id)) { shifter.shift_rooms(edit unlinked, ids, []) }
+  }
+
+  unlinked.shifts
+    .filter(shift => firsts.has(shift.original))
+    .sorted_by(shift => shift.original)
+    .group_by(shift => @lots[shift.original].booking.guest)
+}
+
+// A rebooked room may itself have been on its way back, so each shift is only kept for the rooms
+// that it would really have found free.
+fn Returns.new(shifter: Shifter, ledger: Ledger, unmade: [Shift]) -> Returns {
+  var returns = Returns {}
+  for Shift { original, replacement, rooms } in unmade {
+    offered = returns.offered(shifter, original, replacement)
+    free =
+      shifter.lots[replacement].rooms - returns.rooms_taken(shifter, ledger, replacement, offered)
+    shifted = min(rooms, free)
+    if shifted <= 0 { continue }
+
+    returns.accept(original, replacement, offered, shifted)
+    returns.waiting.get_or_insert(replacement, Map()).get_or_insert(original, 0) += shifted
+    returns.promised.get_or_insert(replacement, 0) += shifted
+  }
+
+  returns
+}
+
+// Returns the rooms that `last` stands in for, and that could still come back to it from `between`.
+fn Returns.offered(self, shifter: Shifter, between: LotId, last: LotId) -> List<Return> {
+  waiting = @waiting.get(between) else return []
+  made: List<Return> = @made.get(last) else []
+  shifter.links_into(last)
+    .filter(link => waiting.has(link.original))
+    .group_by(link => link.original)
+    .map((first, links) => {
+      back = made.sum(earlier => if earlier.first == first { earlier.rooms } else { 0 })
+      Return { first, rooms: min(waiting[first], most_rooms_on_any_night(links) - back) }
+    })
+    .filter(offer => offer.rooms > 0)
+}
+
+// Returns how many of a lot's rooms can't take a shifted room, if these come back to it.
+fn Returns.rooms_taken(
+  self,
+  shifter: Shifter,
+  ledger: Ledger,
+  id: LotId,
+  offered: [Return],
+) -> Int {
+  made: List<Return> = @made.get(id) else []
+  promised = @promised.get(id) else 0
+  taken = shifter.rooms_taken(ledger, id, made) + promised
+
+  // If it's more than full, the rooms that would come back may be its duplicates.
+  if offered.is_empty() or taken > shifter.lots[id].rooms { return taken }
+  shifter.rooms_taken(ledger, id, made + offered) + promised
+}
+
+// Records that this many rooms have shifted, and that those which were offered went first.
+fn Returns.accept(edit self, between: LotId, last: LotId, offered: [Return], shifted: Int) {
+  var left = shifted
+  for offer in offered {
+    rooms = min(offer.rooms, left)
+    left -= rooms
+    @waiting[between][offer.first] -= rooms
+    @made.get_or_insert(last, []).push(Return { ..offer, rooms })
+  }
+}
+
+// Frees the rooms that were kept for trips which didn't come back, and says whether there were any.
+fn Returns.stop_waiting(edit self) -> Bool {
+  var has_freed = false
+  for between, firsts in replace(edit @waiting, Map()) {
+    rooms = firsts.values().sum()
+    @promised[between] -= rooms
+    if rooms > 0 { has_freed = true }
+  }
+
+  has_freed
+}
