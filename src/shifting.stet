@@ -24,6 +24,7 @@ type Shifter {
   is_truly_canceled: List<Bool>,  // by stay
   links_from: Map<LotId, List<Link>>,
   links_to: Map<LotId, List<Link>>,  // This leaves out spare rooms, which stand in for nothing.
+  spare_links_to: Map<LotId, List<Link>>,
 }
 
 fn Shifter.new(ledger: Ledger, lots: [Lot], finder: Finder, limits: ShiftLimits) -> Shifter {
@@ -44,6 +45,9 @@ fn Shifter.new(ledger: Ledger, lots: [Lot], finder: Finder, limits: ShiftLimits)
     links_from: ledger.links.group_by(link => link.original),
     links_to: ledger.links
       .filter(link => not link.is_spare and not link.is_forgiven)
+      .group_by(link => link.replacement),
+    spare_links_to: ledger.links
+      .filter(link => link.is_spare or link.is_forgiven)
       .group_by(link => link.replacement),
   }
 }

@@ -26,7 +26,6 @@ fn Routes.rooms_beside(self, given: LotId, id: LotId, edit known: Map<LotId, Int
   known[id] = 0  // A link that comes back here brings no more.
   var beside = List<Link>()
   for link in @links_from.get(id) else return 0 {
-    if link.is_spare { continue }
     rooms = min(link.rooms, @rooms_beside(given, link.replacement, edit known))
     if rooms > 0 { beside.push(Link { ..link, rooms }) }
   }
@@ -84,7 +83,7 @@ fn Shifted.add(edit self, original: LotId, replacement: LotId) {
 // Says whether a shift would lead nights that were given back to a room that stood beside them.
 fn Shifter.would_merge_rooms(self, ledger: Ledger, shifted: Shifted, pair: Pair) -> Bool {
   earlier = graph.reachable([pair.original], id => {
-    links: List<Link> = @links_to.get(id) else []
+    links: List<Link> = (@links_to.get(id) else []) + (@spare_links_to.get(id) else [])
     links.map(link => link.original) + (shifted.from.get(id) else [])
   })
 

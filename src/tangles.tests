@@ -783,11 +783,7 @@ fn Shifting.takes_room(edit self, from: Size, to: Size) -> Bool {
 fn Shifting.merges_rooms(self, from: Size, to: Size) -> Bool {
   lots = @ledger.lots
   steps = @ledger.links.map(link => (link.original, link.replacement)) + @shifted
-  carried = @ledger.links
-      .filter(link => not link.is_spare and not link.is_forgiven)
-      .map(link => (link.original, link.replacement))
-    + @shifted
-  earlier = graph.reachable([from], id => carried.filter(step => step.1 == id).map(step => step.0))
+  earlier = graph.reachable([from], id => steps.filter(step => step.1 == id).map(step => step.0))
   later = graph.reachable([to], id => steps.filter(step => step.0 == id).map(step => step.1))
   earlier.any(
     given => lots[given].outcome is :left_early(left) and later.any(id => {
@@ -1089,23 +1085,30 @@ fn drawn_family(seed: u64) -> Family {
   family
 }
 
+fn expect_rooms_to_stay_apart(family: Family) {
+  ledger = ledger_of(family.rows, ShiftLimits { days: 5, window: 72h })
+  rooms = ledger.lots.map(lot => family.rooms[figure(lot.booking.code)])
+  for id, lot in ledger.lots {
+    if lot.outcome is not :left_early(_) { continue }
+    for night in lot.booking.arrival..lot.booking.departure {
+      links = ledger.links.filter(link => link.covers(night))
+      reached = graph.reachable([LotId(id)], from => {
+        links.filter(link => link.original == from).map(link => link.replacement)
+          + ledger.shifts.filter(shift => shift.original == from).map(shift => shift.replacement)
+      })
+
+      expect reached.all(other => other == id or not rooms[other].was_beside(rooms[id]))
+    }
+  }
+}
+
 test "nights that are given back never go on as a room that was in beside them, by any way" (
   seeds: [u64; 8],
 ) {
-  for family in seeds.map(drawn_family) {
-    ledger = ledger_of(family.rows, ShiftLimits { days: 5, window: 72h })
-    rooms = ledger.lots.map(lot => family.rooms[figure(lot.booking.code)])
-    for id, lot in ledger.lots {
-      if lot.outcome is not :left_early(_) { continue }
-      for night in lot.booking.arrival..lot.booking.departure {
-        links = ledger.links.filter(link => link.covers(night))
-        reached = graph.reachable([LotId(id)], from => {
-          links.filter(link => link.original == from).map(link => link.replacement)
-            + ledger.shifts.filter(shift => shift.original == from).map(shift => shift.replacement)
-        })
+  for seed in seeds { expect_rooms_to_stay_apart(drawn_family(seed)) }
+}
 
-        expect reached.all(other => other == id or not rooms[other].was_beside(rooms[id]))
-      }
-    }
-  }
+// The first shifts to a room that's left early, and the second passes a duplicate that gave way.
+test "nor do they in two families that longer searches found" {
+  expect_rooms_to_stay_apart(drawn_family(each(11779, 4911400138194484609)))
 }
