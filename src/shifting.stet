@@ -132,6 +132,7 @@ fn Shifter.is_back_to_back(self, ledger: Ledger, id: LotId, ids: [LotId]) -> Boo
 
 // Returns the pair that a released lot makes with another, if their times and terms allow a shift.
 fn Shifter.pair(self, original: LotId, replacement: LotId) -> Pair? {
+  if @lots[original].outcome is :no_show(_) { return none }
   before = @lots[original].booking
   after = @lots[replacement].booking
   days = (after.arrival - before.arrival).abs()

@@ -841,6 +841,12 @@ test "the rooms that shift are those of a model that tries every pair" (tangle: 
   expect_modeled_shifts(rows.join("\n"), tangle.limits())
 }
 
+test "they are in a tangle whose no-show was rebooked too" {
+  tangle = ShiftingTangle { seed: 14350811951438433385, days: 1, window: :days }
+  rows = rows_of(tangle.plans().map(plan => Plan { ..plan, rate: 1 }))
+  expect_modeled_shifts(rows.join("\n"), tangle.limits())
+}
+
 fn expect_modeled_shifts(rows: Str, limits: ShiftLimits) {
   before = ledger_of(rows)
   duplicates = before.links.filter(link => before.kind(link) is :duplicate)
