@@ -85,6 +85,7 @@ fn Returns.offered(self, shifter: Shifter, between: LotId, last: LotId) -> List<
       Return { first, rooms: min(waiting[first], most_rooms_on_any_night(links) - back) }
     })
     .filter(offer => offer.rooms > 0)
+    .sorted_by(offer => offer.first)
 }
 
 // Returns how many of a lot's rooms can't take a shifted room, if these come back to it.

@@ -762,17 +762,22 @@ type Shifting {
 
 // Says whether one more room can go from one lot to another, and lets it come back if it can.
 fn Shifting.takes_room(edit self, from: Size, to: Size) -> Bool {
-  var back = @back.filter(room => room.1 == to).map(room => room.0)
-  at = @waiting.find_where(
-    ((first, between)) => between == from
-      and back.count(id => id == first) < rooms_rebooked(@ledger, first, to)
-  )
+  back = @back.filter(room => room.1 == to).map(room => room.0)
+  var coming = List<Size>()
+  for (first, between) in @waiting {
+    if between == from
+        and (back + coming).count(id => id == first) < rooms_rebooked(@ledger, first, to) {
+      coming.push(first)
+    }
+  }
 
-  if at is some(position) { back.push(@waiting[position].0) }
-  taken = (@shifted + @waiting).count(room => room.1 == to) + @passed.count(id => id == to)
-  if taken >= free_rooms(@ledger, to, back) { return false }
-  if at is some(position) {
-    @back.push((@waiting.remove(position).0, to))
+  promised = @waiting.count(room => room.1 == to) + @passed.count(id => id == to)
+  if promised > free_rooms(@ledger, to, back) { return false }
+  taken = promised + @shifted.count(room => room.1 == to)
+  if taken >= free_rooms(@ledger, to, back + coming) { return false }
+  if coming.first() is some(first) {
+    _ = @waiting.remove(@waiting.find((first, from)) else panic("it was waiting"))
+    @back.push((first, to))
     @passed.push(from)
   }
 
@@ -841,8 +846,13 @@ test "the rooms that shift are those of a model that tries every pair" (tangle: 
   expect_modeled_shifts(rows.join("\n"), tangle.limits())
 }
 
-test "they are in a tangle whose no-show was rebooked too" {
-  tangle = ShiftingTangle { seed: 14350811951438433385, days: 1, window: :days }
+// One has a no-show that was rebooked, and the other a room that stands in for two bookings in
+// turn.
+test "they are in two tangles that longer searches found" {
+  tangle = each(
+    ShiftingTangle { seed: 14350811951438433385, days: 1, window: :days },
+    ShiftingTangle { seed: 16416, days: 2, window: :week },
+  )
   rows = rows_of(tangle.plans().map(plan => Plan { ..plan, rate: 1 }))
   expect_modeled_shifts(rows.join("\n"), tangle.limits())
 }
