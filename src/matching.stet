@@ -123,7 +123,6 @@ type Finder {
   window: Duration,
   by_guest: Map<Text, Calendar> = Map(),
   members_by_group: Map<Text, Calendar> = Map(),
-  followers: Set<LotId> = Set(),  // These lots are matched by the slower rules for price drops.
   sittings: Map<LotId, Release> = Map(),
   passed_over: Set<LotId> = Set(),  // In a second try, these may only be duplicates.
 }
@@ -155,10 +154,6 @@ fn Finder.guests_other_lots(self, lots: [Lot], original: LotId) -> List<LotId> {
 }
 
 fn released_at(lot: Lot) -> Moment { (lot.released() else panic("the lot was released")).moment }
-
-fn released_lots(lots: [Lot]) -> List<LotId> {
-  List.filled_by(lots.size, id => LotId(id)).filter(id => not lots[id].is_held())
-}
 
 fn Finder.release(self, lots: [Lot], id: LotId) -> Release {
   moment = released_at(lots[id])
@@ -221,19 +216,19 @@ fn rank(lots: [Lot], original_id: LotId, id: LotId) -> Rank {
   }
 }
 
-// Returns these released lots in the order in which they choose their replacements:
+// Returns the released lots, in the order in which they choose their replacements:
 // - Blocks go last, so that a member who rebooks doesn't take a second room from the block.
 // - Lots whose candidates all have their own hotel and dates go first, so that a loose match can't
 //   take their room.
 // - Then the latest goes first, so that in a chain of rebookings none skips over the next.
-fn choosing_order(lots: [Lot], finder: Finder, ids: [LotId]) -> List<LotId> {
+fn choosing_order(lots: [Lot], finder: Finder) -> List<LotId> {
   var turns = List<(Bool, Bool, Int, Int)>()
-  for id in ids {
-    lot = lots[id]
+  for id, lot in lots {
+    released = lot.released() else continue
     has_loose_match = lot.booking.is_block
       or finder.candidates(lots, id)
         .any(other => not is_same_room_request(lot.booking, lots[other].booking))
-    turns.push((lot.booking.is_block, has_loose_match, -released_at(lot).micros(), -id))
+    turns.push((lot.booking.is_block, has_loose_match, -released.moment.micros(), -id))
   }
 
   turns.sort()
@@ -245,11 +240,10 @@ fn likeliest_first(lots: [Lot], original: LotId, candidates: [LotId]) -> List<Lo
 }
 
 // Returns the links that the lots make when each takes the likeliest rooms that are still free.
-fn first_choices(lots: [Lot], finder: Finder, order: [LotId]) -> List<Link> {
+fn first_choices(lots: [Lot], finder: Finder, followers: [LotId], order: [LotId]) -> List<Link> {
   var ledger = Ledger(copy lots)
 
   // Price drops come first, so that no booking skips over one to take its replacement.
-  followers = order.filter(id => finder.followers.has(id)).sorted()
   for link in links_down(lots, finder, followers) {
     ledger.link(link.original, link.replacement, link.rooms)
   }
@@ -261,31 +255,39 @@ fn first_choices(lots: [Lot], finder: Finder, order: [LotId]) -> List<Link> {
   ledger.links
 }
 
-// The lots as they were read, then with their nights given back uncut, and then with each sitting's
-// canceled at its end as well.
-data Views { booked: [Lot], whole: [Lot], by_sitting: [Lot] }
+// Some linked lots. The ledger has them as they were read, and `lots` as matching saw them.
+data Matched { ledger: Ledger, lots: List<Lot>, finder: Finder, order: List<LotId> }
 
-// Links these released lots, which are in choosing order.
+// The last two parameters are for a second try.
 fn find_links(
-  views: Views,
-  finder: Finder,
-  order: [LotId],
+  take booked: List<Lot>,
+  window: Duration,
+  take passed_over: Set<LotId> = Set(),
   weighs_all_drops: Bool = false,
-) -> Ledger {
-  claim identical(result.lots, views.booked)
+) -> Matched {
+  claim identical(result.ledger.lots, booked)
 
-  lots = views.by_sitting
+  is_cut = booked.any(lot => lot.outcome is :left_early(_))
+  whole = if is_cut { uncut_for_matching(booked, window) } else { booked }
+  var finder = Finder(whole, window)
+  var followers = finder.followers_lots(whole)
+  finder.sittings = find_sittings(whole, finder, followers)
+  finder.passed_over = passed_over
+  lots = released_by_sitting(whole, finder.sittings)
+  order = choosing_order(lots, finder)
   choosers = order.filter(id => not finder.passed_over.has(id))
-  chosen = first_choices(lots, finder, choosers)
+  followers.retain(id => not finder.passed_over.has(id))
+  chosen = first_choices(lots, finder, followers, choosers)
   proposals = settle_contests(lots, finder, choosers, chosen, weighs_all_drops)
-  is_cut = views.booked.any(lot => lot.outcome is :left_early(_))
-  var ledger = Ledger(copy if is_cut { views.whole } else { views.booked }, finder.sitting_ends())
+  var ledger = Ledger(whole, finder.sitting_ends())
   for Proposal { original, replacement, rooms, is_forgiven } in proposals {
     ledger.link(original, replacement, rooms, is_spare: is_forgiven, is_forgiven: is_forgiven)
   }
 
   // Duplicates come second, so that none takes a room from the booking that it really replaced.
   for ids in [choosers, order.filter(id => finder.passed_over.has(id))] {
+    invariant is_cut or identical(ledger.lots, booked)
+
     if ids.is_empty() { continue }
     first_duplicate = ledger.links.size
     link_duplicates(edit ledger, lots, finder, ids)
@@ -293,8 +295,8 @@ fn find_links(
   }
 
   found = without_false_duplicates(ledger, lots, finder)
-  if not is_cut and found == ledger.links { return ledger }
-  cut_ledger(views.booked, finder.sitting_ends(), found)
+  if is_cut or found != ledger.links { ledger = cut_ledger(booked, finder.sitting_ends(), found) }
+  Matched { ledger, lots, finder, order }
 }
 
 // Links each released lot to its replacements. `window` is how long before or after a cancellation
@@ -307,20 +309,10 @@ pub fn link_replacements(
   // The ledger has the lots as they were read, and not as a sitting makes them look.
   claim identical(result.lots, booked)
 
-  is_cut = booked.any(lot => lot.outcome is :left_early(_))
-  whole = if is_cut { uncut_for_matching(booked, window) } else { booked }
-  var finder = Finder(whole, window)
-  followers = finder.followers_lots(whole)
-  finder.sittings = find_sittings(whole, finder, followers)
-  finder.followers = Set.of(followers)
-  lots = released_by_sitting(whole, finder.sittings)
-  order = choosing_order(lots, finder, released_lots(lots))
-  views = Views { booked, whole, by_sitting: lots }
-  var ledger = find_links(views, finder, order)
-  if better_links(ledger, views, edit finder, order) is some(links) {
-    ledger = relinked(booked, finder, links)
-  }
-
+  matched = find_links(booked, window)
+  better = better_links(matched)
+  Matched { ledger: first, lots, finder, .. } = take matched
+  var ledger = if better is some(links) { relinked(first.lots, finder, links) } else { first }
   if shift_limits is some(limits) { shift_trips(edit ledger, lots, finder, limits) }
 
   ledger

@@ -23,7 +23,7 @@ fn Finder.has_drop_to_follow(self, lots: [Lot], original: LotId) -> Bool {
 // Returns the released lots of the guests who have such a drop, and of their blocks' members. The
 // rules in this file take longer than the others, and can't affect anyone else.
 fn Finder.followers_lots(self, lots: [Lot]) -> List<LotId> {
-  released = released_lots(lots)
+  released = List.filled_by(lots.size, id => LotId(id)).filter(id => not lots[id].is_held())
   var guests = Set<Text>()
   for id in released {
     if @has_drop_to_follow(lots, id) { guests.add(lots[id].booking.guest) }

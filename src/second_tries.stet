@@ -5,8 +5,24 @@ part of matching
 // Some links, and the rooms that each released lot loses by them.
 data Linking { links: List<Link>, lost: Map<LotId, Int> }
 
-fn Linking.new(ledger: Ledger, order: [LotId]) -> Linking {
-  Linking { links: ledger.links, lost: Map.of(order, id => (id, ledger.lost_rooms(id))) }
+// Links just these lots, which are in order and whole parties, as if the file had no others.
+fn link_again(
+  matched: Matched,
+  ids: [LotId],
+  slips: Set<LotId>,
+  weighs_all_drops: Bool,
+) -> Linking {
+  lots = ids.map(id => matched.ledger.lots[id])
+  passed_over = Set.of(List.filled_by(ids.size, at => LotId(at)).filter(at => slips.has(ids[at])))
+  again = find_links(lots, matched.finder.window, passed_over, weighs_all_drops)
+  Linking {
+    links: again.ledger.links.map(link => Link {
+      ..link,
+      original: ids[link.original],
+      replacement: ids[link.replacement],
+    }),
+    lost: Map.of(again.order, at => (ids[at], again.ledger.lost_rooms(at))),
+  }
 }
 
 data Saving { rooms: Int = 0, room_nights: Int = 0 }
@@ -59,6 +75,12 @@ fn Finder.parties(self, lots: [Lot]) -> List<Size> {
   sets.labels(lots.size)
 }
 
+// Keeps the lots that are in a party with one of `chosen`.
+fn in_parties_of(party_of: [Size], ids: [LotId], chosen: [LotId]) -> List<LotId> {
+  parties = Set.of(chosen.map(id => party_of[id]))
+  ids.filter(id => parties.has(party_of[id]))
+}
+
 fn Finder.has_price_drop(self, lots: [Lot], id: LotId) -> Bool {
   @onward(lots, id).any(next => is_price_drop(lots[id], lots[next].booking))
 }
@@ -101,15 +123,21 @@ fn tries() -> List<Try> {
   all
 }
 
-// Returns links that lose less than a ledger's, if it finds any.
-fn better_links(ledger: Ledger, views: Views, edit finder: Finder, order: [LotId]) -> List<Link>? {
-  lots = views.by_sitting
+// Returns links that lose less than those that were found, if it finds any.
+fn better_links(matched: Matched) -> List<Link>? {
+  Matched { ledger, lots, finder, order } = matched
   losers =
     of_guests_with(lots, order, id => ledger.lost_rooms(id) > 0 and finder.had_a_choice(lots, id))
   if losers.is_empty() { return none }
 
   party_of = finder.parties(lots)
-  var best = Linking(ledger, order), has_improved = false
+  involved = in_parties_of(party_of, List.filled_by(lots.size, id => LotId(id)), losers)
+  var best = Linking {
+    links: ledger.links,
+    lost: Map.of(involved, id => (id, ledger.lost_rooms(id))),
+  }
+
+  var has_improved = false
   for Try { passes_over, weighs_all_drops } in tries() {
     var ids = of_guests_with(lots, losers, id => best.lost[id] > 0), slips = Set<LotId>()
     if weighs_all_drops {
@@ -117,16 +145,12 @@ fn better_links(ledger: Ledger, views: Views, edit finder: Finder, order: [LotId
     }
 
     if passes_over is some(kind) {
-      slips = Set.of(ids.filter(id => finder.is_slip(lots, id, kind)))
-      ids = slips.keys()
+      ids.retain(id => finder.is_slip(lots, id, kind))
+      slips = Set.of(ids)
     }
 
     if ids.is_empty() { continue }
-    parties = Set.of(ids.map(id => party_of[id]))
-    finder.passed_over = slips
-    retried = choosing_order(lots, finder, order.filter(id => parties.has(party_of[id])))
-    other = Linking(find_links(views, finder, retried, weighs_all_drops), retried)
-    finder.passed_over = Set()
+    other = link_again(matched, in_parties_of(party_of, involved, ids), slips, weighs_all_drops)
     if best.improve(ledger.lots, other) { has_improved = true }
   }
 
