@@ -101,8 +101,9 @@ Shifts
 - A trip doesn't shift to a room that's a duplicate, or in use, even by way of other bookings. A
   booking that's rebooked as a duplicate counts as one, and a room stands in for whatever its
   duplicate replaced.
-- A trip only comes back to a booking that directly replaced its first one. The booking in between
-  then has its room kept for that first one, so no other canceled room shifts to it.
+- A trip only comes back to a booking that replaced its first one directly, or by way of duplicates
+  that were held for up to an hour. The booking in between then has its room kept for that first
+  one, so no other canceled room shifts to it.
 - The new booking may be back to back with any of the guest's bookings in the stay. So if she cancels
   March 1 to 3, keeps 3 to 5 and adds 5 to 7, the first nights are shifted to the last.
 - A booking's `shifted` rows come after its other links, and before its lost rooms. Rooms that end

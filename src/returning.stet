@@ -3,8 +3,13 @@
 // shifted to the one in between had nothing replaced it.
 part of matching
 
-// Some rooms of a booking that was rebooked, which went to other dates and came back.
-data Return { first: LotId, rooms: Int }
+// Some rooms of a booking that was rebooked, which went to other dates and came back. `through` is
+// the lot that the last booking directly stands in for: the first, or a brief duplicate in its way.
+data Return { first: LotId, through: LotId, rooms: Int }
+
+fn rooms_of(trips: [Return], counts: fn(Return) -> Bool) -> Int {
+  trips.sum(trip => if counts(trip) { trip.rooms } else { 0 })
+}
 
 // The shifts that one guest's rebooked rooms would have made, and what has come of them.
 type Returns {
@@ -16,12 +21,17 @@ type Returns {
 // Says whether a lot was rebooked as one that it could have come back to by two shifts.
 fn Shifter.may_return(self, id: LotId, ids: [LotId]) -> Bool {
   links = @links_from.get(id) else return false
-  @pairs(id, ids).any(
-    away => not @lots[away.replacement].is_held() and links.any(link => {
-      last = link.replacement - if is_in_uncut_lot(@lots, link.replacement) { 1 } else { 0 }
-      @pair(away.replacement, last) is not none
-    })
-  )
+  away = @pairs(id, ids).map(pair => pair.replacement).filter(other => not @lots[other].is_held())
+  if away.is_empty() { return false }
+
+  lasts = graph.reachable(links.map(link => link.replacement), next => {
+    if @slips.has(next) { @links_from[next].map(link => link.replacement) } else { [] }
+  })
+
+  lasts.any(reached => {
+    last = if is_in_uncut_lot(@lots, reached) { reached - 1 } else { reached }
+    away.any(between => @pair(between, last) is not none)
+  })
 }
 
 fn canceled_in_the_end(lots: [Lot], ids: Set<LotId>) -> List<Lot> {
@@ -76,16 +86,33 @@ fn Returns.new(shifter: Shifter, ledger: Ledger, unmade: [Shift]) -> Returns {
 // Returns the rooms that `last` stands in for, and that could still come back to it from `between`.
 fn Returns.offered(self, shifter: Shifter, between: LotId, last: LotId) -> List<Return> {
   waiting = @waiting.get(between) else return []
-  made: List<Return> = @made.get(last) else []
-  shifter.links_into(last)
-    .filter(link => waiting.has(link.original))
-    .group_by(link => link.original)
-    .map((first, links) => {
-      back = made.sum(earlier => if earlier.first == first { earlier.rooms } else { 0 })
-      Return { first, rooms: min(waiting[first], most_rooms_on_any_night(links) - back) }
+  var trips: List<Return> = @made.get(last) else []
+  count = trips.size
+  by_original = shifter.links_into(last).group_by(link => link.original)
+  for through in by_original.keys().sorted() {
+    behind = graph.reachable([through], id => {
+      if shifter.slips.has(id) { shifter.links_to[id].map(link => link.original) } else { [] }
     })
-    .filter(offer => offer.rooms > 0)
-    .sorted_by(offer => offer.first)
+
+    for first in behind.keys().filter(id => waiting.has(id)).sorted() {
+      // Both ends of the way need a room that no other trip has come back by.
+      onward = if first == through {
+        by_original[through]
+      } else {
+        shifter.links_from[first].filter(link => behind.has(link.replacement))
+      }
+
+      rooms = [
+        waiting[first] - rooms_of(trips[count..], trip => trip.first == first),
+        most_rooms_on_any_night(onward) - rooms_of(trips, trip => trip.first == first),
+        most_rooms_on_any_night(by_original[through])
+          - rooms_of(trips, trip => trip.through == through),
+      ].sorted()[0]
+      if rooms > 0 { trips.push(Return { first, through, rooms }) }
+    }
+  }
+
+  trips.split_off(count)
 }
 
 // Returns how many of a lot's rooms can't take a shifted room, if these come back to it.

@@ -94,13 +94,11 @@ type Slip =
 
 fn Finder.is_slip(self, lots: [Lot], id: LotId, kind: Slip) -> Bool {
   booking = lots[id].booking
-  kept = @duplicated(lots, id)
   is_brief = @release(lots, id).first - booking.booked.moment <= one_sitting
-  is_no_cheaper = kept.any(other => booking.rate >= lots[other].booking.rate)
   match kind {
-    :plain => is_brief and is_no_cheaper and not @sittings.has(id)
-    :brief => is_brief and not kept.is_empty()
-    :no_cheaper => is_no_cheaper
+    :plain => is_brief and not @sittings.has(id) and @is_slip(lots, id, :no_cheaper)
+    :brief => is_brief and not @duplicated(lots, id).is_empty()
+    :no_cheaper => @duplicated(lots, id).any(kept => booking.rate >= lots[kept].booking.rate)
   }
 }
 

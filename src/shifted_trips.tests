@@ -288,3 +288,20 @@ test "a trip doesn't come back to a booking whose rooms are all in use, and a du
     """)
     == ""
 }
+
+test "a trip comes back, though a five-minute duplicate is linked between its first and last" {
+  duplicate = each(
+    "2027-01-21 11:00,book,X,{first_week}\n2027-01-21 11:05,cancel,X",
+    "2027-01-19 11:00,book,X,ann,LIS,2027-03-01,2027-03-04,90\n2027-01-19 11:05,cancel,X",
+  )
+  expect shifts_in("{there_and_back()}\n{duplicate}") == "B>C"
+}
+
+test "a trip doesn't come back by way of a booking that she really held beside it" {
+  expect shifts_in("""
+    {there_and_back()}
+    2027-01-20 15:00,book,X,{first_week}
+    2027-01-21 09:00,cancel,X
+    """)
+    == ""
+}

@@ -25,6 +25,7 @@ type Shifter {
   links_from: Map<LotId, List<Link>>,
   links_to: Map<LotId, List<Link>>,  // This leaves out spare rooms, which stand in for nothing.
   spare_links_to: Map<LotId, List<Link>>,
+  slips: Set<LotId>,  // These could be brief duplicates, but are linked between two other lots.
 }
 
 fn Shifter.new(ledger: Ledger, lots: [Lot], finder: Finder, limits: ShiftLimits) -> Shifter {
@@ -36,16 +37,21 @@ fn Shifter.new(ledger: Ledger, lots: [Lot], finder: Finder, limits: ShiftLimits)
     for id in stay.lots { stay_of[id] = number }
   }
 
+  links_from = ledger.links.group_by(link => link.original)
+  links_to = ledger.links
+    .filter(link => not link.is_spare and not link.is_forgiven)
+    .group_by(link => link.replacement)
+  slips =
+    Set.of(links_from.keys().filter(id => links_to.has(id) and finder.is_slip(lots, id, :brief)))
   Shifter {
     finder,
     lots,
     limits,
     stay_of,
     is_truly_canceled: all_stays.map(stay => stay.result(ledger.lots) is :canceled),
-    links_from: ledger.links.group_by(link => link.original),
-    links_to: ledger.links
-      .filter(link => not link.is_spare and not link.is_forgiven)
-      .group_by(link => link.replacement),
+    links_from,
+    links_to,
+    slips,
     spare_links_to: ledger.links
       .filter(link => link.is_spare or link.is_forgiven)
       .group_by(link => link.replacement),
@@ -75,8 +81,7 @@ fn Shifter.rooms_standing_in(self, ledger: Ledger, id: LotId, back: [Return]) ->
 
   var most = 0
   for night in @lots[id].booking.arrival..@lots[id].booking.departure {
-    returned =
-      back.sum(trip => if @lots[trip.first].booking.covers(night) { trip.rooms } else { 0 })
+    returned = rooms_of(back, trip => @lots[trip.through].booking.covers(night))
     most = max(most, rooms_on(real, night) - returned)
   }
 

@@ -840,6 +840,35 @@ fn shifted_rooms(
   model.shifted
 }
 
+// Returns the lots that a lot went on as, directly or by way of those held for an hour or less.
+fn reached_briefly(ledger: Ledger, id: Size) -> Set<Size> {
+  graph.reachable(ledger.replacements(id), next => {
+    lot = ledger.lots[next]
+    is_brief = lot.released() is some(end) and end.moment - lot.booking.booked.moment <= 1h
+    if is_brief { ledger.replacements(next) } else { [] }
+  })
+}
+
+fn may_come_back_by_a_duplicate(ledger: Ledger, limits: ShiftLimits) -> Bool {
+  ids = List.filled_by(ledger.lots.size, id => Size(id))
+  ledger.links.any(link => {
+    through = ledger.lots[link.replacement]
+    end = through.released() else return false
+    beyond = reached_briefly(ledger, link.replacement)
+    end.moment - through.booking.booked.moment <= 1h
+      and ids.any(
+        kept => kept < link.replacement and could_have_replaced(ledger.lots[kept].booking, through)
+      )
+      and ids.any(
+        between => is_shift_by_terms(ledger, link.original, between, limits)
+          and ids.any(
+            last => parts_of(ledger.lots, last).any(id => beyond.has(id))
+              and is_shift_by_terms(ledger, between, last, limits)
+          )
+      )
+  })
+}
+
 // The model knows no price drops, and no duplicates that stand in for other bookings.
 test "the rooms that shift are those of a model that tries every pair" (tangle: ShiftingTangle) {
   rows = rows_of(tangle.plans().map(plan => Plan { ..plan, rate: 1 }))
@@ -864,6 +893,7 @@ fn expect_modeled_shifts(rows: Str, limits: ShiftLimits) {
     return
   }
 
+  if may_come_back_by_a_duplicate(before, limits) { return }
   shifted = ledger_of(rows, limits).shifts
     .flat_map(shift => List.filled(shift.rooms, (shift.original, shift.replacement)))
   expect shifted.sorted() == shifted_rooms(before, limits, unmade_shifts(before, limits)).sorted()
@@ -888,8 +918,9 @@ fn rooms_back(ledger: Ledger, id: Size) -> Int {
     rebooked = List.filled_by(shift.original, first => {
       booking = lots[first].booking
       is_apart = booking.departure <= between.arrival or between.departure <= booking.arrival
-      if is_apart and lots[first].outcome is not :no_show(_) {
-        rooms_rebooked(ledger, first, id)
+      is_replaced = reached_briefly(ledger, first).has_any(Set.of(parts_of(lots, id)))
+      if is_apart and is_replaced and lots[first].outcome is not :no_show(_) {
+        lots[first].rooms - ledger.unreplaced_rooms(first)
       } else {
         0
       }
