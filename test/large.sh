@@ -217,3 +217,42 @@ BEGIN {
 expect_same check-outs "$(awk -F, 'NR > 1 { stays[$3]++; lost[$3] += $9; repricing += $11 }
   END { print stays["H0"], lost["H0"], stays["H1"], lost["H1"], stays["H2"], lost["H2"], repricing }' stays)" \
   '30000 30000 1 3000 1 0 300000'
+
+# 10,000 guests each have two rooms that follow the price down, and 10,000 make a duplicate before
+# and after a rebooking. One guest takes 1,000 rooms to another week and back. A block's 2,000 rooms
+# leave early beside 2,000 members, each of whom had rebooked.
+awk 'BEGIN {
+  print "time,event,booking,guest,hotel,arrival,departure,rate,rooms,group"
+  for (i = 0; i < 10000; i++) {
+    terms = i ",g" i ",H0,2027-06-01,2027-06-03,"
+    print "2027-01-01,book,A" terms "200,,\n2027-01-05,book,B" terms "180,,"
+    print "2027-01-10,book,K" terms "200,,\n2027-01-15,book,L" terms "180,,"
+    print "2027-01-25,book,C" terms "160,,\n2027-01-25 00:05,cancel,B" i ",,,,,,,"
+    print "2027-02-25,cancel,K" i ",,,,,,,\n2027-02-25,cancel,A" i ",,,,,,,"
+
+    terms = i ",h" i ",H1,2027-06-01,2027-06-03,"
+    print "2027-01-01,book,D" terms "200,,\n2027-01-12,cancel,D" i ",,,,,,,"
+    print "2027-01-10,book,X" terms "200,,\n2027-01-10 00:05,cancel,X" i ",,,,,,,"
+    print "2027-01-11,book,E" terms "180,,"
+    print "2027-01-14 01:00,book,Y" terms "180,,\n2027-01-14 01:05,cancel,Y" i ",,,,,,,"
+  }
+  for (i = 0; i < 1000; i++) {
+    print "2027-01-01,book,T" i ",tour,H2,2027-06-01,2027-06-03,100,,"
+    print "2027-02-01 10:00,cancel,T" i ",,,,,,,"
+    print "2027-02-01 10:05,book,U" i ",tour,H2,2027-06-08,2027-06-10,100,,"
+    print "2027-02-02 10:00,cancel,U" i ",,,,,,,"
+    print "2027-02-02 10:05,book,V" i ",tour,H2,2027-06-01,2027-06-03,100,,"
+  }
+  print "2027-01-01,block,G,organizer,H3,2027-06-01,2027-06-03,80,2000,FAIR"
+  print "2027-06-01,check_in,G,,,,,,,"
+  for (i = 0; i < 2000; i++) {
+    terms = i ",m" i ",H3,2027-06-01,2027-06-03,80,1,FAIR"
+    print "2027-01-10,book,M" terms "\n2027-01-20,cancel,M" i ",,,,,,,\n2027-01-20,book,N" terms
+    print "2027-06-01,check_in,N" i ",,,,,,,\n2027-06-02,check_out,G,,,,,,1,"
+  }
+}' > second_tries.csv
+
+"$PROGRAM" stays second_tries.csv --shift 30 --csv > stays
+expect_same "second tries" "$(awk -F, 'NR > 1 { stays[$3]++; lost[$3] += $9 }
+  END { for (h = 0; h < 4; h++) printf "%d %d;", stays["H" h], lost["H" h] }' stays)" \
+  '20000 0;10000 0;1000 0;2001 2000;'
