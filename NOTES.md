@@ -14,7 +14,8 @@ This was decided here, and would change the numbers.
    of the kept nights and had checked in before that check-out, directly or through other bookings.
 3. For every night, bookings added minus bookings removed equal the final rooms held.
 4. Each replacement is used only once. Apart from duplicates, one room never stands in for two on
-   the same night, directly or through other bookings. A trip that shifts and comes back is one room.
+   the same night, directly or through other bookings. A trip that shifts and comes back is one
+   room.
 5. A stranger's booking never hides a cancellation. Only the same guest, or a member of the group,
    can replace a booking.
 6. The order of the rows in the file never changes a report.
@@ -69,9 +70,9 @@ Linking
 - A duplicate of a room in use is forgiven last, and only if a room would be lost. So one that's
   already linked for some of its nights keeps the others as "dropped when dates changed".
 - If a guest would lose a room, she's linked again as if her duplicates had never been made, and
-  that's used where it loses fewer rooms and fewer nights. Those are the ones held for up to an hour,
-  or that cost no less than the kept room. So a second room that's rebooked within the window can be
-  taken for one, if another of her bookings could have gone on as its replacement.
+  that's used where it loses fewer rooms and fewer nights. Those are the ones held for up to an
+  hour, or that cost no less than the kept room. So a second room that's rebooked within the window
+  can be taken for one, if another of her bookings could have gone on as its replacement.
 - A duplicate gives way to a released block. The block takes the member's room, and her duplicate is
   still a duplicate. One that stands in for a real booking doesn't give way, since her room would
   then stand in for two.

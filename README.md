@@ -49,6 +49,10 @@ be in any order, and other columns are ignored.
 | `rooms` (optional) | How many are booked, 1 by default. On other events, how many end that way, by default all that are left. On a `check_out`, how many leave, by default all that are in |
 | `group` (optional) | The group's code, on its block and on its members' bookings |
 
+A repeated row can count twice: a `cancel` of one of three rooms that's exported twice cancels two.
+A placeholder for a guest's code, such as `NULL`, `N/A` or `-`, counts as one guest, so strangers
+who share it can replace each other's bookings.
+
 ## How bookings are joined
 A booking that's canceled or missed is **replaced** by one of the same guest's that shares a night
 with it and outlasts it, if
@@ -61,11 +65,17 @@ with it and outlasts it, if
 A **duplicate** doesn't use up the room that's kept, so it's forgiven after a rebooking or an earlier
 duplicate too. It's in the kept booking's stay, with nothing lost, repriced or wanted. Duplicates
 that are held at the same moment need a kept room each, and a guest who rebooks two rooms and soon
-cancels one has still lost a room.
+cancels one has still lost a room. A room that stands in for another is a duplicate only of a
+booking that could have replaced that one too.
+
+Five-minute duplicates that are made one at a time add no true cancellation, whatever is rebooked
+before or after them. They still can in rare cases: if one is cheaper than the kept room and so
+looks like a price drop, if a real booking is held as briefly, or if the guest has several rooms.
 
 A price drop needn't outlast the first booking. It's enough that it, or the booking that finally
 replaced it, lasts until an hour before the first is given up. That goes room for room and for any
-number of drops, and each booking is shown as replaced by the next one down.
+number of drops, and each booking is shown as replaced by the next one down. Rooms with the same
+hotel and dates that follow the price down, and are all kept, lose nothing.
 
 A released **block** is also replaced by its members' bookings, room for room, whenever they were
 made, and a member's duplicate gives way to it. A guest's **back-to-back** bookings at one hotel are
@@ -89,6 +99,10 @@ as removed, and they're replaced, shifted or lost as a canceled booking for thos
 except that two occupied rooms are never duplicates. So a guest who checks out and rebooks her last
 nights for less has been repriced.
 
+Two rooms that were occupied **side by side** are never merged. Nights that are given back never go
+on as a room that shares one of the kept nights and had checked in before that check-out, directly
+or through other bookings. That goes for a block and its members too.
+
 `bookings` shows the kept nights as `occupied`, and then the others as `left early`, each with its
 own dates. It's still one booking in one stay, and isn't counted as canceled. Its lost nights are
 "Lost from stays that went ahead", at the booking's rate.
@@ -107,6 +121,10 @@ canceled room (not a no-show) that would be lost is **shifted** to another booki
 That goes room for room, and a trip can shift again. The pair with the least time between the
 cancellation and the new booking goes first, then the one with the fewest days, the earlier-made old
 booking and the earlier-made new one.
+
+A trip can **come back**. If A is changed to B for other dates, and B to C within the window of A's
+cancellation, A is rebooked as C. B is then shifted to C although C stands in for A, provided that A
+would have shifted to B if nothing had replaced it. That goes room for room too.
 
 A shifted room is lost on none of its nights, and the two stays become one. If the new booking is
 canceled too, that's one true cancellation, at the new booking's value. A shift isn't repricing, and
@@ -129,9 +147,10 @@ Proved, for any bookings and whichever links and shifts are found:
   Below, nights that are given back count as a canceled room, apart from how their stay ends.
 - Only a canceled or missed room is ever replaced. Its replacement shares a night with it, and is
   the same guest's or, for a block, the same group's.
-- An occupied room is never directly the duplicate of an older one that was occupied too. That's
-  only part of the rule that occupied rooms are never merged: nights given back can still go on as
-  the other room, as a rebooking or by way of a third booking.
+- An occupied room is never directly the duplicate of an older one that was occupied too. Nights
+  given back are never directly replaced by, or shifted to, a room that shares one of the kept
+  nights and had checked in before that check-out. That they don't come to one through other
+  bookings is only tested, and so is recording the check-in and the check-out.
 - On any night, each room is replaced at most once, and directly replaces at most one other, apart
   from duplicates. Those are the same guest's later bookings, and none of their rows in `bookings`
   has more rooms than the booking that's kept.
@@ -156,7 +175,8 @@ Proved, for any bookings and whichever links and shifts are found:
 
 Nothing proves that the right links and shifts are found, or that any are. A missing link shows a
 rebooked stay as lost, and a wrong one between a guest's own bookings can hide a loss or a true
-cancellation. [REVIEWS.md](REVIEWS.md) has cases in which that happens. No amount of money is proved.
+cancellation. No amount of money is proved. [REVIEWS.md](REVIEWS.md) has one known bug that's still
+open, in which one of a guest's trips changes the repricing of another.
 
 Only tested:
 
@@ -167,6 +187,11 @@ Only tested:
 | Finding the replacements, the price drops and an hour's cancellations | Examples, and drawn stories whose right stays are known: rebookings, price drops for one room or two, changed dates and hotels, and groups |
 | Which booking gets a replacement that several could have, and telling a duplicate from a second room | Examples, and drawn stories of several rooms that are rebooked in turn, a room that's lost beside a kept one, a group at two hotels, a member with a booking of her own, and a rival for a price drop's replacement |
 | That duplicates are forgiven, one at a time for each kept room, and that no room stands in for two by way of a duplicate | Examples, drawn stories, and tangled bookings |
+| That five-minute duplicates add no true cancellation | Examples, and a drawn room's rebookings and price drops, with duplicates and without |
+| That a rebooked room ends only as a duplicate of a booking that could have replaced it | Examples, drawn trips, and tangled single rooms |
+| That rooms which follow the price down and are all kept lose nothing | Examples, and two to four drawn rooms or blocks |
+| That nights given back don't come to a room beside them through other bookings | Examples, and tangled single rooms with shifts. Bookings of several rooms have only examples |
+| That a trip comes back | Examples, drawn trips that go back and forth, and the model of shifts. A duplicate in its way has only examples |
 | That a duplicate gives way to a block | Examples and drawn groups |
 | Which rooms shift: the days, the shift window, outlasting, the old stay, that the new room is free, and the order of the pairs | Examples, drawn trips, and a model that tries every pair of tangled bookings. Price drops, and duplicates that stand in for other bookings, have only examples |
 | That shifting changes neither `pace` nor repricing, and joins stays only by its shifts | Tangled bookings, with shifts and without |

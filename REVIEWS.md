@@ -1,5 +1,9 @@
 # Reviews
 
+Of the bugs below, only the second review's fifth is still open. The first review's first question
+is settled, since rooms that were occupied side by side are never merged. The owner has kept the
+program's answers to the other questions.
+
 ## 2027-01-09, after check-outs (de731dc)
 Tried: about 50 stories by hand, mostly check-outs meeting rebookings, duplicates, blocks and shifts.
 Several hundred thousand drawn guests, with and without their check-outs, with the rows shuffled, and
