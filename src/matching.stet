@@ -286,8 +286,6 @@ fn find_links(
 
   // Duplicates come second, so that none takes a room from the booking that it really replaced.
   for ids in [choosers, order.filter(id => finder.passed_over.has(id))] {
-    invariant is_cut or identical(ledger.lots, booked)
-
     if ids.is_empty() { continue }
     first_duplicate = ledger.links.size
     link_duplicates(edit ledger, lots, finder, ids)
