@@ -1,49 +1,35 @@
 # Notes
 
-## Open questions
-This was decided here, and would change the numbers.
-
-1. **Should a trip that shifts twice and comes back within the window be followed?** Here it isn't.
-   If A goes to B, B to D and D to C, for A's dates, then A is rebooked as C and D is a true
-   cancellation, since A would have shifted to B and not to D. It's the same if B is rebooked first.
+README.md explains the terms, and has the main rules and the known limits.
 
 ## Rules that must always hold
-1. A replaced booking never counts as a lost stay.
+1. A replaced or shifted room is never a lost stay, and each new room is used only once. Apart from
+   duplicates, one room never stands in for two on the same night, directly or through other
+   bookings, and it takes one shifted room at most. A trip that shifts and comes back is one room.
 2. Two rooms that were both occupied are never merged as duplicates, and two that were occupied side
-   by side are never merged at all. Nights that are given back never go on as a room that shares one
-   of the kept nights and had checked in before that check-out, directly or through other bookings.
+   by side are never merged at all, directly or through other bookings.
 3. For every night, bookings added minus bookings removed equal the final rooms held.
-4. Each replacement is used only once. Apart from duplicates, one room never stands in for two on
-   the same night, directly or through other bookings. A trip that shifts and comes back is one
-   room.
-5. A stranger's booking never hides a cancellation. Only the same guest, or a member of the group,
-   can replace a booking.
-6. The order of the rows in the file never changes a report.
-7. When a guest has followed the price down for the same nights, and cancels the bookings within one
+4. No cancellation is hidden by a stranger's booking, by a circle of links or shifts, or in a stay
+   that it has no tie to. Only the same guest, or a member of the group, can replace a booking.
+5. A true cancellation never ends as a duplicate of a booking that couldn't have replaced it. A room
+   that stands in for another is a duplicate only of a booking that could have replaced that one
+   too, and so shares a night with it.
+6. A booking that's made and canceled within the window, beside an older room (not a block) that the
+   guest keeps for those nights, is no true cancellation, if it's for one room, stands in for
+   nothing and is her only extra booking at the time.
+7. Rooms with the same hotel and dates that follow the price down, and are all kept, lose nothing.
+8. When a guest has followed the price down for the same nights, and cancels the bookings within one
    hour, the order of those cancellations changes no stay, lost revenue or repricing.
-8. No cancellation is hidden by a circle of links or shifts, or in a stay that it has no tie to.
-9. The stays, the nights and the summary agree on the rooms and revenue that were lost, and on
-   repricing.
-10. A booking that's made and canceled within the window, beside an older room (not a block) that
-    the guest keeps for those nights, is no true cancellation, if it's for one room, stands in for
-    nothing and is her only extra booking at the time.
+9. The order of the rows in the file never changes a report.
+10. The stays, the nights and the summary agree on the rooms and revenue that were lost, and on
+    repricing.
 11. Shifting only takes rooms out of the losses. It never changes another link, `pace`, repricing,
     or any night's rooms added, removed or held.
-12. A shifted room is never a lost stay, and each new room takes one shifted room at most.
-13. Without `--shift`, nothing is shifted, and no report mentions shifts.
-14. A night that a guest kept is never removed or lost, and her stay is never a true cancellation.
-15. A file with no `check_out` gives the reports that it would if check-outs weren't accepted.
-16. A true cancellation never ends as a duplicate of a booking that couldn't have replaced it.
-17. Rooms with the same hotel and dates that follow the price down, and are all kept, lose nothing.
+12. A night that a guest kept is never removed or lost, and her stay is never a true cancellation.
 
 ## Other rules
-Linking
-- If a guest holds two rooms for weeks and gives one up, it's a lost room, unless the other was
-  booked around the time of the cancellation or is a price drop.
-- A booking for quite different dates never replaces a canceled one: the two have to share a night.
-  One is enough, so a fortnight that's rebooked as one night loses no revenue. Only `--shift`
-  follows a room to other dates.
-- A move to another hotel of the chain is a replacement, and is reported apart from repricing.
+Replacements
+- One shared night is enough, so a fortnight that's rebooked as one night loses no revenue.
 - Of several possible replacements, the same hotel wins, then the closest dates, and then the
   booking nearest in time to the cancellation. A block prefers members who hadn't already canceled.
 - A price drop that was replaced in its turn comes before those, the dearest first, unless it shares
@@ -60,38 +46,36 @@ Linking
   fewer rooms. That's sure to be found only if all of those rooms are kept.
 - If two rooms fit one replacement equally well, it goes to the next price down, or else to the
   later cancellation.
-- A booking and its price drops that are all given up within one hour count as given up together.
-  The window runs from before the first of those cancellations until after the last, for
-  back-to-back bookings too.
+- For a booking and its price drops that are given up together, the window runs from before the
+  first of those cancellations until after the last, for back-to-back bookings too.
 - One booking can replace several that are back to back, and the reverse, since each room is used
   once on each night.
+- Rooms that are still held are never merged. So a block and its members both count until the
+  block's rooms are canceled.
+- Only a block can be replaced by a block. Members never replace each other.
+
+Duplicates
 - Two bookings that were made within an hour of each other, held together for over an hour and given
   up within an hour of each other are two lost rooms, and not duplicates.
 - A duplicate of a room in use is forgiven last, and only if a room would be lost. So one that's
   already linked for some of its nights keeps the others as "dropped when dates changed".
+- If it stands in for another room, it's forgiven only if that other, and each before it, could have
+  been the kept room's duplicate too. A room doesn't stand in for its own duplicates, but does for
+  what they replaced.
 - If a guest would lose a room, she's linked again as if her duplicates had never been made, and
   that's used where it loses fewer rooms and fewer nights. Those are the ones held for up to an
-  hour, or that cost no less than the kept room. So a second room that's rebooked within the window
-  can be taken for one, if another of her bookings could have gone on as its replacement.
-- A duplicate gives way to a released block. The block takes the member's room, and her duplicate is
-  still a duplicate. One that stands in for a real booking doesn't give way, since her room would
-  then stand in for two.
+  hour, or that cost no less than the kept room.
+- When a block takes a member's room from her duplicate, that's still a duplicate. One that stands
+  in for a real booking doesn't give way, since her room would then stand in for two.
 - A duplicate with the group's code that never took the member's room may be taken by a block that
   has rooms to spare, and then shows as a member who canceled.
 - A duplicate is timed by its own booking, and not by the one that it replaced. So a guest who keeps
-  one room, holds two more for an afternoon, and briefly rebooks one of those the next day loses
-  nothing.
+  one room, holds two more for an afternoon, and rebooks and soon cancels one of those the next day
+  loses nothing.
 - A booking has a row for each link, so it can have two as a duplicate of the same booking.
-- A kept room has one duplicate at a time on each night. Two that touch, as one is booked at the
-  moment that the other is canceled, are held at once. The one that's canceled later usually wins.
-- A room that stands in for another is a duplicate only of a booking that could have replaced that
-  one too, and so shares a night with it. So rebooking a second room just before canceling it
-  doesn't hide its loss. If the kept room is in use, it's forgiven only if that other, and each
-  before it, could have been its duplicate too. A room doesn't stand in for its own duplicates, but
-  does for what they replaced.
-- Rooms that are still held are never merged. So a block and its members both count until the
-  block's rooms are canceled.
-- Only a block can be replaced by a block. Members never replace each other.
+- Duplicates need a kept room each only on the nights that they share. Two that touch, as one is
+  booked at the moment that the other is canceled, are held at once. The one that's canceled later
+  usually wins.
 
 Shifts
 - The time between a cancellation and a new booking is counted from the nearer end of an hour's
@@ -113,8 +97,7 @@ Shifts
 Check-outs
 - The rooms that checked in first leave first. A room's first night is its booking's, however late
   or early it checked in.
-- Nights that are given back aren't a duplicate of a room that was occupied too, directly or by way
-  of a rebooking (rule 2). They can be one of a room that never checked in.
+- Nights that are given back can be a duplicate of a room that never checked in.
 - If nights given back would come to a room that stood beside them (rule 2), they take their next
   choice or are lost. But if their rebooking would only be that room's duplicate, it's usually the
   rebooking that's lost.
@@ -127,8 +110,8 @@ Check-outs
 - Of equally likely replacements, the one that gives back the fewest nights wins.
 - A room that's left early replaces a booking that has none of the kept nights only if the nights
   given back outlast that, or are a price drop that lasts until an hour before.
-- Nights that are given back aren't replaced by a booking that leads back to them (rule 8).
-- They shift as a canceled room of a stay that went ahead does: to a booking that's back to back.
+- Nights that are given back aren't replaced by a booking that leads back to them (rule 4). They
+  shift as a canceled room of a stay that went ahead does: to a booking that's back to back.
 - In `bookings`, a check-in's rooms that stay to the end come first, and then two rows for each
   early check-out. What they replaced has a row for those that stay, and one for each check-out.
 - A stay whose last nights move to another hotel counts at the hotel of the nights that were kept.
@@ -146,7 +129,6 @@ Stays
 - A booking with no check-in, cancellation or no-show counts as held, even after its dates.
 
 Figures
-- "Looks like" is the share of bookings whose rooms were all canceled.
 - Lost rooms are valued at their last rate, and have no repricing loss.
 - Nights that a replacement leaves off are "dropped when dates changed", and aren't in the lost
   rooms or lost revenue. Nights that it adds are new demand.
@@ -162,8 +144,7 @@ Figures
 Input
 - There are no amendments or currencies. An amendment has to come as a
   cancellation and a new booking, and all rates have to be in one currency.
-- An event's day is its date as written. For ordering, a time with no offset is read as UTC, and a
-  date alone as midnight.
+- An event's day is its date as written. For ordering, a time with no offset is read as UTC.
 - The first contradiction stops the run, with its line: a code that's booked twice, an event for a
   booking that isn't in the file or isn't made yet, more rooms ended than were booked, more checked
   out than are in, or an ending with another guest, hotel or dates.
