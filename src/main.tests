@@ -1228,6 +1228,155 @@ test "a trip that shifts and comes back is one stay, and a second trip is still 
   })
 }
 
+// Its columns have capitals and another order, one is unknown, and its rows aren't in order of
+// time.
+const export = """
+  Booking,Event,Time,Channel,Hotel,Guest,Rate,Arrival,Departure
+  B,book,2027-01-20 10:05,web,LIS,ann,110,2027-03-01,2027-03-04
+  A,cancel,2027-01-20 10:00,web,,,,,
+  A,book,2027-01-05 10:00,web,LIS,ann,100,2027-03-01,2027-03-04
+  C,book,2027-01-06 10:00,phone,LIS,bob,90,2027-03-01,2027-03-03
+  C,cancel,2027-02-01 10:00,phone,,,,,
+  D,book,2027-02-01 10:05,phone,OPO,bob,80.5,2027-03-01,2027-03-03
+  D,no_show,2027-03-02 06:00,desk,,,,,
+  E,book,2027-01-07 10:00,web,LIS,cy,100,2027-03-01,2027-03-03
+  F,book,2027-02-10 10:00,web,LIS,cy,120,2027-03-03,2027-03-05
+  """
+
+test "an office's own export is read, and a dearer rebooking is negative repricing" with scenarios {
+  with_tool(() => {
+    scenarios.write_file("export.csv", export)
+    expect run_command("stays export.csv") == prints("""
+      stay  guest  hotel  arrival     departure   result    bookings  held_nights  lost_nights  lost_revenue  repricing_loss
+      A     ann    LIS    2027-03-01  2027-03-04  expected         2            3            0          0.00          -30.00
+      C     bob    OPO    2027-03-01  2027-03-03  no-show          2            0            2        161.00            0.00
+      E     cy     LIS    2027-03-01  2027-03-05  expected         2            4            0          0.00            0.00
+      """)
+  })
+}
+
+test "in CSV, a row with a negative number has all its cells in quotes" with scenarios {
+  with_tool(() => {
+    scenarios.write_file("export.csv", export)
+    expect run_command("nights export.csv --hotel LIS --csv") == prints("""
+      hotel,night,added,removed,held,lost,lost_revenue,repricing_loss
+      "LIS","2027-03-01","4","2","2","0","0.00","-10.00"
+      "LIS","2027-03-02","4","2","2","0","0.00","-10.00"
+      "LIS","2027-03-03","3","1","2","0","0.00","-10.00"
+      LIS,2027-03-04,1,0,1,0,0.00,0.00
+      """)
+  })
+}
+
+test "the window is measured across time zones, and a day is the date as written" with scenarios {
+  with_tool(() => {
+    input = file_of("""
+      2027-01-05 10:00,book,A,ann,LIS,2027-03-01,2027-03-04,100
+      2027-02-01T23:30:00-08:00,cancel,A
+      2027-02-02T20:30:00+01:00,book,B,ann,LIS,2027-03-01,2027-03-04,100
+      2027-01-05 11:00,book,C,bob,LIS,2027-03-01,2027-03-04,100
+      2027-02-01T23:30:00-08:00,cancel,C
+      2027-02-02T20:31:00+01:00,book,D,bob,LIS,2027-03-01,2027-03-04,100
+      """)
+    expect run_command("pace - --window 12h --night 2027-03-01 --csv", input: input) == prints("""
+      hotel,night,date,days_before,added,removed,on_books,wanted
+      LIS,2027-03-01,2027-01-05,55,2,0,2,2
+      LIS,2027-03-01,2027-02-01,28,0,2,0,1
+      LIS,2027-03-01,2027-02-02,27,2,0,2,2
+      """)
+  })
+}
+
+test "duplicates held for hours, before and after a rebooking, lose nothing" with scenarios {
+  with_tool(() => {
+    input = file_of("""
+      2027-01-01 10:00,book,A,ann,LIS,2027-03-01,2027-03-04,200
+      2027-01-10 10:00,book,X,ann,LIS,2027-03-01,2027-03-04,200
+      2027-01-10 15:00,cancel,X
+      2027-01-11 10:00,book,B,ann,LIS,2027-03-01,2027-03-04,180
+      2027-01-12 10:00,cancel,A
+      2027-01-14 11:00,book,Y,ann,LIS,2027-03-01,2027-03-04,180
+      2027-01-14 16:00,cancel,Y
+      """)
+    expect run_command("stays - --csv", input: input) == prints("""
+      stay,guest,hotel,arrival,departure,result,bookings,held_nights,lost_nights,lost_revenue,repricing_loss
+      A,ann,LIS,2027-03-01,2027-03-04,expected,4,3,0,0.00,60.00
+      """)
+  })
+}
+
+test "a trip comes back past a duplicate, but not after it has shifted twice" with scenarios {
+  with_tool(() => {
+    input = file_of("""
+      2027-01-01 10:00,book,A,ann,LIS,2027-03-01,2027-03-04,100
+      2027-01-20 10:00,cancel,A
+      2027-01-20 10:05,book,B,ann,LIS,2027-03-08,2027-03-11,100
+      2027-01-21 10:00,cancel,B
+      2027-01-21 10:05,book,C,ann,LIS,2027-03-01,2027-03-04,100
+      2027-01-21 11:00,book,X,ann,LIS,2027-03-01,2027-03-04,100
+      2027-01-21 11:05,cancel,X
+      2027-01-02 10:00,book,D,bob,LIS,2027-03-01,2027-03-04,100
+      2027-01-20 10:00,cancel,D
+      2027-01-20 10:05,book,E,bob,LIS,2027-03-08,2027-03-11,100
+      2027-01-21 10:00,cancel,E
+      2027-01-21 10:05,book,F,bob,LIS,2027-03-15,2027-03-18,90
+      2027-01-22 10:00,cancel,F
+      2027-01-22 10:05,book,G,bob,LIS,2027-03-01,2027-03-04,100
+      """)
+    expect run_command("stays - --shift 30 --csv", input: input) == prints("""
+      stay,guest,hotel,arrival,departure,result,bookings,held_nights,lost_nights,lost_revenue,repricing_loss
+      A,ann,LIS,2027-03-01,2027-03-04,expected,4,3,0,0.00,0.00
+      D,bob,LIS,2027-03-01,2027-03-04,expected,2,3,0,0.00,0.00
+      E,bob,LIS,2027-03-15,2027-03-18,canceled,2,0,3,270.00,0.00
+      """)
+  })
+}
+
+test "nights given back pass over a price drop that leads to the room beside them" with scenarios {
+  with_tool(() => {
+    input = file_of("""
+      2027-01-01 10:00,book,A,ann,LIS,2027-03-01,2027-03-05,200
+      2027-01-10 10:00,book,B,ann,LIS,2027-03-01,2027-03-05,150
+      2027-01-20 10:00,book,K,ann,LIS,2027-03-01,2027-03-05,100
+      2027-01-20 10:05,cancel,B
+      2027-03-01 15:00,check_in,A
+      2027-03-01 15:00,check_in,K
+      2027-03-03 10:00,check_out,A
+      2027-03-03 12:00,book,C,ann,LIS,2027-03-03,2027-03-05,210
+      """)
+    expect run_command("bookings - --csv", input: input) == prints("""
+      stay,booking,guest,hotel,arrival,departure,status,verdict,replaced_by,rooms,rate
+      A,A,ann,LIS,2027-03-01,2027-03-03,occupied,held,,1,200.00
+      A,A,ann,LIS,2027-03-03,2027-03-05,left early,rebooked,C,1,200.00
+      A,C,ann,LIS,2027-03-03,2027-03-05,open,held,,1,210.00
+      B,B,ann,LIS,2027-03-01,2027-03-05,canceled,rebooked,K,1,150.00
+      B,K,ann,LIS,2027-03-01,2027-03-05,occupied,held,,1,100.00
+      """)
+  })
+}
+
+test "of a duplicate's two rooms, one gives way to a later block and one is its member"
+    with scenarios {
+  with_tool(() => {
+    input = file_of("""
+      2027-01-10 10:00,book,M,mia,LIS,2027-03-01,2027-03-04,100,1,G
+      2027-01-10 10:01,book,X,mia,LIS,2027-03-01,2027-03-04,100,2,G
+      2027-01-10 10:05,cancel,X
+      2027-01-20 10:00,block,K,org,LIS,2027-03-01,2027-03-04,100,3,G
+      2027-02-01 10:00,cancel,K
+      """)
+    expect run_command("bookings - --csv", input: input) == prints("""
+      stay,booking,guest,hotel,arrival,departure,status,verdict,replaced_by,rooms,rate
+      M,M,mia,LIS,2027-03-01,2027-03-04,open,held,,1,100.00
+      M,X,mia,LIS,2027-03-01,2027-03-04,canceled,duplicate,M,1,100.00
+      M,X,mia,LIS,2027-03-01,2027-03-04,canceled,lost,,1,100.00
+      M,K,org,LIS,2027-03-01,2027-03-04,canceled,split,M,1,100.00
+      M,K,org,LIS,2027-03-01,2027-03-04,canceled,split,X,1,100.00
+      M,K,org,LIS,2027-03-01,2027-03-04,canceled,lost,,1,100.00
+      """)
+  })
+}
+
 test "a code can't run as a spreadsheet's formula, or control the terminal" with scenarios {
   with_tool(() => {
     input = file_of("2027-01-01,book,A,ann,=H\u{1b}[2J,2027-03-01,2027-03-02,9")
@@ -1238,7 +1387,8 @@ test "a code can't run as a spreadsheet's formula, or control the terminal" with
 
 test "each mistake has its message and exit code" with scenarios {
   with_tool(() => {
-    expect run_command("nights x") == refuses(2, "\"x\": no such file or folder")
+    expect run_command("nights missing.csv")
+      == refuses(2, "\"missing.csv\": no such file or folder")
     expect run_command("nights spring.csv --window=-1h").exit_code == 2
     expect run_command("nights -", input: "") == refuses(1, "line 1: there's no column called time")
     expect run_command("nights -", input: file_of("2027-01-01,cancel,A"))
