@@ -3,7 +3,7 @@
 part of matching
 
 // A link in a draft, which may be left with no rooms.
-data Proposal { original: LotId, replacement: LotId, rooms: Int = 0, is_forgiven: Bool = false }
+data Proposal { original: LotId, replacement: LotId, rooms: Int = 0 }
 
 // From one night until the day after the last.
 data Nights { arrival: Day, departure: Day }
@@ -56,14 +56,14 @@ fn Draft.add_rooms(edit self, at: Size, rooms: Int) {
   @proposals[at].rooms += rooms
 }
 
-fn Draft.links(self) -> List<Link> {
-  @proposals.filter_map(proposal => {
-    Proposal { original, replacement, is_forgiven, .. } = proposal
-    rooms = try Rooms.of(proposal.rooms)
-    Nights { arrival, departure } = @nights(original, replacement)
-    Link { original, replacement, rooms, arrival, departure, is_spare: false, is_forgiven }
-  })
+// Returns a proposal as a link, unless it has no rooms.
+fn Draft.as_link(self, proposal: Proposal, handover: Handover = :ordinary) -> Link? {
+  Proposal { original, replacement, rooms } = proposal
+  Nights { arrival, departure } = @nights(original, replacement)
+  Link { original, replacement, rooms: try Rooms.of(rooms), arrival, departure, handover }
 }
+
+fn Draft.links(self) -> List<Link> { @proposals.filter_map(proposal => @as_link(proposal)) }
 
 fn Draft.replacements(self, id: LotId) -> List<LotId> {
   positions = @from.get(id) else return []
@@ -351,7 +351,7 @@ fn settle_contests(
   order: [LotId],
   links: [Link],
   weighs_all_drops: Bool,
-) -> List<Proposal> {
+) -> List<Link> {
   var draft = Draft(lots, finder, links)
   draft.prefer_better_fits(order)
   if weighs_all_drops { draft.weigh_all_drops(order) }
@@ -361,5 +361,5 @@ fn settle_contests(
   }
 
   forgiven = draft.give_way_to_blocks(order)
-  draft.proposals + forgiven
+  draft.links() + forgiven
 }

@@ -131,7 +131,7 @@ pub fn wants(ledger: Ledger) -> List<Want> {
 
       // A link that goes back holds duplicates of a room whose demand has been counted already.
       goes_back = not is_move and last_night_done[link.replacement] >= night
-      passed = if goes_back or link.is_spare {
+      passed = if goes_back or link.handover.is_spare {
         take_newest(edit strands, link.rooms)
       } else {
         take_rooms(edit strands, link.rooms)
@@ -140,7 +140,7 @@ pub fn wants(ledger: Ledger) -> List<Want> {
       if is_move {
         // The other hotel's demand begins with its own booking, so this one's ends there.
         for strand in passed { found.push(strand.ended(id, night, replacement.booked)) }
-      } else if not goes_back and not link.is_forgiven {
+      } else if not goes_back and not link.handover.is_forgiven {
         inherited.get_or_insert((link.replacement, night), []).append(passed)
       }
     }

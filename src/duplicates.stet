@@ -116,7 +116,7 @@ fn link_duplicates(edit ledger: Ledger, lots: [Lot], finder: Finder, order: [Lot
     first_new = ledger.links.size
     for kept in likeliest_first(lots, id, finder.duplicated(lots, id)) {
       spare = finder.spare_rooms(lots, links_to, id, kept, ledger.links[first_new..])
-      ledger.link(id, kept, spare, is_spare: spare is not none)
+      ledger.link(id, kept, spare, if spare is none { :ordinary } else { :spare })
     }
   }
 }
@@ -124,8 +124,7 @@ fn link_duplicates(edit ledger: Ledger, lots: [Lot], finder: Finder, order: [Lot
 // A duplicate can get a duplicate of its own later, which brings a second room with it. Returns a
 // ledger's links without the rooms that would hide one.
 fn without_false_duplicates(ledger: Ledger, lots: [Lot], finder: Finder) -> List<Link> {
-  links_to =
-    by_replacement(lots, ledger.links.filter(link => not link.is_spare and not link.is_forgiven))
+  links_to = by_replacement(lots, ledger.links.filter(link => link.handover is :ordinary))
   var spare_links = Map<LotId, List<Link>>()
   ledger.links.filter_map(link => {
     Link { original, replacement, .. } = link
@@ -136,7 +135,8 @@ fn without_false_duplicates(ledger: Ledger, lots: [Lot], finder: Finder) -> List
 
     edit linked = spare_links.get_or_insert(original, [])
     spare = finder.spare_rooms(lots, links_to, original, replacement, linked) else link.rooms
-    kept = Link { ..link, rooms: try Rooms.of(min(spare, link.rooms)), is_spare: true }
+    handover: Handover = if link.handover.is_forgiven { :forgiven_spare } else { :spare }
+    kept = Link { ..link, rooms: try Rooms.of(min(spare, link.rooms)), handover }
     linked.push(kept)
     kept
   })

@@ -93,13 +93,13 @@ fn Forgiver.forgive(edit self, edit ledger: Ledger, id: LotId, take linked: List
     var known = Map<LotId, Int>()
     real = @finder.real_rooms(@lots, @links_to, id, kept, edit known)
     if real > 0 {
-      spare = linked.filter(link => link.is_spare or link.is_forgiven)
+      spare = linked.filter(link => link.handover is not :ordinary)
       rooms = min(rooms, lot.rooms - real - most_rooms(spare, lot.booking, @lots[kept].booking))
     }
 
     if rooms <= not_lost { continue }
     count = ledger.links.size
-    ledger.link(id, kept, rooms, is_spare: real > 0, is_forgiven: true)
+    ledger.link(id, kept, rooms, if real > 0 { :forgiven_spare } else { :forgiven })
     link = ledger.links.get(count) else continue
     linked.push(link)
     @duplicates_of.get_or_insert(kept, []).push(link)

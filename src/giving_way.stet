@@ -67,7 +67,7 @@ fn Draft.choose_again(edit self, blocks: [LotId], freed: Set<LotId>) {
 
 // Gives released blocks the rooms that their members' duplicates took. Returns the duplicates that
 // lost their rooms by that, which have to be linked after all the draft's proposals.
-fn Draft.give_way_to_blocks(edit self, order: [LotId]) -> List<Proposal> {
+fn Draft.give_way_to_blocks(edit self, order: [LotId]) -> List<Link> {
   blocks = order.filter(id => @lots[id].booking.is_block)
   positions = @members_duplicates(Set.of(blocks.filter_map(id => @lots[id].booking.group)))
   if positions.is_empty() { return [] }
@@ -91,7 +91,7 @@ fn Draft.give_way_to_blocks(edit self, order: [LotId]) -> List<Proposal> {
     if @unused(replacement, @nights(original, replacement)) >= rooms {
       _ = @link(original, replacement, rooms)
     } else {
-      forgiven.push(Proposal { original, replacement, rooms, is_forgiven: true })
+      forgiven.push(Proposal { original, replacement, rooms })
       forgiven_rooms.get_or_insert(original, 0) += rooms
     }
   }
@@ -103,5 +103,5 @@ fn Draft.give_way_to_blocks(edit self, order: [LotId]) -> List<Proposal> {
     if left > 0 { _ = @link(original, replacement, left) }
   }
 
-  forgiven
+  forgiven.filter_map(duplicate => @as_link(duplicate, :forgiven_spare))
 }

@@ -8,6 +8,16 @@ part shifts, proofs/circles
 // A position in `Ledger.lots`.
 pub type LotId = Size
 
+// How a link hands its original's rooms over. Every link but an ordinary one is a duplicate's.
+// - Spare rooms are the original's newest, and not those that it took over from other bookings.
+// - Forgiven rooms are duplicates of rooms that may be in use, and don't use those up.
+pub table Handover | is_spare: Bool | is_forgiven: Bool {
+  ordinary         | false          | false
+  spare            | true           | false
+  forgiven         | false          | true
+  forgiven_spare   | true           | true
+}
+
 // Some rooms of `original` went on as rooms of `replacement`, on all the nights that the two share.
 pub data Link {
   original: LotId,
@@ -15,8 +25,7 @@ pub data Link {
   rooms: Rooms,
   arrival: Day,
   departure: Day,
-  is_spare: Bool,     // They're the original's newest rooms, and not those that it took over.
-  is_forgiven: Bool,  // They're duplicates of rooms that may be in use, and don't use those up.
+  handover: Handover = :ordinary,
 }
 
 pub fn Link.covers(self, night: Int) -> Bool { @arrival <= night < @departure }
@@ -82,11 +91,13 @@ pub spec fn rooms_taken_over(links: [Link], lot: Int, night: Int) -> Int {
 
 // Like `rooms_taken_over`, but without the duplicates that were forgiven.
 spec fn rooms_used_up(links: [Link], lot: Int, night: Int) -> Int {
-  links.sum(link => if link.replacement == lot and link.covers(night) and not link.is_forgiven {
-    link.rooms
-  } else {
-    0
-  })
+  links.sum(
+    link => if link.replacement == lot and link.covers(night) and not link.handover.is_forgiven {
+      link.rooms
+    } else {
+      0
+    }
+  )
 }
 
 // Says whether every link from one of these lots goes to another of them.
@@ -211,7 +222,7 @@ pub type Ledger {
       and is_duplicate(
         @lots[link.original].booking,
         @lots[link.replacement].booking,
-        link.is_forgiven,
+        link.handover.is_forgiven,
       ))
   }
 
@@ -252,7 +263,7 @@ pub type Ledger {
   claim every link in @links {
     spec duplicate = @lots[link.original].booking
     spec kept = @lots[link.replacement].booking
-    if link.is_forgiven {
+    if link.handover.is_forgiven {
       duplicate.guest == kept.guest
         and duplicate.booked.moment > kept.booked.moment
         and link.rooms <= @lots[link.replacement].rooms
@@ -353,13 +364,13 @@ pub fn is_occupied_beside(lot: Lot, older: Lot) -> Bool {
 pub type Kind = rebooked | split | duplicate | moved
 
 pub fn Ledger.kind(self, link: Link) -> Kind {
-  claim if link.is_forgiven { result is :duplicate }
-  claim if not link.is_forgiven {
+  claim if link.handover.is_forgiven { result is :duplicate }
+  claim if not link.handover.is_forgiven {
     (result is :duplicate)
       == is_duplicate(@lots[link.original].booking, @lots[link.replacement].booking, false)
   }
 
-  if link.is_forgiven { return :duplicate }
+  if link.handover.is_forgiven { return :duplicate }
   original = @lots[link.original].booking
   replacement = @lots[link.replacement].booking
   if is_member_of(replacement, original) { return :split }
@@ -456,14 +467,13 @@ fn Ledger.outside_circle(self, link: Link) -> Link? {
 }
 
 // Links as many rooms as the two lots have free on all the nights that they share, up to `limit`.
-// That may be none. A duplicate that `is_forgiven` doesn't need the kept rooms to be free.
+// That may be none. A forgiven duplicate doesn't need the kept rooms to be free.
 pub fn Ledger.link(
   edit self,
   original: LotId,
   replacement: LotId,
   limit: Int? = none,
-  is_spare: Bool = false,
-  is_forgiven: Bool = false,
+  handover: Handover = :ordinary,
 ) {
   require original < @lots.size, replacement < @lots.size, @shifts.is_empty()
   claim identical(@lots, old @lots)
@@ -474,17 +484,17 @@ pub fn Ledger.link(
       and @links == old @links + [added]
       and added.original == original
       and added.replacement == replacement
-      and added.is_forgiven == is_forgiven
+      and added.handover == handover
       and added.rooms <= (limit else added.rooms))
 
   // A fair proposal for two lots that are in no link yet gets all the rooms that they both have.
   claim if limit is none
-      and (if is_forgiven {
+      and (if handover.is_forgiven {
         is_booked_again(@lots[original].booking, @lots[replacement].booking)
       })
       and may_replace(@lots[replacement], @lots[original])
       and not (both_occupied(@lots[original], @lots[replacement])
-        and is_duplicate(@lots[original].booking, @lots[replacement].booking, is_forgiven))
+        and is_duplicate(@lots[original].booking, @lots[replacement].booking, handover.is_forgiven))
       and not were_side_by_side(@lots, original, replacement)
       and original != replacement
       and (old @links).all(link => not link.involves(original) and not link.involves(replacement)) {
@@ -494,6 +504,7 @@ pub fn Ledger.link(
 
   before = @lots[original]
   after = @lots[replacement]
+  is_forgiven = handover.is_forgiven
   if before.is_held() { return }
   if before.booking.guest != after.booking.guest
       and not is_group_of(before.booking, after.booking) {
@@ -517,7 +528,7 @@ pub fn Ledger.link(
   rooms = min(free, limit else free)
   if rooms < 1 { return }
 
-  proposed = Link { original, replacement, rooms, arrival, departure, is_spare, is_forgiven }
+  proposed = Link { original, replacement, rooms, arrival, departure, handover }
   link = @outside_circle(proposed) else return
   prove if is_first { link.rooms == rooms }
   prove every night: Int {
@@ -538,6 +549,23 @@ pub fn Ledger.link(
   @taken_over.add(replacement, arrival, departure, link.rooms)
   @replaced_by.get_or_insert(original, []).push(replacement)
   @links.push(link)
+}
+
+// Returns a ledger to which these links were proposed in turn. A ledger never takes a link back, so
+// this is how some links are changed and the rest kept.
+pub fn Ledger.with_links(
+  take lots: List<Lot>,
+  links: [Link],
+  take sitting_ends: Map<LotId, Moment> = Map(),
+) -> Ledger {
+  claim identical(result.lots, lots)
+
+  var ledger = Ledger(lots, sitting_ends)
+  for link in links {
+    ledger.link(link.original, link.replacement, link.rooms, link.handover)
+  }
+
+  ledger
 }
 
 // Returns how many of a lot's rooms were given up, and not replaced on even one night.

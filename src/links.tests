@@ -59,8 +59,8 @@ test "only a guest's later booking is forgiven, and only for as many rooms as sh
     2027-01-04,cancel,C
     """))
   ledger.link(0, 1)
-  ledger.link(0, 1, is_forgiven: true)
-  ledger.link(2, 1, is_forgiven: true)
+  ledger.link(0, 1, handover: :forgiven)
+  ledger.link(2, 1, handover: :forgiven)
   expect ledger.lost_rooms(0) == 1 and ledger.lost_rooms(2) == 1
 }
 
@@ -74,8 +74,8 @@ test "a forgiven duplicate doesn't close a circle on a night" {
     2027-01-04,cancel,C
     """))
   ledger.link(1, 2)
-  ledger.link(2, 0, is_forgiven: true)
-  ledger.link(1, 0, is_forgiven: true)
+  ledger.link(2, 0, handover: :forgiven)
+  ledger.link(1, 0, handover: :forgiven)
   ledger.link(0, 1)
   expect ledger.lost_rooms(0) == 1
 }
@@ -186,6 +186,6 @@ test "nights that are given back are a duplicate only of a room that wasn't occu
     2027-03-02,check_out,B
     {check_in}
     """))
-  ledger.link(2, 0, is_forgiven: each(false, true))
+  ledger.link(2, 0, handover: each(:ordinary, :forgiven))
   expect ledger.lost_rooms(2) == lost
 }

@@ -2,7 +2,7 @@
 import graph
 import ./bookings { Booking, Day, Lot, Rooms, Stamp, as_booked, given_back, stood_beside }
 import ./links {
-  Ledger, Link, LotId, Shift, Usage, is_for_other_dates, is_member_of, is_occupied_beside,
+  Handover, Ledger, Link, LotId, Shift, Usage, is_for_other_dates, is_member_of, is_occupied_beside,
 }
 import ./stays
 
@@ -241,13 +241,9 @@ fn likeliest_first(lots: [Lot], original: LotId, candidates: [LotId]) -> List<Lo
 
 // Returns the links that the lots make when each takes the likeliest rooms that are still free.
 fn first_choices(lots: [Lot], finder: Finder, followers: [LotId], order: [LotId]) -> List<Link> {
-  var ledger = Ledger(copy lots)
-
   // Price drops come first, so that no booking skips over one to take its replacement.
-  for link in links_down(lots, finder, followers) {
-    ledger.link(link.original, link.replacement, link.rooms)
-  }
-
+  drops = links_down(lots, finder, followers)
+  var ledger = Ledger.with_links(copy lots, drops)
   for id in order {
     for next in likeliest_first(lots, id, finder.candidates(lots, id)) { ledger.link(id, next) }
   }
@@ -278,11 +274,8 @@ fn find_links(
   choosers = order.filter(id => not finder.passed_over.has(id))
   followers.retain(id => not finder.passed_over.has(id))
   chosen = first_choices(lots, finder, followers, choosers)
-  proposals = settle_contests(lots, finder, choosers, chosen, weighs_all_drops)
-  var ledger = Ledger(whole, finder.sitting_ends())
-  for Proposal { original, replacement, rooms, is_forgiven } in proposals {
-    ledger.link(original, replacement, rooms, is_spare: is_forgiven, is_forgiven: is_forgiven)
-  }
+  settled = settle_contests(lots, finder, choosers, chosen, weighs_all_drops)
+  var ledger = Ledger.with_links(whole, settled, finder.sitting_ends())
 
   // Duplicates come second, so that none takes a room from the booking that it really replaced.
   for ids in [choosers, order.filter(id => finder.passed_over.has(id))] {
@@ -310,7 +303,12 @@ pub fn link_replacements(
   matched = find_links(booked, window)
   better = better_links(matched)
   Matched { ledger: first, lots, finder, .. } = take matched
-  var ledger = if better is some(links) { relinked(first.lots, finder, links) } else { first }
+  var ledger = if better is some(links) {
+    Ledger.with_links(first.lots, links, finder.sitting_ends())
+  } else {
+    first
+  }
+
   if shift_limits is some(limits) { shift_trips(edit ledger, lots, finder, limits) }
 
   ledger

@@ -51,7 +51,8 @@ fn Shifter.unmade_shifts(self, ledger: Ledger, guests: [List<LotId>]) -> Map<Tex
   // A held replacement would take a first booking's place beside the nights before or after it.
   replacements = graph.reachable(firsts.keys(), id => ledger.replacements(id))
   links = ledger.links.filter(link => not firsts.has(link.original))
-  var unlinked = relinked(canceled_in_the_end(ledger.lots, replacements), @finder, links)
+  var unlinked =
+    Ledger.with_links(canceled_in_the_end(ledger.lots, replacements), links, @finder.sitting_ends())
   lots = canceled_in_the_end(@lots, replacements)
   shifter = Shifter(unlinked, lots, @finder, @limits)
   for ids in guests {

@@ -154,15 +154,3 @@ fn better_links(matched: Matched) -> List<Link>? {
 
   if has_improved { best.links } else { none }
 }
-
-// Returns a ledger with these links, which another ledger of the same lots has accepted.
-fn relinked(take lots: List<Lot>, finder: Finder, links: [Link]) -> Ledger {
-  claim identical(result.lots, lots)
-
-  var ledger = Ledger(lots, finder.sitting_ends())
-  for Link { original, replacement, rooms, is_spare, is_forgiven, .. } in links {
-    ledger.link(original, replacement, rooms, is_spare, is_forgiven)
-  }
-
-  ledger
-}

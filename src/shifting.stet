@@ -38,9 +38,8 @@ fn Shifter.new(ledger: Ledger, lots: [Lot], finder: Finder, limits: ShiftLimits)
   }
 
   links_from = ledger.links.group_by(link => link.original)
-  links_to = ledger.links
-    .filter(link => not link.is_spare and not link.is_forgiven)
-    .group_by(link => link.replacement)
+  links_to =
+    ledger.links.filter(link => link.handover is :ordinary).group_by(link => link.replacement)
   slips =
     Set.of(links_from.keys().filter(id => links_to.has(id) and finder.is_slip(lots, id, :brief)))
   Shifter {
@@ -53,7 +52,7 @@ fn Shifter.new(ledger: Ledger, lots: [Lot], finder: Finder, limits: ShiftLimits)
     links_to,
     slips,
     spare_links_to: ledger.links
-      .filter(link => link.is_spare or link.is_forgiven)
+      .filter(link => link.handover is not :ordinary)
       .group_by(link => link.replacement),
   }
 }

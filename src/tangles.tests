@@ -312,7 +312,12 @@ fn rooms_of(ledger: Ledger, id: Int, night: Int, edit known: Map<Int, List<Room>
   for number, link in ledger.links {
     if not link.arrival <= night < link.departure { continue }
     if link.original == id {
-      edit exits = if link.is_spare or goes_back(ledger, link, night) { back } else { onward }
+      edit exits = if link.handover.is_spare or goes_back(ledger, link, night) {
+        back
+      } else {
+        onward
+      }
+
       exits.grow_by(link.rooms, number)
     }
 
@@ -321,7 +326,7 @@ fn rooms_of(ledger: Ledger, id: Int, night: Int, edit known: Map<Int, List<Room>
     }
 
     // A duplicate of a room in use is neither repriced nor wanted.
-    if link.is_forgiven { continue }
+    if link.handover.is_forgiven { continue }
 
     for room in rooms_of(ledger, link.original, night, edit known) {
       if room.left_by == number and room.first.booked.moment <= lot.booking.booked.moment {
@@ -415,7 +420,7 @@ test "a booked night was wanted by the day of its booking" (tangle: Tangle) {
     // Its rooms may also have been rebooked, and only then forgiven as duplicates.
     onward = graph.reachable(ledger.replacements(id), next => ledger.replacements(next))
     forgiven = ledger.links.filter(
-      link => link.is_forgiven and link.original != id and onward.has(link.original)
+      link => link.handover.is_forgiven and link.original != id and onward.has(link.original)
     )
 
     for night in booking.arrival..booking.departure {
@@ -527,7 +532,7 @@ test "a room that was rebooked never ends as a duplicate of one that couldn't ha
       kept = ledger.lots[duplicate.replacement].booking
 
       // A booking that's older than the kept one, and that it could have replaced, ends the search.
-      incoming = ledger.links.filter(link => not link.is_forgiven)
+      incoming = ledger.links.filter(link => not link.handover.is_forgiven)
       later = graph.reachable(
         [duplicate.original],
         id => incoming
@@ -745,7 +750,7 @@ fn unmade_shifts(ledger: Ledger, limits: ShiftLimits) -> List<(Size, Size)> {
 
   var unlinked = Ledger(lots)
   for link in ledger.links.filter(link => not firsts.has(link.original)) {
-    unlinked.link(link.original, link.replacement, link.rooms, link.is_spare, link.is_forgiven)
+    unlinked.link(link.original, link.replacement, link.rooms, link.handover)
   }
 
   shifted_rooms(unlinked, limits, []).filter(room => firsts.has(room.0))

@@ -84,18 +84,20 @@ fn is_other_occupied(lots: [Lot], id: LotId, other: LotId) -> Bool {
     and not is_member_of(lots[other].booking, lots[id].booking)
 }
 
+// Returns the links without the rooms that would hide nights given back, or merge occupied rooms.
+fn allowed_links(lots: [Lot], links: [Link]) -> List<Link> {
+  var routes = Routes(lots, links)
+  links.filter_map(link => {
+    if routes.hides_given_back(link.original, link.replacement) { return none }
+    Link { ..link, rooms: try Rooms.of(routes.admit(link.original, link.replacement, link.rooms)) }
+  })
+}
+
 // Returns a ledger of the lots as they were read, with the links that were found for the uncut
 // ones.
 fn cut_ledger(lots: [Lot], take sitting_ends: Map<LotId, Moment>, found: [Link]) -> Ledger {
   claim identical(result.lots, lots)
 
   links = found.flat_map(link => cut_link(lots, link))
-  var routes = Routes(lots, links), ledger = Ledger(copy lots, sitting_ends)
-  for Link { original, replacement, rooms, is_spare, is_forgiven, .. } in links {
-    if routes.hides_given_back(original, replacement) { continue }
-    admitted = routes.admit(original, replacement, rooms)
-    ledger.link(original, replacement, admitted, is_spare, is_forgiven)
-  }
-
-  ledger
+  Ledger.with_links(copy lots, allowed_links(lots, links), sitting_ends)
 }
