@@ -39,8 +39,8 @@ pub type Outcome =
 
 // The rooms of one booking that ended the same way at the same time. Most bookings are one lot,
 // but one that's canceled or checked in a few rooms at a time is several. Rooms that leave early
-// are two lots in a row, for the nights kept and those given back, each with its own dates in
-// `booking`.
+// are two lots, for the nights kept and those given back, each with its own dates in `booking`.
+// `given_back` and `kept_nights` lead from one to the other.
 pub data Lot { booking: Frozen<Booking>, rooms: Rooms, outcome: Outcome }
 
 // Returns when the rooms were given up, or none if they're held to the end.
@@ -64,19 +64,28 @@ pub fn given_back(lots: [Lot], id: Size) -> Size? {
   if lots.get(id + 1)?.outcome is some(:left_early(_)) { id + 1 } else { none }
 }
 
-// Says whether a lot is nights that were given back, and `other` is part of a room that has one of
-// the kept nights and had checked in before that check-out.
+// Returns the position of the nights that were kept, if a lot is nights that were given back.
+pub fn kept_nights(lots: [Lot], id: Size) -> Size? {
+  require id < lots.size
+  claim if result is some(kept) { given_back(lots, kept) == id }
+
+  if id > 0 and lots[id].outcome is :left_early(_) { id - 1 } else { none }
+}
+
+// Says whether two rooms were occupied side by side: `id` is nights that were given back, and
+// `other` is part of a room that has one of the kept nights and had checked in before that
+// check-out. Those nights never go on as that room, whichever was booked first.
 pub fn stood_beside(lots: [Lot], id: Size, other: Size) -> Bool {
   require id < lots.size, other < lots.size
 
-  if id == 0 or lots[id].outcome is not :left_early(_) { return false }
-  room = if other > 0 and lots[other].outcome is :left_early(_) { other - 1 } else { other }
-  :occupied(leaving) = lots[id - 1].outcome else return false
+  kept = kept_nights(lots, id) else return false
+  room = kept_nights(lots, other) else other
+  :occupied(leaving) = lots[kept].outcome else return false
   :occupied(staying) = lots[room].outcome else return false
   check_out = leaving.checked_out else return false
   staying.checked_in.moment < check_out.moment
     and lots[room].booking.arrival < lots[id].booking.arrival
-    and lots[id - 1].booking.arrival < lots[other].booking.departure
+    and lots[kept].booking.arrival < lots[other].booking.departure
 }
 
 // Returns a lot's booking, with any nights that it gave back.

@@ -90,7 +90,7 @@ fn Finder.has_second_room(
 ) -> Bool {
   @second_rooms(lots, links_to, id, kept).any(
     link => link.original != given_back(lots, kept)
-      and not is_occupied_beside(lots[link.original], lots[kept])
+      and not is_newer_and_both_occupied(lots[link.original], lots[kept])
   )
 }
 

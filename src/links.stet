@@ -354,11 +354,18 @@ fn is_booked_again(duplicate: Booking, kept: Booking) -> Bool {
   duplicate.guest == kept.guest and duplicate.booked.moment > kept.booked.moment
 }
 
-// Says whether two rooms were both occupied, and the first was booked after the other.
-pub fn is_occupied_beside(lot: Lot, older: Lot) -> Bool {
+// Says whether two rooms were both occupied, at any time, and the first was booked after the other.
+pub fn is_newer_and_both_occupied(lot: Lot, older: Lot) -> Bool {
   lot.was_occupied()
     and older.was_occupied()
     and older.booking.booked.moment < lot.booking.booked.moment
+}
+
+// Says whether a link would make one occupied room the duplicate of another, which is never
+// allowed. A block that's split to an older member is no duplicate.
+pub fn would_duplicate_occupied(lot: Lot, replacement: Lot) -> Bool {
+  is_newer_and_both_occupied(lot, replacement)
+    and not is_member_of(replacement.booking, lot.booking)
 }
 
 pub type Kind = rebooked | split | duplicate | moved
@@ -513,10 +520,8 @@ pub fn Ledger.link(
 
   if stood_beside(@lots, original, replacement) { return }
   if is_forgiven and not is_booked_again(before.booking, after.booking) { return }
-  if is_occupied_beside(before, after)
-      and (is_forgiven or not is_member_of(after.booking, before.booking)) {
-    return
-  }
+  if is_forgiven and is_newer_and_both_occupied(before, after) { return }
+  if would_duplicate_occupied(before, after) { return }
 
   arrival = max(before.booking.arrival, after.booking.arrival)
   departure = min(before.booking.departure, after.booking.departure)

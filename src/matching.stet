@@ -1,8 +1,11 @@
 // Decides which bookings replaced which.
 import graph
-import ./bookings { Booking, Day, Lot, Rooms, Stamp, as_booked, given_back, stood_beside }
+import ./bookings {
+  Booking, Day, Lot, Rooms, Stamp, as_booked, given_back, kept_nights, stood_beside,
+}
 import ./links {
-  Handover, Ledger, Link, LotId, Shift, Usage, is_for_other_dates, is_member_of, is_occupied_beside,
+  Handover, Ledger, Link, LotId, Shift, Usage, is_for_other_dates, is_member_of,
+  is_newer_and_both_occupied, would_duplicate_occupied,
 }
 import ./stays
 
@@ -89,7 +92,7 @@ fn may_go_on_as(lots: [Lot], original_id: LotId, candidate_id: LotId) -> Bool {
   outlasts(lots, candidate_id, original_id)
     and may_stand_in_for(candidate.booking, original.booking)
     and not came_and_went_together(original, candidate)
-    and not is_occupied_beside(original, candidate)
+    and not is_newer_and_both_occupied(original, candidate)
     and not stood_beside(lots, original_id, candidate_id)
     and not is_drop_given_back(candidate, original)
     and is_kept_for(lots, original_id, candidate_id)
@@ -110,7 +113,7 @@ fn Calendar.overlapping(self, lots: [Lot], booking: Booking) -> List<LotId> {
   from = @ids.partition_point(id => lots[id].booking.arrival + @most_nights <= booking.arrival)
   to = @ids.partition_point(id => lots[id].booking.arrival < booking.departure)
   @ids[from..to].filter(
-    id => lots[id].booking.departure > booking.arrival and not is_in_uncut_lot(lots, id)
+    id => lots[id].booking.departure > booking.arrival and uncut_lot_of(lots, id) is none
   )
 }
 

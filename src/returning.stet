@@ -29,7 +29,7 @@ fn Shifter.may_return(self, id: LotId, ids: [LotId]) -> Bool {
   })
 
   lasts.any(reached => {
-    last = if is_in_uncut_lot(@lots, reached) { reached - 1 } else { reached }
+    last = uncut_lot_of(@lots, reached) else reached
     away.any(between => @pair(between, last) is not none)
   })
 }

@@ -34,7 +34,7 @@ fn Linking.improve(edit self, lots: [Lot], other: Linking) -> Bool {
   for link in @links { _ = sets.union(link.original, link.replacement) }
   for link in other.links { _ = sets.union(link.original, link.replacement) }
   for id, _ in other.lost {
-    if lots[id].outcome is :left_early(_) { _ = sets.union(id - 1, id) }
+    if kept_nights(lots, id) is some(kept) { _ = sets.union(kept, id) }
   }
 
   for id, rooms in other.lost {

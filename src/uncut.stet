@@ -25,9 +25,10 @@ fn uncut_for_matching(lots: [Lot], window: Duration) -> List<Lot> {
   uncut(lots, id => finder.may_be_chosen(lots, id))
 }
 
-// Says whether a lot's nights were given back, and the one before it is uncut and has them too.
-fn is_in_uncut_lot(lots: [Lot], id: LotId) -> Bool {
-  lots[id].outcome is :left_early(_) and lots[id - 1].booking.departure > lots[id].booking.arrival
+// Returns the uncut lot that has this one's nights too, if they were given back and there is one.
+fn uncut_lot_of(lots: [Lot], id: LotId) -> LotId? {
+  kept = try kept_nights(lots, id)
+  if lots[kept].booking.departure > lots[id].booking.arrival { kept } else { none }
 }
 
 // Says whether `drop` is a price drop's nights that were given back, no more than an hour before
@@ -67,21 +68,15 @@ fn by_replacement(lots: [Lot], links: [Link]) -> Map<LotId, List<Link>> {
 // Says whether a link would hide nights that were given back, in a way that the ledger can't see.
 // It may lead back to both parts of their own room, or only to duplicates of other occupied ones.
 fn Routes.hides_given_back(self, id: LotId, first: LotId) -> Bool {
-  if @lots[id].outcome is not :left_early(_) { return false }
-  reached = graph.reachable([first], next => if is_other_occupied(@lots, id, next) {
-    []
-  } else {
-    @replacements(next)
+  kept = kept_nights(@lots, id) else return false
+  lot = @lots[id]
+  reached = graph.reachable([first], next => {
+    if would_duplicate_occupied(lot, @lots[next]) { [] } else { @replacements(next) }
   })
 
-  if reached.has(id) { return reached.has(id - 1) }
-  reached.any(next => is_other_occupied(@lots, id, next))
-    and reached.all(next => is_other_occupied(@lots, id, next) or @links_from.has(next))
-}
-
-fn is_other_occupied(lots: [Lot], id: LotId, other: LotId) -> Bool {
-  is_occupied_beside(lots[id], lots[other])
-    and not is_member_of(lots[other].booking, lots[id].booking)
+  if reached.has(id) { return reached.has(kept) }
+  reached.any(next => would_duplicate_occupied(lot, @lots[next]))
+    and reached.all(next => would_duplicate_occupied(lot, @lots[next]) or @links_from.has(next))
 }
 
 // Returns the links without the rooms that would hide nights given back, or merge occupied rooms.
