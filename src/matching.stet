@@ -9,16 +9,16 @@ import ./links {
 }
 import ./stays
 
-part contests
-part duplicates
-part forgiveness
-part giving_way
-part price_drops
-part returning
-part second_tries
-part shifting
-part side_by_side
-part uncut
+part matching/contests
+part matching/duplicates
+part matching/forgiveness
+part matching/giving_way
+part matching/price_drops
+part matching/returning
+part matching/second_tries
+part matching/shifting
+part matching/side_by_side
+part matching/uncut
 
 // Things that a guest does this close together are taken as one decision.
 const one_sitting = 1h
