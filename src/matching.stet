@@ -19,6 +19,7 @@ part matching/second_tries
 part matching/shifting
 part matching/side_by_side
 part matching/uncut
+part matching/view
 
 // Things that a guest does this close together are taken as one decision.
 const one_sitting = 1h
@@ -55,9 +56,9 @@ fn is_same_room_request(a: Booking, b: Booking) -> Bool {
 
 // Says whether `later` was still held when `earlier` was given up. Ties go by the order of booking,
 // so two lots never replace each other.
-fn outlasts(lots: [Lot], later: LotId, earlier: LotId) -> Bool {
-  earlier_end = lots[earlier].released() else return false
-  later_end = lots[later].released() else return true
+fn View.outlasts(self, later: LotId, earlier: LotId) -> Bool {
+  earlier_end = @lots[earlier].released() else return false
+  later_end = @lots[later].released() else return true
   (later_end.moment, later) > (earlier_end.moment, earlier)
 }
 
@@ -86,93 +87,29 @@ fn may_stand_in_for(candidate: Booking, original: Booking) -> Bool {
 }
 
 // Says whether a lot may go on as another of the same guest's, leaving aside when that was booked.
-fn may_go_on_as(lots: [Lot], original_id: LotId, candidate_id: LotId) -> Bool {
-  original = lots[original_id]
-  candidate = lots[candidate_id]
-  outlasts(lots, candidate_id, original_id)
+fn View.may_go_on_as(self, original_id: LotId, candidate_id: LotId) -> Bool {
+  original = @lots[original_id]
+  candidate = @lots[candidate_id]
+  @outlasts(candidate_id, original_id)
     and may_stand_in_for(candidate.booking, original.booking)
     and not came_and_went_together(original, candidate)
     and not is_newer_and_both_occupied(original, candidate)
-    and not stood_beside(lots, original_id, candidate_id)
+    and not stood_beside(@lots, original_id, candidate_id)
     and not is_drop_given_back(candidate, original)
-    and is_kept_for(lots, original_id, candidate_id)
+    and @is_kept_for(original_id, candidate_id)
 }
-
-// When a lot was given up. That's one moment, unless it went in a sitting with others.
-data Release { first: Moment, last: Moment }
 
 fn is_rebooking(original: Lot, release: Release, candidate: Booking, window: Duration) -> Bool {
   release.first - window <= candidate.booked.moment <= release.last + window
     or is_price_drop(original, candidate)
 }
 
-// Some lots in order of arrival, so that those that overlap a booking are quick to find.
-type Calendar { ids: List<LotId> = [], most_nights: Int = 0 }
-
-fn Calendar.overlapping(self, lots: [Lot], booking: Booking) -> List<LotId> {
-  from = @ids.partition_point(id => lots[id].booking.arrival + @most_nights <= booking.arrival)
-  to = @ids.partition_point(id => lots[id].booking.arrival < booking.departure)
-  @ids[from..to].filter(
-    id => lots[id].booking.departure > booking.arrival and uncut_lot_of(lots, id) is none
-  )
-}
-
-fn Calendar.add(edit self, id: LotId, booking: Booking) {
-  @ids.push(id)
-  @most_nights = max(@most_nights, booking.nights())
-}
-
-type Finder {
-  window: Duration,
-  by_guest: Map<Text, Calendar> = Map(),
-  members_by_group: Map<Text, Calendar> = Map(),
-  sittings: Map<LotId, Release> = Map(),
-  passed_over: Set<LotId> = Set(),  // In a second try, these may only be duplicates.
-}
-
-fn Finder.new(lots: [Lot], window: Duration) -> Finder {
-  var finder = Finder { window }, ids = List.filled_by(lots.size, id => LotId(id))
-  ids.sort_by_int(id => lots[id].booking.arrival)
-  for id in ids {
-    booking = lots[id].booking
-    finder.by_guest.get_or_insert(booking.guest, Calendar {}).add(id, booking)
-    if not booking.is_block and booking.group is some(group) {
-      finder.members_by_group.get_or_insert(group, Calendar {}).add(id, booking)
-    }
-  }
-
-  finder
-}
-
-// The group's code says where a member's room came from, so it may be booked at any time.
-fn Finder.members(self, lots: [Lot], block: Booking) -> List<LotId> {
-  if not block.is_block { return [] }
-  calendar = @members_by_group.get(block.group else panic("a block has a group")) else return []
-  calendar.overlapping(lots, block)
-}
-
-fn Finder.guests_other_lots(self, lots: [Lot], original: LotId) -> List<LotId> {
-  booking = lots[original].booking
-  @by_guest[booking.guest].overlapping(lots, booking).filter(id => may_go_on_as(lots, original, id))
-}
-
-fn released_at(lot: Lot) -> Moment { (lot.released() else panic("the lot was released")).moment }
-
-fn Finder.release(self, lots: [Lot], id: LotId) -> Release {
-  moment = released_at(lots[id])
-  @sittings.get(id) else Release { first: moment, last: moment }
-}
-
-fn Finder.sitting_ends(self) -> Map<LotId, Moment> {
-  Map.of_pairs(@sittings.map((id, sitting) => (id, sitting.last)))
-}
-
 // Returns the lots that could have replaced this one.
-fn Finder.candidates(self, lots: [Lot], original: LotId) -> List<LotId> {
-  release = @release(lots, original)
-  var found = @guests_other_lots(lots, original)
-  found.retain(id => is_rebooking(lots[original], release, lots[id].booking, @window))
-  found += @members(lots, lots[original].booking).filter(id => not stood_beside(lots, original, id))
+fn View.candidates(self, original: LotId) -> List<LotId> {
+  release = @release(original)
+  var found = @guests_lots(original).filter(id => @may_go_on_as(original, id))
+  found.retain(id => is_rebooking(@lots[original], release, @lots[id].booking, @window))
+  found += @members(@lots[original].booking).filter(id => not stood_beside(@lots, original, id))
   found.retain(id => not @passed_over.has(id))
   found
 }
@@ -183,8 +120,8 @@ fn comes_after(candidate: Booking, original: Booking) -> Bool {
     or (original.is_block and not candidate.is_block)
 }
 
-fn Finder.later_candidates(self, lots: [Lot], original: LotId) -> List<LotId> {
-  @candidates(lots, original).filter(id => comes_after(lots[id].booking, lots[original].booking))
+fn View.later_candidates(self, original: LotId) -> List<LotId> {
+  @candidates(original).filter(id => comes_after(@lots[id].booking, @lots[original].booking))
 }
 
 // Sorts the likeliest replacement first.
@@ -202,19 +139,19 @@ data Rank {
 
 Rank is Ordered
 
-fn rank(lots: [Lot], original_id: LotId, id: LotId) -> Rank {
-  original = lots[original_id].booking
-  candidate = lots[id].booking
-  released = lots[original_id].released() else panic("only a released lot has candidates")
+fn View.rank(self, original_id: LotId, id: LotId) -> Rank {
+  original = @lots[original_id].booking
+  candidate = @lots[id].booking
+  released = @lots[original_id].released() else panic("only a released lot has candidates")
   Rank {
     is_other_hotel: candidate.hotel != original.hotel,
     is_single_booking: not candidate.is_block,
-    was_given_up_first: not outlasts(lots, id, original_id),
+    was_given_up_first: not @outlasts(id, original_id),
     is_earlier_member: original.is_block and candidate.booked.moment < original.booked.moment,
     missed_nights: original.nights() - shared_nights(original, candidate),
     nights: candidate.nights(),
     time_from_release: time_between(candidate.booked.moment, released.moment),
-    nights_given_back: given_back(lots, id).map(rest => lots[rest].booking.nights()) else 0,
+    nights_given_back: given_back(@lots, id).map(rest => @lots[rest].booking.nights()) else 0,
     id,
   }
 }
@@ -224,13 +161,12 @@ fn rank(lots: [Lot], original_id: LotId, id: LotId) -> Rank {
 // - Lots whose candidates all have their own hotel and dates go first, so that a loose match can't
 //   take their room.
 // - Then the latest goes first, so that in a chain of rebookings none skips over the next.
-fn choosing_order(lots: [Lot], finder: Finder) -> List<LotId> {
+fn View.choosing_order(self) -> List<LotId> {
   var turns = List<(Bool, Bool, Int, Int)>()
-  for id, lot in lots {
+  for id, lot in @lots {
     released = lot.released() else continue
     has_loose_match = lot.booking.is_block
-      or finder.candidates(lots, id)
-        .any(other => not is_same_room_request(lot.booking, lots[other].booking))
+      or @candidates(id).any(other => not is_same_room_request(lot.booking, @lots[other].booking))
     turns.push((lot.booking.is_block, has_loose_match, -released.moment.micros(), -id))
   }
 
@@ -238,81 +174,80 @@ fn choosing_order(lots: [Lot], finder: Finder) -> List<LotId> {
   turns.map(turn => LotId(-turn.3))
 }
 
-fn likeliest_first(lots: [Lot], original: LotId, candidates: [LotId]) -> List<LotId> {
-  candidates.sorted_by(id => rank(lots, original, id))
+fn View.likeliest_first(self, original: LotId, candidates: [LotId]) -> List<LotId> {
+  candidates.sorted_by(id => @rank(original, id))
 }
 
 // Returns the links that the lots make when each takes the likeliest rooms that are still free.
-fn first_choices(lots: [Lot], finder: Finder, followers: [LotId], order: [LotId]) -> List<Link> {
+fn first_choices(view: View, order: [LotId]) -> List<Link> {
   // Price drops come first, so that no booking skips over one to take its replacement.
-  drops = links_down(lots, finder, followers)
-  var ledger = Ledger.with_links(copy lots, drops)
+  drops = links_down(view)
+  var ledger = Ledger.with_links(view.lots, drops)
   for id in order {
-    for next in likeliest_first(lots, id, finder.candidates(lots, id)) { ledger.link(id, next) }
+    for next in view.likeliest_first(id, view.candidates(id)) { ledger.link(id, next) }
   }
 
   ledger.links
 }
 
-// Some linked lots. The ledger has them as they were read, and `lots` as matching saw them.
-data Matched { ledger: Ledger, lots: List<Lot>, finder: Finder, order: List<LotId> }
+// Some linked lots, which the ledger has as they were read.
+data Matched { ledger: Ledger, view: View, order: List<LotId> }
 
 // The last two parameters are for a second try.
 fn find_links(
-  take booked: List<Lot>,
+  take as_read: List<Lot>,
   window: Duration,
   take passed_over: Set<LotId> = Set(),
   weighs_all_drops: Bool = false,
 ) -> Matched {
-  claim identical(result.ledger.lots, booked)
+  claim identical(result.ledger.lots, as_read)
 
-  is_cut = booked.any(lot => lot.outcome is :left_early(_))
-  whole = if is_cut { uncut_for_matching(booked, window) } else { booked }
-  var finder = Finder(whole, window)
-  var followers = finder.followers_lots(whole)
-  finder.sittings = find_sittings(whole, finder, followers)
-  finder.passed_over = passed_over
-  lots = released_by_sitting(whole, finder.sittings)
-  order = choosing_order(lots, finder)
-  choosers = order.filter(id => not finder.passed_over.has(id))
-  followers.retain(id => not finder.passed_over.has(id))
-  chosen = first_choices(lots, finder, followers, choosers)
-  settled = settle_contests(lots, finder, choosers, chosen, weighs_all_drops)
-  var ledger = Ledger.with_links(whole, settled, finder.sitting_ends())
+  var view = View(as_read, window)
+  view.passed_over = passed_over
+  view.followers.retain(id => not view.passed_over.has(id))
+  order = view.choosing_order()
+  choosers = order.filter(id => not view.passed_over.has(id))
+  settled = settle_contests(view, choosers, first_choices(view, choosers), weighs_all_drops)
+  is_cut = has_early_check_out(as_read)
+  var ledger =
+    Ledger.with_links(if is_cut { view.lots } else { as_read }, settled, view.sitting_ends())
 
   // Duplicates come second, so that none takes a room from the booking that it really replaced.
-  for ids in [choosers, order.filter(id => finder.passed_over.has(id))] {
+  for ids in [choosers, order.filter(id => view.passed_over.has(id))] {
     if ids.is_empty() { continue }
     first_duplicate = ledger.links.size
-    link_duplicates(edit ledger, lots, finder, ids)
-    forgive_duplicates(edit ledger, lots, finder, ids, first_duplicate)
+    link_duplicates(edit ledger, view, ids)
+    forgive_duplicates(edit ledger, view, ids, first_duplicate)
   }
 
-  found = without_false_duplicates(ledger, lots, finder)
-  if is_cut or found != ledger.links { ledger = cut_ledger(booked, finder.sitting_ends(), found) }
-  Matched { ledger, lots, finder, order }
+  found = without_false_duplicates(ledger, view)
+  if is_cut or found != ledger.links {
+    ledger = Ledger.with_links(as_read, cut_links(as_read, found), view.sitting_ends())
+  }
+
+  Matched { ledger, view, order }
 }
 
 // Links each released lot to its replacements. `window` is how long before or after a cancellation
 // its replacement may be booked. With `shift_limits`, lost rooms are then followed to other dates.
 pub fn link_replacements(
-  take booked: List<Lot>,
+  take as_read: List<Lot>,
   window: Duration,
   shift_limits: ShiftLimits? = none,
 ) -> Ledger {
   // The ledger has the lots as they were read, and not as a sitting makes them look.
-  claim identical(result.lots, booked)
+  claim identical(result.lots, as_read)
 
-  matched = find_links(booked, window)
+  matched = find_links(as_read, window)
   better = better_links(matched)
-  Matched { ledger: first, lots, finder, .. } = take matched
+  Matched { ledger: first, view, .. } = take matched
   var ledger = if better is some(links) {
-    Ledger.with_links(first.lots, links, finder.sitting_ends())
+    Ledger.with_links(first.lots, links, view.sitting_ends())
   } else {
     first
   }
 
-  if shift_limits is some(limits) { shift_trips(edit ledger, lots, finder, limits) }
+  if shift_limits is some(limits) { shift_trips(edit ledger, view, limits) }
 
   ledger
 }

@@ -9,8 +9,7 @@ data Proposal { original: LotId, replacement: LotId, rooms: Int = 0 }
 data Nights { arrival: Day, departure: Day }
 
 type Draft {
-  finder: read Finder,
-  lots: [Lot],
+  view: read View,
   proposals: List<Proposal> = [],
   from: Map<LotId, List<Size>> = Map(),  // Both of these hold positions in `proposals`.
   to: Map<LotId, List<Size>> = Map(),
@@ -20,8 +19,8 @@ type Draft {
   follows_drops: Bool = false,    // Any price drop is a choice then, and blocks choose again too.
 }
 
-fn Draft.new(lots: [Lot], finder: Finder, links: [Link]) -> Draft {
-  var draft = Draft { finder, lots }
+fn Draft.new(view: View, links: [Link]) -> Draft {
+  var draft = Draft { view }
   for link in links {
     draft.add_rooms(draft.propose(link.original, link.replacement), link.rooms)
   }
@@ -39,8 +38,8 @@ fn Draft.propose(edit self, original: LotId, replacement: LotId) -> Size {
 }
 
 fn Draft.nights(self, original: LotId, replacement: LotId) -> Nights {
-  before = @lots[original].booking
-  after = @lots[replacement].booking
+  before = @view.lots[original].booking
+  after = @view.lots[replacement].booking
   Nights {
     arrival: max(before.arrival, after.arrival),
     departure: min(before.departure, after.departure),
@@ -74,7 +73,7 @@ fn Draft.replacements(self, id: LotId) -> List<LotId> {
 fn Draft.duplicates(self) -> List<Size> {
   List.filled_by(@proposals.size, at => Size(at)).filter(at => {
     Proposal { original, replacement, rooms, .. } = @proposals[at]
-    rooms > 0 and not comes_after(@lots[replacement].booking, @lots[original].booking)
+    rooms > 0 and not comes_after(@view.lots[replacement].booking, @view.lots[original].booking)
   })
 }
 
@@ -89,12 +88,12 @@ fn Draft.takers(self, id: LotId, nights: Nights) -> List<Size> {
 
 // Returns how many of a lot's rooms aren't replaced on any of these nights.
 fn Draft.unreplaced(self, id: LotId, nights: Nights) -> Int {
-  @lots[id].rooms - @passed_on.peak(id, nights.arrival, nights.departure)
+  @view.lots[id].rooms - @passed_on.peak(id, nights.arrival, nights.departure)
 }
 
 // Returns how many of a lot's rooms stand in for nothing on all of these nights.
 fn Draft.unused(self, id: LotId, nights: Nights) -> Int {
-  @lots[id].rooms - @taken_over.peak(id, nights.arrival, nights.departure)
+  @view.lots[id].rooms - @taken_over.peak(id, nights.arrival, nights.departure)
 }
 
 fn Draft.lost_rooms(self, id: LotId) -> Int { @unreplaced(id, @nights(id, id)) }
@@ -117,14 +116,14 @@ fn Draft.link(edit self, original: LotId, replacement: LotId, limit: Int? = none
 
 // Returns the lots that could have replaced this one, and not as a duplicate, likeliest first.
 fn Draft.choices(self, id: LotId) -> List<LotId> {
-  var candidates = @finder.later_candidates(@lots, id)
+  var candidates = @view.later_candidates(id)
   if @follows_drops {
-    candidates.retain(next => not is_member_of(@lots[next].booking, @lots[id].booking))
-    candidates.append(@finder.early_drops(@lots, id))
+    candidates.retain(next => not is_member_of(@view.lots[next].booking, @view.lots[id].booking))
+    candidates.append(@view.early_drops(id))
   }
 
   candidates.retain(next => not @set_aside.has(next))
-  likeliest_first(@lots, id, candidates)
+  @view.likeliest_first(id, candidates)
 }
 
 // Sorts first the lot that a replacement was likeliest made for.
@@ -138,8 +137,8 @@ data Fit {
 Fit is Ordered
 
 fn Draft.fit(self, original_id: LotId, replacement_id: LotId) -> Fit {
-  original = @lots[original_id].booking
-  replacement = @lots[replacement_id].booking
+  original = @view.lots[original_id].booking
+  replacement = @view.lots[replacement_id].booking
   Fit {
     is_block: original.is_block,
     is_duplicate: not comes_after(replacement, original),
@@ -178,7 +177,7 @@ fn Draft.take_back(
 
 // A block can be short of members on some nights, though it has lost no room.
 fn Draft.is_short(self, id: LotId) -> Bool {
-  lot = @lots[id]
+  lot = @view.lots[id]
   if not lot.booking.is_block { return @lost_rooms(id) > 0 }
   for night in lot.booking.arrival..lot.booking.departure {
     if @passed_on.on(id, night) < lot.rooms { return true }
@@ -195,7 +194,7 @@ fn Draft.prefer_better_fits(edit self, order: [LotId]) {
     var displaced = Set<LotId>()
     for id in waiting {
       // One that may have been only a duplicate isn't worth another's loss.
-      if not @is_short(id) or not @finder.duplicated(@lots, id).is_empty() { continue }
+      if not @is_short(id) or not @view.duplicated(id).is_empty() { continue }
       successors = graph.reachable([id], other => @replacements(other))
       for next in @choices(id) {
         rivals = @take_back(id, next, successors)
@@ -215,9 +214,9 @@ fn Draft.prefer_better_fits(edit self, order: [LotId]) {
 // booked. A block has none, since it has already taken every member that it could.
 fn Draft.alternatives(self, proposal: Proposal) -> List<LotId> {
   Proposal { original, replacement, .. } = proposal
-  if @lots[original].booking.is_block and not @follows_drops { return [] }
+  if @view.lots[original].booking.is_block and not @follows_drops { return [] }
   @choices(original).filter(
-    other => @lots[other].booking.hotel == @lots[replacement].booking.hotel
+    other => @view.lots[other].booking.hotel == @view.lots[replacement].booking.hotel
       and @nights(original, other) == @nights(original, replacement)
   )
 }
@@ -266,20 +265,20 @@ fn Draft.replace_lost_rooms(edit self, order: [LotId]) {
   // A search that failed would fail again, until one succeeds and changes the links.
   var tried = Set<(LotId, Nights)>()
   for id in order {
-    if @lots[id].booking.is_block and not @follows_drops { continue }
+    if @view.lots[id].booking.is_block and not @follows_drops { continue }
     while @lost_rooms(id) > 0 and @find_room(id, edit tried) { tried = Set() }
   }
 }
 
 // Returns the most of a lot's rooms that it, or what it goes on as, can hold until a moment.
 fn Draft.rooms_lasting(self, id: LotId, until: Moment, edit known: Map<LotId, Int>) -> Int {
-  if @finder.held_until(@lots, id) >= until { return @lots[id].rooms }
+  if @view.held_until(id) >= until { return @view.lots[id].rooms }
   if known.get(id) is some(rooms) { return rooms }
 
   var lasting = 0
   for at in @from.get(id) else return 0 {
     Proposal { replacement, rooms, .. } = @proposals[at]
-    if comes_after(@lots[replacement].booking, @lots[id].booking) {
+    if comes_after(@view.lots[replacement].booking, @view.lots[id].booking) {
       lasting += min(rooms, @rooms_lasting(replacement, until, edit known))
     }
   }
@@ -292,9 +291,9 @@ fn Draft.rooms_lasting(self, id: LotId, until: Moment, edit known: Map<LotId, In
 // replaced it lasts.
 fn Draft.is_early_drop(self, proposal: Proposal) -> Bool {
   Proposal { original, replacement, .. } = proposal
-  is_price_drop(@lots[original], @lots[replacement].booking)
-    and not outlasts(@lots, replacement, original)
-    and not is_member_of(@lots[replacement].booking, @lots[original].booking)
+  is_price_drop(@view.lots[original], @view.lots[replacement].booking)
+    and not @view.outlasts(replacement, original)
+    and not is_member_of(@view.lots[replacement].booking, @view.lots[original].booking)
 }
 
 // Unlinks the early price drops that no longer last, and says whether there were any.
@@ -304,7 +303,8 @@ fn Draft.unlink_lapsed_drops(edit self) -> Bool {
     if not @is_early_drop(@proposals[at]) { continue }
     Proposal { original, replacement, rooms, .. } = @proposals[at]
     var known = Map<LotId, Int>()
-    lasting = @rooms_lasting(replacement, released_at(@lots[original]) - one_sitting, edit known)
+    lasting =
+      @rooms_lasting(replacement, released_at(@view.lots[original]) - one_sitting, edit known)
     if lasting < rooms {
       @add_rooms(at, lasting - rooms)
       has_changed = true
@@ -317,11 +317,11 @@ fn Draft.unlink_lapsed_drops(edit self) -> Bool {
 // Says whether a proposal is of an early price drop, any of whose rooms might not last.
 fn Draft.may_lapse(self, proposal: Proposal) -> Bool {
   if proposal.rooms == 0 or not @is_early_drop(proposal) { return false }
-  until = released_at(@lots[proposal.original]) - one_sitting
+  until = released_at(@view.lots[proposal.original]) - one_sitting
   graph.first_reachable(
     [proposal.replacement],
-    id => @finder.held_until(@lots, id) < until and @lost_rooms(id) > 0,
-    id => if @finder.held_until(@lots, id) < until { @replacements(id) } else { [] },
+    id => @view.held_until(id) < until and @lost_rooms(id) > 0,
+    id => if @view.held_until(id) < until { @replacements(id) } else { [] },
   ) is not none
 }
 
@@ -346,18 +346,17 @@ fn Draft.settle(edit self, order: [LotId]) {
 
 // Returns what to link in place of these links, which the lots chose in this order.
 fn settle_contests(
-  lots: [Lot],
-  finder: Finder,
+  view: View,
   order: [LotId],
   links: [Link],
   weighs_all_drops: Bool,
 ) -> List<Link> {
-  var draft = Draft(lots, finder, links)
+  var draft = Draft(view, links)
   draft.prefer_better_fits(order)
   if weighs_all_drops { draft.weigh_all_drops(order) }
   draft.settle(order)
   if draft.part_occupied_rooms(order) {
-    draft.settle(order.filter(id => lots[id].outcome is not :left_early(_)))
+    draft.settle(order.filter(id => view.lots[id].outcome is not :left_early(_)))
   }
 
   forgiven = draft.give_way_to_blocks(order)

@@ -12,30 +12,30 @@ fn is_brief_duplicate(
 }
 
 // Returns the lots that this one could have been a duplicate of.
-fn Finder.duplicated(self, lots: [Lot], original: LotId) -> List<LotId> {
-  release = @release(lots, original)
-  @guests_other_lots(lots, original)
-    .filter(id => is_brief_duplicate(lots[original], release, lots[id].booking, @window))
+fn View.duplicated(self, original: LotId) -> List<LotId> {
+  release = @release(original)
+  @guests_lots(original)
+    .filter(id => @may_go_on_as(original, id))
+    .filter(id => is_brief_duplicate(@lots[original], release, @lots[id].booking, @window))
 }
 
 // Says whether a released lot was a room of its own beside another, which could neither have
 // replaced it nor had it as a duplicate.
-fn Finder.was_second_room(self, lots: [Lot], id: LotId, beside: LotId) -> Bool {
-  lot = lots[id]
-  other = lots[beside].booking
-  if shared_nights(lot.booking, other) <= 0 or stood_beside(lots, id, beside) { return true }
+fn View.was_second_room(self, id: LotId, beside: LotId) -> Bool {
+  lot = @lots[id]
+  other = @lots[beside].booking
+  if shared_nights(lot.booking, other) <= 0 or stood_beside(@lots, id, beside) { return true }
   if is_member_of(other, lot.booking) { return false }
-  if other.guest != lot.booking.guest or not may_go_on_as(lots, id, beside) { return true }
-  release = @release(lots, id)
+  if other.guest != lot.booking.guest or not @may_go_on_as(id, beside) { return true }
+  release = @release(id)
   not is_rebooking(lot, release, other, @window)
     and not is_brief_duplicate(lot, release, other, @window)
 }
 
 // Returns the links by which second rooms beside `kept` came to a duplicate of it, directly or
 // through other bookings that were made after `kept`.
-fn Finder.second_rooms(
+fn View.second_rooms(
   self,
-  lots: [Lot],
   links_to: Map<LotId, List<Link>>,
   duplicate: LotId,
   kept: LotId,
@@ -44,14 +44,14 @@ fn Finder.second_rooms(
   while waiting.pop() is some(id) {
     for link in links_to.get(id) else continue {
       if link.original == kept { continue }
-      original = lots[link.original].booking
+      original = @lots[link.original].booking
 
       // A duplicate's own duplicate needn't have any of the kept nights.
       counts =
-        comes_after(lots[id].booking, original) or shared_nights(original, lots[kept].booking) > 0
-      if counts and @was_second_room(lots, link.original, kept) {
+        comes_after(@lots[id].booking, original) or shared_nights(original, @lots[kept].booking) > 0
+      if counts and @was_second_room(link.original, kept) {
         found.push(link)
-      } else if original.booked.moment > lots[kept].booking.booked.moment
+      } else if original.booked.moment > @lots[kept].booking.booked.moment
           and seen.add(link.original) {
         waiting.push(link.original)
       }
@@ -64,33 +64,26 @@ fn Finder.second_rooms(
 // Returns how many more of a lot's rooms may be duplicates of `kept`, after those in `linked`. That
 // leaves out any that stand in for a second room, whose loss would otherwise be hidden. It's none
 // if there are no such rooms.
-fn Finder.spare_rooms(
+fn View.spare_rooms(
   self,
-  lots: [Lot],
   links_to: Map<LotId, List<Link>>,
   id: LotId,
   kept: LotId,
   linked: [Link],
 ) -> Int? {
-  second_rooms = @second_rooms(lots, links_to, id, kept)
+  second_rooms = @second_rooms(links_to, id, kept)
   if second_rooms.is_empty() { return none }
-  lots[id].rooms
+  @lots[id].rooms
     - most_rooms_on_any_night(second_rooms)
-    - most_rooms(linked, lots[id].booking, lots[kept].booking)
+    - most_rooms(linked, @lots[id].booking, @lots[kept].booking)
 }
 
 // Says whether a lot stands in for a second room beside `kept`. That leaves out nights given back
 // by `kept` or by a later room, since those lose their own link instead.
-fn Finder.has_second_room(
-  self,
-  lots: [Lot],
-  links_to: Map<LotId, List<Link>>,
-  id: LotId,
-  kept: LotId,
-) -> Bool {
-  @second_rooms(lots, links_to, id, kept).any(
-    link => link.original != given_back(lots, kept)
-      and not is_newer_and_both_occupied(lots[link.original], lots[kept])
+fn View.has_second_room(self, links_to: Map<LotId, List<Link>>, id: LotId, kept: LotId) -> Bool {
+  @second_rooms(links_to, id, kept).any(
+    link => link.original != given_back(@lots, kept)
+      and not is_newer_and_both_occupied(@lots[link.original], @lots[kept])
   )
 }
 
@@ -101,21 +94,21 @@ fn Draft.unlink_false_duplicates(edit self) -> Bool {
   links_to = @links_to_released()
   hiding = @duplicates().filter(at => {
     Proposal { original, replacement, .. } = @proposals[at]
-    @finder.has_second_room(@lots, links_to, original, replacement)
+    @view.has_second_room(links_to, original, replacement)
   })
 
   not @unlink(hiding).is_empty()
 }
 
 // Links each lot to the unused rooms that it was a duplicate of.
-fn link_duplicates(edit ledger: Ledger, lots: [Lot], finder: Finder, order: [LotId]) {
+fn link_duplicates(edit ledger: Ledger, view: View, order: [LotId]) {
   claim identical(ledger.lots, old ledger.lots)
 
-  links_to = by_replacement(lots, ledger.links)
+  links_to = view.by_replacement(ledger.links)
   for id in order {
     first_new = ledger.links.size
-    for kept in likeliest_first(lots, id, finder.duplicated(lots, id)) {
-      spare = finder.spare_rooms(lots, links_to, id, kept, ledger.links[first_new..])
+    for kept in view.likeliest_first(id, view.duplicated(id)) {
+      spare = view.spare_rooms(links_to, id, kept, ledger.links[first_new..])
       ledger.link(id, kept, spare, if spare is none { :ordinary } else { :spare })
     }
   }
@@ -123,18 +116,18 @@ fn link_duplicates(edit ledger: Ledger, lots: [Lot], finder: Finder, order: [Lot
 
 // A duplicate can get a duplicate of its own later, which brings a second room with it. Returns a
 // ledger's links without the rooms that would hide one.
-fn without_false_duplicates(ledger: Ledger, lots: [Lot], finder: Finder) -> List<Link> {
-  links_to = by_replacement(lots, ledger.links.filter(link => link.handover is :ordinary))
+fn without_false_duplicates(ledger: Ledger, view: View) -> List<Link> {
+  links_to = view.by_replacement(ledger.links.filter(link => link.handover is :ordinary))
   var spare_links = Map<LotId, List<Link>>()
   ledger.links.filter_map(link => {
     Link { original, replacement, .. } = link
     if ledger.kind(link) is not :duplicate
-        or not finder.has_second_room(lots, links_to, original, replacement) {
+        or not view.has_second_room(links_to, original, replacement) {
       return link
     }
 
     edit linked = spare_links.get_or_insert(original, [])
-    spare = finder.spare_rooms(lots, links_to, original, replacement, linked) else link.rooms
+    spare = view.spare_rooms(links_to, original, replacement, linked) else link.rooms
     handover: Handover = if link.handover.is_forgiven { :forgiven_spare } else { :spare }
     kept = Link { ..link, rooms: try Rooms.of(min(spare, link.rooms)), handover }
     linked.push(kept)

@@ -3,11 +3,11 @@
 part of matching
 
 // Says whether `kept` is among the lots that `duplicated` finds for a released one.
-fn Finder.could_duplicate(self, lots: [Lot], id: LotId, kept: LotId) -> Bool {
-  lots[id].booking.guest == lots[kept].booking.guest
-    and shared_nights(lots[id].booking, lots[kept].booking) > 0
-    and may_go_on_as(lots, id, kept)
-    and is_brief_duplicate(lots[id], @release(lots, id), lots[kept].booking, @window)
+fn View.could_duplicate(self, id: LotId, kept: LotId) -> Bool {
+  @lots[id].booking.guest == @lots[kept].booking.guest
+    and shared_nights(@lots[id].booking, @lots[kept].booking) > 0
+    and @may_go_on_as(id, kept)
+    and is_brief_duplicate(@lots[id], @release(id), @lots[kept].booking, @window)
 }
 
 // Says whether two released lots were held at the same moment, if only as one was booked.
@@ -17,11 +17,11 @@ fn were_held_together(a: Lot, b: Lot) -> Bool {
 
 // Returns the most rooms in these links whose originals were held at the same moment, on any of the
 // nights that two bookings share.
-fn most_rooms_at_once(lots: [Lot], links: [Link], a: Booking, b: Booking) -> Int {
+fn View.most_rooms_at_once(self, links: [Link], a: Booking, b: Booking) -> Int {
   var changes = List<(Moment, Int, Link)>(), most = 0
   for link in links {
-    changes.push((lots[link.original].booking.booked.moment, link.rooms, link))
-    changes.push((released_at(lots[link.original]), -link.rooms, link))
+    changes.push((@lots[link.original].booking.booked.moment, link.rooms, link))
+    changes.push((released_at(@lots[link.original]), -link.rooms, link))
   }
 
   changes.sort_by(((moment, rooms, _)) => (moment, rooms < 0))
@@ -38,22 +38,21 @@ fn most_rooms_at_once(lots: [Lot], links: [Link], a: Booking, b: Booking) -> Int
 
 // Returns how many of a lot's rooms couldn't have been a duplicate of `kept`, or stand in for one
 // that couldn't, however many links back.
-fn Finder.real_rooms(
+fn View.real_rooms(
   self,
-  lots: [Lot],
   links_to: Map<LotId, List<Link>>,
   id: LotId,
   kept: LotId,
   edit known: Map<LotId, Int>,
 ) -> Int {
   if known.get(id) is some(rooms) { return rooms }
-  lot = lots[id]
-  if not @could_duplicate(lots, id, kept) { return lot.rooms }
+  lot = @lots[id]
+  if not @could_duplicate(id, kept) { return lot.rooms }
 
   known[id] = 0  // A link that comes back here brings no more.
   var real = List<Link>()
   for link in links_to.get(id) else return 0 {
-    rooms = min(link.rooms, @real_rooms(lots, links_to, link.original, kept, edit known))
+    rooms = min(link.rooms, @real_rooms(links_to, link.original, kept, edit known))
     if rooms > 0 { real.push(Link { ..link, rooms }) }
   }
 
@@ -62,17 +61,17 @@ fn Finder.real_rooms(
 }
 
 type Forgiver {
-  finder: read Finder,
-  lots: [Lot],
+  view: read View,
   links_to: Map<LotId, List<Link>>,  // This leaves out the forgiven ones.
   duplicates_of: Map<LotId, List<Link>>,
 }
 
 // Returns how many of the kept rooms had no duplicate while a lot was held.
 fn Forgiver.rooms_without_duplicate(self, id: LotId, kept: LotId) -> Int {
-  duplicates = @duplicates_of.get(kept) else return @lots[kept].rooms
-  rivals = duplicates.filter(link => were_held_together(@lots[link.original], @lots[id]))
-  @lots[kept].rooms - most_rooms_at_once(@lots, rivals, @lots[id].booking, @lots[kept].booking)
+  duplicates = @duplicates_of.get(kept) else return @view.lots[kept].rooms
+  rivals = duplicates.filter(link => were_held_together(@view.lots[link.original], @view.lots[id]))
+  @view.lots[kept].rooms
+    - @view.most_rooms_at_once(rivals, @view.lots[id].booking, @view.lots[kept].booking)
 }
 
 // Links a lot to the rooms that it was a duplicate of, whatever their use. `linked` has the links
@@ -80,21 +79,22 @@ fn Forgiver.rooms_without_duplicate(self, id: LotId, kept: LotId) -> Int {
 fn Forgiver.forgive(edit self, edit ledger: Ledger, id: LotId, take linked: List<Link>) {
   claim identical(ledger.lots, old ledger.lots)
 
-  lot = @lots[id]
+  lot = @view.lots[id]
   lost = ledger.lost_rooms(id)
-  for kept in likeliest_first(@lots, id, @finder.duplicated(@lots, id)) {
+  for kept in @view.likeliest_first(id, @view.duplicated(id)) {
     // A loss goes by the fullest night. So on others, some rooms are free that aren't lost.
-    free = ledger.rooms_left(id, @lots[kept].booking)
+    free = ledger.rooms_left(id, @view.lots[kept].booking)
     not_lost = max(free - lost, 0)
     var rooms = min(free, @rooms_without_duplicate(id, kept))
     if rooms <= not_lost { continue }
 
-    rooms = min(rooms, @finder.spare_rooms(@lots, @links_to, id, kept, linked) else rooms)
+    rooms = min(rooms, @view.spare_rooms(@links_to, id, kept, linked) else rooms)
     var known = Map<LotId, Int>()
-    real = @finder.real_rooms(@lots, @links_to, id, kept, edit known)
+    real = @view.real_rooms(@links_to, id, kept, edit known)
     if real > 0 {
       spare = linked.filter(link => link.handover is not :ordinary)
-      rooms = min(rooms, lot.rooms - real - most_rooms(spare, lot.booking, @lots[kept].booking))
+      rooms =
+        min(rooms, lot.rooms - real - most_rooms(spare, lot.booking, @view.lots[kept].booking))
     }
 
     if rooms <= not_lost { continue }
@@ -108,21 +108,14 @@ fn Forgiver.forgive(edit self, edit ledger: Ledger, id: LotId, take linked: List
 
 // Links the lost rooms that were duplicates of rooms in use. `link_duplicates` made the ledger's
 // links from `first_duplicate` on.
-fn forgive_duplicates(
-  edit ledger: Ledger,
-  lots: [Lot],
-  finder: Finder,
-  order: [LotId],
-  first_duplicate: Size,
-) {
+fn forgive_duplicates(edit ledger: Ledger, view: View, order: [LotId], first_duplicate: Size) {
   claim identical(ledger.lots, old ledger.lots)
 
   var forgiver = Forgiver {
-    finder,
-    lots,
-    links_to: by_replacement(lots, ledger.links),
+    view,
+    links_to: view.by_replacement(ledger.links),
     duplicates_of: ledger.links
-      .filter(link => finder.could_duplicate(lots, link.original, link.replacement))
+      .filter(link => view.could_duplicate(link.original, link.replacement))
       .group_by(link => link.replacement),
   }
 

@@ -5,7 +5,7 @@ part of matching
 // Returns the positions of the proposals that are duplicates of members of these groups.
 fn Draft.members_duplicates(self, groups: Set<Text>) -> List<Size> {
   @duplicates().filter(at => {
-    kept = @lots[@proposals[at].replacement].booking
+    kept = @view.lots[@proposals[at].replacement].booking
     not kept.is_block and kept.group is some(group) and groups.has(group)
   })
 }
@@ -24,10 +24,11 @@ fn Draft.unlink(edit self, positions: [Size]) -> List<Proposal> {
 // Returns the links that lead to each lot that was released, in whole or in part.
 fn Draft.links_to_released(self) -> Map<LotId, List<Link>> {
   links = @links().filter(
-    link => not @lots[link.replacement].is_held() or given_back(@lots, link.replacement) is not none
+    link => not @view.lots[link.replacement].is_held()
+      or given_back(@view.lots, link.replacement) is not none
   )
 
-  by_replacement(@lots, links)
+  @view.by_replacement(links)
 }
 
 // Unlinks the rooms of these duplicates that stand in for no real booking, and returns them.
@@ -37,7 +38,7 @@ fn Draft.set_duplicates_aside(edit self, positions: [Size]) -> List<Proposal> {
   for at in positions {
     Proposal { original, replacement, rooms, .. } = @proposals[at]
     var chain = Map<LotId, Int>()
-    spare = rooms - @finder.real_rooms(@lots, links_to, original, replacement, edit chain)
+    spare = rooms - @view.real_rooms(links_to, original, replacement, edit chain)
     if spare <= 0 { continue }
 
     @add_rooms(at, -spare)
@@ -52,7 +53,7 @@ fn Draft.set_duplicates_aside(edit self, positions: [Size]) -> List<Proposal> {
 fn Draft.choose_again(edit self, blocks: [LotId], freed: Set<LotId>) {
   for block in blocks {
     linked = @from.get(block) else continue
-    ranked = likeliest_first(@lots, block, @finder.candidates(@lots, block))
+    ranked = @view.likeliest_first(block, @view.candidates(block))
     first_freed = ranked.find_where(id => freed.has(id)) else continue
     less_likely = Set.of(ranked[first_freed + 1..]).difference(@set_aside)
     _ = @unlink(linked.filter(at => less_likely.has(@proposals[at].replacement)))
@@ -68,21 +69,22 @@ fn Draft.choose_again(edit self, blocks: [LotId], freed: Set<LotId>) {
 // Gives released blocks the rooms that their members' duplicates took. Returns the duplicates that
 // lost their rooms by that, which have to be linked after all the draft's proposals.
 fn Draft.give_way_to_blocks(edit self, order: [LotId]) -> List<Link> {
-  blocks = order.filter(id => @lots[id].booking.is_block)
-  positions = @members_duplicates(Set.of(blocks.filter_map(id => @lots[id].booking.group)))
+  blocks = order.filter(id => @view.lots[id].booking.is_block)
+  positions = @members_duplicates(Set.of(blocks.filter_map(id => @view.lots[id].booking.group)))
   if positions.is_empty() { return [] }
 
   // A duplicate that has the group's code may have been taken for a member of its own.
   mistaken = @unlink(positions.flat_map(at => {
     id = @proposals[at].original
-    @takers(id, @nights(id, id)).filter(taker => @lots[@proposals[taker].original].booking.is_block)
+    @takers(id, @nights(id, id))
+      .filter(taker => @view.lots[@proposals[taker].original].booking.is_block)
   }))
 
   duplicates = @set_duplicates_aside(positions)
   freed = Set.of(duplicates.map(duplicate => duplicate.replacement))
-  groups = Set.of(freed.filter_map(id => @lots[id].booking.group))
+  groups = Set.of(freed.filter_map(id => @view.lots[id].booking.group))
   @choose_again(
-    blocks.filter(id => @lots[id].booking.group is some(group) and groups.has(group)),
+    blocks.filter(id => @view.lots[id].booking.group is some(group) and groups.has(group)),
     freed,
   )
 

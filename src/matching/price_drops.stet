@@ -2,54 +2,54 @@
 part of matching
 
 // Returns a released lot's price drops that were given up too.
-fn Finder.released_drops(self, lots: [Lot], original: LotId) -> List<LotId> {
-  first = lots[original]
-  @by_guest[first.booking.guest].overlapping(lots, first.booking).filter(
-    id => is_price_drop(first, lots[id].booking)
-      and may_stand_in_for(lots[id].booking, first.booking)
-      and not lots[id].is_held()
-      and not stood_beside(lots, original, id)
+fn View.released_drops(self, original: LotId) -> List<LotId> {
+  first = @lots[original]
+  @guests_lots(original).filter(
+    id => is_price_drop(first, @lots[id].booking)
+      and may_stand_in_for(@lots[id].booking, first.booking)
+      and not @lots[id].is_held()
+      and not stood_beside(@lots, original, id)
       and not @passed_over.has(id)
   )
 }
 
 // Says whether a price drop was given up before a lot or with it, or could be skipped over.
-fn Finder.has_drop_to_follow(self, lots: [Lot], original: LotId) -> Bool {
-  drops = @released_drops(lots, original)
-  drops.any(id => released_at(lots[id]) - released_at(lots[original]) <= one_sitting)
-    or (not drops.is_empty() and @candidates(lots, original).size > 1)
+fn View.has_drop_to_follow(self, original: LotId) -> Bool {
+  drops = @released_drops(original)
+  drops.any(id => released_at(@lots[id]) - released_at(@lots[original]) <= one_sitting)
+    or (not drops.is_empty() and @candidates(original).size > 1)
 }
 
 // Returns the released lots of the guests who have such a drop, and of their blocks' members. The
 // rules in this file take longer than the others, and can't affect anyone else.
-fn Finder.followers_lots(self, lots: [Lot]) -> List<LotId> {
-  released = List.filled_by(lots.size, id => LotId(id)).filter(id => not lots[id].is_held())
+fn View.find_followers(self) -> List<LotId> {
+  released = List.filled_by(@lots.size, id => LotId(id)).filter(id => not @lots[id].is_held())
   var guests = Set<Text>()
   for id in released {
-    if @has_drop_to_follow(lots, id) { guests.add(lots[id].booking.guest) }
+    if @has_drop_to_follow(id) { guests.add(@lots[id].booking.guest) }
   }
 
-  for id in released.filter(id => guests.has(lots[id].booking.guest)) {
-    for member in @members(lots, lots[id].booking) { guests.add(lots[member].booking.guest) }
+  for id in released.filter(id => guests.has(@lots[id].booking.guest)) {
+    for member in @members(@lots[id].booking) { guests.add(@lots[member].booking.guest) }
   }
 
-  released.filter(id => guests.has(lots[id].booking.guest))
+  released.filter(id => guests.has(@lots[id].booking.guest))
 }
 
 // Finds the lots that were given up within one hour together with their price drops, and returns
 // the whole sitting's release for each.
-fn find_sittings(lots: [Lot], finder: Finder, followers: [LotId]) -> Map<LotId, Release> {
+fn View.find_sittings(self) -> Map<LotId, Release> {
   var together = graph.UnionFind.new(), ids = Set<LotId>()
-  for id in followers {
-    for drop in finder.released_drops(lots, id) {
-      if time_between(released_at(lots[id]), released_at(lots[drop])) > one_sitting { continue }
+  for id in @followers {
+    for drop in @released_drops(id) {
+      if time_between(released_at(@lots[id]), released_at(@lots[drop])) > one_sitting { continue }
       if together.union(id, drop) { ids.extend([id, drop]) }
     }
   }
 
   var sittings = Map<LotId, Release>()
   for _, sitting in ids.keys().group_by(id => together.find(id)) {
-    moments = sitting.map(id => released_at(lots[id])).sorted()
+    moments = sitting.map(id => released_at(@lots[id])).sorted()
     release = Release { first: moments[0], last: moments[moments.size - 1] }
     if release.last - release.first > one_sitting { continue }
     for id in sitting { sittings[id] = release }
@@ -58,57 +58,48 @@ fn find_sittings(lots: [Lot], finder: Finder, followers: [LotId]) -> Map<LotId, 
   sittings
 }
 
-// Returns the lots as matching sees them, with all of a sitting's canceled at its end. That hides
-// the order of their cancellations from every rule.
-fn released_by_sitting(take lots: List<Lot>, sittings: Map<LotId, Release>) -> List<Lot> {
-  for id, release in sittings {
-    stamp = lots[id].released() else panic("a sitting's lots were released")
-    end = Stamp { ..stamp, moment: release.last }
-    lots[id].outcome = if lots[id].was_occupied() { :left_early(end) } else { :canceled(end) }
-  }
-
-  lots
-}
-
 const end_of_time = Moment.epoch() + Duration.from_ms(Int.max_value())
 
 // A sitting counts from its start here, so that it doesn't stretch the hour that a drop is allowed.
-fn Finder.held_until(self, lots: [Lot], id: LotId) -> Moment {
-  if lots[id].is_held() { end_of_time } else { @release(lots, id).first }
+fn View.held_until(self, id: LotId) -> Moment {
+  if @lots[id].is_held() { end_of_time } else { @release(id).first }
 }
 
 // Returns the price drops that didn't outlast a lot.
-fn Finder.early_drops(self, lots: [Lot], original: LotId) -> List<LotId> {
-  @released_drops(lots, original).filter(id => not outlasts(lots, id, original))
+fn View.early_drops(self, original: LotId) -> List<LotId> {
+  @released_drops(original).filter(id => not @outlasts(id, original))
 }
 
 // Returns the lots that could have carried this one on. That leaves out the guest's older bookings,
 // since a duplicate of one carries nothing on.
-fn Finder.onward(self, lots: [Lot], original: LotId) -> List<LotId> {
-  @later_candidates(lots, original) + @early_drops(lots, original)
+fn View.onward(self, original: LotId) -> List<LotId> {
+  @later_candidates(original) + @early_drops(original)
 }
 
 // Like `choosing_order`, but each lot comes after all that could carry it on, so that it's known by
 // then how those end.
-fn trial_order(lots: [Lot], finder: Finder, ids: [LotId]) -> List<LotId> {
+fn View.trial_order(self) -> List<LotId> {
   var loose = Set<LotId>(), depths = Map<LotId, Int>()
-  for id in reverse ids.sorted_by(id => (lots[id].booking.booked.moment, released_at(lots[id]))) {
-    onward = finder.onward(lots, id)
+  for id in reverse @followers.sorted_by(
+    id => (@lots[id].booking.booked.moment, released_at(@lots[id]))
+  ) {
+    onward = @onward(id)
     depths[id] = 1 + (onward.filter_map(next => depths.get(next)).max() else 0)
-    if lots[id].booking.is_block
+    if @lots[id].booking.is_block
         or onward.any(
-          next => loose.has(next) or not is_same_room_request(lots[id].booking, lots[next].booking)
+          next => loose.has(next)
+            or not is_same_room_request(@lots[id].booking, @lots[next].booking)
         ) {
       loose.add(id)
     }
   }
 
-  ids.sorted_by(
+  @followers.sorted_by(
     id => (
-      lots[id].booking.is_block,
+      @lots[id].booking.is_block,
       loose.has(id),
       depths[id],
-      -released_at(lots[id]).micros(),
+      -released_at(@lots[id]).micros(),
       -id,
     )
   )
@@ -120,14 +111,14 @@ data End { rooms: Int, until: Moment }
 // Links that are only tried out, to see how each lot's rooms would end. A lot's ends are in order
 // from the last, and the first to take over its rooms gets those that last longest.
 type Trial {
-  finder: read Finder,
+  view: read View,
   ledger: Ledger,
   ends: Map<LotId, List<End>> = Map(),
   firsts: List<LotId> = [],  // These have an early price drop that lasts, or could skip over one.
 }
 
 fn Trial.own_end(self, id: LotId) -> End {
-  End { rooms: @ledger.lots[id].rooms, until: @finder.held_until(@ledger.lots, id) }
+  End { rooms: @view.lots[id].rooms, until: @view.held_until(id) }
 }
 
 fn Trial.ends_of(self, id: LotId) -> List<End> { @ends.get(id) else [@own_end(id)] }
@@ -135,7 +126,7 @@ fn Trial.ends_of(self, id: LotId) -> List<End> { @ends.get(id) else [@own_end(id
 // Returns how many of a price drop's rooms, or what finally replaced them, lasted until an hour
 // before the first booking was given up.
 fn Trial.lasting_rooms(self, drop: LotId, original: LotId) -> Int {
-  needed = released_at(@ledger.lots[original]) - one_sitting
+  needed = released_at(@view.lots[original]) - one_sitting
   own = @own_end(drop)
   if own.until >= needed { return own.rooms }
   @ends_of(drop).sum(end => if end.until >= needed { end.rooms } else { 0 })
@@ -143,7 +134,7 @@ fn Trial.lasting_rooms(self, drop: LotId, original: LotId) -> Int {
 
 // Returns the ends of the rooms that the latest link took over.
 fn Trial.ends_taken(self, link: Link) -> List<End> {
-  to = @ledger.rooms_in_use(link.replacement, @ledger.lots[link.original].booking)
+  to = @ledger.rooms_in_use(link.replacement, @view.lots[link.original].booking)
   var taken = List<End>(), at = 0
   for end in @ends_of(link.replacement) {
     rooms = min(at + end.rooms, to) - max(at, to - link.rooms)
@@ -174,7 +165,7 @@ fn room_ends(own: End, parts: [(Link, End)]) -> List<End> {
 
 // Links a lot to these candidates in turn, and records how its rooms end.
 fn Trial.choose(edit self, original: LotId, candidates: [LotId], early_drops: Set<LotId>) {
-  lot = @ledger.lots[original]
+  lot = @view.lots[original]
   var parts = List<(Link, End)>()
   for id in candidates {
     limit: Int? = if early_drops.has(id) {
@@ -195,28 +186,27 @@ fn Trial.choose(edit self, original: LotId, candidates: [LotId], early_drops: Se
 // Returns the dearest price drop that has been replaced in its turn and has a room free, unless it
 // shares fewer nights than the likeliest candidate does.
 fn Trial.next_down(self, original: LotId, ranked: [LotId]) -> LotId? {
-  lots = @ledger.lots
-  first = lots[original]
-  nights = shared_nights(first.booking, lots[try ranked.first()].booking)
+  first = @view.lots[original]
+  nights = shared_nights(first.booking, @view.lots[try ranked.first()].booking)
   ranked
     .filter(
-      id => is_price_drop(first, lots[id].booking)
-        and shared_nights(first.booking, lots[id].booking) >= nights
+      id => is_price_drop(first, @view.lots[id].booking)
+        and shared_nights(first.booking, @view.lots[id].booking) >= nights
         and @ledger.rooms_in_use(id, first.booking) < @lasting_rooms(id, original)
         and not @ledger.replacements(id).is_empty()
     )
-    .max_by(id => (lots[id].booking.rate, -id))
+    .max_by(id => (@view.lots[id].booking.rate, -id))
 }
 
 // Links the lots in this order. Those that `may_skip` go by rank alone, and the rest prefer the
 // next price drop down.
-fn run_trial(lots: [Lot], finder: Finder, order: [LotId], may_skip: fn(Lot) -> Bool) -> Trial {
-  var trial = Trial { finder, ledger: Ledger(copy lots) }
+fn run_trial(view: View, order: [LotId], may_skip: fn(Lot) -> Bool) -> Trial {
+  var trial = Trial { view, ledger: Ledger(view.lots) }
   for id in order {
-    var ranked = likeliest_first(lots, id, finder.onward(lots, id))
-    early_drops = Set.of(finder.early_drops(lots, id))
+    var ranked = view.likeliest_first(id, view.onward(id))
+    early_drops = Set.of(view.early_drops(id))
     if early_drops.any(drop => trial.lasting_rooms(drop, id) > 0) { trial.firsts.push(id) }
-    if not may_skip(lots[id]) and trial.next_down(id, ranked) is some(drop) {
+    if not may_skip(view.lots[id]) and trial.next_down(id, ranked) is some(drop) {
       if trial.ledger.replacements(drop).any(next => ranked.has(next)) { trial.firsts.push(id) }
       ranked.retain(next => next != drop)
       ranked.insert(0, drop)
@@ -229,11 +219,11 @@ fn run_trial(lots: [Lot], finder: Finder, order: [LotId], may_skip: fn(Lot) -> B
 }
 
 // Returns how many rooms each guest would lose by these links, once the duplicates were added.
-fn losses(take ledger: Ledger, lots: [Lot], finder: Finder, order: [LotId]) -> Map<Text, Int> {
-  link_duplicates(edit ledger, lots, finder, order)
+fn losses(take ledger: Ledger, view: View, order: [LotId]) -> Map<Text, Int> {
+  link_duplicates(edit ledger, view, order)
   var lost = Map<Text, Int>()
   for id in order {
-    lost.get_or_insert(lots[id].booking.guest, 0) += ledger.lost_rooms(id)
+    lost.get_or_insert(view.lots[id].booking.guest, 0) += ledger.lost_rooms(id)
   }
 
   lost
@@ -241,19 +231,19 @@ fn losses(take ledger: Ledger, lots: [Lot], finder: Finder, order: [LotId]) -> M
 
 // A guest with several rooms may need the next one down for another of them. So it's only preferred
 // for the guests who lose no more rooms that way.
-fn best_trial(lots: [Lot], finder: Finder, order: [LotId]) -> Trial {
-  skipped = losses(run_trial(lots, finder, order, _ => true).ledger, lots, finder, order)
-  stepping = run_trial(lots, finder, order, _ => false)
-  var harmed = losses(stepping.ledger, lots, finder, order)
+fn best_trial(view: View, order: [LotId]) -> Trial {
+  skipped = losses(run_trial(view, order, _ => true).ledger, view, order)
+  stepping = run_trial(view, order, _ => false)
+  var harmed = losses(stepping.ledger, view, order)
   harmed.retain((guest, rooms) => rooms > skipped[guest])
   if harmed.is_empty() { return stepping }
-  run_trial(lots, finder, order, lot => harmed.has(lot.booking.guest))
+  run_trial(view, order, lot => harmed.has(lot.booking.guest))
 }
 
 // Returns the links of the trial's first bookings, and of all that carry those on. The rest are
 // thrown away, so a drop that led nowhere changes nothing.
-fn links_down(lots: [Lot], finder: Finder, followers: [LotId]) -> List<Link> {
-  trial = best_trial(lots, finder, trial_order(lots, finder, followers))
+fn links_down(view: View) -> List<Link> {
+  trial = best_trial(view, view.trial_order())
   chained = graph.reachable(trial.firsts, id => trial.ledger.replacements(id))
 
   // A lot's longest wanted rooms go by its first link, so that has to be the one that lasts.

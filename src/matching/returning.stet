@@ -21,7 +21,8 @@ type Returns {
 // Says whether a lot was rebooked as one that it could have come back to by two shifts.
 fn Shifter.may_return(self, id: LotId, ids: [LotId]) -> Bool {
   links = @links_from.get(id) else return false
-  away = @pairs(id, ids).map(pair => pair.replacement).filter(other => not @lots[other].is_held())
+  away =
+    @pairs(id, ids).map(pair => pair.replacement).filter(other => not @view.lots[other].is_held())
   if away.is_empty() { return false }
 
   lasts = graph.reachable(links.map(link => link.replacement), next => {
@@ -29,7 +30,7 @@ fn Shifter.may_return(self, id: LotId, ids: [LotId]) -> Bool {
   })
 
   lasts.any(reached => {
-    last = uncut_lot_of(@lots, reached) else reached
+    last = uncut_lot_of(@view.lots, reached) else reached
     away.any(between => @pair(between, last) is not none)
   })
 }
@@ -52,9 +53,9 @@ fn Shifter.unmade_shifts(self, ledger: Ledger, guests: [List<LotId>]) -> Map<Tex
   replacements = graph.reachable(firsts.keys(), id => ledger.replacements(id))
   links = ledger.links.filter(link => not firsts.has(link.original))
   var unlinked =
-    Ledger.with_links(canceled_in_the_end(ledger.lots, replacements), links, @finder.sitting_ends())
-  lots = canceled_in_the_end(@lots, replacements)
-  shifter = Shifter(unlinked, lots, @finder, @limits)
+    Ledger.with_links(canceled_in_the_end(ledger.lots, replacements), links, @view.sitting_ends())
+  supposed = View { ..@view, lots: canceled_in_the_end(@view.lots, replacements) }
+  shifter = Shifter(unlinked, supposed, @limits)
   for ids in guests {
     if ids.any(id => firsts.has(id)) { shifter.shift_rooms(edit unlinked, ids, []) }
   }
@@ -62,7 +63,7 @@ fn Shifter.unmade_shifts(self, ledger: Ledger, guests: [List<LotId>]) -> Map<Tex
   unlinked.shifts
     .filter(shift => firsts.has(shift.original))
     .sorted_by(shift => shift.original)
-    .group_by(shift => @lots[shift.original].booking.guest)
+    .group_by(shift => @view.lots[shift.original].booking.guest)
 }
 
 // A rebooked room may itself have been on its way back, so each shift is only kept for the rooms
@@ -71,8 +72,8 @@ fn Returns.new(shifter: Shifter, ledger: Ledger, unmade: [Shift]) -> Returns {
   var returns = Returns {}
   for Shift { original, replacement, rooms } in unmade {
     offered = returns.offered(shifter, original, replacement)
-    free =
-      shifter.lots[replacement].rooms - returns.rooms_taken(shifter, ledger, replacement, offered)
+    free = shifter.view.lots[replacement].rooms
+      - returns.rooms_taken(shifter, ledger, replacement, offered)
     shifted = min(rooms, free)
     if shifted <= 0 { continue }
 
@@ -129,7 +130,7 @@ fn Returns.rooms_taken(
   taken = shifter.rooms_taken(ledger, id, made) + promised
 
   // If it's more than full, the rooms that would come back may be its duplicates.
-  if offered.is_empty() or taken > shifter.lots[id].rooms { return taken }
+  if offered.is_empty() or taken > shifter.view.lots[id].rooms { return taken }
   shifter.rooms_taken(ledger, id, made + offered) + promised
 }
 

@@ -12,9 +12,9 @@ fn link_again(
   slips: Set<LotId>,
   weighs_all_drops: Bool,
 ) -> Linking {
-  lots = ids.map(id => matched.ledger.lots[id])
+  as_read = ids.map(id => matched.ledger.lots[id])
   passed_over = Set.of(List.filled_by(ids.size, at => LotId(at)).filter(at => slips.has(ids[at])))
-  again = find_links(lots, matched.finder.window, passed_over, weighs_all_drops)
+  again = find_links(as_read, matched.view.window, passed_over, weighs_all_drops)
   Linking {
     links: again.ledger.links.map(link => Link {
       ..link,
@@ -29,18 +29,18 @@ data Saving { rooms: Int = 0, room_nights: Int = 0 }
 
 // Takes the links of a second try, for each set of linked lots that loses fewer rooms and nights by
 // them. Says whether there was one.
-fn Linking.improve(edit self, lots: [Lot], other: Linking) -> Bool {
+fn Linking.improve(edit self, as_read: [Lot], other: Linking) -> Bool {
   var sets = graph.UnionFind.new(), savings = Map<Size, Saving>()
   for link in @links { _ = sets.union(link.original, link.replacement) }
   for link in other.links { _ = sets.union(link.original, link.replacement) }
   for id, _ in other.lost {
-    if kept_nights(lots, id) is some(kept) { _ = sets.union(kept, id) }
+    if kept_nights(as_read, id) is some(kept) { _ = sets.union(kept, id) }
   }
 
   for id, rooms in other.lost {
     edit saving = savings.get_or_insert(sets.find(id), Saving {})
     saving.rooms += @lost[id] - rooms
-    saving.room_nights += (@lost[id] - rooms) * lots[id].booking.nights()
+    saving.room_nights += (@lost[id] - rooms) * as_read[id].booking.nights()
   }
 
   savings.retain((_, saving) => saving.rooms > 0 and saving.room_nights > 0)
@@ -54,25 +54,25 @@ fn Linking.improve(edit self, lots: [Lot], other: Linking) -> Bool {
 }
 
 // Says whether another of its guest's bookings could have replaced a lot.
-fn Finder.had_a_choice(self, lots: [Lot], id: LotId) -> Bool {
-  (@onward(lots, id) + @duplicated(lots, id)).any(
-    other => lots[other].booking.guest == lots[id].booking.guest
+fn View.had_a_choice(self, id: LotId) -> Bool {
+  (@onward(id) + @duplicated(id)).any(
+    other => @lots[other].booking.guest == @lots[id].booking.guest
   )
 }
 
 // Returns a number for each lot, which is the same for those that share a guest or a group.
-fn Finder.parties(self, lots: [Lot]) -> List<Size> {
+fn View.parties(self) -> List<Size> {
   var sets = graph.UnionFind.new(), by_group = Map<Text, LotId>()
   for _, calendar in @by_guest {
     for id in calendar.ids {
       _ = sets.union(calendar.ids[0], id)
-      if lots[id].booking.group is some(group) {
+      if @lots[id].booking.group is some(group) {
         _ = sets.union(by_group.get_or_insert(group, id), id)
       }
     }
   }
 
-  sets.labels(lots.size)
+  sets.labels(@lots.size)
 }
 
 // Keeps the lots that are in a party with one of `chosen`.
@@ -81,8 +81,8 @@ fn in_parties_of(party_of: [Size], ids: [LotId], chosen: [LotId]) -> List<LotId>
   ids.filter(id => parties.has(party_of[id]))
 }
 
-fn Finder.has_price_drop(self, lots: [Lot], id: LotId) -> Bool {
-  @onward(lots, id).any(next => is_price_drop(lots[id], lots[next].booking))
+fn View.has_price_drop(self, id: LotId) -> Bool {
+  @onward(id).any(next => is_price_drop(@lots[id], @lots[next].booking))
 }
 
 // Kinds of duplicate that a second try passes over. A real booking can look like one, such as a
@@ -92,20 +92,20 @@ type Slip =
   | brief       // It was held for no longer than a sitting.
   | no_cheaper  // It cost as much as the kept room, or more.
 
-fn Finder.is_slip(self, lots: [Lot], id: LotId, kind: Slip) -> Bool {
-  booking = lots[id].booking
-  is_brief = @release(lots, id).first - booking.booked.moment <= one_sitting
+fn View.is_slip(self, id: LotId, kind: Slip) -> Bool {
+  booking = @lots[id].booking
+  is_brief = @release(id).first - booking.booked.moment <= one_sitting
   match kind {
-    :plain => is_brief and not @sittings.has(id) and @is_slip(lots, id, :no_cheaper)
-    :brief => is_brief and not @duplicated(lots, id).is_empty()
-    :no_cheaper => @duplicated(lots, id).any(kept => booking.rate >= lots[kept].booking.rate)
+    :plain => is_brief and not @sittings.has(id) and @is_slip(id, :no_cheaper)
+    :brief => is_brief and not @duplicated(id).is_empty()
+    :no_cheaper => @duplicated(id).any(kept => booking.rate >= @lots[kept].booking.rate)
   }
 }
 
 // Keeps all the lots of each guest who has one that passes a test.
-fn of_guests_with(lots: [Lot], ids: [LotId], passes: fn(LotId) -> Bool) -> List<LotId> {
-  guests = Set.of(ids.filter(passes).map(id => lots[id].booking.guest))
-  ids.filter(id => guests.has(lots[id].booking.guest))
+fn View.of_guests_with(self, ids: [LotId], passes: fn(LotId) -> Bool) -> List<LotId> {
+  guests = Set.of(ids.filter(passes).map(id => @lots[id].booking.guest))
+  ids.filter(id => guests.has(@lots[id].booking.guest))
 }
 
 // Another way to link a guest's lots. It may pass over some duplicates, and link the rest as if
@@ -123,13 +123,12 @@ fn tries() -> List<Try> {
 
 // Returns links that lose less than those that were found, if it finds any.
 fn better_links(matched: Matched) -> List<Link>? {
-  Matched { ledger, lots, finder, order } = matched
-  losers =
-    of_guests_with(lots, order, id => ledger.lost_rooms(id) > 0 and finder.had_a_choice(lots, id))
+  Matched { ledger, view, order } = matched
+  losers = view.of_guests_with(order, id => ledger.lost_rooms(id) > 0 and view.had_a_choice(id))
   if losers.is_empty() { return none }
 
-  party_of = finder.parties(lots)
-  involved = in_parties_of(party_of, List.filled_by(lots.size, id => LotId(id)), losers)
+  party_of = view.parties()
+  involved = in_parties_of(party_of, List.filled_by(view.lots.size, id => LotId(id)), losers)
   var best = Linking {
     links: ledger.links,
     lost: Map.of(involved, id => (id, ledger.lost_rooms(id))),
@@ -137,13 +136,13 @@ fn better_links(matched: Matched) -> List<Link>? {
 
   var has_improved = false
   for Try { passes_over, weighs_all_drops } in tries() {
-    var ids = of_guests_with(lots, losers, id => best.lost[id] > 0), slips = Set<LotId>()
+    var ids = view.of_guests_with(losers, id => best.lost[id] > 0), slips = Set<LotId>()
     if weighs_all_drops {
-      ids = of_guests_with(lots, ids, id => finder.has_price_drop(lots, id))
+      ids = view.of_guests_with(ids, id => view.has_price_drop(id))
     }
 
     if passes_over is some(kind) {
-      ids.retain(id => finder.is_slip(lots, id, kind))
+      ids.retain(id => view.is_slip(id, kind))
       slips = Set.of(ids)
     }
 

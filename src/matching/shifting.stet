@@ -17,8 +17,7 @@ fn Release.time_from(self, moment: Moment) -> Duration {
 
 // The links and stays, as they were before any shift.
 type Shifter {
-  finder: read Finder,
-  lots: [Lot],
+  view: read View,
   limits: ShiftLimits,
   stay_of: List<Size>,
   is_truly_canceled: List<Bool>,  // by stay
@@ -28,11 +27,11 @@ type Shifter {
   slips: Set<LotId>,  // These could be brief duplicates, but are linked between two other lots.
 }
 
-fn Shifter.new(ledger: Ledger, lots: [Lot], finder: Finder, limits: ShiftLimits) -> Shifter {
-  from lots, finder
+fn Shifter.new(ledger: Ledger, view: View, limits: ShiftLimits) -> Shifter {
+  from view
 
-  all_stays = stays.join(ledger, finder.window)
-  var stay_of = List.filled(lots.size, Size(0))
+  all_stays = stays.join(ledger, view.window)
+  var stay_of = List.filled(view.lots.size, Size(0))
   for number, stay in all_stays {
     for id in stay.lots { stay_of[id] = number }
   }
@@ -40,11 +39,9 @@ fn Shifter.new(ledger: Ledger, lots: [Lot], finder: Finder, limits: ShiftLimits)
   links_from = ledger.links.group_by(link => link.original)
   links_to =
     ledger.links.filter(link => link.handover is :ordinary).group_by(link => link.replacement)
-  slips =
-    Set.of(links_from.keys().filter(id => links_to.has(id) and finder.is_slip(lots, id, :brief)))
+  slips = Set.of(links_from.keys().filter(id => links_to.has(id) and view.is_slip(id, :brief)))
   Shifter {
-    finder,
-    lots,
+    view,
     limits,
     stay_of,
     is_truly_canceled: all_stays.map(stay => stay.result(ledger.lots) is :canceled),
@@ -60,7 +57,7 @@ fn Shifter.new(ledger: Ledger, lots: [Lot], finder: Finder, limits: ShiftLimits)
 // Returns the links to a lot, and to any nights that it gave back.
 fn Shifter.links_into(self, id: LotId) -> List<Link> {
   var incoming: List<Link> = @links_to.get(id) else []
-  if given_back(@lots, id) is some(rest) { incoming += @links_to.get(rest) else [] }
+  if given_back(@view.lots, id) is some(rest) { incoming += @links_to.get(rest) else [] }
   incoming
 }
 
@@ -70,7 +67,7 @@ fn Shifter.rooms_standing_in(self, ledger: Ledger, id: LotId, back: [Return]) ->
   var real = List<Link>(), known = Map.of_pairs([(id, 0)])
   for link in @links_into(id) {
     rooms = if ledger.kind(link) is :duplicate {
-      min(link.rooms, @finder.real_rooms(@lots, @links_to, link.original, id, edit known))
+      min(link.rooms, @view.real_rooms(@links_to, link.original, id, edit known))
     } else {
       link.rooms
     }
@@ -79,8 +76,8 @@ fn Shifter.rooms_standing_in(self, ledger: Ledger, id: LotId, back: [Return]) ->
   }
 
   var most = 0
-  for night in @lots[id].booking.arrival..@lots[id].booking.departure {
-    returned = rooms_of(back, trip => @lots[trip.through].booking.covers(night))
+  for night in @view.lots[id].booking.arrival..@view.lots[id].booking.departure {
+    returned = rooms_of(back, trip => @view.lots[trip.through].booking.covers(night))
     most = max(most, rooms_on(real, night) - returned)
   }
 
@@ -102,7 +99,7 @@ fn Shifter.duplicate_rooms(
   var duplicates = List<Link>()
   for link in @links_from.get(id) else return 0 {
     is_duplicate =
-      ledger.kind(link) is :duplicate and @finder.could_duplicate(@lots, first, link.replacement)
+      ledger.kind(link) is :duplicate and @view.could_duplicate(first, link.replacement)
     rooms = if is_duplicate {
       link.rooms
     } else {
@@ -112,7 +109,7 @@ fn Shifter.duplicate_rooms(
     if rooms > 0 { duplicates.push(Link { ..link, rooms }) }
   }
 
-  known[id] = most_rooms(duplicates, @lots[id].booking, @lots[id].booking)
+  known[id] = most_rooms(duplicates, @view.lots[id].booking, @view.lots[id].booking)
   known[id]
 }
 
@@ -124,7 +121,7 @@ fn Shifter.rooms_taken(self, ledger: Ledger, id: LotId, back: [Return]) -> Int {
 
 // Says whether a lot is back to back with another of its guest's `ids`, in its own stay.
 fn Shifter.is_back_to_back(self, ledger: Ledger, id: LotId, ids: [LotId]) -> Bool {
-  booking = @lots[id].booking
+  booking = @view.lots[id].booking
   ids.any(other_id => {
     other = ledger.lots[other_id].booking
     arrives = ledger.lots[other_id].outcome is not :left_early(_)
@@ -136,22 +133,25 @@ fn Shifter.is_back_to_back(self, ledger: Ledger, id: LotId, ids: [LotId]) -> Boo
 
 // Returns the pair that a released lot makes with another, if their times and terms allow a shift.
 fn Shifter.pair(self, original: LotId, replacement: LotId) -> Pair? {
-  if @lots[original].outcome is :no_show(_) { return none }
-  before = @lots[original].booking
-  after = @lots[replacement].booking
+  if @view.lots[original].outcome is :no_show(_) { return none }
+  before = @view.lots[original].booking
+  after = @view.lots[replacement].booking
   days = (after.arrival - before.arrival).abs()
   if days > @limits.days or not is_for_other_dates(after, before) { return none }
 
-  time_apart = @finder.release(@lots, original).time_from(after.booked.moment)
-  if time_apart > @limits.window or not outlasts(@lots, replacement, original) { return none }
+  time_apart = @view.release(original).time_from(after.booked.moment)
+  if time_apart > @limits.window or not @view.outlasts(replacement, original) { return none }
   Pair { time_apart, days, original, replacement }
 }
 
 // Returns the pairs that a released lot makes with its guest's `ids`.
 fn Shifter.pairs(self, original: LotId, ids: [LotId]) -> List<Pair> {
-  release = @finder.release(@lots, original)
-  from = ids.partition_point(id => @lots[id].booking.booked.moment < release.first - @limits.window)
-  to = ids.partition_point(id => @lots[id].booking.booked.moment <= release.last + @limits.window)
+  release = @view.release(original)
+  from =
+    ids.partition_point(id => @view.lots[id].booking.booked.moment < release.first - @limits.window)
+  to = ids.partition_point(
+    id => @view.lots[id].booking.booked.moment <= release.last + @limits.window
+  )
   ids[from..to].filter_map(replacement => @pair(original, replacement))
 }
 
@@ -209,14 +209,14 @@ fn Shifter.shift_pairs(
   }
 }
 
-fn shift_trips(edit ledger: Ledger, lots: [Lot], finder: Finder, limits: ShiftLimits) {
+fn shift_trips(edit ledger: Ledger, view: View, limits: ShiftLimits) {
   // Shifting changes no booking and no link.
   claim identical(ledger.lots, old ledger.lots) and ledger.links == old ledger.links
 
   // A trip shifts to a booking as it was made.
-  whole = uncut(lots, _ => true)
-  shifter = Shifter(ledger, whole, finder, limits)
-  guests = finder.by_guest.filter_map((_, calendar) => if calendar.ids.size > 1 {
+  as_made = View { ..view, lots: uncut(view.lots, _ => true) }
+  shifter = Shifter(ledger, as_made, limits)
+  guests = view.by_guest.filter_map((_, calendar) => if calendar.ids.size > 1 {
     calendar.ids.sorted()
   } else {
     none
@@ -224,6 +224,6 @@ fn shift_trips(edit ledger: Ledger, lots: [Lot], finder: Finder, limits: ShiftLi
 
   unmade = shifter.unmade_shifts(ledger, guests)
   for ids in guests {
-    shifter.shift_rooms(edit ledger, ids, unmade.get(lots[ids[0]].booking.guest) else [])
+    shifter.shift_rooms(edit ledger, ids, unmade.get(view.lots[ids[0]].booking.guest) else [])
   }
 }

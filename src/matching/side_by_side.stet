@@ -2,7 +2,8 @@
 // refuses a direct link, and this follows the nights through other bookings.
 part of matching
 
-// Where each lot's rooms go.
+// Where each lot's rooms go. The lots are the ones that the links were made for: a view's in a
+// draft, and as read once the links are cut.
 type Routes {
   lots: [Lot],
   links_from: Map<LotId, List<Link>>,
@@ -50,10 +51,10 @@ fn Routes.admit(edit self, id: LotId, next: LotId, rooms: Int) -> Int {
 // Unlinks the nights given back that would come to a room that stood beside them, and lets them
 // choose again. Says whether there were any.
 fn Draft.part_occupied_rooms(edit self, order: [LotId]) -> Bool {
-  leavers = order.filter(id => @lots[id].outcome is :left_early(_) and @from.has(id))
+  leavers = order.filter(id => @view.lots[id].outcome is :left_early(_) and @from.has(id))
   if leavers.is_empty() { return false }
 
-  var routes = Routes(@lots, @links()), parted = Set<LotId>()
+  var routes = Routes(@view.lots, @links()), parted = Set<LotId>()
   for at in leavers.flat_map(id => @from[id]) {
     Proposal { original, replacement, rooms, .. } = @proposals[at]
     refused = rooms - routes.admit(original, replacement, rooms)
@@ -87,9 +88,9 @@ fn Shifter.would_merge_rooms(self, ledger: Ledger, shifted: Shifted, pair: Pair)
     links.map(link => link.original) + (shifted.from.get(id) else [])
   })
 
-  given = earlier.keys().filter(id => @lots[id].outcome is :left_early(_))
+  given = earlier.keys().filter(id => @view.lots[id].outcome is :left_early(_))
   if given.is_empty() { return false }
   graph
     .reachable([pair.replacement], id => ledger.replacements(id) + (shifted.to.get(id) else []))
-    .any(other => given.any(id => stood_beside(@lots, id, other)))
+    .any(other => given.any(id => stood_beside(@view.lots, id, other)))
 }

@@ -4,12 +4,14 @@
 // two.
 part of matching
 
+fn has_early_check_out(as_read: [Lot]) -> Bool { as_read.any(lot => lot.outcome is :left_early(_)) }
+
 // Says whether a lot is a group's, or shares a night with another booking that its guest gave up.
-fn Finder.may_be_chosen(self, lots: [Lot], id: LotId) -> Bool {
-  booking = lots[id].booking
+fn may_be_chosen(as_read: [Lot], by_guest: Calendars, id: LotId) -> Bool {
+  booking = as_read[id].booking
   booking.group is not none
-    or @by_guest[booking.guest].overlapping(lots, booking)
-      .any(other => not lots[other].is_held() and lots[other].booking.code != booking.code)
+    or by_guest[booking.guest].overlapping(as_read, booking)
+      .any(other => not as_read[other].is_held() and as_read[other].booking.code != booking.code)
 }
 
 // Returns the lots, with all of their nights for those that left early and that `is_wanted` picks.
@@ -20,9 +22,10 @@ fn uncut(lots: [Lot], is_wanted: fn(LotId) -> Bool) -> List<Lot> {
   })
 }
 
-fn uncut_for_matching(lots: [Lot], window: Duration) -> List<Lot> {
-  finder = Finder(lots, window)
-  uncut(lots, id => finder.may_be_chosen(lots, id))
+fn uncut_for_matching(as_read: [Lot]) -> List<Lot> {
+  if not has_early_check_out(as_read) { return as_read }
+  by_guest = calendars_by_guest(as_read, by_arrival(as_read))
+  uncut(as_read, id => may_be_chosen(as_read, by_guest, id))
 }
 
 // Returns the uncut lot that has this one's nights too, if they were given back and there is one.
@@ -41,16 +44,17 @@ fn is_drop_given_back(first: Lot, drop: Lot) -> Bool {
 
 // Says whether a lot may go on as an uncut one, given that its last nights were given back. One
 // that has none of the kept nights needs those to last, as it would a canceled booking.
-fn is_kept_for(lots: [Lot], original_id: LotId, candidate_id: LotId) -> Bool {
-  rest_id = given_back(lots, candidate_id) else return true
-  original = lots[original_id]
-  rest = lots[rest_id]
+fn View.is_kept_for(self, original_id: LotId, candidate_id: LotId) -> Bool {
+  rest_id = given_back(@lots, candidate_id) else return true
+  original = @lots[original_id]
+  rest = @lots[rest_id]
   original.booking.arrival < rest.booking.arrival
-    or (outlasts(lots, rest_id, original_id) and not came_and_went_together(original, rest))
+    or (@outlasts(rest_id, original_id) and not came_and_went_together(original, rest))
     or is_drop_given_back(original, rest)
 }
 
 // Returns a link to an uncut lot as one for the kept nights and one for the rest, if it has both.
+// The lots may be as read or a view's, since both have the nights given back as they were.
 fn cut_link(lots: [Lot], link: Link) -> List<Link> {
   rest = given_back(lots, link.replacement) else return [link]
   cut = lots[rest].booking.arrival
@@ -61,8 +65,8 @@ fn cut_link(lots: [Lot], link: Link) -> List<Link> {
 }
 
 // Groups links by their replacement, so that nights that were given back have theirs too.
-fn by_replacement(lots: [Lot], links: [Link]) -> Map<LotId, List<Link>> {
-  links.flat_map(link => cut_link(lots, link)).group_by(link => link.replacement)
+fn View.by_replacement(self, links: [Link]) -> Map<LotId, List<Link>> {
+  links.flat_map(link => cut_link(@lots, link)).group_by(link => link.replacement)
 }
 
 // Says whether a link would hide nights that were given back, in a way that the ledger can't see.
@@ -79,20 +83,13 @@ fn Routes.hides_given_back(self, id: LotId, first: LotId) -> Bool {
     and reached.all(next => would_duplicate_occupied(lot, @lots[next]) or @links_from.has(next))
 }
 
-// Returns the links without the rooms that would hide nights given back, or merge occupied rooms.
-fn allowed_links(lots: [Lot], links: [Link]) -> List<Link> {
-  var routes = Routes(lots, links)
+// Returns links for the lots as they were read, in place of those that were found for uncut ones.
+// That leaves out the rooms that would hide nights given back, or merge occupied rooms.
+fn cut_links(as_read: [Lot], found: [Link]) -> List<Link> {
+  links = found.flat_map(link => cut_link(as_read, link))
+  var routes = Routes(as_read, links)
   links.filter_map(link => {
     if routes.hides_given_back(link.original, link.replacement) { return none }
     Link { ..link, rooms: try Rooms.of(routes.admit(link.original, link.replacement, link.rooms)) }
   })
-}
-
-// Returns a ledger of the lots as they were read, with the links that were found for the uncut
-// ones.
-fn cut_ledger(lots: [Lot], take sitting_ends: Map<LotId, Moment>, found: [Link]) -> Ledger {
-  claim identical(result.lots, lots)
-
-  links = found.flat_map(link => cut_link(lots, link))
-  Ledger.with_links(copy lots, allowed_links(lots, links), sitting_ends)
 }

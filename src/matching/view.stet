@@ -1,0 +1,110 @@
+// The lots as matching sees them, and the indexes that find a lot's neighbors among them.
+part of matching
+
+// Some lots in order of arrival, so that those that overlap a booking are quick to find.
+type Calendar { ids: List<LotId> = [], most_nights: Int = 0 }
+
+// A calendar for each guest or group, by its code.
+type Calendars = Map<Text, Calendar>
+
+fn Calendar.add(edit self, id: LotId, booking: Booking) {
+  @ids.push(id)
+  @most_nights = max(@most_nights, booking.nights())
+}
+
+fn Calendar.overlapping(self, indexed: [Lot], booking: Booking) -> List<LotId> {
+  from = @ids.partition_point(id => indexed[id].booking.arrival + @most_nights <= booking.arrival)
+  to = @ids.partition_point(id => indexed[id].booking.arrival < booking.departure)
+  @ids[from..to].filter(
+    id => indexed[id].booking.departure > booking.arrival and uncut_lot_of(indexed, id) is none
+  )
+}
+
+fn by_arrival(indexed: [Lot]) -> List<LotId> {
+  var ids = List.filled_by(indexed.size, id => LotId(id))
+  ids.sort_by_int(id => indexed[id].booking.arrival)
+  ids
+}
+
+fn calendars_by_guest(indexed: [Lot], arrivals: [LotId]) -> Calendars {
+  var calendars: Calendars = Map()
+  for id in arrivals {
+    booking = indexed[id].booking
+    calendars.get_or_insert(booking.guest, Calendar {}).add(id, booking)
+  }
+
+  calendars
+}
+
+fn members_by_group(indexed: [Lot], arrivals: [LotId]) -> Calendars {
+  var calendars: Calendars = Map()
+  for id in arrivals {
+    booking = indexed[id].booking
+    if not booking.is_block and booking.group is some(group) {
+      calendars.get_or_insert(group, Calendar {}).add(id, booking)
+    }
+  }
+
+  calendars
+}
+
+// When a lot was given up. That's one moment, unless it went in a sitting with others.
+data Release { first: Moment, last: Moment }
+
+// A view's lots have the same ids as those that were read, and differ from them in two ways:
+// - A room that left early is uncut, if its kept nights could replace anything (see uncut.stet).
+// - A booking and its price drops that were given up within an hour are a sitting, and all count as
+//   canceled at its end. That hides the order of their cancellations from every rule.
+//
+// In this module, a list of lots that is as it was read is always called `as_read`.
+type View {
+  lots: List<Lot>,
+  window: Duration,
+  by_guest: Frozen<Calendars>,
+  members_by_group: Frozen<Calendars>,
+  followers: List<LotId> = [],  // These are the released lots that price drops can affect.
+  sittings: Map<LotId, Release> = Map(),
+  passed_over: Set<LotId> = Set(),  // In a second try, these may only be duplicates.
+}
+
+fn View.new(as_read: [Lot], window: Duration) -> View {
+  lots = uncut_for_matching(as_read)
+  arrivals = by_arrival(lots)
+  by_guest = Frozen.of(calendars_by_guest(lots, arrivals))
+  members = Frozen.of(members_by_group(lots, arrivals))
+  var view = View { lots, window, by_guest, members_by_group: members }
+  view.followers = view.find_followers()
+  view.sittings = view.find_sittings()
+  for id, release in view.sittings { cancel_at(edit view.lots[id], release.last) }
+
+  view
+}
+
+fn cancel_at(edit lot: Lot, moment: Moment) {
+  end = Stamp { ..(lot.released() else panic("a sitting's lots were released")), moment }
+  lot.outcome = if lot.was_occupied() { :left_early(end) } else { :canceled(end) }
+}
+
+fn released_at(lot: Lot) -> Moment { (lot.released() else panic("the lot was released")).moment }
+
+fn View.release(self, id: LotId) -> Release {
+  moment = released_at(@lots[id])
+  @sittings.get(id) else Release { first: moment, last: moment }
+}
+
+// Returns the same guest's lots that share a night with this one, which is among them.
+fn View.guests_lots(self, id: LotId) -> List<LotId> {
+  booking = @lots[id].booking
+  @by_guest[booking.guest].overlapping(@lots, booking)
+}
+
+// The group's code says where a member's room came from, so it may be booked at any time.
+fn View.members(self, block: Booking) -> List<LotId> {
+  if not block.is_block { return [] }
+  calendar = @members_by_group.get(block.group else panic("a block has a group")) else return []
+  calendar.overlapping(@lots, block)
+}
+
+fn View.sitting_ends(self) -> Map<LotId, Moment> {
+  Map.of_pairs(@sittings.map((id, sitting) => (id, sitting.last)))
+}
