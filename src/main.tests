@@ -1026,7 +1026,7 @@ test "a trip that's rebooked and called off doesn't disappear into another" with
   })
 }
 
-test "a brief rebooking doesn't hide the loss of one of a recent booking's rooms" with scenarios {
+test "a rebooking that soon goes doesn't hide the loss of a recent booking's room" with scenarios {
   with_tool(() => {
     input = file_of("""
       2027-01-10 10:00,book,A,ann,{five_nights},200,2

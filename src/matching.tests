@@ -148,7 +148,7 @@ test "two rooms are both lost only if made within an hour, kept over one and giv
     == expected
 }
 
-test "a brief booking beside an old one is a duplicate, even if the old one is already in use" {
+test "a booking that goes within the window is a duplicate, even of a room that's already in use" {
   second = "{booked_a}\n2027-02-10,book,B,ann,{march},90"
   expect links_in("{second}\n2027-02-13,cancel,B") == "B>A"
   expect links_in("{second}\n2027-02-13 00:01,cancel,B") == ""
@@ -276,7 +276,7 @@ test "a room isn't forgiven if one that it stands in for had none of the kept ni
     == "A>B C>D"
 }
 
-test "a brief price drop's spare room is forgiven, though the first booking was a rebooking" {
+test "a day-old price drop's spare room is forgiven, though the first booking was a rebooking" {
   expect links_after_rebooking("""
     2027-02-25,cancel,B
     2027-01-20,book,C,ann,{march},90,2
@@ -297,7 +297,7 @@ test "a member's duplicate is forgiven, though her room came from a block" {
     == "G>M N>M"
 }
 
-test "a brief block's unclaimed room isn't a duplicate of the organizer's own" {
+test "a day-old block's unclaimed room isn't a duplicate of the organizer's own" {
   expect links_in("""
     {booked_a},1,CHOIR
     2027-02-01,block,G,ann,{march},90,2,CHOIR
@@ -575,13 +575,13 @@ test "one lasting room doesn't carry on two first bookings through two drops" {
 
 test "a price drop that nothing replaced, or that was only a duplicate, carries nothing on" {
   expect links_after_drop("2027-01-29,book,C,ann,{march},130") == ""
-  brief = "{a_at_deadline}\n2027-01-10,book,B,ann,{march},90\n2027-01-11,cancel,B"
-  expect links_in(brief) == "B>A"
-  expect links_in("{brief}\n2027-01-09,book,Z,ann,{march},100") == "B>Z"
-  expect links_in("{brief}\n2027-01-09,book,Z,ann,{march},95") == "A>Z B>A"
+  day_old = "{a_at_deadline}\n2027-01-10,book,B,ann,{march},90\n2027-01-11,cancel,B"
+  expect links_in(day_old) == "B>A"
+  expect links_in("{day_old}\n2027-01-09,book,Z,ann,{march},100") == "B>Z"
+  expect links_in("{day_old}\n2027-01-09,book,Z,ann,{march},95") == "A>Z B>A"
 }
 
-test "a brief price drop's spare room is still a duplicate" {
+test "a day-old price drop's spare room is still a duplicate" {
   expect links_in("""
     {a_at_deadline}
     2027-01-10,book,B,ann,{march},90,2

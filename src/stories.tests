@@ -738,8 +738,8 @@ test "rooms that were held beside others for weeks are lost, however they were r
 
     // Her last booking may also duplicate the rooms that she keeps, unless those extra rooms could
     // as well be the replacement of an earlier booking.
-    is_last_and_brief = step == attempts.size - 1 and canceled - booked <= 72h
-    if books_kept_rooms_again and is_last_and_brief and replaces_just_one {
+    is_last_and_in_window = step == attempts.size - 1 and canceled - booked <= 72h
+    if books_kept_rooms_again and is_last_and_in_window and replaces_just_one {
       spare_rooms = kept_rooms
     }
 
@@ -791,7 +791,7 @@ test "a trip that's called off is lost, though its last booking runs into anothe
   other: Terms,
   other_booked: Spell,
   rebookings: Few,
-  held: BriefSpell,
+  held: DuplicateSpell,
 ) {
   // Only the last of the trip's bookings has any of the other trip's nights.
   var now = 500h, events = "{at(0s)},book,0,ann,lis,{date(0)},{date(2)},100,{rooms}\n"
@@ -834,22 +834,22 @@ table Spell | length: Duration {
 }
 
 // She books her nights again, a while after she canceled the last such booking, and soon cancels.
-data Slip { after: Spell, held: BriefSpell, hotel: Hotel, rate: Price, rooms: Few }
+data Duplicate { after: Spell, held: DuplicateSpell, hotel: Hotel, rate: Price, rooms: Few }
 
-type BriefSpell = Spell where it is not :longer
+type DuplicateSpell = Spell where it is not :longer
 
 test "duplicates that come one at a time change nothing, however often the guest has rebooked" (
   rooms: Few,
   rates: Rates,
-  slips: List<Slip>,
+  duplicates: List<Duplicate>,
 ) {
   var events = rebooked_rooms(rooms, rates), now = 24h * 50
-  for number, slip in slips {
-    now += slip.after.length
-    terms = "{slip.hotel},{date(0)},{date(2)},{slip.rate},{min(slip.rooms, rooms)}"
-    events.add("{at(now)},book,slip-{number},ann,{terms}\n")
-    now += slip.held.length
-    events.add("{at(now)},cancel,slip-{number}\n")
+  for number, duplicate in duplicates {
+    now += duplicate.after.length
+    terms = "{duplicate.hotel},{date(0)},{date(2)},{duplicate.rate},{min(duplicate.rooms, rooms)}"
+    events.add("{at(now)},book,duplicate-{number},ann,{terms}\n")
+    now += duplicate.held.length
+    events.add("{at(now)},cancel,duplicate-{number}\n")
   }
 
   expect_stays(events, [
@@ -858,7 +858,7 @@ test "duplicates that come one at a time change nothing, however often the guest
       arrival: 0,
       departure: 2,
       result: "expected",
-      bookings: 1 + rates.size + slips.size,
+      bookings: 1 + rates.size + duplicates.size,
       held_nights: 2 * rooms,
       repricing: 2 * rooms * (130 - (rates.last() else 130)),
     },
@@ -942,10 +942,10 @@ test "of the duplicates that are held at once, each kept room forgives one" (
   expect List.filled_by(ledger.lots.size, id => ledger.lost_rooms(id)).sum() == lost_rooms
 }
 
-test "a guest who rebooks her rooms apart and gives one part up has lost it, however briefly held" (
+test "a guest who rebooks her rooms apart and gives one part up has lost it, however soon" (
   kept_rooms: Few,
   lost_rooms: Few,
-  retries: List<BriefSpell>,
+  retries: List<DuplicateSpell>,
   spare_rooms: Few?,
 ) {
   // A's rooms go on as `kept` and as 0, which she rebooks a few times. The last of those may also
@@ -958,7 +958,7 @@ test "a guest who rebooks her rooms apart and gives one part up has lost it, how
     {at(500h)},book,kept,{trip},100,{kept_rooms}
 
     """
-  spells = [BriefSpell(:window)] + retries
+  spells = [DuplicateSpell(:window)] + retries
   for step, held in spells {
     spare = if step > 0 and step == retries.size { min(spare_rooms else 0, kept_rooms) } else { 0 }
     events.add("{at(now)},book,{step},{trip},100,{lost_rooms + spare}\n")

@@ -1,22 +1,30 @@
-// A booking that's soon given up, by a guest who already had a room, was only a duplicate.
+// A booking that's soon given up, by a guest who already had a room, was only a duplicate. The
+// booking that she already had is the kept one. Every duplicate is given up within the window of
+// being booked, and a brief one within an hour.
 part of matching
 
-fn is_brief_duplicate(
-  original: Lot,
-  release: Release,
-  candidate: Booking,
-  window: Duration,
-) -> Bool {
-  booked = original.booking.booked.moment
-  candidate.booked.moment < booked and release.first - booked <= window
+fn View.could_duplicate(self, id: LotId, kept: LotId) -> Bool {
+  booking = @lots[id].booking
+  older = @lots[kept].booking
+  older.booked.moment < booking.booked.moment
+    and @may_go_on_as(id, kept)
+    and @held_for(id) <= @window
+    and shared_nights(booking, older) > 0
+    and booking.guest == older.guest
 }
 
-// Returns the lots that this one could have been a duplicate of.
-fn View.duplicated(self, original: LotId) -> List<LotId> {
-  release = @release(original)
-  @guests_lots(original)
-    .filter(id => @may_go_on_as(original, id))
-    .filter(id => is_brief_duplicate(@lots[original], release, @lots[id].booking, @window))
+fn View.held_for(self, id: LotId) -> Duration {
+  @release(id).first - @lots[id].booking.booked.moment
+}
+
+// Returns the lots that a released one could have been a duplicate of.
+fn View.duplicated(self, id: LotId) -> List<LotId> {
+  if @held_for(id) > @window { return [] }  // This only saves looking through them.
+  @guests_lots(id).filter(kept => @could_duplicate(id, kept))
+}
+
+fn View.may_be_brief_duplicate(self, id: LotId) -> Bool {
+  @held_for(id) <= one_sitting and not @duplicated(id).is_empty()
 }
 
 // Says whether a released lot was a room of its own beside another, which could neither have
@@ -27,9 +35,7 @@ fn View.was_second_room(self, id: LotId, beside: LotId) -> Bool {
   if shared_nights(lot.booking, other) <= 0 or stood_beside(@lots, id, beside) { return true }
   if is_member_of(other, lot.booking) { return false }
   if other.guest != lot.booking.guest or not @may_go_on_as(id, beside) { return true }
-  release = @release(id)
-  not is_rebooking(lot, release, other, @window)
-    and not is_brief_duplicate(lot, release, other, @window)
+  not is_rebooking(lot, @release(id), other, @window) and not @could_duplicate(id, beside)
 }
 
 // Returns the links by which second rooms beside `kept` came to a duplicate of it, directly or

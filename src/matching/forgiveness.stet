@@ -2,14 +2,6 @@
 // be lost may still be the duplicate of one that's in use.
 part of matching
 
-// Says whether `kept` is among the lots that `duplicated` finds for a released one.
-fn View.could_duplicate(self, id: LotId, kept: LotId) -> Bool {
-  @lots[id].booking.guest == @lots[kept].booking.guest
-    and shared_nights(@lots[id].booking, @lots[kept].booking) > 0
-    and @may_go_on_as(id, kept)
-    and is_brief_duplicate(@lots[id], @release(id), @lots[kept].booking, @window)
-}
-
 // Says whether two released lots were held at the same moment, if only as one was booked.
 fn were_held_together(a: Lot, b: Lot) -> Bool {
   a.booking.booked.moment <= released_at(b) and b.booking.booked.moment <= released_at(a)

@@ -26,7 +26,7 @@ fn Shifter.may_return(self, id: LotId, ids: [LotId]) -> Bool {
   if away.is_empty() { return false }
 
   lasts = graph.reachable(links.map(link => link.replacement), next => {
-    if @slips.has(next) { @links_from[next].map(link => link.replacement) } else { [] }
+    if @brief_duplicates.has(next) { @links_from[next].map(link => link.replacement) } else { [] }
   })
 
   lasts.any(reached => {
@@ -93,7 +93,11 @@ fn Returns.offered(self, shifter: Shifter, between: LotId, last: LotId) -> List<
   by_original = shifter.links_into(last).group_by(link => link.original)
   for through in by_original.keys().sorted() {
     behind = graph.reachable([through], id => {
-      if shifter.slips.has(id) { shifter.links_to[id].map(link => link.original) } else { [] }
+      if shifter.brief_duplicates.has(id) {
+        shifter.links_to[id].map(link => link.original)
+      } else {
+        []
+      }
     })
 
     for first in behind.keys().filter(id => waiting.has(id)).sorted() {

@@ -9,11 +9,12 @@ data Linking { links: List<Link>, lost: Map<LotId, Int> }
 fn link_again(
   matched: Matched,
   ids: [LotId],
-  slips: Set<LotId>,
+  suspects: Set<LotId>,
   weighs_all_drops: Bool,
 ) -> Linking {
   as_read = ids.map(id => matched.ledger.lots[id])
-  passed_over = Set.of(List.filled_by(ids.size, at => LotId(at)).filter(at => slips.has(ids[at])))
+  passed_over =
+    Set.of(List.filled_by(ids.size, at => LotId(at)).filter(at => suspects.has(ids[at])))
   again = find_links(as_read, matched.view.window, passed_over, weighs_all_drops)
   Linking {
     links: again.ledger.links.map(link => Link {
@@ -85,20 +86,19 @@ fn View.has_price_drop(self, id: LotId) -> Bool {
   @onward(id).any(next => is_price_drop(@lots[id], @lots[next].booking))
 }
 
-// Kinds of duplicate that a second try passes over. A real booking can look like one, such as a
-// price drop that's soon replaced, so the surest kind is tried by itself first.
-type Slip =
-  | plain       // It's both of the others, and in no sitting of price drops.
-  | brief       // It was held for no longer than a sitting.
+// Why a second try takes a lot for a duplicate. A real booking can look like one, such as a price
+// drop that's soon replaced, so the surest reason is tried by itself first.
+type Suspicion =
+  | surest      // It's both of the others, and in no sitting of price drops.
+  | brief       // It was held for no longer than an hour.
   | no_cheaper  // It cost as much as the kept room, or more.
 
-fn View.is_slip(self, id: LotId, kind: Slip) -> Bool {
-  booking = @lots[id].booking
-  is_brief = @release(id).first - booking.booked.moment <= one_sitting
-  match kind {
-    :plain => is_brief and not @sittings.has(id) and @is_slip(id, :no_cheaper)
-    :brief => is_brief and not @duplicated(id).is_empty()
-    :no_cheaper => @duplicated(id).any(kept => booking.rate >= @lots[kept].booking.rate)
+fn View.is_suspect(self, id: LotId, suspicion: Suspicion) -> Bool {
+  match suspicion {
+    :surest =>
+      @held_for(id) <= one_sitting and not @sittings.has(id) and @is_suspect(id, :no_cheaper)
+    :brief => @may_be_brief_duplicate(id)
+    :no_cheaper => @duplicated(id).any(kept => @lots[id].booking.rate >= @lots[kept].booking.rate)
   }
 }
 
@@ -110,11 +110,11 @@ fn View.of_guests_with(self, ids: [LotId], passes: fn(LotId) -> Bool) -> List<Lo
 
 // Another way to link a guest's lots. It may pass over some duplicates, and link the rest as if
 // those had never been made.
-data Try { passes_over: Slip?, weighs_all_drops: Bool }
+data Try { passes_over: Suspicion?, weighs_all_drops: Bool }
 
 fn tries() -> List<Try> {
   var all: List<Try> = [Try { passes_over: none, weighs_all_drops: true }]
-  for kind in Slip.all {
+  for kind in Suspicion.all {
     for weighs_all_drops in [false, true] { all.push(Try { passes_over: kind, weighs_all_drops }) }
   }
 
@@ -136,18 +136,18 @@ fn better_links(matched: Matched) -> List<Link>? {
 
   var has_improved = false
   for Try { passes_over, weighs_all_drops } in tries() {
-    var ids = view.of_guests_with(losers, id => best.lost[id] > 0), slips = Set<LotId>()
+    var ids = view.of_guests_with(losers, id => best.lost[id] > 0), suspects = Set<LotId>()
     if weighs_all_drops {
       ids = view.of_guests_with(ids, id => view.has_price_drop(id))
     }
 
     if passes_over is some(kind) {
-      ids.retain(id => view.is_slip(id, kind))
-      slips = Set.of(ids)
+      ids.retain(id => view.is_suspect(id, kind))
+      suspects = Set.of(ids)
     }
 
     if ids.is_empty() { continue }
-    other = link_again(matched, in_parties_of(party_of, involved, ids), slips, weighs_all_drops)
+    other = link_again(matched, in_parties_of(party_of, involved, ids), suspects, weighs_all_drops)
     if best.improve(ledger.lots, other) { has_improved = true }
   }
 

@@ -24,7 +24,7 @@ type Shifter {
   links_from: Map<LotId, List<Link>>,
   links_to: Map<LotId, List<Link>>,  // This leaves out spare rooms, which stand in for nothing.
   spare_links_to: Map<LotId, List<Link>>,
-  slips: Set<LotId>,  // These could be brief duplicates, but are linked between two other lots.
+  brief_duplicates: Set<LotId>,  // These are only the ones that are linked between two other lots.
 }
 
 fn Shifter.new(ledger: Ledger, view: View, limits: ShiftLimits) -> Shifter {
@@ -39,7 +39,8 @@ fn Shifter.new(ledger: Ledger, view: View, limits: ShiftLimits) -> Shifter {
   links_from = ledger.links.group_by(link => link.original)
   links_to =
     ledger.links.filter(link => link.handover is :ordinary).group_by(link => link.replacement)
-  slips = Set.of(links_from.keys().filter(id => links_to.has(id) and view.is_slip(id, :brief)))
+  brief_duplicates =
+    Set.of(links_from.keys().filter(id => links_to.has(id) and view.may_be_brief_duplicate(id)))
   Shifter {
     view,
     limits,
@@ -47,7 +48,7 @@ fn Shifter.new(ledger: Ledger, view: View, limits: ShiftLimits) -> Shifter {
     is_truly_canceled: all_stays.map(stay => stay.result(ledger.lots) is :canceled),
     links_from,
     links_to,
-    slips,
+    brief_duplicates,
     spare_links_to: ledger.links
       .filter(link => link.handover is not :ordinary)
       .group_by(link => link.replacement),
