@@ -15,6 +15,7 @@ part matching/forgiveness
 part matching/giving_way
 part matching/price_drops
 part matching/returning
+part matching/room_counts
 part matching/second_tries
 part matching/shifting
 part matching/side_by_side
@@ -30,24 +31,6 @@ pub fn time_between(a: Moment, b: Moment) -> Duration {
 
 fn shared_nights(a: Booking, b: Booking) -> Int {
   min(a.departure, b.departure) - max(a.arrival, b.arrival)
-}
-
-// Returns the rooms in these links on the fullest of the nights that two bookings share.
-fn most_rooms(links: [Link], a: Booking, b: Booking) -> Int {
-  var most = 0
-  for night in max(a.arrival, b.arrival)..min(a.departure, b.departure) {
-    most = max(most, rooms_on(links, night))
-  }
-
-  most
-}
-
-fn most_rooms_on_any_night(links: [Link]) -> Int {
-  Set.of(links.map(link => link.arrival)).map(night => rooms_on(links, night)).max() else 0
-}
-
-fn rooms_on(links: [Link], night: Int) -> Int {
-  links.sum(link => if link.covers(night) { link.rooms } else { 0 })
 }
 
 fn is_same_room_request(a: Booking, b: Booking) -> Bool {

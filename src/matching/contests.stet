@@ -5,9 +5,6 @@ part of matching
 // A link in a draft, which may be left with no rooms.
 data Proposal { original: LotId, replacement: LotId, rooms: Int = 0 }
 
-// From one night until the day after the last.
-data Nights { arrival: Day, departure: Day }
-
 type Draft {
   view: read View,
   proposals: List<Proposal> = [],
@@ -38,12 +35,7 @@ fn Draft.propose(edit self, original: LotId, replacement: LotId) -> Size {
 }
 
 fn Draft.nights(self, original: LotId, replacement: LotId) -> Nights {
-  before = @view.lots[original].booking
-  after = @view.lots[replacement].booking
-  Nights {
-    arrival: max(before.arrival, after.arrival),
-    departure: min(before.departure, after.departure),
-  }
+  Nights.of_both(@view.lots[original].booking, @view.lots[replacement].booking)
 }
 
 // Adds rooms to a proposal, or takes them away if the number is negative.

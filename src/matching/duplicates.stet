@@ -81,7 +81,7 @@ fn View.spare_rooms(
   if second_rooms.is_empty() { return none }
   @lots[id].rooms
     - most_rooms_on_any_night(second_rooms)
-    - most_rooms(linked, @lots[id].booking, @lots[kept].booking)
+    - most_rooms_on(linked, Nights.of_both(@lots[id].booking, @lots[kept].booking))
 }
 
 // Says whether a lot stands in for a second room beside `kept`. That leaves out nights given back

@@ -7,9 +7,9 @@ fn were_held_together(a: Lot, b: Lot) -> Bool {
   a.booking.booked.moment <= released_at(b) and b.booking.booked.moment <= released_at(a)
 }
 
-// Returns the most rooms in these links whose originals were held at the same moment, on any of the
-// nights that two bookings share.
-fn View.most_rooms_at_once(self, links: [Link], a: Booking, b: Booking) -> Int {
+// Returns the most rooms in these links whose originals were held at the same moment, on any of
+// these nights.
+fn View.most_rooms_at_once(self, links: [Link], nights: Nights) -> Int {
   var changes = List<(Moment, Int, Link)>(), most = 0
   for link in links {
     changes.push((@lots[link.original].booking.booked.moment, link.rooms, link))
@@ -17,7 +17,7 @@ fn View.most_rooms_at_once(self, links: [Link], a: Booking, b: Booking) -> Int {
   }
 
   changes.sort_by(((moment, rooms, _)) => (moment, rooms < 0))
-  for night in max(a.arrival, b.arrival)..min(a.departure, b.departure) {
+  for night in nights.arrival..nights.departure {
     var held = 0
     for (_, rooms, link) in changes {
       if link.covers(night) { held += rooms }
@@ -29,27 +29,10 @@ fn View.most_rooms_at_once(self, links: [Link], a: Booking, b: Booking) -> Int {
 }
 
 // Returns how many of a lot's rooms couldn't have been a duplicate of `kept`, or stand in for one
-// that couldn't, however many links back.
-fn View.real_rooms(
-  self,
-  links_to: Map<LotId, List<Link>>,
-  id: LotId,
-  kept: LotId,
-  edit known: Map<LotId, Int>,
-) -> Int {
-  if known.get(id) is some(rooms) { return rooms }
-  lot = @lots[id]
-  if not @could_duplicate(id, kept) { return lot.rooms }
-
-  known[id] = 0  // A link that comes back here brings no more.
-  var real = List<Link>()
-  for link in links_to.get(id) else return 0 {
-    rooms = min(link.rooms, @real_rooms(links_to, link.original, kept, edit known))
-    if rooms > 0 { real.push(Link { ..link, rooms }) }
-  }
-
-  known[id] = most_rooms(real, lot.booking, lot.booking)
-  known[id]
+// that couldn't. `back` is a new walk, which then has the lots on the way that could.
+fn View.real_rooms(self, id: LotId, kept: LotId, edit back: Walk) -> Int {
+  if not @could_duplicate(id, kept) { return @lots[id].rooms }
+  back.rooms_of_lot(id, link => not @could_duplicate(link.original, kept))
 }
 
 type Forgiver {
@@ -62,8 +45,8 @@ type Forgiver {
 fn Forgiver.rooms_without_duplicate(self, id: LotId, kept: LotId) -> Int {
   duplicates = @duplicates_of.get(kept) else return @view.lots[kept].rooms
   rivals = duplicates.filter(link => were_held_together(@view.lots[link.original], @view.lots[id]))
-  @view.lots[kept].rooms
-    - @view.most_rooms_at_once(rivals, @view.lots[id].booking, @view.lots[kept].booking)
+  nights = Nights.of_both(@view.lots[id].booking, @view.lots[kept].booking)
+  @view.lots[kept].rooms - @view.most_rooms_at_once(rivals, nights)
 }
 
 // Links a lot to the rooms that it was a duplicate of, whatever their use. `linked` has the links
@@ -81,12 +64,12 @@ fn Forgiver.forgive(edit self, edit ledger: Ledger, id: LotId, take linked: List
     if rooms <= not_lost { continue }
 
     rooms = min(rooms, @view.spare_rooms(@links_to, id, kept, linked) else rooms)
-    var known = Map<LotId, Int>()
-    real = @view.real_rooms(@links_to, id, kept, edit known)
+    var back = Walk { links: @links_to, direction: :back }
+    real = @view.real_rooms(id, kept, edit back)
     if real > 0 {
       spare = linked.filter(link => link.handover is not :ordinary)
-      rooms =
-        min(rooms, lot.rooms - real - most_rooms(spare, lot.booking, @view.lots[kept].booking))
+      nights = Nights.of_both(lot.booking, @view.lots[kept].booking)
+      rooms = min(rooms, lot.rooms - real - most_rooms_on(spare, nights))
     }
 
     if rooms <= not_lost { continue }

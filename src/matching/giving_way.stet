@@ -37,12 +37,12 @@ fn Draft.set_duplicates_aside(edit self, positions: [Size]) -> List<Proposal> {
   var duplicates = List<Proposal>()
   for at in positions {
     Proposal { original, replacement, rooms, .. } = @proposals[at]
-    var chain = Map<LotId, Int>()
-    spare = rooms - @view.real_rooms(links_to, original, replacement, edit chain)
+    var back = Walk { links: links_to, direction: :back }
+    spare = rooms - @view.real_rooms(original, replacement, edit back)
     if spare <= 0 { continue }
 
     @add_rooms(at, -spare)
-    @set_aside.extend(chain.keys())  // It has the duplicates that were rebooked as this one, too.
+    @set_aside.extend(back.counts.keys())  // It has the duplicates that were rebooked as this one.
     duplicates.push(Proposal { original, replacement, rooms: spare })
   }
 

@@ -65,10 +65,10 @@ fn Shifter.links_into(self, id: LotId) -> List<Link> {
 // Returns how many of a lot's rooms stand in for others on its fullest night, apart from those that
 // came `back`. A duplicate isn't one of those, but a real booking that it replaced is.
 fn Shifter.rooms_standing_in(self, ledger: Ledger, id: LotId, back: [Return]) -> Int {
-  var real = List<Link>(), known = Map.of_pairs([(id, 0)])
+  var real = List<Link>(), walk = Walk { links: @links_to, direction: :back, avoided: id }
   for link in @links_into(id) {
     rooms = if ledger.kind(link) is :duplicate {
-      min(link.rooms, @view.real_rooms(@links_to, link.original, id, edit known))
+      walk.rooms_of_link(link, earlier => not @view.could_duplicate(earlier.original, id))
     } else {
       link.rooms
     }
@@ -85,39 +85,19 @@ fn Shifter.rooms_standing_in(self, ledger: Ledger, id: LotId, back: [Return]) ->
   most
 }
 
-// Returns how many of a lot's rooms end as duplicates of a booking that `first` could have
-// duplicated, however many links on. `first` is this lot, or one that went on as it.
-fn Shifter.duplicate_rooms(
-  self,
-  ledger: Ledger,
-  id: LotId,
-  first: LotId,
-  edit known: Map<LotId, Int>,
-) -> Int {
-  if known.get(id) is some(rooms) { return rooms }
-
-  known[id] = 0  // A link that comes back here brings no more.
-  var duplicates = List<Link>()
-  for link in @links_from.get(id) else return 0 {
-    is_duplicate =
-      ledger.kind(link) is :duplicate and @view.could_duplicate(first, link.replacement)
-    rooms = if is_duplicate {
-      link.rooms
-    } else {
-      min(link.rooms, @duplicate_rooms(ledger, link.replacement, first, edit known))
-    }
-
-    if rooms > 0 { duplicates.push(Link { ..link, rooms }) }
-  }
-
-  known[id] = most_rooms(duplicates, @view.lots[id].booking, @view.lots[id].booking)
-  known[id]
+// Returns how many of a lot's rooms end as duplicates of a booking that it could have duplicated
+// itself, however many links on.
+fn Shifter.duplicate_rooms(self, ledger: Ledger, id: LotId) -> Int {
+  var onward = Walk { links: @links_from, direction: :onward }
+  onward.rooms_of_lot(
+    id,
+    link => ledger.kind(link) is :duplicate and @view.could_duplicate(id, link.replacement),
+  )
 }
 
 // Returns how many of a lot's rooms can't take a shifted room.
 fn Shifter.rooms_taken(self, ledger: Ledger, id: LotId, back: [Return]) -> Int {
-  var known = Map<LotId, Int>()
-  @rooms_standing_in(ledger, id, back) + @duplicate_rooms(ledger, id, id, edit known)
+  @rooms_standing_in(ledger, id, back) + @duplicate_rooms(ledger, id)
 }
 
 // Says whether a lot is back to back with another of its guest's `ids`, in its own stay.

@@ -20,26 +20,16 @@ fn Routes.replacements(self, id: LotId) -> List<LotId> {
 
 // Returns how many of a lot's rooms may come to one that stood beside `given`, on any of their
 // nights and however many links on.
-fn Routes.rooms_beside(self, given: LotId, id: LotId, edit known: Map<LotId, Int>) -> Int {
-  if known.get(id) is some(rooms) { return rooms }
+fn Routes.rooms_beside(self, given: LotId, id: LotId) -> Int {
   if stood_beside(@lots, given, id) { return @lots[id].rooms }
-
-  known[id] = 0  // A link that comes back here brings no more.
-  var beside = List<Link>()
-  for link in @links_from.get(id) else return 0 {
-    rooms = min(link.rooms, @rooms_beside(given, link.replacement, edit known))
-    if rooms > 0 { beside.push(Link { ..link, rooms }) }
-  }
-
-  known[id] = most_rooms_on_any_night(beside)
-  known[id]
+  var onward = Walk { links: @links_from, direction: :onward, avoided: given }
+  onward.rooms_of_lot(id, link => stood_beside(@lots, given, link.replacement))
 }
 
 // Returns how many of these rooms of a lot may go on as `next`, and counts them as having done so.
 fn Routes.admit(edit self, id: LotId, next: LotId, rooms: Int) -> Int {
   if @lots[id].outcome is not :left_early(_) { return rooms }
-  var known = Map.of_pairs([(id, 0)])
-  beside = @rooms_beside(id, next, edit known)
+  beside = @rooms_beside(id, next)
   if beside == 0 { return rooms }
 
   edit admitted = @admitted.get_or_insert(next, 0)
