@@ -10,7 +10,9 @@ import ./links {
 import ./stays
 
 part matching/contests
+part matching/draft
 part matching/duplicates
+part matching/early_drops
 part matching/forgiveness
 part matching/giving_way
 part matching/price_drops

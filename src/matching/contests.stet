@@ -1,110 +1,6 @@
 // Lots choose their replacements in turn, so one can take a room that another should have had. This
-// settles those contests on a draft of the links, since a ledger never takes a link back.
+// settles those contests on a draft of the links.
 part of matching
-
-// A link in a draft, which may be left with no rooms.
-data Proposal { original: LotId, replacement: LotId, rooms: Int = 0 }
-
-type Draft {
-  view: read View,
-  proposals: List<Proposal> = [],
-  from: Map<LotId, List<Size>> = Map(),  // Both of these hold positions in `proposals`.
-  to: Map<LotId, List<Size>> = Map(),
-  passed_on: Usage = Usage(),
-  taken_over: Usage = Usage(),
-  set_aside: Set<LotId> = Set(),  // These are duplicates that are giving way, and nobody's choice.
-  follows_drops: Bool = false,    // Any price drop is a choice then, and blocks choose again too.
-}
-
-fn Draft.new(view: View, links: [Link]) -> Draft {
-  var draft = Draft { view }
-  for link in links {
-    draft.add_rooms(draft.propose(link.original, link.replacement), link.rooms)
-  }
-
-  draft
-}
-
-// Adds a proposal with no rooms yet, and returns its position.
-fn Draft.propose(edit self, original: LotId, replacement: LotId) -> Size {
-  at = @proposals.size
-  @proposals.push(Proposal { original, replacement })
-  @from.get_or_insert(original, []).push(at)
-  @to.get_or_insert(replacement, []).push(at)
-  at
-}
-
-fn Draft.nights(self, original: LotId, replacement: LotId) -> Nights {
-  Nights.of_both(@view.lots[original].booking, @view.lots[replacement].booking)
-}
-
-// Adds rooms to a proposal, or takes them away if the number is negative.
-fn Draft.add_rooms(edit self, at: Size, rooms: Int) {
-  Proposal { original, replacement, .. } = @proposals[at]
-  Nights { arrival, departure } = @nights(original, replacement)
-  @passed_on.add(original, arrival, departure, rooms)
-  @taken_over.add(replacement, arrival, departure, rooms)
-  @proposals[at].rooms += rooms
-}
-
-// Returns a proposal as a link, unless it has no rooms.
-fn Draft.as_link(self, proposal: Proposal, handover: Handover = :ordinary) -> Link? {
-  Proposal { original, replacement, rooms } = proposal
-  Nights { arrival, departure } = @nights(original, replacement)
-  Link { original, replacement, rooms: try Rooms.of(rooms), arrival, departure, handover }
-}
-
-fn Draft.links(self) -> List<Link> { @proposals.filter_map(proposal => @as_link(proposal)) }
-
-fn Draft.replacements(self, id: LotId) -> List<LotId> {
-  positions = @from.get(id) else return []
-  positions.filter(at => @proposals[at].rooms > 0).map(at => @proposals[at].replacement)
-}
-
-// Returns the positions of the proposals that are duplicates.
-fn Draft.duplicates(self) -> List<Size> {
-  List.filled_by(@proposals.size, at => Size(at)).filter(at => {
-    Proposal { original, replacement, rooms, .. } = @proposals[at]
-    rooms > 0 and not comes_after(@view.lots[replacement].booking, @view.lots[original].booking)
-  })
-}
-
-// Returns the positions of the proposals that use a lot's rooms on any of these nights.
-fn Draft.takers(self, id: LotId, nights: Nights) -> List<Size> {
-  positions = @to.get(id) else return []
-  positions.filter(at => {
-    Nights { arrival, departure } = @nights(@proposals[at].original, id)
-    @proposals[at].rooms > 0 and arrival < nights.departure and nights.arrival < departure
-  })
-}
-
-// Returns how many of a lot's rooms aren't replaced on any of these nights.
-fn Draft.unreplaced(self, id: LotId, nights: Nights) -> Int {
-  @view.lots[id].rooms - @passed_on.peak(id, nights.arrival, nights.departure)
-}
-
-// Returns how many of a lot's rooms stand in for nothing on all of these nights.
-fn Draft.unused(self, id: LotId, nights: Nights) -> Int {
-  @view.lots[id].rooms - @taken_over.peak(id, nights.arrival, nights.departure)
-}
-
-fn Draft.lost_rooms(self, id: LotId) -> Int { @unreplaced(id, @nights(id, id)) }
-
-fn Draft.free_rooms(self, original: LotId, replacement: LotId) -> Int {
-  nights = @nights(original, replacement)
-  min(@unreplaced(original, nights), @unused(replacement, nights))
-}
-
-// Links as many rooms as the two lots have free, up to `limit`, and returns how many that is.
-fn Draft.link(edit self, original: LotId, replacement: LotId, limit: Int? = none) -> Int {
-  free = @free_rooms(original, replacement)
-  rooms = min(free, limit else free)
-  if rooms == 0 { return 0 }
-
-  known = @to.get(replacement)?.first_where(at => @proposals[at].original == original)
-  @add_rooms(known else @propose(original, replacement), rooms)
-  rooms
-}
 
 // Returns the lots that could have replaced this one, and not as a duplicate, likeliest first.
 fn Draft.choices(self, id: LotId) -> List<LotId> {
@@ -260,74 +156,6 @@ fn Draft.replace_lost_rooms(edit self, order: [LotId]) {
     if @view.lots[id].booking.is_block and not @follows_drops { continue }
     while @lost_rooms(id) > 0 and @find_room(id, edit tried) { tried = Set() }
   }
-}
-
-// Returns the most of a lot's rooms that it, or what it goes on as, can hold until a moment.
-fn Draft.rooms_lasting(self, id: LotId, until: Moment, edit known: Map<LotId, Int>) -> Int {
-  if @view.held_until(id) >= until { return @view.lots[id].rooms }
-  if known.get(id) is some(rooms) { return rooms }
-
-  var lasting = 0
-  for at in @from.get(id) else return 0 {
-    Proposal { replacement, rooms, .. } = @proposals[at]
-    if comes_after(@view.lots[replacement].booking, @view.lots[id].booking) {
-      lasting += min(rooms, @rooms_lasting(replacement, until, edit known))
-    }
-  }
-
-  known[id] = lasting
-  lasting
-}
-
-// Says whether a proposal is of a price drop that was given up early. That only counts while what
-// replaced it lasts.
-fn Draft.is_early_drop(self, proposal: Proposal) -> Bool {
-  Proposal { original, replacement, .. } = proposal
-  is_price_drop(@view.lots[original], @view.lots[replacement].booking)
-    and not @view.outlasts(replacement, original)
-    and not is_member_of(@view.lots[replacement].booking, @view.lots[original].booking)
-}
-
-// Unlinks the early price drops that no longer last, and says whether there were any.
-fn Draft.unlink_lapsed_drops(edit self) -> Bool {
-  var has_changed = false
-  for at in 0..@proposals.size {
-    if not @is_early_drop(@proposals[at]) { continue }
-    Proposal { original, replacement, rooms, .. } = @proposals[at]
-    var known = Map<LotId, Int>()
-    lasting =
-      @rooms_lasting(replacement, released_at(@view.lots[original]) - one_sitting, edit known)
-    if lasting < rooms {
-      @add_rooms(at, lasting - rooms)
-      has_changed = true
-    }
-  }
-
-  has_changed
-}
-
-// Says whether a proposal is of an early price drop, any of whose rooms might not last.
-fn Draft.may_lapse(self, proposal: Proposal) -> Bool {
-  if proposal.rooms == 0 or not @is_early_drop(proposal) { return false }
-  until = released_at(@view.lots[proposal.original]) - one_sitting
-  graph.first_reachable(
-    [proposal.replacement],
-    id => @view.held_until(id) < until and @lost_rooms(id) > 0,
-    id => if @view.held_until(id) < until { @replacements(id) } else { [] },
-  ) is not none
-}
-
-// Replaces lost rooms as if every price drop will be carried on, and none is a duplicate. If all of
-// a guest's rooms are kept, that's true, and this finds a replacement for each of her bookings.
-fn Draft.weigh_all_drops(edit self, order: [LotId]) {
-  _ = @unlink(@duplicates())
-  @follows_drops = true
-  @replace_lost_rooms(order)
-  @follows_drops = false
-
-  // Otherwise, it keeps only the early drops that are sure to last.
-  positions = List.filled_by(@proposals.size, at => Size(at))
-  while not @unlink(positions.filter(at => @may_lapse(@proposals[at]))).is_empty() {}
 }
 
 // Replaces these lots' lost rooms, and does so again whenever that undoes another link.

@@ -10,27 +10,6 @@ fn Draft.members_duplicates(self, groups: Set<Text>) -> List<Size> {
   })
 }
 
-// Takes all the rooms out of these proposals, and returns them as they were.
-fn Draft.unlink(edit self, positions: [Size]) -> List<Proposal> {
-  var unlinked = List<Proposal>()
-  for at in positions {
-    unlinked.push(@proposals[at])
-    @add_rooms(at, -@proposals[at].rooms)
-  }
-
-  unlinked
-}
-
-// Returns the links that lead to each lot that was released, in whole or in part.
-fn Draft.links_to_released(self) -> Map<LotId, List<Link>> {
-  links = @links().filter(
-    link => not @view.lots[link.replacement].is_held()
-      or given_back(@view.lots, link.replacement) is not none
-  )
-
-  @view.by_replacement(links)
-}
-
 // Unlinks the rooms of these duplicates that stand in for no real booking, and returns them.
 fn Draft.set_duplicates_aside(edit self, positions: [Size]) -> List<Proposal> {
   links_to = @links_to_released()
