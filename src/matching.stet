@@ -163,6 +163,9 @@ fn View.likeliest_first(self, original: LotId, candidates: [LotId]) -> List<LotI
   candidates.sorted_by(id => @rank(original, id))
 }
 
+// Returns the lots that could have replaced this one, and not as a duplicate, likeliest first.
+fn View.choices(self, id: LotId) -> List<LotId> { @likeliest_first(id, @later_candidates(id)) }
+
 // Returns the links that the lots make when each takes the likeliest rooms that are still free.
 fn first_choices(view: View, order: [LotId]) -> List<Link> {
   // Price drops come first, so that no booking skips over one to take its replacement.

@@ -1,18 +1,7 @@
 // Lots choose their replacements in turn, so one can take a room that another should have had. This
-// settles those contests on a draft of the links.
+// settles those contests on a draft of the links. Where a function takes `choices`, that returns
+// the replacements that a lot may move to, likeliest first.
 part of matching
-
-// Returns the lots that could have replaced this one, and not as a duplicate, likeliest first.
-fn Draft.choices(self, id: LotId) -> List<LotId> {
-  var candidates = @view.later_candidates(id)
-  if @follows_drops {
-    candidates.retain(next => not is_member_of(@view.lots[next].booking, @view.lots[id].booking))
-    candidates.append(@view.early_drops(id))
-  }
-
-  candidates.retain(next => not @set_aside.has(next))
-  @view.likeliest_first(id, candidates)
-}
 
 // Sorts first the lot that a replacement was likeliest made for.
 data Fit {
@@ -76,7 +65,7 @@ fn Draft.is_short(self, id: LotId) -> Bool {
 
 // Lets each lot that's short take back rooms, and then each that it displaces choose again. This
 // ends, because a replacement's room only ever passes to a better fit.
-fn Draft.prefer_better_fits(edit self, order: [LotId]) {
+fn Draft.prefer_better_fits(edit self, order: [LotId], choices: fn(LotId) -> List<LotId>) {
   var waiting = copy order
   while not waiting.is_empty() {
     var displaced = Set<LotId>()
@@ -84,7 +73,7 @@ fn Draft.prefer_better_fits(edit self, order: [LotId]) {
       // One that may have been only a duplicate isn't worth another's loss.
       if not @is_short(id) or not @view.duplicated(id).is_empty() { continue }
       successors = graph.reachable([id], other => @replacements(other))
-      for next in @choices(id) {
+      for next in choices(id) {
         rivals = @take_back(id, next, successors)
         displaced.extend(rivals)
         if not rivals.is_empty() and not @is_short(id) { break }
@@ -93,17 +82,16 @@ fn Draft.prefer_better_fits(edit self, order: [LotId]) {
 
     waiting = displaced.keys()
     for id in waiting {
-      for next in @choices(id) { _ = @link(id, next) }
+      for next in choices(id) { _ = @link(id, next) }
     }
   }
 }
 
 // Returns the lots that would do as well as a proposal's replacement, apart from when they were
-// booked. A block has none, since it has already taken every member that it could.
-fn Draft.alternatives(self, proposal: Proposal) -> List<LotId> {
+// booked.
+fn Draft.alternatives(self, proposal: Proposal, choices: fn(LotId) -> List<LotId>) -> List<LotId> {
   Proposal { original, replacement, .. } = proposal
-  if @view.lots[original].booking.is_block and not @follows_drops { return [] }
-  @choices(original).filter(
+  choices(original).filter(
     other => @view.lots[other].booking.hotel == @view.lots[replacement].booking.hotel
       and @nights(original, other) == @nights(original, replacement)
   )
@@ -116,19 +104,20 @@ fn Draft.make_room(
   id: LotId,
   nights: Nights,
   wanted: Int,
+  choices: fn(LotId) -> List<LotId>,
   edit tried: Set<(LotId, Nights)>,
 ) {
   if @unused(id, nights) >= wanted or not tried.add((id, nights)) { return }
   for at in @takers(id, nights) {
     taker = @proposals[at].original
     taken = @nights(taker, id)
-    others = @alternatives(@proposals[at]).filter(other => other != id)
+    others = @alternatives(@proposals[at], choices).filter(other => other != id)
     for other in others.sorted_by(other => @unused(other, taken) == 0) {
       needed = min(wanted - @unused(id, nights), @proposals[at].rooms)
       if needed <= 0 { break }
       if tried.has((other, taken)) { continue }
 
-      @make_room(other, taken, needed, edit tried)
+      @make_room(other, taken, needed, choices, edit tried)
       moved = min(min(needed, @proposals[at].rooms), @unused(other, taken))
       @add_rooms(at, -moved)
       _ = @link(taker, other, moved)
@@ -139,9 +128,14 @@ fn Draft.make_room(
 }
 
 // Says whether it found a replacement for any of a lot's lost rooms.
-fn Draft.find_room(edit self, id: LotId, edit tried: Set<(LotId, Nights)>) -> Bool {
-  for next in @choices(id).sorted_by(next => @unused(next, @nights(id, next)) == 0) {
-    @make_room(next, @nights(id, next), @lost_rooms(id), edit tried)
+fn Draft.find_room(
+  edit self,
+  id: LotId,
+  choices: fn(LotId) -> List<LotId>,
+  edit tried: Set<(LotId, Nights)>,
+) -> Bool {
+  for next in choices(id).sorted_by(next => @unused(next, @nights(id, next)) == 0) {
+    @make_room(next, @nights(id, next), @lost_rooms(id), choices, edit tried)
     if @link(id, next) > 0 { return true }
   }
 
@@ -149,19 +143,26 @@ fn Draft.find_room(edit self, id: LotId, edit tried: Set<(LotId, Nights)>) -> Bo
 }
 
 // Replaces the lost rooms whose replacements went to lots that have another as good.
-fn Draft.replace_lost_rooms(edit self, order: [LotId]) {
+fn Draft.replace_lost_rooms(edit self, order: [LotId], choices: fn(LotId) -> List<LotId>) {
   // A search that failed would fail again, until one succeeds and changes the links.
   var tried = Set<(LotId, Nights)>()
   for id in order {
-    if @view.lots[id].booking.is_block and not @follows_drops { continue }
-    while @lost_rooms(id) > 0 and @find_room(id, edit tried) { tried = Set() }
+    while @lost_rooms(id) > 0 and @find_room(id, choices, edit tried) { tried = Set() }
   }
+}
+
+// A block has no second choice, since it has already taken every member that it could.
+fn View.second_choices(self, id: LotId) -> List<LotId> {
+  if @lots[id].booking.is_block { [] } else { @choices(id) }
 }
 
 // Replaces these lots' lost rooms, and does so again whenever that undoes another link.
 fn Draft.settle(edit self, order: [LotId]) {
-  @replace_lost_rooms(order)
-  while @unlink_lapsed_drops() or @unlink_false_duplicates() { @replace_lost_rooms(order) }
+  view = @view
+  loop {
+    @replace_lost_rooms(order, id => view.second_choices(id))
+    if not @unlink_lapsed_drops() and not @unlink_false_duplicates() { return }
+  }
 }
 
 // Returns what to link in place of these links, which the lots chose in this order.
@@ -172,7 +173,7 @@ fn settle_contests(
   weighs_all_drops: Bool,
 ) -> List<Link> {
   var draft = Draft(view, links)
-  draft.prefer_better_fits(order)
+  draft.prefer_better_fits(order, id => view.choices(id))
   if weighs_all_drops { draft.weigh_all_drops(order) }
   draft.settle(order)
   if draft.part_occupied_rooms(order) {

@@ -12,8 +12,6 @@ type Draft {
   to: Map<LotId, List<Size>> = Map(),
   passed_on: Usage = Usage(),
   taken_over: Usage = Usage(),
-  set_aside: Set<LotId> = Set(),  // These are duplicates that are giving way, and nobody's choice.
-  follows_drops: Bool = false,    // Any price drop is a choice then, and blocks choose again too.
 }
 
 fn Draft.new(view: View, links: [Link]) -> Draft {

@@ -58,13 +58,19 @@ fn Draft.may_lapse(self, proposal: Proposal) -> Bool {
   ) is not none
 }
 
+// Like `choices`, but with every price drop, and without a block's members.
+fn View.choices_with_early_drops(self, id: LotId) -> List<LotId> {
+  own = @later_candidates(id)
+    .filter(next => not is_member_of(@lots[next].booking, @lots[id].booking))
+  @likeliest_first(id, own + @early_drops(id))
+}
+
 // Replaces lost rooms as if every price drop will be carried on, and none is a duplicate. If all of
 // a guest's rooms are kept, that's true, and this finds a replacement for each of her bookings.
 fn Draft.weigh_all_drops(edit self, order: [LotId]) {
   _ = @unlink(@duplicates())
-  @follows_drops = true
-  @replace_lost_rooms(order)
-  @follows_drops = false
+  view = @view
+  @replace_lost_rooms(order, id => view.choices_with_early_drops(id))
 
   // Otherwise, it keeps only the early drops that are sure to last.
   positions = List.filled_by(@proposals.size, at => Size(at))

@@ -10,10 +10,14 @@ fn Draft.members_duplicates(self, groups: Set<Text>) -> List<Size> {
   })
 }
 
+// Some duplicates that are giving way. `ids` has their lots, and those of the duplicates that were
+// rebooked as them.
+data Yielding { duplicates: List<Proposal> = [], ids: Set<LotId> = Set() }
+
 // Unlinks the rooms of these duplicates that stand in for no real booking, and returns them.
-fn Draft.set_duplicates_aside(edit self, positions: [Size]) -> List<Proposal> {
+fn Draft.unlink_spare_rooms(edit self, positions: [Size]) -> Yielding {
   links_to = @links_to_released()
-  var duplicates = List<Proposal>()
+  var yielding = Yielding {}
   for at in positions {
     Proposal { original, replacement, rooms, .. } = @proposals[at]
     var back = Walk { links: links_to, direction: :back }
@@ -21,28 +25,34 @@ fn Draft.set_duplicates_aside(edit self, positions: [Size]) -> List<Proposal> {
     if spare <= 0 { continue }
 
     @add_rooms(at, -spare)
-    @set_aside.extend(back.counts.keys())  // It has the duplicates that were rebooked as this one.
-    duplicates.push(Proposal { original, replacement, rooms: spare })
+    yielding.ids.extend(back.counts.keys())
+    yielding.duplicates.push(Proposal { original, replacement, rooms: spare })
   }
 
-  duplicates
+  yielding
 }
 
-// Lets these blocks choose again, from the likeliest of the freed members on.
-fn Draft.choose_again(edit self, blocks: [LotId], freed: Set<LotId>) {
+fn View.choices_except(self, id: LotId, others: Set<LotId>) -> List<LotId> {
+  @likeliest_first(id, @later_candidates(id).filter(next => not others.has(next)))
+}
+
+// Lets these blocks choose again, from the likeliest of the freed members on. None may take a
+// duplicate that's giving way for a member.
+fn Draft.choose_again(edit self, blocks: [LotId], freed: Set<LotId>, duplicates: Set<LotId>) {
   for block in blocks {
     linked = @from.get(block) else continue
     ranked = @view.likeliest_first(block, @view.candidates(block))
     first_freed = ranked.find_where(id => freed.has(id)) else continue
-    less_likely = Set.of(ranked[first_freed + 1..]).difference(@set_aside)
+    less_likely = Set.of(ranked[first_freed + 1..]).difference(duplicates)
     _ = @unlink(linked.filter(at => less_likely.has(@proposals[at].replacement)))
   }
 
+  view = @view
   for block in blocks {
-    for next in @choices(block) { _ = @link(block, next) }
+    for next in view.choices_except(block, duplicates) { _ = @link(block, next) }
   }
 
-  @prefer_better_fits(blocks)
+  @prefer_better_fits(blocks, id => view.choices_except(id, duplicates))
 }
 
 // Gives released blocks the rooms that their members' duplicates took. Returns the duplicates that
@@ -59,12 +69,13 @@ fn Draft.give_way_to_blocks(edit self, order: [LotId]) -> List<Link> {
       .filter(taker => @view.lots[@proposals[taker].original].booking.is_block)
   }))
 
-  duplicates = @set_duplicates_aside(positions)
+  Yielding { duplicates, ids } = @unlink_spare_rooms(positions)
   freed = Set.of(duplicates.map(duplicate => duplicate.replacement))
   groups = Set.of(freed.filter_map(id => @view.lots[id].booking.group))
   @choose_again(
     blocks.filter(id => @view.lots[id].booking.group is some(group) and groups.has(group)),
     freed,
+    ids,
   )
 
   var forgiven = List<Proposal>(), forgiven_rooms = Map<LotId, Int>()

@@ -54,7 +54,7 @@ fn Draft.part_occupied_rooms(edit self, order: [LotId]) -> Bool {
   }
 
   for id in parted {
-    for next in @choices(id) {
+    for next in @view.choices(id) {
       free = @free_rooms(id, next)
       if free > 0 { _ = @link(id, next, routes.admit(id, next, free)) }
     }
