@@ -18,6 +18,7 @@ part matching/giving_way
 part matching/price_drops
 part matching/returning
 part matching/room_counts
+part matching/second_rooms
 part matching/second_tries
 part matching/shifting
 part matching/side_by_side
@@ -208,7 +209,7 @@ fn find_links(
     forgive_duplicates(edit ledger, view, ids, first_duplicate)
   }
 
-  found = without_false_duplicates(ledger, view)
+  found = trim_false_duplicates(ledger, view)
   if is_cut or found != ledger.links {
     ledger = Ledger.with_links(as_read, cut_links(as_read, found), view.sitting_ends())
   }

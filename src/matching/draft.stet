@@ -54,16 +54,6 @@ fn Draft.as_link(self, proposal: Proposal, handover: Handover = :ordinary) -> Li
 
 fn Draft.links(self) -> List<Link> { @proposals.filter_map(proposal => @as_link(proposal)) }
 
-// Returns the links that lead to each lot that was released, in whole or in part.
-fn Draft.links_to_released(self) -> Map<LotId, List<Link>> {
-  links = @links().filter(
-    link => not @view.lots[link.replacement].is_held()
-      or given_back(@view.lots, link.replacement) is not none
-  )
-
-  @view.by_replacement(links)
-}
-
 fn Draft.replacements(self, id: LotId) -> List<LotId> {
   positions = @from.get(id) else return []
   positions.filter(at => @proposals[at].rooms > 0).map(at => @proposals[at].replacement)

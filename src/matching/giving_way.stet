@@ -16,7 +16,7 @@ data Yielding { duplicates: List<Proposal> = [], ids: Set<LotId> = Set() }
 
 // Unlinks the rooms of these duplicates that stand in for no real booking, and returns them.
 fn Draft.unlink_spare_rooms(edit self, positions: [Size]) -> Yielding {
-  links_to = @links_to_released()
+  links_to = @view.links_behind(@links())
   var yielding = Yielding {}
   for at in positions {
     Proposal { original, replacement, rooms, .. } = @proposals[at]
