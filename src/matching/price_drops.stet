@@ -78,7 +78,7 @@ fn View.onward(self, original: LotId) -> List<LotId> {
 
 // Like `choosing_order`, but each lot comes after all that could carry it on, so that it's known by
 // then how those end.
-fn View.trial_order(self) -> List<LotId> {
+fn View.chaining_order(self) -> List<LotId> {
   var loose = Set<LotId>(), depths = Map<LotId, Int>()
   for id in reverse @followers.sorted_by(
     id => (@lots[id].booking.booked.moment, released_at(@lots[id]))
@@ -108,24 +108,25 @@ fn View.trial_order(self) -> List<LotId> {
 // Some of a lot's rooms, and when the booking that finally held them was given up.
 data End { rooms: Int, until: Moment }
 
-// Links that are only tried out, to see how each lot's rooms would end. A lot's ends are in order
-// from the last, and the first to take over its rooms gets those that last longest.
-type Trial {
+// Finds chains of price drops by linking them in a scratch ledger, to see how each lot's rooms
+// would end. A lot's ends are in order from the last, and the first to take over its rooms gets
+// those that last longest.
+type Chains {
   view: read View,
   ledger: Ledger,
   ends: Map<LotId, List<End>> = Map(),
   firsts: List<LotId> = [],  // These have an early price drop that lasts, or could skip over one.
 }
 
-fn Trial.own_end(self, id: LotId) -> End {
+fn Chains.own_end(self, id: LotId) -> End {
   End { rooms: @view.lots[id].rooms, until: @view.held_until(id) }
 }
 
-fn Trial.ends_of(self, id: LotId) -> List<End> { @ends.get(id) else [@own_end(id)] }
+fn Chains.ends_of(self, id: LotId) -> List<End> { @ends.get(id) else [@own_end(id)] }
 
 // Returns how many of a price drop's rooms, or what finally replaced them, lasted until an hour
 // before the first booking was given up.
-fn Trial.lasting_rooms(self, drop: LotId, original: LotId) -> Int {
+fn Chains.lasting_rooms(self, drop: LotId, original: LotId) -> Int {
   needed = released_at(@view.lots[original]) - one_sitting
   own = @own_end(drop)
   if own.until >= needed { return own.rooms }
@@ -133,7 +134,7 @@ fn Trial.lasting_rooms(self, drop: LotId, original: LotId) -> Int {
 }
 
 // Returns the ends of the rooms that the latest link took over.
-fn Trial.ends_taken(self, link: Link) -> List<End> {
+fn Chains.ends_taken(self, link: Link) -> List<End> {
   to = @ledger.rooms_in_use(link.replacement, @view.lots[link.original].booking)
   var taken = List<End>(), at = 0
   for end in @ends_of(link.replacement) {
@@ -164,7 +165,7 @@ fn room_ends(own: End, parts: [(Link, End)]) -> List<End> {
 }
 
 // Links a lot to these candidates in turn, and records how its rooms end.
-fn Trial.choose(edit self, original: LotId, candidates: [LotId], early_drops: Set<LotId>) {
+fn Chains.choose(edit self, original: LotId, candidates: [LotId], early_drops: Set<LotId>) {
   lot = @view.lots[original]
   var parts = List<(Link, End)>()
   for id in candidates {
@@ -185,7 +186,7 @@ fn Trial.choose(edit self, original: LotId, candidates: [LotId], early_drops: Se
 
 // Returns the dearest price drop that has been replaced in its turn and has a room free, unless it
 // shares fewer nights than the likeliest candidate does.
-fn Trial.next_down(self, original: LotId, ranked: [LotId]) -> LotId? {
+fn Chains.next_down(self, original: LotId, ranked: [LotId]) -> LotId? {
   first = @view.lots[original]
   nights = shared_nights(first.booking, @view.lots[try ranked.first()].booking)
   ranked
@@ -200,22 +201,22 @@ fn Trial.next_down(self, original: LotId, ranked: [LotId]) -> LotId? {
 
 // Links the lots in this order. Those that `may_skip` go by rank alone, and the rest prefer the
 // next price drop down.
-fn run_trial(view: View, order: [LotId], may_skip: fn(Lot) -> Bool) -> Trial {
-  var trial = Trial { view, ledger: Ledger(view.lots) }
+fn build_chains(view: View, order: [LotId], may_skip: fn(Lot) -> Bool) -> Chains {
+  var chains = Chains { view, ledger: Ledger(view.lots) }
   for id in order {
     var ranked = view.likeliest_first(id, view.onward(id))
     early_drops = Set.of(view.early_drops(id))
-    if early_drops.any(drop => trial.lasting_rooms(drop, id) > 0) { trial.firsts.push(id) }
-    if not may_skip(view.lots[id]) and trial.next_down(id, ranked) is some(drop) {
-      if trial.ledger.replacements(drop).any(next => ranked.has(next)) { trial.firsts.push(id) }
+    if early_drops.any(drop => chains.lasting_rooms(drop, id) > 0) { chains.firsts.push(id) }
+    if not may_skip(view.lots[id]) and chains.next_down(id, ranked) is some(drop) {
+      if chains.ledger.replacements(drop).any(next => ranked.has(next)) { chains.firsts.push(id) }
       ranked.retain(next => next != drop)
       ranked.insert(0, drop)
     }
 
-    trial.choose(id, ranked, early_drops)
+    chains.choose(id, ranked, early_drops)
   }
 
-  trial
+  chains
 }
 
 // Returns how many rooms each guest would lose by these links, once the duplicates were added.
@@ -231,23 +232,23 @@ fn losses(take ledger: Ledger, view: View, order: [LotId]) -> Map<Text, Int> {
 
 // A guest with several rooms may need the next one down for another of them. So it's only preferred
 // for the guests who lose no more rooms that way.
-fn best_trial(view: View, order: [LotId]) -> Trial {
-  skipped = losses(run_trial(view, order, _ => true).ledger, view, order)
-  stepping = run_trial(view, order, _ => false)
+fn best_chains(view: View, order: [LotId]) -> Chains {
+  skipped = losses(build_chains(view, order, _ => true).ledger, view, order)
+  stepping = build_chains(view, order, _ => false)
   var harmed = losses(stepping.ledger, view, order)
   harmed.retain((guest, rooms) => rooms > skipped[guest])
   if harmed.is_empty() { return stepping }
-  run_trial(view, order, lot => harmed.has(lot.booking.guest))
+  build_chains(view, order, lot => harmed.has(lot.booking.guest))
 }
 
-// Returns the links of the trial's first bookings, and of all that carry those on. The rest are
+// Returns the links of the chains' first bookings, and of all that carry those on. The rest are
 // thrown away, so a drop that led nowhere changes nothing.
-fn links_down(view: View) -> List<Link> {
-  trial = best_trial(view, view.trial_order())
-  chained = graph.reachable(trial.firsts, id => trial.ledger.replacements(id))
+fn price_drop_links(view: View) -> List<Link> {
+  chains = best_chains(view, view.chaining_order())
+  chained = graph.reachable(chains.firsts, id => chains.ledger.replacements(id))
 
   // A lot's longest wanted rooms go by its first link, so that has to be the one that lasts.
-  trial.ledger.links
+  chains.ledger.links
     .filter(link => chained.has(link.original))
-    .sorted_by(link => -trial.ends_of(link.replacement)[0].until.micros())
+    .sorted_by(link => -chains.ends_of(link.replacement)[0].until.micros())
 }

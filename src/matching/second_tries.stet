@@ -108,14 +108,15 @@ fn View.of_guests_with(self, ids: [LotId], passes: fn(LotId) -> Bool) -> List<Lo
   ids.filter(id => guests.has(@lots[id].booking.guest))
 }
 
-// Another way to link a guest's lots. It may pass over some duplicates, and link the rest as if
-// those had never been made.
-data Try { passes_over: Suspicion?, weighs_all_drops: Bool }
+// Another way to link a guest's lots. It may link the rest as if her suspected duplicates had never
+// been made, and it may weigh all of her price drops.
+data Remedy { suspicion: Suspicion?, weighs_all_drops: Bool }
 
-fn tries() -> List<Try> {
-  var all: List<Try> = [Try { passes_over: none, weighs_all_drops: true }]
-  for kind in Suspicion.all {
-    for weighs_all_drops in [false, true] { all.push(Try { passes_over: kind, weighs_all_drops }) }
+// Returns the remedies in the order in which they're tried.
+fn remedies() -> List<Remedy> {
+  var all: List<Remedy> = [Remedy { suspicion: none, weighs_all_drops: true }]
+  for suspicion in Suspicion.all {
+    for weighs_all_drops in [false, true] { all.push(Remedy { suspicion, weighs_all_drops }) }
   }
 
   all
@@ -135,13 +136,13 @@ fn better_links(matched: Matched) -> List<Link>? {
   }
 
   var has_improved = false
-  for Try { passes_over, weighs_all_drops } in tries() {
+  for Remedy { suspicion, weighs_all_drops } in remedies() {
     var ids = view.of_guests_with(losers, id => best.lost[id] > 0), suspects = Set<LotId>()
     if weighs_all_drops {
       ids = view.of_guests_with(ids, id => view.has_price_drop(id))
     }
 
-    if passes_over is some(kind) {
+    if suspicion is some(kind) {
       ids.retain(id => view.is_suspect(id, kind))
       suspects = Set.of(ids)
     }
