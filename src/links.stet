@@ -197,6 +197,8 @@ pub fn Usage.add(edit self, lot: LotId, arrival: Day, departure: Day, rooms: Int
   for night in arrival..departure { @rooms[(lot, night)] = @on(lot, night) + rooms }
 }
 
+// The ledger that matching returns, and that every report reads, has the lots as they were read.
+// Matching also tries links out in scratch ledgers, of the lots as it sees them.
 pub type Ledger {
   pub readonly lots: List<Lot>,
   pub readonly links: List<Link> = [],

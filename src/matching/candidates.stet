@@ -68,11 +68,14 @@ fn is_rebooking(original: Lot, release: Release, candidate: Booking, window: Dur
 
 // Returns the lots that could have replaced this one.
 fn View.candidates(self, original: LotId) -> List<LotId> {
+  lot = @lots[original]
   release = @release(original)
-  var found = @guests_lots(original).filter(id => @may_go_on_as(original, id))
-  found.retain(id => is_rebooking(@lots[original], release, @lots[id].booking, @window))
-  found += @members(@lots[original].booking).filter(id => not stood_beside(@lots, original, id))
-  found.retain(id => not @passed_over.has(id))
+  var found = @guests_offers(original)
+  found.retain(
+    id => @may_go_on_as(original, id) and is_rebooking(lot, release, @lots[id].booking, @window)
+  )
+
+  found += @members(lot.booking).filter(id => not stood_beside(@lots, original, id))
   found
 }
 

@@ -164,22 +164,3 @@ fn Draft.settle(edit self, order: [LotId]) {
     if not @unlink_lapsed_drops() and not @unlink_false_duplicates() { return }
   }
 }
-
-// Returns what to link in place of these links, which the lots chose in this order.
-fn settle_contests(
-  view: View,
-  order: [LotId],
-  links: [Link],
-  weighs_all_drops: Bool,
-) -> List<Link> {
-  var draft = Draft(view, links)
-  draft.prefer_better_fits(order, id => view.choices(id))
-  if weighs_all_drops { draft.weigh_all_drops(order) }
-  draft.settle(order)
-  if draft.part_occupied_rooms(order) {
-    draft.settle(order.filter(id => view.lots[id].outcome is not :left_early(_)))
-  }
-
-  forgiven = draft.give_way_to_blocks(order)
-  draft.links() + forgiven
-}

@@ -4,12 +4,11 @@ part of matching
 // Returns a released lot's price drops that were given up too.
 fn View.released_drops(self, original: LotId) -> List<LotId> {
   first = @lots[original]
-  @guests_lots(original).filter(
+  @guests_offers(original).filter(
     id => is_price_drop(first, @lots[id].booking)
       and may_stand_in_for(@lots[id].booking, first.booking)
       and not @lots[id].is_held()
       and not stood_beside(@lots, original, id)
-      and not @passed_over.has(id)
   )
 }
 

@@ -2,27 +2,72 @@
 // linked again in another way, and those links are used wherever they lose less.
 part of matching
 
+// Why a second try takes a lot for a duplicate. A real booking can look like one, such as a price
+// drop that's soon replaced, so the surest reason is tried by itself first.
+type Suspicion =
+  | surest      // It's both of the others, and in no sitting of price drops.
+  | brief       // It was held for no longer than an hour.
+  | no_cheaper  // It cost as much as the kept room, or more.
+
+// Another way to link a guest's lots. It may link the rest as if her suspected duplicates had never
+// been made, and it may weigh all of her price drops.
+data Remedy { suspicion: Suspicion?, weighs_all_drops: Bool }
+
+// Returns the remedies in the order in which they're tried.
+fn remedies() -> List<Remedy> {
+  var all: List<Remedy> = [Remedy { suspicion: none, weighs_all_drops: true }]
+  for suspicion in Suspicion.all {
+    for weighs_all_drops in [false, true] { all.push(Remedy { suspicion, weighs_all_drops }) }
+  }
+
+  all
+}
+
+fn View.is_suspect(self, id: LotId, suspicion: Suspicion) -> Bool {
+  match suspicion {
+    :surest =>
+      @held_for(id) <= one_sitting and not @sittings.has(id) and @is_suspect(id, :no_cheaper)
+    :brief => @may_be_brief_duplicate(id)
+    :no_cheaper => @duplicated(id).any(kept => @lots[id].booking.rate >= @lots[kept].booking.rate)
+  }
+}
+
 // Some links, and the rooms that each released lot loses by them.
 data Linking { links: List<Link>, lost: Map<LotId, Int> }
 
-// Links just these lots, which are in order and whole parties, as if the file had no others.
-fn link_again(
-  matched: Matched,
+// Makes passes 1 to 8 by a remedy. The suspects choose nothing and are nobody's choice, so all that
+// they can be is duplicates, once the other lots' duplicates are linked.
+fn Remedy.link(self, take as_read: List<Lot>, window: Duration, suspects: Set<LotId>) -> Linking {
+  var view = View(as_read, window)
+  view.withdraw(suspects)
+  order = view.choosing_order()
+  choosers = order.filter(id => not suspects.has(id))
+  var draft = first_draft(view, choosers)
+  if @weighs_all_drops { draft.weigh_all_drops(choosers) }
+  settled = settled_links(draft, choosers)
+  ledger = finished_ledger(as_read, view, settled, [choosers, order.filter(id => suspects.has(id))])
+  Linking { links: ledger.links, lost: Map.of(order, id => (id, ledger.lost_rooms(id))) }
+}
+
+// Links just these of the lots, which are in order and whole parties, as if the file had no others.
+fn Remedy.link_only(
+  self,
   ids: [LotId],
+  as_read: [Lot],
+  window: Duration,
   suspects: Set<LotId>,
-  weighs_all_drops: Bool,
 ) -> Linking {
-  as_read = ids.map(id => matched.ledger.lots[id])
-  passed_over =
-    Set.of(List.filled_by(ids.size, at => LotId(at)).filter(at => suspects.has(ids[at])))
-  again = find_links(as_read, matched.view.window, passed_over, weighs_all_drops)
+  positions = List.filled_by(ids.size, at => LotId(at))
+  Linking { links, lost } =
+    @link(ids.map(id => as_read[id]), window, Set.of(positions.filter(at => suspects.has(ids[at]))))
+
   Linking {
-    links: again.ledger.links.map(link => Link {
+    links: links.map(link => Link {
       ..link,
       original: ids[link.original],
       replacement: ids[link.replacement],
     }),
-    lost: Map.of(again.order, at => (ids[at], again.ledger.lost_rooms(at))),
+    lost: Map.of_pairs(lost.map((at, rooms) => (ids[at], rooms))),
   }
 }
 
@@ -86,45 +131,14 @@ fn View.has_price_drop(self, id: LotId) -> Bool {
   @onward(id).any(next => is_price_drop(@lots[id], @lots[next].booking))
 }
 
-// Why a second try takes a lot for a duplicate. A real booking can look like one, such as a price
-// drop that's soon replaced, so the surest reason is tried by itself first.
-type Suspicion =
-  | surest      // It's both of the others, and in no sitting of price drops.
-  | brief       // It was held for no longer than an hour.
-  | no_cheaper  // It cost as much as the kept room, or more.
-
-fn View.is_suspect(self, id: LotId, suspicion: Suspicion) -> Bool {
-  match suspicion {
-    :surest =>
-      @held_for(id) <= one_sitting and not @sittings.has(id) and @is_suspect(id, :no_cheaper)
-    :brief => @may_be_brief_duplicate(id)
-    :no_cheaper => @duplicated(id).any(kept => @lots[id].booking.rate >= @lots[kept].booking.rate)
-  }
-}
-
 // Keeps all the lots of each guest who has one that passes a test.
 fn View.of_guests_with(self, ids: [LotId], passes: fn(LotId) -> Bool) -> List<LotId> {
   guests = Set.of(ids.filter(passes).map(id => @lots[id].booking.guest))
   ids.filter(id => guests.has(@lots[id].booking.guest))
 }
 
-// Another way to link a guest's lots. It may link the rest as if her suspected duplicates had never
-// been made, and it may weigh all of her price drops.
-data Remedy { suspicion: Suspicion?, weighs_all_drops: Bool }
-
-// Returns the remedies in the order in which they're tried.
-fn remedies() -> List<Remedy> {
-  var all: List<Remedy> = [Remedy { suspicion: none, weighs_all_drops: true }]
-  for suspicion in Suspicion.all {
-    for weighs_all_drops in [false, true] { all.push(Remedy { suspicion, weighs_all_drops }) }
-  }
-
-  all
-}
-
-// Returns links that lose less than those that were found, if it finds any.
-fn better_links(matched: Matched) -> List<Link>? {
-  Matched { ledger, view, order } = matched
+// Returns links that lose less than a finished ledger's, if it finds any.
+fn links_after_second_tries(ledger: Ledger, view: View, order: [LotId]) -> List<Link>? {
   losers = view.of_guests_with(order, id => ledger.lost_rooms(id) > 0 and view.had_a_choice(id))
   if losers.is_empty() { return none }
 
@@ -136,19 +150,20 @@ fn better_links(matched: Matched) -> List<Link>? {
   }
 
   var has_improved = false
-  for Remedy { suspicion, weighs_all_drops } in remedies() {
+  for remedy in remedies() {
     var ids = view.of_guests_with(losers, id => best.lost[id] > 0), suspects = Set<LotId>()
-    if weighs_all_drops {
+    if remedy.weighs_all_drops {
       ids = view.of_guests_with(ids, id => view.has_price_drop(id))
     }
 
-    if suspicion is some(kind) {
-      ids.retain(id => view.is_suspect(id, kind))
+    if remedy.suspicion is some(suspicion) {
+      ids.retain(id => view.is_suspect(id, suspicion))
       suspects = Set.of(ids)
     }
 
     if ids.is_empty() { continue }
-    other = link_again(matched, in_parties_of(party_of, involved, ids), suspects, weighs_all_drops)
+    parties = in_parties_of(party_of, involved, ids)
+    other = remedy.link_only(parties, ledger.lots, view.window, suspects)
     if best.improve(ledger.lots, other) { has_improved = true }
   }
 

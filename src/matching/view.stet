@@ -48,6 +48,12 @@ fn members_by_group(indexed: [Lot], arrivals: [LotId]) -> Calendars {
   calendars
 }
 
+fn without(calendars: Calendars, ids: Set<LotId>) -> Frozen<Calendars> {
+  var rest = copy calendars
+  for _, edit calendar in rest { calendar.ids.retain(id => not ids.has(id)) }
+  Frozen.of(rest)
+}
+
 // When a lot was given up. That's one moment, unless it went in a sitting with others.
 data Release { first: Moment, last: Moment }
 
@@ -61,10 +67,10 @@ type View {
   lots: List<Lot>,
   window: Duration,
   by_guest: Frozen<Calendars>,
+  offers_by_guest: Frozen<Calendars>,  // This and the next have the lots that may be replacements.
   members_by_group: Frozen<Calendars>,
   followers: List<LotId> = [],  // These are the released lots that price drops can affect.
   sittings: Map<LotId, Release> = Map(),
-  passed_over: Set<LotId> = Set(),  // In a second try, these may only be duplicates.
 }
 
 fn View.new(as_read: [Lot], window: Duration) -> View {
@@ -72,7 +78,7 @@ fn View.new(as_read: [Lot], window: Duration) -> View {
   arrivals = by_arrival(lots)
   by_guest = Frozen.of(calendars_by_guest(lots, arrivals))
   members = Frozen.of(members_by_group(lots, arrivals))
-  var view = View { lots, window, by_guest, members_by_group: members }
+  var view = View { lots, window, by_guest, offers_by_guest: by_guest, members_by_group: members }
   view.followers = view.find_followers()
   view.sittings = view.find_sittings()
   for id, release in view.sittings { cancel_at(edit view.lots[id], release.last) }
@@ -83,6 +89,14 @@ fn View.new(as_read: [Lot], window: Duration) -> View {
 fn cancel_at(edit lot: Lot, moment: Moment) {
   end = Stamp { ..(lot.released() else panic("a sitting's lots were released")), moment }
   lot.outcome = if lot.was_occupied() { :left_early(end) } else { :canceled(end) }
+}
+
+// Makes these lots nobody's replacement. They can still be duplicates, and have them.
+fn View.withdraw(edit self, ids: Set<LotId>) {
+  if ids.is_empty() { return }
+  @offers_by_guest = without(@offers_by_guest, ids)
+  @members_by_group = without(@members_by_group, ids)
+  @followers.retain(id => not ids.has(id))
 }
 
 fn released_at(lot: Lot) -> Moment { (lot.released() else panic("the lot was released")).moment }
@@ -96,6 +110,12 @@ fn View.release(self, id: LotId) -> Release {
 fn View.guests_lots(self, id: LotId) -> List<LotId> {
   booking = @lots[id].booking
   @by_guest[booking.guest].overlapping(@lots, booking)
+}
+
+// Returns those of them that may be replacements.
+fn View.guests_offers(self, id: LotId) -> List<LotId> {
+  booking = @lots[id].booking
+  @offers_by_guest[booking.guest].overlapping(@lots, booking)
 }
 
 // The group's code says where a member's room came from, so it may be booked at any time.
