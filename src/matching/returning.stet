@@ -35,7 +35,9 @@ fn Shifter.may_return(self, id: LotId, ids: [LotId]) -> Bool {
   })
 }
 
-fn canceled_in_the_end(lots: [Lot], ids: Set<LotId>) -> List<Lot> {
+// Returns the lots, with those of `ids` that are held marked as canceled after every real event. So
+// they still outlast any booking, but no longer make a stay go ahead.
+fn as_never_kept(lots: [Lot], ids: Set<LotId>) -> List<Lot> {
   List.filled_by(lots.size, id => {
     lot = lots[id]
     if not lot.is_held() or not ids.has(id) { return lot }
@@ -49,12 +51,17 @@ fn Shifter.unmade_shifts(self, ledger: Ledger, guests: [List<LotId>]) -> Map<Tex
   firsts = Set.of(guests.flat_map(ids => ids.filter(id => @may_return(id, ids))))
   if firsts.is_empty() { return Map() }
 
-  // A held replacement would take a first booking's place beside the nights before or after it.
+  // Whether a room may shift depends on its stay, so this needs the stays that there would have
+  // been. Dropping the first bookings' links isn't enough for that, since their replacements are
+  // still there for the same nights, and `stays.join` pairs held rooms first. If the guest keeps
+  // the nights before the trip, the replacement would be joined to those in the first booking's
+  // place. That would be left as a true cancellation, and be free to shift. A lot can't be taken
+  // out, since its id is its position, so the replacements are marked as canceled.
   replacements = graph.reachable(firsts.keys(), id => ledger.replacements(id))
   links = ledger.links.filter(link => not firsts.has(link.original))
   var unlinked =
-    Ledger.with_links(canceled_in_the_end(ledger.lots, replacements), links, @view.sitting_ends())
-  supposed = View { ..@view, lots: canceled_in_the_end(@view.lots, replacements) }
+    Ledger.with_links(as_never_kept(ledger.lots, replacements), links, @view.sitting_ends())
+  supposed = View { ..@view, lots: as_never_kept(@view.lots, replacements) }
   shifter = Shifter(unlinked, supposed, @limits)
   for ids in guests {
     if ids.any(id => firsts.has(id)) { shifter.shift_rooms(edit unlinked, ids, []) }
