@@ -212,7 +212,7 @@ pub fn list_shifts(ledger: Ledger, all_stays: [Stay], filter: Filter) -> Sheet {
       "new_departure", "days", "rooms", "value", "new_value",
     ],
     text_columns: 9,
-    has_bare_numbers: true,
+    bare_columns: 4,
   }
 
   shifts_from = shifts_by_lot(ledger)

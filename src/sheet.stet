@@ -7,7 +7,7 @@ pub data Sheet {
   headings: List<Text>,
   text_columns: Size,
   rows: List<List<Text>> = [],
-  has_bare_numbers: Bool = false,  // Otherwise, CSV quotes all of a row that has a negative number.
+  bare_columns: Size = 0,  // CSV never quotes this many columns of numbers, at the end of each row.
 }
 
 pub fn Sheet.as_table(take self) -> Text {
@@ -21,19 +21,16 @@ pub fn Sheet.as_table(take self) -> Text {
   unicode.format_table(@rows, alignments)
 }
 
-// Codes come from outside, so this marks any that a spreadsheet would run as a formula.
+// Codes come from outside, so the writer marks any that a spreadsheet would run as a formula. It
+// also quotes every cell that it's given along with a negative number.
 pub fn Sheet.as_csv(self) -> Text {
   var writer = csv.Writer.for_people(',', line_ending: :lf)
   writer.write_row(@headings)
-  if not @has_bare_numbers {
-    for row in @rows { writer.write_row(row) }
-    return writer.take_text()
-  }
-
   var text = writer.take_text()
   for row in @rows {
-    writer.write_row(row[..@text_columns])
-    text.add("{writer.take_text().trim_suffix("\n")},{row[@text_columns..].join(",")}\n")
+    first_bare = row.size - @bare_columns
+    writer.append_to(edit text, line => line.write_row(row[..first_bare]))
+    for number in row[first_bare..] { text.insert(text.size - 1, ",{number}") }
   }
 
   text
