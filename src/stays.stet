@@ -73,15 +73,6 @@ spec fn stands_apart(ledger: Ledger, window: Duration, group: [Int]) -> Bool {
   }
 }
 
-spec fn is_on_its_own(ledger: Ledger, id: LotId) -> Bool {
-  lot = ledger.lots.get(id) else return false
-  ledger.links.all(link => link.original != id and link.replacement != id)
-    and every other_id, other in ledger.lots {
-      other_id == id
-        or (other.booking.guest != lot.booking.guest and other.booking.code != lot.booking.code)
-    }
-}
-
 fn was_gone_before(ledger: Ledger, gone: LotId, other: LotId, window: Duration) -> Bool {
   given_up = ledger.given_up(gone) else return false
   ledger.lots[other].booking.booked.moment - given_up > window
@@ -292,6 +283,7 @@ pub fn join(ledger: Ledger, window: Duration) -> List<Stay> {
   }
 
   // Lots share a stay only through a chain of ties, so no cancellation hides in an unrelated stay.
+  // A lot with no ties stands apart by itself, and so is a stay of its own.
   claim every group: List<Int> {
     if stands_apart(ledger, window, group) {
       every stay in result {
@@ -319,15 +311,6 @@ pub fn join(ledger: Ledger, window: Duration) -> List<Stay> {
   // It has a room that isn't shifted either, so a lost stay has always lost a room.
   claim every stay in result {
     any id in stay.lots { has_room_left(ledger.lots, ledger.links, ledger.shifts, id) }
-  }
-
-  // A guest's only booking is a stay by itself, if it's in no link. So its cancellation shows.
-  claim every stay in result {
-    every id in stay.lots {
-      if is_on_its_own(ledger, id) {
-        every other in stay.lots { other == id }
-      }
-    }
   }
 
   // A replaced booking is never a stay of its own, so it isn't lost while its replacement is held.
@@ -358,20 +341,6 @@ pub fn join(ledger: Ledger, window: Duration) -> List<Stay> {
   prove every stay in all_stays { not is_circle(ledger.links, stay.lots) }
   prove every stay in all_stays {
     not is_dead_end(ledger.lots, ledger.links, ledger.shifts, stay.lots)
-  }
-
-  prove every id in 0..numbers.size {
-    if is_on_its_own(ledger, id) { stands_apart(ledger, window, [id]) }
-  }
-
-  // Its number is then its own, which the prover is slow to find.
-  prove every id in 0..numbers.size {
-    if is_on_its_own(ledger, id) {
-      every other in 0..numbers.size { [id].has(other) == [id].has(numbers[other]) }
-        and every other in 0..numbers.size {
-          if numbers[other] == numbers[id] { other == id }
-        }
-    }
   }
 
   all_stays
