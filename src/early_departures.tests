@@ -1,23 +1,10 @@
 // Examples of how a booking that's left early is linked.
-import ./listings
 import ./samples { ledger_of }
-import ./stays
+import ./tests/reports { verdicts }
 
 const march = "ann,LIS,2027-03-01,2027-03-05"
 const last_nights = "ann,LIS,2027-03-03,2027-03-05"
 const leaves_a = "2027-03-01 15:00,check_in,A\n2027-03-03 10:00,check_out,A"
-
-// Returns the rows of `bookings` that aren't held, as in "A rebooked B, B lost*2".
-fn verdicts(rows: Str) -> Text {
-  ledger = ledger_of(rows)
-  listings.list_bookings(ledger, stays.join(ledger, 72h), listings.Filter {}).rows
-    .filter(row => row[7] != "held")
-    .map(
-      row => "{"{row[1]} {row[7]} {row[8]}".trim()}{if row[9] == "1" { "" } else { "*{row[9]}" }}"
-    )
-    .sorted()
-    .join(", ")
-}
 
 test "nights that are given back are replaced as canceled ones are" {
   left = "2027-01-01,book,A,{march},100\n{leaves_a}"

@@ -1,19 +1,8 @@
 import ./samples { ledger_of }
+import ./tests/reports { links_in }
 
 const march = "LIS,2027-03-01,2027-03-04"
 const booked_a = "2027-01-01 09:00,book,A,ann,{march},100"
-
-// Returns the links, as in "A>B B>C*2", where *2 stands for two rooms.
-fn links_in(rows: Str) -> Text {
-  ledger = ledger_of(rows)
-  ledger.links
-    .map(link => {
-      rooms = if link.rooms == 1 { "" } else { "*{link.rooms}" }
-      "{ledger.lots[link.original].booking.code}>{ledger.lots[link.replacement].booking.code}{rooms}"
-    })
-    .sorted()
-    .join(" ")
-}
 
 // Returns the links when A is canceled at noon on February 1, beside one other booking.
 fn links_beside(other: Str) -> Text { links_in("{booked_a}\n2027-02-01 12:00,cancel,A\n{other}") }

@@ -1,22 +1,9 @@
 // Examples of which rooms shift to other dates.
-import ./matching { ShiftLimits }
-import ./samples { ledger_of }
+import ./tests/reports { shifts_in }
 
 const first_week = "ann,LIS,2027-03-01,2027-03-04,100"
 const second_week = "ann,LIS,2027-03-08,2027-03-11,100"
 const canceled_a = "2027-01-01,book,A,{first_week}\n2027-01-20 10:00,cancel,A"
-
-// Returns the shifts, as in "A>B B>C*2", where *2 stands for two rooms.
-fn shifts_in(rows: Str, window: Duration = 1h) -> Text {
-  ledger = ledger_of(rows, ShiftLimits { days: 30, window })
-  ledger.shifts
-    .map(shift => {
-      codes = [shift.original, shift.replacement].map(id => ledger.lots[id].booking.code)
-      "{codes.join(">")}{if shift.rooms == 1 { "" } else { "*{shift.rooms}" }}"
-    })
-    .sorted()
-    .join(" ")
-}
 
 // Returns the shifts when A is canceled at 10:00 on January 20, beside these other events.
 fn shifts_beside(others: Str, window: Duration = 1h) -> Text {

@@ -1,11 +1,10 @@
 // Drawn stories whose right stays are known from how they're told, and not from the program's code.
 import random
 import time
-import ./listings
 import ./matching { ShiftLimits }
 import ./pace
 import ./samples { at, day, day_at, ledger_of }
-import ./stays
+import ./tests/reports { stays_of }
 
 type Few = Int where 1 <= it <= 3
 type Price = Int where 80 <= it <= 120
@@ -45,13 +44,8 @@ fn Row.cells(self) -> List<Text> {
   ]
 }
 
-fn listed_stays(events: Str, shift_limits: ShiftLimits? = none) -> List<List<Text>> {
-  ledger = ledger_of(events, shift_limits)
-  listings.list_stays(ledger, stays.join(ledger, 72h), listings.Filter {}).rows
-}
-
 fn expect_stays(events: Str, expected: [Row]) {
-  expect listed_stays(events).sorted() == expected.map(row => row.cells()).sorted()
+  expect stays_of(events).rows.sorted() == expected.map(row => row.cells()).sorted()
 }
 
 // How long after a cancellation its replacement is booked.
@@ -173,7 +167,7 @@ test "a trip that's rebooked and shifted any number of times is one stay" (
     repricing: kept_nights * (first_rate - rate),
   }
 
-  expect listed_stays(events, ShiftLimits { days: 30, window: 72h }) == [stay.cells()]
+  expect stays_of(events, ShiftLimits { days: 30, window: 72h }).rows == [stay.cells()]
 }
 
 test "a trip that goes back and forth between two weeks is one stay, and hides no other" (
@@ -189,7 +183,6 @@ test "a trip that goes back and forth between two weeks is one stay, and hides n
     events.add("{at(now + 5m)},book,{step + 1},{weeks[(step + 1) % 2]},{rooms}\n")
   }
 
-  // Each is a stay's name, its result and its nights that were lost.
   var expected: List<Text> = ["0 expected 0"]
   if second_trip is some(other_rooms) {
     events.add("{at(1h)},book,other,ann,lis,{date(14)},{date(16)},100,{other_rooms}\n")
@@ -197,8 +190,8 @@ test "a trip that goes back and forth between two weeks is one stay, and hides n
     expected.push("other canceled {2 * other_rooms}")
   }
 
-  expect listed_stays(events, ShiftLimits { days: 30, window: 1h })
-      .map(row => "{row[0]} {row[5]} {row[8]}")
+  expect stays_of(events, ShiftLimits { days: 30, window: 1h })
+      .columns(["stay", "result", "lost_nights"])
     == expected
 }
 
@@ -518,8 +511,7 @@ test "rooms that follow the price down, each in its own way, and are all kept lo
     var rng = random.new(seed), events = ""
     for room in 0..rng.between(2, 4) { events.add(falling_rooms(edit rng, "{room}", are_blocks)) }
 
-    // Each is a stay's result, and its nights that were lost.
-    for row in listed_stays(events) { expect "{row[5]} {row[8]}" == "expected 0" }
+    for stay in stays_of(events).columns(["result", "lost_nights"]) { expect stay == "expected 0" }
   }
 }
 
@@ -553,8 +545,7 @@ test "a guest who rebooks each of her rooms loses none, however the rebookings o
     }
   }
 
-  // Each is a stay's result, and its nights that were lost.
-  for row in listed_stays(events) { expect "{row[5]} {row[8]}" == "expected 0" }
+  for stay in stays_of(events).columns(["result", "lost_nights"]) { expect stay == "expected 0" }
 }
 
 // One of a run of bookings, each for the nights after the last. Its times are in days.
@@ -663,7 +654,6 @@ test "rebooking a half of a back-to-back trip doesn't join it to a second room" 
     }
   }
 
-  // Each is a stay's result, and its nights that were held and lost.
   var expected: List<Text> = ["expected 8 0"]
   lost = 4 * second_room.count(half => half?.is_canceled else false)
   held = 4 * second_room.count(half => half is not none) - lost
@@ -671,7 +661,8 @@ test "rebooking a half of a back-to-back trip doesn't join it to a second room" 
     expected.push("{if held > 0 { "expected" } else { "canceled" }} {held} {lost}")
   }
 
-  expect listed_stays(events).map(row => "{row[5]} {row[7]} {row[8]}").sorted() == expected.sorted()
+  expect stays_of(events).columns(["result", "held_nights", "lost_nights"]).sorted()
+    == expected.sorted()
 }
 
 test "of a price drop's rooms, the one that lasts carries on the first booking's rate" (
@@ -805,8 +796,7 @@ test "a trip that's called off is lost, though its last booking runs into anothe
   events.add("{at(now + held.length)},cancel,{rebookings}\n")
   events.add("{at(now - other_booked.length)},book,other,ann,{other.cells(10)},{rooms}\n")
 
-  // Each is a stay's name, its result and its nights that were lost.
-  expect listed_stays(events).map(row => "{row[0]} {row[5]} {row[8]}")
+  expect stays_of(events).columns(["stay", "result", "lost_nights"])
     == ["0 canceled {11 * rooms}", "other expected 0"]
 }
 
@@ -898,7 +888,7 @@ fn true_cancellations(spans: [Spanned]) -> Int {
     if until is some(end) { events.add("{at(end)},cancel,{code}\n") }
   }
 
-  listed_stays(events).count(row => row[5] == "canceled")
+  stays_of(events).only("result", ["canceled"]).rows.size
 }
 
 test "five-minute duplicates add no true cancellation, whatever is rebooked around them" (
@@ -1003,8 +993,7 @@ test "a guest who swaps her own booking for one at her group's rate keeps her st
     {at(released.after)},cancel,G
     """
 
-  // Each is a stay's name, its result, its bookings and its nights that were lost.
-  expect listed_stays(events).map(row => "{row[0]} {row[5]} {row[6]} {row[8]}")
+  expect stays_of(events).columns(["stay", "result", "bookings", "lost_nights"])
     == ["G canceled 1 {rooms * block.nights()}", "A expected 2 0"]
 }
 
@@ -1038,8 +1027,7 @@ test "members' duplicates take no room from their block, and lose none" (
     bookings += 1
   }
 
-  // Each is a stay's name, its result, its bookings and its nights that were lost.
-  expect listed_stays(events).map(row => "{row[0]} {row[5]} {row[6]} {row[8]}")
+  expect stays_of(events).columns(["stay", "result", "bookings", "lost_nights"])
     == ["G expected {bookings} {spare_rooms * block.nights()}"]
   ledger = ledger_of(events)
   for id, lot in ledger.lots { expect lot.booking.is_block or ledger.lost_rooms(id) == 0 }

@@ -1,9 +1,9 @@
 // Tests of the whole analysis on generated events. What they expect is worked out from how the
 // events were made, and not by any of the program's code.
 import random
-import ./listings
 import ./samples { at, day_at, ledger_of }
 import ./stays
+import ./tests/reports { stays_of }
 
 table Pause | length: Duration {
   hours     | 2h
@@ -167,8 +167,7 @@ test "the order of an hour's cancellations changes no stay, loss or repricing" (
   reports = [minutes, minutes.sorted()].map(order => {
     var rows = copy booked
     for code, minute in order { rows.add("{at(deadline + 1m * minute)},cancel,{code}\n") }
-    ledger = ledger_of(rows)
-    listings.list_stays(ledger, stays.join(ledger, 72h), listings.Filter {}).as_csv()
+    stays_of(rows)
   })
 
   expect reports[0] == reports[1]

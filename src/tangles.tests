@@ -10,9 +10,11 @@ import ./listings
 import ./matching { ShiftLimits }
 import ./pace
 import ./samples { at, day, day_at, ledger_of, lots_of }
-import ./sheet { Sheet }
 import ./stays
 import ./summary
+import ./tests/reports {
+  figure, given_up, listed_bookings, listed_nights, listed_shifts, listed_stays,
+}
 import ./totals { Fate }
 
 type Few = Int where 1 <= it <= 3
@@ -144,22 +146,6 @@ test "the order of the rows changes no report" (plans: List<Plan>, seed: u64) {
   expect every_report(rows) == expected
 }
 
-// Reads a printed count, or an amount of money in cents.
-fn figure(cell: Str) -> Int {
-  cell.replace(",", "").replace(".", "").to_int() else panic("that's a figure")
-}
-
-fn Sheet.cell(self, row: [Text], heading: Str) -> Text {
-  row[@headings.find_where(each_heading => each_heading == heading) else panic("that's a column")]
-}
-
-fn Sheet.total(self, heading: Str) -> Int { @rows.sum(row => figure(@cell(row, heading))) }
-
-// Keeps the rows that have one of these values in a column.
-fn Sheet.only(self, heading: Str, values: [Str]) -> Sheet {
-  Sheet { ..self, rows: @rows.filter(row => values.has(@cell(row, heading))) }
-}
-
 // Returns the counts and amounts on the summary's line that has this label.
 fn summary_line(report: Str, label: Str) -> List<Int> {
   line =
@@ -176,10 +162,9 @@ test "the stays, the nights and the summary agree on what was held, lost and rep
 fn expect_reports_to_agree(plans: [Plan], rows: [Text], shift_limits: ShiftLimits? = none) {
   if plans.is_empty() { return }
   ledger = ledger_of(rows.join("\n"), shift_limits)
-  all_stays = stays.join(ledger, 72h)
-  by_stay = listings.list_stays(ledger, all_stays, listings.Filter {})
-  by_night = listings.list_nights(ledger, listings.Filter {})
-  report = summary.report(ledger, all_stays)
+  by_stay = listed_stays(ledger)
+  by_night = listed_nights(ledger)
+  report = summary.report(ledger, stays.join(ledger, 72h))
 
   expect by_night.total("held") == by_stay.total("held_nights")
   expect by_night.total("lost") == by_stay.total("lost_nights")
@@ -214,8 +199,8 @@ test "each night's row balances, and loses the rooms that the bookings show as l
   plans: List<Plan>,
 ) {
   ledger = ledger_of(rows_of(plans).join("\n"))
-  by_night = listings.list_nights(ledger, listings.Filter {})
-  by_booking = listings.list_bookings(ledger, stays.join(ledger, 72h), listings.Filter {})
+  by_night = listed_nights(ledger)
+  by_booking = listed_bookings(ledger)
   lost = by_booking.only("verdict", ["lost"])
   expect by_night.total("added") == plans.sum(plan => plan.rooms() * plan.nights)
   for row in by_night.rows {
@@ -388,7 +373,7 @@ test "each night's repricing is that of a model that follows each room" (tangle:
 }
 
 fn expect_modeled_repricing(ledger: Ledger) {
-  by_night = listings.list_nights(ledger, listings.Filter {})
+  by_night = listed_nights(ledger)
   var losses = List<Int>()
   for row in by_night.rows {
     expected = wishes(ledger, by_night.cell(row, "hotel"), day(by_night.cell(row, "night")))
@@ -597,23 +582,18 @@ test "shifting only takes rooms out of the losses" (tangle: ShiftingTangle) {
   expect before.shifts.is_empty() and after.links == before.links
   expect listings.list_pace(after, everything) == listings.list_pace(before, everything)
 
-  nights_before = listings.list_nights(before, everything)
-  nights_after = listings.list_nights(after, everything)
-  for heading in ["hotel", "night", "added", "removed", "held", "repricing_loss"] {
-    expect nights_after.rows.map(row => nights_after.cell(row, heading))
-      == nights_before.rows.map(row => nights_before.cell(row, heading))
-  }
+  nights_before = listed_nights(before)
+  nights_after = listed_nights(after)
+  unchanged = ["hotel", "night", "added", "removed", "held", "repricing_loss"]
+  expect nights_after.columns(unchanged) == nights_before.columns(unchanged)
 
-  all_stays = stays.join(after, 72h)
-  shifts = listings.list_shifts(after, all_stays, everything)
+  shifts = listed_shifts(after)
   expect nights_after.total("lost_revenue") + shifts.total("value")
     == nights_before.total("lost_revenue")
 
-  shifted = listings.list_bookings(after, all_stays, everything).only("verdict", ["shifted"])
-  for heading in ["stay", "booking", "replaced_by", "arrival", "rooms"] {
-    expect shifts.rows.map(row => shifts.cell(row, heading))
-      == shifted.rows.map(row => shifted.cell(row, heading))
-  }
+  shifted = listed_bookings(after).only("verdict", ["shifted"])
+  in_both = ["stay", "booking", "replaced_by", "arrival", "rooms"]
+  expect shifts.columns(in_both) == shifted.columns(in_both)
 
   // The stays are the old ones, joined by nothing but the shifts.
   var sets = graph.UnionFind.new()
@@ -623,7 +603,7 @@ test "shifting only takes rooms out of the losses" (tangle: ShiftingTangle) {
 
   for shift in after.shifts { _ = sets.union(shift.original, shift.replacement) }
   ids = List.filled_by(after.lots.size, id => Size(id))
-  expect all_stays.map(stay => stay.lots) == ids.group_by(id => sets.find(id)).values()
+  expect stays.join(after, 72h).map(stay => stay.lots) == ids.group_by(id => sets.find(id)).values()
 }
 
 // A slow model of shifting, in the ticket's words, which takes the links and stays as given.
@@ -1016,7 +996,7 @@ test "a check-out removes the nights that it gives back on its day, and no other
     expect curve.points.last()?.wanted == curve.points.last()?.on_books
   }
 
-  by_night = listings.list_nights(ledger, listings.Filter {})
+  by_night = listed_nights(ledger)
   for row in by_night.rows {
     expect figure(by_night.cell(row, "lost")) <= figure(by_night.cell(row, "removed"))
   }
@@ -1067,16 +1047,6 @@ test "a room that's left early takes one shift at most, and none if it's in use"
   }
 }
 
-// Returns what `bookings` says became of each room that was given up.
-fn verdicts(rows: [Text]) -> List<List<Text>> {
-  ledger = ledger_of(rows.join("\n"))
-  sheet = listings.list_bookings(ledger, stays.join(ledger, 72h), listings.Filter {})
-  headings = ["booking", "arrival", "departure", "verdict", "replaced_by", "rooms"]
-  sheet.only("status", ["canceled", "no-show", "left early"]).rows
-    .map(row => headings.map(heading => sheet.cell(row, heading)))
-    .sorted()
-}
-
 // The ticket's own words, as a model. The other bookings are made later, and have no kept night.
 test "nights that are given back fare as a canceled booking for those nights does" (
   tangle: Tangle,
@@ -1091,7 +1061,9 @@ test "nights that are given back fare as a canceled booking for those nights doe
     "2027-01-03,check_out,A",
   ]
   canceled = ["{made},A,ann,lis,2027-03-01,2027-03-04,{rate},{rooms}", "2027-01-03,cancel,A"]
-  expect verdicts(left + others) == verdicts(canceled + others)
+  headings = ["booking", "arrival", "departure", "verdict", "replaced_by", "rooms"]
+  expect given_up((left + others).join("\n")).columns(headings).sorted()
+    == given_up((canceled + others).join("\n")).columns(headings).sorted()
 }
 
 // One room, as the front desk saw it. Its nights are days of January, and its times are in hours.
