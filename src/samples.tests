@@ -5,6 +5,11 @@ import ./events
 import ./links { Ledger }
 import ./matching { ShiftLimits }
 
+// Drawn events have few values, so that they often overlap.
+pub type Few = Int where 1 <= it <= 3
+pub type Price = Int where 80 <= it <= 120
+pub type Hotel = lis | opo
+
 pub const header = "time,event,booking,guest,hotel,arrival,departure,rate,rooms,group"
 
 // Returns a file with these rows. A row may leave off its empty cells at the end.

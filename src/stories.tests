@@ -3,12 +3,9 @@ import random
 import time
 import ./matching { ShiftLimits }
 import ./pace
-import ./samples { at, day, day_at, ledger_of }
+import ./samples { Few, Hotel, Price, at, day, day_at, ledger_of }
 import ./tests/reports { stays_of }
-
-type Few = Int where 1 <= it <= 3
-type Price = Int where 80 <= it <= 120
-type Hotel = lis | opo
+import ./tests/stories/times { Delay, Minute, Parting, Pause, deadline }
 
 // Nights are numbered from the start of 2037, which is long after every story's last event.
 fn date(night: Int) -> Text { "{time.Date.from_day_number(day("2037-01-01") + night)}" }
@@ -46,15 +43,6 @@ fn Row.cells(self) -> List<Text> {
 
 fn expect_stays(events: Str, expected: [Row]) {
   expect stays_of(events).rows.sorted() == expected.map(row => row.cells()).sorted()
-}
-
-// How long after a cancellation its replacement is booked.
-table Delay     | length: Duration {
-  same_time     | 0s
-  hours_before  | -2h
-  hours_after   | 2h
-  window_before | -72h
-  window_after  | 72h
 }
 
 table Finish | event: Str | result: Str | is_held: Bool {
@@ -419,27 +407,6 @@ test "a stay that's rebooked isn't lost, whatever else the guest cancels around 
   ])
 }
 
-// What a guest does with a booking once she has made a cheaper one.
-type Parting = at_once | next_day | weeks_later | at_deadline(Minute)
-type Minute = Int where 0 <= it <= 60
-
-const deadline = 24h * 200
-
-fn Parting.when(self, replaced: Duration) -> Duration {
-  match self {
-    :at_once => replaced + 5m
-    :next_day => replaced + 24h
-    :weeks_later => replaced + 500h
-    :at_deadline(minute) => deadline + 1m * minute
-  }
-}
-
-table Pause | length: Duration {
-  hours     | 4h
-  one_day   | 24h
-  weeks     | 240h
-}
-
 // How long after her first room she books the second.
 table Lag   | length: Duration {
   same_time | 0s
@@ -448,7 +415,10 @@ table Lag   | length: Duration {
 }
 
 // The price falls, and she books both rooms again. She parts with each old booking in its own way.
-data Fall { pause: Pause, cut: Few, partings: [Parting; 2] }
+data Fall { pause: LongerPause, cut: Few, partings: [Parting; 2] }
+
+// She has both rooms before the price falls, or nothing would say which drop was whose.
+type LongerPause = Pause where it is not :two_hours
 
 type Falls = List<Fall> where 1 <= it.size <= 6
 

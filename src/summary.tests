@@ -1,25 +1,12 @@
 // Tests of the whole analysis on generated events. What they expect is worked out from how the
 // events were made, and not by any of the program's code.
 import random
-import ./samples { at, day_at, ledger_of }
+import ./samples { Few, Price, at, day_at, ledger_of }
 import ./stays
 import ./tests/reports { stays_of }
+import ./tests/stories/times { Delay, Minute, Parting, Pause, deadline }
 
-table Pause | length: Duration {
-  hours     | 2h
-  one_day   | 24h
-  weeks     | 240h
-}
-
-table Delay    | length: Duration {
-  minute       | 1m
-  hours        | 2h
-  whole_window | 72h
-}
-
-type Price = Int where 80 <= it <= 120
-
-data Rebooking { pause: Pause, delay: Delay, books_first: Bool, rate: Price }
+data Rebooking { pause: Pause, delay: Delay, rate: Price }
 data Story { rate: Price, rebookings: List<Rebooking>, gives_up: Bool }
 
 test "guests who rebook any number of times are each one stay" (stories: List<Story>) {
@@ -29,13 +16,13 @@ test "guests who rebook any number of times are each one stay" (stories: List<St
     var now = 24h * guest, rate: Int = story.rate
     rows.add("{at(now)},book,{guest}-0,{terms},{rate}\n")
     for count, step in story.rebookings {
-      first = now + step.pause.length
-      now = first + step.delay.length
+      // The pause runs until the earlier of the cancellation and the new booking.
+      canceled = now + step.pause.length - min(step.delay.length, 0s)
+      rebooked = canceled + step.delay.length
+      now = max(canceled, rebooked)
       rate = step.rate
-      rows.add(
-        "{at(if step.books_first { first } else { now })},book,{guest}-{count + 1},{terms},{rate}\n"
-      )
-      rows.add("{at(if step.books_first { now } else { first })},cancel,{guest}-{count}\n")
+      rows.add("{at(rebooked)},book,{guest}-{count + 1},{terms},{rate}\n")
+      rows.add("{at(canceled)},cancel,{guest}-{count}\n")
     }
 
     if story.gives_up {
@@ -63,20 +50,14 @@ test "guests who rebook any number of times are each one stay" (stories: List<St
   }
 }
 
-type Few = Int where 1 <= it <= 3
-type Minute = Int where 0 <= it <= 60
 type Cut = Int where 1 <= it <= 5
 
-// What a guest does with a booking once she has made a cheaper one.
-type Parting = at_once | next_day | weeks_later | at_deadline(Minute) | missed
-
-// She makes a booking, pauses, and makes the next for a lower rate.
-data Drop { pause: Pause, cut: Cut, parting: Parting }
+// She makes a booking, pauses, and makes the next for a lower rate. She may never cancel the first.
+data Drop { pause: Pause, cut: Cut, parting: Parting? }
 
 type Drops = List<Drop> where 1 <= it.size <= 12
 type Finish = stays(more_rooms: Few?) | rebooks_higher(Delay) | calls_off(Minute)
 
-const deadline = 24h * 200
 const trip = "ann,LIS,2027-09-01,2027-09-03"
 const beside_trip: [Str; 2] = ["ann,LIS,2027-08-30,2027-09-01", "ann,LIS,2027-09-03,2027-09-05"]
 
@@ -91,12 +72,9 @@ test "a guest who follows the price down is one stay, whenever she gives up each
     now += drop.pause.length
     rate -= drop.cut
     rows.add(match drop.parting {
-      :at_once => "{at(now + 5m)},cancel,{code}\n"
-      :next_day => "{at(now + 24h)},cancel,{code}\n"
-      :weeks_later => "{at(now + 500h)},cancel,{code}\n"
-      :at_deadline(minute) => "{at(deadline + 1m * minute)},cancel,{code}\n"
-      :missed if finish is :calls_off(_) => "{at(deadline)},cancel,{code}\n"
-      :missed => "2027-09-02,no_show,{code}\n"
+      some(parting) => "{at(parting.when(now))},cancel,{code}\n"
+      none if finish is :calls_off(_) => "{at(deadline)},cancel,{code}\n"
+      none => "2027-09-02,no_show,{code}\n"
     })
   }
 

@@ -9,7 +9,7 @@ import ./links { Ledger, Link, LotId }
 import ./listings
 import ./matching { ShiftLimits }
 import ./pace
-import ./samples { at, day, day_at, ledger_of, lots_of }
+import ./samples { Few, Hotel, at, day, day_at, ledger_of, lots_of }
 import ./stays
 import ./summary
 import ./tests/reports {
@@ -17,9 +17,7 @@ import ./tests/reports {
 }
 import ./totals { Fate }
 
-type Few = Int where 1 <= it <= 3
 type Who = ann | bob
-type Hotel = lis | opo
 type Role = alone | member | block
 
 table When | after: Duration {
