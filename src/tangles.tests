@@ -655,14 +655,14 @@ fn may_shift(
 }
 
 // Returns how many of a lot's rooms stand in for nothing on any night, and aren't duplicates.
-// `back` has a booking's lot for each of its rooms that came back, and doesn't count.
+// `back` has the lot that each of its rooms came back through, and those rooms don't count.
 fn free_rooms(ledger: Ledger, id: Size, back: [Size] = []) -> Int {
   lot = ledger.lots[id]
   var standing_in = 0, duplicates = 0
   parts = parts_of(ledger.lots, id)
   for night in lot.booking.arrival..whole_booking(ledger.lots, id).departure {
     links = ledger.links.filter(link => link.covers(night))
-    returned = back.count(first => ledger.lots[first].booking.covers(night))
+    returned = back.count(through => ledger.lots[through].booking.covers(night))
     standing_in = max(
       standing_in,
       links.sum(link => {
@@ -694,6 +694,42 @@ fn rooms_rebooked(ledger: Ledger, first: Size, last: Size) -> Int {
     else 0
 }
 
+// Says whether a lot was held for an hour or less, beside an older room that it could duplicate.
+fn is_brief_duplicate(lots: [Lot], id: Size) -> Bool {
+  lot = lots[id]
+  made = lot.booking.booked.moment
+  end = lot.released() else return false
+  end.moment - made <= 1h and lots.any(kept => {
+    older = kept.booking
+    older.guest == lot.booking.guest
+      and older.booked.moment < made
+      and max(older.arrival, lot.booking.arrival) < min(older.departure, lot.booking.departure)
+      and (lot.booking.is_block or not older.is_block)
+      and not (lot.was_occupied() and kept.was_occupied())
+      and (kept.released().map(gone => gone.moment > end.moment) else true)
+  })
+}
+
+fn ids_of(lots: [Lot]) -> List<Size> { List.filled_by(lots.size, id => Size(id)) }
+
+// Returns how many of a lot's rooms set out for `last` by way of `through`, which goes on as that
+// directly. It's the first lot itself, or the last of some brief duplicates in the way.
+fn rooms_by_way_of(ledger: Ledger, first: Size, through: Size, last: Size) -> Int {
+  if rooms_rebooked(ledger, through, last) == 0 { return 0 }
+  if first == through { return rooms_rebooked(ledger, first, last) }
+  if not is_brief_duplicate(ledger.lots, through) { return 0 }
+
+  way = graph.reachable([through], id => {
+    incoming = ledger.links.filter(link => link.replacement == id).map(link => link.original)
+    incoming.filter(earlier => is_brief_duplicate(ledger.lots, earlier))
+  })
+
+  onward = ledger.links.filter(link => link.original == first and way.has(link.replacement))
+  nights = onward.map(link => link.arrival)
+  nights.map(night => onward.filter(link => link.covers(night)).sum(link => link.rooms)).max()
+    else 0
+}
+
 // Says whether a trip's times and terms let it shift from one lot to another, and back to a third.
 fn may_come_back(
   ledger: Ledger,
@@ -702,15 +738,15 @@ fn may_come_back(
   last: Size,
   limits: ShiftLimits,
 ) -> Bool {
-  rooms_rebooked(ledger, first, last) > 0
-    and is_shift_by_terms(ledger, first, between, limits)
+  is_shift_by_terms(ledger, first, between, limits)
     and is_shift_by_terms(ledger, between, last, limits)
+    and ids_of(ledger.lots).any(through => rooms_by_way_of(ledger, first, through, last) > 0)
 }
 
 // Returns the two lots of each room that would have shifted if nothing had replaced it, for the
 // trips that may have come back. What did replace them is in no stay that goes ahead.
 fn unmade_shifts(ledger: Ledger, limits: ShiftLimits) -> List<(Size, Size)> {
-  ids = List.filled_by(ledger.lots.size, id => Size(id))
+  ids = ids_of(ledger.lots)
   firsts = ids.filter(
     first => ids.any(
       between => ids.any(last => may_come_back(ledger, first, between, last, limits))
@@ -734,33 +770,51 @@ fn unmade_shifts(ledger: Ledger, limits: ShiftLimits) -> List<(Size, Size)> {
   shifted_rooms(unlinked, limits, []).filter(room => firsts.has(room.0))
 }
 
+// A room that came back from its first lot to its last, which directly stands in for `through`.
+data RoundTrip { first: Size, through: Size, last: Size }
+
 // Rooms that have shifted or would have, one at a time.
 type Shifting {
   ledger: read Ledger,
   shifted: List<(Size, Size)> = [],
   waiting: List<(Size, Size)> = [],  // These would have shifted, and may come back.
   passed: List<Size> = [],           // Those that did come back each used a room of one of these.
-  back: List<(Size, Size)> = [],     // They have their first lot and their last.
+  back: List<RoundTrip> = [],
+}
+
+// Returns the rooms that are waiting in one lot, and could still come back to another.
+fn Shifting.coming_back(self, from: Size, last: Size) -> List<RoundTrip> {
+  var coming = List<RoundTrip>()
+  for through in ids_of(@ledger.lots) {
+    var firsts = @waiting.filter(room => room.1 == from).map(room => room.0)
+    for trip in coming {
+      _ = firsts.remove(firsts.find(trip.first) else panic("it's waiting"))
+    }
+
+    for first in firsts {
+      trips = @back.filter(trip => trip.last == last) + coming
+      if trips.count(trip => trip.first == first) < rooms_by_way_of(@ledger, first, through, last)
+          and trips.count(trip => trip.through == through)
+            < rooms_rebooked(@ledger, through, last) {
+        coming.push(RoundTrip { first, through, last })
+      }
+    }
+  }
+
+  coming
 }
 
 // Says whether one more room can go from one lot to another, and lets it come back if it can.
 fn Shifting.takes_room(edit self, from: Size, to: Size) -> Bool {
-  back = @back.filter(room => room.1 == to).map(room => room.0)
-  var coming = List<Size>()
-  for (first, between) in @waiting {
-    if between == from
-        and (back + coming).count(id => id == first) < rooms_rebooked(@ledger, first, to) {
-      coming.push(first)
-    }
-  }
-
+  back = @back.filter(trip => trip.last == to).map(trip => trip.through)
+  coming = @coming_back(from, to)
   promised = @waiting.count(room => room.1 == to) + @passed.count(id => id == to)
   if promised > free_rooms(@ledger, to, back) { return false }
   taken = promised + @shifted.count(room => room.1 == to)
-  if taken >= free_rooms(@ledger, to, back + coming) { return false }
-  if coming.first() is some(first) {
-    _ = @waiting.remove(@waiting.find((first, from)) else panic("it was waiting"))
-    @back.push((first, to))
+  if taken >= free_rooms(@ledger, to, back + coming.map(trip => trip.through)) { return false }
+  if coming.first() is some(trip) {
+    _ = @waiting.remove(@waiting.find((trip.first, from)) else panic("it was waiting"))
+    @back.push(trip)
     @passed.push(from)
   }
 
@@ -832,41 +886,33 @@ fn reached_briefly(ledger: Ledger, id: Size) -> Set<Size> {
   })
 }
 
-fn may_come_back_by_a_duplicate(ledger: Ledger, limits: ShiftLimits) -> Bool {
-  ids = List.filled_by(ledger.lots.size, id => Size(id))
-  ledger.links.any(link => {
-    through = ledger.lots[link.replacement]
-    end = through.released() else return false
-    beyond = reached_briefly(ledger, link.replacement)
-    end.moment - through.booking.booked.moment <= 1h
-      and ids.any(
-        kept => kept < link.replacement and could_have_replaced(ledger.lots[kept].booking, through)
-      )
-      and ids.any(
-        between => is_shift_by_terms(ledger, link.original, between, limits)
-          and ids.any(
-            last => parts_of(ledger.lots, last).any(id => beyond.has(id))
-              and is_shift_by_terms(ledger, between, last, limits)
-          )
-      )
-  })
-}
-
 // The model knows no price drops, and no duplicates that stand in for other bookings.
 test "the rooms that shift are those of a model that tries every pair" (tangle: ShiftingTangle) {
+  expect_modeled_shifts_of(tangle)
+}
+
+fn expect_modeled_shifts_of(tangle: ShiftingTangle) {
   rows = rows_of(tangle.plans().map(plan => Plan { ..plan, rate: 1 }))
   expect_modeled_shifts(rows.join("\n"), tangle.limits())
 }
 
-// One has a no-show that was rebooked, and the other a room that stands in for two bookings in
-// turn.
-test "they are in two tangles that longer searches found" {
-  tangle = each(
-    ShiftingTangle { seed: 14350811951438433385, days: 1, window: :days },
-    ShiftingTangle { seed: 16416, days: 2, window: :week },
+// Few tangles have what the next three tests need, so they name some that do.
+test "the model's rooms shift when a no-show was rebooked" {
+  expect_modeled_shifts_of(ShiftingTangle { seed: 14350811951438433385, days: 1, window: :days })
+}
+
+test "the model's rooms shift when a room stands in for two bookings in turn" {
+  expect_modeled_shifts_of(ShiftingTangle { seed: 16416, days: 2, window: :week })
+}
+
+test "the model's rooms shift when a brief duplicate is in a trip's way back" {
+  expect_modeled_shifts_of(
+    each(
+      ShiftingTangle { seed: 494, days: 3, window: :week },
+      ShiftingTangle { seed: 3853, days: 2, window: :days },
+      ShiftingTangle { seed: 9742, days: 2, window: :hours },
+    )
   )
-  rows = rows_of(tangle.plans().map(plan => Plan { ..plan, rate: 1 }))
-  expect_modeled_shifts(rows.join("\n"), tangle.limits())
 }
 
 fn expect_modeled_shifts(rows: Str, limits: ShiftLimits) {
@@ -876,7 +922,6 @@ fn expect_modeled_shifts(rows: Str, limits: ShiftLimits) {
     return
   }
 
-  if may_come_back_by_a_duplicate(before, limits) { return }
   shifted = ledger_of(rows, limits).shifts
     .flat_map(shift => List.filled(shift.rooms, (shift.original, shift.replacement)))
   expect shifted.sorted() == shifted_rooms(before, limits, unmade_shifts(before, limits)).sorted()
