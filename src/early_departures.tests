@@ -25,7 +25,7 @@ test "two rooms that were both occupied aren't duplicates, though one leaves ear
   expect verdicts("{rows}\n2027-03-01 15:00,check_in,K") == "A lost"
 }
 
-test "nor are they by way of a rebooking" {
+test "nights that are given back aren't an occupied room's duplicate by way of a rebooking" {
   expect verdicts("""
     2027-01-01,book,K,{march},100
     2027-03-01,check_in,K
@@ -37,7 +37,7 @@ test "nor are they by way of a rebooking" {
     == "A rebooked B, B lost"
 }
 
-test "nor by way of one that takes the older room first" {
+test "nights that are given back are lost if their rebooking is first taken for a duplicate" {
   expect verdicts("""
     2027-03-01 09:00,book,K,{march},100
     2027-03-01 15:00,check_in,K

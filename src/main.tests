@@ -50,7 +50,7 @@ pub fn refuses(exit_code: u8, message: Str) -> CommandResult {
   CommandResult { exit_code, stderr: "rebooked: {message}\n" }
 }
 
-test "nights" with scenarios {
+test "`nights` counts each night at each hotel" with scenarios {
   expect run_tool("nights spring.csv") == prints("""
     hotel  night       added  removed  held  lost  lost_revenue  repricing_loss
     LIS    2027-03-01     10        6     4     1        110.00           35.00
@@ -62,7 +62,7 @@ test "nights" with scenarios {
     """)
 }
 
-test "stays" with scenarios {
+test "`stays` lists each stay, or those for one hotel and night" with scenarios {
   expect run_tool("stays spring.csv --csv") == prints("""
     stay,guest,hotel,arrival,departure,result,bookings,held_nights,lost_nights,lost_revenue,repricing_loss
     R100,g-choir,LIS,2027-03-01,2027-03-03,stayed,4,6,2,220.00,0.00
@@ -79,7 +79,7 @@ test "stays" with scenarios {
     """)
 }
 
-test "bookings" with scenarios {
+test "`bookings` says what became of each booking" with scenarios {
   expect run_tool("bookings spring.csv --csv") == prints("""
     stay,booking,guest,hotel,arrival,departure,status,verdict,replaced_by,rooms,rate
     R100,R100,g-choir,LIS,2027-03-01,2027-03-03,canceled,split,R103,1,110.00
@@ -109,7 +109,7 @@ test "bookings" with scenarios {
     """)
 }
 
-test "pace" with scenarios {
+test "`pace` shows how a night built up" with scenarios {
   expect run_tool("pace spring.csv --hotel LIS --night 2027-03-02") == prints("""
     hotel  night       date        days_before  added  removed  on_books  wanted
     LIS    2027-03-02  2026-12-01           91      4        0         4       4
@@ -127,7 +127,8 @@ test "pace" with scenarios {
     """)
 }
 
-test "summary" with scenarios {
+test "the summary has the cancellation rates, the fates, repricing and the build-up"
+    with scenarios {
   expect run_tool("summary spring.csv") == prints("""
     Hotel       Bookings  Canceled  Looks like  Stays  Truly canceled  True rate  No-shows
     LIS                9         5       55.6%      3               1      33.3%         0
@@ -742,8 +743,7 @@ test "the shifts report needs --shift" with scenarios {
   expect result.exit_code == 2 and result.stdout == "" and result.stderr.contains("--shift")
 }
 
-test "a shift's code can't run as a formula either, and its days stay a plain number"
-    with scenarios {
+test "a shift's code can't run as a formula, and its days stay a plain number" with scenarios {
   input = file_of("""
     2027-01-01,book,=A,ann,LIS,2027-03-08,2027-03-09,9
     2027-01-09,cancel,=A

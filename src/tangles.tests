@@ -604,8 +604,6 @@ test "shifting only takes rooms out of the losses" (tangle: ShiftingTangle) {
   expect stays.join(after, 72h).map(stay => stay.lots) == ids.group_by(id => sets.find(id)).values()
 }
 
-// A slow model of shifting, in the ticket's words, which takes the links and stays as given.
-
 // Returns the lots that a room is: itself, and any nights that it gave back.
 fn parts_of(lots: [Lot], id: Size) -> List<Size> {
   if id + 1 < lots.size and lots[id + 1].outcome is :left_early(_) { [id, id + 1] } else { [id] }
@@ -1054,7 +1052,7 @@ test "with check-outs, demand and repricing are still the model's, and each room
   expect_each_room_used_once(ledger)
 }
 
-test "with check-outs, the rooms that shift are still the model's" (
+test "with check-outs, the rooms that shift are those of the model" (
   tangle: LeavingTangle,
   window: When,
 ) {
@@ -1090,7 +1088,7 @@ test "a room that's left early takes one shift at most, and none if it's in use"
   }
 }
 
-// The ticket's own words, as a model. The other bookings are made later, and have no kept night.
+// The other bookings are made later, and have no kept night.
 test "nights that are given back fare as a canceled booking for those nights does" (
   tangle: Tangle,
   rooms: Few,
@@ -1175,7 +1173,10 @@ test "nights that are given back never go on as a room that was in beside them, 
   for seed in seeds { expect_rooms_to_stay_apart(drawn_family(seed)) }
 }
 
-// The first shifts to a room that's left early, and the second passes a duplicate that gave way.
-test "nor do they in two families that longer searches found" {
-  expect_rooms_to_stay_apart(drawn_family(each(11779, 4911400138194484609)))
+test "nights that are given back don't shift to a room beside them that's left early too" {
+  expect_rooms_to_stay_apart(drawn_family(11779))
+}
+
+test "nights that are given back don't come to a room beside them past a duplicate that gave way" {
+  expect_rooms_to_stay_apart(drawn_family(4911400138194484609))
 }
