@@ -34,3 +34,22 @@ pub fn Parting.when(self, replaced: Duration) -> Duration {
     :at_deadline(minute) => deadline + 1m * minute
   }
 }
+
+// How long after her first room she books the second.
+pub table Lag | length: Duration {
+  same_time   | 0s
+  minutes     | 5m
+  hours       | 2h
+}
+
+pub type Days = Int where 0 <= it <= 9
+
+// All but the last of these are within the window.
+pub table Spell | length: Duration {
+  minutes       | 5m
+  hours         | 5h
+  window        | 72h
+  longer        | 73h
+}
+
+pub type DuplicateSpell = Spell where it is not :longer
