@@ -35,3 +35,8 @@ pub fn day_at(after: Duration) -> Int { day("2027-01-01") + after.seconds() / 86
 pub fn ledger_of(rows: Str, shift_limits: ShiftLimits? = none) -> Ledger {
   matching.link_replacements(lots_of(rows), 72h, shift_limits)
 }
+
+// Says whether a lot was on the books at a moment, counting those of its booking and its release.
+pub fn was_held_at(lot: Lot, moment: Moment) -> Bool {
+  lot.booking.booked.moment <= moment <= (lot.released()?.moment else moment)
+}
