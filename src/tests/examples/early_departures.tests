@@ -1,6 +1,6 @@
 // Examples of how a booking that's left early is linked.
-import ./samples { ledger_of }
-import ./tests/reports { verdicts }
+import /src/samples { ledger_of }
+import ../reports { verdicts }
 
 const march = "ann,LIS,2027-03-01,2027-03-05"
 const last_nights = "ann,LIS,2027-03-03,2027-03-05"
