@@ -1,6 +1,8 @@
 // Examples of duplicates, and of which are forgiven.
+import server/scenarios
+import /src/main { report_of }
 import ../reports { links_in }
-import ./rows { a_at_deadline, booked_a, links_beside, march }
+import ./rows { a_at_deadline, booked_a, five_nights, links_beside, march }
 
 test "a double booking that's soon canceled is linked to the one that's kept" {
   twice = "{booked_a}\n2027-01-01 09:01,book,B,ann,{march},100"
@@ -213,4 +215,147 @@ test "a duplicate doesn't take a replacement from a booking that would then be l
     2027-02-01 12:00,book,C,ann,OPO,2027-03-01,2027-03-05,100
     """)
     == "A>C B>A"
+}
+
+const ann_rebooks = """
+  2027-01-05 10:00,book,A,ann,{march},120
+  2027-01-12 10:00,book,B,ann,{march},100
+  2027-01-12 10:05,cancel,A
+  """
+
+test "a duplicate is forgiven after a rebooking, or after another duplicate" with scenarios {
+  rows = """
+    {ann_rebooks}
+    2027-02-01 10:00,book,C,ann,{march},100
+    2027-02-01 10:05,cancel,C
+    2027-03-01 15:00,check_in,B
+    2027-01-06 10:00,book,E,bob,{march},100
+    2027-02-01 11:00,book,F,bob,{march},100
+    2027-02-01 11:05,cancel,F
+    2027-02-10 11:00,book,G,bob,{march},90
+    2027-02-10 11:05,cancel,G
+    """
+  expect report_of("bookings --csv", rows) == """
+    stay,booking,guest,hotel,arrival,departure,status,verdict,replaced_by,rooms,rate
+    A,A,ann,LIS,2027-03-01,2027-03-04,canceled,rebooked,B,1,120.00
+    A,B,ann,LIS,2027-03-01,2027-03-04,occupied,held,,1,100.00
+    A,C,ann,LIS,2027-03-01,2027-03-04,canceled,duplicate,B,1,100.00
+    E,E,bob,LIS,2027-03-01,2027-03-04,open,held,,1,100.00
+    E,F,bob,LIS,2027-03-01,2027-03-04,canceled,duplicate,E,1,100.00
+    E,G,bob,LIS,2027-03-01,2027-03-04,canceled,duplicate,E,1,90.00
+    """
+}
+
+test "a rebooked guest's duplicate is never wanted" with scenarios {
+  rows = """
+    {ann_rebooks}
+    2027-02-01 10:00,book,C,ann,{march},90
+    2027-02-03 10:00,cancel,C
+    """
+  expect report_of("pace --night 2027-03-01 --csv", rows) == """
+    hotel,night,date,days_before,added,removed,on_books,wanted
+    LIS,2027-03-01,2027-01-05,55,1,0,1,1
+    LIS,2027-03-01,2027-01-12,48,1,1,1,1
+    LIS,2027-03-01,2027-02-01,28,1,0,2,1
+    LIS,2027-03-01,2027-02-03,26,0,1,1,1
+    """
+}
+
+test "a duplicate of a duplicate is forgiven, but not more rooms than are kept" with scenarios {
+  rows = """
+    {ann_rebooks}
+    2027-02-01 10:00,book,C,ann,{march},100
+    2027-02-01 10:05,cancel,C
+    2027-02-02 10:00,book,D,ann,{march},100
+    2027-02-02 10:05,cancel,D
+    2027-01-06 10:00,book,E,bob,{march},120
+    2027-01-13 10:00,book,F,bob,{march},100
+    2027-01-13 10:05,cancel,E
+    2027-02-05 10:00,book,G,bob,{march},100,3
+    2027-02-06 10:00,cancel,G
+    """
+  expect report_of("stays --csv", rows) == """
+    stay,guest,hotel,arrival,departure,result,bookings,held_nights,lost_nights,lost_revenue,repricing_loss
+    A,ann,LIS,2027-03-01,2027-03-04,expected,4,3,0,0.00,60.00
+    E,bob,LIS,2027-03-01,2027-03-04,expected,3,3,6,600.00,60.00
+    """
+}
+
+test "one of two rebooked rooms is lost, and so is one of two duplicates at once" with scenarios {
+  rows = """
+    2027-01-05 10:00,book,A,ann,{march},120,2
+    2027-01-20 10:00,book,B,ann,{march},100
+    2027-01-22 10:00,book,C,ann,{march},100
+    2027-01-22 10:05,cancel,A
+    2027-01-24 10:00,cancel,C
+    2027-01-06 10:00,book,E,bob,{march},100
+    2027-01-06 10:01,book,F,bob,{march},100
+    2027-01-06 10:02,book,G,bob,{march},100
+    2027-01-06 15:00,cancel,F
+    2027-01-06 15:01,cancel,G
+    """
+  expect report_of("stays --csv", rows) == """
+    stay,guest,hotel,arrival,departure,result,bookings,held_nights,lost_nights,lost_revenue,repricing_loss
+    A,ann,LIS,2027-03-01,2027-03-04,expected,3,3,3,300.00,60.00
+    E,bob,LIS,2027-03-01,2027-03-04,expected,2,3,0,0.00,0.00
+    F,bob,LIS,2027-03-01,2027-03-04,canceled,1,0,3,300.00,0.00
+    """
+}
+
+// Returns the stays of a guest who books A, and does these things too.
+fn stays_after_a(rows: Str) -> List<Text> {
+  report = report_of("stays --csv", "2027-01-01 10:00,book,A,ann,{five_nights},200\n{rows}")
+  report.lines()[1..].map(line => Text(line))
+}
+
+const five_minutes = "2027-01-10 10:00,book,X,ann,{five_nights},200\n2027-01-10 10:05,cancel,X"
+
+test "a five-minute duplicate doesn't take the rebooking that follows it" with scenarios {
+  expect stays_after_a("""
+    {five_minutes}
+    2027-01-11 10:00,book,B,ann,{five_nights},200
+    2027-01-11 10:05,cancel,A
+    2027-01-13 11:00,book,C,ann,LIS,2027-03-01,2027-03-07,200
+    2027-01-13 11:05,cancel,B
+    """)
+    == ["A,ann,LIS,2027-03-01,2027-03-07,expected,4,6,0,0.00,0.00"]
+}
+
+test "a five-minute duplicate doesn't come between two price drops" with scenarios {
+  expect stays_after_a("""
+    2027-01-10 10:00,book,B,ann,{five_nights},180
+    2027-01-20 10:00,book,C,ann,{five_nights},160
+    2027-02-20 10:00,book,X,ann,{five_nights},160
+    2027-02-20 10:05,cancel,X
+    2027-02-20 10:10,cancel,B
+    2027-02-25 10:00,cancel,A
+    """)
+    == ["A,ann,LIS,2027-03-01,2027-03-06,expected,4,5,0,0.00,200.00"]
+}
+
+test "duplicates before and after a rebooking lose nothing" with scenarios {
+  expect stays_after_a("""
+    {five_minutes}
+    2027-01-11 10:00,book,B,ann,{five_nights},180
+    2027-01-12 10:00,cancel,A
+    2027-01-14 11:00,book,Y,ann,{five_nights},180
+    2027-01-14 11:05,cancel,Y
+    """)
+    == ["A,ann,LIS,2027-03-01,2027-03-06,expected,4,5,0,0.00,100.00"]
+}
+
+test "duplicates held for hours, before and after a rebooking, lose nothing" with scenarios {
+  rows = """
+    2027-01-01 10:00,book,A,ann,LIS,2027-03-01,2027-03-04,200
+    2027-01-10 10:00,book,X,ann,LIS,2027-03-01,2027-03-04,200
+    2027-01-10 15:00,cancel,X
+    2027-01-11 10:00,book,B,ann,LIS,2027-03-01,2027-03-04,180
+    2027-01-12 10:00,cancel,A
+    2027-01-14 11:00,book,Y,ann,LIS,2027-03-01,2027-03-04,180
+    2027-01-14 16:00,cancel,Y
+    """
+  expect report_of("stays --csv", rows) == """
+    stay,guest,hotel,arrival,departure,result,bookings,held_nights,lost_nights,lost_revenue,repricing_loss
+    A,ann,LIS,2027-03-01,2027-03-04,expected,4,3,0,0.00,60.00
+    """
 }

@@ -1,4 +1,6 @@
 // Examples of groups' blocks, their members and the members' duplicates.
+import server/scenarios
+import /src/main { report_of }
 import ../reports { links_in }
 import ./rows { links_beside, march }
 
@@ -264,4 +266,93 @@ test "a block that has none of the member's nights doesn't end as her duplicate"
     2027-02-01,cancel,G
     """)
     == "G>X"
+}
+
+test "a block doesn't take the room that a guest swapped her own booking for" with scenarios {
+  rows = """
+    2027-01-02 09:00,block,K,org,{march},80,2,G
+    2027-01-05 10:00,book,A,ann,LIS,2027-03-01,2027-03-03,120
+    2027-01-20 10:00,book,M1,ann,{march},80,,G
+    2027-01-20 10:05,cancel,A
+    2027-01-21 10:00,book,M2,bob,{march},80,,G
+    2027-02-01 10:00,cancel,K
+    """
+  expect report_of("stays --csv", rows) == """
+    stay,guest,hotel,arrival,departure,result,bookings,held_nights,lost_nights,lost_revenue,repricing_loss
+    K,org,LIS,2027-03-01,2027-03-04,expected,2,3,3,240.00,0.00
+    A,ann,LIS,2027-03-01,2027-03-04,expected,2,3,0,0.00,80.00
+    """
+}
+
+test "a member's duplicate gives way to the released block" with scenarios {
+  rows = """
+    2027-01-02 09:00,block,K,org,{march},80,2,G
+    2027-01-20 10:00,book,M1,ann,{march},80,1,G
+    2027-01-20 10:01,book,X,ann,{march},80
+    2027-01-20 10:05,cancel,X
+    2027-01-20 10:00,book,M2,bob,{march},80,1,G
+    2027-02-01 10:00,cancel,K
+    """
+  expect report_of("bookings --csv", rows) == """
+    stay,booking,guest,hotel,arrival,departure,status,verdict,replaced_by,rooms,rate
+    K,K,org,LIS,2027-03-01,2027-03-04,canceled,split,M1,1,80.00
+    K,K,org,LIS,2027-03-01,2027-03-04,canceled,split,M2,1,80.00
+    K,M1,ann,LIS,2027-03-01,2027-03-04,open,held,,1,80.00
+    K,M2,bob,LIS,2027-03-01,2027-03-04,open,held,,1,80.00
+    K,X,ann,LIS,2027-03-01,2027-03-04,canceled,duplicate,M1,1,80.00
+    """
+}
+
+test "a block's rooms stay wanted when only one of a booking's two rooms gives way" with scenarios {
+  rows = """
+    2027-01-02 09:00,block,K,org,{march},80,3,G
+    2027-01-20 10:00,book,M,ann,{march},80,1,G
+    2027-01-20 10:01,book,X,ann,{march},80,2,G
+    2027-01-20 10:05,cancel,X
+    2027-02-01 10:00,cancel,K
+    """
+  expect report_of("pace --night 2027-03-01 --csv", rows) == """
+    hotel,night,date,days_before,added,removed,on_books,wanted
+    LIS,2027-03-01,2027-01-02,58,3,0,3,3
+    LIS,2027-03-01,2027-01-20,40,3,2,4,2
+    LIS,2027-03-01,2027-02-01,28,0,3,1,1
+    """
+}
+
+test "a member with other nights takes a room from her own hotel's block" with scenarios {
+  rows = """
+    2027-01-02 09:00,block,K1,org,{march},80,1,G
+    2027-01-02 09:00,block,K2,org,OPO,2027-03-01,2027-03-04,80,1,G
+    2027-01-20 10:00,book,M1,ann,LIS,2027-03-01,2027-03-03,80,,G
+    2027-01-21 10:00,book,M2,bob,LIS,2027-03-03,2027-03-04,80,,G
+    2027-01-22 10:00,book,M3,cy,OPO,2027-03-01,2027-03-03,80,,G
+    2027-02-01 10:00,cancel,K1
+    2027-02-02 10:00,cancel,K2
+    """
+  expect report_of("pace --night 2027-03-03 --hotel LIS --csv", rows) == """
+    hotel,night,date,days_before,added,removed,on_books,wanted
+    LIS,2027-03-03,2027-01-02,60,1,0,1,1
+    LIS,2027-03-03,2027-01-21,41,1,0,2,1
+    LIS,2027-03-03,2027-02-01,30,0,1,1,1
+    """
+}
+
+test "of a duplicate's two rooms, one gives way to a later block and one is its member"
+    with scenarios {
+  rows = """
+    2027-01-10 10:00,book,M,mia,LIS,2027-03-01,2027-03-04,100,1,G
+    2027-01-10 10:01,book,X,mia,LIS,2027-03-01,2027-03-04,100,2,G
+    2027-01-10 10:05,cancel,X
+    2027-01-20 10:00,block,K,org,LIS,2027-03-01,2027-03-04,100,3,G
+    2027-02-01 10:00,cancel,K
+    """
+  expect report_of("bookings --csv", rows) == """
+    stay,booking,guest,hotel,arrival,departure,status,verdict,replaced_by,rooms,rate
+    M,M,mia,LIS,2027-03-01,2027-03-04,open,held,,1,100.00
+    M,X,mia,LIS,2027-03-01,2027-03-04,canceled,duplicate,M,1,100.00
+    M,X,mia,LIS,2027-03-01,2027-03-04,canceled,lost,,1,100.00
+    M,K,org,LIS,2027-03-01,2027-03-04,canceled,split,M,1,100.00
+    M,K,org,LIS,2027-03-01,2027-03-04,canceled,split,X,1,100.00
+    M,K,org,LIS,2027-03-01,2027-03-04,canceled,lost,,1,100.00
+    """
 }

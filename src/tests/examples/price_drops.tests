@@ -1,6 +1,8 @@
 // Examples of guests who follow the price down.
+import server/scenarios
+import /src/main { report_of }
 import ../reports { links_in }
-import ./rows { a_at_deadline, booked_a, links_beside, march }
+import ./rows { a_at_deadline, booked_a, five_nights, links_beside, march }
 
 test "a later, cheaper booking at the hotel replaces one that was kept for weeks" {
   expect links_beside("2027-01-10,book,B,ann,{march},99.99") == "A>B"
@@ -246,4 +248,176 @@ test "a price drop that gives way to another room no longer carries the first bo
     """
   expect links_after_drop(rows) == "A>B B>D X>C"
   expect links_after_drop("{rows}\n2027-02-05,cancel,D") == "B>D X>C"
+}
+
+test "a price drop replaces an older booking that is canceled two minutes after it" with scenarios {
+  rows = """
+    2027-01-01 09:00,book,A,ann,{march},120
+    2027-01-10 09:00,book,B,ann,{march},100
+    2027-01-25 09:00,book,C,ann,{march},90
+    2027-02-25 10:00,cancel,B
+    2027-02-25 10:02,cancel,A
+    2027-03-01 15:00,check_in,C
+    """
+  expect report_of("stays --csv", rows) == """
+    stay,guest,hotel,arrival,departure,result,bookings,held_nights,lost_nights,lost_revenue,repricing_loss
+    A,ann,LIS,2027-03-01,2027-03-04,stayed,3,3,0,0.00,90.00
+    """
+}
+
+test "each booking is shown as replaced by the next one down" with scenarios {
+  rows = """
+    2027-01-01 09:00,book,A,ann,{march},120
+    2027-01-10 09:00,book,B,ann,{march},100
+    2027-01-25 09:00,book,C,ann,{march},90
+    2027-02-05 09:00,book,D,ann,{march},85
+    2027-02-25 10:00,cancel,C
+    2027-02-25 10:02,cancel,A
+    2027-02-25 10:04,cancel,B
+    2027-03-01 15:00,check_in,D
+    """
+  expect report_of("bookings --csv", rows) == """
+    stay,booking,guest,hotel,arrival,departure,status,verdict,replaced_by,rooms,rate
+    A,A,ann,LIS,2027-03-01,2027-03-04,canceled,rebooked,B,1,120.00
+    A,B,ann,LIS,2027-03-01,2027-03-04,canceled,rebooked,C,1,100.00
+    A,C,ann,LIS,2027-03-01,2027-03-04,canceled,rebooked,D,1,90.00
+    A,D,ann,LIS,2027-03-01,2027-03-04,occupied,held,,1,85.00
+    """
+}
+
+test "a room that follows the price down is wanted once" with scenarios {
+  rows = """
+    2027-01-01 09:00,book,A,ann,{march},120
+    2027-01-10 09:00,book,B,ann,{march},100
+    2027-01-25 09:00,book,C,ann,{march},90
+    2027-01-25 09:05,cancel,B
+    2027-02-25 10:00,cancel,A
+    2027-03-01 15:00,check_in,C
+    """
+  expect report_of("pace --night 2027-03-01 --csv", rows) == """
+    hotel,night,date,days_before,added,removed,on_books,wanted
+    LIS,2027-03-01,2027-01-01,59,1,0,1,1
+    LIS,2027-03-01,2027-01-10,50,1,0,2,1
+    LIS,2027-03-01,2027-01-25,35,1,1,2,1
+    LIS,2027-03-01,2027-02-25,4,0,1,1,1
+    """
+}
+
+test "a missed booking is repriced if its price drop was replaced long before" with scenarios {
+  rows = """
+    2027-01-01 09:00,book,A,ann,{march},120
+    2027-01-10 09:00,book,B,ann,{march},100
+    2027-01-25 09:00,book,C,ann,{march},90
+    2027-01-25 09:05,cancel,B
+    2027-03-01 15:00,check_in,C
+    2027-03-02 06:00,no_show,A
+    """
+  expect report_of("nights --csv", rows) == """
+    hotel,night,added,removed,held,lost,lost_revenue,repricing_loss
+    LIS,2027-03-01,3,2,1,0,0.00,30.00
+    LIS,2027-03-02,3,2,1,0,0.00,30.00
+    LIS,2027-03-03,3,2,1,0,0.00,30.00
+    """
+}
+
+test "a trip that's called off within an hour is one cancellation" with scenarios {
+  rows = """
+    2027-01-01 09:00,book,A,ann,{march},120
+    2027-01-10 09:00,book,B,ann,{march},100
+    2027-02-25 10:00,cancel,B
+    2027-02-25 11:00,cancel,A
+    2027-01-02 09:00,book,X,bob,{march},120
+    2027-01-11 09:00,book,Y,bob,{march},100
+    2027-02-25 10:00,cancel,Y
+    2027-02-25 11:01,cancel,X
+    """
+  expect report_of("stays --csv", rows) == """
+    stay,guest,hotel,arrival,departure,result,bookings,held_nights,lost_nights,lost_revenue,repricing_loss
+    A,ann,LIS,2027-03-01,2027-03-04,canceled,2,0,3,300.00,0.00
+    X,bob,LIS,2027-03-01,2027-03-04,canceled,1,0,3,360.00,0.00
+    Y,bob,LIS,2027-03-01,2027-03-04,canceled,1,0,3,300.00,0.00
+    """
+}
+
+test "a trip that's called off is lost at its last rate" with scenarios {
+  rows = """
+    2027-01-01 09:00,book,A,ann,{march},120
+    2027-01-10 09:00,book,B,ann,{march},100
+    2027-01-25 09:00,book,C,ann,{march},90
+    2027-01-25 09:05,cancel,B
+    2027-02-25 10:00,cancel,C
+    2027-02-25 10:02,cancel,A
+    """
+  expect report_of("stays --csv", rows) == """
+    stay,guest,hotel,arrival,departure,result,bookings,held_nights,lost_nights,lost_revenue,repricing_loss
+    A,ann,LIS,2027-03-01,2027-03-04,canceled,3,0,3,270.00,0.00
+    """
+}
+
+test "a price drop replaces the first booking room for room" with scenarios {
+  rows = """
+    2027-01-01 09:00,book,A,ann,{march},120,2
+    2027-01-10 09:00,book,B,ann,{march},100
+    2027-01-25 09:00,book,C,ann,{march},90
+    2027-01-25 09:05,cancel,B
+    2027-02-25 10:00,cancel,A
+    2027-03-01 15:00,check_in,C
+    """
+  expect report_of("stays --csv", rows) == """
+    stay,guest,hotel,arrival,departure,result,bookings,held_nights,lost_nights,lost_revenue,repricing_loss
+    A,ann,LIS,2027-03-01,2027-03-04,stayed,3,3,3,360.00,90.00
+    """
+}
+
+test "a first booking that's kept stays apart from the cheaper ones" with scenarios {
+  rows = """
+    2027-01-01 09:00,book,A,ann,{march},120
+    2027-01-10 09:00,book,B,ann,{march},100
+    2027-01-25 09:00,book,C,ann,{march},90
+    2027-01-25 09:05,cancel,B
+    2027-03-01 15:00,check_in,A
+    2027-03-01 15:00,check_in,C
+    """
+  expect report_of("stays --csv", rows) == """
+    stay,guest,hotel,arrival,departure,result,bookings,held_nights,lost_nights,lost_revenue,repricing_loss
+    A,ann,LIS,2027-03-01,2027-03-04,stayed,1,3,0,0.00,0.00
+    B,ann,LIS,2027-03-01,2027-03-04,stayed,2,3,0,0.00,30.00
+    """
+}
+
+test "a price drop whose replacement went to another room hides no cancellation" with scenarios {
+  rows = """
+    2027-01-01 09:00,book,A,ann,{march},120
+    2027-01-02 09:00,book,D,ann,OPO,2027-03-01,2027-03-05,100
+    2027-01-10 10:00,book,B,ann,{march},100
+    2027-01-20 10:00,book,C,ann,OPO,2027-03-01,2027-03-04,100
+    2027-01-20 10:05,cancel,D
+    2027-01-21 10:05,cancel,B
+    2027-02-25 10:00,cancel,A
+    """
+  expect report_of("stays --csv", rows) == """
+    stay,guest,hotel,arrival,departure,result,bookings,held_nights,lost_nights,lost_revenue,repricing_loss
+    A,ann,LIS,2027-03-01,2027-03-04,canceled,1,0,3,360.00,0.00
+    D,ann,OPO,2027-03-01,2027-03-04,expected,2,3,0,0.00,0.00
+    B,ann,LIS,2027-03-01,2027-03-04,canceled,1,0,3,300.00,0.00
+    """
+}
+
+test "two rooms that follow the price down at their own pace lose nothing" with scenarios {
+  (first, second) = each(("K", "A"), ("A", "K"))
+  rows = """
+    2027-01-01 10:00,book,A,ann,{five_nights},200
+    2027-01-05 10:00,book,B,ann,{five_nights},180
+    2027-01-10 10:00,book,K,ann,{five_nights},200
+    2027-01-15 10:00,book,L,ann,{five_nights},180
+    2027-01-25 10:00,book,C,ann,{five_nights},160
+    2027-01-25 10:05,cancel,B
+    2027-02-25 10:00,cancel,{first}
+    2027-02-25 10:05,cancel,{second}
+    """
+  expect report_of("stays --csv", rows) == """
+    stay,guest,hotel,arrival,departure,result,bookings,held_nights,lost_nights,lost_revenue,repricing_loss
+    A,ann,LIS,2027-03-01,2027-03-06,expected,3,5,0,0.00,200.00
+    K,ann,LIS,2027-03-01,2027-03-06,expected,2,5,0,0.00,100.00
+    """
 }

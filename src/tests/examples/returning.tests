@@ -1,6 +1,8 @@
 // Examples of trips that shift and come back.
+import server/scenarios
+import /src/main { report_of }
 import ../reports { shifts_in }
-import ./rows { first_week, second_week }
+import ./rows { first_week, five_nights, second_week }
 
 // A is changed to B on January 20, and the next day B is changed to C, for A's dates.
 fn there_and_back(rooms: [Int; 3] = [1, 1, 1], ends_a: Str = "cancel") -> Text {
@@ -84,4 +86,54 @@ test "a trip doesn't come back by way of a booking that she really held beside i
     2027-01-21 09:00,cancel,X
     """)
     == ""
+}
+
+test "a trip that shifts and comes back is one stay, and a second trip is still lost"
+    with scenarios {
+  rows = """
+    2027-01-05 10:00,book,A,ann,{five_nights},120
+    2027-02-01 10:00,cancel,A
+    2027-02-01 10:05,book,B,ann,LIS,2027-03-08,2027-03-13,110
+    2027-02-02 10:00,cancel,B
+    2027-02-02 10:05,book,C,ann,{five_nights},120
+    2027-01-06 10:00,book,D,bob,{five_nights},100
+    2027-01-20 10:00,book,E,bob,LIS,2027-03-08,2027-03-13,100
+    2027-02-01 10:00,cancel,D
+    2027-02-02 10:00,cancel,E
+    2027-02-02 10:05,book,F,bob,{five_nights},100
+    """
+  expect report_of("bookings --shift 30 --csv", rows) == """
+    stay,booking,guest,hotel,arrival,departure,status,verdict,replaced_by,rooms,rate
+    A,A,ann,LIS,2027-03-01,2027-03-06,canceled,rebooked,C,1,120.00
+    A,B,ann,LIS,2027-03-08,2027-03-13,canceled,shifted,C,1,110.00
+    A,C,ann,LIS,2027-03-01,2027-03-06,open,held,,1,120.00
+    D,D,bob,LIS,2027-03-01,2027-03-06,canceled,rebooked,F,1,100.00
+    D,F,bob,LIS,2027-03-01,2027-03-06,open,held,,1,100.00
+    E,E,bob,LIS,2027-03-08,2027-03-13,canceled,lost,,1,100.00
+    """
+}
+
+test "a trip comes back past a duplicate, but not after it has shifted twice" with scenarios {
+  rows = """
+    2027-01-01 10:00,book,A,ann,LIS,2027-03-01,2027-03-04,100
+    2027-01-20 10:00,cancel,A
+    2027-01-20 10:05,book,B,ann,LIS,2027-03-08,2027-03-11,100
+    2027-01-21 10:00,cancel,B
+    2027-01-21 10:05,book,C,ann,LIS,2027-03-01,2027-03-04,100
+    2027-01-21 11:00,book,X,ann,LIS,2027-03-01,2027-03-04,100
+    2027-01-21 11:05,cancel,X
+    2027-01-02 10:00,book,D,bob,LIS,2027-03-01,2027-03-04,100
+    2027-01-20 10:00,cancel,D
+    2027-01-20 10:05,book,E,bob,LIS,2027-03-08,2027-03-11,100
+    2027-01-21 10:00,cancel,E
+    2027-01-21 10:05,book,F,bob,LIS,2027-03-15,2027-03-18,90
+    2027-01-22 10:00,cancel,F
+    2027-01-22 10:05,book,G,bob,LIS,2027-03-01,2027-03-04,100
+    """
+  expect report_of("stays --shift 30 --csv", rows) == """
+    stay,guest,hotel,arrival,departure,result,bookings,held_nights,lost_nights,lost_revenue,repricing_loss
+    A,ann,LIS,2027-03-01,2027-03-04,expected,4,3,0,0.00,0.00
+    D,bob,LIS,2027-03-01,2027-03-04,expected,2,3,0,0.00,0.00
+    E,bob,LIS,2027-03-15,2027-03-18,canceled,2,0,3,270.00,0.00
+    """
 }

@@ -1,6 +1,9 @@
 // Examples of lost rooms that mustn't be taken for duplicates.
+import server/scenarios
+import /src/main { report_of, run_tool }
+import /src/samples { file_of }
 import ../reports { links_in }
-import ./rows { booked_a, links_beside, march }
+import ./rows { booked_a, five_nights, links_beside, march }
 
 test "a second room that's rebooked and soon given up isn't a duplicate of the first" {
   expect links_in("""
@@ -80,4 +83,30 @@ test "a rebooking's one spare room is a duplicate of only one other room" {
     2027-02-02,cancel,C
     """)
     == "A>C C>B1"
+}
+
+test "a trip that's rebooked and called off doesn't disappear into another" with scenarios {
+  rows = """
+    2027-01-01 10:00,book,K,ann,OPO,2027-03-09,2027-03-12,100
+    2027-01-05 10:00,book,A,ann,{five_nights},200
+    2027-02-01 10:00,cancel,A
+    2027-02-01 10:05,book,B,ann,LIS,2027-03-01,2027-03-10,180
+    2027-02-02 12:00,cancel,B
+    """
+  expect report_of("stays --csv", rows) == """
+    stay,guest,hotel,arrival,departure,result,bookings,held_nights,lost_nights,lost_revenue,repricing_loss
+    K,ann,OPO,2027-03-09,2027-03-12,expected,1,3,0,0.00,0.00
+    A,ann,LIS,2027-03-01,2027-03-10,canceled,2,0,9,1620.00,0.00
+    """
+}
+
+test "a rebooking that soon goes doesn't hide the loss of a recent booking's room" with scenarios {
+  input = file_of("""
+    2027-01-10 10:00,book,A,ann,{five_nights},200,2
+    2027-01-11 10:00,cancel,A,,,,,,1
+    2027-01-11 10:05,book,B,ann,{five_nights},150
+    2027-01-11 12:00,cancel,B
+    """)
+  expect run_tool("stays - --csv", input: input).stdout.lines()[1..]
+    == ["A,ann,LIS,2027-03-01,2027-03-06,expected,2,5,5,750.00,0.00"]
 }
