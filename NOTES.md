@@ -59,9 +59,9 @@ Duplicates
   up within an hour of each other are two lost rooms, and not duplicates.
 - A duplicate of a room in use is forgiven last, and only if a room would be lost. So one that's
   already linked for some of its nights keeps the others as "dropped when dates changed".
-- If it stands in for another room, it's forgiven only if that other, and each before it, could have
-  been the kept room's duplicate too. A room doesn't stand in for its own duplicates, but does for
-  what they replaced.
+- A duplicate of a room in use is forgiven only if the room that it stands in for, and each before
+  that, could have been a duplicate of it too. A room doesn't stand in for its own duplicates, but
+  does for what they replaced.
 - If a guest would lose a room, she's linked again as if her duplicates had never been made, and
   that's used where it loses fewer rooms and fewer nights. Those are the ones held for up to an
   hour, or that cost no less than the kept room.
@@ -89,8 +89,8 @@ Shifts
 - A trip only comes back to a booking that replaced its first one directly, or by way of duplicates
   that were held for up to an hour. The booking in between then has its room kept for that first
   one, so no other canceled room shifts to it.
-- The new booking may be back to back with any of the guest's bookings in the stay. So if she cancels
-  March 1 to 3, keeps 3 to 5 and adds 5 to 7, the first nights are shifted to the last.
+- The new booking may be back to back with any of the guest's bookings in the stay. So if she
+  cancels March 1 to 3, keeps 3 to 5 and adds 5 to 7, the first nights are shifted to the last.
 - A booking's `shifted` rows come after its other links, and before its lost rooms. Rooms that end
   at different times have a row each, in the old booking or the new.
 
@@ -110,8 +110,7 @@ Check-outs
 - Of equally likely replacements, the one that gives back the fewest nights wins.
 - A room that's left early replaces a booking that has none of the kept nights only if the nights
   given back outlast that, or are a price drop that lasts until an hour before.
-- Nights that are given back aren't replaced by a booking that leads back to them (rule 4). They
-  shift as a canceled room of a stay that went ahead does: to a booking that's back to back.
+- Nights that are given back aren't replaced by a booking that leads back to them (rule 4).
 - In `bookings`, a check-in's rooms that stay to the end come first, and then two rows for each
   early check-out. What they replaced has a row for those that stay, and one for each check-out.
 - A stay whose last nights move to another hotel counts at the hotel of the nights that were kept.

@@ -5,6 +5,7 @@ import ./samples { file_of, header }
 import ./tests/examples/rows { march, shorter_and_longer }
 
 const spring: [u8] = embed "../examples/spring.csv"
+const readme: [u8] = embed "../README.md"
 
 // Its columns have capitals and another order, one is unknown, and its rows aren't in order of
 // time.
@@ -50,6 +51,13 @@ pub fn prints(lines: Str) -> CommandResult { CommandResult { stdout: "{lines}\n"
 
 pub fn refuses(exit_code: u8, message: Str) -> CommandResult {
   CommandResult { exit_code, stderr: "rebooked: {message}\n" }
+}
+
+test "README.md's examples print what it shows" with scenarios {
+  arguments = each("summary spring.csv", "bookings spring.csv --hotel LIS --night 2027-03-03")
+  lines = run_tool(arguments).stdout.lines().map(line => "    {line}".trim_end() + "\n")
+  command = "    $ tmp/main {arguments.replace("spring.csv", "examples/spring.csv")}\n"
+  expect lines.size > 0 and readme.contains("{command}{lines.join("")}\n")
 }
 
 test "a shorter window finds fewer replacements" with scenarios {
