@@ -1,5 +1,5 @@
-// Decides which bookings replaced which. Every pass sees the lots through a `View`, and takes the
-// released ones in the order of `View.choosing_order`. These are the passes, and their files:
+// Decides which bookings replaced which. Every pass sees the lots through a `View`, and most take
+// the released ones in the order of `View.choosing_order`. These are the passes, and their files:
 //
 //  1. Chains of price drops are linked, so that no booking skips over one. (price_drops)
 //  2. Each lot takes the likeliest rooms that are still free. (candidates)

@@ -3,6 +3,7 @@
 // being booked, and a brief one within an hour.
 part of matching
 
+// Says whether a released lot could have been a duplicate of `kept`.
 fn View.could_duplicate(self, id: LotId, kept: LotId) -> Bool {
   booking = @lots[id].booking
   older = @lots[kept].booking

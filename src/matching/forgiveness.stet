@@ -37,7 +37,7 @@ fn View.real_rooms(self, id: LotId, kept: LotId, edit back: Walk) -> Int {
 
 type Forgiver {
   view: read View,
-  links_to: Map<LotId, List<Link>>,  // This leaves out the forgiven ones.
+  links_to: Map<LotId, List<Link>>,  // This leaves out the links that it makes itself.
   duplicates_of: Map<LotId, List<Link>>,
 }
 

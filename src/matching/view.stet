@@ -62,7 +62,8 @@ data Release { first: Moment, last: Moment }
 // - A booking and its price drops that were given up within an hour are a sitting, and all count as
 //   canceled at its end. That hides the order of their cancellations from every rule.
 //
-// In this module, a list of lots that is as it was read is always called `as_read`.
+// Shifting takes a view in which every room is uncut. A list of the lots as they were read is
+// called `as_read` in this module, and a function that takes plain `lots` works on either.
 type View {
   lots: List<Lot>,
   window: Duration,
